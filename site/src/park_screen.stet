@@ -1,0 +1,104 @@
+// Where an officer enters the districts.
+import calls
+import editing { Draft }
+import icons { Icon }
+import widgets/dialog
+import ../../share/park { District }
+import ../../src/account
+import ../../src/places
+import ./layout { Field, Shell }
+
+view ParkScreen() at "/park" in Shell {
+  live park = await Server.places.park()
+  live me = await Server.account.me()
+
+  <title>"Park"</title>
+  if @me?.is_officer != true {
+    <h1>"Only a permit officer can change the park."</h1>
+    return
+  }
+
+  <header>
+    <hgroup>
+      <h1>"Districts and camps"</h1><p>"Each camp is rested by its district's rangers."</p>
+    </hgroup>
+    <NewDistrictForm/>
+  </header>
+  if @park.districts.is_empty() {
+    <p class="empty">"Start by adding a district."</p>
+  }
+  <div class="cards">
+    for district in @park.districts { <DistrictCard district={district}/> }
+  </div>
+}
+
+view NewDistrictForm() {
+  <form
+    class="row"
+    on.submit={
+      _ = await Server.places.add_district(form)
+      form.reset()
+    }
+  >
+    <div><input name="name" aria-label="New district" placeholder="New district" required/></div>
+    <button class="primary">"Add district"</button>
+  </form>
+}
+
+view DistrictCard(district: District) {
+  live decision = calls.deciding_on(district)
+  var is_editing = false
+
+  <article class="card stack" aria-label={district.name}>
+    <header class="row">
+      <h2>{district.name}</h2>
+      <button
+        class="ghost icon small end"
+        aria-label="Rename {district.name}"
+        on.click={@is_editing = true}
+      >
+        <Icon name={icons.pencil}/>
+      </button>
+      <button
+        class="ghost icon small"
+        aria-label="Remove {district.name}"
+        on.click={
+          if await dialog.confirm(
+            "Remove {district.name}?",
+            accept: "Remove",
+            is_destructive: true,
+          ) {
+            await Server.places.remove_district(@decision.seen)
+          }
+        }
+      >
+        <Icon name={icons.trash}/>
+      </button>
+    </header>
+    if @is_editing {
+      <DistrictEditor district={district} on.close={@is_editing = false}/>
+    }
+  </article>
+}
+
+view DistrictEditor(district: District, on.close) {
+  var draft = Draft.of(district.name)
+
+  <dialog.Dialog aria-label="Rename a district" on.close={on.close()}>
+    <form
+      edits={edit @draft}
+      key={district.id}
+      on.submit={
+        await Server.places.rename_district(district.id, form)
+        on.close()
+      }
+    >
+      <h2>"Rename a district"</h2>
+      <Field label="Name" value={edit @draft} required autofocus/>
+      <footer>
+        <button class="primary">"Save"</button>
+        <button type="button" on.click={on.close()}>"Cancel"</button>
+      </footer>
+    </form>
+  </dialog.Dialog>
+}

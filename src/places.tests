@@ -1,0 +1,41 @@
+import test_tabs { css }
+import server/scenarios { anonymous }
+import ./account { joined, signed_in }
+import ./main { play }
+
+with scenarios
+
+test "an officer adds, renames and removes districts" with test_tabs {
+  play(() => {
+    tab = signed_in("admin").open_tab("/park")
+    for name in ["South", "North", " south"] {
+      tab.type("New district", name)
+      tab.click("Add district")
+    }
+
+    expect tab.is_visible("The name South is already in use.")
+    expect tab.texts(css("article h2")) == ["North", "South"]
+
+    tab.click("Rename North")
+    tab.type("Name", "West")
+    tab.click("Save")
+    expect tab.texts(css("article h2")) == ["South", "West"]
+
+    tab.click("Remove South")
+    tab.click("Remove")
+    expect tab.texts(css("article h2")) == ["West"]
+  })
+}
+
+test "anyone can read the park, but only an officer can change it" with test_tabs {
+  play(() => {
+    _ = signed_in("admin").send(Server.places.add_district("North"))
+    expect anonymous().send(Server.places.park()).districts.size == 1
+    adding = Server.places.add_district("South")
+    expect anonymous().send(adding) fails e and e.kind is :signed_out
+
+    ann = joined("ann")
+    expect ann.send(adding) fails e and e.message == "You don't have permission to do that."
+    expect ann.open_tab("/park").is_visible("Only a permit officer can change the park.")
+  })
+}
