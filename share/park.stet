@@ -6,5 +6,11 @@ pub type Name = Text
 
 pub data District { key id: Text, name: Name }
 
+pub data Camp { key id: Text, name: Name, district_id: Text }
+
 // Each list is in the order of its names.
-pub data Park { districts: List<District> }
+pub data Park { districts: List<District>, camps: List<Camp> }
+
+pub fn Park.camps_in(self, district_id: Str) -> List<Camp> {
+  @camps.filter(camp => camp.district_id == district_id)
+}

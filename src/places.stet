@@ -1,15 +1,19 @@
-// The park's districts. Anyone may read them, and an officer keeps them up to date.
+// The park's districts and camps. Anyone may read them, and an officer keeps them up to date.
 import calls { Edit, Seen }
 import unicode
 import server/backend { Staff, Tx }
-import ../share/park { District, Name, Park }
+import ../share/park { Camp, District, Name, Park }
 import ./state { State }
 
 export query park(db: State) -> Park by anyone { read_park(db) }
 
 pub fn read_park(db: State) -> Park {
   districts = db.districts.all().map(row => District { id: row.key(), name: row.value() })
-  Park { districts: districts.sorted_by(district => unicode.name_key(district.name)) }
+  camps = db.camps.all().map(row => shown_camp(row.key(), row.value()))
+  Park {
+    districts: districts.sorted_by(district => unicode.name_key(district.name)),
+    camps: camps.sorted_by(camp => unicode.name_key(camp.name)),
+  }
 }
 
 // Two places with one name couldn't be told apart in a list. `others` has the names of the rest.
@@ -20,7 +24,9 @@ pub fn check_name_is_free(name: Str, others: [Text]) {
   }
 }
 
-fn district_name(db: State, id: Str) -> Name {
+// ## Districts
+
+pub fn district_name(db: State, id: Str) -> Name {
   db.districts.get(id) else fail calls.not_found("That district has been removed.")
 }
 
@@ -45,5 +51,58 @@ export mutation rename_district(_: Staff, edit db: State, id: Text, change: Edit
 export mutation remove_district(_: Staff, edit db: State, seen: Seen<District>) {
   id = seen.value.id
   seen.check_unchanged(District { id, name: district_name(db, id) })
+  if db.camps.count_by(it => it.district, id) > 0 {
+    fail calls.invalid("That district still has camps. Move or remove them first.")
+  }
+
   db.districts.remove(id)
+}
+
+// ## Camps
+
+pub data CampDetails { name: Name, district_id: Text }
+
+fn shown_camp(id: Str, saved: state.Camp) -> Camp {
+  Camp { id, name: saved.name, district_id: saved.district_id }
+}
+
+pub fn camp(db: State, id: Str) -> Camp {
+  shown_camp(id, db.camps.get(id) else fail calls.not_found("That camp has been removed."))
+}
+
+fn save_camp(edit db: State, id: Str, name: Name, district_id: Str) {
+  _ = district_name(db, district_id)
+  others = db.camps.all().to_list().filter(row => row.0 != id)
+  check_name_is_free(name, others.map(row => Text(row.1.name)))
+  db.camps.put(id, state.Camp { name, district_id })
+}
+
+export mutation add_camp(
+  _: Staff,
+  edit db: State,
+  edit tx: Tx,
+  district_id: Text,
+  name: Name,
+) -> Text {
+  id = tx.new_id()
+  save_camp(edit db, id, name, district_id)
+  id
+}
+
+export mutation change_camp(
+  _: Staff,
+  edit db: State,
+  id: Text,
+  change: Edit<CampDetails>,
+) -> CampDetails {
+  Camp { name, district_id, .. } = camp(db, id)
+  details = change.over(CampDetails { name, district_id })
+  save_camp(edit db, id, details.name, details.district_id)
+  details
+}
+
+export mutation remove_camp(_: Staff, edit db: State, seen: Seen<Camp>) {
+  id = seen.value.id
+  seen.check_unchanged(camp(db, id))
+  db.camps.remove(id)
 }

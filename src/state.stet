@@ -9,9 +9,17 @@ import ./roles { Role }
 pub type UserName = Text
   where not it.is_blank() and it.char_count() <= 100, "Enter a name of up to 100 characters."
 
+pub data Camp { name: Name, district_id: Text }
+pub data CampIndexes { district: store.Index<Text> }
+
+pub CampIndexes is store.Indexes<Text, Camp> {
+  fn add_keys(edit self, _id: Text, camp: Camp) { @district.add(camp.district_id) }
+}
+
 pub type State {
-  pub names: store.Table<Text, UserName> = store.Table(),  // by user id
-  pub districts: store.Table<Text, Name> = store.Table(),  // by id
+  pub names: store.Table<Text, UserName> = store.Table(),                           // by user id
+  pub districts: store.Table<Text, Name> = store.Table(),                           // by id
+  pub camps: store.Table<Text, Camp, store.InMemory, CampIndexes> = store.Table(),  // by id
 }
 
 pub State is store.Tables
@@ -35,14 +43,31 @@ pub State is saved_state.Stored {
   // This runs after every change, whichever mutation made it. If a rule is broken, nothing is
   // saved.
   fn rules(before: State, after: State, edit tx: saved_state.Tx) {
-    State { names, districts } = after
+    State { names, districts, camps } = after
     is_officer = tx.role >= Role.officer.rank()
 
     only_own_name = names.all_changes(before.names, (member_id, _, _) => member_id == tx.user_id)
     tx.guard_rule("only an officer can set someone else's name", is_officer or only_own_name)
 
     is_same_park = districts.all_changes(before.districts, (_, _, _) => false)
+      and camps.all_changes(before.camps, (_, _, _) => false)
     kept_park = tx.keeps_rule("only an officer changes the park", is_officer or is_same_park)
     proved require kept_park
+  }
+
+  // Each reference takes two rules, since saving one row can break it, and so can removing the
+  // other.
+  fn invariants(before: State, after: State, edit checks: saved_state.Checks) {
+    State { districts, camps, .. } = after
+
+    has_district =
+      camps.all_new_values(before.camps, camp => camp.district_id, id => districts.has(id))
+    checks.guard_rule("a camp is in a district", has_district)
+
+    no_district_is_missed = districts.all_changes(before.districts, (id, _, _) => {
+      districts.has(id) or camps.count_by(it => it.district, id) == 0
+    })
+
+    checks.guard_rule("a district that's in use isn't removed", no_district_is_missed)
   }
 }

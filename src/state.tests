@@ -5,6 +5,8 @@
 fn sample_state() -> State {
   var sample = State {}
   sample.districts.insert("north", "North")
+  sample.districts.insert("south", "South")
+  sample.camps.insert("lake", Camp { name: "Lake", district_id: "north" })
   sample
 }
 
@@ -26,4 +28,13 @@ test "only an officer can set someone else's name" {
 test "only an officer changes the park" {
   expect broken_rule("olive", db => db.districts.put("east", "East")) == ""
   expect broken_rule("ann", db => db.districts.put("east", "East")).contains("changes the park")
+  moved = Camp { name: "Lake", district_id: "south" }
+  expect broken_rule("olive", db => db.camps.put("lake", moved)) == ""
+  expect broken_rule("ann", db => db.camps.put("lake", moved)).contains("changes the park")
+}
+
+test "a camp always has its district" {
+  lost = Camp { name: "Lake", district_id: "east" }
+  expect broken_rule("olive", db => db.camps.put("lake", lost)).contains("is in a district")
+  expect broken_rule("olive", db => db.districts.remove("north")).contains("that's in use")
 }

@@ -1,11 +1,12 @@
-// Where an officer enters the districts.
+// Where an officer enters the districts and their camps.
 import calls
 import editing { Draft }
 import icons { Icon }
 import widgets/dialog
-import ../../share/park { District }
+import ../../share/park { District, Park }
 import ../../src/account
 import ../../src/places
+import ./camp_forms { CampRow, NewCampForm }
 import ./layout { Field, Shell }
 
 view ParkScreen() at "/park" in Shell {
@@ -28,7 +29,7 @@ view ParkScreen() at "/park" in Shell {
     <p class="empty">"Start by adding a district."</p>
   }
   <div class="cards">
-    for district in @park.districts { <DistrictCard district={district}/> }
+    for district in @park.districts { <DistrictCard park={@park} district={district}/> }
   </div>
 }
 
@@ -45,7 +46,7 @@ view NewDistrictForm() {
   </form>
 }
 
-view DistrictCard(district: District) {
+view DistrictCard(park: Park, district: District) {
   live decision = calls.deciding_on(district)
   var is_editing = false
 
@@ -75,6 +76,10 @@ view DistrictCard(district: District) {
         <Icon name={icons.trash}/>
       </button>
     </header>
+    <ul class="list" tabindex="-1">
+      for camp in park.camps_in(district.id) { <CampRow park={park} camp={camp}/> }
+    </ul>
+    <NewCampForm district={district}/>
     if @is_editing {
       <DistrictEditor district={district} on.close={@is_editing = false}/>
     }
