@@ -1,4 +1,6 @@
 // The park's places, which anyone may see.
+import ./gaps { Gap }
+import ./route { Route }
 
 // A form shows the message that follows each `where`.
 pub type Name = Text
@@ -7,10 +9,28 @@ pub type Name = Text
 pub data District { key id: Text, name: Name }
 
 pub data Camp { key id: Text, name: Name, district_id: Text }
+pub data Trail { key id: Text, route: Route }
 
 // Each list is in the order of its names.
-pub data Park { districts: List<District>, camps: List<Camp> }
+pub data Park { districts: List<District>, camps: List<Camp>, trails: List<Trail> }
 
 pub fn Park.camps_in(self, district_id: Str) -> List<Camp> {
   @camps.filter(camp => camp.district_id == district_id)
+}
+
+// The server never removes a camp that a trail or a closure refers to.
+pub fn Park.camp(self, id: Str) -> Camp {
+  @camps.first_where(camp => camp.id == id) else panic("there's no such camp")
+}
+
+// `stop` is an index into the route's `stops`.
+pub fn Park.stop_name(self, route: Route, stop: Size) -> Text {
+  if stop == 0 { return route.start }
+  leg = route.legs.get(stop - 1) else return route.finish
+  @camp(leg.camp_id).name
+}
+
+// As in "Elk Lake to Pine Flat".
+pub fn Park.stretch_name(self, route: Route, gap: Gap) -> Text {
+  "{@stop_name(route, gap.from)} to {@stop_name(route, gap.to)}"
 }

@@ -16,3 +16,4 @@
 .sign-in-again > .row { order: -1 }
 .sign-in-again::backdrop { background: var(--background) }
 fieldset[name=code] { display: contents }
+.pair { display: grid; gap: 1rem; align-items: start; grid-template-columns: 1fr 1fr }

@@ -31,7 +31,8 @@ test "only an officer can tell what a ranger's email address is" with scenarios 
   })
 }
 
-const only_for_officers = "/_calls/people/* /_calls/places/* except /_calls/places/park"
+const only_for_officers =
+  "/_calls/people/* /_calls/trails/* /_calls/places/* except /_calls/places/park"
 
 // This is called for each of two users, on one server. If the test can't make an export work, it
 // prints a line to add here, and a release waits for that.

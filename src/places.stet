@@ -2,7 +2,7 @@
 import calls { Edit, Seen }
 import unicode
 import server/backend { Staff, Tx }
-import ../share/park { Camp, District, Name, Park }
+import ../share/park { Camp, District, Name, Park, Trail }
 import ./state { State }
 
 export query park(db: State) -> Park by anyone { read_park(db) }
@@ -10,9 +10,11 @@ export query park(db: State) -> Park by anyone { read_park(db) }
 pub fn read_park(db: State) -> Park {
   districts = db.districts.all().map(row => District { id: row.key(), name: row.value() })
   camps = db.camps.all().map(row => shown_camp(row.key(), row.value()))
+  trails = db.trails.all().map(row => Trail { id: row.key(), route: row.value().route })
   Park {
     districts: districts.sorted_by(district => unicode.name_key(district.name)),
     camps: camps.sorted_by(camp => unicode.name_key(camp.name)),
+    trails: trails.sorted_by(trail => unicode.name_key(trail.route.name)),
   }
 }
 
@@ -104,5 +106,9 @@ export mutation change_camp(
 export mutation remove_camp(_: Staff, edit db: State, seen: Seen<Camp>) {
   id = seen.value.id
   seen.check_unchanged(camp(db, id))
+  if db.trails.all_with_key(it => it.camp, id).values().first() is some(trail) {
+    fail calls.invalid("That camp is on {trail.route.name}. Take it off the trail first.")
+  }
+
   db.camps.remove(id)
 }

@@ -4,6 +4,7 @@ import server/members
 import server/saved_state
 import server/store
 import ../share/park { Name }
+import ../share/route { Route }
 import ./roles { Role }
 
 pub type UserName = Text
@@ -16,10 +17,20 @@ pub CampIndexes is store.Indexes<Text, Camp> {
   fn add_keys(edit self, _id: Text, camp: Camp) { @district.add(camp.district_id) }
 }
 
+pub data Trail { route: Route } where route.gaps([]).is_empty()
+pub data TrailIndexes { camp: store.Index<Text> }
+
+pub TrailIndexes is store.Indexes<Text, Trail> {
+  fn add_keys(edit self, _id: Text, trail: Trail) {
+    for leg in trail.route.legs { @camp.add(leg.camp_id) }
+  }
+}
+
 pub type State {
-  pub names: store.Table<Text, UserName> = store.Table(),                           // by user id
-  pub districts: store.Table<Text, Name> = store.Table(),                           // by id
-  pub camps: store.Table<Text, Camp, store.InMemory, CampIndexes> = store.Table(),  // by id
+  pub names: store.Table<Text, UserName> = store.Table(),                              // by user id
+  pub districts: store.Table<Text, Name> = store.Table(),                              // by id
+  pub camps: store.Table<Text, Camp, store.InMemory, CampIndexes> = store.Table(),     // by id
+  pub trails: store.Table<Text, Trail, store.InMemory, TrailIndexes> = store.Table(),  // by id
 }
 
 pub State is store.Tables
@@ -43,7 +54,7 @@ pub State is saved_state.Stored {
   // This runs after every change, whichever mutation made it. If a rule is broken, nothing is
   // saved.
   fn rules(before: State, after: State, edit tx: saved_state.Tx) {
-    State { names, districts, camps } = after
+    State { names, districts, camps, trails } = after
     is_officer = tx.role >= Role.officer.rank()
 
     only_own_name = names.all_changes(before.names, (member_id, _, _) => member_id == tx.user_id)
@@ -51,6 +62,7 @@ pub State is saved_state.Stored {
 
     is_same_park = districts.all_changes(before.districts, (_, _, _) => false)
       and camps.all_changes(before.camps, (_, _, _) => false)
+      and trails.all_changes(before.trails, (_, _, _) => false)
     kept_park = tx.keeps_rule("only an officer changes the park", is_officer or is_same_park)
     proved require kept_park
   }
@@ -58,7 +70,7 @@ pub State is saved_state.Stored {
   // Each reference takes two rules, since saving one row can break it, and so can removing the
   // other.
   fn invariants(before: State, after: State, edit checks: saved_state.Checks) {
-    State { districts, camps, .. } = after
+    State { districts, camps, trails, .. } = after
 
     has_district =
       camps.all_new_values(before.camps, camp => camp.district_id, id => districts.has(id))
@@ -69,5 +81,18 @@ pub State is saved_state.Stored {
     })
 
     checks.guard_rule("a district that's in use isn't removed", no_district_is_missed)
+
+    has_camps = trails.all_new_values(
+      before.trails,
+      trail => trail.route.legs,
+      legs => legs.all(leg => camps.has(leg.camp_id)),
+    )
+    checks.guard_rule("a trail's camps exist", has_camps)
+
+    no_camp_is_missed = camps.all_changes(before.camps, (id, _, _) => {
+      camps.has(id) or trails.count_by(it => it.camp, id) == 0
+    })
+
+    checks.guard_rule("a camp that's in use isn't removed", no_camp_is_missed)
   }
 }

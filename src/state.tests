@@ -1,12 +1,15 @@
 // These tests break each rule on purpose. The mutations never do, so nothing else would notice if a
 // rule were weakened or removed.
 
+import ../share/route { route_of }
+
 // Olive is the officer.
 fn sample_state() -> State {
   var sample = State {}
   sample.districts.insert("north", "North")
   sample.districts.insert("south", "South")
   sample.camps.insert("lake", Camp { name: "Lake", district_id: "north" })
+  sample.trails.insert("crest", Trail { route: route_of(12, [(7, "lake")], 7) })
   sample
 }
 
@@ -31,10 +34,17 @@ test "only an officer changes the park" {
   moved = Camp { name: "Lake", district_id: "south" }
   expect broken_rule("olive", db => db.camps.put("lake", moved)) == ""
   expect broken_rule("ann", db => db.camps.put("lake", moved)).contains("changes the park")
+  expect broken_rule("ann", db => db.trails.remove("crest")).contains("changes the park")
 }
 
 test "a camp always has its district" {
   lost = Camp { name: "Lake", district_id: "east" }
   expect broken_rule("olive", db => db.camps.put("lake", lost)).contains("is in a district")
   expect broken_rule("olive", db => db.districts.remove("north")).contains("that's in use")
+}
+
+test "a trail always has its camps" {
+  lost = Trail { route: route_of(12, [(7, "ridge")], 7) }
+  expect broken_rule("olive", db => db.trails.put("crest", lost)).contains("camps exist")
+  expect broken_rule("olive", db => db.camps.remove("lake")).contains("that's in use")
 }

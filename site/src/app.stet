@@ -7,6 +7,8 @@ import ./park_screen
 import ./people_screen
 import ./reset_screens
 import ./sign_in { SignInForm }
+import ./trail_editor
+import ./trails_screen
 
 const config = site.Config {}
 

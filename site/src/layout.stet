@@ -34,6 +34,7 @@ pub view Shell(children: view()) in Layout {
     <header>
       <a class="brand" href="/"><Icon name={icons.tent_tree}/>"Resting the Campsites"</a>
       <nav>
+        <a href="/trails" aria-current={current("trails")}><Icon name={icons.route}/>"Trails"</a>
         if @me?.is_officer == true {
           <a href="/park" aria-current={current("park")}><Icon name={icons.trees}/>"Park"</a>
           <a href="/people" aria-current={current("people")}><Icon name={icons.users}/>"People"</a>
