@@ -1,4 +1,5 @@
 // The park's places, which anyone may see.
+import ./days { Day }
 import ./gaps { Gap }
 import ./route { Route }
 
@@ -12,7 +13,13 @@ pub data Camp { key id: Text, name: Name, district_id: Text }
 pub data Trail { key id: Text, route: Route }
 
 // Each list is in the order of its names.
-pub data Park { districts: List<District>, camps: List<Camp>, trails: List<Trail> }
+pub data Park {
+  name: Name,
+  today: Day,
+  districts: List<District>,
+  camps: List<Camp>,
+  trails: List<Trail>,
+}
 
 pub fn Park.camps_in(self, district_id: Str) -> List<Camp> {
   @camps.filter(camp => camp.district_id == district_id)

@@ -1,9 +1,11 @@
 import server/access_test { Customer }
 import server/scenarios { anonymous }
 import server/two_worlds
+import ../share/route { Route, route_of }
 import ./account { joined, signed_in }
 import ./main { play }
 import ./people { invited }
+import ./trails
 
 // This fails if a user can see or change what's another's, or use what's only for officers. It
 // finds each export by itself. What the app is meant to share is listed here.
@@ -31,8 +33,7 @@ test "only an officer can tell what a ranger's email address is" with scenarios 
   })
 }
 
-const only_for_officers =
-  "/_calls/people/* /_calls/trails/* /_calls/places/* except /_calls/places/park"
+const only_for_officers = "/_calls/people/* /_calls/park_settings/* /_calls/trails/* /_calls/places/* except /_calls/places/park"
 
 // This is called for each of two users, on one server. If the test can't make an export work, it
 // prints a line to add here, and a release waits for that.
@@ -40,6 +41,7 @@ fn set_up_users(name: Str) -> Customer {
   (user, signed_out, officer) = (joined(name), joined("old-{name}"), signed_in("admin"))
   expect signed_out.post("/_calls/sign_out", "").status() == 204
   (leaver, leaver_id) = invited("left-{name}", :officer)
+  _ = officer.send(Server.trails.add(Route { ..route_of(12, [], 5), name: "Trail of {name}" }))
   Customer {
     people: [user],
     staff: [copy officer],  // They may see every user's data.

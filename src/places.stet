@@ -1,17 +1,19 @@
 // The park's districts and camps. Anyone may read them, and an officer keeps them up to date.
 import calls { Edit, Seen }
 import unicode
-import server/backend { Staff, Tx }
+import server/backend { Now, Staff, Tx }
 import ../share/park { Camp, District, Name, Park, Trail }
 import ./state { State }
 
-export query park(db: State) -> Park by anyone { read_park(db) }
+export query park(db: State, now: Now) -> Park by anyone { read_park(db, now) }
 
-pub fn read_park(db: State) -> Park {
+pub fn read_park(db: State, now: Moment) -> Park {
   districts = db.districts.all().map(row => District { id: row.key(), name: row.value() })
   camps = db.camps.all().map(row => shown_camp(row.key(), row.value()))
   trails = db.trails.all().map(row => Trail { id: row.key(), route: row.value().route })
   Park {
+    name: db.settings.name,
+    today: db.today(now),
     districts: districts.sorted_by(district => unicode.name_key(district.name)),
     camps: camps.sorted_by(camp => unicode.name_key(camp.name)),
     trails: trails.sorted_by(trail => unicode.name_key(trail.route.name)),

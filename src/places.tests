@@ -36,7 +36,7 @@ test "anyone can read the park, but only an officer can change it" with test_tab
 
     ann = joined("ann")
     expect ann.send(adding) fails e and e.message == "You don't have permission to do that."
-    expect ann.open_tab("/park").is_visible("Only a permit officer can change the park.")
+    expect ann.open_tab("/park").is_visible("You don't have permission to do that.")
   })
 }
 

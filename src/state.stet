@@ -1,14 +1,20 @@
 // What the server saves, and the rules that every change has to follow. access.stet says who may
 // see what.
+import time
+import tzdata
 import server/members
 import server/saved_state
 import server/store
+import ../share/days { Day }
 import ../share/park { Name }
 import ../share/route { Route }
 import ./roles { Role }
 
 pub type UserName = Text
   where not it.is_blank() and it.char_count() <= 100, "Enter a name of up to 100 characters."
+
+// With no time zone, the park is in UTC.
+pub data Settings { name: Name = "Backcountry closures", time_zone: Text? = none }
 
 pub data Camp { name: Name, district_id: Text }
 pub data CampIndexes { district: store.Index<Text> }
@@ -27,6 +33,7 @@ pub TrailIndexes is store.Indexes<Text, Trail> {
 }
 
 pub type State {
+  pub settings: Settings = Settings {},
   pub names: store.Table<Text, UserName> = store.Table(),                              // by user id
   pub districts: store.Table<Text, Name> = store.Table(),                              // by id
   pub camps: store.Table<Text, Camp, store.InMemory, CampIndexes> = store.Table(),     // by id
@@ -34,6 +41,11 @@ pub type State {
 }
 
 pub State is store.Tables
+
+pub fn State.today(self, now: Moment) -> Day {
+  zone = tzdata.load(@settings.time_zone else "UTC")
+  (zone?.to_local(now).date else time.date(now)).day_number()
+}
 
 pub const database = saved_state.Database<State>.new()
 
@@ -54,13 +66,14 @@ pub State is saved_state.Stored {
   // This runs after every change, whichever mutation made it. If a rule is broken, nothing is
   // saved.
   fn rules(before: State, after: State, edit tx: saved_state.Tx) {
-    State { names, districts, camps, trails } = after
+    State { settings, names, districts, camps, trails } = after
     is_officer = tx.role >= Role.officer.rank()
 
     only_own_name = names.all_changes(before.names, (member_id, _, _) => member_id == tx.user_id)
     tx.guard_rule("only an officer can set someone else's name", is_officer or only_own_name)
 
-    is_same_park = districts.all_changes(before.districts, (_, _, _) => false)
+    is_same_park = settings == before.settings
+      and districts.all_changes(before.districts, (_, _, _) => false)
       and camps.all_changes(before.camps, (_, _, _) => false)
       and trails.all_changes(before.trails, (_, _, _) => false)
     kept_park = tx.keeps_rule("only an officer changes the park", is_officer or is_same_park)

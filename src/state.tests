@@ -34,6 +34,7 @@ test "only an officer changes the park" {
   moved = Camp { name: "Lake", district_id: "south" }
   expect broken_rule("olive", db => db.camps.put("lake", moved)) == ""
   expect broken_rule("ann", db => db.camps.put("lake", moved)).contains("changes the park")
+  expect broken_rule("ann", db => { db.settings.name = "Mine" }).contains("changes the park")
   expect broken_rule("ann", db => db.trails.remove("crest")).contains("changes the park")
 }
 

@@ -1,7 +1,7 @@
 // An officer enters the long trails. Everyone reads them as part of the park.
 import calls { Edit, Seen }
-import server/backend { Staff, Tx }
-import ../share/park { Trail }
+import server/backend { Now, Staff, Tx }
+import ../share/park { Park, Trail }
 import ../share/route { max_legs, Route }
 import ./places
 import ./state { State }
@@ -10,7 +10,7 @@ fn saved_route(db: State, id: Str) -> Route {
   db.trails.get(id)?.route else fail calls.not_found("That trail has been removed.")
 }
 
-fn save(edit db: State, id: Str, entered: Route) {
+fn save(edit db: State, now: Moment, id: Str, entered: Route) {
   if entered.legs.size > max_legs {
     fail calls.invalid("A trail can have up to {max_legs} camps.")
   }
@@ -18,14 +18,14 @@ fn save(edit db: State, id: Str, entered: Route) {
   for leg in entered.legs { _ = places.camp(db, leg.camp_id) }
   others = db.trails.all().to_list().filter(row => row.0 != id)
   places.check_name_is_free(entered.name, others.map(row => Text(row.1.route.name)))
-  check_is_walkable(db, entered)
+  check_is_walkable(places.read_park(db, now), entered)
   db.trails.put(id, state.Trail { route: entered })
 }
 
 // Such a trail would be unusable on every date, with no closure to blame. It's most likely a typo.
-fn check_is_walkable(db: State, entered: Route) {
+fn check_is_walkable(park: Park, entered: Route) {
   gap = entered.gaps([]).first() else return
-  stretch = places.read_park(db).stretch_name(entered, gap)
+  stretch = park.stretch_name(entered, gap)
   length = entered.distance_text(entered.length_of(gap))
   fail calls.invalid(
     "{stretch} is {length}, which is more than a day's walk even with every camp open."
@@ -37,13 +37,13 @@ export query route(_: Staff, db: State, id: Text) -> Route { saved_route(db, id)
 
 export mutation add(_: Staff, edit db: State, edit tx: Tx, entered: Route) -> Text {
   id = tx.new_id()
-  save(edit db, id, entered)
+  save(edit db, tx.now, id, entered)
   id
 }
 
-export mutation change(_: Staff, edit db: State, id: Text, edited: Edit<Route>) -> Route {
+export mutation change(_: Staff, edit db: State, now: Now, id: Text, edited: Edit<Route>) -> Route {
   entered = edited.over(saved_route(db, id))
-  save(edit db, id, entered)
+  save(edit db, now, id, entered)
   entered
 }
 

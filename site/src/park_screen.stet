@@ -4,21 +4,17 @@ import editing { Draft }
 import icons { Icon }
 import widgets/dialog
 import ../../share/park { District, Park }
-import ../../src/account
+import ../../src/park_settings
 import ../../src/places
 import ./camp_forms { CampRow, NewCampForm }
 import ./layout { Field, Shell }
+import ./settings_form { SettingsForm }
 
 view ParkScreen() at "/park" in Shell {
   live park = await Server.places.park()
-  live me = await Server.account.me()
+  live settings = await Server.park_settings.details()
 
   <title>"Park"</title>
-  if @me?.is_officer != true {
-    <h1>"Only a permit officer can change the park."</h1>
-    return
-  }
-
   <header>
     <hgroup>
       <h1>"Districts and camps"</h1><p>"Each camp is rested by its district's rangers."</p>
@@ -31,6 +27,10 @@ view ParkScreen() at "/park" in Shell {
   <div class="cards">
     for district in @park.districts { <DistrictCard park={@park} district={district}/> }
   </div>
+  <section>
+    <h2>"Settings"</h2>
+    <SettingsForm details={@settings} today={@park.today}/>
+  </section>
 }
 
 view NewDistrictForm() {
