@@ -25,7 +25,11 @@ pub fn Park.camps_in(self, district_id: Str) -> List<Camp> {
   @camps.filter(camp => camp.district_id == district_id)
 }
 
-// The server never removes a camp that a trail or a closure refers to.
+// The server never removes a district or a camp while anything refers to it.
+pub fn Park.district_name(self, id: Str) -> Text {
+  @districts.first_where(district => district.id == id)?.name else panic("there's no such district")
+}
+
 pub fn Park.camp(self, id: Str) -> Camp {
   @camps.first_where(camp => camp.id == id) else panic("there's no such camp")
 }

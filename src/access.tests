@@ -27,8 +27,8 @@ test "only an officer can tell what a ranger's email address is" with scenarios 
     _ = worlds.secretly_either(
       owner: admin,
       outsiders: [bo, anonymous()],
-      () => admin.post_call(Server.people.invite("Ann", "ann@example.com", :ranger)),
-      () => admin.post_call(Server.people.invite("Ann", "amy@example.com", :ranger)),
+      () => admin.post_call(Server.people.invite("Ann", "ann@example.com", :ranger, none)),
+      () => admin.post_call(Server.people.invite("Ann", "amy@example.com", :ranger, none)),
     )
   })
 }

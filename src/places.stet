@@ -59,6 +59,10 @@ export mutation remove_district(_: Staff, edit db: State, seen: Seen<District>) 
     fail calls.invalid("That district still has camps. Move or remove them first.")
   }
 
+  if db.postings.count_by(it => it.district, id) > 0 {
+    fail calls.invalid("Someone is still posted to that district. Move them first, under People.")
+  }
+
   db.districts.remove(id)
 }
 

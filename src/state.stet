@@ -32,9 +32,18 @@ pub TrailIndexes is store.Indexes<Text, Trail> {
   }
 }
 
+pub data Posting { district_id: Text }
+pub data PostingIndexes { district: store.Index<Text> }
+
+pub PostingIndexes is store.Indexes<Text, Posting> {
+  fn add_keys(edit self, _id: Text, posting: Posting) { @district.add(posting.district_id) }
+}
+
 pub type State {
   pub settings: Settings = Settings {},
-  pub names: store.Table<Text, UserName> = store.Table(),                              // by user id
+  pub names: store.Table<Text, UserName> = store.Table(),  // by user id
+  // by user id
+  pub postings: store.Table<Text, Posting, store.InMemory, PostingIndexes> = store.Table(),
   pub districts: store.Table<Text, Name> = store.Table(),                              // by id
   pub camps: store.Table<Text, Camp, store.InMemory, CampIndexes> = store.Table(),     // by id
   pub trails: store.Table<Text, Trail, store.InMemory, TrailIndexes> = store.Table(),  // by id
@@ -66,7 +75,7 @@ pub State is saved_state.Stored {
   // This runs after every change, whichever mutation made it. If a rule is broken, nothing is
   // saved.
   fn rules(before: State, after: State, edit tx: saved_state.Tx) {
-    State { settings, names, districts, camps, trails } = after
+    State { settings, names, postings, districts, camps, trails } = after
     is_officer = tx.role >= Role.officer.rank()
 
     only_own_name = names.all_changes(before.names, (member_id, _, _) => member_id == tx.user_id)
@@ -75,6 +84,7 @@ pub State is saved_state.Stored {
     is_same_park = settings == before.settings
       and districts.all_changes(before.districts, (_, _, _) => false)
       and camps.all_changes(before.camps, (_, _, _) => false)
+      and postings.all_changes(before.postings, (_, _, _) => false)
       and trails.all_changes(before.trails, (_, _, _) => false)
     kept_park = tx.keeps_rule("only an officer changes the park", is_officer or is_same_park)
     proved require kept_park
@@ -83,14 +93,22 @@ pub State is saved_state.Stored {
   // Each reference takes two rules, since saving one row can break it, and so can removing the
   // other.
   fn invariants(before: State, after: State, edit checks: saved_state.Checks) {
-    State { districts, camps, trails, .. } = after
+    State { postings, districts, camps, trails, .. } = after
 
     has_district =
       camps.all_new_values(before.camps, camp => camp.district_id, id => districts.has(id))
     checks.guard_rule("a camp is in a district", has_district)
 
+    is_posted = postings.all_new_values(
+      before.postings,
+      posting => posting.district_id,
+      id => districts.has(id),
+    )
+    checks.guard_rule("a posting is to a district", is_posted)
+
     no_district_is_missed = districts.all_changes(before.districts, (id, _, _) => {
-      districts.has(id) or camps.count_by(it => it.district, id) == 0
+      districts.has(id)
+        or camps.count_by(it => it.district, id) + postings.count_by(it => it.district, id) == 0
     })
 
     checks.guard_rule("a district that's in use isn't removed", no_district_is_missed)

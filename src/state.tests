@@ -3,11 +3,13 @@
 
 import ../share/route { route_of }
 
-// Olive is the officer.
+// Olive is the officer. Ann is posted to the district that has the lake, and Bo to the other.
 fn sample_state() -> State {
   var sample = State {}
   sample.districts.insert("north", "North")
   sample.districts.insert("south", "South")
+  sample.postings.insert("ann", Posting { district_id: "north" })
+  sample.postings.insert("bo", Posting { district_id: "south" })
   sample.camps.insert("lake", Camp { name: "Lake", district_id: "north" })
   sample.trails.insert("crest", Trail { route: route_of(12, [(7, "lake")], 7) })
   sample
@@ -35,6 +37,8 @@ test "only an officer changes the park" {
   expect broken_rule("olive", db => db.camps.put("lake", moved)) == ""
   expect broken_rule("ann", db => db.camps.put("lake", moved)).contains("changes the park")
   expect broken_rule("ann", db => { db.settings.name = "Mine" }).contains("changes the park")
+  expect broken_rule("bo", db => db.postings.put("bo", Posting { district_id: "north" }))
+    .contains("changes the park")
   expect broken_rule("ann", db => db.trails.remove("crest")).contains("changes the park")
 }
 
@@ -48,4 +52,10 @@ test "a trail always has its camps" {
   lost = Trail { route: route_of(12, [(7, "ridge")], 7) }
   expect broken_rule("olive", db => db.trails.put("crest", lost)).contains("camps exist")
   expect broken_rule("olive", db => db.camps.remove("lake")).contains("that's in use")
+}
+
+test "a posting always has its district" {
+  lost = Posting { district_id: "east" }
+  expect broken_rule("olive", db => db.postings.put("bo", lost)).contains("is to a district")
+  expect broken_rule("olive", db => db.districts.remove("south")).contains("that's in use")
 }
