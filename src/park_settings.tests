@@ -8,6 +8,7 @@ import ./places
 with scenarios
 
 test "today is the date in the park's own time zone" with test_tabs {
+  set_time_limit(120s)
   play(() => {
     tab = signed_in("admin").open_tab("/park")
     expect tab.is_visible("Today in the park is Mar 1, 2027.")

@@ -1,0 +1,70 @@
+// A closure has what its district plans, and what the permit office has published. Those differ
+// until the office has caught up.
+import time
+import ./days { Day, Span }
+
+pub type Reason = Text
+  where not it.is_blank() and it.char_count() <= 200, "Give a reason, in up to 200 characters."
+
+// The first and last nights that a camp is closed, and what visitors are told.
+pub data Terms { first: time.Date, last: time.Date, reason: Reason }
+  where first <= last, "The last night can't be before the first."
+
+pub fn Terms.span(self) -> Span {
+  Span { first: @first.day_number(), last: @last.day_number() }
+}
+
+pub data Closure { key id: Text, camp_id: Text, planned: Terms?, published: Terms? }
+  where planned is not none or published is not none
+
+pub table Status | label: Str {
+  planned        | "Not published"
+  published      | "Published"
+  changed        | "Change not published"
+  canceled       | "Cancellation not published"
+}
+
+pub fn Closure.status(self) -> Status {
+  if @published is none { return :planned }
+  if @planned is none { return :canceled }
+  if @planned == @published { :published } else { :changed }
+}
+
+// The plan, or if that's been canceled, what's still published.
+pub fn Closure.terms(self) -> Terms { @planned else @published else never }
+
+// Until a change is published, visitors go by the old dates, so both count.
+pub fn Closure.spans(self) -> List<Span> {
+  var spans: List<Span> = [@terms().span()]
+  if @published is some(terms) and terms.span() != spans[0] { spans.push(terms.span()) }
+  spans
+}
+
+pub fn Closure.closes_on(self, day: Day) -> Bool {
+  (@planned is some(plan) and plan.span().has(day))
+    or (@published is some(notice) and notice.span().has(day))
+}
+
+pub fn Closure.is_over(self, today: Day) -> Bool { @spans().all(span => span.last < today) }
+
+// The closure as a visitor sees it.
+pub fn Closure.as_published(self) -> Closure? {
+  terms = try @published
+  Closure { id: @id, camp_id: @camp_id, planned: terms, published: terms }
+}
+
+// The ids of the camps that are closed on this day.
+pub fn closed_camps(closures: [Closure], day: Day) -> List<Text> {
+  claim every closure in closures {
+    if closure.closes_on(day) { result.has(closure.camp_id) }
+  }
+
+  claim every id in result {
+    any closure in closures { closure.camp_id == id and closure.closes_on(day) }
+  }
+
+  closures.filter(closure => closure.closes_on(day)).map(closure => closure.camp_id)
+}
+
+// The nights that can be planned, which go five years ahead.
+pub fn horizon(today: Day) -> Span { Span { first: today, last: today + 1826 } }

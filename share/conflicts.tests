@@ -1,0 +1,102 @@
+import ./closure { plan_of, terms_of }
+import ./route { Route, route_of }
+
+// Any one camp on Crest can close, apart from b. River shares c, and can't do without both c and e.
+pub fn small_park() -> Park {
+  crest = route_of(12, [(5, "a"), (7, "b"), (5.1, "c"), (4, "d")], 8)
+  river = route_of(10, [(4, "c"), (5, "e"), (3, "f")], 3)
+  trails: List<Trail> = [Trail { id: "crest", route: crest }, Trail { id: "river", route: river }]
+  Park { name: "Park", today: 5, districts: [], camps: [], trails }
+}
+
+fn summary(closures: [Closure], from: Day) -> List<Text> {
+  in_park(small_park(), closures, from).map(it => {
+    "{it.trail_id} {it.gap.from}-{it.gap.to} on {it.span.first}-{it.span.last} by {it.closure_ids.join(" ")}"
+  })
+}
+
+test "a conflict lasts just while its closures overlap" {
+  closures = [plan_of("D", "d", 15, 30), plan_of("C", "c", 10, 20)]
+  expect summary(closures, 0) == ["crest 2-5 on 15-20 by C D"]
+  expect summary(closures, 18) == ["crest 2-5 on 18-20 by C D"]
+  expect summary(closures, 21).is_empty()
+  expect summary([plan_of("D", "d", 21, 30), plan_of("C", "c", 10, 20)], 0).is_empty()
+  expect summary([], 0).is_empty()
+}
+
+test "a closure elsewhere on the trail isn't blamed, and doesn't cut a conflict in two" {
+  closures = [plan_of("C", "c", 10, 20), plan_of("D", "d", 10, 20), plan_of("A", "a", 12, 14)]
+  expect summary(closures, 0) == ["crest 2-5 on 10-20 by C D"]
+}
+
+test "a shared camp can break two trails, and a wider gap is a new conflict" {
+  closures = [plan_of("C", "c", 10, 20), plan_of("E", "e", 20, 25), plan_of("B", "b", 8, 11)]
+  expect summary(closures, 0)
+    == ["crest 1-3 on 8-9 by B", "crest 1-4 on 10-11 by B C", "river 0-3 on 20-20 by C E"]
+}
+
+test "a trial is only blamed for the gaps that its camp is in" {
+  others = [plan_of("B", "b", 10, 12), plan_of("E", "e", 14, 30)]
+  expect caused_by(small_park(), others, "f", terms_of(10, 13)).is_empty()
+  expect caused_by(small_park(), others, "c", terms_of(13, 15)).map(it => (it.trail_id, it.span))
+    == [("river", Span { first: 14, last: 15 })]
+}
+
+test "a warning covers the same gap on the same days, or on fewer" {
+  shown = Conflict {
+    trail_id: "crest",
+    gap: Gap { from: 1, to: 3 },
+    span: Span { first: 5, last: 9 },
+    closure_ids: [],
+  }
+
+  expect Conflict { ..shown, span: Span { first: each(5, 6), last: 9 } }.is_among([shown])
+  expect not Conflict { ..shown, span: Span { first: 4, last: 9 } }.is_among([shown])
+  expect not Conflict { ..shown, span: Span { first: 5, last: 10 } }.is_among([shown])
+  expect not Conflict { ..shown, gap: Gap { from: 1, to: 4 } }.is_among([shown])
+  expect not Conflict { ..shown, trail_id: "river" }.is_among([shown])
+}
+
+// ## Against a plain model
+
+pub type SmallDay = Int where 0 <= it <= 20
+pub type SmallCamp = a | b | c | d | e | f
+pub data Drawn { camp: SmallCamp, first: SmallDay, extra: SmallDay, published_first: SmallDay? }
+
+pub fn closures_from(drawn: [Drawn]) -> List<Closure> {
+  List.filled_by(min(drawn.size, 8), i => Closure {
+    ..plan_of("{i}", drawn[i].camp.name, drawn[i].first, drawn[i].first + drawn[i].extra),
+    published: drawn[i].published_first.map(first => terms_of(first, first + 3)),
+  })
+}
+
+// Walks the trail, and gives the ids of the closures in each stretch that took more than a day.
+pub fn walk(route: Route, closures: [Closure], day: Day) -> List<List<Text>> {
+  var too_long = List<List<Text>>(), passed = List<Text>(), walked = 0
+  for leg in route.legs {
+    walked += leg.distance.units
+    here =
+      closures.filter(it => it.camp_id == leg.camp_id and it.spans().any(span => span.has(day)))
+    for closure in here { passed.push(closure.id) }
+    if not here.is_empty() { continue }
+    if walked > route.day_limit.units { too_long.push(passed) }
+    (passed, walked) = ([], 0)
+  }
+
+  if walked + route.last_leg.units > route.day_limit.units { too_long.push(passed) }
+  too_long
+}
+
+test "the conflicts are what a walker would find on each day" (drawn: List<Drawn>, from: SmallDay) {
+  (park, closures) = (small_park(), closures_from(drawn))
+  found = in_park(park, closures, from)
+  for trail in park.trails {
+    for day in 0..45 {
+      listed = found
+        .filter(it => it.trail_id == trail.id and it.span.has(day))
+        .sorted_by(it => it.gap.from)
+      expect listed.map(it => it.closure_ids)
+        == if day < from { [] } else { walk(trail.route, closures, day) }
+    }
+  }
+}
