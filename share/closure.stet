@@ -68,3 +68,10 @@ pub fn closed_camps(closures: [Closure], day: Day) -> List<Text> {
 
 // The nights that can be planned, which go five years ahead.
 pub fn horizon(today: Day) -> Span { Span { first: today, last: today + 1826 } }
+
+// The dates of another plan for this camp that shares a night with `span`, if there is one.
+pub fn clash(others: [Closure], camp_id: Str, span: Span) -> Span? {
+  plans =
+    others.filter(other => other.camp_id == camp_id).filter_map(other => other.planned?.span())
+  plans.first_where(planned => planned.overlaps(span))
+}

@@ -34,6 +34,10 @@ pub fn Park.camp(self, id: Str) -> Camp {
   @camps.first_where(camp => camp.id == id) else panic("there's no such camp")
 }
 
+pub fn Park.trail(self, id: Str) -> Trail {
+  @trails.first_where(trail => trail.id == id) else panic("there's no such trail")
+}
+
 // `stop` is an index into the route's `stops`.
 pub fn Park.stop_name(self, route: Route, stop: Size) -> Text {
   if stop == 0 { return route.start }

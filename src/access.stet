@@ -1,6 +1,86 @@
 // Who may see and do what. An export that takes `Staff` is for officers alone. Every other test of
 // who the caller is belongs here.
+import calls
 import server/backend { User }
-import ./roles
+import server/private_rows { Private }
+import ../share/closure { Closure }
+import ./roles { Role }
+import ./state { Notice, State }
 
-pub fn is_officer(user: User) -> Bool { roles.with_rank(user.role) is :officer }
+pub fn is_officer(user: User) -> Bool { user.role >= Role.officer.rank() }
+
+// An account alone isn't enough, so a ranger who has been taken off their district sees no plans.
+pub fn sees_plans(db: State, user: User) -> Bool { is_officer(user) or db.postings.has(user.id) }
+
+pub fn check_sees_plans(db: State, user: User) {
+  if not sees_plans(db, user) {
+    fail calls.forbidden(
+      "You'll see the plans once the permit office has posted you to a district."
+    )
+  }
+}
+
+// This is the only way for an export to look inside a private row.
+pub fn open<T>(db: State, user: User, stored: Private<T>) -> read T {
+  from stored
+  claim succeeds == (user.role >= Role.officer.rank() or db.postings.row(user.id) is not none)
+
+  check_sees_plans(db, user)
+  stored.read(private_rows.read_as(stored.owner)) else never
+}
+
+// ## Reading closures
+
+// What a visitor sees.
+pub fn published_closures(db: State) -> List<Closure> {
+  claim every shown in result {
+    shown.published is some(terms)
+      and shown.planned == terms
+      and db.notices.row(shown.id) == Notice { camp_id: shown.camp_id, terms }
+  }
+
+  db.notices.all().to_list().map(((id, notice)) => Closure {
+    id,
+    camp_id: notice.camp_id,
+    planned: notice.terms,
+    published: notice.terms,
+  })
+}
+
+// What staff see.
+pub fn all_closures(db: State, user: User) -> List<Closure> {
+  check_sees_plans(db, user)
+  canceled = db.notices.all().keys().filter(id => not db.plans.has(id))
+  (db.plans.all().keys() + canceled).map(id => closure(db, user, id))
+}
+
+pub fn closure(db: State, user: User, id: Str) -> Closure {
+  check_sees_plans(db, user)
+  notice = db.notices.get(id)
+  if db.plans.get(id) is some(plan) {
+    planned = open(db, user, plan).terms
+    return Closure { id, camp_id: plan.owner, planned, published: notice?.terms }
+  }
+
+  Notice { camp_id, terms } = notice else fail calls.not_found("That closure has been canceled.")
+  Closure { id, camp_id, planned: none, published: terms }
+}
+
+// ## Changing closures
+
+pub fn check_may_close(db: State, user_id: Str, camp_id: Str) {
+  // The rules would hold if everyone were refused, so this also says who is let through.
+  claim succeeds
+    == (db.camps.row(camp_id) is some(camp)
+      and db.postings.row(user_id)?.district_id == camp.district_id)
+
+  if not db.camps.has(camp_id) { fail calls.not_found("That camp has been removed.") }
+  if not db.is_posted_at(user_id, camp_id) {
+    fail calls.forbidden("Only the rangers of a camp's own district can plan its closures.")
+  }
+}
+
+// The page offers what this allows.
+pub fn camps_to_close(db: State, user: User) -> List<Text> {
+  db.camps.all().keys().filter(id => db.is_posted_at(user.id, id))
+}

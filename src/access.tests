@@ -3,9 +3,12 @@ import server/scenarios { anonymous }
 import server/two_worlds
 import ../share/route { Route, route_of }
 import ./account { joined, signed_in }
+import ./fixtures { nights }
 import ./main { play }
 import ./people { invited }
 import ./trails
+import ./places
+import ./plans
 
 // This fails if a user can see or change what's another's, or use what's only for officers. It
 // finds each export by itself. What the app is meant to share is listed here.
@@ -15,6 +18,7 @@ test "each route keeps users apart" with scenarios {
     :shared("/_calls/account/join"),
     :shared("/_calls/reset/*"),
     :shared("/_calls/places/park"),
+    :shared("/_calls/calendar/*"),
   ])
 }
 
@@ -33,20 +37,31 @@ test "only an officer can tell what a ranger's email address is" with scenarios 
   })
 }
 
+const only_for_staff = "/_calls/plans/* /_calls/calendar/staff_board"
+
 const only_for_officers = "/_calls/people/* /_calls/park_settings/* /_calls/trails/* /_calls/places/* except /_calls/places/park"
 
-// This is called for each of two users, on one server. If the test can't make an export work, it
-// prints a line to add here, and a release waits for that.
+// This is called for each of two rangers, who have a district each. If the test can't make an
+// export work, it prints a line to add here, and a release waits for that.
 fn set_up_users(name: Str) -> Customer {
-  (user, signed_out, officer) = (joined(name), joined("old-{name}"), signed_in("admin"))
+  officer = signed_in("admin")
+  district = officer.send(Server.places.add_district("District of {name}"))
+  camp = officer.send(Server.places.add_camp(district, "Camp of {name}"))
+  _ = officer.send(Server.places.add_camp(district, "Spare camp of {name}"))
+  route = route_of(12, [(3, camp), (3, camp)], 5)
+  _ = officer.send(Server.trails.add(Route { ..route, name: "Trail of {name}", unit: :kilometers }))
+
+  (ranger, _) = invited(name, :ranger, district)
+  _ = ranger.send(Server.plans.add(camp, [], nights("07-01", "07-09", "Reason of {name}")))
+
+  (unposted, signed_out) = (joined("unposted-{name}"), joined("old-{name}"))
   expect signed_out.post("/_calls/sign_out", "").status() == 204
-  (leaver, leaver_id) = invited("left-{name}", :officer)
-  _ = officer.send(Server.trails.add(Route { ..route_of(12, [], 5), name: "Trail of {name}" }))
+  (leaver, leaver_id) = invited("left-{name}", :officer, district)
   Customer {
-    people: [user],
-    staff: [copy officer],  // They may see every user's data.
+    people: [ranger],
+    staff: [copy officer],
     staff_only: [only_for_officers],
-    refused: [(signed_out, "/_calls/account/change_password")],
+    refused: [(signed_out, only_for_staff), (unposted, only_for_staff)],
     leavers: [(leaver, officer.new_call(Server.people.set_disabled(leaver_id, true)))],
   }
 }

@@ -10,12 +10,18 @@ pub type UserName = state.UserName
 
 pub fn name_of(db: State, user_id: Str) -> Text { db.names.get(user_id) else "" }
 
-pub data Me { name: Text, is_officer: Bool }
+// `camp_ids` has the camps whose closures they may plan.
+pub data Me { name: Text, is_officer: Bool, sees_plans: Bool, camp_ids: List<Text> }
 
 // Gives none to a visitor.
 export query me(user: User?, db: State) -> Me? by anyone {
   member = try user
-  Me { name: name_of(db, member.id), is_officer: access.is_officer(member) }
+  Me {
+    name: name_of(db, member.id),
+    is_officer: access.is_officer(member),
+    sees_plans: access.sees_plans(db, member),
+    camp_ids: access.camps_to_close(db, member),
+  }
 }
 
 // The page calls this twice: the first call mails a code, and the second brings it. Without that, a

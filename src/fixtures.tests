@@ -1,14 +1,21 @@
 // The small park that the scenes share.
 //
 //     Crest, 12 a day:  West -5- Aspen -6- Birch -5- Cedar -6- Dune -5- East
-//     River, 10 a day:  Bridge -4- Cedar -7- Elm -3- Falls
+//     River, 10 a day:  Bridge -4- Cedar -5- Elm -6- Falls
 //
 // Aspen and Birch are in North, and the others are in South. Any one camp on Crest can close, but
-// no two neighbors. Closing Cedar breaks River by itself.
+// no two neighbors. Closing Elm breaks River by itself.
+import calls
+import time
 import server/scenarios { TestClient }
+import ../share/closure { Closure, Terms }
+import ../share/conflicts
 import ../share/route { Route, route_of }
 import ./account { signed_in }
+import ./calendar
+import ./people { invited }
 import ./places
+import ./plans
 import ./trails
 
 pub data TestPark { officer: TestClient, ids: Map<Text, Text> }
@@ -36,7 +43,7 @@ pub fn park_with_trails() -> TestPark {
   (dune, elm) = (park.id("Dune"), park.id("Elm"))
   crest = route_of(12, [(5, aspen), (6, birch), (5, cedar), (6, dune)], 5)
   river = Route {
-    ..route_of(10, [(4, cedar), (7, elm)], 3),
+    ..route_of(10, [(4, cedar), (5, elm)], 6),
     name: "River",
     start: "Bridge",
     finish: "Falls",
@@ -45,4 +52,35 @@ pub fn park_with_trails() -> TestPark {
   park.ids["Crest"] = park.officer.send(Server.trails.add(crest))
   park.ids["River"] = park.officer.send(Server.trails.add(river))
   park
+}
+
+// The park, with Ann posted to North and Bo to South.
+pub fn staffed_park() -> (TestPark, TestClient, TestClient) {
+  park = park_with_trails()
+  (ann, _) = invited("ann", :ranger, park.id("North"))
+  (bo, _) = invited("bo", :ranger, park.id("South"))
+  (park, ann, bo)
+}
+
+// A scene starts on March 1, 2027, and these dates are in that year, as in "07-04".
+pub fn nights(first: Str, last: Str, reason: Str = "Resting the ground") -> Terms {
+  Terms { first: date_of(first), last: date_of(last), reason }
+}
+
+fn date_of(written: Str) -> time.Date { time.Date.parse("2027-{written}") else panic("not a date") }
+
+pub fn seen_by(ranger: TestClient, id: Str) -> Closure {
+  board = ranger.send(Server.calendar.staff_board(date_of("01-01")))
+  board.closures.first_where(closure => closure.id == id) else panic("it isn't listed")
+}
+
+// Plans a closure, accepting any gaps that it leaves, and returns its id.
+pub fn TestPark.plan(self, ranger: TestClient, camp: Str, terms: Terms) -> Text {
+  board = ranger.send(Server.calendar.staff_board(none))
+  caused = conflicts.caused_by(board.park, board.closures, @id(camp), terms)
+  ranger.send(Server.plans.add(@id(camp), caused, terms))
+}
+
+pub fn move(ranger: TestClient, id: Str, terms: Terms) {
+  _ = ranger.send(Server.plans.change(id, [], calls.Edit.of(seen_by(ranger, id).terms(), terms)))
 }

@@ -116,5 +116,9 @@ export mutation remove_camp(_: Staff, edit db: State, seen: Seen<Camp>) {
     fail calls.invalid("That camp is on {trail.route.name}. Take it off the trail first.")
   }
 
+  if db.plans.count_by(it => it.camp, id) > 0 or db.notices.count_by(it => it.camp, id) > 0 {
+    fail calls.invalid("That camp has closures on record, so it can't be removed.")
+  }
+
   db.camps.remove(id)
 }

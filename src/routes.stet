@@ -3,9 +3,11 @@ import server/backend
 import server/http
 import ./account
 import ./account_mail
+import ./calendar
 import ./park_settings
 import ./people
 import ./places
+import ./plans
 import ./reset
 import ./state { database }
 import ./trails
@@ -20,9 +22,11 @@ pub fn config() -> http.Config {
 // A file's add_routes serves its queries and mutations.
 pub fn add(edit router: backend.Router) {
   account.add_routes(edit router)
+  calendar.add_routes(edit router)
   park_settings.add_routes(edit router)
   people.add_routes(edit router)
   places.add_routes(edit router)
+  plans.add_routes(edit router)
   reset.add_routes(edit router)
   trails.add_routes(edit router)
   backend.add_sign_out(edit router, database)

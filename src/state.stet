@@ -3,9 +3,11 @@
 import time
 import tzdata
 import server/members
+import server/private_rows { Private }
 import server/saved_state
 import server/store
-import ../share/days { Day }
+import ../share/closure { Terms }
+import ../share/days { Day, Span }
 import ../share/park { Name }
 import ../share/route { Route }
 import ./roles { Role }
@@ -39,6 +41,22 @@ pub PostingIndexes is store.Indexes<Text, Posting> {
   fn add_keys(edit self, _id: Text, posting: Posting) { @district.add(posting.district_id) }
 }
 
+// A closure as its district wants it. Each is saved as a Private whose owner is its camp's id.
+pub data Plan { terms: Terms }
+pub data PlanIndexes { camp: store.Index<Text> }
+
+pub PlanIndexes is store.Indexes<Text, Private<Plan>> {
+  fn add_keys(edit self, _id: Text, plan: Private<Plan>) { @camp.add(plan.owner) }
+}
+
+// A closure as an officer has published it.
+pub data Notice { camp_id: Text, terms: Terms }
+pub data NoticeIndexes { camp: store.Index<Text> }
+
+pub NoticeIndexes is store.Indexes<Text, Notice> {
+  fn add_keys(edit self, _id: Text, notice: Notice) { @camp.add(notice.camp_id) }
+}
+
 pub type State {
   pub settings: Settings = Settings {},
   pub names: store.Table<Text, UserName> = store.Table(),  // by user id
@@ -47,6 +65,10 @@ pub type State {
   pub districts: store.Table<Text, Name> = store.Table(),                              // by id
   pub camps: store.Table<Text, Camp, store.InMemory, CampIndexes> = store.Table(),     // by id
   pub trails: store.Table<Text, Trail, store.InMemory, TrailIndexes> = store.Table(),  // by id
+
+  // A closure has the same id in both, and is in at least one.
+  pub plans: store.Table<Text, Private<Plan>, store.InMemory, PlanIndexes> = store.Table(),
+  pub notices: store.Table<Text, Notice, store.InMemory, NoticeIndexes> = store.Table(),
 }
 
 pub State is store.Tables
@@ -54,6 +76,16 @@ pub State is store.Tables
 pub fn State.today(self, now: Moment) -> Day {
   zone = tzdata.load(@settings.time_zone else "UTC")
   (zone?.to_local(now).date else time.date(now)).day_number()
+}
+
+// Whether this person is posted to the district that has this camp.
+pub fn State.is_posted_at(self, user_id: Str, camp_id: Str) -> Bool {
+  // The rules and the code both call this, so only this claim would notice a mistake in it.
+  claim result
+    == (@camps.row(camp_id) is some(camp)
+      and @postings.row(user_id)?.district_id == camp.district_id)
+
+  @camps.get(camp_id) is some(camp) and @postings.get(user_id)?.district_id == camp.district_id
 }
 
 pub const database = saved_state.Database<State>.new()
@@ -75,7 +107,7 @@ pub State is saved_state.Stored {
   // This runs after every change, whichever mutation made it. If a rule is broken, nothing is
   // saved.
   fn rules(before: State, after: State, edit tx: saved_state.Tx) {
-    State { settings, names, postings, districts, camps, trails } = after
+    State { settings, names, postings, districts, camps, trails, plans, notices: _ } = after
     is_officer = tx.role >= Role.officer.rank()
 
     only_own_name = names.all_changes(before.names, (member_id, _, _) => member_id == tx.user_id)
@@ -88,12 +120,47 @@ pub State is saved_state.Stored {
       and trails.all_changes(before.trails, (_, _, _) => false)
     kept_park = tx.keeps_rule("only an officer changes the park", is_officer or is_same_park)
     proved require kept_park
+
+    only_own_district = plans.all_old_rows(
+      before.plans,
+      plan => before.is_posted_at(tx.user_id, plan.owner),
+    )
+      and plans.all_changes(before.plans, (_, _, new_plan) => {
+        plan = new_plan else return true
+        before.is_posted_at(tx.user_id, plan.owner)
+      })
+
+    kept_own_district =
+      tx.keeps_rule("only its district's rangers change a plan", only_own_district)
+    proved require kept_own_district
+
+    has_no_clash = plans.all_changes(before.plans, (id, _, new_plan) => {
+      plan = new_plan else return true
+      reader = private_rows.read_as(plan.owner)
+      plans.all_with_key(it => it.camp, plan.owner).to_list().all(((other_id, other)) => {
+        other_id == id or not span_in(other, reader).overlaps(span_in(plan, reader))
+      })
+    })
+
+    tx.guard_rule("a camp never has two plans for one night", has_no_clash)
+
+    is_not_past = plans.all_changes(before.plans, (id, old_plan, new_plan) => {
+      plan = new_plan else return true
+      (reader, today) = (private_rows.read_as(plan.owner), after.today(tx.now))
+      span = span_in(plan, reader)
+      keeps_start = (old_plan is some(earlier)
+          and earlier.read(reader)?.terms.span().first == span.first)
+        or before.notices.get(id)?.terms.span().first == span.first
+      span.last >= today and (span.first >= today or keeps_start)
+    })
+
+    tx.guard_rule("nobody plans a night that has passed", is_not_past)
   }
 
   // Each reference takes two rules, since saving one row can break it, and so can removing the
   // other.
   fn invariants(before: State, after: State, edit checks: saved_state.Checks) {
-    State { postings, districts, camps, trails, .. } = after
+    State { postings, districts, camps, trails, plans, notices, .. } = after
 
     has_district =
       camps.all_new_values(before.camps, camp => camp.district_id, id => districts.has(id))
@@ -121,9 +188,16 @@ pub State is saved_state.Stored {
     checks.guard_rule("a trail's camps exist", has_camps)
 
     no_camp_is_missed = camps.all_changes(before.camps, (id, _, _) => {
-      camps.has(id) or trails.count_by(it => it.camp, id) == 0
+      camps.has(id)
+        or (trails.count_by(it => it.camp, id) == 0
+          and plans.count_by(it => it.camp, id) == 0
+          and notices.count_by(it => it.camp, id) == 0)
     })
 
     checks.guard_rule("a camp that's in use isn't removed", no_camp_is_missed)
   }
+}
+
+fn span_in(plan: Private<Plan>, reader: private_rows.Reader) -> Span {
+  plan.read(reader)?.terms.span() else panic("the reader is for another camp")
 }

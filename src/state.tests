@@ -1,6 +1,7 @@
 // These tests break each rule on purpose. The mutations never do, so nothing else would notice if a
 // rule were weakened or removed.
 
+import ../share/closure { terms_of }
 import ../share/route { route_of }
 
 // Olive is the officer. Ann is posted to the district that has the lake, and Bo to the other.
@@ -12,14 +13,20 @@ fn sample_state() -> State {
   sample.postings.insert("bo", Posting { district_id: "south" })
   sample.camps.insert("lake", Camp { name: "Lake", district_id: "north" })
   sample.trails.insert("crest", Trail { route: route_of(12, [(7, "lake")], 7) })
+  sample.plans.insert("begun", lake_plan(10, 20))
   sample
+}
+
+// These tests are on day 12.
+fn lake_plan(first: Day, last: Day) -> Private<Plan> {
+  Private("lake", Plan { terms: terms_of(first, last) })
 }
 
 // Returns the name of the rule that stops this user from making this edit, or "" if none does.
 fn broken_rule(user_id: Str, make_edit: fn(edit State)) -> Text {
   before = sample_state()
   role: Role = if user_id == "olive" { :officer } else { :ranger }
-  var after = copy before, tx = saved_state.fake_tx(user_id, Moment.epoch(), role.rank())
+  var after = copy before, tx = saved_state.fake_tx(user_id, Moment.epoch() + 24h * 12, role.rank())
   make_edit(edit after)
   saved_state.run_rules(before, after, edit tx)
   if tx.broken_rule is some(rule) { "{rule.text()}" } else { "" }
@@ -58,4 +65,31 @@ test "a posting always has its district" {
   lost = Posting { district_id: "east" }
   expect broken_rule("olive", db => db.postings.put("bo", lost)).contains("is to a district")
   expect broken_rule("olive", db => db.districts.remove("south")).contains("that's in use")
+}
+
+test "only its district's rangers add, change or remove a plan" {
+  (id, outsider) = (each("begun", "new"), each("bo", "olive", "nobody", ""))
+  expect broken_rule("ann", db => db.plans.put(id, lake_plan(30, 40))) == ""
+  expect broken_rule("ann", db => db.plans.remove("begun")) == ""
+  expect broken_rule(outsider, db => db.plans.put(id, lake_plan(30, 40)))
+    .contains("district's rangers")
+  expect broken_rule(outsider, db => db.plans.remove("begun")).contains("district's rangers")
+}
+
+test "a camp never has two plans for one night" {
+  expect broken_rule("ann", db => db.plans.put("new", lake_plan(21, 30))) == ""
+  expect broken_rule("ann", db => db.plans.put("new", lake_plan(20, 30))).contains("two plans")
+}
+
+test "nobody plans a night that has passed" {
+  expect broken_rule("ann", db => db.plans.put("begun", lake_plan(each(10, 12), 12))) == ""
+  expect broken_rule("ann", db => db.plans.put("begun", lake_plan(11, 20))).contains("has passed")
+  expect broken_rule("ann", db => db.plans.put("begun", lake_plan(10, 11))).contains("has passed")
+}
+
+test "a camp that has a plan isn't removed" {
+  expect broken_rule("olive", db => {
+    db.trails.remove("crest")
+    db.camps.remove("lake")
+  }).contains("that's in use")
 }

@@ -1,0 +1,113 @@
+// Rangers plan, change and cancel their district's closures. Nothing here reaches a visitor.
+import calls { Edit, Seen }
+import server/backend { Tx, User }
+import server/private_rows { Private }
+import ../share/closure { Closure, horizon, Terms }
+import ../share/conflicts { Conflict }
+import ../share/days { Day }
+import ./access
+import ./places
+import ./state { Plan, State }
+
+// `warned_of` has the conflicts that the ranger was shown, and has accepted.
+export mutation add(
+  user: User,
+  edit db: State,
+  edit tx: Tx,
+  camp_id: Text,
+  warned_of: List<Conflict>,
+  terms: Terms,
+) -> Text {
+  access.check_may_close(db, tx.user_id, camp_id)
+  check_dates(db.today(tx.now), terms, none)
+  others = access.all_closures(db, user)
+  check_camp_is_free(others, camp_id, terms)
+  check_was_warned(db, tx.now, others, camp_id, terms, warned_of)
+  id = tx.new_id()
+  db.plans.insert(id, Private(camp_id, Plan { terms }))
+  id
+}
+
+export mutation change(
+  user: User,
+  edit db: State,
+  edit tx: Tx,
+  id: Text,
+  warned_of: List<Conflict>,
+  edited: Edit<Terms>,
+) -> Terms {
+  saved = own_closure(db, user, tx, id)
+  planned = saved.planned else fail calls.invalid("That closure has been canceled.")
+  terms = edited.over(planned)
+  if terms == planned { return terms }
+
+  check_dates(db.today(tx.now), terms, saved)
+  others = access.all_closures(db, user).filter(other => other.id != id)
+  check_camp_is_free(others, saved.camp_id, terms)
+  check_was_warned(db, tx.now, others, saved.camp_id, terms, warned_of)
+  db.plans.put(id, Private(saved.camp_id, Plan { terms }))
+  terms
+}
+
+// If it's published, it stays so until an officer publishes the cancellation.
+export mutation cancel(user: User, edit db: State, edit tx: Tx, seen: Seen<Closure>) {
+  saved = own_closure(db, user, tx, seen.value.id)
+  seen.check_unchanged(saved)
+  db.plans.remove(saved.id)
+}
+
+fn own_closure(db: State, user: User, tx: Tx, id: Str) -> Closure {
+  saved = access.closure(db, user, id)
+  access.check_may_close(db, tx.user_id, saved.camp_id)
+  check_is_not_over(saved, db.today(tx.now))
+  saved
+}
+
+// ## Checks
+
+pub fn check_is_not_over(saved: Closure, today: Day) {
+  if saved.is_over(today) {
+    fail calls.invalid("That closure is over, so it can't be changed.")
+  }
+}
+
+// A closure that has begun can keep its first night.
+fn check_dates(today: Day, terms: Terms, saved: Closure?) {
+  (span, allowed) = (terms.span(), horizon(today))
+  keeps_start = saved is some(closure) and closure.spans().any(it => it.first == span.first)
+  if span.first < today and not keeps_start {
+    fail calls.invalid("The first night has already passed. Today is {days.text(today)}.")
+  }
+
+  if span.last < today {
+    fail calls.invalid("The last night has already passed. Today is {days.text(today)}.")
+  }
+
+  if span.last > allowed.last {
+    fail calls.invalid("Closures can be planned up to {days.text(allowed.last)}.")
+  }
+}
+
+fn check_camp_is_free(others: [Closure], camp_id: Str, terms: Terms) {
+  if closure.clash(others, camp_id, terms.span()) is some(span) {
+    fail calls.invalid("That camp already has a closure planned for {span.text()}.")
+  }
+}
+
+// Someone else may have planned or published a closure since the caller's page was drawn.
+pub fn check_was_warned(
+  db: State,
+  now: Moment,
+  others: [Closure],
+  camp_id: Str,
+  terms: Terms,
+  warned_of: [Conflict],
+) {
+  park = places.read_park(db, now)
+  caused = conflicts.caused_by(park, others, camp_id, terms)
+  news = caused.first_where(conflict => not conflict.is_among(warned_of)) else return
+  trail = park.trail(news.trail_id).route.name
+  fail calls.invalid(
+    "This would now make {trail} unusable on {news.span.text()}. Look again, and then decide."
+  )
+}
