@@ -1,14 +1,16 @@
+import calls { Edit, Seen }
 import server/access_test { Customer }
 import server/scenarios { anonymous }
 import server/two_worlds
 import ../share/route { Route, route_of }
 import ./account { joined, signed_in }
-import ./fixtures { nights }
+import ./fixtures { move, nights, seen_by, staffed_park }
 import ./main { play }
 import ./people { invited }
 import ./trails
 import ./places
 import ./plans
+import ./publishing
 
 // This fails if a user can see or change what's another's, or use what's only for officers. It
 // finds each export by itself. What the app is meant to share is listed here.
@@ -37,9 +39,29 @@ test "only an officer can tell what a ranger's email address is" with scenarios 
   })
 }
 
+test "a visitor can't tell that there's a plan, or a change to a published closure" with scenarios {
+  set_time_limit(5m)
+  two_worlds.run(play, worlds => {
+    (park, ann, _) = staffed_park()
+    outsider = joined("cy")
+    id = park.plan(ann, "Aspen", nights("07-01", "07-10"))
+    park.publish(id)
+    public = Seen.of(seen_by(ann, id))
+    _ = worlds.secretly(owner: ann, outsiders: [copy outsider, anonymous()], () => {
+      move(ann, id, nights("08-01", "08-10", "Secret"))
+      ann.post_call(Server.plans.add(park.id("Birch"), [], nights("09-01", "09-10")))
+    })
+
+    change = Edit.of(public.value.terms(), nights("10-01", "10-02"))
+    expect outsider.send(Server.plans.change(id, [], change)) fails _
+    expect outsider.send(Server.plans.cancel(public)) fails _
+    expect outsider.send(Server.plans.restore(public)) fails _
+  })
+}
+
 const only_for_staff = "/_calls/plans/* /_calls/calendar/staff_board"
 
-const only_for_officers = "/_calls/people/* /_calls/park_settings/* /_calls/trails/* /_calls/places/* except /_calls/places/park"
+const only_for_officers = "/_calls/people/* /_calls/park_settings/* /_calls/publishing/* /_calls/trails/* /_calls/places/* except /_calls/places/park"
 
 // This is called for each of two rangers, who have a district each. If the test can't make an
 // export work, it prints a line to add here, and a release waits for that.
@@ -53,6 +75,8 @@ fn set_up_users(name: Str) -> Customer {
 
   (ranger, _) = invited(name, :ranger, district)
   _ = ranger.send(Server.plans.add(camp, [], nights("07-01", "07-09", "Reason of {name}")))
+  published = ranger.send(Server.plans.add(camp, [], nights("08-01", "08-09", "Notice of {name}")))
+  officer.send(Server.publishing.publish(Seen.of(seen_by(ranger, published)), []))
 
   (unposted, signed_out) = (joined("unposted-{name}"), joined("old-{name}"))
   expect signed_out.post("/_calls/sign_out", "").status() == 204

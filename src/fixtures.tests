@@ -16,6 +16,7 @@ import ./calendar
 import ./people { invited }
 import ./places
 import ./plans
+import ./publishing
 import ./trails
 
 pub data TestPark { officer: TestClient, ids: Map<Text, Text> }
@@ -83,4 +84,12 @@ pub fn TestPark.plan(self, ranger: TestClient, camp: Str, terms: Terms) -> Text 
 
 pub fn move(ranger: TestClient, id: Str, terms: Terms) {
   _ = ranger.send(Server.plans.change(id, [], calls.Edit.of(seen_by(ranger, id).terms(), terms)))
+}
+
+// Publishes a closure as it's planned, accepting any gaps that it leaves.
+pub fn TestPark.publish(self, id: Str) {
+  (saved, board) = (seen_by(@officer, id), @officer.send(Server.calendar.board(none, true)))
+  others = board.closures.filter(other => other.id != id)
+  caused = conflicts.caused_by(board.park, others, saved.camp_id, saved.terms())
+  @officer.send(Server.publishing.publish(calls.Seen.of(saved), caused))
 }

@@ -56,6 +56,18 @@ export mutation cancel(user: User, edit db: State, edit tx: Tx, seen: Seen<Closu
   db.plans.remove(saved.id)
 }
 
+// Drops a change or a cancellation that hasn't been published. The published dates have counted all
+// along, so this can't leave a new gap.
+export mutation restore(user: User, edit db: State, edit tx: Tx, seen: Seen<Closure>) {
+  saved = own_closure(db, user, tx, seen.value.id)
+  seen.check_unchanged(saved)
+  terms = saved.published else fail calls.invalid("That closure hasn't been published.")
+  check_dates(db.today(tx.now), terms, saved)
+  others = access.all_closures(db, user).filter(other => other.id != saved.id)
+  check_camp_is_free(others, saved.camp_id, terms)
+  db.plans.put(saved.id, Private(saved.camp_id, Plan { terms }))
+}
+
 fn own_closure(db: State, user: User, tx: Tx, id: Str) -> Closure {
   saved = access.closure(db, user, id)
   access.check_may_close(db, tx.user_id, saved.camp_id)

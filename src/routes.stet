@@ -8,6 +8,7 @@ import ./park_settings
 import ./people
 import ./places
 import ./plans
+import ./publishing
 import ./reset
 import ./state { database }
 import ./trails
@@ -27,6 +28,7 @@ pub fn add(edit router: backend.Router) {
   people.add_routes(edit router)
   places.add_routes(edit router)
   plans.add_routes(edit router)
+  publishing.add_routes(edit router)
   reset.add_routes(edit router)
   trails.add_routes(edit router)
   backend.add_sign_out(edit router, database)

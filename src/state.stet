@@ -107,7 +107,7 @@ pub State is saved_state.Stored {
   // This runs after every change, whichever mutation made it. If a rule is broken, nothing is
   // saved.
   fn rules(before: State, after: State, edit tx: saved_state.Tx) {
-    State { settings, names, postings, districts, camps, trails, plans, notices: _ } = after
+    State { settings, names, postings, districts, camps, trails, plans, notices } = after
     is_officer = tx.role >= Role.officer.rank()
 
     only_own_name = names.all_changes(before.names, (member_id, _, _) => member_id == tx.user_id)
@@ -133,6 +133,18 @@ pub State is saved_state.Stored {
     kept_own_district =
       tx.keeps_rule("only its district's rangers change a plan", only_own_district)
     proved require kept_own_district
+
+    is_same_for_visitors = notices.all_changes(before.notices, (_, _, _) => false)
+    kept_notices =
+      tx.keeps_rule("only an officer changes what visitors see", is_officer or is_same_for_visitors)
+    proved require kept_notices
+
+    is_as_planned = notices.all_changes(before.notices, (id, _, new_notice) => {
+      notice = new_notice else return true
+      before.plans.get(id) == Private(notice.camp_id, Plan { terms: notice.terms })
+    })
+
+    tx.guard_rule("what's published is what the district planned", is_as_planned)
 
     has_no_clash = plans.all_changes(before.plans, (id, _, new_plan) => {
       plan = new_plan else return true

@@ -93,3 +93,12 @@ test "a camp that has a plan isn't removed" {
     db.camps.remove("lake")
   }).contains("that's in use")
 }
+
+test "only an officer publishes, and only what the district planned" {
+  notice = Notice { camp_id: "lake", terms: terms_of(10, 20) }
+  expect broken_rule("olive", db => db.notices.put("begun", notice)) == ""
+  expect broken_rule("ann", db => db.notices.put("begun", notice)).contains("what visitors see")
+  expect broken_rule("olive", db => db.notices.put("new", notice)).contains("district planned")
+  longer = Notice { ..notice, terms: terms_of(10, 21) }
+  expect broken_rule("olive", db => db.notices.put("begun", longer)).contains("district planned")
+}

@@ -1,0 +1,37 @@
+// An officer decides what visitors see.
+import calls { Seen }
+import server/backend { Staff, Tx, User }
+import ../share/closure { Closure }
+import ../share/conflicts { Conflict }
+import ./access
+import ./plans
+import ./state { Notice, State }
+
+// Brings what visitors see into line with the plan, so publishing a cancellation ends the closure.
+// `warned_of` has the conflicts that the officer was told visitors would then face.
+export mutation publish(
+  staff: Staff,
+  edit db: State,
+  edit tx: Tx,
+  seen: Seen<Closure>,
+  warned_of: List<Conflict>,
+) {
+  saved = closure_to_decide(db, staff, tx, seen)
+  terms = saved.planned else return db.notices.remove(saved.id)
+  others = access.published_closures(db).filter(other => other.id != saved.id)
+  plans.check_was_warned(db, tx.now, others, saved.camp_id, terms, warned_of)
+  db.notices.put(saved.id, Notice { camp_id: saved.camp_id, terms })
+}
+
+// Hides a closure from visitors again. Its plan stays, for the district to change or cancel.
+export mutation take_down(staff: Staff, edit db: State, edit tx: Tx, seen: Seen<Closure>) {
+  saved = closure_to_decide(db, staff, tx, seen)
+  db.notices.remove(saved.id)
+}
+
+fn closure_to_decide(db: State, staff: Staff, tx: Tx, seen: Seen<Closure>) -> Closure {
+  saved = access.closure(db, User.of_staff(staff), seen.value.id)
+  seen.check_unchanged(saved)
+  plans.check_is_not_over(saved, db.today(tx.now))
+  saved
+}
