@@ -75,12 +75,16 @@ pub fn check_may_close(db: State, user_id: Str, camp_id: Str) {
       and db.postings.row(user_id)?.district_id == camp.district_id)
 
   if not db.camps.has(camp_id) { fail calls.not_found("That camp has been removed.") }
-  if not db.is_posted_at(user_id, camp_id) {
+  if not is_posted_at(db, user_id, camp_id) {
     fail calls.forbidden("Only the rangers of a camp's own district can plan its closures.")
   }
 }
 
 // The page offers what this allows.
 pub fn camps_to_close(db: State, user: User) -> List<Text> {
-  db.camps.all().keys().filter(id => db.is_posted_at(user.id, id))
+  db.camps.all().keys().filter(id => is_posted_at(db, user.id, id))
+}
+
+fn is_posted_at(db: State, user_id: Str, camp_id: Str) -> Bool {
+  db.camps.get(camp_id) is some(camp) and db.postings.get(user_id)?.district_id == camp.district_id
 }

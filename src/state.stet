@@ -78,16 +78,6 @@ pub fn State.today(self, now: Moment) -> Day {
   (zone?.to_local(now).date else time.date(now)).day_number()
 }
 
-// Whether this person is posted to the district that has this camp.
-pub fn State.is_posted_at(self, user_id: Str, camp_id: Str) -> Bool {
-  // The rules and the code both call this, so only this claim would notice a mistake in it.
-  claim result
-    == (@camps.row(camp_id) is some(camp)
-      and @postings.row(user_id)?.district_id == camp.district_id)
-
-  @camps.get(camp_id) is some(camp) and @postings.get(user_id)?.district_id == camp.district_id
-}
-
 pub const database = saved_state.Database<State>.new()
 
 // Users sign in with an email address that they've shown is theirs. Their session is in a cookie.
@@ -121,15 +111,16 @@ pub State is saved_state.Stored {
     kept_park = tx.keeps_rule("only an officer changes the park", is_officer or is_same_park)
     proved require kept_park
 
+    posting = before.postings.get(tx.user_id)
     only_own_district = plans.all_old_rows(
       before.plans,
-      plan => before.is_posted_at(tx.user_id, plan.owner),
+      plan => is_in(before.camps.get(plan.owner), posting),
     )
-      and plans.all_changes(before.plans, (_, _, new_plan) => {
-        plan = new_plan else return true
-        before.is_posted_at(tx.user_id, plan.owner)
-      })
-
+      and plans.all_new_values(
+        before.plans,
+        plan => plan.owner,
+        id => is_in(before.camps.get(id), posting),
+      )
     kept_own_district =
       tx.keeps_rule("only its district's rangers change a plan", only_own_district)
     proved require kept_own_district
@@ -141,10 +132,12 @@ pub State is saved_state.Stored {
 
     is_as_planned = notices.all_changes(before.notices, (id, _, new_notice) => {
       notice = new_notice else return true
-      before.plans.get(id) == Private(notice.camp_id, Plan { terms: notice.terms })
+      before.plans.get(id) is some(plan)
+        and plan.read(private_rows.read_as(notice.camp_id))?.terms == notice.terms
     })
 
-    tx.guard_rule("what's published is what the district planned", is_as_planned)
+    kept_as_planned = tx.keeps_rule("what's published is what the district planned", is_as_planned)
+    proved require kept_as_planned
 
     has_no_clash = plans.all_changes(before.plans, (id, _, new_plan) => {
       plan = new_plan else return true
@@ -212,4 +205,8 @@ pub State is saved_state.Stored {
 
 fn span_in(plan: Private<Plan>, reader: private_rows.Reader) -> Span {
   plan.read(reader)?.terms.span() else panic("the reader is for another camp")
+}
+
+fn is_in(camp: Camp?, posting: Posting?) -> Bool {
+  camp is some(found) and posting?.district_id == found.district_id
 }
