@@ -17,3 +17,20 @@
 .sign-in-again::backdrop { background: var(--background) }
 fieldset[name=code] { display: contents }
 .pair { display: grid; gap: 1rem; align-items: start; grid-template-columns: 1fr 1fr }
+
+/* A main column, with a narrower one beside it if there's room. */
+.report { display: grid; gap: 2rem; align-items: start; grid-template-columns: minmax(0, 1fr) }
+@media (min-width: 60rem) { .report { grid-template-columns: minmax(0, 1fr) 20rem } }
+.report aside h2 { font-size: 1.1rem; line-height: 2.25rem }
+.day-controls { --gap: .25rem; flex-wrap: nowrap }
+.day-controls input { width: auto }
+
+.gap-box { display: grid; gap: .5rem; padding: .75rem 1rem; border-radius: var(--radius); background: var(--destructive-soft) }
+.gap-text { color: var(--destructive); font-weight: 550 }
+.closure-lines, .gaps-ahead { display: grid; gap: .6rem; margin: 0; padding: 0; list-style: none }
+.closure-lines:empty, .gaps-ahead:empty { display: none }
+.closure-lines li { display: flex; flex-wrap: wrap; align-items: start; justify-content: space-between; gap: .15rem .75rem }
+.closure-lines li > div { flex: 1 1 9rem; min-width: 0; overflow-wrap: anywhere }
+.closure-lines small, .gaps-ahead small { display: block; color: var(--muted-foreground) }
+.gaps-ahead button { display: grid; width: 100%; padding: .5rem .75rem; border-inline-start: 3px solid var(--destructive); border-radius: 0 var(--radius) var(--radius) 0; background: var(--muted); text-align: start }
+.gaps-ahead button:hover { background: var(--destructive-soft) }

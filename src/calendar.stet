@@ -3,19 +3,21 @@
 import time
 import server/backend { Now, User }
 import ../share/closure { Closure }
+import ../share/days { Day }
 import ../share/park { Park }
 import ./access
 import ./places
 import ./state { State }
 
-// The closures are in the order of their first nights.
-pub data Board { park: Park, closures: List<Closure> }
+// This has the closures that hadn't ended by the day `since`, in the order of their first nights.
+pub data Board { park: Park, since: Day, closures: List<Closure> }
 
-// This leaves out the closures that ended before both today and `since`.
-fn board_of(park: Park, closures: [Closure], since: time.Date?) -> Board {
-  from = min(park.today, since?.day_number() else park.today)
-  current = closures.filter(closure => not closure.is_over(from))
-  Board { park, closures: current.sorted_by(closure => closure.terms().first) }
+// A board goes back to the start of this year, or of `year` if that's earlier.
+fn board_of(park: Park, closures: [Closure], year: time.Year?) -> Board {
+  this_year = days.date(park.today).year
+  since = time.Date { year: min(this_year, year else this_year), month: 1, day: 1 }.day_number()
+  current = closures.filter(closure => not closure.is_over(since))
+  Board { park, since, closures: current.sorted_by(closure => closure.terms().first) }
 }
 
 // Staff get the plans too, unless they ask to see what a visitor would.
@@ -23,7 +25,7 @@ export query board(
   user: User?,
   db: State,
   now: Now,
-  since: time.Date?,
+  year: time.Year?,
   as_visitor: Bool,
 ) -> Board by anyone {
   closures = if user is some(member) and access.sees_plans(db, member) and not as_visitor {
@@ -32,10 +34,10 @@ export query board(
     access.published_closures(db)
   }
 
-  board_of(places.read_park(db, now), closures, since)
+  board_of(places.read_park(db, now), closures, year)
 }
 
 // For the screens that only staff have.
-export query staff_board(user: User, db: State, now: Now, since: time.Date?) -> Board {
-  board_of(places.read_park(db, now), access.all_closures(db, user), since)
+export query staff_board(user: User, db: State, now: Now, year: time.Year?) -> Board {
+  board_of(places.read_park(db, now), access.all_closures(db, user), year)
 }

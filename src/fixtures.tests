@@ -71,7 +71,7 @@ pub fn nights(first: Str, last: Str, reason: Str = "Resting the ground") -> Term
 fn date_of(written: Str) -> time.Date { time.Date.parse("2027-{written}") else panic("not a date") }
 
 pub fn seen_by(ranger: TestClient, id: Str) -> Closure {
-  board = ranger.send(Server.calendar.staff_board(date_of("01-01")))
+  board = ranger.send(Server.calendar.staff_board(none))
   board.closures.first_where(closure => closure.id == id) else panic("it isn't listed")
 }
 

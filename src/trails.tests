@@ -84,3 +84,16 @@ test "neither a ranger nor an edit from an old screen can change a trail" {
     expect park.officer.send(shorter) fails e and e.code == "changed_elsewhere"
   })
 }
+
+test "anyone sees each trail's stops and distances, and the camps that it can't do without"
+    with test_tabs {
+  play(() => {
+    _ = park_with_trails()
+    tab = scenarios.anonymous().open_tab("/trails")
+    river = "[aria-label='Along River']"
+    expect tab.texts(css("{river} .name")) == ["Bridge", "Cedar", "Elm", "Falls"]
+    expect tab.texts(css("{river} .leg")) == ["4.0 mi", "5.0 mi", "6.0 mi"]
+    expect tab.texts(css(".needed")) == ["Closing Elm would by itself make this trail unusable."]
+    expect not tab.is_visible("Edit River") and not tab.is_visible("Add a trail")
+  })
+}

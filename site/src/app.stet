@@ -1,8 +1,9 @@
 // The page. Each screen is a view with an address, in one of the files that's imported here.
 import calls { CallError }
 import site
-import ./layout { Narrow, Shell }
+import ./layout { Narrow }
 import ./account_screen
+import ./calendar_screen
 import ./park_screen
 import ./people_screen
 import ./reset_screens
@@ -11,8 +12,6 @@ import ./trail_editor
 import ./trails_screen
 
 const config = site.Config {}
-
-view Home() at "/" in Shell { <h1>"Resting the Campsites"</h1> }
 
 // This takes a screen's place if there's no such address, or if a query that the screen awaits is
 // refused.

@@ -34,6 +34,7 @@ pub view Shell(children: view()) in Layout {
     <header>
       <a class="brand" href="/"><Icon name={icons.tent_tree}/>"Resting the Campsites"</a>
       <nav>
+        <a href="/" aria-current={current("")}><Icon name={icons.calendar_range}/>"Calendar"</a>
         <a href="/trails" aria-current={current("trails")}><Icon name={icons.route}/>"Trails"</a>
         if @me?.is_officer == true {
           <a href="/park" aria-current={current("park")}><Icon name={icons.trees}/>"Park"</a>

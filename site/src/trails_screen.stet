@@ -1,8 +1,10 @@
 // The long trails.
-import ../../share/park { Trail }
+import locale
+import ../../share/park { Park, Trail }
 import ../../src/account
 import ../../src/places
 import ./layout { Shell }
+import ./route_diagram { RouteDiagram }
 
 view TrailsScreen() at "/trails" in Shell {
   live park = await Server.places.park()
@@ -19,11 +21,12 @@ view TrailsScreen() at "/trails" in Shell {
   if @park.trails.is_empty() {
     <p class="empty">"The permit office hasn't entered any trails yet."</p>
   }
-  for trail in @park.trails { <TrailCard trail={trail} may_edit={@is_officer}/> }
+  for trail in @park.trails { <TrailCard park={@park} trail={trail} may_edit={@is_officer}/> }
 }
 
-view TrailCard(trail: Trail, may_edit: Bool) {
+view TrailCard(park: Park, trail: Trail, may_edit: Bool) {
   live route = trail.route
+  live needed = park.camps.filter(camp => not @route.gaps([camp.id]).is_empty()).map(camp => Text(camp.name))
 
   <article class="card stack">
     <header class="row">
@@ -39,5 +42,9 @@ view TrailCard(trail: Trail, may_edit: Bool) {
         </a>
       }
     </header>
+    <RouteDiagram park={park} route={@route} closed={[]}/>
+    if not @needed.is_empty() {
+      <p class="muted needed">"Closing {locale.list(@needed, :disjunction)} would by itself make this trail unusable."</p>
+    }
   </article>
 }

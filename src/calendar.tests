@@ -1,0 +1,100 @@
+import test_tabs { BrowserTab, css }
+import server/scenarios { anonymous, becomes_true, wait }
+import ./fixtures { move, nights, staffed_park }
+import ./main { play }
+
+with scenarios, test_tabs
+
+fn verdicts(tab: BrowserTab) -> List<Text> { tab.texts(css(".trail-report header > *")) }
+
+const all_usable: List<Text> = ["Crest", "Usable", "River", "Usable"]
+
+test "a date shows the gap that two districts' closures leave, and names just those" {
+  play(() => {
+    (park, ann, bo) = staffed_park()
+    _ = park.plan(ann, "Birch", nights("07-01", "07-10", "Meadow"))
+    park.publish(park.plan(bo, "Cedar", nights("07-08", "07-20", "Bears")))
+    _ = park.plan(bo, "Dune", nights("07-11", "07-11"))
+
+    tab = ann.open_tab("/?date=2027-07-07")
+    expect verdicts(tab) == all_usable
+    tab.click("Day after")
+    expect tab.is_visible("Thursday, July 8, 2027")
+    expect verdicts(tab) == ["Crest", "Unusable", "River", "Usable"]
+    expect tab.texts(css(".gap-text"))
+      == ["Aspen to Dune is 17.0 mi with no open camp. A day's walk is 12.0 mi."]
+    expect tab.texts(css(".gap-box strong")) == ["Birch", "Cedar"]
+    expect tab.texts(css(".gap-box small"))
+      == ["North · Jul 1–10, 2027 · Meadow", "South · Jul 8–20, 2027 · Bears"]
+    expect tab.texts(css(".gap-box .badge")) == ["Not published", "Published"]
+    expect tab.texts(css(".in-gap .leg")) == ["6.0 mi", "5.0 mi", "6.0 mi"]
+    expect tab.texts(css(".route .closed .name"))
+      == ["Birch (closed)", "Cedar (closed)", "Cedar (closed)"]
+    expect tab.texts(css("aside .closure-lines strong")) == ["Birch", "Cedar"]
+
+    expect tab.texts(css(".gaps-ahead small"))
+      == ["Birch and Cedar closed", "Cedar and Dune closed"]
+    tab.click("Crest, Jul 11, 2027")
+    expect tab.texts(css(".gap-text"))
+      == ["Birch to East is 16.0 mi with no open camp. A day's walk is 12.0 mi."]
+    tab.click("Today")
+    expect verdicts(tab) == all_usable and tab.is_visible("Every camp is open.")
+  })
+}
+
+test "a visitor's calendar has only published closures, and follows the permit office" {
+  play(() => {
+    (park, ann, bo) = staffed_park()
+    birch = park.plan(ann, "Birch", nights("07-01", "07-10"))
+    park.publish(park.plan(bo, "Cedar", nights("07-08", "07-20")))
+
+    (visitor, ranger) =
+      (anonymous().open_tab("/?date=2027-07-08"), ann.open_tab("/?date=2027-07-08"))
+    ranger.click("What visitors see")
+    for tab in [copy visitor, copy ranger] {
+      expect verdicts(tab) == all_usable and tab.is_visible("No closure makes a trail unusable.")
+      expect tab.texts(css("aside .closure-lines strong")) == ["Cedar"]
+    }
+
+    park.publish(birch)
+    expect becomes_true(15s, () => verdicts(visitor)[1] == "Unusable")
+    expect visitor.texts(css(".gap-box strong")) == ["Birch", "Cedar"]
+  })
+}
+
+test "staff still see a gap that a change would mend, until the change is published" {
+  play(() => {
+    (park, ann, bo) = staffed_park()
+    birch = park.plan(ann, "Birch", nights("07-01", "07-10", "Meadow"))
+    park.publish(birch)
+    _ = park.plan(bo, "Cedar", nights("07-08", "07-20"))
+    move(ann, birch, nights("08-01", "08-10", "Meadow"))
+
+    tab = bo.open_tab("/?date=2027-07-08")
+    expect tab.texts(css(".gap-box small"))[0] == "North · Jul 1–10, 2027 · Meadow"
+    expect tab.texts(css(".gap-box .badge"))[0] == "Change not published"
+    park.publish(birch)
+    expect becomes_true(15s, () => verdicts(tab) == all_usable)
+  })
+}
+
+test "a gap that has passed can be looked back at, but isn't listed as ahead" {
+  play(() => {
+    (park, _, bo) = staffed_park()
+    for terms in [nights("03-01", "03-01"), nights("03-02", "03-09")] {
+      park.publish(park.plan(bo, "Elm", terms))
+    }
+
+    wait(72h)
+    tab = anonymous().open_tab("/?date=2027-03-01")
+    expect verdicts(tab) == ["River", "Unusable", "Crest", "Usable"]
+    expect tab.texts(css(".gap-box strong")) == ["Elm"]
+    expect tab.texts(css(".gaps-ahead span")) == ["Mar 4–9, 2027"]
+  })
+}
+
+test "a new park's calendar says that it has no trails" {
+  play(() => {
+    expect anonymous().open_tab("/").is_visible("The permit office hasn't entered any trails yet.")
+  })
+}
