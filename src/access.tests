@@ -61,7 +61,7 @@ test "a visitor can't tell that there's a plan, or a change to a published closu
 
 const only_for_staff = "/_calls/plans/* /_calls/calendar/staff_board"
 
-const only_for_officers = "/_calls/people/* /_calls/park_settings/* /_calls/publishing/* /_calls/trails/* /_calls/places/* except /_calls/places/park"
+const only_for_officers = "/_calls/people/* /_calls/park_settings/* /_calls/publishing/* /_calls/sample/* /_calls/trails/* /_calls/places/* except /_calls/places/park"
 
 // This is called for each of two rangers, who have a district each. If the test can't make an
 // export work, it prints a line to add here, and a release waits for that.

@@ -10,6 +10,7 @@ import ./places
 import ./plans
 import ./publishing
 import ./reset
+import ./sample
 import ./state { database }
 import ./trails
 
@@ -30,6 +31,7 @@ pub fn add(edit router: backend.Router) {
   plans.add_routes(edit router)
   publishing.add_routes(edit router)
   reset.add_routes(edit router)
+  sample.add_routes(edit router)
   trails.add_routes(edit router)
   backend.add_sign_out(edit router, database)
   router.background(() => account_mail.send_codes(database))

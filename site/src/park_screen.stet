@@ -6,6 +6,7 @@ import widgets/dialog
 import ../../share/park { District, Park }
 import ../../src/park_settings
 import ../../src/places
+import ../../src/sample
 import ./camp_forms { CampRow, NewCampForm }
 import ./layout { Field, Shell }
 import ./settings_form { SettingsForm }
@@ -22,7 +23,10 @@ view ParkScreen() at "/park" in Shell {
     <NewDistrictForm/>
   </header>
   if @park.districts.is_empty() {
-    <p class="empty">"Start by adding a district."</p>
+    <div class="empty">
+      <p>"Add the districts and their camps here. Then enter the trails, and invite the rangers."</p>
+      <button on.click={await Server.sample.load()}>"Load a sample park"</button>
+    </div>
   }
   <div class="cards">
     for district in @park.districts { <DistrictCard park={@park} district={district}/> }
