@@ -14,6 +14,8 @@ pub fn Span.has(self, day: Day) -> Bool { @first <= day <= @last }
 pub fn Span.overlaps(self, other: Span) -> Bool { @first <= other.last and other.first <= @last }
 pub fn Span.nights(self) -> Int { @last - @first + 1 }
 
+pub fn Span.days(self) -> List<Day> { List.filled_by(@nights(), i => @first + i) }
+
 pub fn Span.of_month(month: time.YearMonth) -> Span {
   Span { first: month.first_day().day_number(), last: month.last_day().day_number() }
 }

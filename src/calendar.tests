@@ -98,3 +98,53 @@ test "a new park's calendar says that it has no trails" {
     expect anonymous().open_tab("/").is_visible("The permit office hasn't entered any trails yet.")
   })
 }
+
+test "the month marks each trail's unusable days, and draws each closure over its nights" {
+  play(() => {
+    (park, ann, bo) = staffed_park()
+    park.publish(park.plan(ann, "Birch", nights("06-20", "07-10")))
+    _ = park.plan(bo, "Cedar", nights("07-08", "07-20"))
+    _ = park.plan(bo, "Elm", nights("07-31", "08-02"))
+    aspen = park.plan(ann, "Aspen", nights("07-12", "07-13"))
+    park.publish(aspen)
+    move(ann, aspen, nights("07-15", "07-18"))
+
+    tab = ann.open_tab("/")
+    expect tab.is_visible("No camp is closed this month.")
+    expect tab.texts(css(".month .count")) == ["4", "2"]
+    tab.click("July: gaps on 4 days")
+    expect tab.count(css(".track .cell")) == 2 * 31 and tab.count(css(".track .unusable")) == 4
+    for cell in ["Crest, Jul 8", "Crest, Jul 9", "Crest, Jul 10", "River, Jul 31"] {
+      expect tab.is_visible("{cell}: unusable")
+    }
+
+    expect tab.texts(css(".grid h3")) == ["North", "South"]
+    expect columns(tab, "Birch, Jun 20 – Jul 10, 2027: published") == "1 / span 10"
+    expect columns(tab, "Cedar, Jul 8–20, 2027: not published") == "8 / span 13"
+    expect columns(tab, "Elm, Jul 31 – Aug 2, 2027: not published") == "31 / span 1"
+    expect columns(tab, "Aspen, Jul 15–18, 2027: not published") == "15 / span 4"
+    expect columns(tab, "Aspen, Jul 12–13, 2027: published, but no longer planned") == "12 / span 2"
+    expect tab.count(css(".track .bar")) == 5 and tab.count(css(".track .blamed")) == 3
+
+    tab.click("River, Jul 31: unusable")
+    expect tab.address() == "/?date=2027-07-31"
+    expect verdicts(tab) == ["River", "Unusable", "Crest", "Usable"]
+  })
+}
+
+fn columns(tab: BrowserTab, bar: Str) -> Text {
+  (tab.attribute(css("[aria-label='{bar}']"), "style") else "")
+    .replace("grid-column:", "")
+    .replace(";", "")
+    .trim()
+}
+
+test "the calendar works at either end of time" {
+  play(() => {
+    _ = staffed_park()
+    (date, button) = each(("0000-01-01", "before"), ("9999-12-31", "after"))
+    tab = anonymous().open_tab("/?date={date}")
+    for unit in ["Day", "Year"] { tab.click("{unit} {button}") }
+    expect verdicts(tab) == all_usable and tab.address() == "/?date={date}"
+  })
+}

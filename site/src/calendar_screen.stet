@@ -9,6 +9,7 @@ import ../../src/account
 import ../../src/calendar
 import ./day_report { ClosedCamps, DayReport }
 import ./layout { Shell }
+import ./month_grid { Legend, MonthGrid, YearStrip }
 
 // With no `date`, it shows the park's today.
 view CalendarScreen(edit date: time.Date? = none, edit as_visitor: Bool = false) at "/" in Shell {
@@ -39,6 +40,11 @@ view CalendarScreen(edit date: time.Date? = none, edit as_visitor: Bool = false)
     }
   </header>
   if @park.trails.is_empty() { <NoTrails is_officer={@me?.is_officer == true}/> }
+  <section class="card stack" aria-label="Month">
+    <YearStrip conflicts={@found} day={@day} today={@park.today} on.pick={@date = days.date(value)}/>
+    <MonthGrid park={@park} closures={@board.closures} conflicts={@found} day={@day} on.pick={@date = days.date(value)}/>
+    <Legend is_staff={@is_staff}/>
+  </section>
   <div class="report">
     <div class="stack">
       <DayHeading day={@day} today={@park.today} on.pick={@date = days.date(value)}/>
