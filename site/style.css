@@ -6,6 +6,7 @@
 :root { --font-heading: "Iowan Old Style", "Palatino Linotype", Charter, Georgia, serif }
 
 .account { display: flex; align-items: center; gap: .5rem; color: inherit; text-decoration: none }
+.card > header { margin: 0 }
 .short-form { max-width: 30rem }
 .cards { display: grid; gap: 1rem; align-items: start; grid-template-columns: repeat(auto-fill, minmax(min(19rem, 100%), 1fr)) }
 
@@ -19,18 +20,19 @@ fieldset[name=code] { display: contents }
 .pair { display: grid; gap: 1rem; align-items: start; grid-template-columns: 1fr 1fr }
 
 /* A main column, with a narrower one beside it if there's room. */
-.report { display: grid; gap: 2rem; align-items: start; grid-template-columns: minmax(0, 1fr) }
+.report { display: grid; gap: 2rem; margin-top: .75rem; align-items: start; grid-template-columns: minmax(0, 1fr) }
 @media (min-width: 60rem) { .report { grid-template-columns: minmax(0, 1fr) 20rem } }
-.report aside h2 { font-size: 1.1rem; line-height: 2.25rem }
+.report h2 { font-size: 1.15rem; line-height: 2.25rem }
+.report h3 { font-size: 1rem }
 .day-controls { --gap: .25rem; flex-wrap: nowrap }
 .day-controls input { width: auto }
 
 .gap-box { display: grid; gap: .5rem; padding: .75rem 1rem; border-radius: var(--radius); background: var(--destructive-soft) }
-.gap-text { color: var(--destructive); font-weight: 550 }
+.gap-text { margin: 0; color: var(--destructive); font-weight: 550 }
 .closure-lines, .gaps-ahead { display: grid; gap: .6rem; margin: 0; padding: 0; list-style: none }
 .closure-lines:empty, .gaps-ahead:empty { display: none }
 .closure-lines li { display: flex; flex-wrap: wrap; align-items: start; justify-content: space-between; gap: .15rem .75rem }
 .closure-lines li > div { flex: 1 1 9rem; min-width: 0; overflow-wrap: anywhere }
 .closure-lines small, .gaps-ahead small { display: block; color: var(--muted-foreground) }
-.gaps-ahead button { display: grid; width: 100%; padding: .5rem .75rem; border-inline-start: 3px solid var(--destructive); border-radius: 0 var(--radius) var(--radius) 0; background: var(--muted); text-align: start }
+.gaps-ahead button { display: grid; gap: 0; justify-content: start; width: 100%; padding: .5rem .75rem; border-inline-start: 3px solid var(--destructive); border-radius: 0 var(--radius) var(--radius) 0; background: var(--muted); text-align: start }
 .gaps-ahead button:hover { background: var(--destructive-soft) }

@@ -5,21 +5,22 @@
 .month[aria-pressed=true] { background: var(--primary); color: var(--primary-foreground) }
 .count { min-width: 1.15rem; padding: 0 .25rem; border-radius: 1rem; background: var(--destructive-fill); color: var(--destructive-foreground); font-size: .7rem; font-weight: 600; line-height: 1.15rem; text-align: center }
 
-.grid { --label: 10rem; position: relative; display: grid; gap: .3rem }
+.grid { --label: 10rem; position: relative; isolation: isolate; display: grid; gap: .3rem }
 .line { display: grid; align-items: center; grid-template-columns: var(--label) minmax(0, 1fr) }
 .label { overflow: hidden; padding-right: .5rem; font-size: .875rem; text-overflow: ellipsis; white-space: nowrap }
 h2 { font-size: 1.15rem }
 h3 { margin-top: .5rem; padding-top: .5rem; border-top: 1px solid var(--border); color: var(--muted-foreground); font: 600 .7rem var(--font-sans); letter-spacing: .06em; text-transform: uppercase }
 .none { padding-top: .5rem; font-size: .875rem }
-.track { display: grid; row-gap: 2px; grid-template-columns: repeat(var(--days), minmax(0, 1fr)) }
+.track { display: grid; grid-auto-flow: dense; row-gap: 2px; grid-template-columns: repeat(var(--days), minmax(0, 1fr)) }
 
-/* This outlines the chosen day in every row. */
-.grid::after { --width: calc((100% - var(--label)) / var(--days)); content: ""; position: absolute; inset-block: -.15rem; left: calc(var(--label) + var(--chosen) * var(--width)); box-sizing: border-box; width: var(--width); border: 2px solid var(--foreground); border-radius: .4rem; pointer-events: none }
+/* This shades the chosen day, behind every row. */
+.grid::after { --width: calc((100% - var(--label)) / var(--days)); content: ""; position: absolute; z-index: -1; inset-block: 0 -.25rem; left: calc(var(--label) + var(--chosen) * var(--width)); width: var(--width); border-radius: .4rem; background: var(--accent) }
 
 .day { display: grid; justify-items: center; padding: .15rem 0; border-radius: .4rem; font-size: .8rem; line-height: 1.25 }
 .day small { color: var(--muted-foreground); font-size: .65rem }
 .day:hover { background: var(--accent) }
 .day[aria-current] { background: var(--selected); color: var(--primary-text); font-weight: 700 }
+.day[aria-pressed=true], .day[aria-pressed=true] small { background: var(--primary); color: var(--primary-foreground) }
 
 .cell { display: grid; place-items: center; height: 1.5rem; margin-inline: 1px; border-radius: 3px; background: color-mix(in oklab, var(--success-mark) 32%, var(--card)) }
 .cell.unusable { background: var(--destructive-fill); color: var(--destructive-foreground) }

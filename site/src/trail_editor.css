@@ -9,3 +9,4 @@
 .leg { padding: .6rem 0 .6rem 1.5rem }
 .leg > div { flex: none }
 .leg .input { width: 7rem }
+.stop select { width: 100% }

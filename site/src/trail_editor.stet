@@ -154,7 +154,7 @@ view LegRow(symbol: Str, to: Str, on.insert, ...input) {
   <div class="leg row">
     <div>
       <span class="input">
-        <input aria-label="Distance to {to}" inputmode="decimal" required .../>{symbol}
+        <input aria-label="Distance to {to}" inputmode="decimal" required .../><span>{symbol}</span>
       </span>
     </div>
     <button
