@@ -75,3 +75,19 @@ pub fn clash(others: [Closure], camp_id: Str, span: Span) -> Span? {
     others.filter(other => other.camp_id == camp_id).filter_map(other => other.planned?.span())
   plans.first_where(planned => planned.overlaps(span))
 }
+
+// Why these nights can't be planned, if they can't. `saved` is the closure that's being changed,
+// which can keep its first night if it has begun.
+pub fn date_problem(today: Day, span: Span, saved: Closure?) -> Text? {
+  keeps_start = saved is some(closure) and closure.spans().any(it => it.first == span.first)
+  if span.first < today and not keeps_start {
+    return "The first night has already passed. Today is {days.text(today)}."
+  }
+
+  if span.last < today {
+    return "The last night has already passed. Today is {days.text(today)}."
+  }
+
+  limit = horizon(today).last
+  if span.last > limit { "Closures can be planned up to {days.text(limit)}." } else { none }
+}

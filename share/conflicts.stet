@@ -61,8 +61,9 @@ fn responsible(trail: Trail, gap: Gap, closures: [Closure], day: Day) -> List<Cl
 // Stands for the closure that's being tried out, which may have no id yet.
 pub const trial_id = "trial"
 
-// The conflicts that a closure with these terms would share the blame for, from today on.
-pub fn caused_by(park: Park, others: [Closure], camp_id: Str, terms: Terms) -> List<Conflict> {
+// The conflicts that a closure for these nights would share the blame for, from today on.
+pub fn caused_by(park: Park, others: [Closure], camp_id: Str, span: Span) -> List<Conflict> {
+  terms = Terms { first: days.date(span.first), last: days.date(span.last), reason: trial_id }
   trial = Closure { id: trial_id, camp_id, planned: terms, published: none }
   in_park(park, others + [trial], park.today).filter(it => it.closure_ids.has(trial_id))
 }

@@ -37,8 +37,9 @@ test "a shared camp can break two trails, and a wider gap is a new conflict" {
 
 test "a trial is only blamed for the gaps that its camp is in" {
   others = [plan_of("B", "b", 10, 12), plan_of("E", "e", 14, 30)]
-  expect caused_by(small_park(), others, "f", terms_of(10, 13)).is_empty()
-  expect caused_by(small_park(), others, "c", terms_of(13, 15)).map(it => (it.trail_id, it.span))
+  expect caused_by(small_park(), others, "f", Span { first: 10, last: 13 }).is_empty()
+  expect caused_by(small_park(), others, "c", Span { first: 13, last: 15 })
+      .map(it => (it.trail_id, it.span))
     == [("river", Span { first: 14, last: 15 })]
 }
 

@@ -36,3 +36,10 @@ fieldset[name=code] { display: contents }
 .closure-lines small, .gaps-ahead small { display: block; color: var(--muted-foreground) }
 .gaps-ahead button { display: grid; gap: 0; justify-content: start; width: 100%; padding: .5rem .75rem; border-inline-start: 3px solid var(--destructive); border-radius: 0 var(--radius) var(--radius) 0; background: var(--muted); text-align: start }
 .gaps-ahead button:hover { background: var(--destructive-soft) }
+
+.planner { display: grid; gap: 1.5rem; align-items: start; grid-template-columns: minmax(0, 1fr) }
+@media (min-width: 60rem) { .planner { grid-template-columns: 23rem minmax(0, 1fr) } }
+.planner .pair { grid-template-columns: repeat(2, minmax(0, 1fr)) }
+.nearest { --gap: .6rem }
+.nearest h3 { display: flex; align-items: center; gap: .5rem }
+.suggestion { padding: .5rem .75rem; border-radius: var(--radius); background: var(--selected) }

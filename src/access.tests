@@ -54,6 +54,7 @@ test "a visitor can't tell that there's a plan, or a change to a published closu
 
     change = Edit.of(public.value.terms(), nights("10-01", "10-02"))
     expect outsider.send(Server.plans.change(id, [], change)) fails _
+    expect outsider.send(Server.plans.to_edit(id)) fails _
     expect outsider.send(Server.plans.cancel(public)) fails _
     expect outsider.send(Server.plans.restore(public)) fails _
   })

@@ -78,7 +78,7 @@ pub fn seen_by(ranger: TestClient, id: Str) -> Closure {
 // Plans a closure, accepting any gaps that it leaves, and returns its id.
 pub fn TestPark.plan(self, ranger: TestClient, camp: Str, terms: Terms) -> Text {
   board = ranger.send(Server.calendar.staff_board(none))
-  caused = conflicts.caused_by(board.park, board.closures, @id(camp), terms)
+  caused = conflicts.caused_by(board.park, board.closures, @id(camp), terms.span())
   ranger.send(Server.plans.add(@id(camp), caused, terms))
 }
 
@@ -90,6 +90,6 @@ pub fn move(ranger: TestClient, id: Str, terms: Terms) {
 pub fn TestPark.publish(self, id: Str) {
   (saved, board) = (seen_by(@officer, id), @officer.send(Server.calendar.board(none, true)))
   others = board.closures.filter(other => other.id != id)
-  caused = conflicts.caused_by(board.park, others, saved.camp_id, saved.terms())
+  caused = conflicts.caused_by(board.park, others, saved.camp_id, saved.terms().span())
   @officer.send(Server.publishing.publish(calls.Seen.of(saved), caused))
 }

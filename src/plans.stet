@@ -1,8 +1,8 @@
 // Rangers plan, change and cancel their district's closures. Nothing here reaches a visitor.
 import calls { Edit, Seen }
-import server/backend { Tx, User }
+import server/backend { Now, Tx, User }
 import server/private_rows { Private }
-import ../share/closure { Closure, horizon, Terms }
+import ../share/closure { Closure, Terms }
 import ../share/conflicts { Conflict }
 import ../share/days { Day }
 import ./access
@@ -28,6 +28,13 @@ export mutation add(
   id
 }
 
+// This fills the form, and refuses whoever couldn't save it.
+export query to_edit(user: User, db: State, now: Now, id: Text) -> Closure {
+  saved = own_closure(db, user, user.id, now, id)
+  if saved.planned is none { fail calls.not_found("That closure has been canceled.") }
+  saved
+}
+
 export mutation change(
   user: User,
   edit db: State,
@@ -36,7 +43,7 @@ export mutation change(
   warned_of: List<Conflict>,
   edited: Edit<Terms>,
 ) -> Terms {
-  saved = own_closure(db, user, tx, id)
+  saved = own_closure(db, user, tx.user_id, tx.now, id)
   planned = saved.planned else fail calls.invalid("That closure has been canceled.")
   terms = edited.over(planned)
   if terms == planned { return terms }
@@ -51,7 +58,7 @@ export mutation change(
 
 // If it's published, it stays so until an officer publishes the cancellation.
 export mutation cancel(user: User, edit db: State, edit tx: Tx, seen: Seen<Closure>) {
-  saved = own_closure(db, user, tx, seen.value.id)
+  saved = own_closure(db, user, tx.user_id, tx.now, seen.value.id)
   seen.check_unchanged(saved)
   db.plans.remove(saved.id)
 }
@@ -59,7 +66,7 @@ export mutation cancel(user: User, edit db: State, edit tx: Tx, seen: Seen<Closu
 // Drops a change or a cancellation that hasn't been published. The published dates have counted all
 // along, so this can't leave a new gap.
 export mutation restore(user: User, edit db: State, edit tx: Tx, seen: Seen<Closure>) {
-  saved = own_closure(db, user, tx, seen.value.id)
+  saved = own_closure(db, user, tx.user_id, tx.now, seen.value.id)
   seen.check_unchanged(saved)
   terms = saved.published else fail calls.invalid("That closure hasn't been published.")
   check_dates(db.today(tx.now), terms, saved)
@@ -68,10 +75,11 @@ export mutation restore(user: User, edit db: State, edit tx: Tx, seen: Seen<Clos
   db.plans.put(saved.id, Private(saved.camp_id, Plan { terms }))
 }
 
-fn own_closure(db: State, user: User, tx: Tx, id: Str) -> Closure {
+// In a mutation, `user_id` is the Tx's, since that's the one that the rules are proved about.
+fn own_closure(db: State, user: User, user_id: Str, now: Moment, id: Str) -> Closure {
   saved = access.closure(db, user, id)
-  access.check_may_close(db, tx.user_id, saved.camp_id)
-  check_is_not_over(saved, db.today(tx.now))
+  access.check_may_close(db, user_id, saved.camp_id)
+  check_is_not_over(saved, db.today(now))
   saved
 }
 
@@ -83,20 +91,9 @@ pub fn check_is_not_over(saved: Closure, today: Day) {
   }
 }
 
-// A closure that has begun can keep its first night.
 fn check_dates(today: Day, terms: Terms, saved: Closure?) {
-  (span, allowed) = (terms.span(), horizon(today))
-  keeps_start = saved is some(closure) and closure.spans().any(it => it.first == span.first)
-  if span.first < today and not keeps_start {
-    fail calls.invalid("The first night has already passed. Today is {days.text(today)}.")
-  }
-
-  if span.last < today {
-    fail calls.invalid("The last night has already passed. Today is {days.text(today)}.")
-  }
-
-  if span.last > allowed.last {
-    fail calls.invalid("Closures can be planned up to {days.text(allowed.last)}.")
+  if closure.date_problem(today, terms.span(), saved) is some(problem) {
+    fail calls.invalid(problem)
   }
 }
 
@@ -116,7 +113,7 @@ pub fn check_was_warned(
   warned_of: [Conflict],
 ) {
   park = places.read_park(db, now)
-  caused = conflicts.caused_by(park, others, camp_id, terms)
+  caused = conflicts.caused_by(park, others, camp_id, terms.span())
   news = caused.first_where(conflict => not conflict.is_among(warned_of)) else return
   trail = park.trail(news.trail_id).route.name
   fail calls.invalid(

@@ -6,6 +6,7 @@ import ./account_screen
 import ./calendar_screen
 import ./park_screen
 import ./people_screen
+import ./planner
 import ./reset_screens
 import ./sign_in { SignInForm }
 import ./trail_editor

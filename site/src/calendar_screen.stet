@@ -35,20 +35,44 @@ view CalendarScreen(edit date: time.Date? = none, edit as_visitor: Bool = false)
     if @me?.sees_plans == true {
       <div class="segmented" role="group" aria-label="Closures to show">
         <button aria-pressed={not @as_visitor} on.click={@as_visitor = false}>"All plans"</button>
-        <button aria-pressed={@as_visitor} on.click={@as_visitor = true}>"What visitors see"</button>
+        <button aria-pressed={@as_visitor} on.click={@as_visitor = true}>
+          "What visitors see"
+        </button>
       </div>
+    }
+    if @me?.camp_ids.is_empty() == false {
+      <a class="button primary" href="/plan?from={days.date(max(@day, @park.today))}">
+        <Icon name={icons.plus}/>"Plan a closure"
+      </a>
     }
   </header>
   if @park.trails.is_empty() { <NoTrails is_officer={@me?.is_officer == true}/> }
   <section class="card stack" aria-label="Month">
-    <YearStrip conflicts={@found} day={@day} today={@park.today} on.pick={@date = days.date(value)}/>
-    <MonthGrid park={@park} closures={@board.closures} conflicts={@found} day={@day} on.pick={@date = days.date(value)}/>
+    <YearStrip
+      conflicts={@found}
+      day={@day}
+      today={@park.today}
+      on.pick={@date = days.date(value)}
+    />
+    <MonthGrid
+      park={@park}
+      closures={@board.closures}
+      conflicts={@found}
+      day={@day}
+      on.pick={@date = days.date(value)}
+    />
     <Legend is_staff={@is_staff}/>
   </section>
   <div class="report">
     <div class="stack">
       <DayHeading day={@day} today={@park.today} on.pick={@date = days.date(value)}/>
-      <DayReport park={@park} closures={@board.closures} conflicts={@found} day={@day} is_staff={@is_staff}/>
+      <DayReport
+        park={@park}
+        closures={@board.closures}
+        conflicts={@found}
+        day={@day}
+        is_staff={@is_staff}
+      />
     </div>
     <aside class="stack">
       <h2>"Closed that night"</h2>
@@ -74,11 +98,19 @@ view DayHeading(day: Day, today: Day, on.pick: Day) {
     <h2>{locale.date(@date, :full)}</h2>
     <div class="row end day-controls">
       <button class="ghost small" disabled={day == today} on.click={on.pick(today)}>"Today"</button>
-      <button class="ghost icon small" aria-label="Day before" on.click={if @date.plus_days(-1) is not none { on.pick(day - 1) }}>
+      <button
+        class="ghost icon small"
+        aria-label="Day before"
+        on.click={if @date.plus_days(-1) is not none { on.pick(day - 1) }}
+      >
         <Icon name={icons.chevron_left}/>
       </button>
       <input type="date" aria-label="Date" value={@date} on.change={on.pick(value.day_number())}/>
-      <button class="ghost icon small" aria-label="Day after" on.click={if @date.plus_days(1) is not none { on.pick(day + 1) }}>
+      <button
+        class="ghost icon small"
+        aria-label="Day after"
+        on.click={if @date.plus_days(1) is not none { on.pick(day + 1) }}
+      >
         <Icon name={icons.chevron_right}/>
       </button>
     </div>
@@ -95,7 +127,11 @@ view GapsAhead(park: Park, found: [Conflict], on.pick: Day) {
       span = days.Span { first: max(conflict.span.first, park.today), last: conflict.span.last }
       camps = route.camps_inside(conflict.gap).map(id => Text(park.camp(id).name))
       <li>
-        <button class="plain" aria-label="{route.name}, {span.text()}" on.click={on.pick(span.first)}>
+        <button
+          class="plain"
+          aria-label="{route.name}, {span.text()}"
+          on.click={on.pick(span.first)}
+        >
           <strong>{route.name}</strong>
           <span>{span.text()}</span>
           <small>"{locale.list(camps)} closed"</small>

@@ -10,7 +10,7 @@ table tone(status: Status) -> Literal {
   :changed or :canceled => "warning"
 }
 
-pub view StatusBadge(status: Status) {<span class="badge {tone(status)}">{status.label}</span>}
+pub view StatusBadge(status: Status) { <span class="badge {tone(status)}">{status.label}</span> }
 
 // As in "Aspen to Dune is 17.0 mi with no open camp. A day's walk is 12.0 mi."
 pub fn gap_text(park: Park, conflict: Conflict) -> Text {
@@ -39,7 +39,9 @@ pub view ClosureLine(park: Park, closure: Closure, during: Span, is_staff: Bool)
   <li>
     <div>
       <strong>{@camp.name}</strong>
-      <small>"{park.district_name(@camp.district_id)} · {@dates.join(" and ")} · {closure.terms().reason}"</small>
+      <small>
+        "{park.district_name(@camp.district_id)} · {@dates.join(" and ")} · {closure.terms().reason}"
+      </small>
     </div>
     if is_staff { <StatusBadge status={closure.status()}/> }
   </li>

@@ -6,7 +6,13 @@ import ../../share/park { Park, Trail }
 import ./closure_parts { ClosureLine, GapDetails }
 import ./route_diagram { RouteDiagram }
 
-pub view DayReport(park: Park, closures: [Closure], conflicts: [Conflict], day: Day, is_staff: Bool) {
+pub view DayReport(
+  park: Park,
+  closures: [Closure],
+  conflicts: [Conflict],
+  day: Day,
+  is_staff: Bool,
+) {
   live closed = closed_camps(closures, day)
   live current = conflicts.filter(conflict => conflict.span.has(day))
 
@@ -40,7 +46,12 @@ pub view ClosedCamps(park: Park, closures: [Closure], day: Day, is_staff: Bool) 
   if @current.is_empty() { <p class="muted">"Every camp is open."</p> }
   <ul class="closure-lines" aria-label="Closed camps">
     for closure in @current {
-      <ClosureLine park={park} closure={closure} during={Span { first: day, last: day }} is_staff={is_staff}/>
+      <ClosureLine
+        park={park}
+        closure={closure}
+        during={Span { first: day, last: day }}
+        is_staff={is_staff}
+      />
     }
   </ul>
 }

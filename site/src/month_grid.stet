@@ -18,15 +18,38 @@ pub view YearStrip(conflicts: [Conflict], day: Day, today: Day, on.pick: Day) {
 
   <div class="year" role="group" aria-label="Months">
     <div class="year-name">
-      <button class="ghost icon small" aria-label="Year before" on.click={pick(@shown.plus_months(-12))}><Icon name={icons.chevron_left}/></button>
+      <button
+        class="ghost icon small"
+        aria-label="Year before"
+        on.click={pick(@shown.plus_months(-12))}
+      >
+        <Icon name={icons.chevron_left}/>
+      </button>
       <strong>"{@shown.year}"</strong>
-      <button class="ghost icon small" aria-label="Year after" on.click={pick(@shown.plus_months(12))}><Icon name={icons.chevron_right}/></button>
+      <button
+        class="ghost icon small"
+        aria-label="Year after"
+        on.click={pick(@shown.plus_months(12))}
+      >
+        <Icon name={icons.chevron_right}/>
+      </button>
     </div>
     for number in 1..=12 {
       month = time.YearMonth { year: @shown.year, month: number }
-      bad_days = Span.of_month(month).days().count(it => conflicts.any(conflict => conflict.span.has(it)))
-      summary = if bad_days == 0 { "no gaps" } else { "gaps on {bad_days.with_noun("day", "days")}" }
-      <button class="plain month" aria-label="{locale.month_name(number)}: {summary}" data-tip={summary} aria-pressed={month == @shown} on.click={pick(month)}>
+      bad_days =
+        Span.of_month(month).days().count(it => conflicts.any(conflict => conflict.span.has(it)))
+      summary = if bad_days == 0 {
+        "no gaps"
+      } else {
+        "gaps on {bad_days.with_noun("day", "days")}"
+      }
+      <button
+        class="plain month"
+        aria-label="{locale.month_name(number)}: {summary}"
+        data-tip={summary}
+        aria-pressed={month == @shown}
+        on.click={pick(month)}
+      >
         {locale.month_name(number, short: true)}
         if bad_days > 0 { <span class="count">"{bad_days}"</span> }
       </button>
@@ -44,18 +67,31 @@ pub view MonthGrid(park: Park, closures: [Closure], conflicts: [Conflict], day: 
       <h2>{locale.date(days.date(day), :month_and_year)}</h2>
       <div class="track">
         for each_day in @month.days() {
-          <DayButton day={each_day} is_today={each_day == park.today} aria-pressed={each_day == day} on.click={on.pick(each_day)}/>
+          <DayButton
+            day={each_day}
+            is_today={each_day == park.today}
+            aria-pressed={each_day == day}
+            on.click={on.pick(each_day)}
+          />
         }
       </div>
     </div>
     for trail in park.trails {
-      <TrailLine trail={trail} conflicts={conflicts} month={@month} today={park.today} on.pick={on.pick(value)}/>
+      <TrailLine
+        trail={trail}
+        conflicts={conflicts}
+        month={@month}
+        today={park.today}
+        on.pick={on.pick(value)}
+      />
     }
     for district in park.districts {
       camps = @closed_camps.filter(camp => camp.district_id == district.id)
       if camps.is_empty() { continue }
       <h3>{district.name}</h3>
-      for camp in camps { <CampLine camp={camp} closures={@current} conflicts={conflicts} month={@month}/> }
+      for camp in camps {
+        <CampLine camp={camp} closures={@current} conflicts={conflicts} month={@month}/>
+      }
     }
     if @closed_camps.is_empty() { <p class="muted none">"No camp is closed this month."</p> }
   </div>
@@ -64,14 +100,21 @@ pub view MonthGrid(park: Park, closures: [Closure], conflicts: [Conflict], day: 
 view DayButton(day: Day, is_today: Bool, ...button) {
   live date = days.date(day)
 
-  <button class="plain day" class.monday={@date.weekday() == 1} aria-label={days.text(day)} aria-current={if is_today { "date" }} ...>
+  <button
+    class="plain day"
+    class.monday={@date.weekday() == 1}
+    aria-label={days.text(day)}
+    aria-current={if is_today { "date" }}
+    ...
+  >
     <small>{locale.weekday_name(@date.weekday(), short: true).first_bytes(2)}</small>
     <span>"{@date.day}"</span>
   </button>
 }
 
 view TrailLine(trail: Trail, conflicts: [Conflict], month: Span, today: Day, on.pick: Day) {
-  live own = conflicts.filter(conflict => conflict.trail_id == trail.id and conflict.span.overlaps(month))
+  live own =
+    conflicts.filter(conflict => conflict.trail_id == trail.id and conflict.span.overlaps(month))
 
   <div class="line">
     <strong class="label">{trail.route.name}</strong>
@@ -81,7 +124,15 @@ view TrailLine(trail: Trail, conflicts: [Conflict], month: Span, today: Day, on.
         label = "{trail.route.name}, {days.month_and_day(day)}: {if is_unusable { "unusable" } else { "usable" }}"
 
         // The row of dates above does the same job for the keyboard.
-        <button class="plain cell" class.unusable={is_unusable} class.past={day < today} tabindex="-1" aria-label={label} data-tip={label} on.click={on.pick(day)}>
+        <button
+          class="plain cell"
+          class.unusable={is_unusable}
+          class.past={day < today}
+          tabindex="-1"
+          aria-label={label}
+          data-tip={label}
+          on.click={on.pick(day)}
+        >
           if is_unusable { <Icon name={icons.x}/> }
         </button>
       }
@@ -95,7 +146,13 @@ view CampLine(camp: Camp, closures: [Closure], conflicts: [Conflict], month: Spa
     <div class="track bars">
       for closure in closures if closure.camp_id == camp.id {
         for span in closure.spans() if span.overlaps(month) key (span.first, span.last) {
-          <Bar camp={camp} closure={closure} span={span} month={month} is_blamed={is_blamed(closure, span, conflicts)}/>
+          <Bar
+            camp={camp}
+            closure={closure}
+            span={span}
+            month={month}
+            is_blamed={is_blamed(closure, span, conflicts)}
+          />
         }
       }
     </div>
@@ -111,7 +168,14 @@ view Bar(camp: Camp, closure: Closure, span: Span, month: Span, is_blamed: Bool)
   live is_dropped = closure.planned?.span() != span
   live column = max(span.first, month.first) - month.first + 1
   live width = min(span.last, month.last) - max(span.first, month.first) + 1
-  live state = if @is_dropped { "published, but no longer planned" } else if @is_published { "published" } else { "not published" }
+  live state = if @is_dropped {
+    "published, but no longer planned"
+  } else if @is_published {
+    "published"
+  } else {
+    "not published"
+  }
+
   live label = "{camp.name}, {span.text()}: {@state}"
 
   <span
@@ -135,11 +199,16 @@ pub view Legend(is_staff: Bool) {
   <ul class="legend" aria-label="Key">
     <li><span class="cell"></span>"Trail usable"</li>
     <li><span class="cell unusable"><Icon name={icons.x}/></span>"Trail unusable"</li>
-    <li><span class="bar published"></span>if is_staff { "Published" } else { "Camp closed" }</li>
+    <li>
+      <span class="bar published"></span>if is_staff { "Published" } else { "Camp closed" }
+    </li>
     if is_staff {
       <li><span class="bar"></span>"Not published"</li>
       <li><span class="bar published dropped"></span>"Published, but no longer planned"</li>
     }
-    <li><span class="bar published blamed"><Icon name={icons.triangle_alert}/></span>"Helps cause a gap"</li>
+    <li>
+      <span class="bar published blamed"><Icon name={icons.triangle_alert}/></span>
+      "Helps cause a gap"
+    </li>
   </ul>
 }

@@ -24,7 +24,9 @@ view ParkScreen() at "/park" in Shell {
   </header>
   if @park.districts.is_empty() {
     <div class="empty">
-      <p>"Add the districts and their camps here. Then enter the trails, and invite the rangers."</p>
+      <p>
+        "Add the districts and their camps here. Then enter the trails, and invite the rangers."
+      </p>
       <button on.click={await Server.sample.load()}>"Load a sample park"</button>
     </div>
   }

@@ -13,11 +13,21 @@ pub view RouteDiagram(park: Park, route: Route, closed: [Text]) {
       for i, stop in @stops key i {
         is_end = i == 0 or i == @stops.size - 1
         leg = if i == 0 { 0 } else { stop.position - @stops[i - 1].position }
-        <li class.in-gap={@gaps.any(gap => gap.from < i <= gap.to)} class.closed={not stop.is_open} style.flex-grow="{leg}">
-          if i > 0 { <span class="leg">{route.distance_text(Length.units(leg))}</span> }
+        <li
+          class.in-gap={@gaps.any(gap => gap.from < i <= gap.to)}
+          class.closed={not stop.is_open}
+          style.flex-grow="{leg}"
+        >
+          if i > 0 {
+            <span class="leg">{route.distance_text(Length.units(leg))}</span>
+          }
           <span class="stop">
             <span class="mark" class.trailhead={is_end}>
-              <Icon name={if is_end { icons.signpost } else if stop.is_open { icons.tent } else { icons.x }}/>
+              <Icon
+                name={
+                  if is_end { icons.signpost } else if stop.is_open { icons.tent } else { icons.x }
+                }
+              />
             </span>
             <span class="name">
               {park.stop_name(route, i)}

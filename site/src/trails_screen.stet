@@ -21,12 +21,15 @@ view TrailsScreen() at "/trails" in Shell {
   if @park.trails.is_empty() {
     <p class="empty">"The permit office hasn't entered any trails yet."</p>
   }
-  for trail in @park.trails { <TrailCard park={@park} trail={trail} may_edit={@is_officer}/> }
+  for trail in @park.trails {
+    <TrailCard park={@park} trail={trail} may_edit={@is_officer}/>
+  }
 }
 
 view TrailCard(park: Park, trail: Trail, may_edit: Bool) {
   live route = trail.route
-  live needed = park.camps.filter(camp => not @route.gaps([camp.id]).is_empty()).map(camp => Text(camp.name))
+  live needed =
+    park.camps.filter(camp => not @route.gaps([camp.id]).is_empty()).map(camp => Text(camp.name))
 
   <article class="card stack">
     <header class="row">
@@ -44,7 +47,9 @@ view TrailCard(park: Park, trail: Trail, may_edit: Bool) {
     </header>
     <RouteDiagram park={park} route={@route} closed={[]}/>
     if not @needed.is_empty() {
-      <p class="muted needed">"Closing {locale.list(@needed, :disjunction)} would by itself make this trail unusable."</p>
+      <p class="muted needed">
+        "Closing {locale.list(@needed, :disjunction)} would by itself make this trail unusable."
+      </p>
     }
   </article>
 }

@@ -1,0 +1,154 @@
+// What a closure would do to the trails, and the nearest dates on which it would do no harm.
+import icons { Icon }
+import locale
+import ../../share/closure { closed_camps, Closure, horizon }
+import ../../share/conflicts { Conflict }
+import ../../share/days { Span }
+import ../../share/nearest { Aim, Search }
+import ../../share/park { Park }
+import ./closure_parts { GapDetails }
+import ./route_diagram { RouteDiagram }
+
+// One of the conflicts that `conflicts.caused_by` found, drawn as the trail would be on its first
+// day.
+pub view CausedConflict(park: Park, others: [Closure], camp_id: Str, conflict: Conflict) {
+  live route = park.trail(conflict.trail_id).route
+  live closed = closed_camps(others, conflict.span.first) + [Text(camp_id)]
+
+  <article class="card stack conflict">
+    <header class="row">
+      <h3>{@route.name}</h3>
+      <a class="status danger end" href="/?date={days.date(conflict.span.first)}">
+        "Unusable {conflict.span.text()}"
+      </a>
+    </header>
+    <RouteDiagram park={park} route={@route} closed={@closed}/>
+    <div class="gap-box">
+      <GapDetails park={park} closures={others} conflict={conflict} is_staff={true}/>
+    </div>
+  </article>
+}
+
+// `caused` has the conflicts that closing the camp for `span` would share the blame for.
+pub view Assessment(
+  park: Park,
+  others: [Closure],
+  camp_id: Str,
+  span: Span,
+  caused: [Conflict],
+  on.use: Span,
+) {
+  live clash = closure.clash(others, camp_id, span)
+  live is_harmless = caused.is_empty() and @clash is none
+  live broken_anyway =
+    conflicts.in_park(park, others, park.today).filter(it => it.span.overlaps(span))
+
+  if @clash is some(planned) {
+    <p class="alert danger verdict">
+      "That camp already has a closure planned for {planned.text()}."
+    </p>
+  } else if not caused.is_empty() {
+    <p class="alert danger verdict">
+      "These dates would make {trail_names(park, caused)} unusable."
+    </p>
+  } else if @broken_anyway.is_empty() {
+    <p class="alert success verdict">"Every trail stays usable on these dates."</p>
+  } else {
+    <p class="alert warning verdict">
+      "This closure leaves no gap, but others make {trail_names(park, @broken_anyway)} unusable on some of these dates."
+    </p>
+  }
+  if not @is_harmless or not @broken_anyway.is_empty() {
+    <NearestDates
+      park={park}
+      others={others}
+      camp_id={camp_id}
+      wanted={span}
+      is_harmless={@is_harmless}
+      on.use={on.use(value)}
+    />
+  }
+  for i, conflict in caused key i {
+    <CausedConflict park={park} others={others} camp_id={camp_id} conflict={conflict}/>
+  }
+  if caused.is_empty() {
+    for trail in park.trails if trail.route.has_camp(camp_id) {
+      <article class="card stack">
+        <header><h3>"{trail.route.name} on {days.month_and_day(span.first)}"</h3></header>
+        <RouteDiagram
+          park={park}
+          route={trail.route}
+          closed={closed_camps(others, span.first) + [Text(camp_id)]}
+        />
+      </article>
+    }
+  }
+}
+
+pub fn trail_names(park: Park, found: [Conflict]) -> Text {
+  trails = park.trails.filter(trail => found.any(conflict => conflict.trail_id == trail.id))
+  locale.list(trails.map(trail => Text(trail.route.name)))
+}
+
+view NearestDates(
+  park: Park,
+  others: [Closure],
+  camp_id: Str,
+  wanted: Span,
+  is_harmless: Bool,
+  on.use: Span,
+) {
+  live needed_by = park.trails.filter(trail => not trail.route.gaps([Text(camp_id)]).is_empty())
+  live best = if @needed_by.is_empty() {
+    search(park, others, camp_id, wanted, :every_trail)
+  } else {
+    []
+  }
+
+  live next_best = if @needed_by.is_empty() and not is_harmless {
+    search(park, others, camp_id, wanted, :own_part).first()
+  } else {
+    none
+  }
+
+  <section class="card stack nearest">
+    <h3><Icon name={icons.calendar_search}/>"Nearest dates that keep every trail usable"</h3>
+    if @needed_by.first() is some(trail) {
+      <p>
+        "There are none. {trail.route.name} can't be walked without this camp, even with all the others open."
+      </p>
+    } else if @best.is_empty() {
+      <p>
+        "There's no run of {wanted.nights().with_noun("night", "nights")} in the next five years. A shorter closure may fit."
+      </p>
+    }
+    for span in @best key span.first {
+      <Suggestion span={span} wanted={wanted} on.use={on.use(span)}/>
+    }
+    if @next_best is some(span)
+        and @best.all(it => shift(span, wanted).abs() < shift(it, wanted).abs()) {
+      <p class="muted">"On these dates this closure leaves no gap, though others do."</p>
+      <Suggestion span={span} wanted={wanted} on.use={on.use(span)}/>
+    }
+  </section>
+}
+
+fn search(park: Park, others: [Closure], camp_id: Str, wanted: Span, aim: Aim) -> List<Span> {
+  Search { trails: park.trails, others, camp_id, aim }.nearest(wanted, horizon(park.today))
+}
+
+fn shift(span: Span, wanted: Span) -> Int { span.first - wanted.first }
+
+view Suggestion(span: Span, wanted: Span, on.use) {
+  live moved = shift(span, wanted)
+
+  <div class="row suggestion">
+    <strong>{span.text()}</strong>
+    <span class="muted">
+      "{@moved.abs().with_noun("day", "days")} {if @moved < 0 { "earlier" } else { "later" }}"
+    </span>
+    <button type="button" class="small end" aria-label="Use {span.text()}" on.click={on.use()}>
+      "Use these dates"
+    </button>
+  </div>
+}

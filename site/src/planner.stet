@@ -1,0 +1,178 @@
+// Where a ranger plans or changes a closure, and sees what it would do as they choose the dates.
+import editing { Draft }
+import router
+import time
+import widgets/dialog
+import ../../share/closure { Closure, Terms }
+import ../../share/conflicts { Conflict }
+import ../../share/days { Span }
+import ../../share/park { Park }
+import ../../src/account
+import ../../src/calendar
+import ../../src/plans
+import ./assessment { Assessment, trail_names }
+import ./layout { Field, Shell }
+
+view NewClosure(edit camp: Text = "", from: time.Date? = none) at "/plan" in Shell {
+  live board = await Server.calendar.staff_board(none)
+  live me = await Server.account.me()
+  live own_camps = @board.park.camps.filter(it => @me?.camp_ids.has(it.id) == true)
+  live camp_id = @own_camps.first_where(it => it.id == @camp)?.id
+  var draft =
+    Draft<Terms>.blank().preset((edit new) => if from is some(first) { new.first.set(first) })
+  live caused = caused_by(@board.park, @board.closures, @camp_id, span_of(@draft))
+
+  fn save(terms: Terms) {
+    shown = copy @caused
+    if not await accepts(@board.park, shown) { return }
+    _ = await Server.plans.add(@camp, shown, terms)
+    router.push("/")
+  }
+
+  <title>"Plan a closure"</title>
+  <h1>"Plan a closure"</h1>
+  if @own_camps.is_empty() {
+    <p class="empty">
+      "Closures are planned by whoever is posted to a camp's district, and you have no camps."
+    </p>
+    return
+  }
+
+  <div class="planner">
+    <form class="card" edits={edit @draft} key={1} on.submit={await save(form)}>
+      <label>
+        "Camp"
+        <select value={edit @camp} required>
+          <option value="">"Choose a camp"</option>
+          for own in @own_camps { <option value={own.id}>{own.name}</option> }
+        </select>
+      </label>
+      <TermsFields terms={edit @draft}/>
+      <footer>
+        <button class="primary">"Save plan"</button>
+        <button type="button" on.click={router.return_to("/")}>"Cancel"</button>
+      </footer>
+    </form>
+    <Preview
+      park={@board.park}
+      others={@board.closures}
+      camp_id={@camp_id}
+      saved={none}
+      caused={@caused}
+      terms={edit @draft}
+    />
+  </div>
+}
+
+view EditClosure(id: Text) at "/closures/{id}/edit" in Shell {
+  live board = await Server.calendar.staff_board(none)
+  live saved = await Server.plans.to_edit(id)
+  live others = @board.closures.filter(other => other.id != id)
+  live camp = @board.park.camp(@saved.camp_id)
+  var draft = Draft.of(@saved.terms())
+  live caused = caused_by(@board.park, @others, @camp.id, span_of(@draft))
+
+  <title>"Change the closure of {@camp.name}"</title>
+  <h1>"Change the closure of {@camp.name}"</h1>
+  <div class="planner">
+    <form
+      class="card"
+      edits={edit @draft}
+      key={id}
+      on.submit={
+        shown = copy @caused
+        if await accepts(@board.park, shown) {
+          await Server.plans.change(id, shown, form)
+          router.push("/")
+        }
+      }
+    >
+      <TermsFields terms={edit @draft}/>
+      <footer>
+        <button class="primary">"Save plan"</button>
+        <button type="button" on.click={router.return_to("/")}>"Cancel"</button>
+      </footer>
+    </form>
+    <Preview
+      park={@board.park}
+      others={@others}
+      camp_id={@camp.id}
+      saved={@saved}
+      caused={@caused}
+      terms={edit @draft}
+    />
+  </div>
+}
+
+fn span_of(draft: Draft<Terms>) -> Span? {
+  (first, last) = (try draft.first.value(), try draft.last.value())
+  if last < first { return none }
+  Span { first: first.day_number(), last: last.day_number() }
+}
+
+fn caused_by(park: Park, others: [Closure], camp_id: Text?, span: Span?) -> List<Conflict> {
+  (some(camp), some(nights)) = (camp_id, span) else return []
+  conflicts.caused_by(park, others, camp, nights)
+}
+
+fn accepts(park: Park, caused: [Conflict]) -> Bool {
+  caused.is_empty()
+    or await dialog.confirm(
+      "Save a plan that makes {trail_names(park, caused)} unusable?",
+      detail: "The other districts and the permit office will see the gap.",
+      accept: "Save anyway",
+      decline: "Go back",
+    )
+}
+
+view TermsFields(edit terms: Draft<Terms>) {
+  <div class="pair">
+    <Field label="First night" type="date" value={edit @terms.first} required/>
+    <Field label="Last night" type="date" value={edit @terms.last} required/>
+  </div>
+  if span_of(@terms) is some(span) {
+    <p class="muted">"Closed for {span.nights().with_noun("night", "nights")}."</p>
+  }
+  <Field
+    label="Reason"
+    placeholder="Letting the ground recover"
+    value={edit @terms.reason}
+    required
+  />
+  <p class="muted">
+    "Visitors see these dates and the reason once the permit office has published them."
+  </p>
+}
+
+view Preview(
+  park: Park,
+  others: [Closure],
+  camp_id: Text?,
+  saved: Closure?,
+  caused: [Conflict],
+  edit terms: Draft<Terms>,
+) {
+  <div class="stack" aria-live="polite">
+    if camp_id is some(camp) and span_of(@terms) is some(span) {
+      if closure.date_problem(park.today, span, saved) is some(problem) {
+        <p class="alert warning verdict">{problem}</p>
+      } else {
+        <Assessment
+          park={park}
+          others={others}
+          camp_id={camp}
+          span={span}
+          caused={caused}
+          on.use={
+            @terms.first.set(days.date(value.first))
+            @terms.last.set(days.date(value.last))
+          }
+        />
+      }
+    } else {
+      <p class="empty">
+        "Choose a camp and its nights, to see what closing it would do to the trails."
+      </p>
+    }
+  </div>
+}
