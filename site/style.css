@@ -43,3 +43,9 @@ fieldset[name=code] { display: contents }
 .nearest { --gap: .6rem }
 .nearest h3 { display: flex; align-items: center; gap: .5rem }
 .suggestion { padding: .5rem .75rem; border-radius: var(--radius); background: var(--selected) }
+
+.versions { align-items: stretch }
+.versions dl { display: block; margin: 0; padding: .75rem 1rem; border-radius: var(--radius); background: var(--secondary); overflow-wrap: anywhere }
+.versions dt { color: var(--muted-foreground); font-size: .8rem; font-weight: 400 }
+.versions dd { margin: 0 }
+.versions dt + dd { font-size: 1.1rem; font-weight: 600 }

@@ -11,6 +11,7 @@ import ./trails
 import ./places
 import ./plans
 import ./publishing
+import ./history
 
 // This fails if a user can see or change what's another's, or use what's only for officers. It
 // finds each export by itself. What the app is meant to share is listed here.
@@ -21,6 +22,7 @@ test "each route keeps users apart" with scenarios {
     :shared("/_calls/reset/*"),
     :shared("/_calls/places/park"),
     :shared("/_calls/calendar/*"),
+    :shared("/_calls/history/*"),
   ])
 }
 
@@ -39,7 +41,7 @@ test "only an officer can tell what a ranger's email address is" with scenarios 
   })
 }
 
-test "a visitor can't tell that there's a plan, or a change to a published closure" with scenarios {
+test "a visitor can't tell that there's a plan, a comment or an unpublished change" with scenarios {
   set_time_limit(5m)
   two_worlds.run(play, worlds => {
     (park, ann, _) = staffed_park()
@@ -49,6 +51,7 @@ test "a visitor can't tell that there's a plan, or a change to a published closu
     public = Seen.of(seen_by(ann, id))
     _ = worlds.secretly(owner: ann, outsiders: [copy outsider, anonymous()], () => {
       move(ann, id, nights("08-01", "08-10", "Secret"))
+      ann.send(Server.history.comment(id, "Between us"))
       ann.post_call(Server.plans.add(park.id("Birch"), [], nights("09-01", "09-10")))
     })
 
@@ -60,7 +63,7 @@ test "a visitor can't tell that there's a plan, or a change to a published closu
   })
 }
 
-const only_for_staff = "/_calls/plans/* /_calls/calendar/staff_board"
+const only_for_staff = "/_calls/plans/* /_calls/history/* /_calls/calendar/staff_board"
 
 const only_for_officers = "/_calls/people/* /_calls/park_settings/* /_calls/publishing/* /_calls/sample/* /_calls/trails/* /_calls/places/* except /_calls/places/park"
 

@@ -129,3 +129,16 @@ test "a plan is saved once, whatever the network does" {
     expect planned(ann) == ["Jul 1–10, 2027"] and not tab.is_visible("Save plan")
   })
 }
+
+test "a change that leaves a gap is saved after a warning too" {
+  play(() => {
+    (park, ann, bo) = staffed_park()
+    _ = park.plan(bo, "Cedar", nights("07-08", "07-20"))
+    id = park.plan(ann, "Birch", nights("07-01", "07-07"))
+    tab = ann.open_tab("/closures/{id}/edit")
+    tab.type("Last night", "2027-07-08")
+    tab.click("Save plan")
+    tab.click("Save anyway")
+    expect tab.address() == "/closures/{id}" and tab.is_visible("Unusable Jul 8, 2027")
+  })
+}

@@ -6,6 +6,7 @@ import ../share/closure { Closure, Terms }
 import ../share/conflicts { Conflict }
 import ../share/days { Day }
 import ./access
+import ./history
 import ./places
 import ./state { Plan, State }
 
@@ -25,6 +26,7 @@ export mutation add(
   check_was_warned(db, tx.now, others, camp_id, terms, warned_of)
   id = tx.new_id()
   db.plans.insert(id, Private(camp_id, Plan { terms }))
+  history.note(edit db, edit tx, id, camp_id, :planned(terms))
   id
 }
 
@@ -53,6 +55,7 @@ export mutation change(
   check_camp_is_free(others, saved.camp_id, terms)
   check_was_warned(db, tx.now, others, saved.camp_id, terms, warned_of)
   db.plans.put(id, Private(saved.camp_id, Plan { terms }))
+  history.note(edit db, edit tx, id, saved.camp_id, :changed(terms))
   terms
 }
 
@@ -60,7 +63,9 @@ export mutation change(
 export mutation cancel(user: User, edit db: State, edit tx: Tx, seen: Seen<Closure>) {
   saved = own_closure(db, user, tx.user_id, tx.now, seen.value.id)
   seen.check_unchanged(saved)
+  if saved.planned is none { return }
   db.plans.remove(saved.id)
+  history.note(edit db, edit tx, saved.id, saved.camp_id, :canceled)
 }
 
 // Drops a change or a cancellation that hasn't been published. The published dates have counted all
@@ -73,6 +78,7 @@ export mutation restore(user: User, edit db: State, edit tx: Tx, seen: Seen<Clos
   others = access.all_closures(db, user).filter(other => other.id != saved.id)
   check_camp_is_free(others, saved.camp_id, terms)
   db.plans.put(saved.id, Private(saved.camp_id, Plan { terms }))
+  history.note(edit db, edit tx, saved.id, saved.camp_id, :restored(terms))
 }
 
 // In a mutation, `user_id` is the Tx's, since that's the one that the rules are proved about.

@@ -4,6 +4,7 @@ import server/backend { Staff, Tx, User }
 import ../share/closure { Closure }
 import ../share/conflicts { Conflict }
 import ./access
+import ./history
 import ./plans
 import ./state { Notice, State }
 
@@ -17,16 +18,22 @@ export mutation publish(
   warned_of: List<Conflict>,
 ) {
   saved = closure_to_decide(db, staff, tx, seen)
-  terms = saved.planned else return db.notices.remove(saved.id)
+  terms = saved.planned else return remove_notice(edit db, edit tx, saved)
   others = access.published_closures(db).filter(other => other.id != saved.id)
   plans.check_was_warned(db, tx.now, others, saved.camp_id, terms, warned_of)
   db.notices.put(saved.id, Notice { camp_id: saved.camp_id, terms })
+  history.note(edit db, edit tx, saved.id, saved.camp_id, :published(terms))
 }
 
 // Hides a closure from visitors again. Its plan stays, for the district to change or cancel.
 export mutation take_down(staff: Staff, edit db: State, edit tx: Tx, seen: Seen<Closure>) {
   saved = closure_to_decide(db, staff, tx, seen)
+  if saved.published is not none { remove_notice(edit db, edit tx, saved) }
+}
+
+fn remove_notice(edit db: State, edit tx: Tx, saved: Closure) {
   db.notices.remove(saved.id)
+  history.note(edit db, edit tx, saved.id, saved.camp_id, :taken_down)
 }
 
 fn closure_to_decide(db: State, staff: Staff, tx: Tx, seen: Seen<Closure>) -> Closure {

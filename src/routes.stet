@@ -4,6 +4,7 @@ import server/http
 import ./account
 import ./account_mail
 import ./calendar
+import ./history
 import ./park_settings
 import ./people
 import ./places
@@ -25,6 +26,7 @@ pub fn config() -> http.Config {
 pub fn add(edit router: backend.Router) {
   account.add_routes(edit router)
   calendar.add_routes(edit router)
+  history.add_routes(edit router)
   park_settings.add_routes(edit router)
   people.add_routes(edit router)
   places.add_routes(edit router)

@@ -8,6 +8,7 @@ import server/saved_state
 import server/store
 import ../share/closure { Terms }
 import ../share/days { Day, Span }
+import ../share/event { Event }
 import ../share/park { Name }
 import ../share/route { Route }
 import ./roles { Role }
@@ -57,6 +58,9 @@ pub NoticeIndexes is store.Indexes<Text, Notice> {
   fn add_keys(edit self, _id: Text, notice: Notice) { @camp.add(notice.camp_id) }
 }
 
+// A line of a closure's history. Like a plan, it's saved as a Private that its camp owns.
+pub data Entry { author_id: Text, at: Moment, event: Event }
+
 pub type State {
   pub settings: Settings = Settings {},
   pub names: store.Table<Text, UserName> = store.Table(),  // by user id
@@ -69,6 +73,9 @@ pub type State {
   // A closure has the same id in both, and is in at least one.
   pub plans: store.Table<Text, Private<Plan>, store.InMemory, PlanIndexes> = store.Table(),
   pub notices: store.Table<Text, Notice, store.InMemory, NoticeIndexes> = store.Table(),
+
+  // By the closure's id, and then the entry's.
+  pub history: store.Table<(Text, Text), Private<Entry>> = store.Table(),
 }
 
 pub State is store.Tables
@@ -97,7 +104,7 @@ pub State is saved_state.Stored {
   // This runs after every change, whichever mutation made it. If a rule is broken, nothing is
   // saved.
   fn rules(before: State, after: State, edit tx: saved_state.Tx) {
-    State { settings, names, postings, districts, camps, trails, plans, notices } = after
+    State { settings, names, postings, districts, camps, trails, plans, notices, history } = after
     is_officer = tx.role >= Role.officer.rank()
 
     only_own_name = names.all_changes(before.names, (member_id, _, _) => member_id == tx.user_id)
@@ -160,6 +167,13 @@ pub State is saved_state.Stored {
     })
 
     tx.guard_rule("nobody plans a night that has passed", is_not_past)
+
+    is_honest = history.all_changes(before.history, ((id, _), old_entry, new_entry) => {
+      entry = new_entry else return not plans.has(id) and not notices.has(id)
+      old_entry is none and entry.read(private_rows.read_as(entry.owner))?.author_id == tx.user_id
+    })
+
+    tx.guard_rule("nobody rewrites a closure's history, or adds to it in another's name", is_honest)
   }
 
   // Each reference takes two rules, since saving one row can break it, and so can removing the

@@ -14,7 +14,12 @@ fn sample_state() -> State {
   sample.camps.insert("lake", Camp { name: "Lake", district_id: "north" })
   sample.trails.insert("crest", Trail { route: route_of(12, [(7, "lake")], 7) })
   sample.plans.insert("begun", lake_plan(10, 20))
+  sample.history.insert(("begun", "1"), entry_by("ann"))
   sample
+}
+
+fn entry_by(author_id: Str) -> Private<Entry> {
+  Private("lake", Entry { author_id, at: Moment.epoch(), event: :commented("Hello") })
 }
 
 // These tests are on day 12.
@@ -101,4 +106,12 @@ test "only an officer publishes, and only what the district planned" {
   expect broken_rule("olive", db => db.notices.put("new", notice)).contains("district planned")
   longer = Notice { ..notice, terms: terms_of(10, 21) }
   expect broken_rule("olive", db => db.notices.put("begun", longer)).contains("district planned")
+}
+
+test "nobody rewrites a closure's history, or adds to it in another's name" {
+  expect broken_rule("bo", db => db.history.put(("begun", "2"), entry_by("bo"))) == ""
+  expect broken_rule("bo", db => db.history.put(("begun", "2"), entry_by("ann")))
+    .contains("history")
+  expect broken_rule("bo", db => db.history.put(("begun", "1"), entry_by("bo"))).contains("history")
+  expect broken_rule("ann", db => db.history.remove(("begun", "1"))).contains("history")
 }

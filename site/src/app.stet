@@ -4,6 +4,7 @@ import site
 import ./layout { Narrow }
 import ./account_screen
 import ./calendar_screen
+import ./closure_screen
 import ./park_screen
 import ./people_screen
 import ./planner

@@ -55,6 +55,7 @@ view CalendarScreen(edit date: time.Date? = none, edit as_visitor: Bool = false)
       on.pick={@date = days.date(value)}
     />
     <MonthGrid
+      is_staff={@is_staff}
       park={@park}
       closures={@board.closures}
       conflicts={@found}

@@ -38,7 +38,9 @@ pub view ClosureLine(park: Park, closure: Closure, during: Span, is_staff: Bool)
 
   <li>
     <div>
-      <strong>{@camp.name}</strong>
+      <strong>
+        if is_staff { <a href="/closures/{closure.id}">{@camp.name}</a> } else { {@camp.name} }
+      </strong>
       <small>
         "{park.district_name(@camp.district_id)} · {@dates.join(" and ")} · {closure.terms().reason}"
       </small>

@@ -57,7 +57,14 @@ pub view YearStrip(conflicts: [Conflict], day: Day, today: Day, on.pick: Day) {
   </div>
 }
 
-pub view MonthGrid(park: Park, closures: [Closure], conflicts: [Conflict], day: Day, on.pick: Day) {
+pub view MonthGrid(
+  park: Park,
+  closures: [Closure],
+  conflicts: [Conflict],
+  day: Day,
+  is_staff: Bool,
+  on.pick: Day,
+) {
   live month = Span.of_month(days.date(day).year_month())
   live current = closures.filter(closure => closure.spans().any(span => span.overlaps(@month)))
   live closed_camps = park.camps.filter(camp => @current.any(closure => closure.camp_id == camp.id))
@@ -90,7 +97,13 @@ pub view MonthGrid(park: Park, closures: [Closure], conflicts: [Conflict], day: 
       if camps.is_empty() { continue }
       <h3>{district.name}</h3>
       for camp in camps {
-        <CampLine camp={camp} closures={@current} conflicts={conflicts} month={@month}/>
+        <CampLine
+          is_staff={is_staff}
+          camp={camp}
+          closures={@current}
+          conflicts={conflicts}
+          month={@month}
+        />
       }
     }
     if @closed_camps.is_empty() { <p class="muted none">"No camp is closed this month."</p> }
@@ -140,13 +153,14 @@ view TrailLine(trail: Trail, conflicts: [Conflict], month: Span, today: Day, on.
   </div>
 }
 
-view CampLine(camp: Camp, closures: [Closure], conflicts: [Conflict], month: Span) {
+view CampLine(camp: Camp, closures: [Closure], conflicts: [Conflict], month: Span, is_staff: Bool) {
   <div class="line">
     <span class="label">{camp.name}</span>
     <div class="track bars">
       for closure in closures if closure.camp_id == camp.id {
         for span in closure.spans() if span.overlaps(month) key (span.first, span.last) {
           <Bar
+            is_staff={is_staff}
             camp={camp}
             closure={closure}
             span={span}
@@ -163,7 +177,7 @@ fn is_blamed(closure: Closure, span: Span, conflicts: [Conflict]) -> Bool {
   conflicts.any(conflict => conflict.span.overlaps(span) and conflict.closure_ids.has(closure.id))
 }
 
-view Bar(camp: Camp, closure: Closure, span: Span, month: Span, is_blamed: Bool) {
+view Bar(camp: Camp, closure: Closure, span: Span, month: Span, is_blamed: Bool, is_staff: Bool) {
   live is_published = closure.published?.span() == span
   live is_dropped = closure.planned?.span() != span
   live column = max(span.first, month.first) - month.first + 1
@@ -178,7 +192,15 @@ view Bar(camp: Camp, closure: Closure, span: Span, month: Span, is_blamed: Bool)
 
   live label = "{camp.name}, {span.text()}: {@state}"
 
-  <span
+  // A visitor has no closure's own screen, so their link shows its first night in this month.
+  live link: Href = if is_staff {
+    "/closures/{closure.id}"
+  } else {
+    "/?date={days.date(max(span.first, month.first))}"
+  }
+
+  <a
+    href={@link}
     class="bar"
     class.published={@is_published}
     class.dropped={@is_dropped}
@@ -186,13 +208,14 @@ view Bar(camp: Camp, closure: Closure, span: Span, month: Span, is_blamed: Bool)
     class.begun={span.first < month.first}
     class.goes-on={span.last > month.last}
     style.grid-column="{@column} / span {@width}"
-    role="img"
     aria-label={@label}
     data-tip={@label}
   >
     if is_blamed { <Icon name={icons.triangle_alert}/> }
-    <span>{closure.terms().reason}</span>
-  </span>
+    <span>
+      {if @is_dropped { closure.published?.reason else "" } else { closure.terms().reason }}
+    </span>
+  </a>
 }
 
 pub view Legend(is_staff: Bool) {

@@ -25,8 +25,8 @@ view NewClosure(edit camp: Text = "", from: time.Date? = none) at "/plan" in She
   fn save(terms: Terms) {
     shown = copy @caused
     if not await accepts(@board.park, shown) { return }
-    _ = await Server.plans.add(@camp, shown, terms)
-    router.push("/")
+    id = await Server.plans.add(@camp, shown, terms)
+    router.replace("/closures/{id}")
   }
 
   <title>"Plan a closure"</title>
@@ -83,14 +83,14 @@ view EditClosure(id: Text) at "/closures/{id}/edit" in Shell {
         shown = copy @caused
         if await accepts(@board.park, shown) {
           await Server.plans.change(id, shown, form)
-          router.push("/")
+          router.return_to("/closures/{id}")
         }
       }
     >
       <TermsFields terms={edit @draft}/>
       <footer>
         <button class="primary">"Save plan"</button>
-        <button type="button" on.click={router.return_to("/")}>"Cancel"</button>
+        <button type="button" on.click={router.return_to("/closures/{id}")}>"Cancel"</button>
       </footer>
     </form>
     <Preview

@@ -1,0 +1,85 @@
+// One closure: where it stands, what it does to the trails, and what staff have said about it.
+import ../../share/closure { Closure, Terms }
+import ../../share/conflicts
+import ../../share/park { Park }
+import ../../src/account
+import ../../src/calendar
+import ../../src/history
+import ./assessment { CausedConflict }
+import ./closure_parts { StatusBadge }
+import ./discussion { Discussion }
+import ./layout { Shell }
+
+view ClosureScreen(id: Text) at "/closures/{id}" in Shell {
+  live record = await Server.history.of_closure(id)
+  live board = await Server.calendar.staff_board(none)
+  live me = await Server.account.me()
+  live closure = @record.closure
+  live camp = @board.park.camp(@closure.camp_id)
+  live is_over = @closure.is_over(@board.park.today)
+  live may_edit = @me?.camp_ids.has(@camp.id) == true and not @is_over
+
+  <title>"Closure of {@camp.name}"</title>
+  <header>
+    <hgroup>
+      <h1>"Closure of {@camp.name}"</h1>
+      <p>
+        "{@board.park.district_name(@camp.district_id)} " <StatusBadge status={@closure.status()}/>
+      </p>
+    </hgroup>
+  </header>
+  <div class="report">
+    <div class="stack">
+      <Versions closure={@closure}/>
+      if @is_over {
+        <p class="alert verdict">"This closure is over."</p>
+      } else {
+        <Effect
+          park={@board.park}
+          closures={@board.closures}
+          closure={@closure}
+          may_edit={@may_edit}
+        />
+      }
+    </div>
+    <aside class="stack">
+      <h2>"History and comments"</h2>
+      <Discussion closure_id={id} items={@record.items}/>
+    </aside>
+  </div>
+}
+
+pub view Versions(closure: Closure) {
+  <div class="pair versions">
+    <Version title="The district plans" terms={closure.planned} otherwise="No closure"/>
+    <Version title="Visitors see" terms={closure.published} otherwise="Nothing"/>
+  </div>
+}
+
+view Version(title: Str, terms: Terms?, otherwise: Str) {
+  <dl>
+    <dt>{title}</dt>
+    if terms is some(shown) {
+      <dd><a href="/?date={shown.first}">{shown.span().text()}</a></dd>
+      <dd class="muted">"{shown.span().nights().with_noun("night", "nights")} · {shown.reason}"</dd>
+    } else {
+      <dd>{otherwise}</dd>
+    }
+  </dl>
+}
+
+view Effect(park: Park, closures: [Closure], closure: Closure, may_edit: Bool) {
+  live found =
+    conflicts.in_park(park, closures, park.today).filter(it => it.closure_ids.has(closure.id))
+
+  if @found.is_empty() {
+    <p class="alert success verdict">"This closure leaves no gap in any trail."</p>
+  } else if may_edit and closure.planned is not none {
+    <a class="button" href="/closures/{closure.id}/edit">
+      "Find the nearest dates that keep every trail usable"
+    </a>
+  }
+  for i, conflict in @found key i {
+    <CausedConflict park={park} others={closures} camp_id={closure.camp_id} conflict={conflict}/>
+  }
+}
