@@ -1,6 +1,7 @@
+import test_tabs { css }
 import server/scenarios { anonymous, kill, start, wait }
 import ../share/closure { Terms }
-import ./account { joined }
+import ./account { joined, signed_in }
 import ./calendar
 import ./fixtures { move, nights, seen_by, staffed_park }
 import ./main { play }
@@ -116,5 +117,51 @@ test "a closure that's over can't be published or taken down" {
       and e.message.contains("is over")
     expect park.officer.send(Server.publishing.take_down(seen)) fails e
       and e.message.contains("is over")
+  })
+}
+
+// ## Through the page
+
+test "a closure's screen offers each person just what they may do" with test_tabs {
+  play(() => {
+    (park, ann, bo) = staffed_park()
+    id = park.plan(ann, "Aspen", nights("03-01", "03-01"))
+    tabs = [ann, bo, copy park.officer].map(person => person.open_tab("/closures/{id}"))
+    buttons = css("main > header :is(a, button)")
+    expect tabs.map(tab => tab.texts(buttons).join(", "))
+      == ["Cancel closure, Change", "", "Publish"]
+
+    tabs[2].click("Publish Aspen, Mar 1, 2027")
+    expect shown_to_visitors().size == 1 and tabs[2].texts(buttons) == ["Take down"]
+    for tab in tabs { tab.close() }
+    wait(24h)
+    for person in [signed_in("ann"), copy park.officer] {
+      tab = person.open_tab("/closures/{id}")
+      expect tab.is_visible("This closure is over.") and tab.count(buttons) == 0
+    }
+  })
+}
+
+test "a ranger cancels a closure and thinks again, and an officer takes it down" with test_tabs {
+  play(() => {
+    (park, ann, _) = staffed_park()
+    id = park.plan(ann, "Aspen", nights("07-01", "07-10"))
+    park.publish(id)
+    tab = ann.open_tab("/closures/{id}")
+    tab.click("Cancel closure")
+    tab.click("Cancel it")
+    expect tab.is_visible("Cancellation not published") and tab.is_visible("No closure")
+    tab.click("Go back to what's published")
+    expect tab.is_visible("Published")
+
+    office = park.officer.open_tab("/closures/{id}")
+    office.click("Take down")
+    office.click("Take it down")
+    expect shown_to_visitors().is_empty()
+
+    tab.reload()
+    tab.click("Cancel closure")
+    tab.click("Cancel it")
+    expect tab.address() == "/" and ann.send(Server.calendar.staff_board(none)).closures.is_empty()
   })
 }

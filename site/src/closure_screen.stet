@@ -1,4 +1,5 @@
 // One closure: where it stands, what it does to the trails, and what staff have said about it.
+import router
 import ../../share/closure { Closure, Terms }
 import ../../share/conflicts
 import ../../share/park { Park }
@@ -6,6 +7,7 @@ import ../../src/account
 import ../../src/calendar
 import ../../src/history
 import ./assessment { CausedConflict }
+import ./closure_actions { gaps_if_published, PublishButton, RangerActions, TakeDownButton }
 import ./closure_parts { StatusBadge }
 import ./discussion { Discussion }
 import ./layout { Shell }
@@ -27,6 +29,21 @@ view ClosureScreen(id: Text) at "/closures/{id}" in Shell {
         "{@board.park.district_name(@camp.district_id)} " <StatusBadge status={@closure.status()}/>
       </p>
     </hgroup>
+    <div class="row">
+      if @may_edit { <RangerActions closure={@closure}/> }
+      if @me?.is_officer == true and not @is_over {
+        if @closure.status() is :published | :changed { <TakeDownButton closure={@closure}/> }
+        if @closure.status() is not :published {
+          caused = gaps_if_published(@board.park, @board.closures, @closure)
+          <PublishButton
+            park={@board.park}
+            closure={@closure}
+            caused={caused}
+            on.gone={router.replace("/")}
+          />
+        }
+      }
+    </div>
   </header>
   <div class="report">
     <div class="stack">
