@@ -148,3 +148,37 @@ test "the calendar works at either end of time" {
     expect verdicts(tab) == all_usable and tab.address() == "/?date={date}"
   })
 }
+
+test "the table lists every plan for staff, and what's published for visitors" {
+  set_time_limit(120s)
+  play(() => {
+    (park, ann, bo) = staffed_park()
+    park.publish(park.plan(ann, "Aspen", nights("03-01", "03-01", "Over")))
+    park.publish(park.plan(bo, "Cedar", nights("07-08", "07-20", "Bears")))
+    _ = park.plan(ann, "Birch", nights("07-01", "07-10", "Meadow"))
+    wait(24h)
+
+    ranger = ann.open_tab("/closures")
+    expect ranger.texts(css("tbody td")) == [
+      "Birch", "North", "Jul 1–10, 2027", "10", "Meadow", "Crest", "Not published",
+      "Cedar", "South", "Jul 8–20, 2027", "13", "Bears", "Crest", "Published",
+    ]
+
+    visitor = anonymous().open_tab("/closures")
+    expect visitor.texts(css("tbody td")) == ["Cedar", "South", "Jul 8–20, 2027", "13", "Bears", ""]
+    visitor.click("Include past closures")
+    expect visitor.texts(css("tbody a")) == ["Aspen", "Cedar"]
+  })
+}
+
+test "a board goes back to an earlier year only if it's asked to" {
+  play(() => {
+    (park, ann, _) = staffed_park()
+    park.publish(park.plan(ann, "Aspen", nights("12-01", "12-31")))
+    wait(24h * 310)
+    expect anonymous()
+      .send(Server.calendar.board(each(none, some(2028), some(2030)), false)).closures
+      .is_empty()
+    expect anonymous().send(Server.calendar.board(2027, false)).closures.size == 1
+  })
+}

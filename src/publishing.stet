@@ -1,12 +1,20 @@
 // An officer decides what visitors see.
 import calls { Seen }
-import server/backend { Staff, Tx, User }
+import server/backend { Now, Staff, Tx, User }
 import ../share/closure { Closure }
 import ../share/conflicts { Conflict }
 import ./access
 import ./history
 import ./plans
 import ./state { Notice, State }
+
+// The ids of the closures that visitors see differently from how they're planned.
+export query waiting(staff: Staff, db: State, now: Now) -> List<Text> {
+  today = db.today(now)
+  access.all_closures(db, User.of_staff(staff))
+    .filter(closure => closure.status() is not :published and not closure.is_over(today))
+    .map(closure => closure.id)
+}
 
 // Brings what visitors see into line with the plan, so publishing a cancellation ends the closure.
 // `warned_of` has the conflicts that the officer was told visitors would then face.

@@ -1,3 +1,4 @@
+import tasks
 import test_tabs { css }
 import server/scenarios { anonymous, kill, start, wait }
 import ../share/closure { Terms }
@@ -163,5 +164,66 @@ test "a ranger cancels a closure and thinks again, and an officer takes it down"
     tab.click("Cancel closure")
     tab.click("Cancel it")
     expect tab.address() == "/" and ann.send(Server.calendar.staff_board(none)).closures.is_empty()
+  })
+}
+
+test "an officer works through what's waiting, and is told what each would do" with test_tabs {
+  play(() => {
+    (park, ann, bo) = staffed_park()
+    _ = park.plan(ann, "Aspen", nights("03-01", "03-01"))  // This is over before anyone looks.
+    _ = park.plan(ann, "Birch", nights("07-01", "07-10"))
+    _ = park.plan(bo, "Cedar", nights("07-08", "07-20"))
+    dune = park.plan(bo, "Dune", nights("09-01", "09-02"))
+    park.publish(dune)
+    bo.send(Server.plans.cancel(Seen.of(seen_by(bo, dune))))
+    wait(24h)
+
+    tab = park.officer.open_tab("/review")
+    not_yet = "This leaves no gap yet, but with other plans it would make Crest unusable."
+    expect tab.texts(css("article h2")) == ["Birch", "Cedar", "Dune"]
+    expect tab.texts(css(".verdict")) == [not_yet, not_yet, "Publishing this leaves no gap."]
+    expect tab.texts(css(".waiting")) == ["3"]
+
+    tab.click("Reopen Dune, Sep 1–2, 2027")
+    tab.click("Publish Birch, Jul 1–10, 2027")
+    expect tab.texts(css(".verdict")) == ["Publishing this makes Crest unusable on Jul 8–10, 2027."]
+    tab.click("Publish Cedar, Jul 8–20, 2027")
+    tab.click("Go back")
+    expect shown_to_visitors() == [nights("07-01", "07-10")]
+    tab.click("Publish Cedar, Jul 8–20, 2027")
+    tab.click("Publish anyway")
+    expect shown_to_visitors().size == 2
+    expect tab.is_visible("Visitors are up to date.") and tab.count(css(".waiting")) == 0
+  })
+}
+
+test "an officer whose list has just changed is stopped once" with test_tabs {
+  play(() => {
+    (park, ann, _) = staffed_park()
+    id = park.plan(ann, "Birch", nights("07-01", "07-10"))
+    tab = park.officer.open_tab("/review")
+    move(ann, id, nights("07-01", "09-30"))
+    button = "Publish Birch, Jul 1 – Sep 30, 2027"
+    expect scenarios.becomes_true(15s, () => tab.is_visible(button))
+    tab.click(button)
+    expect tab.has_text(css("body"), "has changed since") and shown_to_visitors().is_empty()
+    tab.click(button)
+    expect shown_to_visitors() == [nights("07-01", "09-30")]
+  })
+}
+
+test "of two neighbors that are published at once with no warning, only one gets through" {
+  play(() => {
+    (park, ann, bo) = staffed_park()
+    ids = [
+      park.plan(ann, "Birch", nights("07-01", "07-10")),
+      park.plan(bo, "Cedar", nights("07-10", "07-20")),
+    ]
+    seen = ids.map(id => Seen.of(seen_by(ann, id)))
+    simulate(only: [], () => {
+      replies =
+        tasks.map_index(2, i => park.officer.post_call(Server.publishing.publish(seen[i], [])))
+      expect replies.count(reply => reply.status() == 200) == 1 and shown_to_visitors().size == 1
+    })
   })
 }

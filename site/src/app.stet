@@ -5,10 +5,12 @@ import ./layout { Narrow }
 import ./account_screen
 import ./calendar_screen
 import ./closure_screen
+import ./closures_screen
 import ./park_screen
 import ./people_screen
 import ./planner
 import ./reset_screens
+import ./review_screen
 import ./sign_in { SignInForm }
 import ./trail_editor
 import ./trails_screen

@@ -6,6 +6,7 @@ import widgets/dialog
 import widgets/toasts
 import widgets/tooltips
 import ../../src/account { Me }
+import ../../src/publishing
 import ./sign_in { SignInAgain }
 
 // Goes around every screen.
@@ -37,8 +38,12 @@ pub view Shell(children: view()) in Layout {
       <a class="brand" href="/"><Icon name={icons.tent_tree}/>"Resting the Campsites"</a>
       <nav>
         <a href="/" aria-current={current("")}><Icon name={icons.calendar_range}/>"Calendar"</a>
+        <a href="/closures" aria-current={current("closures")}>
+          <Icon name={icons.tent}/>"Closures"
+        </a>
         <a href="/trails" aria-current={current("trails")}><Icon name={icons.route}/>"Trails"</a>
         if @me?.is_officer == true {
+          <ReviewLink/>
           <a href="/park" aria-current={current("park")}><Icon name={icons.trees}/>"Park"</a>
           <a href="/people" aria-current={current("people")}><Icon name={icons.users}/>"People"</a>
         }
@@ -51,6 +56,16 @@ pub view Shell(children: view()) in Layout {
 
 fn current(section: Str) -> Literal? {
   if (router.segments().first() else "") == section { "page" } else { none }
+}
+
+view ReviewLink() {
+  live waiting = Server.publishing.waiting()
+  live count = @waiting?.size else 0
+
+  <a href="/review" aria-current={current("review")}>
+    <Icon name={icons.stamp}/>"To publish"
+    if @count > 0 { <span class="badge warning waiting">"{@count}"</span> }
+  </a>
 }
 
 view AccountLinks(me: Me?) {

@@ -1,0 +1,96 @@
+// Every closure in a table. Visitors get just the published ones.
+import fields
+import icons { Icon }
+import time
+import extra/data_table { DataTable }
+import ../../share/closure { Closure, Status }
+import ../../share/conflicts { Conflict }
+import ../../share/park { Park }
+import ../../src/account
+import ../../src/calendar
+import ./assessment { trail_names }
+import ./closure_parts { StatusBadge }
+import ./layout { Shell }
+
+data Row {
+  id: Text,
+  camp: Text,
+  district: Text,
+  first: time.Date,
+  nights: Int,
+  dates: Text,
+  reason: Text,
+  breaks: Text,
+  status: Status,
+}
+
+Row is fields.Fields
+
+fn row_of(park: Park, found: [Conflict], closure: Closure) -> Row {
+  (camp, terms) = (park.camp(closure.camp_id), closure.terms())
+  Row {
+    id: closure.id,
+    camp: camp.name,
+    district: park.district_name(camp.district_id),
+    first: terms.first,
+    nights: terms.span().nights(),
+    dates: terms.span().text(),
+    reason: terms.reason,
+    breaks: trail_names(park, found.filter(conflict => conflict.closure_ids.has(closure.id))),
+    status: closure.status(),
+  }
+}
+
+fn columns_for(is_staff: Bool) -> List<data_table.Column> {
+  var columns: List<data_table.Column> = [
+    data_table.column("camp", "Camp"),
+    data_table.column("district", "District", filter: true),
+    data_table.column("first", "Dates", also_shows: ["dates"]),
+    data_table.column("nights", "Nights"),
+    data_table.column("reason", "Reason", cell_class: "wrap"),
+    data_table.column("breaks", "Leaves a gap in", cell_class: "wrap"),
+  ]
+
+  statuses =
+    Status.all.map(status => data_table.FilterOption { value: status.name, label: status.label })
+  if is_staff {
+    columns.push(data_table.column("status", "Status", options: statuses))
+  }
+
+  columns
+}
+
+view ClosuresScreen(edit past: Bool = false) at "/closures" in Shell {
+  live board = await Server.calendar.board(if @past { 0 } else { none }, false)
+  live me = await Server.account.me()
+  live is_staff = @me?.sees_plans == true
+  live from = if @past { @board.since } else { @board.park.today }
+  live found = conflicts.in_park(@board.park, @board.closures, @from)
+  live rows = @board.closures
+    .filter(closure => not closure.is_over(@from))
+    .map(closure => row_of(@board.park, @found, closure))
+  live table = data_table.table(@rows, row => row.id, columns_for(@is_staff), default_sort: "first")
+
+  <title>"Closures"</title>
+  <header>
+    <h1>"Closures"</h1>
+    if @me?.camp_ids.is_empty() == false {
+      <a class="button primary" href="/plan"><Icon name={icons.plus}/>"Plan a closure"</a>
+    }
+  </header>
+  <DataTable table={@table} label="Closures" empty="No camp is due to be closed.">
+    view filters() {
+      <label><input type="checkbox" checked={edit @past}/>"Include past closures"</label>
+    }
+    view cell(row, field) {
+      match field {
+        "camp" if @is_staff => <a class="row-link" href="/closures/{row.id}">{row.camp}</a>
+        "camp" => <a class="row-link" href="/?date={row.first}">{row.camp}</a>
+        "first" => "{row.dates}"
+        "breaks" => <span class="danger">{row.breaks}</span>
+        "status" => <StatusBadge status={row.status}/>
+        else => "{@table.cell_text(row, field)}"
+      }
+    }
+  </DataTable>
+}
