@@ -6,7 +6,8 @@
 :root { --font-heading: "Iowan Old Style", "Palatino Linotype", Charter, Georgia, serif }
 
 .account { display: flex; align-items: center; gap: .5rem; color: inherit; text-decoration: none }
-.card > header { margin: 0 }
+.card > :is(header, p) { margin: 0 }
+.verdict { max-width: none }
 .short-form { max-width: 30rem }
 .cards { display: grid; gap: 1rem; align-items: start; grid-template-columns: repeat(auto-fill, minmax(min(19rem, 100%), 1fr)) }
 
@@ -40,11 +41,14 @@ fieldset[name=code] { display: contents }
 .planner { display: grid; gap: 1.5rem; align-items: start; grid-template-columns: minmax(0, 1fr) }
 @media (min-width: 60rem) { .planner { grid-template-columns: 23rem minmax(0, 1fr) } }
 .planner .pair { grid-template-columns: repeat(2, minmax(0, 1fr)) }
+.planner h3 { font-size: 1rem }
 .nearest { --gap: .6rem }
 .nearest h3 { display: flex; align-items: center; gap: .5rem }
 .suggestion { padding: .5rem .75rem; border-radius: var(--radius); background: var(--selected) }
+.suggestion button { background: var(--card) }
 
-.versions { align-items: stretch }
+.review { --gap: .75rem }
+.versions { display: grid; gap: .75rem; grid-template-columns: repeat(auto-fit, minmax(min(14rem, 100%), 1fr)) }
 .versions dl { display: block; margin: 0; padding: .75rem 1rem; border-radius: var(--radius); background: var(--secondary); overflow-wrap: anywhere }
 .versions dt { color: var(--muted-foreground); font-size: .8rem; font-weight: 400 }
 .versions dd { margin: 0 }

@@ -165,7 +165,8 @@ test "the table lists every plan for staff, and what's published for visitors" {
     ]
 
     visitor = anonymous().open_tab("/closures")
-    expect visitor.texts(css("tbody td")) == ["Cedar", "South", "Jul 8–20, 2027", "13", "Bears", ""]
+    expect visitor.texts(css("tbody td"))
+      == ["Cedar", "South", "Jul 8–20, 2027", "13", "Bears", "No trail"]
     visitor.click("Include past closures")
     expect visitor.texts(css("tbody a")) == ["Aspen", "Cedar"]
   })
@@ -181,4 +182,33 @@ test "a board goes back to an earlier year only if it's asked to" {
       .is_empty()
     expect anonymous().send(Server.calendar.board(2027, false)).closures.size == 1
   })
+}
+
+test "each screen fits a phone" {
+  set_time_limit(120s)
+  play(() => {
+    (park, ann, bo) = staffed_park()
+    id = park.plan(ann, "Birch", nights("07-01", "07-10", "W".repeat(200)))
+    park.publish(park.plan(bo, "Cedar", nights("07-08", "07-20")))
+    (ranger, office) = (ann.open_tab("/"), park.officer.open_tab("/"))
+    for path in [
+      "/?date=2027-07-08",
+      "/closures",
+      "/closures/{id}",
+      "/closures/{id}/edit",
+      "/trails",
+    ] {
+      expect fits_a_phone(ranger, path)
+    }
+
+    for path in ["/review", "/park", "/people", "/trails/{park.id("Crest")}/edit"] {
+      expect fits_a_phone(office, path)
+    }
+  })
+}
+
+fn fits_a_phone(tab: BrowserTab, path: Str) -> Bool {
+  tab.resize(360, 740)
+  tab.visit(path)
+  not tab.overflows_horizontally(css("html"))
 }

@@ -67,7 +67,7 @@ view ClosureScreen(id: Text) at "/closures/{id}" in Shell {
 }
 
 pub view Versions(closure: Closure) {
-  <div class="pair versions">
+  <div class="versions">
     <Version title="The district plans" terms={closure.planned} otherwise="No closure"/>
     <Version title="Visitors see" terms={closure.published} otherwise="Nothing"/>
   </div>
@@ -92,7 +92,7 @@ view Effect(park: Park, closures: [Closure], closure: Closure, may_edit: Bool) {
   if @found.is_empty() {
     <p class="alert success verdict">"This closure leaves no gap in any trail."</p>
   } else if may_edit and closure.planned is not none {
-    <a class="button" href="/closures/{closure.id}/edit">
+    <a class="button primary" href="/closures/{closure.id}/edit">
       "Find the nearest dates that keep every trail usable"
     </a>
   }

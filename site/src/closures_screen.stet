@@ -87,6 +87,7 @@ view ClosuresScreen(edit past: Bool = false) at "/closures" in Shell {
         "camp" if @is_staff => <a class="row-link" href="/closures/{row.id}">{row.camp}</a>
         "camp" => <a class="row-link" href="/?date={row.first}">{row.camp}</a>
         "first" => "{row.dates}"
+        "breaks" if row.breaks.is_empty() => <span class="muted">"No trail"</span>
         "breaks" => <span class="danger">{row.breaks}</span>
         "status" => <StatusBadge status={row.status}/>
         else => "{@table.cell_text(row, field)}"

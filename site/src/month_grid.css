@@ -50,6 +50,7 @@ h3 { margin-top: .5rem; padding-top: .5rem; border-top: 1px solid var(--border);
   .day { justify-content: center }
   .day small, .day:not(.monday) span { visibility: hidden }
   .day.monday small { visibility: visible }
+  .day[aria-pressed=true], .day[aria-pressed=true] small { background: none; color: inherit }
   .cell { margin-inline: .5px }
   .track .cell :global(svg) { width: .55rem }
 }

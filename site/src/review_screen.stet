@@ -46,9 +46,10 @@ view ReviewCard(park: Park, closures: [Closure], closure: Closure, foreseen: [co
 
   <article class="card stack review">
     <header class="row">
-      <h2><a href="/closures/{closure.id}">{@camp.name}</a></h2>
-      <span class="muted">{park.district_name(@camp.district_id)}</span>
-      <StatusBadge status={closure.status()}/>
+      <hgroup>
+        <h2><a href="/closures/{closure.id}">{@camp.name}</a></h2>
+        <p>"{park.district_name(@camp.district_id)} " <StatusBadge status={closure.status()}/></p>
+      </hgroup>
       <div class="end">
         <PublishButton park={park} closure={closure} caused={@caused} on.gone={}/>
       </div>

@@ -8,34 +8,32 @@ pub view RouteDiagram(park: Park, route: Route, closed: [Text]) {
   live stops = route.stops(closed)
   live gaps = route.gaps(closed)
 
-  <div class="scroller" tabindex="0" role="group" aria-label="Along {route.name}">
-    <ol class="route">
-      for i, stop in @stops key i {
-        is_end = i == 0 or i == @stops.size - 1
-        leg = if i == 0 { 0 } else { stop.position - @stops[i - 1].position }
-        <li
-          class.in-gap={@gaps.any(gap => gap.from < i <= gap.to)}
-          class.closed={not stop.is_open}
-          style.flex-grow="{leg}"
-        >
-          if i > 0 {
-            <span class="leg">{route.distance_text(Length.units(leg))}</span>
-          }
-          <span class="stop">
-            <span class="mark" class.trailhead={is_end}>
-              <Icon
-                name={
-                  if is_end { icons.signpost } else if stop.is_open { icons.tent } else { icons.x }
-                }
-              />
-            </span>
-            <span class="name">
-              {park.stop_name(route, i)}
-              if not stop.is_open { <span class="sr-only">" (closed)"</span> }
-            </span>
+  <ol class="route" aria-label="Along {route.name}">
+    for i, stop in @stops key i {
+      is_end = i == 0 or i == @stops.size - 1
+      leg = if i == 0 { 0 } else { stop.position - @stops[i - 1].position }
+      <li
+        class.in-gap={@gaps.any(gap => gap.from < i <= gap.to)}
+        class.closed={not stop.is_open}
+        style.flex-grow="{leg}"
+      >
+        if i > 0 {
+          <span class="leg">{route.distance_text(Length.units(leg))}</span>
+        }
+        <span class="stop">
+          <span class="mark" class.trailhead={is_end}>
+            <Icon
+              name={
+                if is_end { icons.signpost } else if stop.is_open { icons.tent } else { icons.x }
+              }
+            />
           </span>
-        </li>
-      }
-    </ol>
-  </div>
+          <span class="name">
+            {park.stop_name(route, i)}
+            if not stop.is_open { <span class="sr-only">" (closed)"</span> }
+          </span>
+        </span>
+      </li>
+    }
+  </ol>
 }
