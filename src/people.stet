@@ -7,6 +7,7 @@ import calls
 import server/backend { After, Staff, Tx }
 import server/members
 import server/password_reset
+import ../share/park { District }
 import ./account
 import ./account { UserName }
 import ./account_mail
@@ -32,7 +33,7 @@ pub data Person {
   name: Text,
   email: Text,
   role: Role,
-  district_id: Text?,
+  district: District?,
   is_invited: Bool,
   is_disabled: Bool,
   may_change: Bool,
@@ -45,11 +46,16 @@ export query list(staff: Staff) -> List<Person> {
     name: account.name_of(db, member.id),
     email: member.name,
     role: roles.with_rank(member.role),
-    district_id: db.postings.get(member.id)?.district_id,
+    district: district_of(db, member.id),
     is_invited: member.invited,
     is_disabled: member.disabled,
     may_change: member.id != staff.id,
   })
+}
+
+fn district_of(db: State, user_id: Str) -> District? {
+  id = (try db.postings.get(user_id)).district_id
+  District { id, name: try db.districts.get(id) }
 }
 
 // Adds a member, and mails them a link. Until they've used it, inviting them again sends a new one.

@@ -1,7 +1,6 @@
 import calls { Seen }
 import test_tabs { css, open_tab }
 import server/scenarios { TestClient, anonymous, checkpoint }
-import ../share/park { District }
 import ./account { mailed_code, signed_in }
 import ./fixtures { park_with_camps }
 import ./main { play }

@@ -20,13 +20,13 @@ table role_title(role: Role) -> Str {
   :officer => "Permit officer"
 }
 
-fn row_of(park: Park, person: Person) -> Row {
+fn row_of(person: Person) -> Row {
   Row {
     id: person.id,
     name: person.name,
     email: person.email,
     role: role_title(person.role),
-    district: person.district_id.map(id => park.district_name(id)) else "None",
+    district: person.district?.name else "None",
     state: if person.is_disabled {
       "Disabled"
     } else if person.is_invited {
@@ -48,7 +48,7 @@ view PeopleScreen() at "/people" in Shell {
     data_table.column("state", "Account"),
     data_table.actions_column("Actions"),
   ]
-  live rows = @everyone.map(person => row_of(@park, person))
+  live rows = @everyone.map(row_of)
   live table =
     data_table.table(@rows, row => row.id, @columns, default_sort: "name", is_paged: false)
 
@@ -75,12 +75,12 @@ view PeopleScreen() at "/people" in Shell {
 view PersonMenu(park: Park, person: Person) {
   <menus.Menu class="ghost icon small" aria-label="Change {person.email}">
     view label() { <Icon name={icons.ellipsis}/> }
-    for district in park.districts if person.district_id != district.id {
+    for district in park.districts if person.district?.id != district.id {
       <menus.MenuItem on.click={await Server.people.post(person.id, district.id)}>
         "Post to {district.name}"
       </menus.MenuItem>
     }
-    if person.district_id is not none {
+    if person.district is not none {
       <menus.MenuItem on.click={await Server.people.post(person.id, none)}>
         "Take off their district"
       </menus.MenuItem>
