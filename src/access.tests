@@ -1,12 +1,14 @@
 import calls { Edit, Seen }
 import server/access_test { Customer }
-import server/scenarios { anonymous }
+import server/scenarios { anonymous, TestClient }
 import server/two_worlds
+import ../share/closure { Closure }
 import ../share/route { Route, route_of }
 import ./account { joined, signed_in }
 import ./fixtures { move, nights, seen_by, staffed_park }
 import ./main { play }
 import ./people { invited }
+import ./sample
 import ./trails
 import ./places
 import ./plans
@@ -23,21 +25,28 @@ test "each route keeps users apart" with scenarios {
     :shared("/_calls/places/park"),
     :shared("/_calls/calendar/*"),
     :shared("/_calls/history/*"),
+
+    // A warning names the trail and the other districts' closures.
+    :shared_input("/_calls/plans/*", "trail_id"),
+    :shared_input("/_calls/plans/*", "closure_ids"),
   ])
 }
 
-// The test above lets a `:shared` route send anything. This one plays a scene twice, changing only
-// a secret, and fails if any route then sends an outsider something different.
+// The test above lets a `:shared` route send anything. The next two play a scene twice, changing
+// only a secret, and fail if any route then sends an outsider something different.
 test "only an officer can tell what a ranger's email address is" with scenarios {
   set_time_limit(5m)
   two_worlds.run(play, worlds => {
-    (admin, (bo, _)) = (signed_in("admin"), invited("bo"))
+    (park, ann, bo) = staffed_park()
+    id = park.plan(ann, "Aspen", nights("07-01", "07-10"))
     _ = worlds.secretly_either(
-      owner: admin,
-      outsiders: [bo, anonymous()],
-      () => admin.post_call(Server.people.invite("Ann", "ann@example.com", :ranger, none)),
-      () => admin.post_call(Server.people.invite("Ann", "amy@example.com", :ranger, none)),
+      owner: park.officer,
+      outsiders: [copy bo, anonymous()],
+      () => park.officer.post_call(Server.people.invite("Cy", "cy@example.com", :ranger, none)),
+      () => park.officer.post_call(Server.people.invite("Cy", "cyd@example.com", :ranger, none)),
     )
+
+    for outsider in [bo, anonymous()] { try_to_change(outsider, seen_by(ann, id)) }
   })
 }
 
@@ -45,22 +54,30 @@ test "a visitor can't tell that there's a plan, a comment or an unpublished chan
   set_time_limit(5m)
   two_worlds.run(play, worlds => {
     (park, ann, _) = staffed_park()
-    outsider = joined("cy")
+    outsiders: List<TestClient> = [joined("cy"), anonymous()]
     id = park.plan(ann, "Aspen", nights("07-01", "07-10"))
     park.publish(id)
-    public = Seen.of(seen_by(ann, id))
-    _ = worlds.secretly(owner: ann, outsiders: [copy outsider, anonymous()], () => {
+    public = seen_by(ann, id)
+    _ = worlds.secretly(owner: ann, outsiders: outsiders, () => {
       move(ann, id, nights("08-01", "08-10", "Secret"))
       ann.send(Server.history.comment(id, "Between us"))
       ann.post_call(Server.plans.add(park.id("Birch"), [], nights("09-01", "09-10")))
     })
 
-    change = Edit.of(public.value.terms(), nights("10-01", "10-02"))
-    expect outsider.send(Server.plans.change(id, [], change)) fails _
-    expect outsider.send(Server.plans.to_edit(id)) fails _
-    expect outsider.send(Server.plans.cancel(public)) fails _
-    expect outsider.send(Server.plans.restore(public)) fails _
+    for outsider in outsiders { try_to_change(outsider, public) }
   })
+}
+
+// two_worlds can't make up these calls by itself. It compares how they're refused.
+fn try_to_change(outsider: TestClient, closure: Closure) {
+  (seen, change) = (Seen.of(closure), Edit.of(closure.terms(), nights("10-01", "10-02")))
+  expect outsider.send(Server.plans.to_edit(closure.id)) fails _
+  expect outsider.send(Server.plans.change(closure.id, [], change)) fails _
+  expect outsider.send(Server.plans.cancel(seen)) fails _
+  expect outsider.send(Server.plans.restore(seen)) fails _
+  expect outsider.send(Server.publishing.publish(seen, [])) fails _
+  expect outsider.send(Server.publishing.take_down(seen)) fails _
+  expect outsider.send(Server.sample.load()) fails _
 }
 
 const only_for_staff = "/_calls/plans/* /_calls/history/* /_calls/calendar/staff_board"
@@ -78,13 +95,10 @@ fn set_up_users(name: Str) -> Customer {
   _ = officer.send(Server.trails.add(Route { ..route, name: "Trail of {name}", unit: :kilometers }))
 
   (ranger, _) = invited(name, :ranger, district)
-  _ = ranger.send(Server.plans.add(camp, [], nights("07-01", "07-09", "Reason of {name}")))
-  published = ranger.send(Server.plans.add(camp, [], nights("08-01", "08-09", "Notice of {name}")))
-  officer.send(Server.publishing.publish(Seen.of(seen_by(ranger, published)), []))
-
+  (leaver, leaver_id) = invited("left-{name}", :officer, district)
   (unposted, signed_out) = (joined("unposted-{name}"), joined("old-{name}"))
   expect signed_out.post("/_calls/sign_out", "").status() == 204
-  (leaver, leaver_id) = invited("left-{name}", :officer, district)
+  use_a_closure(ranger, officer, camp, "Reason of {name}")
   Customer {
     people: [ranger],
     staff: [copy officer],
@@ -92,4 +106,13 @@ fn set_up_users(name: Str) -> Customer {
     refused: [(signed_out, only_for_staff), (unposted, only_for_staff)],
     leavers: [(leaver, officer.new_call(Server.people.set_disabled(leaver_id, true)))],
   }
+}
+
+// Sends each request that only works on a closure that's in the right state.
+fn use_a_closure(ranger: TestClient, officer: TestClient, camp: Str, reason: Str) {
+  _ = ranger.send(Server.plans.add(camp, [], nights("07-01", "07-09", reason)))
+  id = ranger.send(Server.plans.add(camp, [], nights("08-01", "08-09", reason)))
+  officer.send(Server.publishing.publish(Seen.of(seen_by(ranger, id)), []))
+  move(ranger, id, nights("08-02", "08-09", reason))
+  ranger.send(Server.plans.restore(Seen.of(seen_by(ranger, id))))
 }
