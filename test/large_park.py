@@ -1,0 +1,87 @@
+#!/usr/bin/env python3
+"""Fills the built server with a very large park, and checks that it still gives the right answers."""
+import datetime
+import http.client
+import json
+import os
+import subprocess
+import time
+import uuid
+
+CAMPS, TRAILS, ROUNDS = 200, 20, 5
+PORT = int(os.environ["PORT"])
+cookie = ""
+
+
+def call(name, /, **arguments):
+    """Makes a call as the page would, and returns its status and its result."""
+    global cookie
+    connection = http.client.HTTPConnection("127.0.0.1", PORT, timeout=60)
+    headers = {
+        "content-type": "application/json",
+        "origin": f"http://127.0.0.1:{PORT}",
+        "idempotency-key": str(uuid.uuid4()),
+        "cookie": cookie,
+    }
+    connection.request("POST", f"/_calls/{name}", json.dumps(arguments), headers)
+    reply = connection.getresponse()
+    cookie = (reply.getheader("set-cookie") or cookie).split(";")[0]
+    return reply.status, json.loads(reply.read() or "null")
+
+
+def send(name, /, **arguments):
+    status, result = call(name, **arguments)
+    assert status == 200, (name, status, result)
+    return result
+
+
+def wait_for_server():
+    for _ in range(300):
+        try:
+            return call("account/me")
+        except ConnectionError:
+            time.sleep(0.1)
+
+
+def add_trail(name, camps):
+    """Any one camp on this trail can close, but no two neighbors."""
+    legs = [{"id": i, "distance": "5.0", "camp_id": camp} for i, camp in enumerate(camps)]
+    ends = {"start": "West", "finish": "East", "last_leg": "5.0"}
+    send("trails/add", entered={"name": name, "unit": "miles", "day_limit": "12.0", "legs": legs, **ends})
+
+
+def week(number):
+    first = datetime.date.today() + datetime.timedelta(weeks=number + 1)
+    return {"first": str(first), "last": str(first + datetime.timedelta(days=6)), "reason": "Resting"}
+
+
+def check_large_park():
+    send("account/sign_in", email="admin@example.com", password="a-long-password")
+    district = send("places/add_district", name="Everywhere")
+    send("people/post", id=send("people/list")[0]["id"], district_id=district)
+    camps = [send("places/add_camp", district_id=district, name=f"Camp {i}") for i in range(CAMPS)]
+    add_trail("The longest trail allowed", camps)
+    for number in range(1, TRAILS):
+        add_trail(f"Trail {number}", camps[number * 9 : number * 9 + 15])
+
+    # Neighbors close in different weeks, so none of these leaves a gap.
+    for round_number in range(ROUNDS):
+        for i, camp in enumerate(camps):
+            send("plans/add", camp_id=camp, warned_of=[], terms=week(round_number * 50 + i % 20))
+
+    started = time.monotonic()
+    status, refusal = call("plans/add", camp_id=camps[1], warned_of=[], terms=week(0))
+    assert status == 400 and "The longest trail allowed unusable" in refusal["message"], refusal
+    assert len(send("calendar/board", as_visitor=False)["closures"]) == CAMPS * ROUNDS
+    assert send("calendar/board", as_visitor=True)["closures"] == []
+    print(f"A refusal and two calendars took {time.monotonic() - started:.2f} s.")
+
+
+settings = {"ADMIN_EMAIL": "admin@example.com", "ADMIN_PASSWORD": "a-long-password", "DATA": "data"}
+server = subprocess.Popen([os.environ["PROGRAM"]], env={**os.environ, **settings}, stderr=subprocess.DEVNULL)
+try:
+    wait_for_server()
+    check_large_park()
+finally:
+    server.terminate()
+    server.wait()
