@@ -2,6 +2,7 @@ import test_tabs { BrowserTab, css }
 import server/scenarios { anonymous, becomes_true, wait }
 import ./fixtures { move, nights, staffed_park }
 import ./main { play }
+import ./people { invited }
 
 with scenarios, test_tabs
 
@@ -211,4 +212,33 @@ fn fits_a_phone(tab: BrowserTab, path: Str) -> Bool {
   tab.resize(360, 740)
   tab.visit(path)
   not tab.overflows_horizontally(css("html"))
+}
+
+test "a ranger who is taken off their district stops seeing plans, and is told why" {
+  play(() => {
+    (park, ann, _) = staffed_park()
+    _ = park.plan(ann, "Birch", nights("03-01", "03-10"))
+    (cy, cy_id) = invited("cy", :ranger, park.id("South"))
+    tab = cy.open_tab("/")
+    expect tab.count(css(".track .bar")) == 1 and tab.is_visible("Plan a closure")
+    park.officer.send(Server.people.post(cy_id, none))
+    notice = "You'll see the plans once the permit office has posted you to a district."
+    expect becomes_true(15s, () => tab.is_visible(notice))
+    expect tab.count(css(".track .bar")) == 0 and not tab.is_visible("Plan a closure")
+  })
+}
+
+test "no run of clicks and typing breaks a screen" {
+  set_time_limit(5m)
+  play(() => {
+    (park, ann, bo) = staffed_park()
+    id = park.plan(ann, "Birch", nights("03-01", "03-10"))
+    park.publish(park.plan(bo, "Cedar", nights("03-08", "03-20")))
+    match each(0..4) {
+      0 => anonymous().open_tab("/").run_random_steps(30)
+      1 => ann.open_tab("/closures/{id}/edit").run_random_steps(30)
+      2 => park.officer.open_tab("/review").run_random_steps(30)
+      else => park.officer.open_tab("/trails/{park.id("Crest")}/edit").run_random_steps(30)
+    }
+  })
 }

@@ -46,6 +46,9 @@ view CalendarScreen(edit date: time.Date? = none, edit as_visitor: Bool = false)
       </a>
     }
   </header>
+  if @me?.sees_plans == false {
+    <p class="alert">"You'll see the plans once the permit office has posted you to a district."</p>
+  }
   if @park.trails.is_empty() { <NoTrails is_officer={@me?.is_officer == true}/> }
   <section class="card stack" aria-label="Month">
     <YearStrip
