@@ -3,15 +3,16 @@
 import time
 import tzdata
 import server/members
-import server/private_rows { Private }
+import server/private_rows { Private, read_as }
 import server/saved_state
 import server/store
 import ../share/closure { Terms }
-import ../share/days { Day, Span }
+import ../share/days { Day }
 import ../share/event { Event }
 import ../share/park { Name }
 import ../share/route { Route }
 import ./roles { Role }
+import ./rules
 
 pub type UserName = Text
   where not it.is_blank() and it.char_count() <= 100, "Enter a name of up to 100 characters."
@@ -63,12 +64,15 @@ pub data Entry { author_id: Text, at: Moment, event: Event }
 
 pub type State {
   pub settings: Settings = Settings {},
-  pub names: store.Table<Text, UserName> = store.Table(),  // by user id
-  // by user id
+
+  // These are by user id.
+  pub names: store.Table<Text, UserName> = store.Table(),
   pub postings: store.Table<Text, Posting, store.InMemory, PostingIndexes> = store.Table(),
-  pub districts: store.Table<Text, Name> = store.Table(),                              // by id
-  pub camps: store.Table<Text, Camp, store.InMemory, CampIndexes> = store.Table(),     // by id
-  pub trails: store.Table<Text, Trail, store.InMemory, TrailIndexes> = store.Table(),  // by id
+
+  // These are by their own ids.
+  pub districts: store.Table<Text, Name> = store.Table(),
+  pub camps: store.Table<Text, Camp, store.InMemory, CampIndexes> = store.Table(),
+  pub trails: store.Table<Text, Trail, store.InMemory, TrailIndexes> = store.Table(),
 
   // A closure has the same id in both, and is in at least one.
   pub plans: store.Table<Text, Private<Plan>, store.InMemory, PlanIndexes> = store.Table(),
@@ -104,32 +108,30 @@ pub State is saved_state.Stored {
   // This runs after every change, whichever mutation made it. If a rule is broken, nothing is
   // saved.
   fn rules(before: State, after: State, edit tx: saved_state.Tx) {
-    State { settings, names, postings, districts, camps, trails, plans, notices, history } = after
+    // A new table won't compile until it's listed here, as a reminder to give it a rule.
+    State {
+      names,
+      notices,
+      settings: _,
+      postings: _,
+      districts: _,
+      camps: _,
+      trails: _,
+      plans: _,
+      history: _,
+    } = after
+
     is_officer = tx.role >= Role.officer.rank()
 
     only_own_name = names.all_changes(before.names, (member_id, _, _) => member_id == tx.user_id)
     tx.guard_rule("only an officer can set someone else's name", is_officer or only_own_name)
 
-    is_same_park = settings == before.settings
-      and districts.all_changes(before.districts, (_, _, _) => false)
-      and camps.all_changes(before.camps, (_, _, _) => false)
-      and postings.all_changes(before.postings, (_, _, _) => false)
-      and trails.all_changes(before.trails, (_, _, _) => false)
+    is_same_park = rules.keeps_park(before, after)
     kept_park = tx.keeps_rule("only an officer changes the park", is_officer or is_same_park)
     proved require kept_park
 
-    posting = before.postings.get(tx.user_id)
-    only_own_district = plans.all_old_rows(
-      before.plans,
-      plan => is_in(before.camps.get(plan.owner), posting),
-    )
-      and plans.all_new_values(
-        before.plans,
-        plan => plan.owner,
-        id => is_in(before.camps.get(id), posting),
-      )
-    kept_own_district =
-      tx.keeps_rule("only its district's rangers change a plan", only_own_district)
+    is_own = rules.stays_in_district(before, after, before.postings.get(tx.user_id))
+    kept_own_district = tx.keeps_rule("only its district's rangers change a plan", is_own)
     proved require kept_own_district
 
     is_same_for_visitors = notices.all_changes(before.notices, (_, _, _) => false)
@@ -137,42 +139,18 @@ pub State is saved_state.Stored {
       tx.keeps_rule("only an officer changes what visitors see", is_officer or is_same_for_visitors)
     proved require kept_notices
 
-    is_as_planned = notices.all_changes(before.notices, (id, _, new_notice) => {
-      notice = new_notice else return true
-      before.plans.get(id) is some(plan)
-        and plan.read(private_rows.read_as(notice.camp_id))?.terms == notice.terms
-    })
-
+    is_as_planned = rules.publishes_plans(before, after, row => inside(row, read_as(row.owner)))
     kept_as_planned = tx.keeps_rule("what's published is what the district planned", is_as_planned)
     proved require kept_as_planned
 
-    has_no_clash = plans.all_changes(before.plans, (id, _, new_plan) => {
-      plan = new_plan else return true
-      reader = private_rows.read_as(plan.owner)
-      plans.all_with_key(it => it.camp, plan.owner).to_list().all(((other_id, other)) => {
-        other_id == id or not span_in(other, reader).overlaps(span_in(plan, reader))
-      })
-    })
-
+    has_no_clash = rules.has_no_clash(before, after, row => inside(row, read_as(row.owner)))
     tx.guard_rule("a camp never has two plans for one night", has_no_clash)
 
-    is_not_past = plans.all_changes(before.plans, (id, old_plan, new_plan) => {
-      plan = new_plan else return true
-      (reader, today) = (private_rows.read_as(plan.owner), after.today(tx.now))
-      span = span_in(plan, reader)
-      keeps_start = (old_plan is some(earlier)
-          and earlier.read(reader)?.terms.span().first == span.first)
-        or before.notices.get(id)?.terms.span().first == span.first
-      span.last >= today and (span.first >= today or keeps_start)
-    })
-
+    is_not_past = rules.is_not_past(before, after, tx.now, row => inside(row, read_as(row.owner)))
     tx.guard_rule("nobody plans a night that has passed", is_not_past)
 
-    is_honest = history.all_changes(before.history, ((id, _), old_entry, new_entry) => {
-      entry = new_entry else return not plans.has(id) and not notices.has(id)
-      old_entry is none and entry.read(private_rows.read_as(entry.owner))?.author_id == tx.user_id
-    })
-
+    is_honest =
+      rules.keeps_history(before, after, tx.user_id, row => inside(row, read_as(row.owner)))
     tx.guard_rule("nobody rewrites a closure's history, or adds to it in another's name", is_honest)
   }
 
@@ -217,10 +195,6 @@ pub State is saved_state.Stored {
   }
 }
 
-fn span_in(plan: Private<Plan>, reader: private_rows.Reader) -> Span {
-  plan.read(reader)?.terms.span() else panic("the reader is for another camp")
-}
-
-fn is_in(camp: Camp?, posting: Posting?) -> Bool {
-  camp is some(found) and posting?.district_id == found.district_id
+fn inside<T: Copy + Owned>(row: Private<T>, reader: private_rows.Reader) -> T {
+  row.read(reader) else panic("the reader is for another camp")
 }
