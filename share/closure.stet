@@ -41,8 +41,14 @@ pub fn Closure.spans(self) -> List<Span> {
 }
 
 pub fn Closure.closes_on(self, day: Day) -> Bool {
+  claim result == (includes(@planned, day) or includes(@published, day))
+
   (@planned is some(plan) and plan.span().has(day))
     or (@published is some(notice) and notice.span().has(day))
+}
+
+spec fn includes(version: Terms?, day: Day) -> Bool {
+  version is some(terms) and terms.first.day_number() <= day <= terms.last.day_number()
 }
 
 pub fn Closure.is_over(self, today: Day) -> Bool { @spans().all(span => span.last < today) }

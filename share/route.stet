@@ -57,7 +57,15 @@ pub fn Route.stops(self, closed: [Text]) -> List<Stop> {
 }
 
 // The trail is usable just when this is empty.
-pub fn Route.gaps(self, closed: [Text]) -> List<Gap> { gaps.find(@stops(closed), @day_limit.units) }
+pub fn Route.gaps(self, closed: [Text]) -> List<Gap> {
+  claim every gap in result {
+    gaps.is_gap(@stops(closed), @day_limit.units, gap.from, gap.to)
+  }
+
+  claim gaps.has_all(result, @stops(closed), @day_limit.units, @legs.size + 2)
+
+  gaps.find(@stops(closed), @day_limit.units)
+}
 
 pub fn Route.has_camp(self, camp_id: Str) -> Bool { @legs.any(leg => leg.camp_id == camp_id) }
 

@@ -31,13 +31,15 @@ pub fn open<T>(db: State, user: User, stored: Private<T>) -> read T {
 
 // ## Reading closures
 
+pub spec fn is_notice(db: State, shown: Closure) -> Bool {
+  shown.published is some(terms)
+    and shown.planned == terms
+    and db.notices.row(shown.id) == Notice { camp_id: shown.camp_id, terms }
+}
+
 // What a visitor sees.
 pub fn published_closures(db: State) -> List<Closure> {
-  claim every shown in result {
-    shown.published is some(terms)
-      and shown.planned == terms
-      and db.notices.row(shown.id) == Notice { camp_id: shown.camp_id, terms }
-  }
+  claim every shown in result { is_notice(db, shown) }
 
   db.notices.all().to_list().map(((id, notice)) => Closure {
     id,

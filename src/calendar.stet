@@ -28,6 +28,11 @@ export query board(
   year: time.Year?,
   as_visitor: Bool,
 ) -> Board by anyone {
+  // Each closure that a visitor gets is a published one, and says nothing of its plan.
+  claim if succeeds and (user is none or as_visitor) {
+    every shown in result.closures { access.is_notice(db, shown) }
+  }
+
   closures = if user is some(member) and access.sees_plans(db, member) and not as_visitor {
     access.all_closures(db, member)
   } else {
