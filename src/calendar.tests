@@ -101,6 +101,7 @@ test "a new park's calendar says that it has no trails" {
 }
 
 test "the month marks each trail's unusable days, and draws each closure over its nights" {
+  set_time_limit(120s)
   play(() => {
     (park, ann, bo) = staffed_park()
     park.publish(park.plan(ann, "Birch", nights("06-20", "07-10")))
@@ -129,7 +130,27 @@ test "the month marks each trail's unusable days, and draws each closure over it
 
     tab.click("River, Jul 31: unusable")
     expect tab.address() == "/?date=2027-07-31"
+    expect (tab.attribute(css(".grid"), "style") else "").contains("--chosen: 30")
     expect verdicts(tab) == ["River", "Unusable", "Crest", "Usable"]
+  })
+}
+
+test "only the closures and the dates that are part of a gap are blamed for it" {
+  set_time_limit(120s)
+  play(() => {
+    (park, ann, bo) = staffed_park()
+    birch = park.plan(ann, "Birch", nights("07-01", "07-05"))
+    park.publish(birch)
+    _ = park.plan(bo, "Cedar", nights("07-05", "07-06"))
+    move(ann, birch, nights("07-20", "07-25"))
+    aspen = park.plan(ann, "Aspen", nights("07-06", "07-09"))
+
+    tab = ann.open_tab("/?date=2027-07-05")
+    expect tab.count(css(".track .blamed")) == 2 and tab.count(css(".track .blamed.dropped")) == 1
+    tab.visit("/closures/{aspen}")
+    expect tab.is_visible("This closure leaves no gap in any trail.")
+    tab.visit("/closures")
+    expect tab.texts(css("tbody td:nth-child(6)")) == ["Crest", "No trail", "Crest"]
   })
 }
 

@@ -33,6 +33,7 @@ test "a ranger is shown the gap that their dates would leave, and takes the near
     expect verdict(tab) == "These dates would make Crest unusable."
     expect tab.is_visible("Unusable Jul 8–10, 2027")
       and tab.texts(css(".gap-box strong")) == ["Cedar"]
+    expect tab.texts(css(".in-gap.closed .name")) == ["Birch (closed)", "Cedar (closed)"]
     expect suggestions(tab)
       == ["Jun 28 – Jul 7, 2027", "3 days earlier", "Jul 21–30, 2027", "20 days later"]
 

@@ -1,6 +1,7 @@
 import tasks
 import time
 import server/scenarios { anonymous, kill, start, wait }
+import ../share/park { Camp }
 import ./account { joined }
 import ./fixtures { move, nights, seen_by, staffed_park }
 import ./main { play }
@@ -129,5 +130,37 @@ test "a closure is planned once, even if it's sent again after the server is kil
     start([])
     expect same_call.send(adding) == id
     expect ann.send(Server.calendar.staff_board(none)).closures.size == 1
+  })
+}
+
+test "a camp that has a closure isn't removed, whether that's planned or only published" {
+  play(() => {
+    (park, ann, _) = staffed_park()
+    camp = Camp {
+      id: park.officer.send(Server.places.add_camp(park.id("North"), "Fir")),
+      name: "Fir",
+      district_id: park.id("North"),
+    }
+
+    removal = Server.places.remove_camp(Seen.of(camp))
+    id = ann.send(Server.plans.add(camp.id, [], nights("07-01", "07-10")))
+    expect park.officer.send(removal) fails e and e.message.contains("closures on record")
+    park.publish(id)
+    ann.send(Server.plans.cancel(Seen.of(seen_by(ann, id))))
+    expect park.officer.send(removal) fails e and e.message.contains("closures on record")
+    park.publish(id)
+    park.officer.send(removal)
+  })
+}
+
+test "a camp's closures move with it to another district" {
+  play(() => {
+    (park, ann, bo) = staffed_park()
+    id = park.plan(ann, "Aspen", nights("07-01", "07-10"))
+    north = places.CampDetails { name: "Aspen", district_id: park.id("North") }
+    south = places.CampDetails { ..north, district_id: park.id("South") }
+    _ = park.officer.send(Server.places.change_camp(park.id("Aspen"), Edit.of(north, south)))
+    expect move(ann, id, nights("08-01", "08-10")) fails e and e.kind is :forbidden
+    move(bo, id, nights("08-01", "08-10"))
   })
 }

@@ -109,6 +109,20 @@ test "publishing is checked against what visitors see, even if the plans have mo
   })
 }
 
+test "a closure is published whole or not at all, even if the server crashes or its disk fails" {
+  set_time_limit(5m)
+  play(() => {
+    (park, ann, _) = staffed_park()
+    id = park.plan(ann, "Aspen", nights("07-01", "07-10"))
+    same_call = park.officer.with_header("idempotency-key", "first-notice")
+    publishing = Server.publishing.publish(Seen.of(seen_by(ann, id)), [])
+    _ = simulate(() => same_call.post_call(publishing))
+    same_call.send(publishing)
+    expect shown_to_visitors() == [nights("07-01", "07-10")]
+    expect ann.send(Server.history.of_closure(id)).items.size == 2
+  })
+}
+
 test "a closure that's over can't be published or taken down" {
   play(() => {
     (park, ann, _) = staffed_park()
