@@ -34,10 +34,12 @@ Each has been decided for now, as it says.
 - "Today" is the date in the park's time zone, which is UTC until the officer sets it.
 - When a published closure is changed or canceled, visitors go on seeing it as it was until the officer publishes that. Meanwhile the staff's calendar counts both the old dates and the new.
 - A closure that has begun can keep its first night. One that's over can't be changed, published or taken down.
+- A ranger can drop a change or a cancellation that hasn't been published. An officer can take a closure down, which leaves its plan.
+- Of two sets of dates that are equally near, the later is offered first.
 - A closure stays with its camp. To close another camp, plan another closure.
 - When a camp moves to another district, its closures become that district's.
 - A closure's reason is published with it. Its comments and history are for staff, and go when it does.
-- A camp may be on several trails, or on one trail twice, as on a loop.
+- A camp may be on several trails, or on one trail twice, as on a loop. A trail has up to 200 camps.
 - Distances are in tenths of a mile or of a kilometer, as each trail says.
 - Districts, camps and trails each need a name that no other of their kind has.
 - Nobody joins by themselves. A permit officer invites them.
