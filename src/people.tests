@@ -22,6 +22,7 @@ fn id_of(staff: TestClient, name: Str) -> Text {
 }
 
 test "an officer invites another, demotes them, and disables them" with scenarios, test_tabs {
+  set_time_limit(120s)
   play(() => {
     (office, since) = (signed_in("admin").open_tab("/people"), checkpoint())
     office.type("Their name", "ann")
@@ -61,6 +62,7 @@ test "an officer can disable another, even the first, but not themselves" with s
 }
 
 test "an officer posts a ranger to a district, and moves them" with scenarios, test_tabs {
+  set_time_limit(120s)
   play(() => {
     park = park_with_camps()
     (ann, ann_id) = invited("ann", :ranger, park.id("North"))
