@@ -26,7 +26,19 @@ pub fn Search.suits(self, day: Day) -> Bool {
   not is_taken and @trails.all(trail => @accepts(trail.route, closed))
 }
 
-pub fn Search.closed_on(self, day: Day) -> List<Text> { closed_camps(@others, day) + [@camp_id] }
+// The camps that would be closed on this day, with this one among them.
+pub fn Search.closed_on(self, day: Day) -> List<Text> {
+  claim result.has(@camp_id)
+  claim every other in @others {
+    if other.closes_on(day) { result.has(other.camp_id) }
+  }
+
+  claim every id in result {
+    id == @camp_id or (any other in @others { other.camp_id == id and other.closes_on(day) })
+  }
+
+  closed_camps(@others, day) + [@camp_id]
+}
 
 fn Search.accepts(self, route: Route, closed: [Text]) -> Bool {
   match @aim {
