@@ -24,6 +24,8 @@ fieldset[name=code] { display: contents }
 .report { display: grid; gap: 2rem; margin-top: .75rem; align-items: start; grid-template-columns: minmax(0, 1fr) }
 @media (min-width: 60rem) { .report { grid-template-columns: minmax(0, 1fr) 20rem } }
 .report h2 { font-size: 1.15rem; line-height: 2.25rem }
+.report aside { --gap: .5rem }
+.report aside h2:not(:first-child) { margin-top: 1rem }
 .report h3 { font-size: 1rem }
 .day-controls { --gap: .25rem; flex-wrap: nowrap }
 .day-controls input { width: auto }

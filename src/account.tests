@@ -46,6 +46,7 @@ test "signing in takes the right password, which its owner can change" with scen
     sign_in_by_form(tab, "ann", "a-wrong-one")
     expect tab.is_visible("Those details don't match an account.")
     sign_in_by_form(tab, "ann", "a-password")
+    expect tab.address() == "/"
     tab.visit("/account")
     tab.type("Current password", "a-password")
     tab.type("New password", "another-password")

@@ -50,6 +50,8 @@ view CalendarScreen(edit date: time.Date? = none, edit as_visitor: Bool = false)
     <p class="alert">"You'll see the plans once the permit office has posted you to a district."</p>
   }
   if @park.trails.is_empty() { <NoTrails is_officer={@me?.is_officer == true}/> }
+  if @park.camps.is_empty() and @park.trails.is_empty() { return }
+
   <section class="card stack" aria-label="Month">
     <YearStrip
       conflicts={@found}

@@ -10,7 +10,6 @@
 .label { overflow: hidden; padding-right: .5rem; font-size: .875rem; text-overflow: ellipsis; white-space: nowrap }
 h2 { font-size: 1.15rem }
 h3 { margin-top: .5rem; padding-top: .5rem; border-top: 1px solid var(--border); color: var(--muted-foreground); font: 600 .7rem var(--font-sans); letter-spacing: .06em; text-transform: uppercase }
-.none { padding-top: .5rem; font-size: .875rem }
 .track { display: grid; grid-auto-flow: dense; row-gap: 2px; grid-template-columns: repeat(var(--days), minmax(0, 1fr)) }
 
 /* This shades the chosen day, behind every row. */

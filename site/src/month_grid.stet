@@ -106,8 +106,8 @@ pub view MonthGrid(
         />
       }
     }
-    if @closed_camps.is_empty() { <p class="muted none">"No camp is closed this month."</p> }
   </div>
+  if @closed_camps.is_empty() { <p class="muted">"No camp is closed this month."</p> }
 }
 
 view DayButton(day: Day, is_today: Bool, ...button) {

@@ -109,6 +109,9 @@ view RouteFields(park: Park, edit route: Draft<Route>) {
       </select>
     </label>
   </div>
+  <p class="muted">
+    "List the camps in order, with the distance between each two. New camps are added under Park."
+  </p>
   <ol class="itinerary" tabindex="-1">
     <li>
       <div class="stop end-stop"><Field label="Starts at" value={edit @route.start} required/></div>
