@@ -28,6 +28,41 @@ pub data Route {
   finish: Name,
 }
 
+// ## Rule 1, in the trail's own terms
+// Stop 0 is the start, each camp follows in turn, and the last stop is the finish.
+
+// A stop's distance from the start, in tenths.
+pub spec fn Route.position(self, stop: Int) -> Int {
+  require 0 <= stop <= @legs.size + 1
+
+  if stop <= @legs.size {
+    @legs[..stop].sum(leg => leg.distance.units)
+  } else {
+    @legs.sum(leg => leg.distance.units) + @last_leg.units
+  }
+}
+
+pub spec fn Route.is_open(self, closed: [Text], stop: Int) -> Bool {
+  not (1 <= stop <= @legs.size and closed.has(@legs[stop - 1].camp_id))
+}
+
+pub spec fn Route.has_stretch(self, gap: Gap) -> Bool { gap.from < gap.to <= @legs.size + 1 }
+
+pub spec fn Route.is_gap(self, closed: [Text], gap: Gap) -> Bool {
+  @has_stretch(gap)
+    and @is_open(closed, gap.from)
+    and @is_open(closed, gap.to)
+    and (every stop in gap.from + 1..gap.to { not @is_open(closed, stop) })
+    and @position(gap.to) - @position(gap.from) > @day_limit.units
+}
+
+// Whether this camp lies between a gap's ends.
+pub spec fn Route.is_inside(self, gap: Gap, camp_id: Str) -> Bool {
+  any i, leg in @legs { gap.from < i + 1 < gap.to and leg.camp_id == camp_id }
+}
+
+// ## Finding the gaps
+
 // The start, each camp and the finish, on a date when the camps in `closed` are closed.
 pub fn Route.stops(self, closed: [Text]) -> List<Stop> {
   claim result.size == @legs.size + 2
@@ -39,6 +74,8 @@ pub fn Route.stops(self, closed: [Text]) -> List<Stop> {
 
   claim result[@legs.size + 1].position == result[@legs.size].position + @last_leg.units
   claim result[@legs.size + 1].is_open
+  claim every i, stop in result { stop.position == @position(i) }
+  claim every i, stop in result { stop.is_open == @is_open(closed, i) }
 
   var stops: List<Stop> = [Stop { position: 0, is_open: true }]
   for done, leg in @legs {
@@ -47,6 +84,8 @@ pub fn Route.stops(self, closed: [Text]) -> List<Stop> {
       stops[i + 1].position == stops[i].position + @legs[i].distance.units
         and stops[i + 1].is_open == not closed.has(@legs[i].camp_id)
     }
+
+    invariant every i in 0..=done { stops[i].position == @position(i) }
 
     position = stops[done].position + leg.distance.units
     stops.push(Stop { position, is_open: not closed.has(leg.camp_id) })
@@ -58,28 +97,37 @@ pub fn Route.stops(self, closed: [Text]) -> List<Stop> {
 
 // The trail is usable just when this is empty.
 pub fn Route.gaps(self, closed: [Text]) -> List<Gap> {
-  claim every gap in result {
-    gaps.is_gap(@stops(closed), @day_limit.units, gap.from, gap.to)
+  claim every gap in result { @is_gap(closed, gap) }
+  claim every gap: Gap {
+    if @is_gap(closed, gap) { result.has(gap) }
   }
-
-  claim gaps.has_all(result, @stops(closed), @day_limit.units, @legs.size + 2)
 
   gaps.find(@stops(closed), @day_limit.units)
 }
 
 pub fn Route.has_camp(self, camp_id: Str) -> Bool { @legs.any(leg => leg.camp_id == camp_id) }
 
-// The ids of the closed camps between a gap's ends.
+// The ids of the closed camps between a gap's ends, in the trail's order.
 pub fn Route.camps_inside(self, gap: Gap) -> List<Text> {
+  claim result.size == gap.to - gap.from - 1
+  claim every i, id in result { id == @legs[gap.from + i].camp_id }
+  claim every id: Text { result.has(id) == @is_inside(gap, id) }
+
   @legs[gap.from..gap.to - 1].map(leg => Text(leg.camp_id))
 }
 
 pub fn Route.length_of(self, gap: Gap) -> Length {
+  claim result.units == @position(gap.to) - @position(gap.from)
+
   stops = @stops([])
   Length.units(stops[gap.to].position - stops[gap.from].position)
 }
 
-pub fn Route.length(self) -> Length { @length_of(Gap { from: 0, to: @legs.size + 1 }) }
+pub fn Route.length(self) -> Length {
+  claim result.units == @legs.sum(leg => leg.distance.units) + @last_leg.units
+
+  @length_of(Gap { from: 0, to: @legs.size + 1 })
+}
 
 // As in "12.5 mi".
 pub fn Route.distance_text(self, length: Length) -> Text { "{length} {@unit.symbol}" }
