@@ -35,6 +35,10 @@ pub fn Closure.terms(self) -> Terms { @planned else @published else never }
 
 // Until a change is published, visitors go by the old dates, so both count.
 pub fn Closure.spans(self) -> List<Span> {
+  claim every day: Day {
+    @closes_on(day) == any span in result { span.has(day) }
+  }
+
   var spans: List<Span> = [@terms().span()]
   if @published is some(terms) and terms.span() != spans[0] { spans.push(terms.span()) }
   spans

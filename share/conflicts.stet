@@ -3,38 +3,286 @@ import ./closure { closed_camps, Closure, Terms }
 import ./days { Day, Span }
 import ./gaps { Gap }
 import ./park { Park, Trail }
+import ./route { Route }
+import ./rule_book { closed_on, is_gap, is_responsible, names_responsible }
 
 // A gap, for as long as the same closures are responsible for it. They're in the trail's order.
 pub data Conflict { trail_id: Text, gap: Gap, span: Span, closure_ids: List<Text> }
 
+// Whether this trail has just this gap on each of the conflict's days, by just those closures.
+pub spec fn Conflict.is_true(self, trail: Trail, closures: [Closure]) -> Bool {
+  @trail_id == trail.id and @span.first <= @span.last and every day: Day {
+    if @span.has(day) { is_blamed(@closure_ids, trail.route, closures, day, @gap) }
+  }
+}
+
+spec fn is_blamed(ids: [Text], route: Route, closures: [Closure], day: Day, gap: Gap) -> Bool {
+  is_gap(route, closures, day, gap) and names_responsible(ids, route, closures, day, gap)
+}
+
+pub spec fn tells_of(found: [Conflict], trail_id: Str, gap: Gap, day: Day) -> Bool {
+  any conflict in found {
+    conflict.trail_id == trail_id and conflict.gap == gap and conflict.span.has(day)
+  }
+}
+
+// Whether `found` has every gap that closures leave in this trail on this day. A gap with no camp
+// inside it is no closure's doing, and rule 11 says that there are none.
+pub spec fn misses_none(found: [Conflict], trail: Trail, closures: [Closure], day: Day) -> Bool {
+  every gap: Gap {
+    if is_gap(trail.route, closures, day, gap) and gap.from + 1 < gap.to {
+      tells_of(found, trail.id, gap, day)
+    }
+  }
+}
+
 // Every conflict from this day on, the earliest first.
 pub fn in_park(park: Park, closures: [Closure], from: Day) -> List<Conflict> {
+  claim every conflict in result {
+    conflict.span.first >= from and any trail in park.trails { conflict.is_true(trail, closures) }
+  }
+
+  claim every trail in park.trails {
+    every day: Day {
+      if day >= from { misses_none(result, trail, closures, day) }
+    }
+  }
+
+  claim every i in 1..result.size { result[i - 1].span.first <= result[i].span.first }
+
   park.trails.flat_map(trail => on_trail(trail, closures, from)).sorted_by(it => it.span.first)
 }
 
+// The harm that the calendar is there to prevent. On a day that it doesn't mark, a walker at any
+// open stop has another within a day's walk, until they reach the end.
+pub proof fn an_unmarked_day_strands_nobody(
+  park: Park,
+  closures: [Closure],
+  from: Day,
+  trail: Trail,
+  day: Day,
+  here: Size,
+) {
+  require park.trails.has(trail) and trail.route.gaps([]).is_empty() and day >= from
+  require every conflict in in_park(park, closures, from) {
+    conflict.trail_id != trail.id or not conflict.span.has(day)
+  }
+
+  require here <= trail.route.legs.size and trail.route.is_open(closed_on(closures, day), here)
+  claim any next in here + 1..=trail.route.legs.size + 1 {
+    trail.route.is_open(closed_on(closures, day), next)
+      and trail.route.position(next) - trail.route.position(here) <= trail.route.day_limit.units
+  }
+
+  next = next_open(trail.route, closed_on(closures, day), here + 1)
+  prove not trail.route.is_gap([], Gap { from: here, to: next })
+  prove not is_gap(trail.route, closures, day, Gap { from: here, to: next })
+}
+
+spec fn next_open(route: Route, closed: [Text], from: Int) -> Int {
+  require 0 <= from <= route.legs.size + 1
+  decreases route.legs.size + 1 - from
+  claim from <= result <= route.legs.size + 1 and route.is_open(closed, result)
+  claim every stop in from..result { not route.is_open(closed, stop) }
+
+  if route.is_open(closed, from) { from } else { next_open(route, closed, from + 1) }
+}
+
 fn on_trail(trail: Trail, closures: [Closure], from: Day) -> List<Conflict> {
+  claim are_true(result, trail, closures, from)
+  claim every day: Day {
+    if day >= from { misses_none(result, trail, closures, day) }
+  }
+
   nearby = closures.filter(closure => trail.route.has_camp(closure.camp_id))
+  periods = steady_periods(nearby, from)
   var found = List<Conflict>()
-  for period in steady_periods(nearby, from) {
-    for gap in trail.route.gaps(closed_camps(nearby, period.first)) {
-      closure_ids = responsible(trail, gap, nearby, period.first).map(closure => closure.id)
-      add(edit found, Conflict { trail_id: trail.id, gap, span: period, closure_ids })
+  for done, period in periods {
+    invariant are_true(found, trail, nearby, from)
+    invariant every i in 0..done {
+      every day: Day {
+        if periods[i].has(day) { misses_none(found, trail, nearby, day) }
+      }
     }
+
+    add_period(edit found, trail, nearby, period, from)
+  }
+
+  prove every day: Day {
+    every gap: Gap { agree(trail.route, closures, day, nearby, day, gap) }
   }
 
   found
 }
 
-// Cuts the time from `from` to the end of the last closure wherever one begins or ends.
-fn steady_periods(closures: [Closure], from: Day) -> List<Span> {
-  var cuts = Set.of([from])
-  for span in closures.flat_map(closure => closure.spans()) {
-    cuts.add(max(span.first, from))
-    cuts.add(max(span.last + 1, from))
+spec fn are_true(found: [Conflict], trail: Trail, closures: [Closure], from: Day) -> Bool {
+  every conflict in found {
+    conflict.span.first >= from and conflict.is_true(trail, closures)
+  }
+}
+
+spec fn agree(route: Route, a: [Closure], a_day: Day, b: [Closure], b_day: Day, gap: Gap) -> Bool {
+  is_gap(route, a, a_day, gap) == is_gap(route, b, b_day, gap) and every ids: List<Text> {
+    names_responsible(ids, route, a, a_day, gap) == names_responsible(ids, route, b, b_day, gap)
+  }
+}
+
+spec fn keeps_all(before: [Conflict], after: [Conflict], trail_id: Str) -> Bool {
+  every gap: Gap {
+    every day: Day {
+      if tells_of(before, trail_id, gap, day) { tells_of(after, trail_id, gap, day) }
+    }
+  }
+}
+
+// Adds a period's conflicts, which are those of its first day.
+fn add_period(
+  edit found: List<Conflict>,
+  trail: Trail,
+  closures: [Closure],
+  period: Span,
+  from: Day,
+) {
+  proved require from <= period.first <= period.last and is_steady(closures, period)
+  proved require are_true(found, trail, closures, from)
+  claim are_true(found, trail, closures, from) and keeps_all(old found, found, trail.id)
+  claim every day: Day {
+    if period.has(day) { misses_none(found, trail, closures, day) }
   }
 
-  starts = cuts.map(day => day).sorted()
-  List.filled_by(starts.size - 1, i => Span { first: starts[i], last: starts[i + 1] - 1 })
+  gaps = gaps_on(trail.route, closures, period.first)
+  prove every day: Day {
+    every gap: Gap {
+      if period.has(day) {
+        agree(trail.route, closures, day, closures, period.first, gap)
+      }
+    }
+  }
+
+  for done, gap in gaps {
+    invariant are_true(found, trail, closures, from) and keeps_all(old found, found, trail.id)
+    invariant every i in 0..done {
+      every day: Day {
+        if period.has(day) { tells_of(found, trail.id, gaps[i], day) }
+      }
+    }
+
+    closure_ids = responsible(trail, gap, closures, period.first).map(closure => closure.id)
+    prove names_responsible(closure_ids, trail.route, closures, period.first, gap)
+    next = Conflict { trail_id: trail.id, gap, span: period, closure_ids }
+    prove next.is_true(trail, closures)
+    spec before = found
+    add(edit found, next)
+    prove are_true(found, trail, closures, from)
+    prove keeps_all(before, found, trail.id)
+  }
+}
+
+pub fn gaps_on(route: Route, closures: [Closure], day: Day) -> List<Gap> {
+  claim every gap: Gap { result.has(gap) == is_gap(route, closures, day, gap) }
+
+  route.gaps(closed_camps(closures, day))
+}
+
+spec fn is_steady(closures: [Closure], period: Span) -> Bool {
+  every closure in closures {
+    every day: Day {
+      if period.has(day) { closure.closes_on(day) == closure.closes_on(period.first) }
+    }
+  }
+}
+
+// Cuts the time from `from` to the end of the last closure wherever one begins or ends.
+fn steady_periods(closures: [Closure], from: Day) -> List<Span> {
+  claim every period in result {
+    from <= period.first <= period.last and is_steady(closures, period)
+  }
+
+  claim every closure in closures {
+    every day: Day {
+      if day >= from and closure.closes_on(day) {
+        any period in result { period.has(day) }
+      }
+    }
+  }
+
+  spans = closures.flat_map(closure => closure.spans())
+  prove every closure in closures {
+    every span in closure.spans() { spans.has(span) }
+  }
+
+  periods = between(cuts(spans, from))
+  prove every period in periods {
+    every span in spans {
+      every day: Day {
+        if period.has(day) { span.has(day) == span.has(period.first) }
+      }
+    }
+  }
+
+  prove every span in spans {
+    every day: Day {
+      if day >= from and span.has(day) {
+        any period in periods { period.has(day) }
+      }
+    }
+  }
+
+  periods
+}
+
+// The time from each of these days until the next.
+fn between(starts: [Day]) -> List<Span> {
+  proved require every j in 0..starts.size {
+    every i in 0..j { starts[i] < starts[j] }
+  }
+
+  claim every period in result {
+    period.first <= period.last
+      and starts.has(period.first)
+      and every start in starts { not period.first < start <= period.last }
+  }
+
+  claim every day: Day {
+    if starts[0] <= day < starts[starts.size - 1] {
+      any period in result { period.has(day) }
+    }
+  }
+
+  periods = List.filled_by(starts.size - 1, i => Span { first: starts[i], last: starts[i + 1] - 1 })
+  prove every n in 0..starts.size {
+    every day: Day {
+      if starts[0] <= day < starts[n] {
+        any period in periods { period.has(day) }
+      }
+    }
+  }
+
+  periods
+}
+
+fn cuts(spans: [Span], from: Day) -> List<Day> {
+  claim result.has(from) and every day in result { day >= from }
+  claim every span in spans {
+    result.has(max(span.first, from)) and result.has(max(span.last + 1, from))
+  }
+
+  claim every j in 0..result.size {
+    every i in 0..j { result[i] < result[j] }
+  }
+
+  var found = Set.of([from])
+  for done, span in spans {
+    invariant found.has(from) and every day in found { day >= from }
+    invariant every i in 0..done {
+      found.has(max(spans[i].first, from)) and found.has(max(spans[i].last + 1, from))
+    }
+
+    found.add(max(span.first, from))
+    found.add(max(span.last + 1, from))
+  }
+
+  found.map(day => day).sorted()
 }
 
 // A conflict that goes on from the day before is made longer, and isn't listed twice.
@@ -50,6 +298,11 @@ fn add(edit found: List<Conflict>, take next: Conflict) {
 
 // The closures that close the camps inside a gap on this day.
 fn responsible(trail: Trail, gap: Gap, closures: [Closure], day: Day) -> List<Closure> {
+  claim every closure: Closure {
+    result.has(closure)
+      == (closures.has(closure) and is_responsible(closure, trail.route, gap, day))
+  }
+
   camp_ids = trail.route.camps_inside(gap)
   closures
     .filter(closure => closure.closes_on(day) and camp_ids.has(closure.camp_id))

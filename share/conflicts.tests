@@ -1,5 +1,5 @@
 import ./closure { plan_of, terms_of }
-import ./route { Route, route_of }
+import ./route { Leg, Length, route_of }
 
 // Any one camp on Crest can close, apart from b. River shares c, and can't do without both c and e.
 pub fn small_park() -> Park {
@@ -101,3 +101,31 @@ test "the conflicts are what a walker would find on each day" (drawn: List<Drawn
     }
   }
 }
+
+// The claims leave these open: that a gap is listed once, in as few runs as can be, with its
+// closures in the trail's order.
+test "on any trail, each run of days is one conflict" (
+  camps: List<(SmallDay, SmallCamp)>,
+  drawn: List<Drawn>,
+) {
+  var route = route_of(10, [], 4)
+  for id, (steps, camp) in camps[..min(camps.size, 8)] {
+    route.legs.push(Leg { id, distance: Length.units(steps * 5), camp_id: camp.name })
+  }
+
+  closures = closures_from(drawn)
+  found = in_park(Park { ..small_park(), trails: [Trail { id: "loop", route }] }, closures, 0)
+  for day in 0..45 {
+    listed = found.filter(it => it.span.has(day)).sorted_by(it => it.gap.from)
+    expect listed.map(it => it.closure_ids)
+      == walk(route, closures, day).map(ids => without_repeats(ids))
+    for ending in listed.filter(it => it.span.last == day) {
+      expect not found.any(it => {
+        it.span.first == day + 1 and it.gap == ending.gap and it.closure_ids == ending.closure_ids
+      })
+    }
+  }
+}
+
+// A loop can pass a closed camp twice in one gap.
+fn without_repeats(ids: [Text]) -> List<Text> { Set.of(ids).map(id => id) }

@@ -1,0 +1,41 @@
+// Rules 1 and 2 for one date, as the claims state them. None of this runs. Keep it apart from the
+// code that finds the gaps, so that one slip can't change both.
+import ./closure { Closure, Terms }
+import ./days { Day }
+import ./gaps { Gap }
+import ./route { Route }
+
+// The ids of the camps that are closed on this day.
+pub spec fn closed_on(closures: [Closure], day: Day) -> [Text] {
+  claim every id: Text {
+    result.has(id) == any closure in closures { closure.camp_id == id and closure.closes_on(day) }
+  }
+
+  closures.filter(closure => closure.closes_on(day)).map(closure => closure.camp_id)
+}
+
+pub spec fn is_gap(route: Route, closures: [Closure], day: Day, gap: Gap) -> Bool {
+  route.is_gap(closed_on(closures, day), gap)
+}
+
+pub spec fn is_responsible(closure: Closure, route: Route, gap: Gap, day: Day) -> Bool {
+  closure.closes_on(day) and route.is_inside(gap, closure.camp_id)
+}
+
+// Whether `ids` names all the closures that are responsible for a gap, and no others.
+pub spec fn names_responsible(
+  ids: [Text],
+  route: Route,
+  closures: [Closure],
+  day: Day,
+  gap: Gap,
+) -> Bool {
+  (every closure in closures {
+    if is_responsible(closure, route, gap, day) { ids.has(closure.id) }
+  })
+    and every id in ids {
+      any closure in closures {
+        closure.id == id and is_responsible(closure, route, gap, day)
+      }
+    }
+}
