@@ -74,18 +74,9 @@ pub proof fn an_unmarked_day_strands_nobody(
       and trail.route.position(next) - trail.route.position(here) <= trail.route.day_limit.units
   }
 
-  next = next_open(trail.route, closed_on(closures, day), here + 1)
+  next = trail.route.next_open(closed_on(closures, day), here + 1)
   prove not trail.route.is_gap([], Gap { from: here, to: next })
   prove not is_gap(trail.route, closures, day, Gap { from: here, to: next })
-}
-
-spec fn next_open(route: Route, closed: [Text], from: Int) -> Int {
-  require 0 <= from <= route.legs.size + 1
-  decreases route.legs.size + 1 - from
-  claim from <= result <= route.legs.size + 1 and route.is_open(closed, result)
-  claim every stop in from..result { not route.is_open(closed, stop) }
-
-  if route.is_open(closed, from) { from } else { next_open(route, closed, from + 1) }
 }
 
 fn on_trail(trail: Trail, closures: [Closure], from: Day) -> List<Conflict> {

@@ -1,8 +1,10 @@
 // The nearest dates on which a camp could be closed without making a trail unusable.
-import ./closure { closed_camps, Closure }
+import ./closure { closed_camps, Closure, horizon }
 import ./days { Day, Span }
-import ./park { Trail }
+import ./gaps { Gap }
+import ./park { Park, Trail }
 import ./route { Route }
+import ./rule_book { closed_on, would_be_gap }
 
 pub type Aim =
   | every_trail  // No trail in the park has a gap.
@@ -17,13 +19,26 @@ pub fn Search.suits(self, day: Day) -> Bool {
     if other.camp_id == @camp_id and other.planned is some(plan) { not plan.span().has(day) }
   }
 
-  spec is_all_usable = every trail in @trails { trail.route.gaps(@closed_on(day)).is_empty() }
-  claim if @aim is :every_trail { result == (is_free and is_all_usable) }
+  claim result == (is_free and every trail in @trails { @is_met(trail.route, day) })
 
   is_taken =
     @others.any(other => other.camp_id == @camp_id and other.planned?.span().has(day) == true)
   closed = @closed_on(day)
+  prove every trail in @trails {
+    every gap: Gap {
+      trail.route.is_gap(closed, gap) == would_be_gap(trail.route, @others, @camp_id, day, gap)
+    }
+  }
+
   not is_taken and @trails.all(trail => @accepts(trail.route, closed))
+}
+
+spec fn Search.is_met(self, route: Route, day: Day) -> Bool {
+  every gap: Gap {
+    if would_be_gap(route, @others, @camp_id, day, gap) {
+      @aim is :own_part and not route.is_inside(gap, @camp_id)
+    }
+  }
 }
 
 // The camps that would be closed on this day, with this one among them.
@@ -41,6 +56,10 @@ pub fn Search.closed_on(self, day: Day) -> List<Text> {
 }
 
 fn Search.accepts(self, route: Route, closed: [Text]) -> Bool {
+  claim result == every gap: Gap {
+    if route.is_gap(closed, gap) { @aim is :own_part and not route.is_inside(gap, @camp_id) }
+  }
+
   match @aim {
     :every_trail => route.gaps(closed).is_empty()
     :own_part => route.gaps(closed).all(gap => not route.camps_inside(gap).has(@camp_id))
@@ -129,6 +148,29 @@ pub fn Search.nearest(self, wanted: Span, allowed: Span) -> List<Span> {
     }
   }
 
+  // Each side that has dates gets an offer, which is the nearest on that side.
+  claim every start in allowed.first..=allowed.last - (wanted.last - wanted.first) {
+    if @suits_all(start, start + wanted.last - wanted.first) {
+      any found in result {
+        if start < wanted.first {
+          start <= found.first < wanted.first
+        } else {
+          wanted.first <= found.first <= start
+        }
+      }
+    }
+  }
+
+  // No side gets two, and the earlier dates come first only if they're nearer.
+  claim result.size <= 2
+  claim if result.size == 2 {
+    (result[0].first < wanted.first) != (result[1].first < wanted.first)
+  }
+
+  claim if result.size == 2 and result[0].first < result[1].first {
+    distance(result[0].first, wanted.first) < distance(result[1].first, wanted.first)
+  }
+
   nights = wanted.nights()
   later = @first_fit(nights, Span { first: max(wanted.first, allowed.first), last: allowed.last })
   earlier =
@@ -145,3 +187,50 @@ pub fn Search.nearest(self, wanted: Span, allowed: Span) -> List<Span> {
 }
 
 spec fn distance(a: Int, b: Int) -> Int { max(a - b, b - a) }
+
+// ## What the planner asks
+
+// Rule 7, for the five years that can be planned.
+pub fn offers(park: Park, others: [Closure], camp_id: Text, wanted: Span, aim: Aim) -> List<Span> {
+  require wanted.first <= wanted.last
+  spec search = Search { trails: park.trails, others, camp_id, aim }
+  spec extra = wanted.last - wanted.first
+  claim every found in result {
+    found.last - found.first == extra
+      and park.today <= found.first
+      and found.last <= park.today + 1826
+      and search.suits_all(found.first, found.last)
+  }
+
+  claim every start in park.today..=park.today + 1826 - extra {
+    if search.suits_all(start, start + extra) {
+      result.size > 0 and distance(result[0].first, wanted.first) <= distance(start, wanted.first)
+    }
+  }
+
+  Search { trails: park.trails, others, camp_id, aim }.nearest(wanted, horizon(park.today))
+}
+
+// A trail that can't be walked without this camp, even with all the others open.
+pub fn needed_by(park: Park, camp_id: Text) -> Trail? {
+  // The planner then says that there are no dates, and doesn't search for any.
+  claim if result is some(trail) {
+    park.trails.has(trail) and every others: List<Closure> {
+      every day: Day {
+        any gap: Gap { would_be_gap(trail.route, others, camp_id, day, gap) }
+      }
+    }
+  }
+
+  trail = try park.trails.first_where(it => not it.route.gaps([camp_id]).is_empty())
+  spec gap = trail.route.gaps([camp_id])[0]
+  prove every others: List<Closure> {
+    every day: Day {
+      any wider: Gap { would_be_gap(trail.route, others, camp_id, day, wider) }
+    }
+  } by {
+    trail.route.closing_more_mends_nothing([camp_id], closed_on(others, day) + [camp_id], gap)
+  }
+
+  trail
+}

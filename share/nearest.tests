@@ -67,3 +67,11 @@ test "a walker can finish every trail on the dates that are offered, and on none
   expect offered.first() == possible.min_by(start => ((start - first).abs(), -start))
   expect offered.all(start => possible.has(start))
 }
+
+test "the planner looks from today to five years ahead" {
+  (park, wanted) = (small_park(), Span { first: 6, last: 7 })
+  expect offers(park, [plan_of("D", "d", 7, 1829)], "c", wanted, :every_trail)
+    == [Span { first: 5, last: 6 }, Span { first: 1830, last: 1831 }]
+  expect offers(park, [plan_of("D", "d", 6, 1830)], "c", wanted, :every_trail).is_empty()
+  expect needed_by(park, "b")?.id == "crest" and needed_by(park, "c") is none
+}

@@ -61,6 +61,38 @@ pub spec fn Route.is_inside(self, gap: Gap, camp_id: Str) -> Bool {
   any i, leg in @legs { gap.from < i + 1 < gap.to and leg.camp_id == camp_id }
 }
 
+// The first open stop from this one on.
+pub spec fn Route.next_open(self, closed: [Text], from: Int) -> Int {
+  require 0 <= from <= @legs.size + 1
+  decreases @legs.size + 1 - from
+  claim from <= result <= @legs.size + 1 and @is_open(closed, result)
+  claim every stop in from..result { not @is_open(closed, stop) }
+
+  if @is_open(closed, from) { from } else { @next_open(closed, from + 1) }
+}
+
+// The last open stop up to this one.
+spec fn Route.last_open(self, closed: [Text], to: Int) -> Int {
+  require to >= 0
+  claim 0 <= result <= to and @is_open(closed, result)
+  claim every stop in result + 1..=to { not @is_open(closed, stop) }
+
+  if @is_open(closed, to) { to } else { @last_open(closed, to - 1) }
+}
+
+// A gap stays, or grows, when more camps close. So staff, who count plans and published closures
+// together, never see a trail as usable when it isn't for visitors.
+pub proof fn Route.closing_more_mends_nothing(self, closed: [Text], more: [Text], gap: Gap) {
+  require @is_gap(closed, gap) and every id in closed { more.has(id) }
+  claim any wider: Gap {
+    @is_gap(more, wider) and wider.from <= gap.from and gap.to <= wider.to
+  }
+
+  around = Gap { from: @last_open(more, gap.from), to: @next_open(more, gap.to) }
+  prove @position(around.from) <= @position(gap.from) and @position(gap.to) <= @position(around.to)
+  prove @is_gap(more, around)
+}
+
 // ## Finding the gaps
 
 // The start, each camp and the finish, on a date when the camps in `closed` are closed.

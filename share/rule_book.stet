@@ -18,6 +18,17 @@ pub spec fn is_gap(route: Route, closures: [Closure], day: Day, gap: Gap) -> Boo
   route.is_gap(closed_on(closures, day), gap)
 }
 
+// Whether this would be a gap if one more camp were closed that day.
+pub spec fn would_be_gap(
+  route: Route,
+  others: [Closure],
+  camp_id: Text,
+  day: Day,
+  gap: Gap,
+) -> Bool {
+  route.is_gap(closed_on(others, day) + [camp_id], gap)
+}
+
 pub spec fn is_responsible(closure: Closure, route: Route, gap: Gap, day: Day) -> Bool {
   closure.closes_on(day) and route.is_inside(gap, closure.camp_id)
 }

@@ -1,10 +1,10 @@
 // What a closure would do to the trails, and the nearest dates on which it would do no harm.
 import icons { Icon }
 import locale
-import ../../share/closure { closed_camps, Closure, horizon }
+import ../../share/closure { closed_camps, Closure }
 import ../../share/conflicts { Conflict }
 import ../../share/days { Span }
-import ../../share/nearest { Aim, Search }
+import ../../share/nearest
 import ../../share/park { Park }
 import ./closure_parts { GapDetails }
 import ./route_diagram { RouteDiagram }
@@ -98,22 +98,22 @@ view NearestDates(
   is_harmless: Bool,
   on.use: Span,
 ) {
-  live needed_by = park.trails.filter(trail => not trail.route.gaps([Text(camp_id)]).is_empty())
-  live best = if @needed_by.is_empty() {
-    search(park, others, camp_id, wanted, :every_trail)
+  live needed_by = nearest.needed_by(park, camp_id)
+  live best = if @needed_by is none {
+    nearest.offers(park, others, camp_id, wanted, :every_trail)
   } else {
     []
   }
 
-  live next_best = if @needed_by.is_empty() and not is_harmless {
-    search(park, others, camp_id, wanted, :own_part).first()
+  live next_best = if @needed_by is none and not is_harmless {
+    nearest.offers(park, others, camp_id, wanted, :own_part).first()
   } else {
     none
   }
 
   <section class="card stack nearest">
     <h3><Icon name={icons.calendar_search}/>"Nearest dates that keep every trail usable"</h3>
-    if @needed_by.first() is some(trail) {
+    if @needed_by is some(trail) {
       <p>
         "There are none. {trail.route.name} can't be walked without this camp, even with all the others open."
       </p>
@@ -131,10 +131,6 @@ view NearestDates(
       <Suggestion span={span} wanted={wanted} on.use={on.use(span)}/>
     }
   </section>
-}
-
-fn search(park: Park, others: [Closure], camp_id: Str, wanted: Span, aim: Aim) -> List<Span> {
-  Search { trails: park.trails, others, camp_id, aim }.nearest(wanted, horizon(park.today))
 }
 
 fn shift(span: Span, wanted: Span) -> Int { span.first - wanted.first }
