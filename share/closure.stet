@@ -55,7 +55,15 @@ spec fn includes(version: Terms?, day: Day) -> Bool {
   version is some(terms) and terms.first.day_number() <= day <= terms.last.day_number()
 }
 
-pub fn Closure.is_over(self, today: Day) -> Bool { @spans().all(span => span.last < today) }
+pub fn Closure.is_over(self, today: Day) -> Bool {
+  claim result == (not lasts_until(@planned, today) and not lasts_until(@published, today))
+
+  @spans().all(span => span.last < today)
+}
+
+spec fn lasts_until(version: Terms?, day: Day) -> Bool {
+  version is some(terms) and terms.last.day_number() >= day
+}
 
 // The closure as a visitor sees it.
 pub fn Closure.as_published(self) -> Closure? {
@@ -87,9 +95,20 @@ pub fn clash(others: [Closure], camp_id: Str, span: Span) -> Span? {
 }
 
 // Why these nights can't be planned, if they can't. `saved` is the closure that's being changed,
-// which can keep its first night if it has begun.
+// which can keep a first night that has passed if those dates have run ever since.
 pub fn date_problem(today: Day, span: Span, saved: Closure?) -> Text? {
-  keeps_start = saved is some(closure) and closure.spans().any(it => it.first == span.first)
+  // No night that has passed becomes closed.
+  claim every day: Day {
+    if result is none and span.has(day) and day < today {
+      saved is some(closure) and closure.closes_on(day)
+    }
+  }
+
+  claim if result is none { today <= span.last <= today + 1826 }
+  claim if today <= span.first <= span.last <= today + 1826 { result is none }
+
+  keeps_start = saved is some(closure)
+    and closure.spans().any(it => it.first == span.first and it.last >= today - 1)
   if span.first < today and not keeps_start {
     return "The first night has already passed. Today is {days.text(today)}."
   }

@@ -20,3 +20,10 @@ test "staff count both the old dates and the new, and visitors only the old" {
   expect not moved.is_over(22) and moved.is_over(23)
   expect moved.as_published()?.spans() == [Span { first: 20, last: 22 }]
 }
+
+test "a first night that has passed is kept only if those dates ran until last night" {
+  moved = Closure { ..plan_of("1", "a", 30, 40), published: terms_of(10, 12) }
+  longer = Span { first: 10, last: 20 }
+  expect date_problem(each(12, 13), longer, moved) is none
+  expect date_problem(14, longer, moved) is not none
+}

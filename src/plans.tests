@@ -91,6 +91,20 @@ test "a closure that has begun can end on another night, until it's over" {
   })
 }
 
+test "dates that have ended can't be stretched over the nights since, while others keep the closure alive" {
+  play(() => {
+    (park, ann, _) = staffed_park()
+    (march, july) = (nights("03-01", "03-02"), nights("07-01", "07-10"))
+    (published, planned) = each((copy march, copy july), (copy july, copy march))
+    id = park.plan(ann, "Aspen", published)
+    park.publish(id)
+    move(ann, id, planned)
+    wait(72h)
+    expect move(ann, id, nights("03-01", "03-10")) fails e
+      and e.message == "The first night has already passed. Today is Mar 4, 2027."
+  })
+}
+
 test "of two rangers who close neighboring camps at once, the second is stopped and told why" {
   play(() => {
     (park, ann, bo) = staffed_park()

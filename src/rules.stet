@@ -1,7 +1,8 @@
 // The tests behind `State.rules`. Each compares the State before a change with the one after it.
 // They don't call the mutations' own checks, so that a mistake in one of those can't get past both.
 import server/private_rows { Private }
-import ../share/days
+import ../share/closure { Terms }
+import ../share/days { Day }
 import ./state { Camp, Entry, Plan, Posting, State }
 
 pub fn keeps_park(before: State, after: State) -> Bool {
@@ -48,7 +49,8 @@ pub fn has_no_clash(before: State, after: State, open: fn(Private<Plan>) -> Plan
   })
 }
 
-// A closure that has begun can keep its first night, as it was planned or as it's published.
+// A closure that has begun can keep its first night, as it was planned or as it's published, if
+// those dates have run ever since.
 pub fn is_not_past(
   before: State,
   after: State,
@@ -56,12 +58,16 @@ pub fn is_not_past(
   open: fn(Private<Plan>) -> Plan,
 ) -> Bool {
   after.plans.all_changes(before.plans, (id, old_plan, new_plan) => {
-    terms = open(new_plan else return true).terms
-    today = days.date(after.today(now))
-    keeps_start = (old_plan is some(earlier) and open(earlier).terms.first == terms.first)
-      or before.notices.get(id)?.terms.first == terms.first
-    terms.last >= today and (terms.first >= today or keeps_start)
+    span = open(new_plan else return true).terms.span()
+    today = before.today(now)
+    keeps_start = (old_plan is some(earlier) and has_run(open(earlier).terms, span.first, today))
+      or (before.notices.get(id) is some(notice) and has_run(notice.terms, span.first, today))
+    span.last >= today and (span.first >= today or keeps_start)
   })
+}
+
+fn has_run(terms: Terms, since: Day, today: Day) -> Bool {
+  terms.span().first == since and terms.span().last + 1 >= today
 }
 
 // An entry is added in its author's name, is never edited, and only goes when its closure does.

@@ -14,6 +14,10 @@ fn sample_state() -> State {
   sample.camps.insert("lake", Camp { name: "Lake", district_id: "north" })
   sample.trails.insert("crest", Trail { route: route_of(12, [(7, "lake")], 7) })
   sample.plans.insert("begun", lake_plan(10, 20))
+
+  // This was published for days that have ended, and has since been moved.
+  sample.plans.insert("moved", lake_plan(50, 60))
+  sample.notices.insert("moved", Notice { camp_id: "lake", terms: terms_of(1, 2) })
   sample.history.insert(("begun", "1"), entry_by("ann"))
   sample
 }
@@ -90,6 +94,13 @@ test "nobody plans a night that has passed" {
   expect broken_rule("ann", db => db.plans.put("begun", lake_plan(each(10, 12), 12))) == ""
   expect broken_rule("ann", db => db.plans.put("begun", lake_plan(11, 20))).contains("has passed")
   expect broken_rule("ann", db => db.plans.put("begun", lake_plan(10, 11))).contains("has passed")
+}
+
+test "dates that have ended aren't stretched over the nights since" {
+  expect broken_rule("ann", db => {
+    db.plans.remove("begun")
+    db.plans.put("moved", lake_plan(1, 12))
+  }).contains("has passed")
 }
 
 test "a camp that has a plan isn't removed" {
