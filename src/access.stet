@@ -9,6 +9,15 @@ import ./state { Notice, State }
 
 pub fn is_officer(user: User) -> Bool { user.role >= Role.officer.rank() }
 
+// Whether the caller is a visitor, or has an account but is neither an officer nor in a district.
+pub spec fn is_outsider(db: State, user: User?) -> Bool {
+  if user is some(member) {
+    member.role < Role.officer.rank() and db.postings.row(member.id) is none
+  } else {
+    true
+  }
+}
+
 // An account alone isn't enough, so a ranger who has been taken off their district sees no plans.
 pub fn sees_plans(db: State, user: User) -> Bool { is_officer(user) or db.postings.has(user.id) }
 
@@ -37,9 +46,30 @@ pub spec fn is_notice(db: State, shown: Closure) -> Bool {
     and db.notices.row(shown.id) == Notice { camp_id: shown.camp_id, terms }
 }
 
+// A closure as a visitor should see it, if it's published.
+pub spec fn public_version(db: State, id: Text) -> Closure? {
+  Notice { camp_id, terms } = try db.notices.row(id)
+  Closure { id, camp_id, planned: terms, published: terms }
+}
+
+// A closure as staff should see it, if it's planned or published.
+pub spec fn staff_version(db: State, id: Text) -> Closure? {
+  notice = db.notices.row(id)
+  if db.plans.row(id) is some(plan) {
+    planned = (try plan.read(private_rows.read_as(plan.owner))).terms
+    return Closure { id, camp_id: plan.owner, planned, published: notice?.terms }
+  }
+
+  Notice { camp_id, terms } = try notice
+  Closure { id, camp_id, planned: none, published: terms }
+}
+
 // What a visitor sees.
 pub fn published_closures(db: State) -> List<Closure> {
   claim every shown in result { is_notice(db, shown) }
+  claim every id: Text {
+    if public_version(db, id) is some(shown) { result.has(shown) }
+  }
 
   db.notices.all().to_list().map(((id, notice)) => Closure {
     id,
@@ -51,12 +81,24 @@ pub fn published_closures(db: State) -> List<Closure> {
 
 // What staff see.
 pub fn all_closures(db: State, user: User) -> List<Closure> {
+  claim fails == is_outsider(db, user)
+  claim if succeeds {
+    every shown in result { staff_version(db, shown.id) == shown }
+  }
+
+  claim every id: Text {
+    if succeeds and staff_version(db, id) is some(shown) { result.has(shown) }
+  }
+
   check_sees_plans(db, user)
   canceled = db.notices.all().keys().filter(id => not db.plans.has(id))
   (db.plans.all().keys() + canceled).map(id => closure(db, user, id))
 }
 
 pub fn closure(db: State, user: User, id: Str) -> Closure {
+  claim fails == (is_outsider(db, user) or staff_version(db, id) is none)
+  claim if succeeds { staff_version(db, id) == result }
+
   check_sees_plans(db, user)
   notice = db.notices.get(id)
   if db.plans.get(id) is some(plan) {

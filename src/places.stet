@@ -8,9 +8,15 @@ import ./state { State }
 export query park(db: State, now: Now) -> Park by anyone { read_park(db, now) }
 
 pub fn read_park(db: State, now: Moment) -> Park {
+  claim result.today == db.today(now)
+  claim every trail in result.trails { db.trails.row(trail.id)?.route == trail.route }
+  claim every id: Text {
+    if db.trails.row(id) is some(saved) { result.trails.has(Trail { id, route: saved.route }) }
+  }
+
   districts = db.districts.all().map(row => District { id: row.key(), name: row.value() })
   camps = db.camps.all().map(row => shown_camp(row.key(), row.value()))
-  trails = db.trails.all().map(row => Trail { id: row.key(), route: row.value().route })
+  trails = db.trails.all().to_list().map(((id, saved)) => Trail { id, route: saved.route })
   Park {
     name: db.settings.name,
     today: db.today(now),
