@@ -82,6 +82,10 @@ pub fn published_closures(db: State) -> List<Closure> {
 // What staff see.
 pub fn all_closures(db: State, user: User) -> List<Closure> {
   claim fails == is_outsider(db, user)
+  claim if fails refusal {
+    check_sees_plans(db, user) fails usual and identical(refusal, usual)
+  }
+
   claim if succeeds {
     every shown in result { staff_version(db, shown.id) == shown }
   }
