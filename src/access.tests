@@ -32,7 +32,7 @@ test "each route keeps users apart" with scenarios {
   ])
 }
 
-// The test above lets a `:shared` route send anything. The next two play a scene twice, changing
+// The test above lets a `:shared` route send anything. The next ones play a scene twice, changing
 // only a secret, and fail if any route then sends an outsider something different.
 test "only an officer can tell what a ranger's email address is" with scenarios {
   set_time_limit(5m)
@@ -65,6 +65,66 @@ test "a visitor can't tell that there's a plan, a comment or an unpublished chan
     })
 
     for outsider in outsiders { try_to_change(outsider, public) }
+  })
+}
+
+test "a visitor can't tell that a closure is being canceled, or that a change was dropped"
+    with scenarios {
+  set_time_limit(5m)
+  two_worlds.run(play, worlds => {
+    (park, ann, _) = staffed_park()
+    outsiders: List<TestClient> = [joined("cy"), anonymous()]
+    canceled = park.plan(ann, "Aspen", nights("07-01", "07-10"))
+    restored = park.plan(ann, "Birch", nights("08-01", "08-10"))
+    for id in [canceled, restored] { park.publish(id) }
+    public = [seen_by(ann, canceled), seen_by(ann, restored)]
+    _ = worlds.secretly(owner: ann, outsiders: outsiders, () => {
+      move(ann, restored, nights("09-01", "09-10", "Secret"))
+      ann.send(Server.plans.restore(Seen.of(seen_by(ann, restored))))
+      ann.post_call(Server.plans.cancel(Seen.of(seen_by(ann, canceled))))
+    })
+
+    for outsider in outsiders {
+      for closure in public { try_to_change(outsider, closure) }
+    }
+  })
+}
+
+test "a visitor can't tell a closure that was taken down, and is still planned, from one that's gone"
+    with scenarios {
+  set_time_limit(5m)
+  two_worlds.run(play, worlds => {
+    (park, ann, _) = staffed_park()
+    outsiders: List<TestClient> = [joined("cy"), anonymous()]
+    id = park.plan(ann, "Aspen", nights("07-01", "07-10"))
+    park.publish(id)
+    public = seen_by(ann, id)
+    _ = worlds.secretly_either(
+      owner: park.officer,
+      outsiders: outsiders,
+      () => park.officer.post_call(Server.publishing.take_down(Seen.of(public))),
+      () => {
+        ann.send(Server.plans.cancel(Seen.of(public)))
+        park.officer.post_call(Server.publishing.publish(Seen.of(seen_by(ann, id)), []))
+      },
+    )
+
+    for outsider in outsiders { try_to_change(outsider, public) }
+  })
+}
+
+test "a published closure's id doesn't count the plans that came before it" with scenarios {
+  set_time_limit(5m)
+  two_worlds.run(play, worlds => {
+    (park, ann, _) = staffed_park()
+    outsiders: List<TestClient> = [joined("cy"), anonymous()]
+    _ = worlds.secretly(owner: ann, outsiders: outsiders, () => {
+      ann.post_call(Server.plans.add(park.id("Birch"), [], nights("09-01", "09-10")))
+    })
+
+    id = park.plan(ann, "Aspen", nights("07-01", "07-10"))
+    park.publish(id)
+    for outsider in outsiders { try_to_change(outsider, seen_by(ann, id)) }
   })
 }
 
