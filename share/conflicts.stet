@@ -4,7 +4,7 @@ import ./days { Day, Span }
 import ./gaps { Gap }
 import ./park { Park, Trail }
 import ./route { Route }
-import ./rule_book { closed_on, is_gap, is_responsible, names_responsible }
+import ./rule_book { closed_on, is_gap, is_responsible, names_responsible, would_be_gap }
 
 // A gap, for as long as the same closures are responsible for it. They're in the trail's order.
 pub data Conflict { trail_id: Text, gap: Gap, span: Span, closure_ids: List<Text> }
@@ -31,7 +31,9 @@ pub spec fn tells_of(found: [Conflict], trail_id: Str, gap: Gap, day: Day) -> Bo
 pub spec fn misses_none(found: [Conflict], trail: Trail, closures: [Closure], day: Day) -> Bool {
   every gap: Gap {
     if is_gap(trail.route, closures, day, gap) and gap.from + 1 < gap.to {
-      tells_of(found, trail.id, gap, day)
+      any conflict in found {
+        conflict.gap == gap and conflict.span.has(day) and conflict.is_true(trail, closures)
+      }
     }
   }
 }
@@ -92,7 +94,7 @@ fn on_trail(trail: Trail, closures: [Closure], from: Day) -> List<Conflict> {
     invariant are_true(found, trail, nearby, from)
     invariant every i in 0..done {
       every day: Day {
-        if periods[i].has(day) { misses_none(found, trail, nearby, day) }
+        if periods[i].has(day) { tells_of_all(found, trail, nearby, day) }
       }
     }
 
@@ -103,12 +105,25 @@ fn on_trail(trail: Trail, closures: [Closure], from: Day) -> List<Conflict> {
     every gap: Gap { agree(trail.route, closures, day, nearby, day, gap) }
   }
 
+  prove are_true(found, trail, closures, from)
+  prove every day: Day {
+    if day >= from { tells_of_all(found, trail, closures, day) }
+  }
+
   found
 }
 
 spec fn are_true(found: [Conflict], trail: Trail, closures: [Closure], from: Day) -> Bool {
   every conflict in found {
     conflict.span.first >= from and conflict.is_true(trail, closures)
+  }
+}
+
+spec fn tells_of_all(found: [Conflict], trail: Trail, closures: [Closure], day: Day) -> Bool {
+  every gap: Gap {
+    if is_gap(trail.route, closures, day, gap) and gap.from + 1 < gap.to {
+      tells_of(found, trail.id, gap, day)
+    }
   }
 }
 
@@ -138,7 +153,7 @@ fn add_period(
   proved require are_true(found, trail, closures, from)
   claim are_true(found, trail, closures, from) and keeps_all(old found, found, trail.id)
   claim every day: Day {
-    if period.has(day) { misses_none(found, trail, closures, day) }
+    if period.has(day) { tells_of_all(found, trail, closures, day) }
   }
 
   gaps = gaps_on(trail.route, closures, period.first)
@@ -305,15 +320,124 @@ fn responsible(trail: Trail, gap: Gap, closures: [Closure], day: Day) -> List<Cl
 // Stands for the closure that's being tried out, which may have no id yet.
 pub const trial_id = "trial"
 
+// Whether closing this camp on this day would leave it inside this gap.
+spec fn would_leave(trail: Trail, others: [Closure], camp_id: Text, day: Day, gap: Gap) -> Bool {
+  would_be_gap(trail.route, others, camp_id, day, gap) and trail.route.is_inside(gap, camp_id)
+}
+
+// Rule 8: whether `shown` has every gap that a closure for these nights would leave, from today on.
+pub spec fn warns_of_all(
+  shown: [Conflict],
+  park: Park,
+  others: [Closure],
+  camp_id: Text,
+  span: Span,
+) -> Bool {
+  every trail in park.trails {
+    every day: Day {
+      every gap: Gap {
+        if span.has(day) and day >= park.today and would_leave(trail, others, camp_id, day, gap) {
+          tells_of(shown, trail.id, gap, day)
+        }
+      }
+    }
+  }
+}
+
 // The conflicts that a closure for these nights would share the blame for, from today on.
-pub fn caused_by(park: Park, others: [Closure], camp_id: Str, span: Span) -> List<Conflict> {
+pub fn caused_by(park: Park, others: [Closure], camp_id: Text, span: Span) -> List<Conflict> {
+  claim warns_of_all(result, park, others, camp_id, span)
+
+  // There are no false alarms.
+  claim every conflict in result {
+    if others.all(other => other.id != trial_id) {
+      any trail in park.trails {
+        trail.id == conflict.trail_id and every day: Day {
+          if conflict.span.has(day) {
+            span.has(day) and would_leave(trail, others, camp_id, day, conflict.gap)
+          }
+        }
+      }
+    }
+  }
+
+  claim every conflict in result { park.today <= conflict.span.first <= conflict.span.last }
+
   terms = Terms { first: days.date(span.first), last: days.date(span.last), reason: trial_id }
   trial = Closure { id: trial_id, camp_id, planned: terms, published: none }
-  in_park(park, others + [trial], park.today).filter(it => it.closure_ids.has(trial_id))
+  prove every day: Day { trial.closes_on(day) == span.has(day) }
+  spec tried = trial
+  closures = others + [trial]
+  found = in_park(park, closures, park.today)
+  caused = found.filter(it => it.closure_ids.has(trial_id))
+  prove every trail in park.trails {
+    every day: Day {
+      every gap: Gap {
+        if span.has(day) and day >= park.today and would_leave(trail, others, camp_id, day, gap) {
+          tells_of(caused, trail.id, gap, day)
+        }
+      }
+    }
+  } by {
+    adds_its_camp(trail.route, others, tried, day, gap)
+    prove is_gap(trail.route, closures, day, gap) and gap.from + 1 < gap.to
+    prove misses_none(found, trail, closures, day)
+    prove closures.has(tried) and is_responsible(tried, trail.route, gap, day)
+  }
+
+  prove every conflict in caused {
+    every trail in park.trails {
+      every day: Day {
+        if others.all(other => other.id != trial_id)
+            and conflict.is_true(trail, closures)
+            and conflict.span.has(day) {
+          span.has(day) and would_leave(trail, others, camp_id, day, conflict.gap)
+        }
+      }
+    }
+  } by {
+    is_named_rightly(conflict.closure_ids, trail.route, others, tried, day, conflict.gap)
+    adds_its_camp(trail.route, others, tried, day, conflict.gap)
+  }
+
+  caused
+}
+
+proof fn is_named_rightly(
+  ids: [Text],
+  route: Route,
+  others: [Closure],
+  trial: Closure,
+  day: Day,
+  gap: Gap,
+) {
+  require names_responsible(ids, route, others + [trial], day, gap) and ids.has(trial.id)
+  require others.all(other => other.id != trial.id)
+  claim is_responsible(trial, route, gap, day)
+}
+
+proof fn adds_its_camp(route: Route, others: [Closure], trial: Closure, day: Day, gap: Gap) {
+  require trial.closes_on(day)
+  claim is_gap(route, others + [trial], day, gap)
+    == would_be_gap(route, others, trial.camp_id, day, gap)
+}
+
+// The first of those conflicts that isn't among the ones that someone was `shown`.
+pub fn first_unwarned(
+  park: Park,
+  others: [Closure],
+  camp_id: Text,
+  span: Span,
+  shown: [Conflict],
+) -> Conflict? {
+  claim if result is none { warns_of_all(shown, park, others, camp_id, span) }
+  claim if shown == caused_by(park, others, camp_id, span) { result is none }
+
+  caused_by(park, others, camp_id, span).first_where(conflict => not conflict.is_among(shown))
 }
 
 // Whether someone who was shown `shown` knows about this conflict.
-pub fn Conflict.is_among(self, shown: [Conflict]) -> Bool {
+fn Conflict.is_among(self, shown: [Conflict]) -> Bool {
   shown.any(it => {
     it.trail_id == @trail_id
       and it.gap == @gap

@@ -119,8 +119,7 @@ pub fn check_was_warned(
   warned_of: [Conflict],
 ) {
   park = places.read_park(db, now)
-  caused = conflicts.caused_by(park, others, camp_id, terms.span())
-  news = caused.first_where(conflict => not conflict.is_among(warned_of)) else return
+  news = conflicts.first_unwarned(park, others, camp_id, terms.span(), warned_of) else return
   trail = park.trail(news.trail_id).route.name
   fail calls.invalid(
     "This would now make {trail} unusable on {news.span.text()}. Look again, and then decide."
