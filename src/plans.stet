@@ -68,15 +68,22 @@ export mutation cancel(user: User, edit db: State, edit tx: Tx, seen: Seen<Closu
   history.note(edit db, edit tx, saved.id, saved.camp_id, :canceled)
 }
 
-// Drops a change or a cancellation that hasn't been published. The published dates have counted all
-// along, so this can't leave a new gap.
-export mutation restore(user: User, edit db: State, edit tx: Tx, seen: Seen<Closure>) {
+// Drops a change or a cancellation that hasn't been published. That keeps any gap which publishing
+// it would have mended, so it takes a warning too.
+export mutation restore(
+  user: User,
+  edit db: State,
+  edit tx: Tx,
+  seen: Seen<Closure>,
+  warned_of: List<Conflict> = [],
+) {
   saved = own_closure(db, user, tx.user_id, tx.now, seen.value.id)
   seen.check_unchanged(saved)
   terms = saved.published else fail calls.invalid("That closure hasn't been published.")
   check_dates(db.today(tx.now), terms, saved)
   others = access.all_closures(db, user).filter(other => other.id != saved.id)
   check_camp_is_free(others, saved.camp_id, terms)
+  check_was_warned(db, tx.now, others, saved.camp_id, terms, warned_of)
   db.plans.put(saved.id, Private(saved.camp_id, Plan { terms }))
   history.note(edit db, edit tx, saved.id, saved.camp_id, :restored(terms))
 }

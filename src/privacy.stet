@@ -79,7 +79,7 @@ pub type Write =
   | add(camp_id: Text, warned_of: List<Conflict>, terms: Terms)
   | change(id: Text, warned_of: List<Conflict>, edited: Edit<Terms>)
   | cancel(seen: Seen<Closure>)
-  | restore(seen: Seen<Closure>)
+  | restore(seen: Seen<Closure>, warned_of: List<Conflict>)
   | comment(id: Text, text: Comment)
 
 fn send(write: Write, user: User, edit db: State, edit tx: Tx) {
@@ -89,7 +89,7 @@ fn send(write: Write, user: User, edit db: State, edit tx: Tx) {
     :change(id, warned_of, edited) =>
       _ = plans.change(user, edit db, edit tx, id, warned_of, edited)
     :cancel(seen) => plans.cancel(user, edit db, edit tx, seen)
-    :restore(seen) => plans.restore(user, edit db, edit tx, seen)
+    :restore(seen, warned_of) => plans.restore(user, edit db, edit tx, seen, warned_of)
     :comment(id, text) => history.comment(user, edit db, edit tx, id, text)
   }
 }

@@ -181,6 +181,27 @@ test "a ranger cancels a closure and thinks again, and an officer takes it down"
   })
 }
 
+test "going back to published dates that leave a gap takes a warning" with test_tabs {
+  play(() => {
+    (park, ann, bo) = staffed_park()
+    id = park.plan(ann, "Birch", nights("07-01", "07-10"))
+    park.publish(id)
+    ann.send(Server.plans.cancel(Seen.of(seen_by(ann, id))))
+    _ = park.plan(bo, "Cedar", nights("07-08", "07-20"))
+    expect ann.send(Server.plans.restore(Seen.of(seen_by(ann, id)))) fails e
+      and e.message.starts_with("This would now make Crest unusable on Jul 8–10, 2027.")
+
+    tab = ann.open_tab("/closures/{id}")
+    tab.click("Go back to what's published")
+    expect tab.is_visible("Save a plan that makes Crest unusable?")
+    tab.click("Go back")
+    expect seen_by(ann, id).status() is :canceled
+    tab.click("Go back to what's published")
+    tab.click("Save anyway")
+    expect seen_by(ann, id).status() is :published
+  })
+}
+
 test "an officer works through what's waiting, and is told what each would do" with test_tabs {
   play(() => {
     (park, ann, bo) = staffed_park()

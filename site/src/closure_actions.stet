@@ -9,9 +9,9 @@ import ../../share/conflicts { Conflict }
 import ../../share/park { Park }
 import ../../src/plans
 import ../../src/publishing
-import ./assessment { trail_names }
+import ./assessment { accepts, trail_names }
 
-pub view RangerActions(closure: Closure) {
+pub view RangerActions(park: Park, closures: [Closure], closure: Closure) {
   live decision = calls.deciding_on(closure)
 
   fn cancel() {
@@ -36,10 +36,15 @@ pub view RangerActions(closure: Closure) {
     if not is_published { router.replace("/") }
   }
 
+  fn restore() {
+    terms = closure.published else return
+    others = closures.filter(other => other.id != closure.id)
+    shown = conflicts.caused_by(park, others, closure.camp_id, terms.span())
+    if await accepts(park, shown) { await Server.plans.restore(@decision.seen, shown) }
+  }
+
   if closure.status() is :changed | :canceled {
-    <button on.click={await Server.plans.restore(@decision.seen)}>
-      "Go back to what's published"
-    </button>
+    <button on.click={await restore()}>"Go back to what's published"</button>
   }
   if closure.planned is not none {
     <button class="ghost danger" on.click={await cancel()}>"Cancel closure"</button>

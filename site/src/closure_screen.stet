@@ -30,7 +30,9 @@ view ClosureScreen(id: Text) at "/closures/{id}" in Shell {
       </p>
     </hgroup>
     <div class="row">
-      if @may_edit { <RangerActions closure={@closure}/> }
+      if @may_edit {
+        <RangerActions park={@board.park} closures={@board.closures} closure={@closure}/>
+      }
       if @me?.is_officer == true and not @is_over {
         if @closure.status() is :published | :changed { <TakeDownButton closure={@closure}/> }
         if @closure.status() is not :published {

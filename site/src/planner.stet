@@ -2,7 +2,6 @@
 import editing { Draft }
 import router
 import time
-import widgets/dialog
 import ../../share/closure { Closure, Terms }
 import ../../share/conflicts { Conflict }
 import ../../share/days { Span }
@@ -10,7 +9,7 @@ import ../../share/park { Park }
 import ../../src/account
 import ../../src/calendar
 import ../../src/plans
-import ./assessment { Assessment, trail_names }
+import ./assessment { accepts, Assessment }
 import ./layout { Field, Shell }
 
 view NewClosure(edit camp: Text = "", from: time.Date? = none) at "/plan" in Shell {
@@ -113,16 +112,6 @@ fn span_of(draft: Draft<Terms>) -> Span? {
 fn caused_by(park: Park, others: [Closure], camp_id: Text?, span: Span?) -> List<Conflict> {
   (some(camp), some(nights)) = (camp_id, span) else return []
   conflicts.caused_by(park, others, camp, nights)
-}
-
-fn accepts(park: Park, caused: [Conflict]) -> Bool {
-  caused.is_empty()
-    or await dialog.confirm(
-      "Save a plan that makes {trail_names(park, caused)} unusable?",
-      detail: "The other districts and the permit office will see the gap.",
-      accept: "Save anyway",
-      decline: "Go back",
-    )
 }
 
 view TermsFields(edit terms: Draft<Terms>) {
