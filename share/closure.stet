@@ -89,6 +89,12 @@ pub fn horizon(today: Day) -> Span { Span { first: today, last: today + 1826 } }
 
 // The dates of another plan for this camp that shares a night with `span`, if there is one.
 pub fn clash(others: [Closure], camp_id: Str, span: Span) -> Span? {
+  claim (result is none) == every other in others {
+    if other.camp_id == camp_id and other.planned is some(plan) {
+      plan.last.day_number() < span.first or span.last < plan.first.day_number()
+    }
+  }
+
   plans =
     others.filter(other => other.camp_id == camp_id).filter_map(other => other.planned?.span())
   plans.first_where(planned => planned.overlaps(span))

@@ -3,6 +3,8 @@ import server/access_test { Customer }
 import server/scenarios { anonymous, TestClient }
 import server/two_worlds
 import ../share/closure { Closure }
+import ../share/conflicts { Conflict }
+import ../share/gaps { Gap }
 import ../share/route { Route, route_of }
 import ./account { joined, signed_in }
 import ./fixtures { move, nights, seen_by, staffed_park }
@@ -152,13 +154,14 @@ fn set_up_users(name: Str) -> Customer {
   camp = officer.send(Server.places.add_camp(district, "Camp of {name}"))
   _ = officer.send(Server.places.add_camp(district, "Spare camp of {name}"))
   route = route_of(12, [(3, camp), (3, camp)], 5)
-  _ = officer.send(Server.trails.add(Route { ..route, name: "Trail of {name}", unit: :kilometers }))
+  trail =
+    officer.send(Server.trails.add(Route { ..route, name: "Trail of {name}", unit: :kilometers }))
 
   (ranger, _) = invited(name, :ranger, district)
   (leaver, leaver_id) = invited("left-{name}", :officer, district)
   (unposted, signed_out) = (joined("unposted-{name}"), joined("old-{name}"))
   expect signed_out.post("/_calls/sign_out", "").status() == 204
-  use_a_closure(ranger, officer, camp, "Reason of {name}")
+  use_a_closure(ranger, officer, camp, trail, "Reason of {name}")
   Customer {
     people: [ranger],
     staff: [copy officer],
@@ -169,10 +172,18 @@ fn set_up_users(name: Str) -> Customer {
 }
 
 // Sends each request that only works on a closure that's in the right state.
-fn use_a_closure(ranger: TestClient, officer: TestClient, camp: Str, reason: Str) {
-  _ = ranger.send(Server.plans.add(camp, [], nights("07-01", "07-09", reason)))
+fn use_a_closure(ranger: TestClient, officer: TestClient, camp: Str, trail: Str, reason: Str) {
+  other_id = ranger.send(Server.plans.add(camp, [], nights("07-01", "07-09", reason)))
   id = ranger.send(Server.plans.add(camp, [], nights("08-01", "08-09", reason)))
   officer.send(Server.publishing.publish(Seen.of(seen_by(ranger, id)), []))
-  move(ranger, id, nights("08-02", "08-09", reason))
-  ranger.send(Server.plans.restore(Seen.of(seen_by(ranger, id))))
+  warning = Conflict {
+    trail_id: trail,
+    gap: Gap { from: 0, to: 3 },
+    span: nights("08-01", "08-09").span(),
+    closure_ids: [other_id, id],
+  }
+
+  later = Edit.of(nights("08-01", "08-09", reason), nights("08-02", "08-09", reason))
+  _ = ranger.send(Server.plans.change(id, [warning, warning], later))
+  ranger.send(Server.plans.restore(Seen.of(seen_by(ranger, id)), [warning, warning]))
 }

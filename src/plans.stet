@@ -1,14 +1,12 @@
 // Rangers plan, change and cancel their district's closures. Nothing here reaches a visitor.
 import calls { Edit, Seen }
 import server/backend { Now, Tx, User }
-import server/private_rows { Private }
 import ../share/closure { Closure, Terms }
 import ../share/conflicts { Conflict }
 import ../share/days { Day }
 import ./access
 import ./history
-import ./places
-import ./state { Plan, State }
+import ./state { State }
 
 // `warned_of` has the conflicts that the ranger was shown, and has accepted.
 export mutation add(
@@ -20,12 +18,9 @@ export mutation add(
   terms: Terms,
 ) -> Text {
   access.check_may_close(db, tx.user_id, camp_id)
-  check_dates(db.today(tx.now), terms, none)
-  others = access.all_closures(db, user)
-  check_camp_is_free(others, camp_id, terms)
-  check_was_warned(db, tx.now, others, camp_id, terms, warned_of)
   id = tx.new_id()
-  db.plans.insert(id, Private(camp_id, Plan { terms }))
+  if db.plans.has(id) or db.notices.has(id) { panic("a new id is already in use") }
+  db.save_plan(user, tx.now, id, camp_id, terms, warned_of)
   history.note(edit db, edit tx, id, camp_id, :planned(terms))
   id
 }
@@ -50,11 +45,7 @@ export mutation change(
   terms = edited.over(planned)
   if terms == planned { return terms }
 
-  check_dates(db.today(tx.now), terms, saved)
-  others = access.all_closures(db, user).filter(other => other.id != id)
-  check_camp_is_free(others, saved.camp_id, terms)
-  check_was_warned(db, tx.now, others, saved.camp_id, terms, warned_of)
-  db.plans.put(id, Private(saved.camp_id, Plan { terms }))
+  db.save_plan(user, tx.now, id, saved.camp_id, terms, warned_of)
   history.note(edit db, edit tx, id, saved.camp_id, :changed(terms))
   terms
 }
@@ -64,7 +55,7 @@ export mutation cancel(user: User, edit db: State, edit tx: Tx, seen: Seen<Closu
   saved = own_closure(db, user, tx.user_id, tx.now, seen.value.id)
   seen.check_unchanged(saved)
   if saved.planned is none { return }
-  db.plans.remove(saved.id)
+  db.remove_plan(saved.id)
   history.note(edit db, edit tx, saved.id, saved.camp_id, :canceled)
 }
 
@@ -80,11 +71,7 @@ export mutation restore(
   saved = own_closure(db, user, tx.user_id, tx.now, seen.value.id)
   seen.check_unchanged(saved)
   terms = saved.published else fail calls.invalid("That closure hasn't been published.")
-  check_dates(db.today(tx.now), terms, saved)
-  others = access.all_closures(db, user).filter(other => other.id != saved.id)
-  check_camp_is_free(others, saved.camp_id, terms)
-  check_was_warned(db, tx.now, others, saved.camp_id, terms, warned_of)
-  db.plans.put(saved.id, Private(saved.camp_id, Plan { terms }))
+  db.save_plan(user, tx.now, saved.id, saved.camp_id, terms, warned_of)
   history.note(edit db, edit tx, saved.id, saved.camp_id, :restored(terms))
 }
 
@@ -96,39 +83,8 @@ fn own_closure(db: State, user: User, user_id: Str, now: Moment, id: Str) -> Clo
   saved
 }
 
-// ## Checks
-
 pub fn check_is_not_over(saved: Closure, today: Day) {
   if saved.is_over(today) {
     fail calls.invalid("That closure is over, so it can't be changed.")
   }
-}
-
-fn check_dates(today: Day, terms: Terms, saved: Closure?) {
-  if closure.date_problem(today, terms.span(), saved) is some(problem) {
-    fail calls.invalid(problem)
-  }
-}
-
-fn check_camp_is_free(others: [Closure], camp_id: Str, terms: Terms) {
-  if closure.clash(others, camp_id, terms.span()) is some(span) {
-    fail calls.invalid("That camp already has a closure planned for {span.text()}.")
-  }
-}
-
-// Someone else may have planned or published a closure since the caller's page was drawn.
-pub fn check_was_warned(
-  db: State,
-  now: Moment,
-  others: [Closure],
-  camp_id: Str,
-  terms: Terms,
-  warned_of: [Conflict],
-) {
-  park = places.read_park(db, now)
-  news = conflicts.first_unwarned(park, others, camp_id, terms.span(), warned_of) else return
-  trail = park.trail(news.trail_id).route.name
-  fail calls.invalid(
-    "This would now make {trail} unusable on {news.span.text()}. Look again, and then decide."
-  )
 }

@@ -7,6 +7,7 @@ import ./fixtures { move, nights, seen_by, staffed_park }
 import ./main { play }
 import ./people { invited }
 import ./calendar
+import ./places
 
 with scenarios
 

@@ -6,7 +6,7 @@ import ../share/conflicts { Conflict }
 import ./access
 import ./history
 import ./plans
-import ./state { Notice, State }
+import ./state { State }
 
 // The ids of the closures that visitors see differently from how they're planned.
 export query waiting(staff: Staff, db: State, now: Now) -> List<Text> {
@@ -27,9 +27,7 @@ export mutation publish(
 ) {
   saved = closure_to_decide(db, staff, tx, seen)
   terms = saved.planned else return remove_notice(edit db, edit tx, saved)
-  others = access.published_closures(db).filter(other => other.id != saved.id)
-  plans.check_was_warned(db, tx.now, others, saved.camp_id, terms, warned_of)
-  db.notices.put(saved.id, Notice { camp_id: saved.camp_id, terms })
+  db.save_notice(tx.now, saved.id, saved.camp_id, terms, warned_of)
   history.note(edit db, edit tx, saved.id, saved.camp_id, :published(terms))
 }
 
@@ -40,7 +38,7 @@ export mutation take_down(staff: Staff, edit db: State, edit tx: Tx, seen: Seen<
 }
 
 fn remove_notice(edit db: State, edit tx: Tx, saved: Closure) {
-  db.notices.remove(saved.id)
+  db.remove_notice(saved.id)
   history.note(edit db, edit tx, saved.id, saved.camp_id, :taken_down)
 }
 

@@ -1,16 +1,23 @@
 // What the server saves, and the rules that every change has to follow. access.stet says who may
 // see what.
+part saving
+
+import calls
 import time
 import tzdata
+import server/backend { User }
 import server/members
 import server/private_rows { Private, read_as }
 import server/saved_state
 import server/store
-import ../share/closure { Terms }
+import ../share/closure { Closure, Terms }
+import ../share/conflicts { Conflict, warns_of_all }
 import ../share/days { Day }
 import ../share/event { Event }
 import ../share/park { Name }
 import ../share/route { Route }
+import ./access
+import ./places
 import ./roles { Role }
 import ./rules
 
@@ -74,9 +81,9 @@ pub type State {
   pub camps: store.Table<Text, Camp, store.InMemory, CampIndexes> = store.Table(),
   pub trails: store.Table<Text, Trail, store.InMemory, TrailIndexes> = store.Table(),
 
-  // A closure has the same id in both, and is in at least one.
-  pub plans: store.Table<Text, Private<Plan>, store.InMemory, PlanIndexes> = store.Table(),
-  pub notices: store.Table<Text, Notice, store.InMemory, NoticeIndexes> = store.Table(),
+  // A closure has the same id in both, and is in at least one. Only saving.stet writes them.
+  pub readonly plans: store.Table<Text, Private<Plan>, store.InMemory, PlanIndexes> = store.Table(),
+  pub readonly notices: store.Table<Text, Notice, store.InMemory, NoticeIndexes> = store.Table(),
 
   // By the closure's id, and then the entry's.
   pub history: store.Table<(Text, Text), Private<Entry>> = store.Table(),

@@ -1,0 +1,89 @@
+// The only code that can write a plan or a notice, since other modules may only read those tables.
+// So no mutation can save or publish a closure without the check for a warning (rule 8).
+part of state
+
+// Saves a closure's plan. `warned_of` has the conflicts that the ranger was shown, and has
+// accepted.
+pub fn State.save_plan(
+  edit self,
+  user: User,
+  now: Moment,
+  id: Text,
+  camp_id: Text,
+  terms: Terms,
+  warned_of: [Conflict],
+) {
+  spec park = places.read_park(old self, now)
+  spec today = (old self).today(now)
+  spec span = terms.span()
+  claim if succeeds {
+    rest = access.all_closures(old self, user).filter(other => other.id != id)
+    warns_of_all(warned_of, park, rest, camp_id, span)
+  }
+
+  // Refusing every plan would keep that rule, so this says which are sure to be saved.
+  claim if access.all_closures(old self, user) returns known {
+    rest = known.filter(other => other.id != id)
+    if today <= span.first <= span.last <= today + 1826
+        and closure.clash(rest, camp_id, span) is none
+        and warned_of == conflicts.caused_by(park, rest, camp_id, span) {
+      succeeds and @plans.row(id) == Private(camp_id, Plan { terms })
+    }
+  }
+
+  closures = access.all_closures(self, user)
+  saved = closures.first_where(it => it.id == id)
+  if closure.date_problem(@today(now), terms.span(), saved) is some(problem) {
+    fail calls.invalid(problem)
+  }
+
+  others = closures.filter(other => other.id != id)
+  if closure.clash(others, camp_id, terms.span()) is some(taken) {
+    fail calls.invalid("That camp already has a closure planned for {taken.text()}.")
+  }
+
+  @check_was_warned(now, others, camp_id, terms, warned_of)
+  @plans.put(id, Private(camp_id, Plan { terms }))
+}
+
+// Publishes a closure. `warned_of` has the conflicts that the officer was told visitors would face.
+pub fn State.save_notice(
+  edit self,
+  now: Moment,
+  id: Text,
+  camp_id: Text,
+  terms: Terms,
+  warned_of: [Conflict],
+) {
+  spec park = places.read_park(old self, now)
+  spec rest = access.published_closures(old self).filter(other => other.id != id)
+  claim if succeeds { warns_of_all(warned_of, park, rest, camp_id, terms.span()) }
+  claim if warned_of == conflicts.caused_by(park, rest, camp_id, terms.span()) {
+    succeeds and @notices.row(id) == Notice { camp_id, terms }
+  }
+
+  others = access.published_closures(self).filter(other => other.id != id)
+  @check_was_warned(now, others, camp_id, terms, warned_of)
+  @notices.put(id, Notice { camp_id, terms })
+}
+
+// These two only reopen a camp, which never makes a trail unusable.
+pub fn State.remove_plan(edit self, id: Str) { @plans.remove(id) }
+pub fn State.remove_notice(edit self, id: Str) { @notices.remove(id) }
+
+// Someone else may have planned or published a closure since the caller's page was drawn.
+fn State.check_was_warned(
+  self,
+  now: Moment,
+  others: [Closure],
+  camp_id: Text,
+  terms: Terms,
+  warned_of: [Conflict],
+) {
+  park = places.read_park(self, now)
+  news = conflicts.first_unwarned(park, others, camp_id, terms.span(), warned_of) else return
+  trail = park.trail(news.trail_id).route.name
+  fail calls.invalid(
+    "This would now make {trail} unusable on {news.span.text()}. Look again, and then decide."
+  )
+}
