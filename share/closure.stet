@@ -61,7 +61,7 @@ pub fn Closure.is_over(self, today: Day) -> Bool {
   @spans().all(span => span.last < today)
 }
 
-spec fn lasts_until(version: Terms?, day: Day) -> Bool {
+spec fn lasts_until(version: Terms?, day: Int) -> Bool {
   version is some(terms) and terms.last.day_number() >= day
 }
 
@@ -110,8 +110,9 @@ pub fn date_problem(today: Day, span: Span, saved: Closure?) -> Text? {
     }
   }
 
-  claim if result is none { today <= span.last <= today + 1826 }
-  claim if today <= span.first <= span.last <= today + 1826 { result is none }
+  spec may_start =
+    span.first >= today or (saved is some(closure) and closure.has_run(span.first, today))
+  claim (result is none) == (may_start and today <= span.last <= today + 1826)
 
   keeps_start = saved is some(closure)
     and closure.spans().any(it => it.first == span.first and it.last >= today - 1)
@@ -125,4 +126,10 @@ pub fn date_problem(today: Day, span: Span, saved: Closure?) -> Text? {
 
   limit = horizon(today).last
   if span.last > limit { "Closures can be planned up to {days.text(limit)}." } else { none }
+}
+
+// Whether it's planned or published for every night from this first one until last night.
+spec fn Closure.has_run(self, first: Day, today: Day) -> Bool {
+  (@planned?.first.day_number() == first and lasts_until(@planned, today - 1))
+    or (@published?.first.day_number() == first and lasts_until(@published, today - 1))
 }

@@ -183,7 +183,8 @@ fn use_a_closure(ranger: TestClient, officer: TestClient, camp: Str, trail: Str,
     closure_ids: [other_id, id],
   }
 
-  later = Edit.of(nights("08-01", "08-09", reason), nights("08-02", "08-09", reason))
-  _ = ranger.send(Server.plans.change(id, [warning, warning], later))
+  later = Edit.of(nights("07-01", "07-09", reason), nights("07-02", "07-09", reason))
+  _ = ranger.send(Server.plans.change(other_id, [warning, warning], later))
+  move(ranger, id, nights("08-02", "08-09", reason))
   ranger.send(Server.plans.restore(Seen.of(seen_by(ranger, id)), [warning, warning]))
 }

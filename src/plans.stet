@@ -6,6 +6,7 @@ import ../share/conflicts { Conflict }
 import ../share/days { Day }
 import ./access
 import ./history
+import ./rules
 import ./state { State }
 
 // `warned_of` has the conflicts that the ranger was shown, and has accepted.
@@ -18,6 +19,7 @@ export mutation add(
   terms: Terms,
 ) -> Text {
   access.check_may_close(db, tx.user_id, camp_id)
+  check_dates(db.today(tx.now), terms, none)
   id = tx.new_id()
   if db.plans.has(id) or db.notices.has(id) { panic("a new id is already in use") }
   db.save_plan(user, tx.now, id, camp_id, terms, warned_of)
@@ -45,6 +47,7 @@ export mutation change(
   terms = edited.over(planned)
   if terms == planned { return terms }
 
+  check_dates(db.today(tx.now), terms, saved)
   db.save_plan(user, tx.now, id, saved.camp_id, terms, warned_of)
   history.note(edit db, edit tx, id, saved.camp_id, :changed(terms))
   terms
@@ -71,6 +74,7 @@ export mutation restore(
   saved = own_closure(db, user, tx.user_id, tx.now, seen.value.id)
   seen.check_unchanged(saved)
   terms = saved.published else fail calls.invalid("That closure hasn't been published.")
+  check_dates(db.today(tx.now), terms, saved)
   db.save_plan(user, tx.now, saved.id, saved.camp_id, terms, warned_of)
   history.note(edit db, edit tx, saved.id, saved.camp_id, :restored(terms))
 }
@@ -83,8 +87,20 @@ fn own_closure(db: State, user: User, user_id: Str, now: Moment, id: Str) -> Clo
   saved
 }
 
+// ## Checks
+
 pub fn check_is_not_over(saved: Closure, today: Day) {
   if saved.is_over(today) {
     fail calls.invalid("That closure is over, so it can't be changed.")
+  }
+}
+
+fn check_dates(today: Day, terms: Terms, saved: Closure?) {
+  claim succeeds
+    == (rules.is_ahead(terms, saved?.planned, saved?.published, today)
+      and terms.span().last <= today + 1826)
+
+  if closure.date_problem(today, terms.span(), saved) is some(problem) {
+    fail calls.invalid(problem)
   }
 }

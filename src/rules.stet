@@ -27,6 +27,14 @@ fn is_in(camp: Camp?, posting: Posting?) -> Bool {
   camp is some(found) and posting?.district_id == found.district_id
 }
 
+// Whether each plan is for the camp that its closure was already for.
+pub fn stays_with_camp(before: State, after: State) -> Bool {
+  after.plans.all_changes(before.plans, (id, old_plan, new_plan) => {
+    plan = new_plan else return true
+    plan.owner == (old_plan?.owner else before.notices.get(id)?.camp_id else plan.owner)
+  })
+}
+
 // Only `State.rules` may look inside a private row, so the functions below are handed `open`.
 
 pub fn publishes_plans(before: State, after: State, open: fn(Private<Plan>) -> Plan) -> Bool {
@@ -49,8 +57,6 @@ pub fn has_no_clash(before: State, after: State, open: fn(Private<Plan>) -> Plan
   })
 }
 
-// A closure that has begun can keep its first night, as it was planned or as it's published, if
-// those dates have run ever since.
 pub fn is_not_past(
   before: State,
   after: State,
@@ -58,16 +64,43 @@ pub fn is_not_past(
   open: fn(Private<Plan>) -> Plan,
 ) -> Bool {
   after.plans.all_changes(before.plans, (id, old_plan, new_plan) => {
-    span = open(new_plan else return true).terms.span()
-    today = before.today(now)
-    keeps_start = (old_plan is some(earlier) and has_run(open(earlier).terms, span.first, today))
-      or (before.notices.get(id) is some(notice) and has_run(notice.terms, span.first, today))
-    span.last >= today and (span.first >= today or keeps_start)
+    terms = open(new_plan else return true).terms
+    planned = if old_plan is some(earlier) { some(open(earlier).terms) } else { none }
+    is_ahead(terms, planned, before.notices.get(id)?.terms, before.today(now))
   })
 }
 
-fn has_run(terms: Terms, since: Day, today: Day) -> Bool {
-  terms.span().first == since and terms.span().last + 1 >= today
+// A closure that has begun can keep its first night, as it was planned or as it's published, if
+// those dates have run ever since.
+pub fn is_ahead(terms: Terms, planned: Terms?, published: Terms?, today: Day) -> Bool {
+  span = terms.span()
+  keeps_start = has_run(planned, span.first, today) or has_run(published, span.first, today)
+  span.last >= today and (span.first >= today or keeps_start)
+}
+
+fn has_run(version: Terms?, since: Day, today: Day) -> Bool {
+  version is some(terms) and terms.span().first == since and terms.span().last + 1 >= today
+}
+
+// Whether each closure whose plan or notice was changed or removed still had a night to come.
+pub fn leaves_past_alone(
+  before: State,
+  after: State,
+  now: Moment,
+  open: fn(Private<Plan>) -> Plan,
+) -> Bool {
+  after.plans.all_changes(before.plans, (id, _, _) => not was_over(before, id, now, open))
+    and after.notices.all_changes(before.notices, (id, _, _) => not was_over(before, id, now, open))
+}
+
+fn was_over(before: State, id: Str, now: Moment, open: fn(Private<Plan>) -> Plan) -> Bool {
+  today = before.today(now)
+  if before.plans.get(id) is some(plan) and open(plan).terms.span().last >= today { return false }
+  if before.notices.get(id) is some(notice) {
+    notice.terms.span().last < today
+  } else {
+    before.plans.has(id)
+  }
 }
 
 // An entry is added in its author's name, is never edited, and only goes when its closure does.

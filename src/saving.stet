@@ -14,30 +14,32 @@ pub fn State.save_plan(
   warned_of: [Conflict],
 ) {
   spec park = places.read_park(old self, now)
-  spec today = (old self).today(now)
   spec span = terms.span()
   claim if succeeds {
     rest = access.all_closures(old self, user).filter(other => other.id != id)
     warns_of_all(warned_of, park, rest, camp_id, span)
   }
 
+  // The proofs of `State.rules` go by these two.
+  claim identical(self, State { ..old self, plans: @plans })
+    and @plans.differs_only_at(old @plans, id)
+  claim if succeeds {
+    @plans.row(id) is some(row)
+      and row.owner == camp_id
+      and row.read(read_as(camp_id)) is some(plan)
+      and identical(plan.terms, terms)
+  }
+
   // Refusing every plan would keep that rule, so this says which are sure to be saved.
   claim if access.all_closures(old self, user) returns known {
     rest = known.filter(other => other.id != id)
-    if today <= span.first <= span.last <= today + 1826
-        and closure.clash(rest, camp_id, span) is none
+    if closure.clash(rest, camp_id, span) is none
         and warned_of == conflicts.caused_by(park, rest, camp_id, span) {
-      succeeds and @plans.row(id) == Private(camp_id, Plan { terms })
+      succeeds
     }
   }
 
-  closures = access.all_closures(self, user)
-  saved = closures.first_where(it => it.id == id)
-  if closure.date_problem(@today(now), terms.span(), saved) is some(problem) {
-    fail calls.invalid(problem)
-  }
-
-  others = closures.filter(other => other.id != id)
+  others = access.all_closures(self, user).filter(other => other.id != id)
   if closure.clash(others, camp_id, terms.span()) is some(taken) {
     fail calls.invalid("That camp already has a closure planned for {taken.text()}.")
   }

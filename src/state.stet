@@ -91,8 +91,10 @@ pub type State {
 
 pub State is store.Tables
 
-pub fn State.today(self, now: Moment) -> Day {
-  zone = tzdata.load(@settings.time_zone else "UTC")
+pub fn State.today(self, now: Moment) -> Day { @settings.today(now) }
+
+pub fn Settings.today(self, now: Moment) -> Day {
+  zone = tzdata.load(@time_zone else "UTC")
   (zone?.to_local(now).date else time.date(now)).day_number()
 }
 
@@ -154,7 +156,17 @@ pub State is saved_state.Stored {
     tx.guard_rule("a camp never has two plans for one night", has_no_clash)
 
     is_not_past = rules.is_not_past(before, after, tx.now, row => inside(row, read_as(row.owner)))
-    tx.guard_rule("nobody plans a night that has passed", is_not_past)
+    kept_is_not_past = tx.keeps_rule("nobody plans a night that has passed", is_not_past)
+    proved require kept_is_not_past
+
+    is_past_alone =
+      rules.leaves_past_alone(before, after, tx.now, row => inside(row, read_as(row.owner)))
+    kept_is_past_alone = tx.keeps_rule("a closure that's over stays as it is", is_past_alone)
+    proved require kept_is_past_alone
+
+    is_same_camp = rules.stays_with_camp(before, after)
+    kept_is_same_camp = tx.keeps_rule("a closure stays with its camp", is_same_camp)
+    proved require kept_is_same_camp
 
     is_honest =
       rules.keeps_history(before, after, tx.user_id, row => inside(row, read_as(row.owner)))

@@ -12,12 +12,20 @@ fn sample_state() -> State {
   sample.postings.insert("ann", Posting { district_id: "north" })
   sample.postings.insert("bo", Posting { district_id: "south" })
   sample.camps.insert("lake", Camp { name: "Lake", district_id: "north" })
+  sample.camps.insert("pond", Camp { name: "Pond", district_id: "north" })
   sample.trails.insert("crest", Trail { route: route_of(12, [(7, "lake")], 7) })
   sample.plans.insert("begun", lake_plan(10, 20))
 
   // This was published for days that have ended, and has since been moved.
   sample.plans.insert("moved", lake_plan(50, 60))
   sample.notices.insert("moved", Notice { camp_id: "lake", terms: terms_of(1, 2) })
+  sample.notices.insert("canceled", Notice { camp_id: "lake", terms: terms_of(70, 80) })
+
+  // These are over, but for the last, which ends tonight.
+  sample.plans.insert("old plan", lake_plan(3, 4))
+  sample.notices.insert("old notice", Notice { camp_id: "lake", terms: terms_of(5, 11) })
+  sample.plans.insert("ending", lake_plan(6, 7))
+  sample.notices.insert("ending", Notice { camp_id: "lake", terms: terms_of(6, 12) })
   sample.history.insert(("begun", "1"), entry_by("ann"))
   sample
 }
@@ -98,9 +106,31 @@ test "nobody plans a night that has passed" {
 
 test "dates that have ended aren't stretched over the nights since" {
   expect broken_rule("ann", db => {
-    db.plans.remove("begun")
+    for id in ["begun", "old plan", "ending"] { db.plans.remove(id) }
     db.plans.put("moved", lake_plan(1, 12))
   }).contains("has passed")
+}
+
+test "a closure that's over isn't changed, canceled, published or taken down" {
+  expect broken_rule("ann", db => db.plans.put(each("old plan", "old notice"), lake_plan(30, 40)))
+    .contains("that's over")
+  expect broken_rule("ann", db => db.plans.remove("old plan")).contains("that's over")
+  notice = Notice { camp_id: "lake", terms: terms_of(3, 4) }
+  expect broken_rule("olive", db => db.notices.put("old plan", notice)).contains("that's over")
+  expect broken_rule("olive", db => db.notices.remove("old notice")).contains("that's over")
+}
+
+test "a closure isn't over while either its plan or its notice has a night to come" {
+  id = each("ending", "moved")
+  expect broken_rule("ann", db => db.plans.remove(id)) == ""
+  expect broken_rule("olive", db => db.notices.remove(id)) == ""
+}
+
+test "a closure stays with its camp" {
+  at_pond = Private("pond", Plan { terms: terms_of(30, 40) })
+  expect broken_rule("ann", db => db.plans.put("new", at_pond)) == ""
+  expect broken_rule("ann", db => db.plans.put(each("begun", "canceled"), at_pond))
+    .contains("stays with its camp")
 }
 
 test "a camp that has a plan isn't removed" {
