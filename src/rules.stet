@@ -50,10 +50,10 @@ pub fn has_no_clash(before: State, after: State, open: fn(Private<Plan>) -> Plan
   after.plans.all_changes(before.plans, (id, _, new_plan) => {
     plan = new_plan else return true
     span = open(plan).terms.span()
-    neighbors = after.plans.all_with_key(it => it.camp, plan.owner).to_list()
-    neighbors.all(
-      ((other_id, other)) => other_id == id or not open(other).terms.span().overlaps(span)
-    )
+    after.plans.all_with_key(it => it.camp, plan.owner).keys().all(other_id => {
+      other = after.plans.get(other_id) else return true
+      other_id == id or other.owner != plan.owner or not open(other).terms.span().overlaps(span)
+    })
   })
 }
 

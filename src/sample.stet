@@ -75,9 +75,19 @@ export mutation load(_: Staff, edit db: State, edit tx: Tx) {
 
   var camp_ids = Map<Text, Text>()
   for district in districts {
+    invariant every _, id in camp_ids { db.camps.row(id) is not none }
+    invariant every id: Text {
+      if (old db).camps.row(id) is not none { db.camps.row(id) is not none }
+    }
+
     district_id = tx.new_id()
     db.districts.insert(district_id, district.name)
     for name in district.camps {
+      invariant every _, id in camp_ids { db.camps.row(id) is not none }
+      invariant every id: Text {
+        if (old db).camps.row(id) is not none { db.camps.row(id) is not none }
+      }
+
       camp_ids[name] = tx.new_id()
       db.camps.insert(camp_ids[name], Camp { name, district_id })
     }
@@ -89,6 +99,10 @@ export mutation load(_: Staff, edit db: State, edit tx: Tx) {
 }
 
 fn route_for(trail: SampleTrail, camp_ids: Map<Text, Text>) -> Route {
+  claim every leg in result.legs {
+    any _, id in camp_ids { id == leg.camp_id }
+  }
+
   SampleTrail { name, day_limit, start, camps, last_leg, finish } = trail
   legs = List.filled_by(camps.size, id => Leg {
     id,

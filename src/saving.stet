@@ -20,7 +20,13 @@ pub fn State.save_plan(
     warns_of_all(warned_of, park, rest, camp_id, span)
   }
 
-  // The proofs of `State.rules` go by these two.
+  // The proofs of `State.rules` go by these three.
+  claim every other_id: Text {
+    if succeeds and other_id != id and @plans.row(other_id) is some(row) and row.owner == camp_id {
+      row.read(read_as(row.owner)) is some(other) and not other.terms.span().overlaps(span)
+    }
+  }
+
   claim identical(self, State { ..old self, plans: @plans })
     and @plans.differs_only_at(old @plans, id)
   claim if succeeds {
@@ -42,6 +48,10 @@ pub fn State.save_plan(
   others = access.all_closures(self, user).filter(other => other.id != id)
   if closure.clash(others, camp_id, terms.span()) is some(taken) {
     fail calls.invalid("That camp already has a closure planned for {taken.text()}.")
+  }
+
+  prove every other_id: Text {
+    if other_id != id and access.staff_version(self, other_id) is some(other) { others.has(other) }
   }
 
   @check_was_warned(now, others, camp_id, terms, warned_of)

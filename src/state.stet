@@ -133,7 +133,8 @@ pub State is saved_state.Stored {
     is_officer = tx.role >= Role.officer.rank()
 
     only_own_name = names.all_changes(before.names, (member_id, _, _) => member_id == tx.user_id)
-    tx.guard_rule("only an officer can set someone else's name", is_officer or only_own_name)
+    kept = tx.keeps_rule("only an officer can set someone else's name", is_officer or only_own_name)
+    proved require kept
 
     is_same_park = rules.keeps_park(before, after)
     kept_park = tx.keeps_rule("only an officer changes the park", is_officer or is_same_park)
@@ -153,7 +154,8 @@ pub State is saved_state.Stored {
     proved require kept_as_planned
 
     has_no_clash = rules.has_no_clash(before, after, row => inside(row, read_as(row.owner)))
-    tx.guard_rule("a camp never has two plans for one night", has_no_clash)
+    kept_has_no_clash = tx.keeps_rule("a camp never has two plans for one night", has_no_clash)
+    proved require kept_has_no_clash
 
     is_not_past = rules.is_not_past(before, after, tx.now, row => inside(row, read_as(row.owner)))
     kept_is_not_past = tx.keeps_rule("nobody plans a night that has passed", is_not_past)
@@ -180,28 +182,33 @@ pub State is saved_state.Stored {
 
     has_district =
       camps.all_new_values(before.camps, camp => camp.district_id, id => districts.has(id))
-    checks.guard_rule("a camp is in a district", has_district)
+    kept_has_district = checks.keeps_rule("a camp is in a district", has_district)
+    proved require kept_has_district
 
     is_posted = postings.all_new_values(
       before.postings,
       posting => posting.district_id,
       id => districts.has(id),
     )
-    checks.guard_rule("a posting is to a district", is_posted)
+    kept_is_posted = checks.keeps_rule("a posting is to a district", is_posted)
+    proved require kept_is_posted
 
     no_district_is_missed = districts.all_changes(before.districts, (id, _, _) => {
       districts.has(id)
         or camps.count_by(it => it.district, id) + postings.count_by(it => it.district, id) == 0
     })
 
-    checks.guard_rule("a district that's in use isn't removed", no_district_is_missed)
+    kept_no_district_is_missed =
+      checks.keeps_rule("a district that's in use isn't removed", no_district_is_missed)
+    proved require kept_no_district_is_missed
 
     has_camps = trails.all_new_values(
       before.trails,
       trail => trail.route.legs,
       legs => legs.all(leg => camps.has(leg.camp_id)),
     )
-    checks.guard_rule("a trail's camps exist", has_camps)
+    kept_has_camps = checks.keeps_rule("a trail's camps exist", has_camps)
+    proved require kept_has_camps
 
     no_camp_is_missed = camps.all_changes(before.camps, (id, _, _) => {
       camps.has(id)
@@ -210,7 +217,9 @@ pub State is saved_state.Stored {
           and notices.count_by(it => it.camp, id) == 0)
     })
 
-    checks.guard_rule("a camp that's in use isn't removed", no_camp_is_missed)
+    kept_no_camp_is_missed =
+      checks.keeps_rule("a camp that's in use isn't removed", no_camp_is_missed)
+    proved require kept_no_camp_is_missed
   }
 }
 

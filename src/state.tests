@@ -27,6 +27,15 @@ fn sample_state() -> State {
   sample.plans.insert("ending", lake_plan(6, 7))
   sample.notices.insert("ending", Notice { camp_id: "lake", terms: terms_of(6, 12) })
   sample.history.insert(("begun", "1"), entry_by("ann"))
+
+  // Each of these camps has one thing that depends on it.
+  for id in ["planned", "published", "walked"] {
+    sample.camps.insert(id, Camp { name: id, district_id: "north" })
+  }
+
+  sample.plans.insert("lone plan", Private("planned", Plan { terms: terms_of(30, 40) }))
+  sample.notices.insert("lone notice", Notice { camp_id: "published", terms: terms_of(30, 40) })
+  sample.trails.insert("spur", Trail { route: route_of(12, [(7, "walked")], 7) })
   sample
 }
 
@@ -133,11 +142,10 @@ test "a closure stays with its camp" {
     .contains("stays with its camp")
 }
 
-test "a camp that has a plan isn't removed" {
-  expect broken_rule("olive", db => {
-    db.trails.remove("crest")
-    db.camps.remove("lake")
-  }).contains("that's in use")
+test "a camp isn't removed if it has just a plan, just a notice or just a trail" {
+  expect broken_rule("olive", db => db.camps.remove("pond")) == ""
+  expect broken_rule("olive", db => db.camps.remove(each("planned", "published", "walked")))
+    .contains("a camp that's in use")
 }
 
 test "only an officer publishes, and only what the district planned" {
