@@ -1,4 +1,3 @@
-import tasks
 import time
 import server/scenarios { anonymous, kill, start, wait }
 import ../share/park { Camp }
@@ -6,6 +5,7 @@ import ./account { joined }
 import ./fixtures { move, nights, seen_by, staffed_park }
 import ./main { play }
 import ./people { invited }
+import ./races { race }
 import ./calendar
 import ./places
 
@@ -109,15 +109,10 @@ test "dates that have ended can't be stretched over the nights since, while othe
 test "of two rangers who close neighboring camps at once, the second is stopped and told why" {
   play(() => {
     (park, ann, bo) = staffed_park()
-    simulate(only: [], () => {
-      (rangers, camps) = ([copy ann, copy bo], [park.id("Birch"), park.id("Cedar")])
-      replies = tasks.map_index(
-        2,
-        i => rangers[i].post_call(Server.plans.add(camps[i], [], nights("07-01", "07-10"))),
-      )
-      expect replies.count(reply => reply.status() == 200) == 1
-      expect replies.any(reply => reply.contains("This would now make Crest unusable"))
-    })
+    july = nights("07-01", "07-10")
+    north = ann.new_call(Server.plans.add(park.id("Birch"), [], july))
+    south = bo.new_call(Server.plans.add(park.id("Cedar"), [], july))
+    race([north, south], 1ms * each(0..6), "This would now make Crest unusable")
   })
 }
 

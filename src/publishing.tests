@@ -1,4 +1,3 @@
-import tasks
 import test_tabs { css }
 import server/scenarios { anonymous, kill, start, wait }
 import ../share/closure { Terms }
@@ -6,6 +5,7 @@ import ./account { joined, signed_in }
 import ./calendar
 import ./fixtures { move, nights, seen_by, staffed_park }
 import ./main { play }
+import ./races { race }
 
 with scenarios
 
@@ -255,10 +255,8 @@ test "of two neighbors that are published at once with no warning, only one gets
       park.plan(bo, "Cedar", nights("07-10", "07-20")),
     ]
     seen = ids.map(id => Seen.of(seen_by(ann, id)))
-    simulate(only: [], () => {
-      replies =
-        tasks.map_index(2, i => park.officer.post_call(Server.publishing.publish(seen[i], [])))
-      expect replies.count(reply => reply.status() == 200) == 1 and shown_to_visitors().size == 1
-    })
+    pair = seen.map(it => park.officer.new_call(Server.publishing.publish(it, [])))
+    race(pair, 1ms * each(0..6), "This would now make Crest unusable")
+    expect shown_to_visitors().size == 1
   })
 }
