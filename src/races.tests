@@ -3,7 +3,6 @@
 import calls { Edit }
 import tasks
 import server/scenarios { Call, TestClient }
-import ../share/closure { Closure }
 import ../share/route { route_of }
 import ./account { signed_in }
 import ./calendar

@@ -1,6 +1,9 @@
 // The page. Each screen is a view with an address, in one of the files that's imported here.
 import calls { CallError }
 import site
+import widgets/dialog
+import ../../src/plans
+import ../../src/publishing
 import ./layout { Narrow }
 import ./account_screen
 import ./calendar_screen
@@ -14,6 +17,22 @@ import ./review_screen
 import ./sign_in { SignInForm }
 import ./trail_editor
 import ./trails_screen
+
+// Rule 8, on the page: no screen tells the server that someone was warned of a gap unless they've
+// said yes to a question.
+claim before Server.plans.add(warned_of: shown) { shown.is_empty() or dialog.confirm returned true }
+
+claim before Server.plans.change(warned_of: shown) {
+  shown.is_empty() or dialog.confirm returned true
+}
+
+claim before Server.plans.restore(warned_of: shown) {
+  shown.is_empty() or dialog.confirm returned true
+}
+
+claim before Server.publishing.publish(warned_of: shown) {
+  shown.is_empty() or dialog.confirm returned true
+}
 
 const config = site.Config {}
 
