@@ -1,0 +1,197 @@
+// The server against a plain model, which is written from NOTES.md and shares no rule with it. The
+// proofs say what's never saved, and this says that each call saves just what it should.
+import calls { Edit, Seen }
+import random
+import server/scenarios { anonymous, TestClient, wait }
+import ../share/closure { Closure, Terms, terms_of }
+import ../share/conflicts { Conflict }
+import ../share/days { Day, day_of }
+import ../share/gaps
+import ./calendar
+import ./fixtures { staffed_park, TestPark }
+import ./main { play }
+import ./plans
+import ./publishing
+
+// These are next to each other on Crest, so Birch can't close along with either of the others.
+table Site | label: Str {
+  aspen    | "Aspen"
+  birch    | "Birch"
+  cedar    | "Cedar"
+}
+
+type Few = Int where 0 <= it <= 3
+type Deed = add | change | cancel | restore | publish | take_down | let_a_day_pass
+
+// `pick` chooses one of the latest closures, and the dates are counted from yesterday.
+data Step { deed: Deed, site: Site, pick: Few, start: Few, extra: Few, is_warned: Bool }
+
+data Row { id: Text, site: Site, planned: Terms?, published: Terms? }
+
+fn covers(version: Terms?, day: Day) -> Bool {
+  version is some(terms) and terms.first <= days.date(day) <= terms.last
+}
+
+fn lasts_until(version: Terms?, day: Day) -> Bool {
+  version is some(terms) and terms.last >= days.date(day)
+}
+
+fn Row.is_over(self, today: Day) -> Bool {
+  not lasts_until(@planned, today) and not lasts_until(@published, today)
+}
+
+fn nights_in(terms: Terms) -> List<Day> {
+  terms.first.through(terms.last).map(it => it.day_number())
+}
+
+fn leaves_gap(row: Row, terms: Terms, others: [Row], today: Day, counts_plans: Bool) -> Bool {
+  neighbors = others.filter(other => (other.site is :birch) != (row.site is :birch))
+  nights_in(terms).any(day => {
+    day >= today
+      and neighbors.any(
+        it => covers(it.published, day) or (counts_plans and covers(it.planned, day))
+      )
+  })
+}
+
+fn may_plan(row: Row, terms: Terms, others: [Row], today: Day, is_warned: Bool) -> Bool {
+  has_run = [copy row.planned, copy row.published].any(
+    it => it?.first == terms.first and lasts_until(it, today - 1)
+  )
+  is_taken =
+    others.any(it => it.site == row.site and nights_in(terms).any(day => covers(it.planned, day)))
+  lasts_until(terms, today)
+    and (terms.first >= days.date(today) or has_run)
+    and not is_taken
+    and (is_warned or not leaves_gap(row, terms, others, today, true))
+}
+
+// The row as a step leaves it, or none if the step should be refused.
+fn expected(step: Step, row: Row, terms: Terms, others: [Row], today: Day) -> Row? {
+  if step.deed is not :add and row.is_over(today) { return none }
+  match step.deed {
+    :change if row.planned is none => none
+    :change if row.planned == terms => row
+    :add | :change => if may_plan(row, terms, others, today, step.is_warned) {
+      Row { ..row, planned: terms }
+    } else {
+      none
+    }
+    :cancel => Row { ..row, planned: none }
+    :restore => if may_plan(row, try row.published, others, today, step.is_warned) {
+      Row { ..row, planned: row.published }
+    } else {
+      none
+    }
+    :publish
+      if row.planned is some(plan)
+        and not step.is_warned
+        and leaves_gap(row, plan, others, today, false) => none
+    :publish => Row { ..row, published: row.planned }
+    :take_down => Row { ..row, published: none }
+    :let_a_day_pass => row
+  }
+}
+
+fn Row.closure(self, park: TestPark) -> Closure {
+  Closure { id: @id, camp_id: park.id(@site.label), planned: @planned, published: @published }
+}
+
+// Every gap that Crest could have, on every day.
+fn every_warning(park: TestPark) -> List<Conflict> {
+  span = days.Span { first: 0, last: 100_000 }
+  [(0, 3), (0, 4), (1, 4)].map(((from, to)) => Conflict {
+    trail_id: park.id("Crest"),
+    gap: gaps.Gap { from, to },
+    span,
+    closure_ids: [],
+  })
+}
+
+// Returns the closure's id.
+fn send(park: TestPark, ranger: TestClient, step: Step, row: Row, terms: Terms) -> Text {
+  warned_of = if step.is_warned { every_warning(park) } else { [] }
+  if step.deed is :add {
+    return ranger.send(Server.plans.add(park.id(row.site.label), warned_of, terms))
+  }
+
+  saved = row.closure(park)
+  seen = Seen.of(saved)
+  match step.deed {
+    :change =>
+      _ = ranger.send(Server.plans.change(row.id, warned_of, Edit.of(saved.terms(), terms)))
+    :cancel => ranger.send(Server.plans.cancel(seen))
+    :restore => ranger.send(Server.plans.restore(seen, warned_of))
+    :publish => park.officer.send(Server.publishing.publish(seen, warned_of))
+    :take_down => park.officer.send(Server.publishing.take_down(seen))
+    :add | :let_a_day_pass => {}
+  }
+
+  row.id
+}
+
+fn check_calendars(park: TestPark, rows: [Row], today: Day) {
+  in_order = rows.sorted_by(row => row.id[..])
+  expect park.officer.send(Server.calendar.staff_board(none)).closures.sorted_by(it => it.id[..])
+    == in_order.map(row => row.closure(park))
+  expect anonymous().send(Server.calendar.board(none, false)).closures.sorted_by(it => it.id[..])
+    == in_order
+      .filter(row => row.published is not none)
+      .map(row => Row { ..row, planned: row.published }.closure(park))
+  expect park.officer.send(Server.publishing.waiting()).sorted()
+    == in_order
+      .filter(row => row.planned != row.published and not row.is_over(today))
+      .map(row => row.id)
+}
+
+fn check_steps(steps: [Step]) {
+  (park, ann, bo) = staffed_park()
+  var rows = List<Row>(), today = day_of("2027-03-01")
+  for step in steps {
+    if step.deed is :let_a_day_pass {
+      wait(24h)
+      today += 1
+      continue
+    }
+
+    row = if step.deed is :add {
+      Row { id: "", site: step.site, planned: none, published: none }
+    } else {
+      if rows.is_empty() { continue }
+      copy rows[rows.size - 1 - step.pick % rows.size]
+    }
+
+    terms = terms_of(today - 1 + step.start, today - 1 + step.start + step.extra)
+    others = rows.filter(other => other.id != row.id)
+    ranger = if row.site is :cedar { bo } else { ann }
+    if expected(step, row, terms, others, today) is some(next) {
+      id = send(park, ranger, step, row, terms)
+      rows = others
+      if next.planned is not none or next.published is not none { rows.push(Row { ..next, id }) }
+    } else {
+      expect send(park, ranger, step, row, terms) fails e and e.kind is :invalid
+    }
+
+    check_calendars(park, rows, today)
+  }
+}
+
+// Generated lists are mostly too short to take a closure through its life, so a seed draws the
+// steps.
+test "the server agrees with a plain list of closures" with scenarios {
+  set_time_limit(5m)
+  var rng = random.new(each(0..12))
+  var steps = List<Step>()
+  for _ in 0..80 {
+    steps.push(Step {
+      deed: Deed.all[rng.below(Deed.all.size)],
+      site: Site.all[rng.below(3)],
+      pick: rng.below(4),
+      start: rng.below(4),
+      extra: rng.below(4),
+      is_warned: rng.below(2) == 0,
+    })
+  }
+
+  play(() => check_steps(steps))
+}
