@@ -81,6 +81,8 @@ pub proof fn an_unmarked_day_strands_nobody(
   prove not is_gap(trail.route, closures, day, Gap { from: here, to: next })
 }
 
+// ## One trail
+
 fn on_trail(trail: Trail, closures: [Closure], from: Day) -> List<Conflict> {
   claim are_true(result, trail, closures, from)
   claim every day: Day {
@@ -127,12 +129,14 @@ spec fn tells_of_all(found: [Conflict], trail: Trail, closures: [Closure], day: 
   }
 }
 
+// Whether two lists of closures, each on its own day, say the same of this gap.
 spec fn agree(route: Route, a: [Closure], a_day: Day, b: [Closure], b_day: Day, gap: Gap) -> Bool {
   is_gap(route, a, a_day, gap) == is_gap(route, b, b_day, gap) and every ids: List<Text> {
     names_responsible(ids, route, a, a_day, gap) == names_responsible(ids, route, b, b_day, gap)
   }
 }
 
+// Whether `after` still tells of each gap and day that `before` did.
 spec fn keeps_all(before: [Conflict], after: [Conflict], trail_id: Str) -> Bool {
   every gap: Gap {
     every day: Day {
@@ -177,19 +181,43 @@ fn add_period(
     prove names_responsible(closure_ids, trail.route, closures, period.first, gap)
     next = Conflict { trail_id: trail.id, gap, span: period, closure_ids }
     prove next.is_true(trail, closures)
-    spec before = found
     add(edit found, next)
-    prove are_true(found, trail, closures, from)
-    prove keeps_all(before, found, trail.id)
   }
 }
 
-pub fn gaps_on(route: Route, closures: [Closure], day: Day) -> List<Gap> {
+fn gaps_on(route: Route, closures: [Closure], day: Day) -> List<Gap> {
   claim every gap: Gap { result.has(gap) == is_gap(route, closures, day, gap) }
 
   route.gaps(closed_camps(closures, day))
 }
 
+// A conflict that goes on from the day before is made longer, and isn't listed twice.
+fn add(edit found: List<Conflict>, take next: Conflict) {
+  position = found.find_last_where(earlier => {
+    earlier.span.last + 1 == next.span.first
+      and earlier.gap == next.gap
+      and earlier.closure_ids == next.closure_ids
+  })
+
+  if position is some(i) { found[i].span.last = next.span.last } else { found.push(next) }
+}
+
+// The closures that close the camps inside a gap on this day.
+fn responsible(trail: Trail, gap: Gap, closures: [Closure], day: Day) -> List<Closure> {
+  claim every closure: Closure {
+    result.has(closure)
+      == (closures.has(closure) and is_responsible(closure, trail.route, gap, day))
+  }
+
+  camp_ids = trail.route.camps_inside(gap)
+  closures
+    .filter(closure => closure.closes_on(day) and camp_ids.has(closure.camp_id))
+    .sorted_by(closure => camp_ids.find(closure.camp_id) else 0)
+}
+
+// ## Periods
+
+// Whether no closure begins or ends partway through this period.
 spec fn is_steady(closures: [Closure], period: Span) -> Bool {
   every closure in closures {
     every day: Day {
@@ -217,24 +245,7 @@ fn steady_periods(closures: [Closure], from: Day) -> List<Span> {
     every span in closure.spans() { spans.has(span) }
   }
 
-  periods = between(cuts(spans, from))
-  prove every period in periods {
-    every span in spans {
-      every day: Day {
-        if period.has(day) { span.has(day) == span.has(period.first) }
-      }
-    }
-  }
-
-  prove every span in spans {
-    every day: Day {
-      if day >= from and span.has(day) {
-        any period in periods { period.has(day) }
-      }
-    }
-  }
-
-  periods
+  between(cuts(spans, from))
 }
 
 // The time from each of these days until the next.
@@ -267,6 +278,7 @@ fn between(starts: [Day]) -> List<Span> {
   periods
 }
 
+// The days on which a span begins or has just ended, in order, and none before `from`.
 fn cuts(spans: [Span], from: Day) -> List<Day> {
   claim result.has(from) and every day in result { day >= from }
   claim every span in spans {
@@ -289,30 +301,6 @@ fn cuts(spans: [Span], from: Day) -> List<Day> {
   }
 
   found.map(day => day).sorted()
-}
-
-// A conflict that goes on from the day before is made longer, and isn't listed twice.
-fn add(edit found: List<Conflict>, take next: Conflict) {
-  position = found.find_last_where(earlier => {
-    earlier.span.last + 1 == next.span.first
-      and earlier.gap == next.gap
-      and earlier.closure_ids == next.closure_ids
-  })
-
-  if position is some(i) { found[i].span.last = next.span.last } else { found.push(next) }
-}
-
-// The closures that close the camps inside a gap on this day.
-fn responsible(trail: Trail, gap: Gap, closures: [Closure], day: Day) -> List<Closure> {
-  claim every closure: Closure {
-    result.has(closure)
-      == (closures.has(closure) and is_responsible(closure, trail.route, gap, day))
-  }
-
-  camp_ids = trail.route.camps_inside(gap)
-  closures
-    .filter(closure => closure.closes_on(day) and camp_ids.has(closure.camp_id))
-    .sorted_by(closure => camp_ids.find(closure.camp_id) else 0)
 }
 
 // ## Trying out a closure
@@ -365,7 +353,6 @@ pub fn caused_by(park: Park, others: [Closure], camp_id: Text, span: Span) -> Li
 
   terms = Terms { first: days.date(span.first), last: days.date(span.last), reason: trial_id }
   trial = Closure { id: trial_id, camp_id, planned: terms, published: none }
-  prove every day: Day { trial.closes_on(day) == span.has(day) }
   spec tried = trial
   closures = others + [trial]
   found = in_park(park, closures, park.today)
@@ -379,8 +366,6 @@ pub fn caused_by(park: Park, others: [Closure], camp_id: Text, span: Span) -> Li
       }
     }
   } by {
-    adds_its_camp(trail.route, others, tried, day, gap)
-    prove is_gap(trail.route, closures, day, gap) and gap.from + 1 < gap.to
     prove misses_none(found, trail, closures, day)
     prove closures.has(tried) and is_responsible(tried, trail.route, gap, day)
   }

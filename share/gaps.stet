@@ -31,6 +31,7 @@ pub fn find(stops: [Stop], limit: Int) -> List<Gap> {
 
   var gaps = List<Gap>(), last_open: Size? = none
   for to, stop in stops {
+    // The gaps so far are real, and none that ends before this stop is missing.
     invariant every gap in gaps { is_gap(stops, limit, gap.from, gap.to) }
     invariant has_all(gaps, stops, limit, to)
     invariant if last_open is some(from) { from < to and stops[from].is_open }
@@ -59,7 +60,7 @@ pub proof fn nobody_is_stranded(stops: [Stop], limit: Int, here: Size) {
   }
 
   next = next_open(stops, here + 1)
-  prove not is_gap(stops, limit, here, next)
+  prove not is_gap(stops, limit, here, next)  // So the very next open stop will do.
 }
 
 spec fn next_open(stops: [Stop], from: Int) -> Int {

@@ -90,7 +90,7 @@ pub proof fn Route.closing_more_mends_nothing(self, closed: [Text], more: [Text]
 
   around = Gap { from: @last_open(more, gap.from), to: @next_open(more, gap.to) }
   prove @position(around.from) <= @position(gap.from) and @position(gap.to) <= @position(around.to)
-  prove @is_gap(more, around)
+  prove @is_gap(more, around)  // It runs between the nearest stops that are still open.
 }
 
 // ## Finding the gaps
@@ -111,14 +111,6 @@ pub fn Route.stops(self, closed: [Text]) -> List<Stop> {
 
   var stops: List<Stop> = [Stop { position: 0, is_open: true }]
   for done, leg in @legs {
-    invariant stops.size == done + 1 and stops[0] == Stop { position: 0, is_open: true }
-    invariant every i in 0..done {
-      stops[i + 1].position == stops[i].position + @legs[i].distance.units
-        and stops[i + 1].is_open == not closed.has(@legs[i].camp_id)
-    }
-
-    invariant every i in 0..=done { stops[i].position == @position(i) }
-
     position = stops[done].position + leg.distance.units
     stops.push(Stop { position, is_open: not closed.has(leg.camp_id) })
   }

@@ -36,7 +36,7 @@ pub fn State.save_plan(
       and identical(plan.terms, terms)
   }
 
-  // Refusing every plan would keep that rule, so this says which are sure to be saved.
+  // Refusing every plan would keep those rules, so this says which are sure to be saved.
   claim if access.all_closures(old self, user) returns known {
     rest = known.filter(other => other.id != id)
     if closure.clash(rest, camp_id, span) is none
@@ -48,10 +48,6 @@ pub fn State.save_plan(
   others = access.all_closures(self, user).filter(other => other.id != id)
   if closure.clash(others, camp_id, terms.span()) is some(taken) {
     fail calls.invalid("That camp already has a closure planned for {taken.text()}.")
-  }
-
-  prove every other_id: Text {
-    if other_id != id and access.staff_version(self, other_id) is some(other) { others.has(other) }
   }
 
   @check_was_warned(now, others, camp_id, terms, warned_of)
