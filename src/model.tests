@@ -7,6 +7,7 @@ import ../share/closure { Closure, Terms, terms_of }
 import ../share/conflicts { Conflict }
 import ../share/days { Day, day_of }
 import ../share/gaps
+import ./account { signed_in }
 import ./calendar
 import ./fixtures { staffed_park, TestPark }
 import ./main { play }
@@ -23,8 +24,11 @@ table Site | label: Str {
 type Few = Int where 0 <= it <= 3
 type Deed = add | change | cancel | restore | publish | take_down | let_a_day_pass
 
-// `pick` chooses one of the latest closures, and the dates are counted from yesterday.
-data Step { deed: Deed, site: Site, pick: Few, start: Few, extra: Few, is_warned: Bool }
+// Where a step's dates begin. Those that are new begin yesterday, today or in the next few days.
+type Start = new(Few) | as_planned | as_published
+
+// `pick` chooses one of the latest closures.
+data Step { deed: Deed, site: Site, pick: Few, start: Start, extra: Few, is_warned: Bool }
 
 data Row { id: Text, site: Site, planned: Terms?, published: Terms? }
 
@@ -144,13 +148,26 @@ fn check_calendars(park: TestPark, rows: [Row], today: Day) {
       .map(row => row.id)
 }
 
+fn Step.terms(self, row: Row, today: Day) -> Terms {
+  first = match @start {
+    :new(days_on) => today - 1 + days_on * days_on
+    :as_planned => row.planned?.first.day_number() else today
+    :as_published => row.published?.first.day_number() else today
+  }
+
+  terms_of(first, max(first, today - 1) + @extra)
+}
+
 fn check_steps(steps: [Step]) {
-  (park, ann, bo) = staffed_park()
+  var (park, ann, bo) = staffed_park()
   var rows = List<Row>(), today = day_of("2027-03-01")
   for step in steps {
     if step.deed is :let_a_day_pass {
       wait(24h)
       today += 1
+
+      // A run can outlast a session.
+      (park.officer, ann, bo) = (signed_in("admin"), signed_in("ann"), signed_in("bo"))
       continue
     }
 
@@ -161,7 +178,7 @@ fn check_steps(steps: [Step]) {
       copy rows[rows.size - 1 - step.pick % rows.size]
     }
 
-    terms = terms_of(today - 1 + step.start, today - 1 + step.start + step.extra)
+    terms = step.terms(row, today)
     others = rows.filter(other => other.id != row.id)
     ranger = if row.site is :cedar { bo } else { ann }
     if expected(step, row, terms, others, today) is some(next) {
@@ -180,14 +197,18 @@ fn check_steps(steps: [Step]) {
 // steps.
 test "the server agrees with a plain list of closures" with scenarios {
   set_time_limit(5m)
-  var rng = random.new(each(0..12))
+  var rng = random.new(each(0..24))
+  deeds = Deed.all[..]
+    + [Deed.add, :change, :change, :publish, :publish, :let_a_day_pass, :let_a_day_pass]
   var steps = List<Step>()
-  for _ in 0..80 {
+  for _ in 0..120 {
     steps.push(Step {
-      deed: Deed.all[rng.below(Deed.all.size)],
+      deed: deeds[rng.below(deeds.size)],
       site: Site.all[rng.below(3)],
-      pick: rng.below(4),
-      start: rng.below(4),
+      pick: rng.below(3),
+      start: [:new(rng.below(4)), :new(rng.below(4)), Start.as_planned, :as_published][rng.below(
+        4
+      )],
       extra: rng.below(4),
       is_warned: rng.below(2) == 0,
     })
