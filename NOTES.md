@@ -35,6 +35,7 @@ Each has been decided for now, as it says.
 - When a published closure is changed or canceled, visitors go on seeing it as it was until the officer publishes that. Meanwhile the staff's calendar counts both the old dates and the new.
 - A closure that has begun can keep its first night, as it was planned or as it's published, if those dates have run ever since. One that's over can't be changed, published or taken down.
 - A ranger can drop a change or a cancellation that hasn't been published, after a warning if the published dates leave a gap. An officer can take a closure down, which leaves its plan.
+- A warning is about the nights from today on, and the gaps that the closure's own camp is inside.
 - Of two sets of dates that are equally near, the later is offered first.
 - A closure stays with its camp. To close another camp, plan another closure.
 - When a camp moves to another district, its closures become that district's.

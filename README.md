@@ -16,29 +16,48 @@ Open http://127.0.0.1:8081 and sign in as that permit officer. With no settings 
 ## What's proved, and what's only tested
 NOTES.md has the rules, and the questions that the spec left open.
 
-**Proved**
-- Given a trail and the closures, the gaps that are found on a date are exactly the stretches between open camps or ends that are longer than the day's limit. If there are none, a walker always has an open stop within a day's walk.
-- The nearest dates that keep every trail usable do so on each night, are as long as those that were wanted, and avoid the camp's other plans. If any such dates exist in the range that's searched, the first that's offered is as near as any. That the page searches the next five years, with the right closures, is only tested.
-- No call changes a plan unless its caller is posted to that camp's district.
-- Only an officer's call changes the park, its trails, the postings or what's published, and what's published is exactly what the district planned.
-- Each closure in the calendar that's sent to someone who isn't signed in is a published one, with its published dates and reason.
+**Proved, about the trails** (rules 1, 2 and 7)
+- Given a park and its closures, each conflict that's found is a real gap on every one of its days, and names all the closures on the camps inside it and no others. No gap that closures leave is missed, on any trail, from the day that's asked for. So given rule 11, on a day with no conflict a walker always has an open stop within a day's walk.
+- A gap's length is the sum of its legs, and its camps are just those between its ends.
+- The dates that are offered are as long as those that were wanted, lie between today and five years on, avoid the camp's other plans, and keep every trail usable on each night. The search finds the nearest on each side, puts the nearer first, and gives a tie to the later. The other kind of offer is proved in the same way, to leave this camp inside no gap.
+- When the planner says that a trail can't do without a camp, no dates would keep that trail usable.
+
+**Proved, for every call that the server has or is given later** (rules 3, 5, 6, 9, 10 and 12). These are also checked as each change is saved.
+- No call changes a plan unless its caller is posted to that camp's district, and a closure stays with its camp.
+- Only an officer's call changes the park, its trails, the postings, someone else's name or what's published. What's published is exactly what the district planned.
+- A camp has no two plans for one night, and no night that has passed becomes planned. A closure that's over isn't changed, canceled, published or taken down.
+- No district or camp is removed while it's in use.
+
+**Proved, about warnings** (rule 8)
+- A plan is saved, or a closure published, only if the warnings that are passed with it cover every gap that its camp would be inside on its nights, from today on. Only src/saving.stet can write those tables, so a new mutation that goes around it doesn't compile.
+- The warnings that the page works out have all of those gaps and no others. If nothing has changed since, they pass that check.
+- No screen passes warnings to the server unless the person has said yes to a question. What that question says is only tested, and so is that each mutation hands on its caller's warnings.
+
+**Proved, about who sees what** (rule 4). An outsider is a visitor, or an account that has no district and isn't an officer's.
+- An outsider's calendar has every published closure that hadn't ended before its first day, with its published dates and reason, and nothing else. That day is no later than today, or than the start of the year that's asked for. The staff's has every such closure, as planned and as published. Both have every trail as it's saved.
+- Plans, comments, histories and other people's names and postings make no difference to what an outsider gets from the calendar, the park or their own account, or to how they're refused by the calls on closures. That covers just the calls that src/privacy.stet lists.
 - An export can only open a plan or a comment for an officer, or for someone who has a district.
 
-**Checked on every change,** and tested
-- A camp has no two plans for one night, and nobody plans a night that has passed.
-- A closure's history isn't rewritten.
-- Every trail can be walked with all its camps open, and no district or camp is removed while it's in use.
+**Where the proofs stop**
+- They take Stet's word for the store, for who is signed in and for how a page runs. They say nothing of a call that panics, or of how long one takes.
+- The rules are proved of each change, and not of rows that an earlier release saved. A new release tests those only for rules 11 and 12.
+- Rule 12 finds what's in use by the tables' indexes. That each row is given the right keys is only tested.
+- Which date is today, in the park's time zone, is only tested.
+
+**Checked on every change,** but not proved
+- A closure's history isn't rewritten, or added to in someone else's name.
+- Every trail can be walked with all its camps open (rule 11).
 
 **Only tested**
-- Joining a gap's days into runs, and naming the closures responsible. That's compared with a walker who is simulated day by day.
-- The nearer dates that are offered when other closures already break a trail.
-- That nobody saves or publishes a gap without a warning, even when two people act at once.
-- That every published closure reaches visitors, and that no other reply tells them of a plan or a comment. Ids do come from a counter, so a determined visitor could estimate how much staff have saved.
-- Everything on the page, and lost replies, restarts and a park with 200 camps and 1,000 closures.
+- That each gap is listed once, in as few runs of days as can be, with its closures in the trail's order. That's compared with a walker who is simulated day by day.
+- That each call on a closure is accepted when it should be, and saves what was asked for. That's compared with a plain list, and tried with two calls at once in several hundred orders.
+- That no other reply tells an outsider of a plan, a comment, an unpublished change or cancellation, or a closure that was taken down. An id does show when its row was made, so a visitor could tell when a published closure was first planned.
+- What the page draws, and that each screen hands the right closures to the proved code.
+- Lost replies, restarts and a park with 200 camps and 1,000 closures.
 
 ## The code
-- share/ has the reckoning that the page and the server both use. Start with gaps.stet, and then conflicts.stet and nearest.stet.
-- src/ is the server. state.stet has the data and lists its rules, and access.stet says who may see and do what.
+- share/ has the reckoning that the page and the server both use. Start with gaps.stet, and then conflicts.stet and nearest.stet. rule_book.stet has the terms that their claims use.
+- src/ is the server. state.stet has the data and lists its rules, saving.stet writes the closures, and access.stet says who may see and do what.
 - site/ is the page, which starts in site/src/app.stet.
 - The .tests files are the tests, and src/fixtures.tests draws the park that they share.
 

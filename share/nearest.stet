@@ -195,6 +195,7 @@ pub fn offers(park: Park, others: [Closure], camp_id: Text, wanted: Span, aim: A
   require wanted.first <= wanted.last
   spec search = Search { trails: park.trails, others, camp_id, aim }
   spec extra = wanted.last - wanted.first
+  claim result == search.nearest(wanted, horizon(park.today))
   claim every found in result {
     found.last - found.first == extra
       and park.today <= found.first
