@@ -2,7 +2,7 @@ import test_tabs { css }
 import server/scenarios
 import ../share/route { route_of }
 import ./account { joined }
-import ./fixtures { park_with_camps, park_with_trails }
+import ./fixtures { nights, park_with_camps, park_with_trails, staffed_park }
 import ./main { play }
 
 with scenarios
@@ -55,6 +55,19 @@ test "an officer takes a camp off a trail, and then removes the trail" with test
     tab.click("Remove trail")
     tab.click("Remove")
     expect tab.texts(css("article h2")) == ["Crest"]
+  })
+}
+
+test "a trail that loses a camp is as long as it was, so visitors are told of the gap"
+    with test_tabs {
+  play(() => {
+    (park, ann, _) = staffed_park()
+    park.publish(park.plan(ann, "Birch", nights("07-01", "07-10")))
+    tab = park.officer.open_tab("/trails/{park.id("Crest")}/edit")
+    tab.click("Take out camp 1")
+    tab.click("Save")
+    expect scenarios.anonymous().open_tab("/?date=2027-07-05").texts(css(".gap-text"))
+      == ["West to Cedar is 16.0 mi with no open camp. A day's walk is 12.0 mi."]
   })
 }
 
