@@ -41,6 +41,7 @@ Each has been decided for now, as it says.
 - When a camp moves to another district, its closures become that district's.
 - A closure's reason is published with it. Its comments and history are for staff, and go when it does.
 - A camp may be on several trails, or on one trail twice, as on a loop. A trail has up to 200 camps.
+- When a camp is taken out of a trail, the distances on its two sides are added up. When one is added, the officer enters both.
 - Distances are in tenths of a mile or of a kilometer, as each trail says.
 - Districts, camps and trails each need a name that no other of their kind has.
 - Nobody joins by themselves. A permit officer invites them.

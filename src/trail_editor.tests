@@ -1,7 +1,7 @@
 // The trail editor against the ground. The proofs take a trail's distances as they're saved, so a
 // wrong one makes every verdict on that trail wrong.
 import random
-import test_tabs { BrowserTab }
+import test_tabs { BrowserTab, css }
 import server/scenarios
 import ./fixtures { park_with_trails }
 import ./main { play }
@@ -66,5 +66,16 @@ test "however camps are added and taken out, each distance that's saved is the r
     expect saved.legs.map(leg => Text(leg.camp_id)) == listed.map(site => park.id(site.label))
     expect saved.legs.map(leg => leg.distance.units) + [saved.last_leg.units]
       == distances_between(listed).map(miles => miles * 10)
+  })
+}
+
+test "two distances that are too long to be one are left for the officer to enter"
+    with scenarios, test_tabs {
+  play(() => {
+    park = park_with_trails()
+    tab = park.officer.open_tab("/trails/{park.id("River")}/edit")
+    for field in ["Distance to camp 2", "Distance to the end"] { tab.type(field, "150") }
+    tab.click("Take out camp 2")
+    expect tab.count(css(".itinerary select")) == 1 and tab.value("Distance to the end") == ""
   })
 }

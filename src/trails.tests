@@ -16,17 +16,17 @@ test "an officer enters a trail, and is stopped by a leg that nobody could walk"
       ("Longest day's walk", "12"),
       ("Starts at", "West"),
       ("Ends at", "East"),
-      ("Distance to the end", "4.5"),
     ] {
       tab.type(label, text)
     }
 
     tab.click("Add a camp before the end")
     tab.type("Camp 1", "Cedar")
-    tab.type("Distance to camp 1", "12.1")
+    tab.type("Distance to the end", "4.5")
     tab.click("Add a camp before camp 1")
     tab.type("Camp 1", "Aspen")
     tab.type("Distance to camp 1", "5")
+    tab.type("Distance to camp 2", "12.1")
     tab.click("Add trail")
     expect tab.is_visible(
       "Aspen to Cedar is 12.1 mi, which is more than a day's walk even with every camp open."

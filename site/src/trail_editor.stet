@@ -5,7 +5,7 @@ import icons { Icon }
 import router
 import widgets/dialog
 import ../../share/park { Park, Trail }
-import ../../share/route { Leg, Route, Unit }
+import ../../share/route { Distance, Leg, Route, Unit }
 import ../../src/account
 import ../../src/places
 import ../../src/trails
@@ -90,14 +90,49 @@ view EditTrail(id: Text) at "/trails/{id}/edit" in Shell {
   </form>
 }
 
+// A distance belongs to a pair of neighboring stops, so adding a camp or taking one out also
+// changes the walk to the stop after it. `position` counts the camps from 0, and then the finish.
+
+fn distance_to(route: Draft<Route>, position: Size) -> Distance? {
+  if position < route.legs.size {
+    route.legs[position].distance.value()
+  } else {
+    route.last_leg.value()
+  }
+}
+
+// With none, it's left blank for the officer to enter.
+fn set_distance_to(edit route: Draft<Route>, position: Size, distance: Distance?) {
+  edit field = if position < route.legs.size {
+    route.legs[position].distance
+  } else {
+    route.last_leg
+  }
+
+  if distance is some(known) { field.set(known) } else { editing.enter(edit field, "") }
+}
+
+fn add_camp(edit route: Draft<Route>, position: Size, id: Int) {
+  set_distance_to(edit route, position, none)
+  var leg = Draft<Leg>.blank()
+  leg.id.set(id)
+  route.legs.insert(position, leg)
+}
+
+fn take_out_camp(edit route: Draft<Route>, position: Size) {
+  joined = match (distance_to(route, position), distance_to(route, position + 1)) {
+    (some(before), some(after)) => Distance.of(before + after)
+    else => none
+  }
+
+  _ = route.legs.remove(position)
+  set_distance_to(edit route, position, joined)
+}
+
 view RouteFields(park: Park, edit route: Draft<Route>) {
   live symbol = (@route.unit.value() else Unit.miles).symbol
 
-  fn insert_leg(position: Size) {
-    var leg = Draft<Leg>.blank()
-    leg.id.set(Random.below(1 << 50))
-    @route.legs.insert(position, leg)
-  }
+  fn insert_leg(position: Size) { add_camp(edit @route, position, Random.below(1 << 50)) }
 
   <Field label="Trail name" value={edit @route.name} required/>
   <div class="pair">
@@ -134,7 +169,7 @@ view RouteFields(park: Park, edit route: Draft<Route>) {
             type="button"
             class="ghost icon"
             aria-label="Take out camp {i + 1}"
-            on.click={_ = @route.legs.remove(i)}
+            on.click={take_out_camp(edit @route, i)}
           >
             <Icon name={icons.x}/>
           </button>
