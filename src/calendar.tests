@@ -79,6 +79,16 @@ test "staff still see a gap that a change would mend, until the change is publis
   })
 }
 
+test "staff aren't told that a new reason is published while visitors still see the old one" {
+  play(() => {
+    (park, ann, _) = staffed_park()
+    id = park.plan(ann, "Birch", nights("07-01", "07-10", "Meadow"))
+    park.publish(id)
+    move(ann, id, nights("07-01", "07-10", "Bears"))
+    expect ann.open_tab("/?date=2027-07-08").texts(css(".track .bar.published")) == ["Meadow"]
+  })
+}
+
 test "a gap that has passed can be looked back at, but isn't listed as ahead" {
   play(() => {
     (park, _, bo) = staffed_park()
