@@ -1,5 +1,7 @@
 import test_tabs { BrowserTab, css }
 import server/scenarios { anonymous, becomes_true, wait }
+import ../share/closure { Terms }
+import ../share/days { day_of }
 import ./fixtures { move, nights, staffed_park }
 import ./main { play }
 import ./people { invited }
@@ -86,6 +88,35 @@ test "staff aren't told that a new reason is published while visitors still see 
     park.publish(id)
     move(ann, id, nights("07-01", "07-10", "Bears"))
     expect ann.open_tab("/?date=2027-07-08").texts(css(".track .bar.published")) == ["Meadow"]
+  })
+}
+
+test "whatever change is waiting, each set of dates is shown with its own reason" {
+  set_time_limit(120s)
+  play(() => {
+    (park, ann, _) = staffed_park()
+    published = nights("07-05", "07-10", "Meadow")
+    (first, last) = each(("07-05", "07-10"), ("07-08", "07-15"), ("07-20", "07-25"))
+    planned = nights(first, last, each("Meadow", "Bears"))
+    id = park.plan(ann, "Birch", published)
+    park.publish(id)
+    move(ann, id, planned)
+
+    tab = ann.open_tab("/?date=2027-07-01")
+    unpublished: List<Terms> = if planned == published { [] } else { [planned] }
+    expect tab.texts(css(".track .bar.published")) == ["Meadow"]
+    expect tab.texts(css(".track .bar:not(.published)")) == unpublished.map(it => Text(it.reason))
+    for day in [5, 8, 15, 20].map(it => day_of("2027-07-{it.zero_pad(2)}")) {
+      tab.click(days.text(day))
+      line = tab.texts(css("aside .closure-lines small")).join("")
+      for dates in [copy planned, copy published] {
+        for reason in ["Meadow", "Bears"] {
+          terms = Terms { ..dates, reason }
+          is_true = (terms == planned or terms == published) and terms.span().has(day)
+          expect line.contains("{terms.span().text()} · {reason}") == is_true
+        }
+      }
+    }
   })
 }
 
