@@ -33,6 +33,13 @@ pub fn Closure.status(self) -> Status {
 // The plan, or if that's been canceled, what's still published.
 pub fn Closure.terms(self) -> Terms { @planned else @published else never }
 
+// The plan, and then what's published if that's different.
+pub fn Closure.versions(self) -> List<Terms> {
+  var versions: List<Terms> = [@terms()]
+  if @published is some(terms) and terms != versions[0] { versions.push(terms) }
+  versions
+}
+
 // Until a change is published, visitors go by the old dates, so both count.
 pub fn Closure.spans(self) -> List<Span> {
   claim every day: Day {

@@ -31,19 +31,19 @@ pub view GapDetails(park: Park, closures: [Closure], conflict: Conflict, is_staf
   </ul>
 }
 
-// If a change is waiting to be published, this shows whichever dates fall `during` the given ones.
+// If a change is waiting to be published, this shows whichever versions fall `during` these days.
 pub view ClosureLine(park: Park, closure: Closure, during: Span, is_staff: Bool) {
   live camp = park.camp(closure.camp_id)
-  live dates = closure.spans().filter(span => span.overlaps(during)).map(span => span.text())
+  live versions = closure.versions()
+    .filter(terms => terms.span().overlaps(during))
+    .map(terms => "{terms.span().text()} · {terms.reason}")
 
   <li>
     <div>
       <strong>
         if is_staff { <a href="/closures/{closure.id}">{@camp.name}</a> } else { {@camp.name} }
       </strong>
-      <small>
-        "{park.district_name(@camp.district_id)} · {@dates.join(" and ")} · {closure.terms().reason}"
-      </small>
+      <small>"{park.district_name(@camp.district_id)} · {@versions.join("; ")}"</small>
     </div>
     if is_staff { <StatusBadge status={closure.status()}/> }
   </li>

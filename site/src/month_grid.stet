@@ -2,7 +2,7 @@
 import icons { Icon }
 import locale
 import time
-import ../../share/closure { Closure }
+import ../../share/closure { Closure, Terms }
 import ../../share/conflicts { Conflict }
 import ../../share/days { Day, Span }
 import ../../share/park { Camp, Park, Trail }
@@ -158,14 +158,14 @@ view CampLine(camp: Camp, closures: [Closure], conflicts: [Conflict], month: Spa
     <span class="label">{camp.name}</span>
     <div class="track bars">
       for closure in closures if closure.camp_id == camp.id {
-        for span in closure.spans() if span.overlaps(month) key (span.first, span.last) {
+        for i, terms in closure.versions() if terms.span().overlaps(month) key i {
           <Bar
             is_staff={is_staff}
             camp={camp}
             closure={closure}
-            span={span}
+            terms={terms}
             month={month}
-            is_blamed={is_blamed(closure, span, conflicts)}
+            is_blamed={is_blamed(closure, terms.span(), conflicts)}
           />
         }
       }
@@ -177,11 +177,12 @@ fn is_blamed(closure: Closure, span: Span, conflicts: [Conflict]) -> Bool {
   conflicts.any(conflict => conflict.span.overlaps(span) and conflict.closure_ids.has(closure.id))
 }
 
-view Bar(camp: Camp, closure: Closure, span: Span, month: Span, is_blamed: Bool, is_staff: Bool) {
-  live is_published = closure.published?.span() == span
-  live is_dropped = closure.planned?.span() != span
-  live column = max(span.first, month.first) - month.first + 1
-  live width = min(span.last, month.last) - max(span.first, month.first) + 1
+view Bar(camp: Camp, closure: Closure, terms: Terms, month: Span, is_blamed: Bool, is_staff: Bool) {
+  live span = terms.span()
+  live is_published = closure.published == terms
+  live is_dropped = closure.planned != terms
+  live column = max(@span.first, month.first) - month.first + 1
+  live width = min(@span.last, month.last) - max(@span.first, month.first) + 1
   live state = if @is_dropped {
     "published, but no longer planned"
   } else if @is_published {
@@ -190,13 +191,13 @@ view Bar(camp: Camp, closure: Closure, span: Span, month: Span, is_blamed: Bool,
     "not published"
   }
 
-  live label = "{camp.name}, {span.text()}: {@state}"
+  live label = "{camp.name}, {@span.text()}: {@state}"
 
   // A visitor has no closure's own screen, so their link shows its first night in this month.
   live link: Href = if is_staff {
     "/closures/{closure.id}"
   } else {
-    "/?date={days.date(max(span.first, month.first))}"
+    "/?date={days.date(max(@span.first, month.first))}"
   }
 
   <a
@@ -205,16 +206,14 @@ view Bar(camp: Camp, closure: Closure, span: Span, month: Span, is_blamed: Bool,
     class.published={@is_published}
     class.dropped={@is_dropped}
     class.blamed={is_blamed}
-    class.begun={span.first < month.first}
-    class.goes-on={span.last > month.last}
+    class.begun={@span.first < month.first}
+    class.goes-on={@span.last > month.last}
     style.grid-column="{@column} / span {@width}"
     aria-label={@label}
     data-tip={@label}
   >
     if is_blamed { <Icon name={icons.triangle_alert}/> }
-    <span>
-      {if @is_dropped { closure.published?.reason else "" } else { closure.terms().reason }}
-    </span>
+    <span>{terms.reason}</span>
   </a>
 }
 
