@@ -1,3 +1,4 @@
+import tasks
 import ./closure { plan_of, terms_of }
 import ./route { Leg, Length, route_of }
 
@@ -56,6 +57,32 @@ test "a warning covers the same gap on the same days, or on fewer" {
   expect not Conflict { ..shown, span: Span { first: 5, last: 10 } }.is_among([shown])
   expect not Conflict { ..shown, gap: Gap { from: 1, to: 4 } }.is_among([shown])
   expect not Conflict { ..shown, trail_id: "river" }.is_among([shown])
+}
+
+// The officer's list tries out every closure that's waiting, whenever anything changes.
+test "trying out a closure doesn't work through the other weeks" {
+  var route = route_of(12, [], 5), others = List<Closure>()
+  for id in 0..200 {
+    route.legs.push(Leg { id, distance: 5, camp_id: "camp {id}" })
+  }
+
+  for i in 0..1_000 {
+    first = 7 + i / 4 * 7
+    others.push(plan_of("{i}", "camp {i % 40 * 5}", first, first + 6))
+  }
+
+  park = Park { ..small_park(), trails: [Trail { id: "long", route }] }
+  caused = tasks.isolated(limits: tasks.Limits { cpu: :total(2s) }, () => {
+    List.filled_by(
+      others.size,
+      i => caused_by(park, others, "camp {i % 40 * 5 + 1}", others[i].terms().span()),
+    )
+  })
+
+  for i, neighbor in others {
+    expect caused[i].map(it => (it.span, it.closure_ids))
+      == [(neighbor.terms().span(), [neighbor.id, trial_id])]
+  }
 }
 
 // ## Against a plain model
