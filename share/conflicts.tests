@@ -129,6 +129,22 @@ test "the conflicts are what a walker would find on each day" (drawn: List<Drawn
   }
 }
 
+test "closures on other nights change neither a warning nor, by much, the work that it takes" (
+  drawn: List<Drawn>,
+  camp: SmallCamp,
+  first: SmallDay,
+  extra: SmallDay,
+) {
+  (others, span) = (closures_from(drawn), Span { first, last: first + extra })
+  later =
+    List.filled_by(1_000, i => plan_of("later {i}", SmallCamp.all[i % 6].name, 50 + i, 52 + i))
+  among_many = tasks.isolated(limits: tasks.Limits { cpu: :total(50ms) }, () => {
+    caused_by(small_park(), others + later, camp.name, span)
+  })
+
+  expect among_many == caused_by(small_park(), others, camp.name, span)
+}
+
 // The claims leave these open: that a gap is listed once, in as few runs as can be, with its
 // closures in the trail's order.
 test "on any trail, each run of days is one conflict" (
