@@ -58,6 +58,15 @@ pub fn Closure.closes_on(self, day: Day) -> Bool {
     or (@published is some(notice) and notice.span().has(day))
 }
 
+// Whether it closes its camp on any of these days.
+pub fn Closure.touches(self, period: Span) -> Bool {
+  claim every day: Day {
+    if period.has(day) and @closes_on(day) { result }
+  }
+
+  @planned?.span().overlaps(period) == true or @published?.span().overlaps(period) == true
+}
+
 spec fn includes(version: Terms?, day: Day) -> Bool {
   version is some(terms) and terms.first.day_number() <= day <= terms.last.day_number()
 }

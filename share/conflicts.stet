@@ -354,7 +354,24 @@ pub fn caused_by(park: Park, others: [Closure], camp_id: Text, span: Span) -> Li
   terms = Terms { first: days.date(span.first), last: days.date(span.last), reason: trial_id }
   trial = Closure { id: trial_id, camp_id, planned: terms, published: none }
   spec tried = trial
-  closures = others + [trial]
+
+  // The officer's list tries out every closure that's waiting, so this leaves out those that can't
+  // matter.
+  meanwhile = others.filter(other => other.touches(span))
+  prove every trail in park.trails {
+    every day: Day {
+      every gap: Gap {
+        if span.has(day) {
+          would_be_gap(trail.route, meanwhile, camp_id, day, gap)
+            == would_be_gap(trail.route, others, camp_id, day, gap)
+        }
+      }
+    }
+  } by {
+    close_the_same_camps(trail.route, meanwhile, others, camp_id, day, gap)
+  }
+
+  closures = meanwhile[..] + [trial]
   found = in_park(park, closures, park.today)
   caused = found.filter(it => it.closure_ids.has(trial_id))
   prove every trail in park.trails {
@@ -381,11 +398,23 @@ pub fn caused_by(park: Park, others: [Closure], camp_id: Text, span: Span) -> Li
       }
     }
   } by {
-    is_named_rightly(conflict.closure_ids, trail.route, others, tried, day, conflict.gap)
-    adds_its_camp(trail.route, others, tried, day, conflict.gap)
+    is_named_rightly(conflict.closure_ids, trail.route, meanwhile, tried, day, conflict.gap)
+    adds_its_camp(trail.route, meanwhile, tried, day, conflict.gap)
   }
 
   caused
+}
+
+proof fn close_the_same_camps(
+  route: Route,
+  a: [Closure],
+  b: [Closure],
+  camp_id: Text,
+  day: Day,
+  gap: Gap,
+) {
+  require every id: Text { closed_on(a, day).has(id) == closed_on(b, day).has(id) }
+  claim would_be_gap(route, a, camp_id, day, gap) == would_be_gap(route, b, camp_id, day, gap)
 }
 
 proof fn is_named_rightly(

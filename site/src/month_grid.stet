@@ -66,7 +66,7 @@ pub view MonthGrid(
   on.pick: Day,
 ) {
   live month = Span.of_month(days.date(day).year_month())
-  live current = closures.filter(closure => closure.spans().any(span => span.overlaps(@month)))
+  live current = closures.filter(closure => closure.touches(@month))
   live closed_camps = park.camps.filter(camp => @current.any(closure => closure.camp_id == camp.id))
 
   <div class="grid" style.--days="{@month.nights()}" style.--chosen="{day - @month.first}">
