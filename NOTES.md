@@ -7,6 +7,9 @@ Each has been decided for now, as it says.
 - **May a closure that makes a trail unusable be saved and published?** Yes, after a warning, since a bear or a fire can't wait for better dates.
 - **What does "keep every trail usable" mean when other closures already break some trail?** The nearest dates are ones on which every trail in the park is usable. If there are nearer dates on which this closure plays no part in any gap, those are offered too, and are labeled as such.
 - **May the permit officer edit closures?** Only those of a district that they're posted to, like any ranger. An officer can post themselves.
+- **Should the calendar keep the nights that a closure has already run?** Only once it's over. A camp can't be reopened tonight without canceling or moving its closure, and then the nights that it was closed show as open. A cancellation also takes its history. Likewise a plan that's published late shows visitors nights that have passed as closed. The alternative is to end such a closure last night, and keep it.
+- **Should an officer be warned when a change to a trail makes published closures leave a gap?** No. A new trail, a shorter day or a camp that's taken out is saved at once, and the calendar shows the gap. The alternative is to ask first, as publishing does.
+- **May a visitor know when a published closure was first planned?** Yes. The page doesn't show it, but it can be read from the closure's id. The alternative is a random id.
 
 ## Rules that must always hold
 

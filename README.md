@@ -25,7 +25,7 @@ NOTES.md has the rules, and the questions that the spec left open.
 **Proved, for every call that the server has or is given later** (rules 3, 5, 6, 9, 10 and 12). These are also checked as each change is saved.
 - No call changes a plan unless its caller is posted to that camp's district, and a closure stays with its camp.
 - Only an officer's call changes the park, its trails, the postings, someone else's name or what's published. What's published is exactly what the district planned.
-- A camp has no two plans for one night, and no night that has passed becomes planned. A closure that's over isn't changed, canceled, published or taken down.
+- A camp has no two plans for one night, and a plan has a night that has passed only if that closure already had it. A closure that's over isn't changed, canceled, published or taken down.
 - No district or camp is removed while it's in use.
 
 **Proved, about warnings** (rule 8)
@@ -40,6 +40,8 @@ NOTES.md has the rules, and the questions that the spec left open.
 
 **Where the proofs stop**
 - They take Stet's word for the store, for who is signed in and for how a page runs. They say nothing of a call that panics, or of how long one takes.
+- They take each trail's distances as they're saved. That the editor keeps them right when a camp is added or taken out is only tested.
+- A change to a trail can leave a gap with no warning, and a closure that isn't over can lose the nights that it has already run. NOTES.md asks the owner about both.
 - The rules are proved of each change, and not of rows that an earlier release saved. A new release tests those only for rules 11 and 12.
 - Rule 12 finds what's in use by the tables' indexes. That each row is given the right keys is only tested.
 - Which date is today, in the park's time zone, is only tested.
@@ -53,7 +55,8 @@ NOTES.md has the rules, and the questions that the spec left open.
 - That each call on a closure is accepted when it should be, and saves what was asked for. That's compared with a plain list, and tried with two calls at once in several hundred orders.
 - That no other reply tells an outsider of a plan, a comment, an unpublished change or cancellation, or a closure that was taken down. An id does show when its row was made, so a visitor could tell when a published closure was first planned.
 - What the page draws, and that each screen hands the right closures to the proved code.
-- Lost replies, restarts and a park with 200 camps and 1,000 closures.
+- Lost replies and restarts.
+- A park with 200 camps and 1,000 closures, on the server and in the code that works out warnings. No test draws the page at that size.
 
 ## The code
 - share/ has the reckoning that the page and the server both use. Start with gaps.stet, and then conflicts.stet and nearest.stet. rule_book.stet has the terms that their claims use.
