@@ -1,5 +1,6 @@
 // Rule 13: two officers who edit one trail at the same time.
-import test_tabs { BrowserTab }
+import random
+import test_tabs { BrowserTab, css }
 import server/scenarios { wait }
 import ./fixtures { park_with_trails, TestPark }
 import ./main { play }
@@ -52,5 +53,87 @@ test "a camp that one officer adds doesn't get into the route that another keeps
     second.click("Keep mine")
     second.click("Save")
     expect saved_crest(park) == "West -5- Aspen -11- Cedar -6- Dune -5- East"
+  })
+}
+
+// ## Any two changes
+
+// Each number picks one of the form's camps or distances.
+type Change = take_out(Size) | add(Size) | swap(Size) | measure(Size) | new_start | new_unit
+
+fn distance_field(tab: BrowserTab, position: Int) -> Text {
+  if position < camp_count(tab) { "Distance to camp {position + 1}" } else { "Distance to the end" }
+}
+
+fn camp_count(tab: BrowserTab) -> Int { tab.count(css(".itinerary select")) }
+
+// Each officer measures different `miles`.
+fn make(tab: BrowserTab, change: Change, miles: Str) {
+  camps = camp_count(tab)
+  match change {
+    :take_out(pick) => {
+      tab.click("Take out camp {pick % camps + 1}")
+      tab.type(distance_field(tab, pick % camps), miles)
+    }
+    :add(pick) => {
+      tab.click("Add a camp before camp {pick % camps + 1}")
+      tab.type("Camp {pick % camps + 1}", "Elm")
+      for side in 0..2 { tab.type(distance_field(tab, pick % camps + side), miles) }
+    }
+    :swap(pick) => tab.type("Camp {pick % camps + 1}", "Elm")
+    :measure(pick) => tab.type(distance_field(tab, pick), miles)
+    :new_start => {
+      tab.type("Starts at", "Gate {miles}")
+      tab.type(distance_field(tab, 0), miles)
+    }
+    :new_unit => tab.type("Distances are in", "kilometers")
+  }
+}
+
+fn route_in_form(tab: BrowserTab) -> List<Text> {
+  camps = List.filled_by(camp_count(tab), i => "Camp {i + 1}")
+  distances = List.filled_by(camps.size + 1, i => distance_field(tab, i))
+  (camps + distances + ["Distances are in", "Starts at", "Ends at"]).map(field => tab.value(field))
+}
+
+// The second officer's page hears of the first's save, or hasn't yet, or is loaded again after it.
+type News = in_time | too_late | by_reloading
+
+test "whatever two officers change, what's saved is the whole route that one of them entered" {
+  set_time_limit(5m)
+  var rng = random.new(each(0..20))
+  changes = List.filled_by(2 + rng.below(3), _ => {
+    pick = rng.below(5)
+    kinds = [Change.take_out(pick), :add(pick), :swap(pick), :measure(pick), :new_start, :new_unit]
+    copy kinds[rng.below(kinds.size)]
+  })
+
+  (news, keeps_own) = (each(News.in_time, :too_late, :by_reloading), rng.below(3) > 0)
+  play(() => {
+    park = park_with_trails()
+    (first, second) = two_editors(park)
+    for i, change in changes {
+      if i % 2 == 0 { make(first, change, "2.0") } else { make(second, change, "3.0") }
+    }
+
+    (theirs, own) = (route_in_form(first), route_in_form(second))
+    if news is :too_late {
+      second.set_network(:late_request(1s))
+      second.click("Save")
+    }
+
+    first.click("Save")
+    second.set_network(:ok)
+    wait(5s)
+    if news is :by_reloading { second.reload() }
+    if news is not :too_late { second.click("Save") }
+    for button in [if keeps_own { "Keep mine" } else { "Use theirs" }, "Save"] {
+      if second.is_visible(button) { second.click(button) }
+    }
+
+    expect second.address() == "/trails"
+    first.click("Edit Crest")
+    expect route_in_form(first)
+      == if keeps_own and news is not :by_reloading { own } else { theirs }
   })
 }
