@@ -52,6 +52,7 @@ Each has been decided for now, as it says.
 - A published closure's id may show when it was first planned.
 - A camp may be on several trails, or on one trail twice, as on a loop. A trail has up to 200 camps.
 - When a camp is taken out of a trail, the distances on its two sides are added up. When one is added, the officer enters both.
+- A route is a trail's ends, camps, distances and unit. Two officers' changes to its name or limit are still merged, but a limit stays with its route if the two routes are in different units.
 - Distances are in tenths of a mile or of a kilometer, as each trail says.
 - Districts, camps and trails each need a name that no other of their kind has.
 - Nobody joins by themselves. A permit officer invites them.

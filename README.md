@@ -11,6 +11,8 @@ Open http://127.0.0.1:8081 and sign in as that permit officer. With no settings 
 2. Under **Trails**, enter each trail's camps and distances.
 3. Under **People**, invite the rangers. `stet run` prints their mail. To try planning yourself, post yourself to a district.
 
+Two officers' changes to a trail's camps or distances are never combined. The second to save is stopped, and told that someone else has changed the route. They're shown both routes, and can keep their own whole route or take the saved one.
+
 `stet test` runs the tests, and `stet prove` the proofs. The tests and `--watch` need Node 22.15 or later.
 
 ## What's proved, and what's only tested
@@ -40,7 +42,7 @@ NOTES.md has the rules, and the questions that the spec left open.
 
 **Where the proofs stop**
 - They take Stet's word for the store, for who is signed in and for how a page runs. They say nothing of a call that panics, or of how long one takes.
-- They take each trail's distances as they're saved. That the editor keeps them right when a camp is added or taken out is only tested.
+- They take each trail's distances as they're saved. That the editor keeps them right when a camp is added or taken out is only tested, and so is that it never combines two officers' routes (rule 13).
 - A change to a trail can leave a gap with no warning, and a closure that isn't over can lose the nights that it has already run. NOTES.md asks the owner about both.
 - The rules are proved of each change, and not of rows that an earlier release saved. A new release tests those only for rules 11 and 12.
 - Rule 12 finds what's in use by the tables' indexes. That each row is given the right keys is only tested.

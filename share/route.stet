@@ -28,6 +28,15 @@ pub data Route {
   finish: Name,
 }
 
+// This trail, but along the other's whole route: its ends, camps, distances and unit (rule 13). A
+// limit in another unit would be wrong, so then it takes the other's limit too.
+pub fn Route.along(self, other: Route) -> Route {
+  day_limit = if @unit == other.unit { @day_limit } else { other.day_limit }
+  Route { ..other, name: @name, day_limit }
+}
+
+pub fn Route.is_along(self, other: Route) -> Bool { @along(other) == self }
+
 // ## Rule 1, in the trail's own terms
 // Stop 0 is the start, each camp follows in turn, and the last stop is the finish.
 

@@ -8,6 +8,9 @@
 .account { display: flex; align-items: center; gap: .5rem; color: inherit; text-decoration: none }
 .card > :is(header, p) { margin: 0 }
 .verdict { max-width: none }
+.wide-question { width: 42rem }
+.wide-question :is(h2, p) { margin: 0 }
+.wide-question h3 { font-size: 1rem }
 .short-form { max-width: 30rem }
 .cards { display: grid; gap: 1rem; align-items: start; grid-template-columns: repeat(auto-fill, minmax(min(19rem, 100%), 1fr)) }
 

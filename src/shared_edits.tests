@@ -23,18 +23,34 @@ fn saved_crest(park: TestPark) -> Text {
   "{route.start}{camps.join("")} -{route.last_leg}- {route.finish}".replace(".0", "")
 }
 
-test "of two officers who take out neighboring camps, the second can keep their own whole route" {
+const stopped = "Someone else has changed this route"
+
+test "of two officers who take out neighboring camps, the second chooses one whole route" {
   play(() => {
     park = park_with_trails()
     (first, second) = two_editors(park)
+    has_begun = each(true, false)
     first.click("Take out camp 2")
-    second.click("Take out camp 3")
+    if has_begun { second.click("Take out camp 3") }
     first.click("Save")
     wait(5s)
+    if not has_begun { second.click("Take out camp 3") }
     second.click("Save")
-    second.click("Keep mine")
+
+    without_birch = "West -5- Aspen -11- Cedar -6- Dune -5- East"
+    expect second.is_visible(stopped) and saved_crest(park) == without_birch
+    expect second.texts(css("dialog :is(h3, .name)")) == [
+      "The saved route, 27.0 mi", "West", "Aspen", "Cedar", "Dune", "East",
+      "Your route, 27.0 mi", "West", "Aspen", "Birch", "Dune", "East",
+    ]
+
+    (choice, route) = each(
+      ("Keep my route", "West -5- Aspen -6- Birch -11- Dune -5- East"),
+      ("Take the saved route", without_birch),
+    )
+    second.click(choice)
     second.click("Save")
-    expect saved_crest(park) == "West -5- Aspen -6- Birch -11- Dune -5- East"
+    expect second.address() == "/trails" and saved_crest(park) == route
   })
 }
 
@@ -50,9 +66,87 @@ test "a camp that one officer adds doesn't get into the route that another keeps
     first.click("Save")
     wait(5s)
     second.click("Save")
-    second.click("Keep mine")
+    second.click("Keep my route")
     second.click("Save")
     expect saved_crest(park) == "West -5- Aspen -11- Cedar -6- Dune -5- East"
+  })
+}
+
+test "an officer who has kept their route is stopped again if the saved one changes again" {
+  play(() => {
+    park = park_with_trails()
+    (first, second) = two_editors(park)
+    second.click("Take out camp 3")
+    for miles in ["4", "3"] {
+      first.type("Distance to the end", miles)
+      first.click("Save")
+      first.click("Edit Crest")
+      wait(5s)
+      second.click("Save")
+      expect saved_crest(park) == "West -5- Aspen -6- Birch -5- Cedar -6- Dune -{miles}- East"
+      second.click("Keep my route")
+    }
+
+    second.click("Save")
+    expect saved_crest(park) == "West -5- Aspen -6- Birch -11- Dune -5- East"
+  })
+}
+
+fn crest_heading(tab: BrowserTab) -> List<Text> {
+  tab.texts(css("article:first-of-type hgroup > *"))
+}
+
+test "a colleague's new name and limit are kept beside a new route" {
+  play(() => {
+    (first, second) = two_editors(park_with_trails())
+    second.click("Take out camp 3")
+    first.type("Trail name", "Divide")
+    first.type("Longest day's walk", "13")
+    first.click("Save")
+    wait(5s)
+    second.click("Save")
+    expect second.address() != "/trails" and not second.is_visible(stopped)
+    second.click("Save")
+    expect crest_heading(second) == ["Divide", "27.0 mi · 3 camps · up to 13.0 mi a day"]
+  })
+}
+
+test "an officer who takes the saved route keeps the name and the limit that they typed" {
+  play(() => {
+    (first, second) = two_editors(park_with_trails())
+    second.type("Trail name", "Divide")
+    second.type("Longest day's walk", "13")
+    first.click("Take out camp 3")
+    first.click("Save")
+    wait(5s)
+    second.click("Save")
+    expect second.texts(css("dialog button")) == ["Take the saved route"]
+    second.click("Take the saved route")
+    expect second.texts(css("#notices > *")).is_empty()
+    second.click("Save")
+    expect crest_heading(second) == ["Divide", "27.0 mi · 3 camps · up to 13.0 mi a day"]
+  })
+}
+
+test "a limit in kilometers isn't saved with a route in miles, or the other way round" {
+  play(() => {
+    (first, second) = two_editors(park_with_trails())
+    (first_converts, keeps_own) = (each(true, false), each(true, false))
+    (converter, other) = if first_converts { (first, second) } else { (second, first) }
+    converter.type("Distances are in", "kilometers")
+    converter.type("Longest day's walk", "19.3")
+    other.click("Take out camp 3")
+    first.click("Save")
+    wait(5s)
+    second.click("Save")
+    second.click(if keeps_own { "Keep my route" } else { "Take the saved route" })
+    second.click("Save")
+    expect crest_heading(second)[1]
+      == if first_converts == keeps_own {
+        "27.0 mi · 3 camps · up to 12.0 mi a day"
+      } else {
+        "27.0 km · 4 camps · up to 19.3 km a day"
+      }
   })
 }
 
@@ -127,7 +221,7 @@ test "whatever two officers change, what's saved is the whole route that one of 
     wait(5s)
     if news is :by_reloading { second.reload() }
     if news is not :too_late { second.click("Save") }
-    for button in [if keeps_own { "Keep mine" } else { "Use theirs" }, "Save"] {
+    for button in [if keeps_own { "Keep my route" } else { "Take the saved route" }, "Save"] {
       if second.is_visible(button) { second.click(button) }
     }
 

@@ -1,6 +1,7 @@
 // Where an officer enters a trail: its ends, its camps in order, and the distances between.
-import calls
+import calls { Edit }
 import editing { Draft }
+import form_state
 import icons { Icon }
 import router
 import widgets/dialog
@@ -10,6 +11,7 @@ import ../../src/account
 import ../../src/places
 import ../../src/trails
 import ./layout { Field, Shell }
+import ./route_diagram { RouteDiagram }
 
 view NewTrail() at "/new-trail" in Shell {
   live park = await Server.places.park()
@@ -50,7 +52,39 @@ view EditTrail(id: Text) at "/trails/{id}/edit" in Shell {
   live park = await Server.places.park()
   live saved = await Server.trails.route(id)
   live decision = calls.deciding_on(Trail { id, route: @saved })
-  var draft = Draft.of(@saved)
+
+  // A form merges someone else's change into its draft part by part, which would make a route that
+  // nobody entered (rule 13). So it hears of a new name or limit, but never of a new route.
+  var opened = @saved
+  var draft = Draft.of(@saved.along(@opened))
+
+  var replacing = @saved  // The saved route that the officer knows they're replacing.
+  var stopped: Route? = none  // What they tried to save, while they're asked which route to keep.
+
+  fn save(edited: Edit<Route>) {
+    entered = form_state.typed(edited)
+    if stop_if_rerouted(entered) { return }
+    _ = await Server.trails.change(id, Edit.of(@saved, entered)) catch refusal {
+      if stop_if_rerouted(entered) { return }
+      fail refusal
+    }
+
+    router.push("/trails")
+  }
+
+  fn stop_if_rerouted(entered: Route) -> Bool {
+    if not @saved.is_along(@replacing) { @stopped = entered }
+    @stopped is not none
+  }
+
+  fn keep_own_route() { (@replacing, @stopped) = (@saved, none) }
+
+  // This starts the form again, and then puts back the name and the limit that it had.
+  fn take_saved_route(entered: Route) {
+    (@opened, @replacing, @stopped) = (@saved, @saved, none)
+    await next_draw()
+    @draft.set(entered.along(@opened))
+  }
 
   <title>"Edit {@saved.name}"</title>
   <header>
@@ -73,21 +107,55 @@ view EditTrail(id: Text) at "/trails/{id}/edit" in Shell {
       "Remove trail"
     </button>
   </header>
-  <form
-    class="trail-form"
-    edits={edit @draft}
-    key={id}
-    on.submit={
-      await Server.trails.change(id, form)
-      router.push("/trails")
-    }
-  >
+
+  // The key stops Back or a reload from putting what was typed for one route into another.
+  <form class="trail-form" edits={edit @draft} key={(id, @opened)} on.submit={await save(form)}>
     <RouteFields park={@park} route={edit @draft}/>
     <footer>
       <button class="primary">"Save"</button>
       <button type="button" on.click={router.push("/trails")}>"Cancel"</button>
     </footer>
   </form>
+  if @stopped is some(entered) {
+    <RouteChoice
+      park={@park}
+      saved={@saved}
+      own={if entered.is_along(@opened) { none } else { entered }}
+      on.keep_own={keep_own_route()}
+      on.use_saved={await take_saved_route(entered)}
+      on.close={@stopped = none}
+    />
+  }
+}
+
+// `own` is none if this officer hasn't changed the route.
+view RouteChoice(park: Park, saved: Route, own: Route?, on.keep_own, on.use_saved, on.close) {
+  <dialog.AlertDialog class="wide-question" aria-label="Choose a route" on.close={on.close()}>
+    <div class="stack">
+      <h2>"Someone else has changed this route"</h2>
+      <p>"Two officers' routes are never combined, so nothing of yours has been saved yet."</p>
+      <RouteOption title="The saved route" park={park} route={saved}>
+        <button on.click={await on.use_saved()}>"Take the saved route"</button>
+      </RouteOption>
+      // A camp that's no longer on the trail may have been removed from the park.
+      if own is some(route) and route.legs.all(leg => park.camps.any(it => it.id == leg.camp_id)) {
+        <RouteOption title="Your route" park={park} route={route}>
+          <button on.click={on.keep_own()}>"Keep my route"</button>
+        </RouteOption>
+      }
+      <p class="muted">"The route that you choose goes in the form, for you to check and save."</p>
+    </div>
+  </dialog.AlertDialog>
+}
+
+view RouteOption(title: Str, park: Park, route: Route, children: view()) {
+  <article class="card stack">
+    <header class="row">
+      <h3>"{title}, {route.distance_text(route.length())}"</h3>
+      <div class="end">children()</div>
+    </header>
+    <RouteDiagram park={park} route={route} closed={[]}/>
+  </article>
 }
 
 // A distance belongs to a pair of neighboring stops, so adding a camp or taking one out also
