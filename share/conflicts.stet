@@ -83,7 +83,7 @@ pub proof fn an_unmarked_day_strands_nobody(
 
 // ## One trail
 
-fn on_trail(trail: Trail, closures: [Closure], from: Day) -> List<Conflict> {
+pub fn on_trail(trail: Trail, closures: [Closure], from: Day) -> List<Conflict> {
   claim are_true(result, trail, closures, from)
   claim every day: Day {
     if day >= from { misses_none(result, trail, closures, day) }

@@ -16,6 +16,41 @@ pub fn Span.nights(self) -> Int { @last - @first + 1 }
 
 pub fn Span.days(self) -> List<Day> { List.filled_by(@nights(), i => @first + i) }
 
+pub spec fn has_day(spans: [Span], day: Day) -> Bool {
+  any span in spans { span.has(day) }
+}
+
+// Its days that aren't in `other`, which make up to two runs.
+pub fn Span.without(self, other: Span) -> List<Span> {
+  require @first <= @last
+  claim every part in result { @first <= part.first <= part.last <= @last }
+  claim every day: Day { has_day(result, day) == (@has(day) and not other.has(day)) }
+
+  var parts = List<Span>()
+  if @first < other.first { parts.push(Span { first: @first, last: min(@last, other.first - 1) }) }
+  if other.last < @last { parts.push(Span { first: max(@first, other.last + 1), last: @last }) }
+  parts
+}
+
+// Its days that are in none of the others.
+pub fn Span.outside(self, others: [Span]) -> List<Span> {
+  require @first <= @last
+  claim every part in result { @first <= part.first <= part.last <= @last }
+  claim every day: Day { has_day(result, day) == (@has(day) and not has_day(others, day)) }
+
+  var parts: List<Span> = [self]
+  for done, other in others {
+    invariant every part in parts { @first <= part.first <= part.last <= @last }
+    invariant every day: Day {
+      has_day(parts, day) == (@has(day) and not has_day(others[..done], day))
+    }
+
+    if @overlaps(other) { parts = parts.flat_map(part => part.without(other)) }
+  }
+
+  parts
+}
+
 pub fn Span.of_month(month: time.YearMonth) -> Span {
   Span { first: month.first_day().day_number(), last: month.last_day().day_number() }
 }

@@ -1,4 +1,4 @@
-// Rules 1 and 2 for one date, as the claims state them. None of this runs. Keep it apart from the
+// Rules 1, 2 and 14 for one date, as the claims state them. None of this runs. Keep it apart from the
 // code that finds the gaps, so that one slip can't change both.
 import ./closure { Closure, Terms }
 import ./days { Day }
@@ -16,6 +16,16 @@ pub spec fn closed_on(closures: [Closure], day: Day) -> [Text] {
 
 pub spec fn is_gap(route: Route, closures: [Closure], day: Day, gap: Gap) -> Bool {
   route.is_gap(closed_on(closures, day), gap)
+}
+
+pub spec fn is_unusable(route: Route, closures: [Closure], day: Day) -> Bool {
+  any gap: Gap { is_gap(route, closures, day, gap) }
+}
+
+// Whether a trail would be unusable as it's `entered`, and isn't as it's `saved`, or is new.
+pub spec fn becomes_unusable(saved: Route?, entered: Route, closures: [Closure], day: Day) -> Bool {
+  is_unusable(entered, closures, day)
+    and not (saved is some(route) and is_unusable(route, closures, day))
 }
 
 // Whether this would be a gap if one more camp were closed that day.
