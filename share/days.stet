@@ -27,8 +27,14 @@ pub fn Span.without(self, other: Span) -> List<Span> {
   claim every day: Day { has_day(result, day) == (@has(day) and not other.has(day)) }
 
   var parts = List<Span>()
-  if @first < other.first { parts.push(Span { first: @first, last: min(@last, other.first - 1) }) }
-  if other.last < @last { parts.push(Span { first: max(@first, other.last + 1), last: @last }) }
+  if @first < other.first {
+    parts.push(Span { first: @first, last: min(@last, other.first - 1) })
+  }
+
+  if other.last < @last {
+    parts.push(Span { first: max(@first, other.last + 1), last: @last })
+  }
+
   parts
 }
 
@@ -36,7 +42,9 @@ pub fn Span.without(self, other: Span) -> List<Span> {
 pub fn Span.outside(self, others: [Span]) -> List<Span> {
   require @first <= @last
   claim every part in result { @first <= part.first <= part.last <= @last }
-  claim every day: Day { has_day(result, day) == (@has(day) and not has_day(others, day)) }
+  claim every day: Day {
+    has_day(result, day) == (@has(day) and not has_day(others, day))
+  }
 
   var parts: List<Span> = [self]
   for done, other in others {

@@ -1,5 +1,5 @@
-// Rules 1, 2 and 14 for one date, as the claims state them. None of this runs. Keep it apart from the
-// code that finds the gaps, so that one slip can't change both.
+// Rules 1, 2 and 14 for one date, as the claims state them. None of this runs. Keep it apart from
+// the code that finds the gaps, so that one slip can't change both.
 import ./closure { Closure, Terms }
 import ./days { Day }
 import ./gaps { Gap }

@@ -7,7 +7,10 @@ import ./park { Trail }
 import ./route { Route }
 import ./rule_book { becomes_unusable, is_gap, is_unusable }
 
-// The conflicts on those dates, from today on, for the calendar that has these closures. `saved` is
+// The dates that an officer was warned of, and those of them that they were told visitors will see.
+pub data Warned { dates: List<Span> = [], for_visitors: List<Span> = [] }
+
+// The conflicts on the new dates, from today on, for a calendar with these closures. `saved` is
 // none if the trail is new.
 pub fn new_conflicts(
   trail: Trail,

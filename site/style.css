@@ -11,6 +11,7 @@
 .wide-question { width: 42rem }
 .wide-question :is(h2, p) { margin: 0 }
 .wide-question h3 { font-size: 1rem }
+.new-gaps { --gap: .75rem; max-height: 60dvh; overflow-y: auto }
 .short-form { max-width: 30rem }
 .cards { display: grid; gap: 1rem; align-items: start; grid-template-columns: repeat(auto-fill, minmax(min(19rem, 100%), 1fr)) }
 

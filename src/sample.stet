@@ -1,10 +1,11 @@
 // A made-up park, for an officer who wants to try the app. It has no closures, since only a
 // district's rangers can plan those.
 import calls
-import server/backend { Staff, Tx }
+import server/backend { Staff, Tx, User }
 import ../share/park { Name }
 import ../share/route { DayLimit, Distance, Leg, Route }
-import ./state { Camp, State, Trail }
+import ../share/trail_warning { Warned }
+import ./state { Camp, State }
 
 data SampleDistrict { name: Name, camps: List<Name> }
 
@@ -68,7 +69,7 @@ const trails: List<SampleTrail> = [
   },
 ]
 
-export mutation load(_: Staff, edit db: State, edit tx: Tx) {
+export mutation load(staff: Staff, edit db: State, edit tx: Tx) {
   if db.districts.size() > 0 or db.trails.size() > 0 {
     fail calls.invalid("The sample can only be loaded into an empty park.")
   }
@@ -94,7 +95,7 @@ export mutation load(_: Staff, edit db: State, edit tx: Tx) {
   }
 
   for trail in trails {
-    db.trails.insert(tx.new_id(), Trail { route: route_for(trail, camp_ids) })
+    db.save_trail(User.of_staff(staff), tx.now, tx.new_id(), route_for(trail, camp_ids), Warned {})
   }
 }
 

@@ -1,5 +1,5 @@
-// The only code that can write a plan or a notice, since other modules may only read those tables.
-// So no mutation can save or publish a closure without the check for a warning (rule 8).
+// The only code that can write a plan, a notice or a trail, since other modules may only read those
+// tables. So no mutation can save one without the check for a warning (rules 8 and 14).
 part of state
 
 // Saves a closure's plan. `warned_of` has the conflicts that the ranger was shown, and has
@@ -95,3 +95,43 @@ fn State.check_was_warned(
     "This would now make {trail} unusable on {news.span.text()}. Look again, and then decide."
   )
 }
+
+// Saves a new or changed trail. `warned` has the dates that the officer was shown, and has
+// accepted.
+pub fn State.save_trail(
+  edit self,
+  user: User,
+  now: Moment,
+  id: Text,
+  route: Route,
+  warned: Warned,
+) {
+  spec earlier = (old @trails).row(id)?.route
+  spec from = (old self).today(now)
+  spec published = access.published_closures(old self)
+  claim if access.all_closures(old self, user) returns planned {
+    succeeds
+      == (trail_warning.warns_of_all(warned.dates, earlier, route, planned, from)
+        and trail_warning.warns_of_all(warned.for_visitors, earlier, route, published, from))
+  } else {
+    fails
+  }
+
+  claim identical(self, State { ..old self, trails: @trails })
+    and @trails.differs_only_at(old @trails, id)
+  claim if succeeds { @trails.row(id) is some(row) and identical(row.route, route) }
+
+  (trail, saved, today) = (park.Trail { id, route }, @trails.get(id)?.route, @today(now))
+  (for_staff, for_visitors) = (access.all_closures(self, user), access.published_closures(self))
+  news = trail_warning.first_unwarned(trail, saved, for_staff, today, warned.dates)
+    else trail_warning.first_unwarned(trail, saved, for_visitors, today, warned.for_visitors)
+  if news is some(span) {
+    fail calls.invalid(
+      "Nothing was saved, since the closures have changed. This would now make {route.name} unusable on {span.text()}. Save again to see the new warning."
+    )
+  }
+
+  @trails.put(id, Trail { route })
+}
+
+pub fn State.remove_trail(edit self, id: Str) { @trails.remove(id) }

@@ -16,6 +16,7 @@ import ../share/days { Day }
 import ../share/event { Event }
 import ../share/park { Name }
 import ../share/route { Route }
+import ../share/trail_warning { Warned }
 import ./access
 import ./places
 import ./roles { Role }
@@ -79,7 +80,9 @@ pub type State {
   // These are by their own ids.
   pub districts: store.Table<Text, Name> = store.Table(),
   pub camps: store.Table<Text, Camp, store.InMemory, CampIndexes> = store.Table(),
-  pub trails: store.Table<Text, Trail, store.InMemory, TrailIndexes> = store.Table(),
+
+  // By its id. Only saving.stet writes these.
+  pub readonly trails: store.Table<Text, Trail, store.InMemory, TrailIndexes> = store.Table(),
 
   // A closure has the same id in both, and is in at least one. Only saving.stet writes them.
   pub readonly plans: store.Table<Text, Private<Plan>, store.InMemory, PlanIndexes> = store.Table(),

@@ -66,6 +66,7 @@ test "a trail that loses a camp is as long as it was, so visitors are told of th
     tab = park.officer.open_tab("/trails/{park.id("Crest")}/edit")
     tab.click("Take out camp 1")
     tab.click("Save")
+    tab.click("Save anyway")
     expect scenarios.anonymous().open_tab("/?date=2027-07-05").texts(css(".gap-text"))
       == ["West to Cedar is 16.0 mi with no open camp. A day's walk is 12.0 mi."]
   })

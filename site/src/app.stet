@@ -2,8 +2,10 @@
 import calls { CallError }
 import site
 import widgets/dialog
+import ../../share/trail_warning { Warned }
 import ../../src/plans
 import ../../src/publishing
+import ../../src/trails
 import ./layout { Narrow }
 import ./account_screen
 import ./calendar_screen
@@ -16,10 +18,11 @@ import ./reset_screens
 import ./review_screen
 import ./sign_in { SignInForm }
 import ./trail_editor
+import ./trail_question
 import ./trails_screen
 
-// Rule 8, on the page: no screen tells the server that someone was warned of a gap unless they've
-// said yes to a question.
+// Rules 8 and 14, on the page: no screen tells the server that someone was warned of a gap unless
+// they've said yes to a question.
 claim before Server.plans.add(warned_of: shown) { shown.is_empty() or dialog.confirm returned true }
 
 claim before Server.plans.change(warned_of: shown) {
@@ -32,6 +35,14 @@ claim before Server.plans.restore(warned_of: shown) {
 
 claim before Server.publishing.publish(warned_of: shown) {
   shown.is_empty() or dialog.confirm returned true
+}
+
+claim before Server.trails.add(warned: shown) {
+  shown == Warned {} or trail_question.confirm returned true
+}
+
+claim before Server.trails.change(warned: shown) {
+  shown == Warned {} or trail_question.confirm returned true
 }
 
 const config = site.Config {}

@@ -8,14 +8,16 @@ import widgets/dialog
 import ../../share/park { Park, Trail }
 import ../../share/route { Distance, Leg, Route, Unit }
 import ../../src/account
-import ../../src/places
+import ../../src/calendar
 import ../../src/trails
 import ./layout { Field, Shell }
 import ./route_diagram { RouteDiagram }
+import ./trail_question { TrailQuestion }
 
 view NewTrail() at "/new-trail" in Shell {
-  live park = await Server.places.park()
+  live board = await Server.calendar.board(none, false)
   live me = await Server.account.me()
+  live park = @board.park
 
   // A park's trails mostly share a unit and a limit. Ids sort by age.
   live newest = @park.trails.max_by(trail => trail.id)?.route
@@ -24,6 +26,12 @@ view NewTrail() at "/new-trail" in Shell {
     if @newest is some(newest) { new.day_limit.set(newest.day_limit) }
   })
 
+  fn save(entered: Route) {
+    warned = await trail_question.warn(@board, none, entered) else return
+    _ = await Server.trails.add(entered, warned)
+    router.push("/trails")
+  }
+
   <title>"Add a trail"</title>
   if @me?.is_officer != true {
     <h1>"Only a permit officer can add a trail."</h1>
@@ -31,26 +39,20 @@ view NewTrail() at "/new-trail" in Shell {
   }
 
   <h1>"Add a trail"</h1>
-  <form
-    class="trail-form"
-    edits={edit @draft}
-    key={1}
-    on.submit={
-      _ = await Server.trails.add(form)
-      router.push("/trails")
-    }
-  >
+  <form class="trail-form" edits={edit @draft} key={1} on.submit={await save(form)}>
     <RouteFields park={@park} route={edit @draft}/>
     <footer>
       <button class="primary">"Add trail"</button>
       <button type="button" on.click={router.push("/trails")}>"Cancel"</button>
     </footer>
   </form>
+  <TrailQuestion/>
 }
 
 view EditTrail(id: Text) at "/trails/{id}/edit" in Shell {
-  live park = await Server.places.park()
+  live board = await Server.calendar.board(none, false)
   live saved = await Server.trails.route(id)
+  live park = @board.park
   live decision = calls.deciding_on(Trail { id, route: @saved })
 
   // A form merges someone else's change into its draft part by part, which would make a route that
@@ -58,13 +60,15 @@ view EditTrail(id: Text) at "/trails/{id}/edit" in Shell {
   var opened = @saved
   var draft = Draft.of(@saved.along(@opened))
 
-  var replacing = @saved  // The saved route that the officer knows they're replacing.
+  var replacing = @saved      // The saved route that the officer knows they're replacing.
   var stopped: Route? = none  // What they tried to save, while they're asked which route to keep.
 
   fn save(edited: Edit<Route>) {
     entered = form_state.typed(edited)
     if stop_if_rerouted(entered) { return }
-    _ = await Server.trails.change(id, Edit.of(@saved, entered)) catch refusal {
+    change = Edit.of(@saved, entered)  // The trail may change while the warning is open.
+    warned = await trail_question.warn(@board, @saved, entered) else return
+    _ = await Server.trails.change(id, change, warned) catch refusal {
       if stop_if_rerouted(entered) { return }
       fail refusal
     }
@@ -116,6 +120,7 @@ view EditTrail(id: Text) at "/trails/{id}/edit" in Shell {
       <button type="button" on.click={router.push("/trails")}>"Cancel"</button>
     </footer>
   </form>
+  <TrailQuestion/>
   if @stopped is some(entered) {
     <RouteChoice
       park={@park}

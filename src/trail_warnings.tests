@@ -1,0 +1,183 @@
+// Rule 14: an officer is warned before they make a trail unusable.
+import calls { Edit }
+import test_tabs { BrowserTab, css }
+import server/scenarios { TestClient, wait }
+import ../share/route { DayLimit, Route, route_of }
+import ../share/trail_warning { Warned }
+import ./fixtures { nights, staffed_park, TestPark }
+import ./main { play }
+import ./places
+import ./plans
+import ./races { race }
+import ./trails
+
+with scenarios, test_tabs
+
+const public = "Visitors will see it as unusable on these dates"
+const staff_only = "Visitors won't see these gaps unless the plans are published"
+
+// Each heading, and then each gap's dates and the camps responsible.
+fn warning(tab: BrowserTab) -> List<Text> { tab.texts(css("dialog :is(h3, strong)")) }
+
+fn crest(park: TestPark) -> Route { park.officer.send(Server.trails.route(park.id("Crest"))) }
+
+fn try_limit(park: TestPark, limit: Str) -> BrowserTab {
+  tab = park.officer.open_tab("/trails")
+  tab.click("Edit Crest")
+  tab.type("Longest day's walk", limit)
+  tab.click("Save")
+  tab
+}
+
+// Birch is published, and Dune is only planned. This also gives Ann, and the id of Dune's closure.
+fn summer_park() -> (TestPark, TestClient, Text) {
+  (park, ann, bo) = staffed_park()
+  park.publish(park.plan(ann, "Birch", nights("07-01", "07-10", "Meadow")))
+  dune = park.plan(bo, "Dune", nights("08-01", "08-05", "Bears"))
+  (park, ann, dune)
+}
+
+test "a shorter day warns of the dates that it would close, and the officer can go back" {
+  play(() => {
+    (park, _, _) = summer_park()
+    expect try_limit(park, "11").address() == "/trails"
+
+    tab = try_limit(park, "10")
+    expect warning(tab) == [public, "Jul 1–10, 2027", "Birch", staff_only, "Aug 1–5, 2027", "Dune"]
+    expect tab.texts(css("dialog :is(.gap-text, small)")) == [
+      "Aspen to Cedar is 11.0 mi with no open camp. A day's walk is 10.0 mi.",
+      "North · Jul 1–10, 2027 · Meadow",
+      "Cedar to East is 11.0 mi with no open camp. A day's walk is 10.0 mi.",
+      "South · Aug 1–5, 2027 · Bears",
+    ]
+
+    if each(true, false) { tab.click("Go back") } else { tab.press("escape") }
+    expect warning(tab).is_empty() and tab.value("Longest day's walk") == "10"
+    expect crest(park).day_limit == 11
+  })
+}
+
+test "a plan that's made while the warning is open needs a new warning, and renaming needs none" {
+  play(() => {
+    (park, ann, _) = summer_park()
+    tab = try_limit(park, "10")
+    _ = park.plan(ann, "Aspen", nights("09-01", "09-03"))
+    wait(each(0s, 5s))
+    tab.click("Save anyway")
+    expect tab.has_text(css(".form-error"), "would now make Crest unusable on Sep 1–3, 2027")
+    expect crest(park).day_limit == 12
+
+    tab.click("Save")
+    expect warning(tab)[3..] == [staff_only, "Aug 1–5, 2027", "Dune", "Sep 1–3, 2027", "Aspen"]
+    expect tab.texts(css(".gap-text"))[2].starts_with("West to Birch is 11.0 mi")
+    tab.click("Save anyway")
+    expect crest(park).day_limit == 10
+
+    tab.click("Edit Crest")
+    tab.type("Trail name", "Divide")
+    tab.click("Save")
+    expect crest(park).name == "Divide"
+  })
+}
+
+test "dates that are published while the warning is open need a new warning" {
+  play(() => {
+    (park, _, dune) = summer_park()
+    tab = try_limit(park, "10")
+    park.publish(dune)
+    wait(5s)
+    tab.click("Save anyway")
+    expect crest(park).day_limit == 12
+    tab.click("Save")
+    expect warning(tab) == [public, "Jul 1–10, 2027", "Birch", "Aug 1–5, 2027", "Dune"]
+  })
+}
+
+test "dates that are new only to visitors are warned of, and so are a new trail's" {
+  play(() => {
+    (park, ann, _) = staffed_park()
+    park.publish(park.plan(ann, "Aspen", nights("07-01", "07-10")))
+    _ = park.plan(ann, "Birch", nights("07-01", "07-10"))
+    expect warning(try_limit(park, "10")) == [public, "Jul 1–10, 2027", "Aspen"]
+
+    tab = park.officer.open_tab("/new-trail")
+    tab.click("Add a camp before the end")
+    for (label, text) in [
+      ("Trail name", "Spur"),
+      ("Longest day's walk", "10"),
+      ("Starts at", "Gate"),
+      ("Camp 1", "Aspen"),
+      ("Distance to camp 1", "6"),
+      ("Distance to the end", "6"),
+      ("Ends at", "Lake"),
+    ] {
+      tab.type(label, text)
+    }
+
+    for (answer, count) in [("Go back", 2), ("Save anyway", 3)] {
+      tab.click("Add trail")
+      expect warning(tab) == [public, "Jul 1–10, 2027", "Aspen"]
+      expect tab.has_text(css(".gap-text"), "Gate to Lake is 12.0 mi")
+      tab.click(answer)
+      expect park.officer.send(Server.places.park()).trails.size == count
+    }
+  })
+}
+
+test "an officer who leaves the screen while they're being warned saves nothing" {
+  play(() => {
+    (park, _, _) = summer_park()
+    tab = try_limit(park, "10")
+    tab.back()
+    tab.click("Edit River")
+    expect warning(tab).is_empty() and crest(park).day_limit == 12
+  })
+}
+
+test "saving anyway doesn't undo a change that a colleague made while the warning was open" {
+  play(() => {
+    (park, _, _) = summer_park()
+    (tab, before) = (try_limit(park, "10"), crest(park))
+    theirs = each(Route { ..before, last_leg: 4 }, Route { ..before, name: "Divide" })
+    _ = park.officer.send(Server.trails.change(park.id("Crest"), Edit.of(before, theirs)))
+    wait(5s)
+    tab.click("Save anyway")
+    expect crest(park) == theirs
+    expect tab.is_visible("Someone else has changed this route") == (theirs.name == "Crest")
+  })
+}
+
+test "the server refuses a warning that misses a night, or that hid it from visitors" {
+  play(() => {
+    (park, _, _) = summer_park()
+    spur = Route { ..route_of(10, [(6, park.id("Birch"))], 6), name: "Spur" }
+    (whole, short) = (nights("07-01", "07-10").span(), nights("07-01", "07-09").span())
+    for warned in [
+      Warned {},
+      Warned { dates: [whole] },
+      Warned { dates: [whole], for_visitors: [short] },
+    ] {
+      expect park.officer.send(Server.trails.add(spur, warned)) fails e
+        and e.message.contains("would now make Spur unusable")
+    }
+
+    _ = park.officer.send(Server.trails.add(spur, Warned { dates: [whole], for_visitors: [whole] }))
+  })
+}
+
+test "of a shorter day and a plan that arrive together and would leave a gap, just one is saved" {
+  set_time_limit(5m)
+  play(() => {
+    (park, ann, _) = staffed_park()
+    shorter = Edit.of(crest(park), Route { ..crest(park), day_limit: 10 })
+    pair = [
+      park.officer.new_call(Server.trails.change(park.id("Crest"), shorter)),
+      ann.new_call(Server.plans.add(park.id("Birch"), [], nights("07-01", "07-10"))),
+    ]
+    race(
+      if each(true, false) { pair[..] } else { pair.reversed()[..] },
+      1ms * each(0..3),
+      "would now make Crest unusable",
+    )
+  })
+}
