@@ -14,24 +14,49 @@ pub fn Terms.span(self) -> Span {
   Span { first: @first.day_number(), last: @last.day_number() }
 }
 
-pub data Closure { key id: Text, camp_id: Text, planned: Terms?, published: Terms? }
-  where planned is not none or published is not none
+// `kept` has the nights that passed while they were published, and that `published` no longer has.
+pub data Closure {
+  key id: Text,
+  camp_id: Text,
+  planned: Terms?,
+  published: Terms?,
+  kept: List<Terms> = [],
+} where planned is not none or published is not none or not kept.is_empty()
 
 pub table Status | label: Str {
   planned        | "Not published"
   published      | "Published"
   changed        | "Change not published"
   canceled       | "Cancellation not published"
+  over           | "Over"
 }
 
 pub fn Closure.status(self) -> Status {
-  if @published is none { return :planned }
+  if @published is none {
+    return if @planned is none { :over } else { :planned }
+  }
+
   if @planned is none { return :canceled }
   if @planned == @published { :published } else { :changed }
 }
 
-// The plan, or if that's been canceled, what's still published.
-pub fn Closure.terms(self) -> Terms { @planned else @published else never }
+// The plan, or if that's been canceled, what's still published, or else the first nights that are
+// kept.
+pub fn Closure.terms(self) -> Terms { @planned else @published else @kept[0] }
+
+// How it's listed. Each run of kept nights is a closure that's over, and the rest follows.
+pub fn Closure.parts(self) -> List<Closure> {
+  var parts = @kept.map(run => Closure {
+    id: @id,
+    camp_id: @camp_id,
+    planned: none,
+    published: none,
+    kept: [run],
+  })
+
+  if @status() is not :over { parts.push(Closure { ..self, kept: [] }) }
+  parts
+}
 
 // The plan, and then what's published if that's different.
 pub fn Closure.versions(self) -> List<Terms> {
@@ -46,16 +71,18 @@ pub fn Closure.spans(self) -> List<Span> {
     @closes_on(day) == any span in result { span.has(day) }
   }
 
-  var spans: List<Span> = [@terms().span()]
-  if @published is some(terms) and terms.span() != spans[0] { spans.push(terms.span()) }
+  var spans = @kept.map(run => run.span())
+  if @planned is some(terms) { spans.push(terms.span()) }
+  if @published is some(terms) and terms.span() != @planned?.span() { spans.push(terms.span()) }
   spans
 }
 
 pub fn Closure.closes_on(self, day: Day) -> Bool {
-  claim result == (includes(@planned, day) or includes(@published, day))
+  claim result == (includes(@planned, day) or includes(@published, day) or has_night(@kept, day))
 
   (@planned is some(plan) and plan.span().has(day))
     or (@published is some(notice) and notice.span().has(day))
+    or @kept.any(run => run.span().has(day))
 }
 
 // Whether it closes its camp on any of these days.
@@ -64,17 +91,31 @@ pub fn Closure.touches(self, period: Span) -> Bool {
     if period.has(day) and @closes_on(day) { result }
   }
 
-  @planned?.span().overlaps(period) == true or @published?.span().overlaps(period) == true
+  @planned?.span().overlaps(period) == true
+    or @published?.span().overlaps(period) == true
+    or @kept.any(run => run.span().overlaps(period))
 }
 
-spec fn includes(version: Terms?, day: Day) -> Bool {
+pub spec fn includes(version: Terms?, day: Day) -> Bool {
   version is some(terms) and terms.first.day_number() <= day <= terms.last.day_number()
 }
 
+pub spec fn has_night(runs: [Terms], day: Day) -> Bool {
+  any run in runs { run.first.day_number() <= day <= run.last.day_number() }
+}
+
+// Kept nights don't count, so they're over even if a change of time zone puts the date back.
 pub fn Closure.is_over(self, today: Day) -> Bool {
   claim result == (not lasts_until(@planned, today) and not lasts_until(@published, today))
 
-  @spans().all(span => span.last < today)
+  not (@planned is some(plan) and plan.span().last >= today)
+    and not (@published is some(notice) and notice.span().last >= today)
+}
+
+pub fn Closure.ends_before(self, day: Day) -> Bool {
+  claim result == (@is_over(day) and every run in @kept { run.last.day_number() < day })
+
+  @is_over(day) and @kept.all(run => run.span().last < day)
 }
 
 spec fn lasts_until(version: Terms?, day: Int) -> Bool {
@@ -83,8 +124,48 @@ spec fn lasts_until(version: Terms?, day: Int) -> Bool {
 
 // The closure as a visitor sees it.
 pub fn Closure.as_published(self) -> Closure? {
-  terms = try @published
-  Closure { id: @id, camp_id: @camp_id, planned: terms, published: terms }
+  if @published is none and @kept.is_empty() { return none }
+  Closure { ..self, planned: @published }
+}
+
+// Rule 15: a closure's kept nights, once `next` has taken the place of what's `published`.
+pub fn nights_to_keep(kept: [Terms], published: Terms?, next: Terms?, today: Day) -> List<Terms> {
+  claim every day: Day {
+    has_night(result, day)
+      == ((has_night(kept, day) or (day < today and includes(published, day)))
+        and not includes(next, day))
+  }
+
+  claim every run in result {
+    (published is some(terms) and run.is_part_of(terms))
+      or any earlier in kept { run.is_part_of(earlier) }
+  }
+
+  var runs: List<Terms> = kept
+  if published is some(terms) {
+    runs += terms.without(Span { first: today, last: terms.span().last })
+  }
+
+  if next is some(terms) { runs.flat_map(run => run.without(terms.span())) } else { runs }
+}
+
+spec fn Terms.is_part_of(self, whole: Terms) -> Bool {
+  @reason == whole.reason
+    and whole.span().first <= @span().first
+    and @span().last <= whole.span().last
+}
+
+fn Terms.without(self, other: Span) -> List<Terms> {
+  claim every part in result { part.is_part_of(self) }
+  claim every day: Day {
+    has_night(result, day) == (@span().has(day) and not other.has(day))
+  }
+
+  @span().without(other).map(part => Terms {
+    first: days.date(part.first),
+    last: days.date(part.last),
+    reason: @reason,
+  })
 }
 
 // The ids of the camps that are closed on this day.
@@ -131,7 +212,9 @@ pub fn date_problem(today: Day, span: Span, saved: Closure?) -> Text? {
   claim (result is none) == (may_start and today <= span.last <= today + 1826)
 
   keeps_start = saved is some(closure)
-    and closure.spans().any(it => it.first == span.first and it.last >= today - 1)
+    and [closure.planned?.span(), closure.published?.span()].any(
+      version => version is some(it) and it.first == span.first and it.last >= today - 1
+    )
   if span.first < today and not keeps_start {
     return "The first night has already passed. Today is {days.text(today)}."
   }

@@ -27,3 +27,24 @@ test "a first night that has passed is kept only if those dates ran until last n
   expect date_problem(each(12, 13), longer, moved) is none
   expect date_problem(14, longer, moved) is not none
 }
+
+test "the published nights before today are kept, but for those that the new dates cover" {
+  published = terms_of(1, 20)
+  expect nights_to_keep([], published, none, each(0, 1)).is_empty()
+  expect nights_to_keep([], published, none, 2) == [terms_of(1, 1)]
+  expect nights_to_keep([], published, terms_of(40, 50), each(21, 30)) == [published]
+  expect nights_to_keep([], published, terms_of(1, 12), 11).is_empty()
+  expect nights_to_keep([], published, terms_of(5, 8), 11) == [terms_of(1, 4), terms_of(9, 10)]
+  expect nights_to_keep([terms_of(1, 10)], none, terms_of(5, 20), 13) == [terms_of(1, 4)]
+}
+
+test "kept nights are closed on both calendars, and are listed as a closure that's over" {
+  moved = Closure { ..plan_of("1", "a", 30, 40), kept: [terms_of(1, 10)] }
+  public = moved.as_published() else panic("visitors don't see it")
+  expect moved.closes_on(each(1, 10, 30)) and not moved.closes_on(11)
+  expect public.spans() == [Span { first: 1, last: 10 }]
+  expect moved.parts().map(part => (part.status().label, part.terms()))
+    == [("Over", terms_of(1, 10)), ("Not published", terms_of(30, 40))]
+  expect public.is_over(10) and not public.ends_before(10) and public.ends_before(11)
+  expect date_problem(11, Span { first: 1, last: 20 }, moved) is not none
+}

@@ -8,6 +8,7 @@ table tone(status: Status) -> Literal {
   :planned              => "hue-1"
   :published            => "success"
   :changed or :canceled => "warning"
+  :over                 => ""
 }
 
 pub view StatusBadge(status: Status) { <span class="badge {tone(status)}">{status.label}</span> }
