@@ -137,7 +137,7 @@ pub fn nights_to_keep(kept: [Terms], published: Terms?, next: Terms?, today: Day
   }
 
   claim every run in result {
-    (published is some(terms) and run.is_part_of(terms))
+    (published is some(terms) and run.is_part_of(terms) and run.span().last < today)
       or any earlier in kept { run.is_part_of(earlier) }
   }
 

@@ -12,3 +12,4 @@ pub type Event =
   | published(Terms)
   | taken_down
   | commented(Comment)
+  | cancellation_published

@@ -41,27 +41,33 @@ pub fn open<T>(db: State, user: User, stored: Private<T>) -> read T {
 // ## Reading closures
 
 pub spec fn is_notice(db: State, shown: Closure) -> Bool {
-  shown.published is some(terms)
-    and shown.planned == terms
-    and db.notices.row(shown.id) == Notice { camp_id: shown.camp_id, terms }
+  shown.planned == shown.published
+    and db.notices.row(shown.id)
+      == Notice { camp_id: shown.camp_id, terms: shown.published, kept: shown.kept }
 }
 
-// A closure as a visitor should see it, if it's published.
+// A closure as a visitor should see it, if it's published or has kept nights.
 pub spec fn public_version(db: State, id: Text) -> Closure? {
-  Notice { camp_id, terms } = try db.notices.row(id)
-  Closure { id, camp_id, planned: terms, published: terms }
+  Notice { camp_id, terms, kept } = try db.notices.row(id)
+  Closure { id, camp_id, planned: terms, published: terms, kept }
 }
 
-// A closure as staff should see it, if it's planned or published.
+// A closure as staff should see it, if it's planned or published, or has kept nights.
 pub spec fn staff_version(db: State, id: Text) -> Closure? {
   notice = db.notices.row(id)
   if db.plans.row(id) is some(plan) {
     planned = (try plan.read(private_rows.read_as(plan.owner))).terms
-    return Closure { id, camp_id: plan.owner, planned, published: notice?.terms }
+    return Closure {
+      id,
+      camp_id: plan.owner,
+      planned,
+      published: notice?.terms,
+      kept: notice?.kept else [],
+    }
   }
 
-  Notice { camp_id, terms } = try notice
-  Closure { id, camp_id, planned: none, published: terms }
+  Notice { camp_id, terms, kept } = try notice
+  Closure { id, camp_id, planned: none, published: terms, kept }
 }
 
 // What a visitor sees.
@@ -76,6 +82,7 @@ pub fn published_closures(db: State) -> List<Closure> {
     camp_id: notice.camp_id,
     planned: notice.terms,
     published: notice.terms,
+    kept: notice.kept,
   })
 }
 
@@ -107,11 +114,18 @@ pub fn closure(db: State, user: User, id: Str) -> Closure {
   notice = db.notices.get(id)
   if db.plans.get(id) is some(plan) {
     planned = open(db, user, plan).terms
-    return Closure { id, camp_id: plan.owner, planned, published: notice?.terms }
+    return Closure {
+      id,
+      camp_id: plan.owner,
+      planned,
+      published: notice?.terms,
+      kept: notice?.kept else [],
+    }
   }
 
-  Notice { camp_id, terms } = notice else fail calls.not_found("That closure has been canceled.")
-  Closure { id, camp_id, planned: none, published: terms }
+  Notice { camp_id, terms, kept } =
+    notice else fail calls.not_found("That closure has been canceled.")
+  Closure { id, camp_id, planned: none, published: terms, kept }
 }
 
 // ## Changing closures

@@ -14,7 +14,7 @@ pub data Board { park: Park, since: Day, closures: List<Closure> }
 
 // Whether the board has this closure, or begins after its last night.
 spec fn Board.has_or_is_after(self, closure: Closure) -> Bool {
-  @closures.has(closure) or closure.is_over(@since)
+  @closures.has(closure) or closure.ends_before(@since)
 }
 
 spec fn Board.goes_back_far_enough(self, year: time.Year?) -> Bool {
@@ -39,7 +39,7 @@ fn board_of(park: Park, closures: [Closure], year: time.Year?) -> Board {
 
   this_year = days.date(park.today).year
   since = time.Date { year: min(this_year, year else this_year), month: 1, day: 1 }.day_number()
-  current = closures.filter(closure => not closure.is_over(since))
+  current = closures.filter(closure => not closure.ends_before(since))
   Board { park, since, closures: current.sorted_by(closure => closure.terms().first) }
 }
 

@@ -9,7 +9,7 @@ import ../share/days { Day, day_of }
 import ../share/gaps
 import ./account { signed_in }
 import ./calendar
-import ./fixtures { staffed_park, TestPark }
+import ./fixtures { seen_by, staffed_park, TestPark }
 import ./main { play }
 import ./plans
 import ./publishing
@@ -27,10 +27,17 @@ type Deed = add | change | cancel | restore | publish | take_down | let_a_day_pa
 // Where a step's dates begin. Those that are new begin yesterday, today or in the next few days.
 type Start = new(Few) | as_planned | as_published
 
-// `pick` chooses one of the latest closures.
+// `pick` chooses one of the latest closures. The site's name also serves as a reason.
 data Step { deed: Deed, site: Site, pick: Few, start: Start, extra: Few, is_warned: Bool }
 
-data Row { id: Text, site: Site, planned: Terms?, published: Terms? }
+// `rested` has each night that has passed and that visitors were shown, with the last reason shown.
+data Row {
+  id: Text,
+  site: Site,
+  planned: Terms?,
+  published: Terms?,
+  rested: Map<Day, Text> = Map(),
+}
 
 fn covers(version: Terms?, day: Day) -> Bool {
   version is some(terms) and terms.first <= days.date(day) <= terms.last
@@ -97,8 +104,37 @@ fn expected(step: Step, row: Row, terms: Terms, others: [Row], today: Day) -> Ro
   }
 }
 
-fn Row.closure(self, park: TestPark) -> Closure {
-  Closure { id: @id, camp_id: park.id(@site.label), planned: @planned, published: @published }
+fn Row.note_rest(edit self, today: Day) {
+  terms = @published else return
+  for night in nights_in(terms).filter(it => it < today) { @rested[night] = terms.reason }
+}
+
+// What a calendar has of a closure, with its kept nights one by one.
+data Listing {
+  id: Text,
+  camp_id: Text,
+  planned: Terms?,
+  published: Terms?,
+  kept: List<(Day, Text)>,
+}
+
+fn Row.listing(self, park: TestPark) -> Listing {
+  nights = @rested.keys().filter(night => not covers(@published, night)).sorted()
+  Listing {
+    id: @id,
+    camp_id: park.id(@site.label),
+    planned: @planned,
+    published: @published,
+    kept: nights.map(night => (night, copy @rested[night])),
+  }
+}
+
+fn listings(closures: [Closure]) -> List<Listing> {
+  closures.sorted_by(it => it.id[..]).map(closure => {
+    Closure { id, camp_id, planned, published, kept } = closure
+    nights = kept.flat_map(run => nights_in(run).map(night => (night, Text(run.reason))))
+    Listing { id, camp_id, planned, published, kept: nights.sorted() }
+  })
 }
 
 // Every gap that Crest could have, on every day.
@@ -119,7 +155,7 @@ fn send(park: TestPark, ranger: TestClient, step: Step, row: Row, terms: Terms) 
     return ranger.send(Server.plans.add(park.id(row.site.label), warned_of, terms))
   }
 
-  saved = row.closure(park)
+  saved = seen_by(ranger, row.id)
   seen = Seen.of(saved)
   match step.deed {
     :change =>
@@ -136,12 +172,12 @@ fn send(park: TestPark, ranger: TestClient, step: Step, row: Row, terms: Terms) 
 
 fn check_calendars(park: TestPark, rows: [Row], today: Day) {
   in_order = rows.sorted_by(row => row.id[..])
-  expect park.officer.send(Server.calendar.staff_board(none)).closures.sorted_by(it => it.id[..])
-    == in_order.map(row => row.closure(park))
-  expect anonymous().send(Server.calendar.board(none, false)).closures.sorted_by(it => it.id[..])
+  expect listings(park.officer.send(Server.calendar.staff_board(none)).closures)
+    == in_order.map(row => row.listing(park))
+  expect listings(anonymous().send(Server.calendar.board(none, false)).closures)
     == in_order
-      .filter(row => row.published is not none)
-      .map(row => Row { ..row, planned: row.published }.closure(park))
+      .filter(row => row.published is not none or row.rested.size > 0)
+      .map(row => Row { ..row, planned: row.published }.listing(park))
   expect park.officer.send(Server.publishing.waiting()).sorted()
     == in_order
       .filter(row => row.planned != row.published and not row.is_over(today))
@@ -155,7 +191,7 @@ fn Step.terms(self, row: Row, today: Day) -> Terms {
     :as_published => row.published?.first.day_number() else today
   }
 
-  terms_of(first, max(first, today - 1) + @extra)
+  Terms { ..terms_of(first, max(first, today - 1) + @extra), reason: @site.label }
 }
 
 fn check_steps(steps: [Step]) {
@@ -165,6 +201,7 @@ fn check_steps(steps: [Step]) {
     if step.deed is :let_a_day_pass {
       wait(24h)
       today += 1
+      for edit row in rows { row.note_rest(today) }
 
       // A run can outlast a session.
       (park.officer, ann, bo) = (signed_in("admin"), signed_in("ann"), signed_in("bo"))
@@ -184,7 +221,11 @@ fn check_steps(steps: [Step]) {
     if expected(step, row, terms, others, today) is some(next) {
       id = send(park, ranger, step, row, terms)
       rows = others
-      if next.planned is not none or next.published is not none { rows.push(Row { ..next, id }) }
+      if next.planned is not none or next.published is not none or next.rested.size > 0 {
+        rows.push(Row { ..next, id })
+      }
+
+      for edit each_row in rows { each_row.note_rest(today) }
     } else {
       expect send(park, ranger, step, row, terms) fails e and e.kind is :invalid
     }

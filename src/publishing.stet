@@ -3,6 +3,7 @@ import calls { Seen }
 import server/backend { Now, Staff, Tx, User }
 import ../share/closure { Closure }
 import ../share/conflicts { Conflict }
+import ../share/event { Event }
 import ./access
 import ./history
 import ./plans
@@ -26,20 +27,20 @@ export mutation publish(
   warned_of: List<Conflict>,
 ) {
   saved = closure_to_decide(db, staff, tx, seen)
-  terms = saved.planned else return remove_notice(edit db, edit tx, saved)
+  terms = saved.planned else return end_notice(edit db, edit tx, saved, :cancellation_published)
   db.save_notice(tx.now, saved.id, saved.camp_id, terms, warned_of)
   history.note(edit db, edit tx, saved.id, saved.camp_id, :published(terms))
 }
 
-// Hides a closure from visitors again. Its plan stays, for the district to change or cancel.
+// Hides a closure's nights from tonight on. Its plan stays, for the district to change or cancel.
 export mutation take_down(staff: Staff, edit db: State, edit tx: Tx, seen: Seen<Closure>) {
   saved = closure_to_decide(db, staff, tx, seen)
-  if saved.published is not none { remove_notice(edit db, edit tx, saved) }
+  if saved.published is not none { end_notice(edit db, edit tx, saved, :taken_down) }
 }
 
-fn remove_notice(edit db: State, edit tx: Tx, saved: Closure) {
-  db.remove_notice(saved.id)
-  history.note(edit db, edit tx, saved.id, saved.camp_id, :taken_down)
+fn end_notice(edit db: State, edit tx: Tx, saved: Closure, event: Event) {
+  db.end_notice(tx.now, saved.id)
+  history.note(edit db, edit tx, saved.id, saved.camp_id, event)
 }
 
 fn closure_to_decide(db: State, staff: Staff, tx: Tx, seen: Seen<Closure>) -> Closure {

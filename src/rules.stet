@@ -3,7 +3,7 @@
 import server/private_rows { Private }
 import ../share/closure { Terms }
 import ../share/days { Day }
-import ./state { Camp, Entry, Plan, Posting, State }
+import ./state { Camp, Entry, Notice, Plan, Posting, State }
 
 pub fn keeps_park(before: State, after: State) -> Bool {
   after.settings == before.settings
@@ -35,14 +35,55 @@ pub fn stays_with_camp(before: State, after: State) -> Bool {
   })
 }
 
+// Whether visitors still see each night that had passed while it was published.
+pub fn keeps_past_nights(before: State, after: State, now: Moment) -> Bool {
+  after.notices.all_changes(before.notices, (_, old_notice, new_notice) => {
+    earlier = old_notice else return true
+    still_shows(earlier, new_notice, before.today(now))
+  })
+}
+
+fn still_shows(earlier: Notice, later: Notice?, today: Day) -> Bool {
+  if not earlier.kept.all(run => run.span().days().all(day => shows(later, day))) { return false }
+  terms = earlier.terms else return true
+  terms.span().days().all(day => day >= today or shows(later, day))
+}
+
+fn shows(row: Notice?, day: Day) -> Bool {
+  notice = row else return false
+  notice.terms?.span().has(day) == true or notice.kept.any(run => run.span().has(day))
+}
+
+// Whether each run of kept nights is part of what visitors saw at that camp, with the same reason.
+pub fn keeps_only_past_nights(before: State, after: State, now: Moment) -> Bool {
+  after.notices.all_changes(before.notices, (_, old_notice, new_notice) => {
+    later = new_notice else return true
+    earlier = old_notice else return later.kept.is_empty()
+    today = before.today(now)
+    later.camp_id == earlier.camp_id and later.kept.all(run => has_passed(run, earlier, today))
+  })
+}
+
+fn has_passed(run: Terms, notice: Notice, today: Day) -> Bool {
+  (notice.terms is some(terms) and is_within(run, terms) and run.span().last < today)
+    or notice.kept.any(whole => is_within(run, whole))
+}
+
+fn is_within(part: Terms, whole: Terms) -> Bool {
+  part.reason == whole.reason
+    and whole.span().has(part.span().first)
+    and whole.span().has(part.span().last)
+}
+
 // Only `State.rules` may look inside a private row, so the functions below are handed `open`.
 
 pub fn publishes_plans(before: State, after: State, open: fn(Private<Plan>) -> Plan) -> Bool {
   after.notices.all_changes(before.notices, (id, _, new_notice) => {
     notice = new_notice else return true
+    terms = notice.terms else return true
     before.plans.get(id) is some(plan)
       and plan.owner == notice.camp_id
-      and open(plan).terms == notice.terms
+      and open(plan).terms == terms
   })
 }
 
@@ -97,7 +138,7 @@ fn was_over(before: State, id: Str, now: Moment, open: fn(Private<Plan>) -> Plan
   today = before.today(now)
   if before.plans.get(id) is some(plan) and open(plan).terms.span().last >= today { return false }
   if before.notices.get(id) is some(notice) {
-    notice.terms.span().last < today
+    not (notice.terms is some(terms) and terms.span().last >= today)
   } else {
     before.plans.has(id)
   }

@@ -67,17 +67,35 @@ pub fn State.save_notice(
   spec rest = access.published_closures(old self).filter(other => other.id != id)
   claim if succeeds { warns_of_all(warned_of, park, rest, camp_id, terms.span()) }
   claim if warned_of == conflicts.caused_by(park, rest, camp_id, terms.span()) {
-    succeeds and @notices.row(id) == Notice { camp_id, terms }
+    succeeds
+      and @notices.row(id) is some(notice)
+      and notice.camp_id == camp_id
+      and notice.terms == terms
   }
 
   others = access.published_closures(self).filter(other => other.id != id)
   @check_was_warned(now, others, camp_id, terms, warned_of)
-  @notices.put(id, Notice { camp_id, terms })
+  var kept = List<Terms>()
+  if @notices.get(id) is some(earlier) {
+    if earlier.camp_id != camp_id { panic("a closure has left its camp") }
+    kept = nights_to_keep(earlier.kept, earlier.terms, terms, @today(now))
+  }
+
+  @notices.put(id, Notice { camp_id, terms, kept })
 }
 
 // These two only reopen a camp, which never makes a trail unusable.
 pub fn State.remove_plan(edit self, id: Str) { @plans.remove(id) }
-pub fn State.remove_notice(edit self, id: Str) { @notices.remove(id) }
+
+pub fn State.end_notice(edit self, now: Moment, id: Str) {
+  earlier = @notices.get(id) else return
+  kept = nights_to_keep(earlier.kept, earlier.terms, none, @today(now))
+  if kept.is_empty() {
+    @notices.remove(id)
+  } else {
+    @notices.put(id, Notice { ..earlier, terms: none, kept })
+  }
+}
 
 // Someone else may have planned or published a closure since the caller's page was drawn.
 fn State.check_was_warned(

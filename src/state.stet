@@ -10,7 +10,7 @@ import server/members
 import server/private_rows { Private, read_as }
 import server/saved_state
 import server/store
-import ../share/closure { Closure, Terms }
+import ../share/closure { Closure, nights_to_keep, Terms }
 import ../share/conflicts { Conflict, warns_of_all }
 import ../share/days { Day }
 import ../share/event { Event }
@@ -59,8 +59,11 @@ pub PlanIndexes is store.Indexes<Text, Private<Plan>> {
   fn add_keys(edit self, _id: Text, plan: Private<Plan>) { @camp.add(plan.owner) }
 }
 
-// A closure as an officer has published it.
-pub data Notice { camp_id: Text, terms: Terms }
+// What visitors see of a closure: the terms that are published now, and the nights that are `kept`
+// from earlier ones.
+pub data Notice { camp_id: Text, terms: Terms?, kept: List<Terms> = [] }
+  where terms is not none or not kept.is_empty()
+
 pub data NoticeIndexes { camp: store.Index<Text> }
 
 pub NoticeIndexes is store.Indexes<Text, Notice> {
@@ -172,6 +175,16 @@ pub State is saved_state.Stored {
     is_same_camp = rules.stays_with_camp(before, after)
     kept_is_same_camp = tx.keeps_rule("a closure stays with its camp", is_same_camp)
     proved require kept_is_same_camp
+
+    is_still_closed = rules.keeps_past_nights(before, after, tx.now)
+    kept_is_still_closed =
+      tx.keeps_rule("a published night that has passed stays closed", is_still_closed)
+    proved require kept_is_still_closed
+
+    was_published = rules.keeps_only_past_nights(before, after, tx.now)
+    kept_was_published =
+      tx.keeps_rule("a night is kept only as it was published, once it has passed", was_published)
+    proved require kept_was_published
 
     is_honest =
       rules.keeps_history(before, after, tx.user_id, row => inside(row, read_as(row.owner)))

@@ -21,11 +21,12 @@ fn sample_state() -> State {
   sample.notices.insert("moved", Notice { camp_id: "lake", terms: terms_of(1, 2) })
   sample.notices.insert("canceled", Notice { camp_id: "lake", terms: terms_of(70, 80) })
 
-  // These are over, but for the last, which ends tonight.
+  // These are over, but for the one that ends tonight.
   sample.plans.insert("old plan", lake_plan(3, 4))
   sample.notices.insert("old notice", Notice { camp_id: "lake", terms: terms_of(5, 11) })
   sample.plans.insert("ending", lake_plan(6, 7))
   sample.notices.insert("ending", Notice { camp_id: "lake", terms: terms_of(6, 12) })
+  sample.notices.insert("rested", ended(terms_of(1, 3)))
   sample.history.insert(("begun", "1"), entry_by("ann"))
 
   // Each of these camps has one thing that depends on it.
@@ -42,6 +43,8 @@ fn sample_state() -> State {
 fn entry_by(author_id: Str) -> Private<Entry> {
   Private("lake", Entry { author_id, at: Moment.epoch(), event: :commented("Hello") })
 }
+
+fn ended(kept: Terms) -> Notice { Notice { camp_id: "lake", terms: none, kept: [kept] } }
 
 // These tests are on day 12.
 fn lake_plan(first: Day, last: Day) -> Private<Plan> {
@@ -130,9 +133,31 @@ test "a closure that's over isn't changed, canceled, published or taken down" {
 }
 
 test "a closure isn't over while either its plan or its notice has a night to come" {
-  id = each("ending", "moved")
+  (id, passed) = each(("ending", terms_of(6, 11)), ("moved", terms_of(1, 2)))
   expect broken_rule("ann", db => db.plans.remove(id)) == ""
-  expect broken_rule("olive", db => db.notices.remove(id)) == ""
+  expect broken_rule("olive", db => db.notices.put(id, ended(passed))) == ""
+}
+
+test "a published night that has passed stays closed" {
+  expect broken_rule("olive", db => db.notices.remove("canceled")) == ""
+  expect broken_rule("olive", db => db.notices.remove(each("ending", "moved")))
+    .contains("stays closed")
+  fewer = each(terms_of(7, 11), terms_of(6, 10))
+  expect broken_rule("olive", db => db.notices.put("ending", ended(fewer))).contains("stays closed")
+}
+
+test "a night is kept only as it was published, once it has passed" {
+  wrong = each(
+    ended(terms_of(5, 11)),
+    ended(terms_of(6, 12)),
+    ended(Terms { ..terms_of(6, 11), reason: "Bears" }),
+    Notice { ..ended(terms_of(6, 11)), camp_id: "pond" },
+  )
+  expect broken_rule("olive", db => db.notices.put("ending", wrong)).contains("kept only as")
+}
+
+test "a closure that has only kept nights is over" {
+  expect broken_rule("ann", db => db.plans.put("rested", lake_plan(30, 40))).contains("that's over")
 }
 
 test "a closure stays with its camp" {

@@ -12,6 +12,7 @@ fn deed(event: Event) -> Text {
     :restored(terms) => "went back to {terms.span().text()}"
     :published(terms) => "published {terms.span().text()}"
     :taken_down => "took it down"
+    :cancellation_published => "published the cancellation"
     :commented(_) => "wrote"
   }
 }
