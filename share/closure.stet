@@ -58,6 +58,11 @@ pub fn Closure.parts(self) -> List<Closure> {
   parts
 }
 
+// A closure's parts share its id, so this tells them apart.
+pub fn Closure.part_key(self) -> Text {
+  if @kept.first() is some(run) { "{@id} {run.first}" } else { @id }
+}
+
 // The plan, and then what's published if that's different.
 pub fn Closure.versions(self) -> List<Terms> {
   var versions: List<Terms> = [@terms()]

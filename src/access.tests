@@ -1,6 +1,6 @@
 import calls { Edit, Seen }
 import server/access_test { Customer }
-import server/scenarios { anonymous, TestClient }
+import server/scenarios { anonymous, TestClient, wait }
 import server/two_worlds
 import ../share/closure { Closure }
 import ../share/conflicts { Conflict }
@@ -95,11 +95,13 @@ test "a visitor can't tell that a closure is being canceled, or that a change wa
 test "a visitor can't tell a closure that was taken down, and is still planned, from one that's gone"
     with scenarios {
   set_time_limit(5m)
+  first_night = each("07-01", "03-01")  // With the second, it keeps a night.
   two_worlds.run(play, worlds => {
     (park, ann, _) = staffed_park()
     outsiders: List<TestClient> = [joined("cy"), anonymous()]
-    id = park.plan(ann, "Aspen", nights("07-01", "07-10"))
+    id = park.plan(ann, "Aspen", nights(first_night, "07-10"))
     park.publish(id)
+    wait(24h)
     public = seen_by(ann, id)
     _ = worlds.secretly_either(
       owner: park.officer,

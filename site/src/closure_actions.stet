@@ -1,25 +1,37 @@
 // The buttons that change a closure. Each passes the closure as it was shown, so it's refused if
 // someone else has changed it since.
 import calls
+import locale
 import router
 import widgets/dialog
 import widgets/toasts
-import ../../share/closure { Closure }
+import ../../share/closure { Closure, nights_to_keep }
 import ../../share/conflicts { Conflict }
 import ../../share/park { Park }
 import ../../src/plans
 import ../../src/publishing
 import ./assessment { accepts, trail_names }
 
+// Says which nights would stay if this closure were ended today, if any would.
+fn what_stays(park: Park, closure: Closure) -> Text? {
+  kept = nights_to_keep(closure.kept, closure.published, none, park.today)
+  if kept.is_empty() { return none }
+  dates = kept.sorted_by(run => run.first).map(run => run.span().text())
+  "The nights already rested will stay closed: {locale.list(dates)}."
+}
+
+const none_passed = "None of its published nights has passed yet."
+
 pub view RangerActions(park: Park, closures: [Closure], closure: Closure) {
   live decision = calls.deciding_on(closure)
 
   fn cancel() {
     is_published = closure.published is not none
+    stays = what_stays(park, closure)
     detail = if is_published {
-      "Visitors will see it until the permit office publishes the cancellation."
+      "{stays else none_passed} Visitors will see it until the permit office publishes the cancellation, and any of its nights that pass by then will stay closed."
     } else {
-      "Its history and comments will go too."
+      stays else "Its history and comments will go too."
     }
 
     if not await dialog.confirm(
@@ -33,7 +45,7 @@ pub view RangerActions(park: Park, closures: [Closure], closure: Closure) {
     }
 
     await Server.plans.cancel(@decision.seen)
-    if not is_published { router.replace("/") }
+    if not is_published and stays is none { router.replace("/") }
   }
 
   fn restore() {
@@ -60,7 +72,7 @@ pub fn gaps_if_published(park: Park, closures: [Closure], closure: Closure) -> L
   conflicts.caused_by(park, others, closure.camp_id, terms.span())
 }
 
-// `on.gone` says that a cancellation was published, so the closure no longer exists.
+// `on.gone` says that a cancellation was published, and nothing is left of the closure.
 pub view PublishButton(park: Park, closure: Closure, caused: [Conflict], on.gone) {
   live decision = calls.deciding_on(closure)
   live name = park.camp(closure.camp_id).name
@@ -68,6 +80,7 @@ pub view PublishButton(park: Park, closure: Closure, caused: [Conflict], on.gone
 
   fn publish() {
     (shown, is_reopening, camp_name) = (copy caused, closure.planned is none, copy @name)
+    stays = what_stays(park, closure)
     question = "Publish a closure that makes {trail_names(park, shown)} unusable?"
     if not shown.is_empty()
         and not await dialog.confirm(question, accept: "Publish anyway", decline: "Go back") {
@@ -76,14 +89,16 @@ pub view PublishButton(park: Park, closure: Closure, caused: [Conflict], on.gone
 
     await Server.publishing.publish(@decision.seen, shown)
     toasts.show(
-      if is_reopening {
+      if is_reopening and stays is some(rested) {
+        "That closure of {camp_name} is over. {rested}"
+      } else if is_reopening {
         "Visitors no longer see that closure of {camp_name}."
       } else {
         "Visitors now see that closure of {camp_name}."
       },
       kind: :success,
     )
-    if is_reopening { await on.gone() }
+    if is_reopening and stays is none { await on.gone() }
   }
 
   <button
@@ -95,13 +110,15 @@ pub view PublishButton(park: Park, closure: Closure, caused: [Conflict], on.gone
   </button>
 }
 
-pub view TakeDownButton(closure: Closure) {
+pub view TakeDownButton(park: Park, closure: Closure) {
   live decision = calls.deciding_on(closure)
 
   <button
     class="ghost danger"
     on.click={
-      detail = "Visitors will see the camp as open. The district's plan will stay."
+      stays = what_stays(park, closure) else none_passed
+      detail =
+        "{stays} Visitors will see the camp as open from tonight. The district's plan will stay."
       if await dialog.confirm(
         "Take this closure down?",
         detail: detail,

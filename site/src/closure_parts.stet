@@ -27,13 +27,20 @@ pub view GapDetails(park: Park, closures: [Closure], conflict: Conflict, is_staf
   <ul class="closure-lines" aria-label="Closures responsible">
     for id in conflict.closure_ids {
       closure = closures.first_where(it => it.id == id) else continue
-      <ClosureLine park={park} closure={closure} during={conflict.span} is_staff={is_staff}/>
+      <ClosureLines park={park} closure={closure} during={conflict.span} is_staff={is_staff}/>
     }
   </ul>
 }
 
+// This has a line for each of the closure's parts that falls `during` these days.
+pub view ClosureLines(park: Park, closure: Closure, during: Span, is_staff: Bool) {
+  for part in closure.parts() if part.touches(during) key part.part_key() {
+    <ClosureLine park={park} closure={part} during={during} is_staff={is_staff}/>
+  }
+}
+
 // If a change is waiting to be published, this shows whichever versions fall `during` these days.
-pub view ClosureLine(park: Park, closure: Closure, during: Span, is_staff: Bool) {
+view ClosureLine(park: Park, closure: Closure, during: Span, is_staff: Bool) {
   live camp = park.camp(closure.camp_id)
   live versions = closure.versions()
     .filter(terms => terms.span().overlaps(during))

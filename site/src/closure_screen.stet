@@ -34,7 +34,9 @@ view ClosureScreen(id: Text) at "/closures/{id}" in Shell {
         <RangerActions park={@board.park} closures={@board.closures} closure={@closure}/>
       }
       if @me?.is_officer == true and not @is_over {
-        if @closure.status() is :published | :changed { <TakeDownButton closure={@closure}/> }
+        if @closure.status() is :published | :changed {
+          <TakeDownButton park={@board.park} closure={@closure}/>
+        }
         if @closure.status() is not :published {
           caused = gaps_if_published(@board.park, @board.closures, @closure)
           <PublishButton
@@ -70,12 +72,21 @@ view ClosureScreen(id: Text) at "/closures/{id}" in Shell {
 
 pub view Versions(closure: Closure) {
   <div class="versions">
-    <Version title="The district plans" terms={closure.planned} otherwise="No closure"/>
-    <Version title="Visitors see" terms={closure.published} otherwise="Nothing"/>
+    for run in closure.kept.sorted_by(it => it.first) key run.first {
+      <Version title="Already rested" terms={run}/>
+    }
+    if closure.status() is not :over {
+      <Version title="The district plans" terms={closure.planned} otherwise="No closure"/>
+      <Version
+        title="Visitors see"
+        terms={closure.published}
+        otherwise={if closure.kept.is_empty() { "Nothing" } else { "Just the rested nights" }}
+      />
+    }
   </div>
 }
 
-view Version(title: Str, terms: Terms?, otherwise: Str) {
+view Version(title: Str, terms: Terms?, otherwise: Str = "") {
   <dl>
     <dt>{title}</dt>
     if terms is some(shown) {

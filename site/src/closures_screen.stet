@@ -14,6 +14,7 @@ import ./layout { Shell }
 
 data Row {
   id: Text,
+  part_key: Text,
   camp: Text,
   district: Text,
   first: time.Date,
@@ -30,13 +31,17 @@ fn row_of(park: Park, found: [Conflict], closure: Closure) -> Row {
   (camp, terms) = (park.camp(closure.camp_id), closure.terms())
   Row {
     id: closure.id,
+    part_key: closure.part_key(),
     camp: camp.name,
     district: park.district_name(camp.district_id),
     first: terms.first,
     nights: terms.span().nights(),
     dates: terms.span().text(),
     reason: terms.reason,
-    breaks: trail_names(park, found.filter(conflict => conflict.closure_ids.has(closure.id))),
+    breaks: trail_names(
+      park,
+      found.filter(it => it.closure_ids.has(closure.id) and closure.touches(it.span)),
+    ),
     status: closure.status(),
   }
 }
@@ -67,9 +72,11 @@ view ClosuresScreen(edit past: Bool = false) at "/closures" in Shell {
   live from = if @past { @board.since } else { @board.park.today }
   live found = conflicts.in_park(@board.park, @board.closures, @from)
   live rows = @board.closures
-    .filter(closure => not closure.is_over(@from))
+    .flat_map(closure => closure.parts())
+    .filter(closure => not closure.ends_before(@from))
     .map(closure => row_of(@board.park, @found, closure))
-  live table = data_table.table(@rows, row => row.id, columns_for(@is_staff), default_sort: "first")
+  live table =
+    data_table.table(@rows, row => row.part_key, columns_for(@is_staff), default_sort: "first")
 
   <title>"Closures"</title>
   <header>

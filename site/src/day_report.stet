@@ -3,7 +3,7 @@ import ../../share/closure { closed_camps, Closure }
 import ../../share/conflicts { Conflict }
 import ../../share/days { Day, Span }
 import ../../share/park { Park, Trail }
-import ./closure_parts { ClosureLine, GapDetails }
+import ./closure_parts { ClosureLines, GapDetails }
 import ./route_diagram { RouteDiagram }
 
 pub view DayReport(
@@ -46,7 +46,7 @@ pub view ClosedCamps(park: Park, closures: [Closure], day: Day, is_staff: Bool) 
   if @current.is_empty() { <p class="muted">"Every camp is open."</p> }
   <ul class="closure-lines" aria-label="Closed camps">
     for closure in @current {
-      <ClosureLine
+      <ClosureLines
         park={park}
         closure={closure}
         during={Span { first: day, last: day }}

@@ -157,7 +157,8 @@ view CampLine(camp: Camp, closures: [Closure], conflicts: [Conflict], month: Spa
   <div class="line">
     <span class="label">{camp.name}</span>
     <div class="track bars">
-      for closure in closures if closure.camp_id == camp.id {
+      parts = closures.filter(it => it.camp_id == camp.id).flat_map(it => it.parts())
+      for closure in parts key closure.part_key() {
         for i, terms in closure.versions() if terms.span().overlaps(month) key i {
           <Bar
             is_staff={is_staff}
@@ -179,11 +180,14 @@ fn is_blamed(closure: Closure, span: Span, conflicts: [Conflict]) -> Bool {
 
 view Bar(camp: Camp, closure: Closure, terms: Terms, month: Span, is_blamed: Bool, is_staff: Bool) {
   live span = terms.span()
-  live is_published = closure.published == terms
-  live is_dropped = closure.planned != terms
+  live is_kept = closure.status() is :over
+  live is_published = closure.published == terms or @is_kept
+  live is_dropped = closure.planned != terms and not @is_kept
   live column = max(@span.first, month.first) - month.first + 1
   live width = min(@span.last, month.last) - max(@span.first, month.first) + 1
-  live state = if @is_dropped {
+  live state = if @is_kept {
+    "over"
+  } else if @is_dropped {
     "published, but no longer planned"
   } else if @is_published {
     "published"
