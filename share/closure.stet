@@ -101,11 +101,11 @@ pub fn Closure.touches(self, period: Span) -> Bool {
     or @kept.any(run => run.span().overlaps(period))
 }
 
-pub spec fn includes(version: Terms?, day: Day) -> Bool {
+spec fn includes(version: Terms?, day: Day) -> Bool {
   version is some(terms) and terms.first.day_number() <= day <= terms.last.day_number()
 }
 
-pub spec fn has_night(runs: [Terms], day: Day) -> Bool {
+spec fn has_night(runs: [Terms], day: Day) -> Bool {
   any run in runs { run.first.day_number() <= day <= run.last.day_number() }
 }
 

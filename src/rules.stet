@@ -2,7 +2,7 @@
 // They don't call the mutations' own checks, so that a mistake in one of those can't get past both.
 import server/private_rows { Private }
 import ../share/closure { Terms }
-import ../share/days { Day }
+import ../share/days { Day, Span }
 import ./state { Camp, Entry, Notice, Plan, Posting, State }
 
 pub fn keeps_park(before: State, after: State) -> Bool {
@@ -43,13 +43,29 @@ pub fn keeps_past_nights(before: State, after: State, now: Moment) -> Bool {
   })
 }
 
-fn still_shows(earlier: Notice, later: Notice?, today: Day) -> Bool {
-  if not earlier.kept.all(run => run.span().days().all(day => shows(later, day))) { return false }
-  terms = earlier.terms else return true
-  terms.span().days().all(day => day >= today or shows(later, day))
+pub fn still_shows(earlier: Notice, later: Notice?, today: Day) -> Bool {
+  if not earlier.kept.all(run => shows_all(later, run.span())) { return false }
+  span = earlier.terms?.span() else return true
+  shows_all(later, Span { first: span.first, last: min(span.last, today - 1) })
 }
 
-fn shows(row: Notice?, day: Day) -> Bool {
+fn shows_all(row: Notice?, span: Span) -> Bool {
+  claim result == every day: Day {
+    if span.has(day) { shows(row, day) }
+  }
+
+  for night in span.first..=span.last {
+    invariant every day: Day {
+      if span.first <= day < night { shows(row, day) }
+    }
+
+    if not shows(row, night) { return false }
+  }
+
+  true
+}
+
+pub fn shows(row: Notice?, day: Day) -> Bool {
   notice = row else return false
   notice.terms?.span().has(day) == true or notice.kept.any(run => run.span().has(day))
 }
@@ -64,7 +80,7 @@ pub fn keeps_only_past_nights(before: State, after: State, now: Moment) -> Bool 
   })
 }
 
-fn has_passed(run: Terms, notice: Notice, today: Day) -> Bool {
+pub fn has_passed(run: Terms, notice: Notice, today: Day) -> Bool {
   (notice.terms is some(terms) and is_within(run, terms) and run.span().last < today)
     or notice.kept.any(whole => is_within(run, whole))
 }

@@ -75,13 +75,36 @@ pub fn State.save_notice(
 
   others = access.published_closures(self).filter(other => other.id != id)
   @check_was_warned(now, others, camp_id, terms, warned_of)
-  var kept = List<Terms>()
-  if @notices.get(id) is some(earlier) {
-    if earlier.camp_id != camp_id { panic("a closure has left its camp") }
-    kept = nights_to_keep(earlier.kept, earlier.terms, terms, @today(now))
+  earlier = @notices.get(id) else return @notices.put(id, Notice { camp_id, terms })
+  if earlier.camp_id != camp_id { panic("a closure has left its camp") }
+  @notices.put(id, earlier.followed_by(terms, @today(now)) else never)
+}
+
+// The notice once these terms are published instead, or none if that leaves nothing to show.
+fn Notice.followed_by(self, terms: Terms?, today: Day) -> Notice? {
+  claim rules.still_shows(self, result, today)
+  claim if result is some(later) {
+    later.camp_id == @camp_id
+      and identical(later.terms, terms)
+      and every run in later.kept { rules.has_passed(run, self, today) }
+  } else {
+    terms is none
   }
 
-  @notices.put(id, Notice { camp_id, terms, kept })
+  kept = nights_to_keep(@kept, @terms, terms, today)
+  later = if terms is none and kept.is_empty() {
+    none
+  } else {
+    some(Notice { camp_id: @camp_id, terms, kept })
+  }
+
+  prove every day: Day {
+    if @kept.any(run => run.span().has(day)) or (day < today and @terms?.span().has(day) == true) {
+      rules.shows(later, day)
+    }
+  }
+
+  later
 }
 
 // These two only reopen a camp, which never makes a trail unusable.
@@ -89,11 +112,10 @@ pub fn State.remove_plan(edit self, id: Str) { @plans.remove(id) }
 
 pub fn State.end_notice(edit self, now: Moment, id: Str) {
   earlier = @notices.get(id) else return
-  kept = nights_to_keep(earlier.kept, earlier.terms, none, @today(now))
-  if kept.is_empty() {
-    @notices.remove(id)
+  if earlier.followed_by(none, @today(now)) is some(later) {
+    @notices.put(id, later)
   } else {
-    @notices.put(id, Notice { ..earlier, terms: none, kept })
+    @notices.remove(id)
   }
 }
 
