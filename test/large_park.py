@@ -77,11 +77,34 @@ def check_large_park():
     print(f"A refusal and two calendars took {time.monotonic() - started:.2f} s.")
 
 
+def check_shorter_day():
+    """With a shorter day, every one of the closures would break the longest trail."""
+    board = send("calendar/board", as_visitor=False)
+    for closure in board["closures"]:
+        send("publishing/publish", seen=closure, warned_of=[])
+
+    trail = max(board["park"]["trails"], key=lambda it: len(it["route"]["legs"]))
+    change = {"id": trail["id"], "edited": {"was": trail["route"], "now": {**trail["route"], "day_limit": "9.0"}}}
+    dates = [{end: day_number(it["planned"][end]) for end in ("first", "last")} for it in board["closures"]]
+    too_few = [span for span in dates if span != dates[-1]]
+
+    started = time.monotonic()
+    status, refusal = call("trails/change", **change, warned={"dates": dates, "for_visitors": too_few})
+    assert status == 400 and "The longest trail allowed unusable" in refusal["message"], refusal
+    send("trails/change", **change, warned={"dates": dates, "for_visitors": dates})
+    print(f"Refusing a shorter day and then saving it took {time.monotonic() - started:.2f} s.")
+
+
+def day_number(date):
+    return (datetime.date.fromisoformat(date) - datetime.date(1970, 1, 1)).days
+
+
 settings = {"ADMIN_EMAIL": "admin@example.com", "ADMIN_PASSWORD": "a-long-password", "DATA": "data"}
 server = subprocess.Popen([os.environ["PROGRAM"]], env={**os.environ, **settings}, stderr=subprocess.DEVNULL)
 try:
     wait_for_server()
     check_large_park()
+    check_shorter_day()
 finally:
     server.terminate()
     server.wait()
