@@ -55,10 +55,6 @@ fn shows_all(row: Notice?, span: Span) -> Bool {
   }
 
   for night in span.first..=span.last {
-    invariant every day: Day {
-      if span.first <= day < night { shows(row, day) }
-    }
-
     if not shows(row, night) { return false }
   }
 
