@@ -40,6 +40,7 @@ Each has been decided for now, as it says.
 - When the officer publishes a cancellation or a change, or takes a closure down, its published nights before today stay closed on both calendars. Tonight hasn't passed.
 - Those that the new published dates don't cover are kept as a closure that's over, with the reason that was published. Nobody can change them, and they aren't waiting to be published. If the closure is later published for those nights again, they're listed once, with its new dates and reason.
 - The question before canceling or taking down says which nights will stay. A closure that has never had a published night pass goes entirely when it's canceled.
+- Past gaps are worked out from each trail as it's saved now.
 - A plan that's published late is published whole, with any nights that have passed.
 - A closure's warning is about the nights from today on, and the gaps that its own camp is inside.
 - A trail's warning has each date from today on when it would be unusable and isn't now, on the staff's calendar or on the visitors'. It shows each gap and the closures responsible, and says which dates visitors will see. A change that adds no such date asks nothing, even if it widens a gap.

@@ -1,6 +1,6 @@
 # Resting the Campsites
 
-A park's closure calendar. District rangers plan when to rest their own backcountry camps, and see date by date where their separate closures together leave a long trail with a gap that's more than a day's walk. The app names the closures responsible, and offers the nearest dates that keep every trail usable. The permit officer enters the trails and publishes closures. Visitors need no account, and see only what's published.
+A park's closure calendar. District rangers plan when to rest their own backcountry camps, and see date by date where their separate closures together leave a long trail with a gap that's more than a day's walk. The app names the closures responsible, and offers the nearest dates that keep every trail usable. The permit officer enters the trails and publishes closures, and is warned before either makes a trail unusable. A camp that's reopened early keeps the nights that it has already rested. Visitors need no account, and see only what's published.
 
 ## Starting it
     ADMIN_EMAIL=you@example.com ADMIN_PASSWORD=a-long-password stet run --watch
@@ -24,29 +24,31 @@ NOTES.md has the rules, and the questions that the spec left open.
 - The dates that are offered are as long as those that were wanted, lie between today and five years on, avoid the camp's other plans, and keep every trail usable on each night. The search finds the nearest on each side, puts the nearer first, and gives a tie to the later. The other kind of offer is proved in the same way, to leave this camp inside no gap.
 - When the planner says that a trail can't do without a camp, no dates would keep that trail usable.
 
-**Proved, for every call that the server has or is given later** (rules 3, 5, 6, 9, 10 and 12). These are also checked as each change is saved.
+**Proved, for every call that the server has or is given later** (rules 3, 5, 6, 9, 10, 12 and 15). These are also checked as each change is saved.
 - No call changes a plan unless its caller is posted to that camp's district, and a closure stays with its camp.
 - Only an officer's call changes the park, its trails, the postings, someone else's name or what's published. What's published is exactly what the district planned.
 - A camp has no two plans for one night, and a plan has a night that has passed only if that closure already had it. A closure that's over isn't changed, canceled, published or taken down.
+- No call takes a published night that has passed out of what visitors see of its closure. A night is kept only if it was published and has passed, and it's kept at the same camp, with the reason that was published.
 - No district or camp is removed while it's in use.
 
-**Proved, about warnings** (rule 8)
-- A plan is saved, or a closure published, only if the warnings that are passed with it cover every gap that its camp would be inside on its nights, from today on. Only src/saving.stet can write those tables, so a new mutation that goes around it doesn't compile.
+**Proved, about warnings** (rules 8 and 14)
+- A plan is saved, or a closure published, only if the warnings that are passed with it cover every gap that its camp would be inside on its nights, from today on.
 - The warnings that the page works out have all of those gaps and no others. If nothing has changed since, they pass that check.
-- No screen passes warnings to the server unless the person has said yes to a question. What that question says is only tested, and so is that each mutation hands on its caller's warnings.
+- A trail passes its check just when the dates that are passed with it cover every date, from today on, when it would be unusable and isn't now. That holds for the staff's calendar and for the visitors', each by itself. Given a calendar's closures, the trail's warning has every gap on those dates and no others, with the closures responsible.
+- Only src/saving.stet can write plans, notices and trails, so a new mutation that goes around those checks doesn't compile.
+- No screen passes warnings to the server unless its question has been answered yes. What that question says is only tested, as are the buttons of a trail's question, and that each mutation hands on its caller's warnings.
 
 **Proved, about who sees what** (rule 4). An outsider is a visitor, or an account that has no district and isn't an officer's.
-- An outsider's calendar has every published closure that hadn't ended before its first day, with its published dates and reason, and nothing else. That day is no later than today, or than the start of the year that's asked for. The staff's has every such closure, as planned and as published. Both have every trail as it's saved.
+- An outsider's calendar has every published closure that hadn't ended before its first day, with its published dates and reason and its kept nights, and nothing else. That day is no later than today, or than the start of the year that's asked for. The staff's has every such closure, as planned and as published, with its kept nights. Both have every trail as it's saved.
 - Plans, comments, histories and other people's names and postings make no difference to what an outsider gets from the calendar, the park or their own account, or to how they're refused by the calls on closures. That covers just the calls that src/privacy.stet lists.
 - An export can only open a plan or a comment for an officer, or for someone who has a district.
 
 **Where the proofs stop**
 - They take Stet's word for the store, for who is signed in and for how a page runs. They say nothing of a call that panics, or of how long one takes.
 - They take each trail's distances as they're saved. That the editor keeps them right when a camp is added or taken out is only tested, and so is that it never combines two officers' routes (rule 13).
-- A change to a trail can leave a gap with no warning, and a closure that isn't over can lose the nights that it has already run. NOTES.md asks the owner about both.
 - The rules are proved of each change, and not of rows that an earlier release saved. A new release tests those only for rules 11 and 12.
 - Rule 12 finds what's in use by the tables' indexes. That each row is given the right keys is only tested.
-- Which date is today, in the park's time zone, is only tested.
+- Which date is today, in the park's time zone, is only tested. A change of zone can make last night tonight again, which NOTES.md asks the owner about.
 
 **Checked on every change,** but not proved
 - A closure's history isn't rewritten, or added to in someone else's name.
@@ -55,18 +57,20 @@ NOTES.md has the rules, and the questions that the spec left open.
 **Only tested**
 - That each gap is listed once, in as few runs of days as can be, with its closures in the trail's order. That's compared with a walker who is simulated day by day.
 - That each call on a closure is accepted when it should be, and saves what was asked for. That's compared with a plain list, and tried with two calls at once in several hundred orders.
+- That no night of a closure is listed twice for visitors.
 - That no other reply tells an outsider of a plan, a comment, an unpublished change or cancellation, or a closure that was taken down. An id does show when its row was made, so a visitor could tell when a published closure was first planned.
 - What the page draws, and that each screen hands the right closures to the proved code.
 - Lost replies and restarts.
 - A park with 200 camps and 1,000 closures, on the server and in the code that works out warnings. No test draws the page at that size.
 
 ## The code
-- share/ has the reckoning that the page and the server both use. Start with gaps.stet, and then conflicts.stet and nearest.stet. rule_book.stet has the terms that their claims use.
-- src/ is the server. state.stet has the data and lists its rules, saving.stet writes the closures, and access.stet says who may see and do what.
+- share/ has the reckoning that the page and the server both use. Start with gaps.stet, and then conflicts.stet, nearest.stet and trail_warning.stet. rule_book.stet has the terms that their claims use.
+- src/ is the server. state.stet has the data and lists its rules, saving.stet writes the closures and trails, and access.stet says who may see and do what.
 - site/ is the page, which starts in site/src/app.stet.
 - The .tests files are the tests, and src/fixtures.tests draws the park that they share.
 
 The page uses Stet's look, data_table, dialog, toasts, menus, tooltips, combobox and icons. It leaves out these:
+- dialog's ready-made question, for a trail's warning and the choice of two routes. It only shows plain text, so those use its AlertDialog.
 - sortable, for a trail's camps. A distance belongs to a pair of neighbors, so dragging a camp would silently make three of them wrong.
 - data_table, for the month. That's a timeline whose bars span columns, with nothing to sort.
 - tabs, for the months. They move one calendar's date, as the date field does, and have no panels of their own.
@@ -78,6 +82,6 @@ Stet's pages are experimental, and `stet doc KNOWN.pages` lists their known bugs
 For a hosting service, run `stet release --verify --target x86_64-linux-gnu` and then `stet deploy docker`, which adds a Dockerfile and out/backup. Ship everything in out/, and give it these settings. `stet doc DEPLOY BACKUPS` has the rest.
 - HOST=0.0.0.0 serves other machines, and PORT is 8080 by default. HOSTS lists the names that people call it by, separated by commas, such as notes.example.com or a router's nas.lan or nas.fritz.box. The server refuses any other, apart from an address or a local name such as localhost.
 - STET_BEHIND_PROXY=https says that a proxy in front of it handles TLS. With no proxy, as on a local network, set it to `none`. Passwords and cookies then travel unencrypted.
-- DATA is the folder that it saves in, which has to be on a disk that lasts. After the first start, set DATA_THERE=1, so that it won't start empty if that disk is missing. Back it up with `out/backup --from FOLDER --to NEW_FOLDER`, and never with cp.
+- DATA is the folder that it saves in, which has to be on a disk that lasts. After the first start, set DATA_THERE=1, so that it won't start empty if that disk is missing. Back it up with `out/backup --from FOLDER --to NEW_FOLDER`, and never with cp. Do that before each upgrade, since an earlier release may refuse what a later one has saved.
 - ADMIN_EMAIL and ADMIN_PASSWORD add a permit officer. Use an address that's yours, since its mail can reset the password. If no officer can sign in, a new address adds another. Any officer can demote or disable the others.
 - SMTP is the mail relay's HOST:PORT, and SMTP_LOGIN is user:password@HOST if it needs a login. MAIL_FROM is the sender's address, and SITE_URL is where a mail's links lead.
