@@ -1,9 +1,7 @@
 # Notes
 
 ## Open questions about the spec
-Each has been decided for now, as it says.
-
-- **Has a night passed if a change of time zone makes it tonight again?** No. Rule 15 goes by the park's date at the time of each change, so that night can be reopened, unless it has already been kept. The alternative is to go by the latest date that the park has ever had.
+There are none.
 
 ## Rules that must always hold
 
@@ -28,12 +26,15 @@ Each has been decided for now, as it says.
 13. A trail's saved camps and distances are always a route that one officer entered.
 14. Nobody makes a trail unusable, from today on, without having been warned.
 15. A night that has passed, and that visitors have been shown as closed, never shows as open again.
+16. Saving a season never makes or widens a gap in any trail.
+17. A season's rests are saved all together, exactly as shown, or not at all.
+18. A camp is left out of a season only if no dates would fit it together with the included camps above it.
 
 ## Other rules that a user would notice
 - Each trail has its own day's limit. A new trail starts with the limit of the one before.
 - A closure that makes a trail unusable can be saved and published, after a warning.
 - A closure covers its first and its last night, and ends within five years of today.
-- "Today" is the date in the park's time zone, which is UTC until the officer sets it.
+- "Today" is the date in the park's time zone, which is UTC until the officer sets it. The park's date at the time of each change decides what has passed. So if a change of zone makes last night tonight again, that night can be reopened, unless it has already been kept.
 - When a published closure is changed or canceled, visitors go on seeing it as it was until the officer publishes that. Meanwhile the staff's calendar counts both the old dates and the new.
 - A closure that has begun can keep its first night, as it was planned or as it's published, if those dates have run ever since. One that's over can't be changed, published or taken down.
 - A ranger can drop a change or a cancellation that hasn't been published, after a warning if the published dates leave a gap. An officer can take a closure down, which leaves its plan.
@@ -57,3 +58,19 @@ Each has been decided for now, as it says.
 - Distances are in tenths of a mile or of a kilometer, as each trail says.
 - Districts, camps and trails each need a name that no other of their kind has.
 - Nobody joins by themselves. A permit officer invites them.
+
+### Planning a season
+- Anyone who is posted to a district can plan a season for its camps, and nobody else can.
+- The camps are listed longest without rest first. Those that have never rested lead, and ties go by name.
+- A camp's last rested night is the last before today that visitors see as closed, with kept nights, however long ago.
+- A season starts today or later, has up to 366 nights, and ends within five years. It has one reason, and one to eight camps, each of which needs from one night to the whole season.
+- A camp's planned nights in a season are those of its plans. Published dates that are no longer planned don't count.
+- The chosen camps' order is their priority. It follows the list, whichever was chosen first, until the ranger changes it.
+- Asking for dates saves nothing. Each included camp gets one unbroken rest of the length asked for, wholly inside the season.
+- A rest shares no night with another plan for its camp. Its camp is never inside a gap, counting the other rests and every closure on the staff's calendar. A gap elsewhere doesn't matter, and existing closures never move.
+- Going down the order, a camp is included if it and the included camps above it can all fit, on any dates. The first included camp starts as early as it can while the rest still fit, then the second, and so on.
+- For a camp that's left out, the ranger is told of a trail that can't be walked without it. If there's none, they're told the longest rest that it could have beside the proposed dates, the earliest if there are several, or that no night is free.
+- The rests are drawn beside the closures on the trails of all the chosen camps, whether or not those were included. The nearest camps come first.
+- Each saved rest is an ordinary unpublished plan, with its own history.
+- Nothing is saved if any rest would by now be inside a gap, overlap another plan for its camp, start before today or lie outside the ranger's district. There's no "Save anyway". Other changes don't stop the save, and nor does the passing of the season's first night, though new dates then need a later one.
+- Once the ranger changes any entry, the proposal is gone, even if they change it back.

@@ -16,7 +16,7 @@ Two officers' changes to a trail's camps or distances are never combined. The se
 `stet test` runs the tests, and `stet prove` the proofs. The tests and `--watch` need Node 22.15 or later.
 
 ## What's proved, and what's only tested
-NOTES.md has the rules, and the questions that the spec left open.
+NOTES.md has the rules.
 
 **Proved, about the trails** (rules 1, 2 and 7)
 - Given a park and its closures, each conflict that's found is a real gap on every one of its days, and names all the closures on the camps inside it and no others. No gap that closures leave is missed, on any trail, from the day that's asked for. So given rule 11, on a day with no conflict a walker always has an open stop within a day's walk.
@@ -48,7 +48,7 @@ NOTES.md has the rules, and the questions that the spec left open.
 - They take each trail's distances as they're saved. That the editor keeps them right when a camp is added or taken out is only tested, and so is that it never combines two officers' routes (rule 13).
 - The rules are proved of each change, and not of rows that an earlier release saved. A new release tests those only for rules 11 and 12.
 - Rule 12 finds what's in use by the tables' indexes. That each row is given the right keys is only tested.
-- Which date is today, in the park's time zone, is only tested. A change of zone can make last night tonight again, which NOTES.md asks the owner about.
+- Which date is today, in the park's time zone, is only tested. A change of zone can make last night tonight again, and each change goes by the park's date when it's made.
 
 **Checked on every change,** but not proved
 - A closure's history isn't rewritten, or added to in someone else's name.
