@@ -142,6 +142,12 @@ pub fn check_may_close(db: State, user_id: Str, camp_id: Str) {
   }
 }
 
+// A season is planned for the caller's own district, so an officer needs one too.
+pub fn own_district(db: State, user_id: Str) -> Text {
+  db.postings.get(user_id)?.district_id
+    else fail calls.forbidden("Only someone who is posted to a district can plan a season.")
+}
+
 // The page offers what this allows.
 pub fn camps_to_close(db: State, user: User) -> List<Text> {
   db.camps.all().keys().filter(id => is_posted_at(db, user.id, id))

@@ -144,7 +144,7 @@ fn try_to_change(outsider: TestClient, closure: Closure) {
   expect outsider.send(Server.sample.load()) fails _
 }
 
-const only_for_staff = "/_calls/plans/* /_calls/history/* /_calls/calendar/staff_board"
+const only_for_staff = "/_calls/plans/* /_calls/seasons/* /_calls/history/* /_calls/calendar/staff_board"
 
 const only_for_officers = "/_calls/people/* /_calls/park_settings/* /_calls/publishing/* /_calls/sample/* /_calls/trails/* /_calls/places/* except /_calls/places/park"
 

@@ -12,6 +12,7 @@ import ./calendar
 import ./history
 import ./places
 import ./plans
+import ./seasons
 import ./state { State }
 
 type Outcome<T, E> = replied(T) | refused(E)
@@ -71,7 +72,8 @@ pub fn refusals_are_the_same(
   is_same_board = are_alike(a, b, db => calendar.staff_board(user, db, now, year))
   is_same_history = are_alike(a, b, db => history.of_closure(user, db, id))
   is_same_form = are_alike(a, b, db => plans.to_edit(user, db, now, id))
-  proof_only(is_same_board and is_same_history and is_same_form)
+  is_same_list = are_alike(a, b, db => seasons.camps(user, db, now))
+  proof_only(is_same_board and is_same_history and is_same_form and is_same_list)
 }
 
 // Each mutation that an account with no district can call. Add each new one here.

@@ -12,6 +12,7 @@ import ./plans
 import ./publishing
 import ./reset
 import ./sample
+import ./seasons
 import ./state { database }
 import ./trails
 
@@ -34,6 +35,7 @@ pub fn add(edit router: backend.Router) {
   publishing.add_routes(edit router)
   reset.add_routes(edit router)
   sample.add_routes(edit router)
+  seasons.add_routes(edit router)
   trails.add_routes(edit router)
   backend.add_sign_out(edit router, database)
   router.background(() => account_mail.send_codes(database))

@@ -16,6 +16,7 @@ import ./people_screen
 import ./planner
 import ./reset_screens
 import ./review_screen
+import ./season_screen
 import ./sign_in { SignInForm }
 import ./trail_editor
 import ./trail_question

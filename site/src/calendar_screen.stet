@@ -41,6 +41,7 @@ view CalendarScreen(edit date: time.Date? = none, edit as_visitor: Bool = false)
       </div>
     }
     if @me?.camp_ids.is_empty() == false {
+      <a class="button" href="/season"><Icon name={icons.sprout}/>"Plan a season"</a>
       <a class="button primary" href="/plan?from={days.date(max(@day, @park.today))}">
         <Icon name={icons.plus}/>"Plan a closure"
       </a>

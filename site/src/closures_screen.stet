@@ -82,6 +82,7 @@ view ClosuresScreen(edit past: Bool = false) at "/closures" in Shell {
   <header>
     <h1>"Closures"</h1>
     if @me?.camp_ids.is_empty() == false {
+      <a class="button" href="/season"><Icon name={icons.sprout}/>"Plan a season"</a>
       <a class="button primary" href="/plan"><Icon name={icons.plus}/>"Plan a closure"</a>
     }
   </header>
