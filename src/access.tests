@@ -6,11 +6,13 @@ import ../share/closure { Closure }
 import ../share/conflicts { Conflict }
 import ../share/gaps { Gap }
 import ../share/route { Route, route_of }
+import ../share/season { Rest }
 import ./account { joined, signed_in }
 import ./fixtures { move, nights, seen_by, staffed_park }
 import ./main { play }
 import ./people { invited }
 import ./sample
+import ./seasons
 import ./trails
 import ./places
 import ./plans
@@ -142,6 +144,9 @@ fn try_to_change(outsider: TestClient, closure: Closure) {
   expect outsider.send(Server.publishing.publish(seen, [])) fails _
   expect outsider.send(Server.publishing.take_down(seen)) fails _
   expect outsider.send(Server.sample.load()) fails _
+
+  rest = Rest { camp_id: closure.camp_id, span: nights("08-01", "09-10").span() }
+  expect outsider.send(Server.seasons.save([rest], "Prying")) fails _
 }
 
 const only_for_staff = "/_calls/plans/* /_calls/seasons/* /_calls/history/* /_calls/calendar/staff_board"
@@ -154,7 +159,7 @@ fn set_up_users(name: Str) -> Customer {
   officer = signed_in("admin")
   district = officer.send(Server.places.add_district("District of {name}"))
   camp = officer.send(Server.places.add_camp(district, "Camp of {name}"))
-  _ = officer.send(Server.places.add_camp(district, "Spare camp of {name}"))
+  spare = officer.send(Server.places.add_camp(district, "Spare camp of {name}"))
   route = route_of(12, [(3, camp), (3, camp)], 5)
   trail =
     officer.send(Server.trails.add(Route { ..route, name: "Trail of {name}", unit: :kilometers }))
@@ -164,6 +169,7 @@ fn set_up_users(name: Str) -> Customer {
   (unposted, signed_out) = (joined("unposted-{name}"), joined("old-{name}"))
   expect signed_out.post("/_calls/sign_out", "").status() == 204
   use_a_closure(ranger, officer, camp, trail, "Reason of {name}")
+  plan_a_season(ranger, [camp, spare], "Season of {name}")
   Customer {
     people: [ranger],
     staff: [copy officer],
@@ -189,4 +195,9 @@ fn use_a_closure(ranger: TestClient, officer: TestClient, camp: Str, trail: Str,
   _ = ranger.send(Server.plans.change(other_id, [warning, warning], later))
   move(ranger, id, nights("08-02", "08-09", reason))
   ranger.send(Server.plans.restore(Seen.of(seen_by(ranger, id)), [warning, warning]))
+}
+
+fn plan_a_season(ranger: TestClient, camps: [Text], reason: Str) {
+  rests = camps.map(camp_id => Rest { camp_id, span: nights("10-01", "10-09").span() })
+  ranger.send(Server.seasons.save(rests, reason))
 }

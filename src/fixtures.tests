@@ -93,3 +93,9 @@ pub fn TestPark.publish(self, id: Str) {
   caused = conflicts.caused_by(board.park, others, saved.camp_id, saved.terms().span())
   @officer.send(Server.publishing.publish(calls.Seen.of(saved), caused))
 }
+
+// The staff's calendar, with lines such as "Aspen Jul 1–10, 2027".
+pub fn calendar_of(ranger: TestClient) -> List<Text> {
+  board = ranger.send(Server.calendar.staff_board(none))
+  board.closures.map(it => "{board.park.camp(it.camp_id).name} {it.terms().span().text()}")
+}

@@ -3,9 +3,10 @@
 import calls { CallError, Edit, Seen }
 import time
 import server/backend { Now, Tx, User }
-import ../share/closure { Closure, Terms }
+import ../share/closure { Closure, Reason, Terms }
 import ../share/conflicts { Conflict }
 import ../share/event { Comment }
+import ../share/season { Rest }
 import ./access
 import ./account
 import ./calendar
@@ -83,6 +84,7 @@ pub type Write =
   | cancel(seen: Seen<Closure>)
   | restore(seen: Seen<Closure>, warned_of: List<Conflict>)
   | comment(id: Text, text: Comment)
+  | save_season(rests: List<Rest>, reason: Reason)
 
 fn send(write: Write, user: User, edit db: State, edit tx: Tx) {
   match write {
@@ -93,6 +95,7 @@ fn send(write: Write, user: User, edit db: State, edit tx: Tx) {
     :cancel(seen) => plans.cancel(user, edit db, edit tx, seen)
     :restore(seen, warned_of) => plans.restore(user, edit db, edit tx, seen, warned_of)
     :comment(id, text) => history.comment(user, edit db, edit tx, id, text)
+    :save_season(rests, reason) => seasons.save(user, edit db, edit tx, rests, reason)
   }
 }
 

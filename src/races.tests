@@ -1,9 +1,10 @@
-// Rules 8 and 9 when calls arrive together. A simulation of the whole server has time for only a
-// dozen orders, so these run one for each pair of calls, and for each head start.
+// Rules 8, 9, 16 and 17 when calls arrive together. A simulation of the whole server has time for
+// only a dozen orders, so these run one for each pair of calls, and for each head start.
 import calls { Edit }
 import tasks
 import server/scenarios { Call, TestClient }
 import ../share/route { route_of }
+import ../share/season { Rest }
 import ./account { signed_in }
 import ./calendar
 import ./fixtures { nights }
@@ -11,6 +12,7 @@ import ./main { play }
 import ./people
 import ./places
 import ./plans
+import ./seasons
 import ./trails
 
 with scenarios
@@ -58,5 +60,27 @@ test "of two plans that arrive together, and clash or would leave a gap, just on
     race([first, second], each(0ms, 1ms, 2ms), refusal)
     closures = officer.send(Server.calendar.staff_board(none)).closures
     expect closures.count(it => it.planned == nights("07-01", "07-10")) == 1
+  })
+}
+
+test "a season that arrives together with another, or with a plan in its way, is saved whole or not at all" {
+  set_time_limit(5m)
+  play(() => {
+    (officer, aspen, birch) = two_camps()
+    rests: List<Rest> = [
+      Rest { camp_id: aspen, span: nights("07-01", "07-10").span() },
+      Rest { camp_id: birch, span: nights("07-11", "07-20").span() },
+    ]
+
+    season = officer.new_call(Server.seasons.save(rests, "Season"))
+    (rival, refusal) = if each(true, false) {
+      (officer.new_call(Server.seasons.save(rests, "Season")), "already has a closure")
+    } else {
+      (officer.new_call(Server.plans.add(aspen, [], nights("07-20", "07-25"))), "would now")
+    }
+
+    race(if each(true, false) { [season, rival] } else { [rival, season] }, each(0ms, 1ms), refusal)
+    saved = officer.send(Server.calendar.staff_board(none)).closures.map(it => it.terms())
+    expect saved == rests.map(rest => rest.terms("Season")) or saved == [nights("07-20", "07-25")]
   })
 }

@@ -54,6 +54,27 @@ pub fn State.save_plan(
   @plans.put(id, Private(camp_id, Plan { terms }))
 }
 
+// Saves each of a season's rests as a new plan, with the id that's in the same place in `ids`. They
+// may leave no gap, so there's no warning to accept (rules 16 and 17).
+pub fn State.save_rests(
+  edit self,
+  user: User,
+  now: Moment,
+  ids: [Text],
+  rests: [Rest],
+  reason: Reason,
+) {
+  closures = access.all_closures(self, user)
+  if season.saving_problem(places.read_park(self, now), closures, rests) is some(problem) {
+    fail calls.invalid("Nothing was saved. {problem}")
+  }
+
+  for i, rest in rests {
+    if @plans.has(ids[i]) or @notices.has(ids[i]) { panic("a new id is already in use") }
+    @plans.put(ids[i], Private(rest.camp_id, Plan { terms: rest.terms(reason) }))
+  }
+}
+
 // Publishes a closure. `warned_of` has the conflicts that the officer was told visitors would face.
 pub fn State.save_notice(
   edit self,

@@ -1,9 +1,11 @@
 // A ranger plans a season's rests for several of their camps at once.
-import server/backend { Now, User }
+import server/backend { Now, Tx, User }
+import ../share/closure { Reason }
 import ../share/days { Day }
 import ../share/park { Name }
-import ../share/season
+import ../share/season { Rest }
 import ./access
+import ./history
 import ./places
 import ./state { State }
 
@@ -21,4 +23,15 @@ export query camps(user: User, db: State, now: Now) -> List<RestedCamp> {
   })
 
   by_name.sorted_by(camp => camp.last_rested else Int.min_value())
+}
+
+// Makes an ordinary plan of each rest, or else of none.
+export mutation save(user: User, edit db: State, edit tx: Tx, rests: List<Rest>, reason: Reason) {
+  _ = access.own_district(db, tx.user_id)
+  for rest in rests { access.check_may_close(db, tx.user_id, rest.camp_id) }
+  ids = rests.map(_ => tx.new_id())
+  db.save_rests(user, tx.now, ids, rests, reason)
+  for i, rest in rests {
+    history.note(edit db, edit tx, ids[i], rest.camp_id, :planned(rest.terms(reason)))
+  }
 }

@@ -10,12 +10,13 @@ import server/members
 import server/private_rows { Private, read_as }
 import server/saved_state
 import server/store
-import ../share/closure { Closure, nights_to_keep, Terms }
+import ../share/closure { Closure, nights_to_keep, Reason, Terms }
 import ../share/conflicts { Conflict, warns_of_all }
 import ../share/days { Day }
 import ../share/event { Event }
 import ../share/park { Name }
 import ../share/route { Route }
+import ../share/season { Rest }
 import ../share/trail_warning { Warned }
 import ./access
 import ./places
