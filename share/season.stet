@@ -6,6 +6,9 @@ import ./park { Park, Trail }
 pub const max_camps = 8
 pub const max_nights = 366
 
+// How many nights one camp needs.
+pub data Need { key camp_id: Text, nights: Int }
+
 // The nights that are proposed for one camp.
 pub data Rest { key camp_id: Text, span: Span } where span.first <= span.last
 
