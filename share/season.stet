@@ -1,4 +1,5 @@
 // Planning a district's whole season at once.
+import time
 import ./closure { closed_camps, Closure, Reason, Terms }
 import ./days { Day, Span }
 import ./park { Park, Trail }
@@ -8,6 +9,14 @@ pub const max_nights = 366
 
 // How many nights one camp needs.
 pub data Need { key camp_id: Text, nights: Int }
+
+// What the ranger enters. The order of the `needs` is their priority.
+pub data Wish { first: time.Date, last: time.Date, reason: Reason, needs: List<Need> }
+  where first <= last, "The last night can't be before the first."
+
+pub fn Wish.season(self) -> Span {
+  Span { first: @first.day_number(), last: @last.day_number() }
+}
 
 // The nights that are proposed for one camp.
 pub data Rest { key camp_id: Text, span: Span } where span.first <= span.last
@@ -25,13 +34,22 @@ pub fn last_rested(closures: [Closure], camp_id: Str, today: Day) -> Day? {
 
 // ## What can be asked for
 
+// Why no dates can be proposed for this, if they can't. Its camps have to be in the park.
+pub fn Wish.problem(self, park: Park) -> Text? {
+  if dates_problem(park.today, @season()) is some(problem) { return problem }
+  if camps_problem(@needs.map(need => need.camp_id)) is some(problem) { return problem }
+  most = @season().nights()
+  need = try @needs.first_where(it => not 1 <= it.nights <= most)
+  "Give {park.camp(need.camp_id).name} at least 1 night, and no more than the season's {most}."
+}
+
 pub fn dates_problem(today: Day, season: Span) -> Text? {
   if closure.date_problem(today, season, none) is some(problem) { return problem }
   if season.nights() <= max_nights { return none }
   "A season has up to {max_nights} nights, and this one has {season.nights().with_commas()}."
 }
 
-pub fn camps_problem(camp_ids: [Text]) -> Text? {
+fn camps_problem(camp_ids: [Text]) -> Text? {
   if not 1 <= camp_ids.size <= max_camps { return "Choose from 1 to {max_camps} camps." }
   for i, id in camp_ids {
     if camp_ids[..i].has(id) { return "A camp can have only one rest in a season." }

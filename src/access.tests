@@ -6,9 +6,9 @@ import ../share/closure { Closure }
 import ../share/conflicts { Conflict }
 import ../share/gaps { Gap }
 import ../share/route { Route, route_of }
-import ../share/season { Rest }
+import ../share/season { Need, Rest }
 import ./account { joined, signed_in }
-import ./fixtures { move, nights, seen_by, staffed_park }
+import ./fixtures { move, nights, seen_by, staffed_park, wish_for }
 import ./main { play }
 import ./people { invited }
 import ./sample
@@ -29,6 +29,7 @@ test "each route keeps users apart" with scenarios {
     :shared("/_calls/places/park"),
     :shared("/_calls/calendar/*"),
     :shared("/_calls/history/*"),
+    :shared("/_calls/seasons/propose"),  // Its dates come from the calendar that all staff see.
 
     // A warning names the trail and the other districts' closures.
     :shared_input("/_calls/plans/*", "trail_id"),
@@ -147,9 +148,12 @@ fn try_to_change(outsider: TestClient, closure: Closure) {
 
   rest = Rest { camp_id: closure.camp_id, span: nights("08-01", "09-10").span() }
   expect outsider.send(Server.seasons.save([rest], "Prying")) fails _
+  wish = wish_for("08-01", "09-10", [Need { camp_id: closure.camp_id, nights: 5 }])
+  expect outsider.send(Server.seasons.propose(wish)) fails _
 }
 
-const only_for_staff = "/_calls/plans/* /_calls/seasons/* /_calls/history/* /_calls/calendar/staff_board"
+const only_for_staff =
+  "/_calls/plans/* /_calls/seasons/* /_calls/history/* /_calls/calendar/staff_board"
 
 const only_for_officers = "/_calls/people/* /_calls/park_settings/* /_calls/publishing/* /_calls/sample/* /_calls/trails/* /_calls/places/* except /_calls/places/park"
 
@@ -198,6 +202,7 @@ fn use_a_closure(ranger: TestClient, officer: TestClient, camp: Str, trail: Str,
 }
 
 fn plan_a_season(ranger: TestClient, camps: [Text], reason: Str) {
-  rests = camps.map(camp_id => Rest { camp_id, span: nights("10-01", "10-09").span() })
+  wish = wish_for("10-01", "10-31", camps.map(camp_id => Need { camp_id, nights: 5 }))
+  rests = ranger.send(Server.seasons.propose(wish)).rests
   ranger.send(Server.seasons.save(rests, reason))
 }

@@ -11,6 +11,7 @@ import server/scenarios { TestClient }
 import ../share/closure { Closure, Terms }
 import ../share/conflicts
 import ../share/route { Route, route_of }
+import ../share/season { Need, Wish }
 import ./account { signed_in }
 import ./calendar
 import ./people { invited }
@@ -66,6 +67,10 @@ pub fn staffed_park() -> (TestPark, TestClient, TestClient) {
 // A scene starts on March 1, 2027, and these dates are in that year, as in "07-04".
 pub fn nights(first: Str, last: Str, reason: Str = "Resting the ground") -> Terms {
   Terms { first: date_of(first), last: date_of(last), reason }
+}
+
+pub fn wish_for(first: Str, last: Str, needs: [Need]) -> Wish {
+  Wish { first: date_of(first), last: date_of(last), reason: "Meadow", needs }
 }
 
 fn date_of(written: Str) -> time.Date { time.Date.parse("2027-{written}") else panic("not a date") }

@@ -6,7 +6,7 @@ import server/backend { Now, Tx, User }
 import ../share/closure { Closure, Reason, Terms }
 import ../share/conflicts { Conflict }
 import ../share/event { Comment }
-import ../share/season { Rest }
+import ../share/season { Rest, Wish }
 import ./access
 import ./account
 import ./calendar
@@ -66,6 +66,7 @@ pub fn refusals_are_the_same(
   now: Now,
   year: time.Year?,
   id: Text,
+  wish: Wish,
 ) -> ProofOnly<Bool> fails nothing {
   proved require look_alike(a, b, user)
   claim result
@@ -74,7 +75,10 @@ pub fn refusals_are_the_same(
   is_same_history = are_alike(a, b, db => history.of_closure(user, db, id))
   is_same_form = are_alike(a, b, db => plans.to_edit(user, db, now, id))
   is_same_list = are_alike(a, b, db => seasons.camps(user, db, now))
-  proof_only(is_same_board and is_same_history and is_same_form and is_same_list)
+  is_same_proposal = are_alike(a, b, db => seasons.propose(user, db, now, wish))
+  proof_only(
+    is_same_board and is_same_history and is_same_form and is_same_list and is_same_proposal
+  )
 }
 
 // Each mutation that an account with no district can call. Add each new one here.

@@ -6,7 +6,6 @@ import ./account { signed_in }
 import ./fixtures { nights, seen_by, staffed_park }
 import ./main { play }
 import ./publishing
-import ./seasons
 
 with scenarios, test_tabs
 

@@ -1,12 +1,14 @@
 // A ranger plans a season's rests for several of their camps at once.
+import calls
 import server/backend { Now, Tx, User }
 import ../share/closure { Reason }
 import ../share/days { Day }
 import ../share/park { Name }
-import ../share/season { Rest }
+import ../share/season { Rest, Wish }
 import ./access
 import ./history
 import ./places
+import ./proposal { Proposal }
 import ./state { State }
 
 pub data RestedCamp { key id: Text, name: Name, last_rested: Day? }
@@ -23,6 +25,15 @@ export query camps(user: User, db: State, now: Now) -> List<RestedCamp> {
   })
 
   by_name.sorted_by(camp => camp.last_rested else Int.min_value())
+}
+
+// The search runs here, so that it doesn't freeze a phone's page.
+export query propose(user: User, db: State, now: Now, wish: Wish) -> Proposal {
+  _ = access.own_district(db, user.id)
+  for need in wish.needs { access.check_may_close(db, user.id, need.camp_id) }
+  park = places.read_park(db, now)
+  if wish.problem(park) is some(problem) { fail calls.invalid(problem) }
+  proposal.propose(park, access.all_closures(db, user), wish.season(), wish.needs)
 }
 
 // Makes an ordinary plan of each rest, or else of none.

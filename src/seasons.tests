@@ -1,8 +1,9 @@
-import calls { CallError, Edit }
+import time
 import server/scenarios { anonymous, kill, start, TestClient, wait }
 import ../share/days { Span }
+import ../share/season { Need }
 import ./calendar
-import ./fixtures { calendar_of, nights, staffed_park, TestPark }
+import ./fixtures { calendar_of, nights, staffed_park, TestPark, wish_for }
 import ./main { play }
 import ./publishing
 
@@ -105,5 +106,73 @@ test "rests that no season could have aren't saved" {
     endless = Span { first: each(Int.min_value(), aspen.span.first), last: Int.max_value() }
     expect saving(ann, [Rest { ..aspen, span: endless }]).starts_with("Nothing was saved.")
     expect calendar_of(ann).is_empty()
+  })
+}
+
+// ## Asking for dates
+
+fn july(park: TestPark, needs: [(Str, Int)]) -> Wish {
+  wish_for("07-01", "07-31", needs.map(((camp, nights)) => Need { camp_id: park.id(camp), nights }))
+}
+
+// The dates that are proposed, or else the refusal.
+fn asking(ranger: TestClient, wish: Wish) -> Text {
+  found = ranger.send(Server.seasons.propose(wish)) catch refusal { return refusal.message }
+  found.rests.map(it => it.span.text()).join("; ")
+}
+
+fn date(written: Str) -> time.Date { time.Date.parse(written) else panic("not a date") }
+
+test "a proposal goes by the staff's calendar, with both dates of a moved closure, and saves nothing" {
+  play(() => {
+    (park, ann, bo) = staffed_park()
+    birch = park.plan(ann, "Birch", nights("07-01", "07-10"))
+    park.publish(birch)
+    fixtures.move(ann, birch, nights("08-01", "08-10"))
+    expect asking(bo, july(park, [("Cedar", 5)])) == "Jul 11–15, 2027"
+    expect asking(bo, Wish { ..july(park, [("Cedar", 22)]), last: date("2027-09-30") })
+      == "Aug 11 – Sep 1, 2027"
+    expect calendar_of(bo) == ["Birch Aug 1–10, 2027"]
+  })
+}
+
+test "a season starts today or later, has up to 366 nights and ends within five years" {
+  play(() => {
+    (park, ann, _) = staffed_park()
+    wish = july(park, [("Aspen", 1)])
+    expect asking(ann, Wish { ..wish, first: date("2027-02-28") })
+      == "The first night has already passed. Today is Mar 1, 2027."
+    expect asking(ann, Wish { ..wish, first: date("2027-03-01") }) == "Mar 1, 2027"
+    expect asking(ann, Wish { ..wish, last: date("2028-07-01") })
+      == "A season has up to 366 nights, and this one has 367."
+    expect asking(ann, Wish { ..wish, last: date("2028-06-30") }) == "Jul 1, 2027"
+    last_night = Wish { ..wish, first: date("2032-02-29"), last: date("2032-02-29") }
+    expect asking(ann, last_night) == "Feb 29, 2032"
+    expect asking(ann, Wish { ..last_night, last: date("2032-03-01") })
+      == "Closures can be planned up to Feb 29, 2032."
+  })
+}
+
+test "a season has one to eight of the ranger's own camps, and each needs up to all of it" {
+  play(() => {
+    (park, ann, _) = staffed_park()
+    expect asking(ann, july(park, [("Birch", 1), ("Aspen", each(0, 32))]))
+      == "Give Aspen at least 1 night, and no more than the season's 31."
+    expect asking(ann, july(park, [("Aspen", 31)])) == "Jul 1–31, 2027"
+    expect asking(ann, july(park, [])) == "Choose from 1 to 8 camps."
+    expect asking(ann, july(park, [("Aspen", 1), ("Aspen", 2)])).contains("only one rest")
+    expect asking(ann, july(park, [("Aspen", 1), ("Cedar", 1)])).contains("own district")
+    expect asking(park.officer, july(park, [])).contains("posted to a district")
+
+    nine = List.filled_by(9, i => Need {
+      camp_id: park.officer.send(Server.places.add_camp(park.id("North"), "Camp {i}")),
+      nights: 5,
+    })
+
+    expect asking(ann, wish_for("07-01", "07-31", nine)) == "Choose from 1 to 8 camps."
+    expect asking(ann, wish_for("07-01", "07-31", nine[..8]))
+      == List.filled(8, "Jul 1–5, 2027").join("; ")
+    expect saving(ann, nine.map(it => Rest { camp_id: it.camp_id, span: july(park, []).season() }))
+      .contains("Choose from 1 to 8 camps.")
   })
 }
