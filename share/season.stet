@@ -32,6 +32,13 @@ pub fn last_rested(closures: [Closure], camp_id: Str, today: Day) -> Day? {
   begun.map(span => min(span.last, today - 1)).max()
 }
 
+// How many of the season's nights are in the camp's plans, which never share a night (rule 9).
+pub fn planned_nights(closures: [Closure], camp_id: Str, season: Span) -> Int {
+  own = closures.filter(closure => closure.camp_id == camp_id)
+  during = own.filter_map(closure => closure.planned?.span()).filter(span => span.overlaps(season))
+  during.sum(span => min(span.last, season.last) - max(span.first, season.first) + 1)
+}
+
 // ## What can be asked for
 
 // Why no dates can be proposed for this, if they can't. Its camps have to be in the park.
