@@ -1,10 +1,11 @@
 // Planning a season through the page.
-import calls { Seen }
+import calls { Edit, Seen }
 import test_tabs { BrowserTab, css }
-import server/scenarios { anonymous, TestClient, wait }
+import server/scenarios { anonymous, becomes_true, TestClient, wait }
 import ./account { signed_in }
 import ./fixtures { calendar_of, nights, seen_by, staffed_park }
 import ./main { play }
+import ./places { CampDetails }
 import ./publishing
 
 with scenarios, test_tabs
@@ -96,6 +97,7 @@ test "each camp shows its planned nights, and one that's left out says why" {
 
     south = fill_in(bo, [("Cedar", 5), ("Elm", 5)])
     south.click("Find dates")
+    expect south.is_visible("There's nothing to save.") and south.count(css("section button")) == 0
     expect proposed(south).is_empty()
       and verdicts(south) == [
         "Cedar is left out. No night is free for it.",
@@ -126,5 +128,134 @@ test "mistaken entries are explained, and kept" {
     tab.click("Take out Aspen")
     tab.click("Find dates")
     expect tab.is_visible("Choose from 1 to 8 camps.") and calendar_of(ann).is_empty()
+  })
+}
+
+// ## Saving
+
+fn aspen_then_birch(ann: TestClient) -> BrowserTab {
+  tab = fill_in(ann, [("Aspen", 10), ("Birch", 10)])
+  tab.click("Find dates")
+  expect proposed(tab) == ["Aspen: Jul 1–10, 2027", "Birch: Jul 11–20, 2027"]
+  tab
+}
+
+test "just the camps that were included are saved" {
+  play(() => {
+    (_, ann, bo) = staffed_park()
+    south = fill_in(bo, [("Elm", 5), ("Cedar", 10), ("Dune", 10)])
+    south.click("Find dates")
+    south.click("Save 2 plans")
+    expect south.address() == "/?date=2027-07-01"
+      and south.is_visible("Saved 2 plans, for the permit office to publish.")
+    expect south.texts(css("aside .closure-lines small")) == ["South · Jul 1–10, 2027 · Meadow"]
+    expect calendar_of(bo) == ["Cedar Jul 1–10, 2027", "Dune Jul 11–20, 2027"]
+
+    north = fill_in(ann, [("Aspen", 20), ("Birch", 12)])
+    north.click("Find dates")
+    expect verdicts(north) == [
+      "Birch is left out. The longest rest that it could have beside these dates is 11 nights, Jul 21–31, 2027.",
+    ]
+    north.click("Save 1 plan")
+    expect calendar_of(ann).filter(it => not it.starts_with("Cedar") and not it.starts_with("Dune"))
+      == ["Aspen Jul 1–20, 2027"]
+  })
+}
+
+test "dates that another district has spoiled aren't saved, and the ranger gets new ones" {
+  play(() => {
+    (park, ann, bo) = staffed_park()
+    tab = aspen_then_birch(ann)
+    _ = park.plan(bo, "Cedar", nights("07-20", "07-25"))
+    wait(15s)
+    expect proposed(tab) == ["Aspen: Jul 1–10, 2027", "Birch: Jul 11–20, 2027"]
+    tab.click("Save 2 plans")
+    expect verdicts(tab)
+      == ["Nothing was saved. Birch would now be inside a gap on Crest on Jul 20, 2027."]
+    expect calendar_of(ann) == ["Cedar Jul 20–25, 2027"]
+
+    tab.click("Get new dates")
+    expect proposed(tab) == ["Aspen: Jul 11–20, 2027", "Birch: Jul 1–10, 2027"]
+    tab.click("Save 2 plans")
+    expect calendar_of(ann)
+      == ["Birch Jul 1–10, 2027", "Aspen Jul 11–20, 2027", "Cedar Jul 20–25, 2027"]
+  })
+}
+
+test "a proposal is gone once any entry is changed, even if it's changed back" {
+  play(() => {
+    (_, ann, _) = staffed_park()
+    tab = aspen_then_birch(ann)
+    (field, entry) = each(
+      ("First night", "2027-07-02"),
+      ("Last night", "2027-07-30"),
+      ("Reason", "Creek"),
+      ("Nights for Birch", "9"),
+    )
+
+    usual = tab.value(field)
+    tab.type(field, entry)
+    expect proposed(tab).is_empty() and not tab.is_visible("Save 2 plans")
+    tab.type(field, usual)
+    expect not tab.is_visible("Save 2 plans")
+    tab.click("Find dates")
+    tab.click("Birch")
+    expect proposed(tab).is_empty() and not tab.is_visible("Save 2 plans")
+  })
+}
+
+test "a season is saved once, whatever the network does" {
+  play(() => {
+    (_, ann, _) = staffed_park()
+    tab = aspen_then_birch(ann)
+    tab.set_network(each(:lost_request(1), :lost_reply(1), :repeat(5s), :lost_reply(100)))
+    tab.click("Save 2 plans")
+    wait(45s)
+    tab.set_network(:ok)
+    if tab.is_visible("Save 2 plans") { tab.click("Save 2 plans") }
+    expect calendar_of(ann) == ["Aspen Jul 1–10, 2027", "Birch Jul 11–20, 2027"]
+    expect tab.address() == "/?date=2027-07-01"
+  })
+}
+
+test "if a chosen camp leaves the district or the park, the ranger is told and can plan the others" {
+  play(() => {
+    (park, ann, _) = staffed_park()
+    id = park.officer.send(Server.places.add_camp(park.id("North"), "Fir"))
+    tab = fill_in(ann, [("Aspen", 10), ("Fir", 10)])
+    tab.click("Find dates")
+    (name, refusal) = if each(true, false) {
+      was = CampDetails { name: "Fir", district_id: park.id("North") }
+      moved = Edit.of(was, CampDetails { ..was, district_id: park.id("South") })
+      _ = park.officer.send(Server.places.change_camp(id, moved))
+      ("Fir", "Only the rangers of a camp's own district can plan its closures.")
+    } else {
+      fir = park.officer.send(Server.places.park()).camp(id)
+      park.officer.send(Server.places.remove_camp(Seen.of(fir)))
+      ("A camp that's been removed", "That camp has been removed.")
+    }
+
+    expect becomes_true(15s, () => tab.is_visible("No longer in your district"))
+    tab.click("Save 2 plans")
+    expect verdicts(tab) == [refusal] and calendar_of(ann).is_empty()
+    tab.click("Take out {name}")
+    tab.click("Find dates")
+    tab.click("Save 1 plan")
+    expect calendar_of(ann) == ["Aspen Jul 1–10, 2027"]
+  })
+}
+
+test "a ranger who goes on typing while a save is on its way is still told how it ended" {
+  play(() => {
+    (park, ann, bo) = staffed_park()
+    tab = aspen_then_birch(ann)
+    is_spoiled = each(false, true)
+    if is_spoiled { _ = park.plan(bo, "Cedar", nights("07-20", "07-25")) }
+    tab.set_network(:late_request(2s))
+    tab.click("Save 2 plans")
+    tab.type("Nights for Aspen", "3")
+    news = if is_spoiled { "Nothing was saved." } else { "Saved 2 plans" }
+    expect becomes_true(5s, () => tab.has_text(css("body"), news))
+    expect calendar_of(ann).has("Aspen Jul 1–10, 2027") == not is_spoiled
   })
 }

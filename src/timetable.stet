@@ -53,7 +53,11 @@ pub fn Puzzle.solve(self) -> Starts {
 // Trying every date for every camp would take years. But if dates fit, they still fit when the camp
 // that starts next is moved as early as it can go beside those that started before it. So it's
 // enough to try each order of starting, and eight camps have only 40,320 of those.
+// allow(deep-input): each call places one of at most eight camps
 fn Puzzle.earliest(self, wanted: Group, placed: [Day?], from: Day) -> Starts? {
+  claim terminates
+  decreases placed.count(start => start is none)
+
   var best: Starts? = none, is_complete = true
   for camp, start in placed {
     if start is not none or not has(wanted, camp) { continue }

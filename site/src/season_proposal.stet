@@ -1,8 +1,12 @@
-// The dates that are proposed for a season.
+// The dates that are proposed for a season, and the button that saves them.
+import router
+import widgets/toasts
+import ../../share/days
 import ../../share/park { Park }
 import ../../share/season { Wish }
 import ../../src/calendar { Board }
 import ../../src/proposal { Explanation, Proposal }
+import ../../src/seasons
 
 // An officer may remove a camp while it's chosen.
 pub fn camp_name(park: Park, id: Str) -> Text {
@@ -10,6 +14,21 @@ pub fn camp_name(park: Park, id: Str) -> Text {
 }
 
 pub view ProposalCard(board: Board, wish: Wish, proposal: Proposal) {
+  live plans = proposal.rests.size.with_noun("plan", "plans")
+  var refusal: Text? = none
+
+  fn save() {
+    await Server.seasons.save(proposal.rests, wish.reason) catch error {
+      // After any other failure, the same dates can be sent again.
+      if error.kind is not :invalid | :forbidden | :not_found { fail error }
+      @refusal = error.message
+      return
+    }
+
+    toasts.show("Saved {@plans}, for the permit office to publish.", kind: :success)
+    router.push("/?date={days.date(proposal.rests[0].span.first)}")
+  }
+
   <section class="card stack" aria-label="Proposal" tabindex="-1" autofocus>
     <h2>"Proposed for {wish.season().text()}"</h2>
     for camp in proposal.left_out {
@@ -19,6 +38,14 @@ pub view ProposalCard(board: Board, wish: Wish, proposal: Proposal) {
     }
     for rest in proposal.rests {
       <p class="rest">"{camp_name(board.park, rest.camp_id)}: {rest.span.text()}"</p>
+    }
+    if @refusal is some(message) {
+      <p class="alert danger verdict" role="alert">{message}</p>
+      <div><button class="primary" form="season" autofocus>"Get new dates"</button></div>
+    } else if proposal.rests.is_empty() {
+      <p class="muted">"There's nothing to save."</p>
+    } else {
+      <div><button class="primary" on.click={await save()}>"Save {@plans}"</button></div>
     }
   </section>
 }
