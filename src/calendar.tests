@@ -296,10 +296,11 @@ test "no run of clicks and typing breaks a screen" {
     (park, ann, bo) = staffed_park()
     id = park.plan(ann, "Birch", nights("03-01", "03-10"))
     park.publish(park.plan(bo, "Cedar", nights("03-08", "03-20")))
-    match each(0..4) {
+    match each(0..5) {
       0 => anonymous().open_tab("/").run_random_steps(30)
       1 => ann.open_tab("/closures/{id}/edit").run_random_steps(30)
       2 => park.officer.open_tab("/review").run_random_steps(30)
+      3 => bo.open_tab("/season").run_random_steps(30)
       else => park.officer.open_tab("/trails/{park.id("Crest")}/edit").run_random_steps(30)
     }
   })

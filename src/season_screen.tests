@@ -131,6 +131,47 @@ test "mistaken entries are explained, and kept" {
   })
 }
 
+test "the rests are drawn across the season, beside the closures on their trails" {
+  play(() => {
+    (park, ann, bo) = staffed_park()
+    _ = park.plan(bo, "Dune", nights("06-20", "07-05"))
+    _ = park.plan(bo, "Dune", nights("08-01", "08-05"))
+    _ = park.plan(bo, "Elm", nights("07-01", "07-05"))
+    cedar = park.plan(bo, "Cedar", nights("07-16", "07-17"))
+    park.publish(cedar)
+    fixtures.move(bo, cedar, nights("07-20", "07-25"))
+    tab = fill_in(ann, [("Aspen", 5), ("Birch", 10)])
+    tab.type("Last night", "2027-07-20")
+    tab.click("Find dates")
+    expect tab.texts(css(".axis span")) == ["Jul 1", "Jul 6", "Jul 11", "Jul 16"]
+    expect proposed(tab) == ["Aspen: Jul 1–5, 2027", "Birch: Jul 6–15, 2027"]
+    expect tab.texts(css(".existing"))
+      == ["Cedar: Jul 16–17, 2027; Jul 20–25, 2027", "Dune: Jun 20 – Jul 5, 2027"]
+    for (bar, style) in [
+      (".rest + .rest .bar", "left: 25%; width: 50%;"),
+      ("h3 + .existing .bar:last-child", "left: 95%; width: 5%;"),
+      (".existing + .existing .bar", "left: 0%; width: 25%;"),
+    ] {
+      expect tab.attribute(css(bar), "style") == style
+    }
+  })
+}
+
+test "a year's season fits a phone, and its proposal comes into view" {
+  play(() => {
+    (park, ann, bo) = staffed_park()
+    long_name = "W".repeat(60)
+    _ = park.officer.send(Server.places.add_camp(park.id("North"), long_name))
+    _ = park.plan(bo, "Cedar", nights("12-31", "12-31"))
+    tab = fill_in(ann, [("Aspen", 1), ("Birch", 366), (long_name, 366)])
+    tab.resize(360, 740)
+    tab.type("Last night", "2028-06-30")
+    tab.click("Find dates")
+    expect proposed(tab).size == 2 and tab.is_focused("Proposal")
+    expect not tab.overflows_horizontally(css("html"))
+  })
+}
+
 // ## Saving
 
 fn aspen_then_birch(ann: TestClient) -> BrowserTab {
@@ -172,6 +213,7 @@ test "dates that another district has spoiled aren't saved, and the ranger gets 
     tab.click("Save 2 plans")
     expect verdicts(tab)
       == ["Nothing was saved. Birch would now be inside a gap on Crest on Jul 20, 2027."]
+    expect tab.screen().split_text("Nothing was saved.").list().size == 2  // It's said once.
     expect calendar_of(ann) == ["Cedar Jul 20–25, 2027"]
 
     tab.click("Get new dates")

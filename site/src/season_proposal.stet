@@ -2,16 +2,11 @@
 import router
 import widgets/toasts
 import ../../share/days
-import ../../share/park { Park }
 import ../../share/season { Wish }
 import ../../src/calendar { Board }
 import ../../src/proposal { Explanation, Proposal }
 import ../../src/seasons
-
-// An officer may remove a camp while it's chosen.
-pub fn camp_name(park: Park, id: Str) -> Text {
-  park.camps.first_where(camp => camp.id == id)?.name else "A camp that's been removed"
-}
+import ./season_chart { camp_name, SeasonChart }
 
 pub view ProposalCard(board: Board, wish: Wish, proposal: Proposal) {
   live plans = proposal.rests.size.with_noun("plan", "plans")
@@ -30,23 +25,32 @@ pub view ProposalCard(board: Board, wish: Wish, proposal: Proposal) {
   }
 
   <section class="card stack" aria-label="Proposal" tabindex="-1" autofocus>
-    <h2>"Proposed for {wish.season().text()}"</h2>
+    <header class="row">
+      <h2>"Proposed for {wish.season().text()}"</h2>
+      if proposal.rests.is_empty() {
+        <span class="muted end">"There's nothing to save."</span>
+      } else {
+        <button class="end" class.primary={@refusal is none} on.click={await save()}>
+          "Save {@plans}"
+        </button>
+      }
+    </header>
+    if @refusal is some(message) {
+      <p class="alert danger verdict" role="alert">{message}</p>
+      <div><button class="primary" form="season">"Get new dates"</button></div>
+    }
     for camp in proposal.left_out {
       <p class="alert warning verdict">
         "{camp_name(board.park, camp.camp_id)} is left out. {explanation(camp.why)}"
       </p>
     }
-    for rest in proposal.rests {
-      <p class="rest">"{camp_name(board.park, rest.camp_id)}: {rest.span.text()}"</p>
-    }
-    if @refusal is some(message) {
-      <p class="alert danger verdict" role="alert">{message}</p>
-      <div><button class="primary" form="season" autofocus>"Get new dates"</button></div>
-    } else if proposal.rests.is_empty() {
-      <p class="muted">"There's nothing to save."</p>
-    } else {
-      <div><button class="primary" on.click={await save()}>"Save {@plans}"</button></div>
-    }
+    <SeasonChart
+      park={board.park}
+      closures={board.closures}
+      season={wish.season()}
+      chosen={wish.needs.map(need => need.camp_id)}
+      rests={proposal.rests}
+    />
   </section>
 }
 

@@ -12,7 +12,8 @@ import ../../src/calendar
 import ../../src/proposal { Proposal }
 import ../../src/seasons { RestedCamp }
 import ./layout { Field, Shell }
-import ./season_proposal { camp_name, ProposalCard }
+import ./season_chart { camp_name }
+import ./season_proposal { ProposalCard }
 
 // A proposal, and the entries that it was made for.
 data Answer { wish: Wish, proposal: Proposal }
@@ -123,7 +124,7 @@ view CampTable(camps: [RestedCamp], closures: [Closure], span: Span?, edit wish:
 
   live table = data_table.table(@rows, row => row.id, @columns)
 
-  <data_table.Table table={@table} label="Camps" empty="Your district has no camps." cards={false}>
+  <data_table.Table table={@table} label="Camps" empty="Your district has no camps.">
     view cell(row, field) {
       match field {
         "name" => <label>
