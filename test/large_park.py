@@ -77,6 +77,34 @@ def check_large_park():
     print(f"A refusal and two calendars took {time.monotonic() - started:.2f} s.")
 
 
+def check_season():
+    """Plans a whole year for eight camps, each of which has a week planned, as its neighbors do."""
+    ids = {camp["name"]: camp["id"] for camp in send("seasons/camps")}
+    first = datetime.date.fromisoformat(week(0)["first"])
+    season = {"first": str(first), "last": str(first + datetime.timedelta(days=365)), "reason": "Season"}
+
+    def propose(numbers, nights):
+        needs = [{"camp_id": ids[f"Camp {number}"], "nights": nights} for number in numbers]
+        started = time.monotonic()
+        proposal = send("seasons/propose", wish={**season, "needs": needs})
+        print(f"Proposing rests of {nights} nights took {time.monotonic() - started:.2f} s.")
+        return proposal
+
+    # Neighbors can't overlap, and a camp has room for only one rest this long.
+    in_a_row = propose(range(1, 9), 200)
+    assert [it["camp_id"] for it in in_a_row["left_out"]] == [ids[f"Camp {i}"] for i in (2, 4, 6, 8)], in_a_row
+
+    # These are far apart, so they fit in every order. Each starts after its next neighbor's week.
+    rests = propose(range(1, 160, 20), 300)["rests"]
+    start = day_number(week(3)["first"])
+    assert [it["span"] for it in rests] == [{"first": start, "last": start + 299}] * 8, rests
+
+    started = time.monotonic()
+    send("seasons/save", rests=rests, reason="Season")
+    print(f"Saving them took {time.monotonic() - started:.2f} s.")
+    assert len(send("calendar/board", as_visitor=False)["closures"]) == CAMPS * ROUNDS + 8
+
+
 def check_shorter_day():
     """With a shorter day, every one of the closures would break the longest trail."""
     board = send("calendar/board", as_visitor=False)
@@ -104,6 +132,7 @@ server = subprocess.Popen([os.environ["PROGRAM"]], env={**os.environ, **settings
 try:
     wait_for_server()
     check_large_park()
+    check_season()
     check_shorter_day()
 finally:
     server.terminate()
