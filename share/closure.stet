@@ -197,6 +197,11 @@ pub fn clash(others: [Closure], camp_id: Str, span: Span) -> Span? {
     }
   }
 
+  claim if result is some(taken) {
+    taken.overlaps(span)
+      and any other in others { other.camp_id == camp_id and other.planned?.span() == taken }
+  }
+
   plans =
     others.filter(other => other.camp_id == camp_id).filter_map(other => other.planned?.span())
   plans.first_where(planned => planned.overlaps(span))

@@ -130,11 +130,13 @@ pub fn closure(db: State, user: User, id: Str) -> Closure {
 
 // ## Changing closures
 
+pub spec fn may_close(db: State, user_id: Str, camp_id: Str) -> Bool {
+  db.camps.row(camp_id) is some(camp) and db.postings.row(user_id)?.district_id == camp.district_id
+}
+
 pub fn check_may_close(db: State, user_id: Str, camp_id: Str) {
   // The rules would hold if everyone were refused, so this also says who is let through.
-  claim succeeds
-    == (db.camps.row(camp_id) is some(camp)
-      and db.postings.row(user_id)?.district_id == camp.district_id)
+  claim succeeds == may_close(db, user_id, camp_id)
 
   if not db.camps.has(camp_id) { fail calls.not_found("That camp has been removed.") }
   if not is_posted_at(db, user_id, camp_id) {
@@ -146,6 +148,15 @@ pub fn check_may_close(db: State, user_id: Str, camp_id: Str) {
 pub fn own_district(db: State, user_id: Str) -> Text {
   db.postings.get(user_id)?.district_id
     else fail calls.forbidden("Only someone who is posted to a district can plan a season.")
+}
+
+pub fn check_may_plan_season(db: State, user_id: Str, camp_ids: [Text]) {
+  _ = own_district(db, user_id)
+  for done, camp_id in camp_ids {
+    invariant every i in 0..done { may_close(db, user_id, camp_ids[i]) }
+
+    check_may_close(db, user_id, camp_id)
+  }
 }
 
 // The page offers what this allows.

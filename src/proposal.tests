@@ -66,7 +66,7 @@ test "dates that are published and no longer planned close a camp, but aren't it
 // ## Against a plain model, which tries every date for every camp
 
 // Whether a walker would find each of these rests harmless.
-fn all_fit(park: Park, closures: [Closure], rests: [Rest]) -> Bool {
+fn suit_a_walker(park: Park, closures: [Closure], rests: [Rest]) -> Bool {
   all = closures + rests.map(it => plan_of("rest", it.camp_id, it.span.first, it.span.last))
   rests.all(rest => {
     closure.clash(closures, rest.camp_id, rest.span) is none and rest.span.days().all(day => {
@@ -83,7 +83,7 @@ fn by_trial(
   placed: [Rest],
   needs: [Need],
 ) -> List<Rest>? {
-  if not all_fit(park, closures, placed) { return none }
+  if not suit_a_walker(park, closures, placed) { return none }
   need = needs.first() else return some(copy placed)
   for first in season.first..=season.last - need.nights + 1 {
     rest = Rest { camp_id: need.camp_id, span: Span { first, last: first + need.nights - 1 } }
@@ -164,5 +164,5 @@ test "a proposal is what trying every date would give, and can be saved" {
   if rests.is_empty() { return }
   expect saving_problem(park, closures, rests) is none
   rests[0].span = Span { first: rests[0].span.first, last: rests[0].span.last + 1 }
-  expect (saving_problem(park, closures, rests) is none) == all_fit(park, closures, rests)
+  expect (saving_problem(park, closures, rests) is none) == suit_a_walker(park, closures, rests)
 }

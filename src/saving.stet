@@ -64,15 +64,81 @@ pub fn State.save_rests(
   rests: [Rest],
   reason: Reason,
 ) {
+  proved require ids.size == rests.size
+  spec park = places.read_park(old self, now)
+  claim if access.all_closures(old self, user) returns known {
+    succeeds
+      == (season.make_a_season(park.today, rests) and season.all_fit(park.trails, known, rests))
+  } else {
+    fails
+  }
+
+  claim if succeeds { @adds_plans(old self, ids, rests, reason) } else { identical(self, old self) }
+
+  // The proofs of `State.rules` go by these two as well.
+  claim identical(self, State { ..old self, plans: @plans })
+  claim every id: Text {
+    if succeeds and ids.has(id) {
+      @plans.row(id) is some(row)
+        and row.read(read_as(row.owner)) is some(plan)
+        and (old self).today(now) <= plan.terms.span().first <= plan.terms.span().last
+        and @has_no_other_plan(id, row.owner, plan.terms.span())
+    }
+  }
+
   closures = access.all_closures(self, user)
   if season.saving_problem(places.read_park(self, now), closures, rests) is some(problem) {
     fail calls.invalid("Nothing was saved. {problem}")
   }
 
+  prove every rest in rests { closure.clash(closures, rest.camp_id, rest.span) is none } by {
+    season.fitting_rests_share_no_night(park.trails, closures, rests, rest)
+  }
+
   for i, rest in rests {
+    invariant identical(self, State { ..old self, plans: @plans })
+    invariant @adds_plans(old self, ids[..i], rests[..i], reason)
+
     if @plans.has(ids[i]) or @notices.has(ids[i]) { panic("a new id is already in use") }
     @plans.put(ids[i], Private(rest.camp_id, Plan { terms: rest.terms(reason) }))
   }
+
+  prove every i, rest in rests {
+    (old self).has_no_other_plan(ids[i], rest.camp_id, rest.span)
+  }
+
+  prove every i, rest in rests { @has_no_other_plan(ids[i], rest.camp_id, rest.span) }
+}
+
+spec fn State.has_no_other_plan(self, id: Text, camp_id: Text, span: Span) -> Bool {
+  every other_id: Text {
+    if other_id != id and @plans.row(other_id) is some(row) and row.owner == camp_id {
+      row.read(read_as(row.owner)) is some(other) and not other.terms.span().overlaps(span)
+    }
+  }
+}
+
+// Rule 17: whether each rest is now a new plan with just its dates, and no other plan has changed.
+pub spec fn State.adds_plans(
+  self,
+  before: State,
+  ids: [Text],
+  rests: [Rest],
+  reason: Reason,
+) -> Bool {
+  ids.size == rests.size
+    and (every i, id in ids {
+      before.plans.row(id) is none
+        and before.notices.row(id) is none
+        and @plans.row(id) is some(row)
+        and row.owner == rests[i].camp_id
+        and row.read(read_as(row.owner)) is some(plan)
+        and plan.terms.span() == rests[i].span
+        and plan.terms.reason == reason
+    })
+    and every id: Text {
+      if not ids.has(id) { identical(@plans.row(id), before.plans.row(id)) }
+    }
 }
 
 // Publishes a closure. `warned_of` has the conflicts that the officer was told visitors would face.

@@ -29,8 +29,20 @@ export query camps(user: User, db: State, now: Now) -> List<RestedCamp> {
 
 // The search runs here, so that it doesn't freeze a phone's page.
 export query propose(user: User, db: State, now: Now, wish: Wish) -> Proposal {
-  _ = access.own_district(db, user.id)
-  for need in wish.needs { access.check_may_close(db, user.id, need.camp_id) }
+  spec known = places.read_park(db, now)
+  claim succeeds
+    == ((every need in wish.needs { access.may_close(db, user.id, need.camp_id) })
+      and season.is_allowed(known.today, wish.season())
+      and season.can_be_asked(wish.season(), wish.needs))
+  claim if db.postings.row(user.id) is none and fails calls.CallError(refusal) {
+    access.own_district(db, user.id) fails usual and identical(refusal, usual)
+  }
+
+  claim if succeeds {
+    result.is_right(known.trails, access.all_closures(db, user), wish.season(), wish.needs)
+  }
+
+  access.check_may_plan_season(db, user.id, wish.needs.map(need => need.camp_id))
   park = places.read_park(db, now)
   if wish.problem(park) is some(problem) { fail calls.invalid(problem) }
   proposal.propose(park, access.all_closures(db, user), wish.season(), wish.needs)
@@ -38,8 +50,7 @@ export query propose(user: User, db: State, now: Now, wish: Wish) -> Proposal {
 
 // Makes an ordinary plan of each rest, or else of none.
 export mutation save(user: User, edit db: State, edit tx: Tx, rests: List<Rest>, reason: Reason) {
-  _ = access.own_district(db, tx.user_id)
-  for rest in rests { access.check_may_close(db, tx.user_id, rest.camp_id) }
+  access.check_may_plan_season(db, tx.user_id, rests.map(rest => rest.camp_id))
   ids = rests.map(_ => tx.new_id())
   db.save_rests(user, tx.now, ids, rests, reason)
   for i, rest in rests {

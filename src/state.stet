@@ -12,7 +12,7 @@ import server/saved_state
 import server/store
 import ../share/closure { Closure, nights_to_keep, Reason, Terms }
 import ../share/conflicts { Conflict, warns_of_all }
-import ../share/days { Day }
+import ../share/days { Day, Span }
 import ../share/event { Event }
 import ../share/park { Name }
 import ../share/route { Route }
