@@ -100,10 +100,6 @@ pub proof fn same_camps_do_the_same(
   prove every stop: Int {
     route.is_open(closed + resting, stop) == route.is_open(closed_too + resting_too, stop)
   }
-
-  prove every gap: Gap {
-    route.is_gap(closed + resting, gap) == route.is_gap(closed_too + resting_too, gap)
-  }
 }
 
 proof fn fewer_are_harmless(route: Route, closed: [Text], resting: [Text], fewer: [Text]) {

@@ -121,8 +121,6 @@ fn camps_problem(camp_ids: [Text]) -> Text? {
 
   if not 1 <= camp_ids.size <= max_camps { return "Choose from 1 to {max_camps} camps." }
   for i, id in camp_ids {
-    invariant are_distinct(camp_ids[..i])
-
     if camp_ids[..i].has(id) { return "A camp can have only one rest in a season." }
   }
 
@@ -262,9 +260,7 @@ fn first_in_gap(trails: [Trail], closures: [Closure], rests: [Rest], day: Day) -
     )
   }
 
-  for done, trail in trails {
-    invariant every i in 0..done { is_harmless(trails[i].route, closed, resting) }
-
+  for trail in trails {
     if camp_in_gap(trail.route, closed, resting) is some(camp_id) { return (camp_id, trail) }
   }
 

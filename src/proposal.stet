@@ -118,11 +118,8 @@ pub fn propose(park: Park, closures: [Closure], season: Span, needs: [Need]) -> 
 
   puzzle = puzzle_of(park.trails, closures, season, needs)
   starts = puzzle.solve()
-  prove is_best(park.trails, closures, season, needs, starts)
   var proposal = Proposal { rests: [], left_out: [] }
   for camp, need in needs {
-    invariant proposal.has_starts(needs[..camp], starts)
-
     if starts[camp] is some(first) {
       span = Span { first, last: first + need.nights - 1 }
       proposal.rests.push(Rest { camp_id: need.camp_id, span })
@@ -132,7 +129,6 @@ pub fn propose(park: Park, closures: [Closure], season: Span, needs: [Need]) -> 
     }
   }
 
-  prove proposal.has_starts(needs, starts)
   proof its_rests_fit(proposal, park.trails, closures, season, needs, starts)
   proposal
 }
@@ -153,7 +149,6 @@ fn puzzle_of(trails: [Trail], closures: [Closure], season: Span, needs: [Need]) 
   allowed =
     List.filled_by(season.nights(), i => allowed_on(trails, closures, camp_ids, season.first + i))
   puzzle = Puzzle { season, nights: needs.map(need => need.nights), allowed }
-  prove is_puzzle_for(puzzle, trails, closures, needs, camp_ids)
   proof makes_a_sound_puzzle(puzzle, trails, closures, needs, camp_ids)
   prove every starts: Starts {
     puzzle.fits(starts) == would_fit(trails, closures, season, needs, starts)

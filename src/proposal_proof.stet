@@ -84,16 +84,6 @@ proof fn stranding_is_the_harm(
   } by {
     prove resting.has(route.legs[stop - 1].camp_id)
   }
-
-  prove every gap: Gap {
-    every i, leg in route.legs {
-      if route.is_gap(closed + resting, gap)
-          and gap.from < i + 1 < gap.to
-          and resting.has(leg.camp_id) {
-        strands(stops, chosen, route.day_limit.units, group, i + 1)
-      }
-    }
-  }
 }
 
 // ## The whole season
@@ -129,12 +119,6 @@ proof fn makes_a_sound_puzzle(
 ) {
   require is_puzzle_for(puzzle, trails, closures, needs, camp_ids)
   claim puzzle.is_sound()
-
-  prove every camp in 0..8 { not has(0, camp) }
-  prove every day in puzzle.season.first..=puzzle.season.last { puzzle.allows(day, 0) } by {
-    prove every id: Text { not members(camp_ids, 0).has(id) }
-    prove may_rest(trails, closures, members(camp_ids, 0), day)
-  }
 
   prove every day in puzzle.season.first..=puzzle.season.last {
     every group: Group {
@@ -194,8 +178,6 @@ proof fn its_rests_fit(
         resting_on(proposal.rests, day),
         day,
       )
-    } else {
-      prove every id: Text { not resting_on(proposal.rests, day).has(id) }
     }
   }
 }

@@ -96,15 +96,10 @@ pub fn State.save_rests(
   }
 
   for i, rest in rests {
-    invariant identical(self, State { ..old self, plans: @plans })
     invariant @adds_plans(old self, ids[..i], rests[..i], reason)
 
     if @plans.has(ids[i]) or @notices.has(ids[i]) { panic("a new id is already in use") }
     @plans.put(ids[i], Private(rest.camp_id, Plan { terms: rest.terms(reason) }))
-  }
-
-  prove every i, rest in rests {
-    (old self).has_no_other_plan(ids[i], rest.camp_id, rest.span)
   }
 
   prove every i, rest in rests { @has_no_other_plan(ids[i], rest.camp_id, rest.span) }

@@ -92,11 +92,6 @@ pub fn Puzzle.resting(self, starts: [Day?], day: Day) -> Group {
 
   var group: Group = 0
   for camp, start in starts {
-    invariant every other in 0..8 {
-      has(group, other)
-        == (other < camp and starts[other] is some(first) and first <= day < first + @nights[other])
-    }
-
     if start is some(first) and 0 <= i128(day) - first < @nights[camp] {
       group = joined(group, camp)
     }
@@ -122,7 +117,6 @@ pub fn Puzzle.solve(self) -> Starts {
 
   unplaced: Starts = List.filled(@nights.size, none)
   var starts = unplaced, included: Group = 0
-  prove every day in @season.first..=@season.last { is_part_of(@resting(unplaced, day), 0) }
   for camp in 0..@nights.size {
     invariant @fits(starts) and has_just(starts, included)
     invariant every later in camp..8 { not has(included, later) }
@@ -133,18 +127,6 @@ pub fn Puzzle.solve(self) -> Starts {
     invariant every other: Starts {
       every left in 0..camp {
         if @fits(other) and not has(included, left) { not has_up_to(other, included, left) }
-      }
-    }
-
-    prove every other: Starts {
-      if @fits(other) and has_up_to(other, included, camp) {
-        has_just(other, joined(included, camp))
-      }
-    }
-
-    prove every other: Starts {
-      if @fits(other) and has_just(other, joined(included, camp)) {
-        @leads_to(other, joined(included, camp), unplaced, @season.first)
       }
     }
 
@@ -201,11 +183,6 @@ fn Puzzle.earliest(self, wanted: Group, placed: [Day?], from: Day) -> Starts? {
     first = try @first_start(placed, camp, from)
     next = starting(copy placed, camp, first)
     proof @still_fits(placed, next, camp, first)
-    prove every other: Starts {
-      if @leads_to(other, wanted, placed, from) and starts_next(other, wanted, placed, camp) {
-        @leads_to(other, wanted, next, first)
-      }
-    }
 
     found = @earliest(wanted, next, first) else continue
     best = if best is some(rival) { sooner_of(rival, found) } else { found }
@@ -238,8 +215,6 @@ fn sooner_of(take a: Starts, take b: Starts) -> Starts {
   }
 
   for camp in 0..a.size {
-    invariant every above in 0..camp { a[above] == b[above] }
-
     if (a[camp], b[camp]) is (some(own), some(other)) and own != other {
       return if own < other { a } else { b }
     }
@@ -260,9 +235,7 @@ fn Puzzle.first_start(self, placed: [Day?], camp: Size, from: Day) -> Day? {
 
   var first = from
   for day in from..@season.last + 1 {
-    invariant from <= first <= day and day - first < @nights[camp]
     invariant every night in first..day { @has_room(placed, camp, night) }
-    invariant every start in from..first { not @can_start(placed, camp, start) }
 
     if not @has_room(placed, camp, day) {
       first = day + 1

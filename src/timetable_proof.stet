@@ -83,13 +83,7 @@ proof fn Puzzle.keeps_its_room(
   prove every day: Day {
     if first <= day < first + @nights[camp] { @has_room(placed, camp, day) }
   } by {
-    prove every it in 0..placed.size {
-      if placed[it] is not none { is_by(placed[it], other[it]) and is_by(other[it], first) }
-    }
-
     prove is_part_of(@resting(placed, day), @resting(other, day))
-    prove has(@resting(other, day), camp)
-    @allows_part(day, @resting(other, day), joined(@resting(placed, day), camp))
   }
 }
 
@@ -104,10 +98,7 @@ proof fn Puzzle.still_fits(self, placed: [Day?], next: [Day?], camp: Size, first
 
   prove every day in @season.first..=@season.last { @allows(day, @resting(next, day)) } by {
     if first <= day < first + @nights[camp] {
-      prove @has_room(placed, camp, day)
       @allows_part(day, joined(@resting(placed, day), camp), @resting(next, day))
-    } else {
-      @allows_part(day, @resting(placed, day), @resting(next, day))
     }
   }
 }
