@@ -167,7 +167,7 @@ test "a year's season fits a phone, and its proposal comes into view" {
     tab.resize(360, 740)
     tab.type("Last night", "2028-06-30")
     tab.click("Find dates")
-    expect proposed(tab).size == 2 and tab.is_focused("Proposal")
+    expect proposed(tab).size == 2 and tab.is_focused(css("section h2"))
     expect not tab.overflows_horizontally(css("html"))
   })
 }

@@ -24,9 +24,10 @@ pub view ProposalCard(board: Board, wish: Wish, proposal: Proposal) {
     router.push("/?date={days.date(proposal.rests[0].span.first)}")
   }
 
-  <section class="card stack" aria-label="Proposal" tabindex="-1" autofocus>
+  <section class="card stack" aria-label="Proposal">
     <header class="row">
-      <h2>"Proposed for {wish.season().text()}"</h2>
+      // The focus brings it into view, since it may be drawn below the fold.
+      <h2 tabindex="-1" autofocus>"Proposed for {wish.season().text()}"</h2>
       if proposal.rests.is_empty() {
         <span class="muted end">"There's nothing to save."</span>
       } else {
