@@ -92,6 +92,7 @@ pub fn Puzzle.resting(self, starts: [Day?], day: Day) -> Group {
 
   var group: Group = 0
   for camp, start in starts {
+    // The claims ask about every day that there is, so this mustn't overflow.
     if start is some(first) and 0 <= i128(day) - first < @nights[camp] {
       group = joined(group, camp)
     }
@@ -225,7 +226,7 @@ fn sooner_of(take a: Starts, take b: Starts) -> Starts {
 
 // The first day from `from` on that this camp's rest could start, beside those that are `placed`.
 fn Puzzle.first_start(self, placed: [Day?], camp: Size, from: Day) -> Day? {
-  require @nights[camp] >= 1
+  proved require @is_sound() and from >= @season.first and camp < placed.size == @nights.size
   claim if result is some(found) { found >= from and @can_start(placed, camp, found) }
   claim every start: Day {
     if start >= from and @can_start(placed, camp, start) {
