@@ -1,6 +1,6 @@
 # Resting the Campsites
 
-A park's closure calendar. District rangers plan when to rest their own backcountry camps, and see date by date where their separate closures together leave a long trail with a gap that's more than a day's walk. The app names the closures responsible, and offers the nearest dates that keep every trail usable. The permit officer enters the trails and publishes closures, and is warned before either makes a trail unusable. A camp that's reopened early keeps the nights that it has already rested. Visitors need no account, and see only what's published.
+A park's closure calendar. District rangers plan when to rest their own backcountry camps, and see date by date where their separate closures together leave a long trail with a gap that's more than a day's walk. The app names the closures responsible, and offers the nearest dates that keep every trail usable. A ranger can also plan a whole season at once, and get dates for up to eight camps that fit together. The permit officer enters the trails and publishes closures, and is warned before either makes a trail unusable. A camp that's reopened early keeps the nights that it has already rested. Visitors need no account, and see only what's published.
 
 ## Starting it
     ADMIN_EMAIL=you@example.com ADMIN_PASSWORD=a-long-password stet run --watch
@@ -10,6 +10,8 @@ Open http://127.0.0.1:8081 and sign in as that permit officer. With no settings 
 1. Under **Park**, enter the districts, the camps and the time zone, or load the sample park.
 2. Under **Trails**, enter each trail's camps and distances.
 3. Under **People**, invite the rangers. `stet run` prints their mail. To try planning yourself, post yourself to a district.
+
+**Plan a season** is beside **Plan a closure**, for anyone who is posted to a district. It lists their camps, longest without rest first. They enter the season, tick the camps, give each its nights and drag them into order. **Find dates** saves nothing, and one button then saves all the rests as ordinary plans, or none of them.
 
 Two officers' changes to a trail's camps or distances are never combined. The second to save is stopped, and told that someone else has changed the route. They're shown both routes, and can keep their own whole route or take the saved one.
 
@@ -38,9 +40,17 @@ NOTES.md has the rules.
 - Only src/saving.stet can write plans, notices and trails, so a new mutation that goes around those checks doesn't compile.
 - No screen passes warnings to the server unless its question has been answered yes. What that question says is only tested, as are the buttons of a trail's question, and that each mutation hands on its caller's warnings.
 
+**Proved, about seasons** (rules 16, 17 and 18)
+- Dates are proposed just when the camps are the caller's own, and the season and the nights are within the limits.
+- Each proposed rest has the length asked for, lies inside the season, shares no night with its camp's plans, and is never inside a gap, counting the other rests and the staff's calendar.
+- A camp is left out only if no dates would fit it together with the included camps above it. No dates would start an included camp sooner without moving one above it.
+- Rests that fit leave every trail with just the gaps that it had, on every day.
+- The code that saves a season accepts it just when its rests fit the calendar as it is then, and are for one to eight camps within a season that could be planned that day. Each becomes a new plan with exactly its dates and the reason, and no other plan changes. If it's refused, nothing changes. That the page and the mutation hand it the rests that were shown, and that each gets a history, is only tested.
+- Given the published closures, a camp's last rested night is the last before today that one of them closes.
+
 **Proved, about who sees what** (rule 4). An outsider is a visitor, or an account that has no district and isn't an officer's.
 - An outsider's calendar has every published closure that hadn't ended before its first day, with its published dates and reason and its kept nights, and nothing else. That day is no later than today, or than the start of the year that's asked for. The staff's has every such closure, as planned and as published, with its kept nights. Both have every trail as it's saved.
-- Plans, comments, histories and other people's names and postings make no difference to what an outsider gets from the calendar, the park or their own account, or to how they're refused by the calls on closures. That covers just the calls that src/privacy.stet lists.
+- Plans, comments, histories and other people's names and postings make no difference to what an outsider gets from the calendar, the park or their own account, or to how they're refused by the calls on closures and seasons. That covers just the calls that src/privacy.stet lists.
 - An export can only open a plan or a comment for an officer, or for someone who has a district.
 
 **Where the proofs stop**
@@ -57,24 +67,25 @@ NOTES.md has the rules.
 **Only tested**
 - That each gap is listed once, in as few runs of days as can be, with its closures in the trail's order. That's compared with a walker who is simulated day by day.
 - That each call on a closure is accepted when it should be, and saves what was asked for. That's compared with a plain list, and tried with two calls at once in several hundred orders.
+- What's said of a camp that's left out of a season, which is compared with trying every date. The order of the camps, their planned nights, and that a proposal goes when its entries change, are tested by example.
 - That no night of a closure is listed twice for visitors.
 - That no other reply tells an outsider of a plan, a comment, an unpublished change or cancellation, or a closure that was taken down. An id does show when its row was made, so a visitor could tell when a published closure was first planned.
 - What the page draws, and that each screen hands the right closures to the proved code.
 - Lost replies and restarts.
-- A park with 200 camps and 1,000 closures, on the server and in the code that works out warnings. No test draws the page at that size.
+- A park with 200 camps and 1,000 closures, on the server and in the code that works out warnings. A year's season for eight camps takes under a second there. No test draws the page at that size.
 
 ## The code
-- share/ has the reckoning that the page and the server both use. Start with gaps.stet, and then conflicts.stet, nearest.stet and trail_warning.stet. rule_book.stet has the terms that their claims use.
-- src/ is the server. state.stet has the data and lists its rules, saving.stet writes the closures and trails, and access.stet says who may see and do what.
+- share/ has the reckoning that the page and the server both use. Start with gaps.stet, and then conflicts.stet, nearest.stet, trail_warning.stet and season.stet. rule_book.stet has the terms that their claims use.
+- src/ is the server. state.stet has the data and lists its rules, saving.stet writes the closures and trails, and access.stet says who may see and do what. A season's dates come from proposal.stet, which hands the search to timetable.stet.
 - site/ is the page, which starts in site/src/app.stet.
 - The .tests files are the tests, and src/fixtures.tests draws the park that they share.
 
-The page uses Stet's look, data_table, dialog, toasts, menus, tooltips, combobox and icons. It leaves out these:
+The page uses Stet's look, data_table, sortable, dialog, toasts, menus, tooltips, combobox and icons. It leaves out these:
 - dialog's ready-made question, for a trail's warning and the choice of two routes. It only shows plain text, so those use its AlertDialog.
 - sortable, for a trail's camps. A distance belongs to a pair of neighbors, so dragging a camp would silently make three of them wrong.
-- data_table, for the month. That's a timeline whose bars span columns, with nothing to sort.
+- data_table, for the month and for a season's proposal. Those are timelines whose bars span columns, with nothing to sort.
 - tabs, for the months. They move one calendar's date, as the date field does, and have no panels of their own.
-- combobox, for choosing a camp. A district has few, and the browser's select groups them by district.
+- combobox, for choosing a camp. A district has few, and the browser's select groups them by district. A season's camps are ticked in the table that shows when each last rested.
 
 ## Putting it online
 Stet's pages are experimental, and `stet doc KNOWN.pages` lists their known bugs.
