@@ -1,7 +1,7 @@
 # Notes
 
 ## Open questions about the spec
-There are none.
+- **Should "Publish 3 ticked" ask first when those closures leave a gap?** The ticket doesn't mention warnings, but rule 8 needs one, and two cards can leave a gap together that neither shows alone. So it asks once, and only then. If the officer should never be asked, rule 8 has to change.
 
 ## Rules that must always hold
 
@@ -29,6 +29,8 @@ There are none.
 16. Saving a season never makes or widens a gap in any trail.
 17. A season's rests are saved all together, exactly as shown, or not at all.
 18. A camp is left out of a season only if no dates would fit it together with the included camps above it.
+19. The ticked closures are published all together, exactly as their cards showed them, or not at all.
+20. A closure that wasn't ticked isn't published.
 
 ## Other rules that a user would notice
 - Each trail has its own day's limit. A new trail starts with the limit of the one before.
@@ -73,4 +75,14 @@ There are none.
 - The rests are drawn beside the closures on the trails of all the chosen camps, whether or not those were included. The nearest camps come first.
 - Each saved rest is an ordinary unpublished plan, with its own history.
 - Nothing is saved if any rest would by now be inside a gap, overlap another plan for its camp, start before today or lie outside the ranger's district. There's no "Save anyway". Other changes don't stop the save, and nor does the passing of the season's first night, though new dates then need a later one.
+- A proposal's heading and its Save button are brought into view when it opens, clear of the bars on a phone.
 - Once the ranger changes any entry, the proposal is gone, even if they change it back.
+
+### Publishing several closures
+- Each card under "To publish" has a tick box, which is clear at first and after a reload. "Tick all" ticks the cards that are listed then, and none that arrives later.
+- A card loses its tick when its closure changes or it leaves the list, and doesn't get it back if that's undone. A comment, or a camp's new name, isn't a change.
+- One press publishes any number of ticked plans, changes and cancellations, from any district, and needs at least one. Each ends up as its own button would have left it, with its own entry in its history.
+- The officer is asked first if visitors would then face a gap, from today on, that a ticked closure is responsible for. The question shows each such gap with its closures. Going back keeps the ticks.
+- Those gaps are worked out with all the ticked closures published, and none of the others that are waiting. So a gap that one ticked card would leave, and another mends, asks nothing.
+- Nothing is published if a ticked closure has changed, gone or ended by the time the press arrives. The officer is told the camp of each such closure, and the other cards keep their ticks. Nor is anything published if there's by then a gap that the officer wasn't warned of.
+- One message counts the new closures, changes and cancellations, and leaves out a kind that has none. A plan that was taken down counts as new.
