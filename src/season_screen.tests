@@ -172,6 +172,31 @@ test "a year's season fits a phone, and its proposal comes into view" {
   })
 }
 
+// Whether all of it is in the window, between the bar at the top and the one at the bottom.
+fn is_in_clear_view(tab: BrowserTab, target: Str) -> Bool {
+  (top_bar, bottom_bar) = (tab.bounding_box(css(".shell > header")), tab.bounding_box(css("nav")))
+  box = tab.bounding_box(target)
+  box.y >= max(0.0, top_bar.y + top_bar.height) and box.y + box.height <= bottom_bar.y
+}
+
+test "on a phone, a proposal's heading and its Save button open clear of the bars" {
+  set_time_limit(120s)
+  play(() => {
+    (_, ann, _) = staffed_park()
+    tab = fill_in(ann, [("Aspen", 12), ("Birch", 10)])
+    (width, height) = each((390, 700), (320, 480), (390, 1000))
+    tab.resize(width, height)
+    tab.scroll_by("Find dates", 0.0, 5000.0)
+
+    // The second press finds a proposal there already.
+    for _ in 0..2 {
+      tab.click("Find dates")
+      expect is_in_clear_view(tab, css("h2", text: "Proposed for Jul 1–31, 2027"))
+      expect is_in_clear_view(tab, "Save 2 plans")
+    }
+  })
+}
+
 // ## Saving
 
 fn aspen_then_birch(ann: TestClient) -> BrowserTab {

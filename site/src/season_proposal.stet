@@ -12,6 +12,12 @@ pub view ProposalCard(board: Board, wish: Wish, proposal: Proposal) {
   live plans = proposal.rests.size.with_noun("plan", "plans")
   var refusal: Text? = none
 
+  // The focus alone won't do, since the browser counts what's behind a phone's bar as in view.
+  task come_into_view {
+    await next_draw()
+    Window.scroll_into_view("proposal-header")
+  }
+
   fn save() {
     await Server.seasons.save(proposal.rests, wish.reason) catch error {
       // After any other failure, the same dates can be sent again.
@@ -25,8 +31,7 @@ pub view ProposalCard(board: Board, wish: Wish, proposal: Proposal) {
   }
 
   <section class="card stack" aria-label="Proposal">
-    <header class="row">
-      // The focus brings it into view, since it may be drawn below the fold.
+    <header id="proposal-header" class="row">
       <h2 tabindex="-1" autofocus>"Proposed for {wish.season().text()}"</h2>
       if proposal.rests.is_empty() {
         <span class="muted end">"There's nothing to save."</span>

@@ -1,0 +1,1 @@
+header { scroll-margin-block: var(--look-bars) }
