@@ -451,7 +451,7 @@ pub fn first_unwarned(
 }
 
 // Whether someone who was shown `shown` knows about this conflict.
-fn Conflict.is_among(self, shown: [Conflict]) -> Bool {
+pub fn Conflict.is_among(self, shown: [Conflict]) -> Bool {
   shown.any(it => {
     it.trail_id == @trail_id
       and it.gap == @gap
