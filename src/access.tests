@@ -16,7 +16,7 @@ import ./seasons
 import ./trails
 import ./places
 import ./plans
-import ./publishing
+import ./publishing { Card }
 import ./history
 
 // This fails if a user can see or change what's another's, or use what's only for officers. It
@@ -143,6 +143,8 @@ fn try_to_change(outsider: TestClient, closure: Closure) {
   expect outsider.send(Server.plans.cancel(seen)) fails _
   expect outsider.send(Server.plans.restore(seen)) fails _
   expect outsider.send(Server.publishing.publish(seen, [])) fails _
+  ticked: List<Card> = [Card { closure, camp_name: "Aspen" }]
+  expect outsider.send(Server.publishing.publish_ticked(Seen.of(ticked), [])) fails _
   expect outsider.send(Server.publishing.take_down(seen)) fails _
   expect outsider.send(Server.sample.load()) fails _
 

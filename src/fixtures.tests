@@ -7,7 +7,7 @@
 // no two neighbors. Closing Elm breaks River by itself.
 import calls
 import time
-import server/scenarios { TestClient }
+import server/scenarios { anonymous, TestClient }
 import ../share/closure { Closure, Terms }
 import ../share/conflicts
 import ../share/route { Route, route_of }
@@ -17,7 +17,7 @@ import ./calendar
 import ./people { invited }
 import ./places
 import ./plans
-import ./publishing
+import ./publishing { Card }
 import ./trails
 
 pub data TestPark { officer: TestClient, ids: Map<Text, Text> }
@@ -99,8 +99,24 @@ pub fn TestPark.publish(self, id: Str) {
   @officer.send(Server.publishing.publish(calls.Seen.of(saved), caused))
 }
 
+// These closures' cards, as the officer sees them now.
+pub fn TestPark.cards(self, ids: [Text]) -> calls.Seen<List<Card>> {
+  park = @officer.send(Server.places.park())
+  calls.Seen.of(ids.map(id => {
+    closure = seen_by(@officer, id)
+    Card { closure, camp_name: park.camp(closure.camp_id).name }
+  }))
+}
+
 // The staff's calendar, with lines such as "Aspen Jul 1–10, 2027".
 pub fn calendar_of(ranger: TestClient) -> List<Text> {
-  board = ranger.send(Server.calendar.staff_board(none))
+  lines_of(ranger.send(Server.calendar.staff_board(none)))
+}
+
+pub fn calendar_for_visitors() -> List<Text> {
+  lines_of(anonymous().send(Server.calendar.board(none, false)))
+}
+
+fn lines_of(board: calendar.Board) -> List<Text> {
   board.closures.map(it => "{board.park.camp(it.camp_id).name} {it.terms().span().text()}")
 }

@@ -22,7 +22,7 @@ table Site | label: Str {
 }
 
 type Few = Int where 0 <= it <= 3
-type Deed = add | change | cancel | restore | publish | take_down | let_a_day_pass
+type Deed = add | change | cancel | restore | publish | publish_ticked | take_down | let_a_day_pass
 
 // Where a step's dates begin. Those that are new begin yesterday, today or in the next few days.
 type Start = new(Few) | as_planned | as_published
@@ -100,7 +100,7 @@ fn expected(step: Step, row: Row, terms: Terms, others: [Row], today: Day) -> Ro
         and leaves_gap(row, plan, others, today, false) => none
     :publish => Row { ..row, published: row.planned }
     :take_down => Row { ..row, published: none }
-    :let_a_day_pass => row
+    :publish_ticked | :let_a_day_pass => row
   }
 }
 
@@ -164,10 +164,43 @@ fn send(park: TestPark, ranger: TestClient, step: Step, row: Row, terms: Terms) 
     :restore => ranger.send(Server.plans.restore(seen, warned_of))
     :publish => park.officer.send(Server.publishing.publish(seen, warned_of))
     :take_down => park.officer.send(Server.publishing.take_down(seen))
-    :add | :let_a_day_pass => {}
+    :add | :publish_ticked | :let_a_day_pass => {}
   }
 
   row.id
+}
+
+// Ticks all that's waiting but the one at `pick`, if there is one, and presses. Returns the rows as
+// that should leave them.
+fn press(park: TestPark, step: Step, rows: [Row], today: Day) -> List<Row> {
+  var ids = rows.filter(it => it.planned != it.published and not it.is_over(today)).map(it => it.id)
+  if step.pick < ids.size { _ = ids.remove(step.pick) }
+  var after = List<Row>(), has_gap = false
+  for row in rows {
+    var next = if ids.has(row.id) { Row { ..row, published: row.planned } } else { row }
+    next.note_rest(today)
+    if next.planned is not none or next.published is not none or next.rested.size > 0 {
+      after.push(next)
+    }
+  }
+
+  for row in after {
+    if ids.has(row.id)
+        and row.planned is some(plan)
+        and leaves_gap(row, plan, after, today, false) {
+      has_gap = true
+    }
+  }
+
+  warned_of = if step.is_warned { every_warning(park) } else { [] }
+  call = Server.publishing.publish_ticked(park.cards(ids), warned_of)
+  if ids.is_empty() or (has_gap and not step.is_warned) {
+    expect park.officer.send(call) fails e and e.kind is :invalid
+    return rows
+  }
+
+  park.officer.send(call)
+  after
 }
 
 fn check_calendars(park: TestPark, rows: [Row], today: Day) {
@@ -208,6 +241,12 @@ fn check_steps(steps: [Step]) {
       continue
     }
 
+    if step.deed is :publish_ticked {
+      rows = press(park, step, rows, today)
+      check_calendars(park, rows, today)
+      continue
+    }
+
     row = if step.deed is :add {
       Row { id: "", site: step.site, planned: none, published: none }
     } else {
@@ -242,7 +281,7 @@ test "the server agrees with a plain list of closures" with scenarios {
   deeds = Deed.all[..]
     + [Deed.add, :change, :change, :publish, :publish, :let_a_day_pass, :let_a_day_pass]
   var steps = List<Step>()
-  for _ in 0..120 {
+  for _ in 0..130 {
     steps.push(Step {
       deed: deeds[rng.below(deeds.size)],
       site: Site.all[rng.below(3)],

@@ -3,7 +3,9 @@ import calls { Seen }
 import server/backend { Now, Staff, Tx, User }
 import ../share/closure { Closure }
 import ../share/conflicts { Conflict }
+import ../share/days { Day }
 import ../share/event { Event }
+import ../share/park { Name }
 import ./access
 import ./history
 import ./plans
@@ -30,6 +32,46 @@ export mutation publish(
   terms = saved.planned else return end_notice(edit db, edit tx, saved, :cancellation_published)
   db.save_notice(tx.now, saved.id, saved.camp_id, terms, warned_of)
   history.note(edit db, edit tx, saved.id, saved.camp_id, :published(terms))
+}
+
+// A ticked card, as it was shown. It has its camp's name for a refusal, since the camp may have gone
+// along with the closure.
+pub data Card { closure: Closure, camp_name: Name }
+
+// Publishes all of these as `publish` would, or else none (rules 19 and 20). `warned_of` has the
+// conflicts that the officer was told visitors would then face.
+export mutation publish_ticked(
+  staff: Staff,
+  edit db: State,
+  edit tx: Tx,
+  seen: Seen<List<Card>>,
+  warned_of: List<Conflict>,
+) {
+  closures = seen.value.map(card => card.closure)
+  if closures.is_empty() { fail calls.invalid("Tick the closures to publish.") }
+  if Set.of(closures.map(closure => closure.id)).size < closures.size {
+    fail calls.invalid("A closure can only be ticked once.")
+  }
+
+  (user, today) = (User.of_staff(staff), db.today(tx.now))
+  problems = seen.value.filter_map(card => card.problem(db, user, today))
+  if not problems.is_empty() { fail calls.invalid("Nothing was published. {problems.join(" ")}") }
+
+  db.save_notices(tx.now, closures, warned_of)
+  for closure in closures {
+    event = closure.planned.map(terms => Event.published(terms)) else :cancellation_published
+    history.note(edit db, edit tx, closure.id, closure.camp_id, event)
+  }
+}
+
+// Why this card can't be published as it was shown, if it can't.
+fn Card.problem(self, db: State, user: User, today: Day) -> Text? {
+  (shown, whose) = (@closure, "{@camp_name}'s closure")
+  if not db.plans.has(shown.id) and not db.notices.has(shown.id) { return "{whose} has gone." }
+  saved = access.closure(db, user, shown.id)
+  if saved.is_over(today) { return "{whose} has ended." }
+  if saved != shown { return "{whose} has changed." }
+  if saved.status() is :published { "{whose} is already published." } else { none }
 }
 
 // Hides a closure's nights from tonight on. Its plan stays, for the district to change or cancel.

@@ -157,6 +157,29 @@ pub fn State.save_notice(
 
   others = access.published_closures(self).filter(other => other.id != id)
   @check_was_warned(now, others, camp_id, terms, warned_of)
+  @put_notice(now, id, camp_id, terms)
+}
+
+// Publishes each closure's plan or cancellation. The gaps are checked once they're all in place, so
+// their order doesn't matter. If that fails, so does the mutation, and the store saves none of it.
+pub fn State.save_notices(edit self, now: Moment, closures: [Closure], warned_of: [Conflict]) {
+  for closure in closures {
+    if closure.planned is some(terms) {
+      @put_notice(now, closure.id, closure.camp_id, terms)
+    } else {
+      @end_notice(now, closure.id)
+    }
+  }
+
+  (park, after) = (places.read_park(self, now), access.published_closures(self))
+  news = batch.first_unwarned(park, after, closures.map(it => it.id), warned_of) else return
+  trail = park.trail(news.trail_id).route.name
+  fail calls.invalid(
+    "Nothing was published. This would now make {trail} unusable on {news.span.text()}. Look again, and then decide."
+  )
+}
+
+fn State.put_notice(edit self, now: Moment, id: Text, camp_id: Text, terms: Terms) {
   earlier = @notices.get(id) else return @notices.put(id, Notice { camp_id, terms })
   if earlier.camp_id != camp_id { panic("a closure has left its camp") }
   @notices.put(id, earlier.followed_by(terms, @today(now)) else never)

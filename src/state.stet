@@ -10,6 +10,7 @@ import server/members
 import server/private_rows { Private, read_as }
 import server/saved_state
 import server/store
+import ../share/batch
 import ../share/closure { Closure, nights_to_keep, Reason, Terms }
 import ../share/conflicts { Conflict, warns_of_all }
 import ../share/days { Day, Span }
