@@ -11,6 +11,7 @@ import ./account_screen
 import ./calendar_screen
 import ./closure_screen
 import ./closures_screen
+import ./gap_question
 import ./park_screen
 import ./people_screen
 import ./planner
@@ -19,7 +20,6 @@ import ./review_screen
 import ./season_screen
 import ./sign_in { SignInForm }
 import ./trail_editor
-import ./trail_question
 import ./trails_screen
 
 // Rules 8 and 14, on the page: no screen tells the server that someone was warned of a gap unless
@@ -39,11 +39,11 @@ claim before Server.publishing.publish(warned_of: shown) {
 }
 
 claim before Server.trails.add(warned: shown) {
-  shown == Warned {} or trail_question.confirm returned true
+  shown == Warned {} or gap_question.confirm returned true
 }
 
 claim before Server.trails.change(warned: shown) {
-  shown == Warned {} or trail_question.confirm returned true
+  shown == Warned {} or gap_question.confirm returned true
 }
 
 const config = site.Config {}

@@ -10,9 +10,10 @@ import ../../share/route { Distance, Leg, Route, Unit }
 import ../../src/account
 import ../../src/calendar
 import ../../src/trails
+import ./gap_question { GapQuestion }
 import ./layout { Field, Shell }
 import ./route_diagram { RouteDiagram }
-import ./trail_question { TrailQuestion }
+import ./trail_question
 
 view NewTrail() at "/new-trail" in Shell {
   live board = await Server.calendar.board(none, false)
@@ -46,7 +47,7 @@ view NewTrail() at "/new-trail" in Shell {
       <button type="button" on.click={router.push("/trails")}>"Cancel"</button>
     </footer>
   </form>
-  <TrailQuestion/>
+  <GapQuestion/>
 }
 
 view EditTrail(id: Text) at "/trails/{id}/edit" in Shell {
@@ -120,7 +121,7 @@ view EditTrail(id: Text) at "/trails/{id}/edit" in Shell {
       <button type="button" on.click={router.push("/trails")}>"Cancel"</button>
     </footer>
   </form>
-  <TrailQuestion/>
+  <GapQuestion/>
   if @stopped is some(entered) {
     <RouteChoice
       park={@park}
