@@ -54,6 +54,8 @@ fieldset[name=code] { display: contents }
 .suggestion button { background: var(--card) }
 
 .review { --gap: .75rem }
+.review > header > input { flex: none; width: 1.5rem; height: 1.5rem }
+.review > header > hgroup { flex: 1 1 8rem; min-width: 0 }
 .versions { display: grid; gap: .75rem; grid-template-columns: repeat(auto-fit, minmax(min(14rem, 100%), 1fr)) }
 .versions dl { display: block; margin: 0; padding: .75rem 1rem; border-radius: var(--radius); background: var(--secondary); overflow-wrap: anywhere }
 .versions dt { color: var(--muted-foreground); font-size: .8rem; font-weight: 400 }

@@ -34,8 +34,8 @@ export mutation publish(
   history.note(edit db, edit tx, saved.id, saved.camp_id, :published(terms))
 }
 
-// A ticked card, as it was shown. It has its camp's name for a refusal, since the camp may have gone
-// along with the closure.
+// A ticked card, as it was shown. It has its camp's name for a refusal, since the camp may have
+// gone along with the closure.
 pub data Card { closure: Closure, camp_name: Name }
 
 // Publishes all of these as `publish` would, or else none (rules 19 and 20). `warned_of` has the
@@ -55,7 +55,9 @@ export mutation publish_ticked(
 
   (user, today) = (User.of_staff(staff), db.today(tx.now))
   problems = seen.value.filter_map(card => card.problem(db, user, today))
-  if not problems.is_empty() { fail calls.invalid("Nothing was published. {problems.join(" ")}") }
+  if not problems.is_empty() {
+    fail calls.invalid("Nothing was published. {problems.join(" ")}")
+  }
 
   db.save_notices(tx.now, closures, warned_of)
   for closure in closures {

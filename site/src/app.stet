@@ -38,6 +38,10 @@ claim before Server.publishing.publish(warned_of: shown) {
   shown.is_empty() or dialog.confirm returned true
 }
 
+claim before Server.publishing.publish_ticked(warned_of: shown) {
+  shown.is_empty() or gap_question.confirm returned true
+}
+
 claim before Server.trails.add(warned: shown) {
   shown == Warned {} or gap_question.confirm returned true
 }
