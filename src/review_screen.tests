@@ -2,14 +2,21 @@
 import calls { Seen }
 import test_tabs { BrowserTab, css }
 import server/scenarios { anonymous, becomes_true, TestClient, wait }
+import ../share/closure { terms_of }
+import ../share/days { day_of }
+import ../share/route { Leg, route_of }
 import ../share/season { Rest }
+import ./account { signed_in }
 import ./fixtures { calendar_for_visitors, move, nights, seen_by, staffed_park, TestPark }
 import ./main { play }
+import ./people { invited }
 import ./history
 import ./plans
 import ./seasons
 import ./calendar
 import ./publishing
+import ./places
+import ./trails
 
 with scenarios, test_tabs
 
@@ -277,5 +284,32 @@ test "nothing is asked if one ticked card mends the gap that another would leave
     tab.click("Tick all")
     tab.click("Publish 2 ticked")
     expect calendar_for_visitors() == ["Cedar Jul 8–15, 2027", "Birch Aug 1–10, 2027"]
+  })
+}
+
+// ## A long list
+
+// test/large_park.py times the built server.
+test "two hundred cards are ticked and published with one press" {
+  set_time_limit(5m)
+  play(() => {
+    officer = signed_in("admin")
+    district = officer.send(Server.places.add_district("Everywhere"))
+    (ranger, _) = invited("ann", :ranger, district)
+    camps = List.filled_by(200, i => officer.send(Server.places.add_camp(district, "Camp {i}")))
+    for i, camp in camps {
+      night = day_of("2027-04-01") + i
+      _ = ranger.send(Server.plans.add(camp, [], terms_of(night, night)))
+    }
+
+    var route = route_of(12, [], 5)
+    for id, camp_id in camps { route.legs.push(Leg { id, distance: 5, camp_id }) }
+    _ = officer.send(Server.trails.add(route))
+
+    tab = officer.open_tab("/review")
+    tab.click("Tick all")
+    tab.click("Publish 200 ticked")
+    expect tab.is_visible("Published 200 new closures.") and listed(tab).is_empty()
+    expect calendar_for_visitors().size == 200
   })
 }

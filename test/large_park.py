@@ -105,12 +105,33 @@ def check_season():
     assert len(send("calendar/board", as_visitor=False)["closures"]) == CAMPS * ROUNDS + 8
 
 
+def check_publishing():
+    """Publishes 200 closures with one press, 200 by their own buttons, and the rest with one more."""
+    board = send("calendar/board", as_visitor=False)
+    names = {camp["id"]: camp["name"] for camp in board["park"]["camps"]}
+    cards = [{"closure": it, "camp_name": names[it["camp_id"]]} for it in board["closures"]]
+
+    def press(ticked):
+        started = time.monotonic()
+        send("publishing/publish_ticked", seen=ticked, warned_of=[])
+        took = time.monotonic() - started
+        print(f"Publishing {len(ticked)} with one press took {took:.2f} s.")
+        return took
+
+    assert press(cards[:200]) < 3
+    published = send("calendar/board", as_visitor=True)["closures"]
+    assert {it["id"] for it in published} == {card["closure"]["id"] for card in cards[:200]}
+
+    for card in cards[200:400]:
+        send("publishing/publish", seen=card["closure"], warned_of=[])
+
+    press(cards[400:])
+    assert send("publishing/waiting") == []
+
+
 def check_shorter_day():
     """With a shorter day, every one of the closures would break the longest trail."""
     board = send("calendar/board", as_visitor=False)
-    for closure in board["closures"]:
-        send("publishing/publish", seen=closure, warned_of=[])
-
     trail = max(board["park"]["trails"], key=lambda it: len(it["route"]["legs"]))
     change = {"id": trail["id"], "edited": {"was": trail["route"], "now": {**trail["route"], "day_limit": "9.0"}}}
     dates = [{end: day_number(it["planned"][end]) for end in ("first", "last")} for it in board["closures"]]
@@ -133,6 +154,7 @@ try:
     wait_for_server()
     check_large_park()
     check_season()
+    check_publishing()
     check_shorter_day()
 finally:
     server.terminate()
