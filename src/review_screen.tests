@@ -3,9 +3,11 @@ import calls { Seen }
 import test_tabs { BrowserTab, css }
 import server/scenarios { anonymous, becomes_true, TestClient, wait }
 import ../share/closure { terms_of }
-import ../share/days { day_of }
-import ../share/route { Leg, route_of }
+import ../share/days { day_of, Span }
+import ../share/park { Name }
+import ../share/route { Leg, Route, route_of }
 import ../share/season { Rest }
+import ../share/trail_warning { Warned }
 import ./account { signed_in }
 import ./fixtures { calendar_for_visitors, move, nights, seen_by, staffed_park, TestPark }
 import ./main { play }
@@ -289,27 +291,47 @@ test "nothing is asked if one ticked card mends the gap that another would leave
 
 // ## A long list
 
+// These trails share 200 camps, each with a plan that starts a night after the one before. Returns
+// the officer's tab.
+fn long_list(trail_names: [Name], extra_nights: Int) -> BrowserTab {
+  officer = signed_in("admin")
+  district = officer.send(Server.places.add_district("Everywhere"))
+  (ranger, _) = invited("ann", :ranger, district)
+  var route = route_of(12, [], 5)
+  for id in 0..200 {
+    camp_id = officer.send(Server.places.add_camp(district, "Camp {id}"))
+    route.legs.push(Leg { id, distance: 5, camp_id })
+    first = day_of("2027-04-01") + id
+    _ = ranger.send(Server.plans.add(camp_id, [], terms_of(first, first + extra_nights)))
+  }
+
+  always = Span { first: 0, last: 100_000 }
+  for name in trail_names {
+    _ = officer.send(Server.trails.add(Route { ..route, name }, Warned { dates: [always] }))
+  }
+
+  officer.open_tab("/review")
+}
+
 // test/large_park.py times the built server.
 test "two hundred cards are ticked and published with one press" {
-  set_time_limit(5m)
+  set_time_limit(2m)
   play(() => {
-    officer = signed_in("admin")
-    district = officer.send(Server.places.add_district("Everywhere"))
-    (ranger, _) = invited("ann", :ranger, district)
-    camps = List.filled_by(200, i => officer.send(Server.places.add_camp(district, "Camp {i}")))
-    for i, camp in camps {
-      night = day_of("2027-04-01") + i
-      _ = ranger.send(Server.plans.add(camp, [], terms_of(night, night)))
-    }
-
-    var route = route_of(12, [], 5)
-    for id, camp_id in camps { route.legs.push(Leg { id, distance: 5, camp_id }) }
-    _ = officer.send(Server.trails.add(route))
-
-    tab = officer.open_tab("/review")
+    tab = long_list(["Crest"], 0)
     tab.click("Tick all")
     tab.click("Publish 200 ticked")
     expect tab.is_visible("Published 200 new closures.") and listed(tab).is_empty()
+    expect calendar_for_visitors().size == 200
+  })
+}
+
+test "two hundred that leave hundreds of gaps between them still fit in one request" {
+  set_time_limit(5m)
+  play(() => {
+    tab = long_list(["Crest", "Ridge"], 1_000)
+    tab.click("Tick all")
+    tab.click("Publish 200 ticked")
+    tab.click("Publish anyway")
     expect calendar_for_visitors().size == 200
   })
 }

@@ -4,7 +4,7 @@ import icons { Icon }
 import widgets/toasts
 import ../../share/batch
 import ../../share/closure { Closure }
-import ../../share/conflicts
+import ../../share/conflicts { Conflict }
 import ../../share/park { Park }
 import ../../src/calendar
 import ../../src/publishing { Card }
@@ -88,11 +88,15 @@ fn publish_ticked(take park: Park, closures: [Closure], take ticked: List<Closur
   if not shown.is_empty() and not await gap_question.confirm(question(park, after, shown)) { return }
 
   cards = ticked.map(closure => Card { closure, camp_name: park.camp(closure.camp_id).name })
-  await Server.publishing.publish_ticked(Seen.of(cards), shown)
+
+  // The server goes by a gap's place and dates. With their closures, many gaps would be too much to
+  // send.
+  warned_of = shown.map(conflict => Conflict { ..conflict, closure_ids: [] })
+  await Server.publishing.publish_ticked(Seen.of(cards), warned_of)
   toasts.show(batch.summary(ticked), kind: :success)
 }
 
-fn question(park: Park, after: [Closure], shown: [conflicts.Conflict]) -> Question {
+fn question(park: Park, after: [Closure], shown: [Conflict]) -> Question {
   Question {
     title: "Publishing what's ticked makes {trail_names(park, shown)} unusable",
     accept: "Publish anyway",
@@ -106,7 +110,7 @@ fn question(park: Park, after: [Closure], shown: [conflicts.Conflict]) -> Questi
 }
 
 // `foreseen` has the conflicts on the staff's calendar, which counts every plan.
-view ReviewCard(park: Park, closures: [Closure], closure: Closure, foreseen: [conflicts.Conflict], is_ticked: Bool, on.tick: Bool) {
+view ReviewCard(park: Park, closures: [Closure], closure: Closure, foreseen: [Conflict], is_ticked: Bool, on.tick: Bool) {
   live camp = park.camp(closure.camp_id)
   live caused = gaps_if_published(park, closures, closure)
   live later = foreseen.filter(
