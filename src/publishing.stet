@@ -9,6 +9,7 @@ import ../share/park { Name }
 import ./access
 import ./history
 import ./plans
+import ./rules
 import ./state { State }
 
 // The ids of the closures that visitors see differently from how they're planned.
@@ -47,6 +48,42 @@ export mutation publish_ticked(
   seen: Seen<List<Card>>,
   warned_of: List<Conflict>,
 ) {
+  spec ticked = seen.value.map(card => card.closure)
+  spec day = (old db).today((old tx).now)
+  claim if succeeds {
+    every shown in ticked {
+      access.staff_version(old db, shown.id) == shown and not shown.is_over(day)
+    }
+  }
+
+  claim if succeeds { db.publishes_just(old db, ticked, day) }
+  claim identical(db.plans, (old db).plans)
+
+  // The proofs of `State.rules` go by these two.
+  claim every id: Text {
+    if succeeds
+        and db.notices.row(id) is some(later)
+        and not identical(db.notices.row(id), (old db).notices.row(id)) {
+      if (old db).notices.row(id) is some(earlier) {
+        later.camp_id == earlier.camp_id
+          and every run in later.kept { rules.has_passed(run, earlier, day) }
+      } else {
+        later.kept.is_empty()
+      }
+    }
+  }
+
+  claim every id: Text {
+    if succeeds
+        and db.notices.row(id) is some(notice)
+        and notice.terms is some(terms)
+        and not identical(db.notices.row(id), (old db).notices.row(id)) {
+      (old db).plans.row(id) is some(plan)
+        and plan.owner == notice.camp_id
+        and access.staff_version(old db, id)?.planned == terms
+    }
+  }
+
   closures = seen.value.map(card => card.closure)
   if closures.is_empty() { fail calls.invalid("Tick the closures to publish.") }
   if Set.of(closures.map(closure => closure.id)).size < closures.size {
@@ -68,6 +105,13 @@ export mutation publish_ticked(
 
 // Why this card can't be published as it was shown, if it can't.
 fn Card.problem(self, db: State, user: User, today: Day) -> Text? {
+  claim if succeeds {
+    (result is none)
+      == (access.staff_version(db, @closure.id) == @closure
+        and not @closure.is_over(today)
+        and @closure.planned != @closure.published)
+  }
+
   (shown, whose) = (@closure, "{@camp_name}'s closure")
   if not db.plans.has(shown.id) and not db.notices.has(shown.id) { return "{whose} has gone." }
   saved = access.closure(db, user, shown.id)

@@ -163,7 +163,26 @@ pub fn State.save_notice(
 // Publishes each closure's plan or cancellation. The gaps are checked once they're all in place, so
 // their order doesn't matter. If that fails, so does the mutation, and the store saves none of it.
 pub fn State.save_notices(edit self, now: Moment, closures: [Closure], warned_of: [Conflict]) {
-  for closure in closures {
+  proved require every j in 0..closures.size {
+    every i in 0..j { closures[i].id != closures[j].id }
+  }
+
+  claim if succeeds {
+    batch.warns_of_all(
+      warned_of,
+      places.read_park(self, now),
+      access.published_closures(self),
+      closures.map(it => it.id),
+    )
+  }
+
+  claim @publishes_just(old self, closures, (old self).today(now))
+  claim identical(self, State { ..old self, notices: @notices })
+
+  for done, closure in closures {
+    invariant @publishes_just(old self, closures[..done], (old self).today(now))
+    invariant identical(self, State { ..old self, notices: @notices })
+
     if closure.planned is some(terms) {
       @put_notice(now, closure.id, closure.camp_id, terms)
     } else {
@@ -177,6 +196,35 @@ pub fn State.save_notices(edit self, now: Moment, closures: [Closure], warned_of
   fail calls.invalid(
     "Nothing was published. This would now make {trail} unusable on {news.span.text()}. Look again, and then decide."
   )
+}
+
+// Rules 19 and 20: whether each closure is now published as it's planned, and no other has changed.
+pub spec fn State.publishes_just(self, before: State, closures: [Closure], today: Day) -> Bool {
+  (every closure in closures {
+    publishes(before.notices.row(closure.id), @notices.row(closure.id), closure, today)
+  })
+    and every id: Text {
+      if every closure in closures { closure.id != id } {
+        identical(@notices.row(id), before.notices.row(id))
+      }
+    }
+}
+
+// Whether `later` has the closure's plan, at its camp, and keeps just nights that had passed.
+spec fn publishes(earlier: Notice?, later: Notice?, closure: Closure, today: Day) -> Bool {
+  keeps_past = if earlier is some(was) {
+    rules.still_shows(was, later, today)
+      and if later is some(notice) {
+        notice.camp_id == was.camp_id
+          and every run in notice.kept { rules.has_passed(run, was, today) }
+      }
+  } else {
+    if later is some(notice) { notice.kept.is_empty() }
+  }
+
+  keeps_past
+    and later?.terms == closure.planned
+    and (closure.planned is none or later?.camp_id == closure.camp_id)
 }
 
 fn State.put_notice(edit self, now: Moment, id: Text, camp_id: Text, terms: Terms) {

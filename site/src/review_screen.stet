@@ -55,11 +55,7 @@ view ReviewScreen() at "/review" in Shell {
     if not @listed.is_empty() {
       <div class="row">
         <button on.click={@ticks = @listed}>"Tick all"</button>
-        <button
-          class="primary end"
-          disabled={@ticked.is_empty()}
-          on.click={await press()}
-        >
+        <button class="primary end" disabled={@ticked.is_empty()} on.click={await press()}>
           "Publish {@ticked.size} ticked"
         </button>
       </div>
@@ -72,7 +68,9 @@ view ReviewScreen() at "/review" in Shell {
         closure={closure}
         foreseen={@foreseen}
         is_ticked={@ticks.has(closure)}
-        on.tick={if value { @ticks.push(closure) } else { @ticks.retain(it => it.id != closure.id) }}
+        on.tick={
+          if value { @ticks.push(closure) } else { @ticks.retain(it => it.id != closure.id) }
+        }
       />
     }
   </div>
@@ -85,13 +83,17 @@ fn publish_ticked(take park: Park, closures: [Closure], take ticked: List<Closur
   ids = ticked.map(closure => closure.id)
   after = batch.once_published(closures, ids, park.today)
   shown = batch.caused_by(park, after, ids)
-  if not shown.is_empty() and not await gap_question.confirm(question(park, after, shown)) { return }
+  if not shown.is_empty() and not await gap_question.confirm(question(park, after, shown)) {
+    return
+  }
 
   cards = ticked.map(closure => Card { closure, camp_name: park.camp(closure.camp_id).name })
 
   // The server goes by a gap's place and dates. With their closures, many gaps would be too much to
   // send.
   warned_of = shown.map(conflict => Conflict { ..conflict, closure_ids: [] })
+
+  // allow(unchecked-edit): a card that changes loses its tick, so these are as the officer saw them.
   await Server.publishing.publish_ticked(Seen.of(cards), warned_of)
   toasts.show(batch.summary(ticked), kind: :success)
 }
@@ -110,7 +112,14 @@ fn question(park: Park, after: [Closure], shown: [Conflict]) -> Question {
 }
 
 // `foreseen` has the conflicts on the staff's calendar, which counts every plan.
-view ReviewCard(park: Park, closures: [Closure], closure: Closure, foreseen: [Conflict], is_ticked: Bool, on.tick: Bool) {
+view ReviewCard(
+  park: Park,
+  closures: [Closure],
+  closure: Closure,
+  foreseen: [Conflict],
+  is_ticked: Bool,
+  on.tick: Bool,
+) {
   live camp = park.camp(closure.camp_id)
   live caused = gaps_if_published(park, closures, closure)
   live later = foreseen.filter(

@@ -22,8 +22,16 @@ pub fn warn(board: Board, saved: Route?, entered: Route) -> Warned? {
     accept: "Save anyway",
     park: Park { ..board.park, trails: [trail] },
     sections: [
-      Section { title: "Visitors will see it as unusable on these dates", closures: published, found: for_visitors },
-      Section { title: "Visitors won't see these gaps unless the plans are published", closures: board.closures, found: without_repeats(for_staff, for_visitors) },
+      Section {
+        title: "Visitors will see it as unusable on these dates",
+        closures: published,
+        found: for_visitors,
+      },
+      Section {
+        title: "Visitors won't see these gaps unless the plans are published",
+        closures: board.closures,
+        found: without_repeats(for_staff, for_visitors),
+      },
     ],
   }
 
