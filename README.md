@@ -1,6 +1,6 @@
 # Resting the Campsites
 
-A park's closure calendar. District rangers plan when to rest their own backcountry camps, and see date by date where their separate closures together leave a long trail with a gap that's more than a day's walk. The app names the closures responsible, and offers the nearest dates that keep every trail usable. A ranger can also plan a whole season at once, and get dates for up to eight camps that fit together. The permit officer enters the trails and publishes closures, and is warned before either makes a trail unusable. A camp that's reopened early keeps the nights that it has already rested. Visitors need no account, and see only what's published.
+A park's closure calendar. District rangers plan when to rest their own backcountry camps, and see date by date where their separate closures together leave a long trail with a gap that's more than a day's walk. The app names the closures responsible, and offers the nearest dates that keep every trail usable. A ranger can also plan a whole season at once, and get dates for up to eight camps that fit together. The permit officer enters the trails and publishes closures, one at a time or many at once, and is warned before either makes a trail unusable. A camp that's reopened early keeps the nights that it has already rested. Visitors need no account, and see only what's published.
 
 ## Starting it
     ADMIN_EMAIL=you@example.com ADMIN_PASSWORD=a-long-password stet run --watch
@@ -12,6 +12,8 @@ Open http://127.0.0.1:8081 and sign in as that permit officer. With no settings 
 3. Under **People**, invite the rangers. `stet run` prints their mail. To try planning yourself, post yourself to a district.
 
 **Plan a season** is beside **Plan a closure**, for anyone who is posted to a district. It lists their camps, longest without rest first. They enter the season, tick the camps, give each its nights and drag them into order. **Find dates** saves nothing, and one button then saves all the rests as ordinary plans, or none of them.
+
+**To publish** has a card for each plan, change and cancellation that's waiting. The officer can press a card's own button, or tick any number and publish them all with one press. If the ticked closures would leave a gap between them, the officer is shown it and asked first. If one of them has changed, gone or ended meanwhile, none is published.
 
 Two officers' changes to a trail's camps or distances are never combined. The second to save is stopped, and told that someone else has changed the route. They're shown both routes, and can keep their own whole route or take the saved one.
 
@@ -36,9 +38,10 @@ NOTES.md has the rules.
 **Proved, about warnings** (rules 8 and 14)
 - A plan is saved, or a closure published, only if the warnings that are passed with it cover every gap that its camp would be inside on its nights, from today on.
 - The warnings that the page works out have all of those gaps and no others. If nothing has changed since, they pass that check.
+- Several closures are published together only if their warnings cover every gap that visitors then face, from today on, and that one of those closures is responsible for. So a trail that visitors could walk on a day with no warning can still be walked. Given what visitors would then see, the page's warnings have all of those gaps and no others. Working out what they'd see is only tested.
 - A trail passes its check just when the dates that are passed with it cover every date, from today on, when it would be unusable and isn't now. That holds for the staff's calendar and for the visitors', each by itself. Given a calendar's closures, the trail's warning has every gap on those dates and no others, with the closures responsible.
 - Only src/saving.stet can write plans, notices and trails, so a new mutation that goes around those checks doesn't compile.
-- No screen passes warnings to the server unless its question has been answered yes. What that question says is only tested, as are the buttons of a trail's question, and that each mutation hands on its caller's warnings.
+- No screen passes warnings to the server unless its question has been answered yes. What that question says is only tested, as are the buttons of the question that lists gaps, and that each mutation hands on its caller's warnings.
 
 **Proved, about seasons** (rules 16, 17 and 18)
 - Dates are proposed just when the camps are the caller's own, and the season and the nights are within the limits.
@@ -47,6 +50,11 @@ NOTES.md has the rules.
 - Rests that fit leave every trail with just the gaps that it had, on every day.
 - The code that saves a season accepts it just when its rests fit the calendar as it is then, and are for one to eight camps within a season that could be planned that day. Each becomes a new plan with exactly its dates and the reason, and no other plan changes. If it's refused, nothing changes. That the page and the mutation hand it the rests that were shown, and that each gets a history, is only tested.
 - Given the published closures, a camp's last rested night is the last before today that one of them closes.
+
+**Proved, about publishing the ticked closures** (rules 19 and 20)
+- If the call succeeds, each closure that it was sent was saved just as it was sent and wasn't over, and is now published as it was planned, or has its cancellation published. Its published nights that have passed stay closed.
+- No other closure is published or changed for visitors, and no plan changes.
+- That a refused call saves nothing rests on the store, which undoes a mutation that fails. That's tested, with crashes too. It's also only tested that the page sends just the ticked cards, that a card loses its tick, that a call is accepted when it should be, that each closure gets one history entry, and what the messages say.
 
 **Proved, about who sees what** (rule 4). An outsider is a visitor, or an account that has no district and isn't an officer's.
 - An outsider's calendar has every published closure that hadn't ended before its first day, with its published dates and reason and its kept nights, and nothing else. That day is no later than today, or than the start of the year that's asked for. The staff's has every such closure, as planned and as published, with its kept nights. Both have every trail as it's saved.
@@ -72,18 +80,20 @@ NOTES.md has the rules.
 - That no other reply tells an outsider of a plan, a comment, an unpublished change or cancellation, or a closure that was taken down. An id does show when its row was made, so a visitor could tell when a published closure was first planned.
 - What the page draws, and that each screen hands the right closures to the proved code.
 - Lost replies and restarts.
-- A park with 200 camps and 1,000 closures, on the server and in the code that works out warnings. A year's season for eight camps takes under a second there. No test draws the page at that size.
+- A park with 200 camps and 1,000 closures, on the server and in the code that works out warnings. A year's season for eight camps takes under a second there, and so does publishing 600 closures with one press. No test draws the page at that size, though "To publish" is tested with 200 cards.
+- That a proposal opens clear of a phone's bars, at three sizes in Chromium.
 
 ## The code
-- share/ has the reckoning that the page and the server both use. Start with gaps.stet, and then conflicts.stet, nearest.stet, trail_warning.stet and season.stet. rule_book.stet has the terms that their claims use.
+- share/ has the reckoning that the page and the server both use. Start with gaps.stet, and then conflicts.stet, nearest.stet, trail_warning.stet, season.stet and batch.stet. rule_book.stet has the terms that their claims use.
 - src/ is the server. state.stet has the data and lists its rules, saving.stet writes the closures and trails, and access.stet says who may see and do what. A season's dates come from proposal.stet, which hands the search to timetable.stet.
 - site/ is the page, which starts in site/src/app.stet.
 - The .tests files are the tests, and src/fixtures.tests draws the park that they share.
 
 The page uses Stet's look, data_table, sortable, dialog, toasts, menus, tooltips, combobox and icons. It leaves out these:
-- dialog's ready-made question, for a trail's warning and the choice of two routes. It only shows plain text, so those use its AlertDialog.
+- dialog's ready-made question, for a trail's warning, the ticked closures' warning and the choice of two routes. It only shows plain text, so those use its AlertDialog.
 - sortable, for a trail's camps. A distance belongs to a pair of neighbors, so dragging a camp would silently make three of them wrong.
 - data_table, for the month and for a season's proposal. Those are timelines whose bars span columns, with nothing to sort.
+- data_table's ticked rows, for "To publish". Each card has its versions and its gaps, which don't fit a row, and a tick has to go when its closure changes.
 - tabs, for the months. They move one calendar's date, as the date field does, and have no panels of their own.
 - combobox, for choosing a camp. A district has few, and the browser's select groups them by district. A season's camps are ticked in the table that shows when each last rested.
 
