@@ -20,50 +20,62 @@ Two officers' changes to a trail's camps or distances are never combined. The se
 `stet test` runs the tests, and `stet prove` the proofs. The tests and `--watch` need Node 22.15 or later.
 
 ## What's proved, and what's only tested
-NOTES.md has the rules.
+NOTES.md has the rules. The staff's calendar counts every plan and every published closure, and the visitors' counts just what's published.
 
 **Proved, about the trails** (rules 1, 2 and 7)
-- Given a park and its closures, each conflict that's found is a real gap on every one of its days, and names all the closures on the camps inside it and no others. No gap that closures leave is missed, on any trail, from the day that's asked for. So given rule 11, on a day with no conflict a walker always has an open stop within a day's walk.
-- A gap's length is the sum of its legs, and its camps are just those between its ends.
-- The dates that are offered are as long as those that were wanted, lie between today and five years on, avoid the camp's other plans, and keep every trail usable on each night. The search finds the nearest on each side, puts the nearer first, and gives a tie to the later. The other kind of offer is proved in the same way, to leave this camp inside no gap.
+- Each gap that's found is real on every one of its days, and names all the closures on the camps inside it and no others. No gap that closures leave is missed.
+- So on a day with no gap, a walker always has an open camp or an end within a day's walk. This relies on rule 11, which is checked on every change.
+- A gap's length is the sum of its distances, and its camps are just those between its ends.
+- The nearest dates are as long as those that were wanted, lie between today and five years on, avoid the camp's other plans, and keep every trail usable on each night.
+- They're the nearest before and the nearest after the wanted dates. The nearer comes first, and a tie goes to the later.
+- The search for dates on which just this camp is inside no gap is proved in the same way.
 - When the planner says that a trail can't do without a camp, no dates would keep that trail usable.
 
-**Proved, for every call that the server has or is given later** (rules 3, 5, 6, 9, 10, 12 and 15). These are also checked as each change is saved.
-- No call changes a plan unless its caller is posted to that camp's district, and a closure stays with its camp.
-- Only an officer's call changes the park, its trails, the postings, someone else's name or what's published. What's published is exactly what the district planned.
-- A camp has no two plans for one night, and a plan has a night that has passed only if that closure already had it. A closure that's over isn't changed, canceled, published or taken down.
-- No call takes a published night that has passed out of what visitors see of its closure. A night is kept only if it was published and has passed, and it's kept at the same camp, with the reason that was published.
+**Proved, about every change that the server saves** (rules 3, 5, 6, 9, 10, 12 and 15). These also cover code that's added later, and are checked again as each change is saved.
+- Only someone who is posted to a camp's district changes its plans, and a closure stays with its camp.
+- Only an officer changes the park, its trails, the postings, someone else's name or what's published. What's published is exactly what the district planned.
+- A camp never has two plans for one night. A plan has a night that has passed only if that closure already had it.
+- A closure that's over isn't changed, canceled, published or taken down.
+- A published night that has passed stays closed for visitors. Only such nights are kept when a closure is changed or ended, at the same camp and with the reason that was published.
 - No district or camp is removed while it's in use.
 
-**Proved, about warnings** (rules 8 and 14)
-- A plan is saved, or a closure published, only if the warnings that are passed with it cover every gap that its camp would be inside on its nights, from today on.
-- The warnings that the page works out have all of those gaps and no others. If nothing has changed since, they pass that check.
-- Several closures are published together only if their warnings cover every gap that visitors then face, from today on, and that one of those closures is responsible for. So a trail that visitors could walk on a day with no warning can still be walked. Given what visitors would then see, the page's warnings have all of those gaps and no others. Working out what they'd see is only tested.
-- A trail passes its check just when the dates that are passed with it cover every date, from today on, when it would be unusable and isn't now. That holds for the staff's calendar and for the visitors', each by itself. Given a calendar's closures, the trail's warning has every gap on those dates and no others, with the closures responsible.
-- Only src/saving.stet can write plans, notices and trails, so a new mutation that goes around those checks doesn't compile.
-- No screen passes warnings to the server unless its question has been answered yes. What that question says is only tested, as are the buttons of the question that lists gaps, and that each mutation hands on its caller's warnings.
+**Proved, about warnings** (rules 8 and 14). They cover the nights from today on.
+- A plan is saved only with a warning of every gap that its camp would be inside on its nights, on the staff's calendar. The same goes for publishing one closure, on the visitors' calendar.
+- Several closures are published together only with a warning of every gap that visitors then face, if one of those closures is responsible for it. So a trail that visitors could walk on a day with no warning can still be walked.
+- The page's warnings have all of those gaps and no others. If nothing has changed since, the server accepts them.
+- A trail is saved only with a warning of every date on which it would be unusable and isn't now, on each of the two calendars. A date on which it's already unusable gets no warning, even of a new gap.
+- The trail's warning has every gap on those dates and no others, with the closures responsible.
+- No screen tells the server that someone was warned unless they've answered yes to a question.
+- Only src/saving.stet, which makes these checks, can write plans, published closures and trails. Code that writes them anywhere else doesn't compile.
+- These are only tested: what each question says, the buttons of the one that lists gaps, which closures are named in the warning for a single closure, and that the server checks the warning that it was sent.
 
 **Proved, about seasons** (rules 16, 17 and 18)
-- Dates are proposed just when the camps are the caller's own, and the season and the nights are within the limits.
+- Dates are proposed if the camps are the ranger's own and the season and nights are within the limits, and never otherwise.
 - Each proposed rest has the length asked for, lies inside the season, shares no night with its camp's plans, and is never inside a gap, counting the other rests and the staff's calendar.
 - A camp is left out only if no dates would fit it together with the included camps above it. No dates would start an included camp sooner without moving one above it.
-- Rests that fit leave every trail with just the gaps that it had, on every day.
-- The code that saves a season accepts it just when its rests fit the calendar as it is then, and are for one to eight camps within a season that could be planned that day. Each becomes a new plan with exactly its dates and the reason, and no other plan changes. If it's refused, nothing changes. That the page and the mutation hand it the rests that were shown, and that each gets a history, is only tested.
-- Given the published closures, a camp's last rested night is the last before today that one of them closes.
+- The rests leave every trail with just the gaps that it had, on every day.
+- A district's rests are saved if they still fit, and are for one to eight camps within a season that could be planned that day. Otherwise nothing changes.
+- Each saved rest becomes a new plan with exactly its dates and the reason, and no other plan changes.
+- A camp's last rested night is the last before today that its published closures close.
+- It's only tested that the rests which are saved are those that were shown, and that each gets a history.
 
 **Proved, about publishing the ticked closures** (rules 19 and 20)
-- If the call succeeds, each closure that it was sent was saved just as it was sent and wasn't over, and is now published as it was planned, or has its cancellation published. Its published nights that have passed stay closed.
+- A press succeeds only if none of the closures that it sends has changed or is over. Each is then published as it was planned, or has its cancellation published. Its published nights that have passed stay closed.
 - No other closure is published or changed for visitors, and no plan changes.
-- That a refused call saves nothing rests on the store, which undoes a mutation that fails. That's tested, with crashes too. It's also only tested that the page sends just the ticked cards, that a card loses its tick, that a call is accepted when it should be, that each closure gets one history entry, and what the messages say.
+- That a refused press saves nothing rests on the store, which undoes a change that fails. That's tested, with crashes too.
+- It's only tested that the page sends just the ticked cards, that a changed card loses its tick, that a press is accepted when it should be, that each closure gets one history entry, and what the messages say.
 
 **Proved, about who sees what** (rule 4). An outsider is a visitor, or an account that has no district and isn't an officer's.
-- An outsider's calendar has every published closure that hadn't ended before its first day, with its published dates and reason and its kept nights, and nothing else. That day is no later than today, or than the start of the year that's asked for. The staff's has every such closure, as planned and as published, with its kept nights. Both have every trail as it's saved.
-- Plans, comments, histories and other people's names and postings make no difference to what an outsider gets from the calendar, the park or their own account, or to how they're refused by the calls on closures and seasons. That covers just the calls that src/privacy.stet lists.
-- An export can only open a plan or a comment for an officer, or for someone who has a district.
+- An outsider's calendar is sent every published closure, with its published dates and reason and its kept nights, and no other closure. The staff's is sent every closure, as planned and as published, with its kept nights.
+- Either may leave out a closure that ended both before today and before the year that's asked for. Both are sent every trail as it's saved.
+- Plans, comments, histories and other people's names and postings make no difference to what an outsider gets from the calendar, the park or their own account, or to how they're refused on closures and seasons. That covers just the calls that src/privacy.stet lists.
+- The server opens a plan or a comment only for an officer, or for someone who has a district.
 
 **Where the proofs stop**
 - They take Stet's word for the store, for who is signed in and for how a page runs. They say nothing of a call that panics, or of how long one takes.
-- They take each trail's distances as they're saved. That the editor keeps them right when a camp is added or taken out is only tested, and so is that it never combines two officers' routes (rule 13).
+- The gaps, dates and warnings on the page are proved right for the closures that they're worked out from. That each screen picks the right closures, such as those that visitors would see, and what it then draws, are only tested.
+- They take each trail's distances and day's limit as they're saved. That the editor keeps the distances right when a camp is added or taken out is only tested. So is how it merges two officers' edits (rule 13), and REVIEWS.md has two cases in which it saves the wrong limit.
+- They take each account's role as it's saved. That only an officer can invite people, give a role or disable an account is only tested.
 - The rules are proved of each change, and not of rows that an earlier release saved. A new release tests those only for rules 11 and 12.
 - Rule 12 finds what's in use by the tables' indexes. That each row is given the right keys is only tested.
 - Which date is today, in the park's time zone, is only tested. A change of zone can make last night tonight again, and each change goes by the park's date when it's made.
@@ -78,7 +90,6 @@ NOTES.md has the rules.
 - What's said of a camp that's left out of a season, which is compared with trying every date. The order of the camps, their planned nights, and that a proposal goes when its entries change, are tested by example.
 - That no night of a closure is listed twice for visitors.
 - That no other reply tells an outsider of a plan, a comment, an unpublished change or cancellation, or a closure that was taken down. An id does show when its row was made, so a visitor could tell when a published closure was first planned.
-- What the page draws, and that each screen hands the right closures to the proved code.
 - Lost replies and restarts.
 - A park with 200 camps and 1,000 closures, on the server and in the code that works out warnings. A year's season for eight camps takes under a second there, and so does publishing 600 closures with one press. No test draws the page at that size, though "To publish" is tested with 200 cards.
 - That a proposal opens clear of a phone's bars, at three sizes in Chromium.
