@@ -41,3 +41,41 @@ NOTES.md allows each of these.
 - **Odd input:** markup and 200 letters in a reason, names that differ in case or spacing, the largest integers as dates, bad time zones, years 0 and 9999, and a browser in another language or zone.
 - **Midnight,** with a visitor's calendar and an officer's closure left open.
 - **Size:** with 200 camps, 20 trails and 1,000 closures, the calendar, the closures, the planner, "To publish" and the longest trail's editor each took about 2 s or less. One press published 1,000 cards in under 1 s. The server's 2 MB limit on a request wasn't reached.
+
+## January 9, 2027, at 15b58a9
+This looked where the review above didn't, and uses the same park. The code hasn't changed since, so that review's findings are still open.
+
+### Bugs
+Both are minor, and were seen in Chromium against the built server. Neither changes what's saved or what visitors see.
+
+**1. An officer who follows the trail editor's advice loses the route that they've entered.**
+- Input: under "Add a trail", enter Ridge, starting at Gate, with Aspen at 2, Elm at 3 and Dune at 4. The next camp isn't in the list, and the form says "New camps are added under Park." Press Park, add the camp, and go Back.
+- Right answer: the route is still there, or the officer was asked before leaving. The form sent them away, it can't be saved half done, and a trail can have 200 camps.
+- What it did: it asked nothing, and came back with no name and no camps. A notice said "You had typed: “Ridge | Gate | 2 | 3 | 4”", which leaves out the camps. A reload does the same.
+- Taking Birch out of Crest, and then going to Park and Back, puts Birch back with no notice at all.
+
+**2. A closure's screen can panic when it comes back online, if the closure and its camp have gone.**
+- Input: North's ranger, on a connection with 200 ms of delay, opens Aspen's closure and then Closures. A new camp, Fir, is added and planned for Jul 1–2. They open that plan, and go offline. It's canceled, an officer removes Fir, and the connection returns.
+- Right answer: just "That closure has been canceled."
+- What it did: in 8 of 12 tries, it threw "there's no such camp" and showed "Something went wrong." beside the right message. It depends on timing, and was much rarer when Fir's was the first closure that they'd opened.
+
+### For the owner to decide
+NOTES.md allows each of these.
+- **Should "Tick all" publish a closure that an officer has taken down?** Birch is published for Jul 1–20, and taken down. Its card then looks just like a new plan's, and the next "Tick all" and press put it back. Aspen, published for Mar 1–20 and taken down on Mar 5, came back whole on Mar 11, so visitors now see Mar 5–10 as closed, though it was open to them.
+- **Should a change be publishable once all of its nights have passed?** Dune is published for Jul 1–10, and moved to Mar 2–5. On Mar 11 its card still says "Publishing this leaves no gap." Publishing it reopens July and records four nights that Dune never rested. The closure is then over, so nobody can undo that. A new plan for the same nights can't be published.
+
+### Small things
+- Aspen is published for Jul 1–10 and Birch for Jul 5–15, and Birch's move to Aug 5–15 is waiting. The staff's Closures table says that Birch, Aug 5–15, leaves a gap in Crest. The gap is in July, and the table doesn't show Birch's July dates.
+- In "What visitors see", pressing a closure's bar switches the calendar back to "All plans".
+- Aspen is published for Mar 1–3, and its move to September is waiting. On Mar 11 "Go back to what's published" is still offered, and is refused because the first night has passed.
+- Leaving "Plan a season" and going Back empties it. The same goes for a closure's dates and reason, after "Use these dates". A notice quotes what was typed, but not the season's camps.
+
+### What else was tried, and was right
+- **Against a separate model,** in 12 random parks with loops and unpublished changes: 36 trail warnings as the page drew them, and 144 seasons compared with trying every date.
+- **Two people on one closure:** two rangers changing its dates, and a change while "Save anyway", "Cancel it" or "Take it down" was being asked.
+- **Accounts:** invitations that were repeated, withdrawn, disabled or for a taken address. An officer demoted with screens open, Back after signing out, another person signing in over an ended session, and restarts with another ADMIN_EMAIL.
+- **The page:** a double click and a second Enter on a card's button, eight tabs at once, lost replies to a trail's Save, and a visitor's cut connection. Also dates typed key by key, distances such as 6.04 and 6,5, bad addresses, the tables' search, sorting and pages, and a width of 320.
+- **An upgrade** from the release before 63d2dd9 kept the closures, and an open page caught up.
+- **The slowest searches:** with 200 camps and about 1,000 closures, finding that no dates fit in five years took under 0.5 s, and so did a year's season for eight camps.
+
+Backups weren't tried, since `stet deploy docker` needs a tool that wasn't installed.
