@@ -1,7 +1,7 @@
 # Notes
 
 ## Open questions about the spec
-- **Should "Publish 3 ticked" ask first when those closures leave a gap?** The ticket doesn't mention warnings, but rule 8 needs one, and two cards can leave a gap together that neither shows alone. So it asks once, and only then. If the officer should never be asked, rule 8 has to change.
+None.
 
 ## Rules that must always hold
 
