@@ -1,0 +1,80 @@
+// Rule 21: a trail's name and limit, when a colleague saves while an officer is editing.
+import calls { Edit }
+import test_tabs { BrowserTab, css }
+import server/scenarios { anonymous, wait }
+import ../share/days { Span }
+import ../share/route { Route }
+import ../share/trail_warning { Warned }
+import ./fixtures { nights, park_with_trails, staffed_park, TestPark }
+import ./main { play }
+import ./trails
+
+with scenarios, test_tabs
+
+fn crest(park: TestPark) -> Route { park.officer.send(Server.trails.route(park.id("Crest"))) }
+fn editor(park: TestPark) -> BrowserTab { park.officer.open_tab("/trails/{park.id("Crest")}/edit") }
+
+// The colleague accepts any warning, and an open editor has time to hear of the change.
+fn colleague_saves(park: TestPark, change: fn(Route) -> Route) {
+  (before, always) = (crest(park), Span { first: 0, last: 100_000 })
+  warned = Warned { dates: [always], for_visitors: [always] }
+  _ = park.officer.send(
+    Server.trails.change(park.id("Crest"), Edit.of(before, change(before)), warned)
+  )
+  wait(3s)
+}
+
+// As in "Crest, 12 mi: 5 6 5 6 5".
+fn summary(route: Route) -> Text {
+  distances = route.legs.map(leg => "{leg.distance}").join(" ")
+  "{route.name}, {route.distance_text(route.day_limit)}: {distances} {route.last_leg}".replace(
+    ".0",
+    "",
+  )
+}
+
+fn park_with_birch_closed() -> TestPark {
+  (park, ann, _) = staffed_park()
+  park.publish(park.plan(ann, "Birch", nights("07-01", "07-10")))
+  park
+}
+
+test "a name and a limit that are saved while the warning is open outlast either choice of route" {
+  play(() => {
+    park = park_with_birch_closed()
+    tab = editor(park)
+    tab.type("Distance to camp 2", "7.5")
+    tab.click("Save")
+    colleague_saves(park, it => Route { ..it, name: "Divide", day_limit: 10, last_leg: 5.5 })
+    tab.click("Save anyway")
+    if each(true, false) {
+      tab.click("Take the saved route")
+      fields = ["Trail name", "Longest day's walk", "Distance to camp 2", "Distance to the end"]
+      expect fields.map(field => tab.value(field)) == ["Divide", "10.0", "6.0", "5.5"]
+      tab.click("Save")
+      expect summary(crest(park)) == "Divide, 10 mi: 5 6 5 6 5.5"
+      expect anonymous().open_tab("/?date=2027-07-05").texts(css(".gap-text"))
+        == ["Aspen to Cedar is 11.0 mi with no open camp. A day's walk is 10.0 mi."]
+    } else {
+      for button in ["Keep my route", "Save", "Save"] { tab.click(button) }
+      expect summary(crest(park)) == "Divide, 10 mi: 5 7.5 5 6 5"
+    }
+
+    expect tab.address() == "/trails"
+  })
+}
+
+test "a limit that's saved while an officer is asked which route to keep isn't undone" {
+  play(() => {
+    park = park_with_trails()
+    tab = editor(park)
+    tab.type("Trail name", "Skyline")
+    tab.type("Distance to camp 2", "7")
+    colleague_saves(park, it => Route { ..it, last_leg: 5.5 })
+    tab.click("Save")
+    colleague_saves(park, it => Route { ..it, day_limit: 10 })
+    tab.click("Take the saved route")
+    tab.click("Save")
+    expect summary(crest(park)) == "Skyline, 10 mi: 5 6 5 6 5.5"
+  })
+}
