@@ -1,9 +1,10 @@
 // Rule 21: a trail's name and limit, when a colleague saves while an officer is editing.
 import calls { Edit }
+import random
 import test_tabs { BrowserTab, css }
 import server/scenarios { anonymous, wait }
 import ../share/days { Span }
-import ../share/route { Route }
+import ../share/route { Length, Route }
 import ../share/trail_warning { Warned }
 import ./fixtures { nights, park_with_trails, staffed_park, TestPark }
 import ./main { play }
@@ -76,5 +77,67 @@ test "a limit that's saved while an officer is asked which route to keep isn't u
     tab.click("Take the saved route")
     tab.click("Save")
     expect summary(crest(park)) == "Skyline, 10 mi: 5 6 5 6 5.5"
+  })
+}
+
+// ## Whatever a colleague saves, and whenever
+
+type Part = name | limit | distance
+
+// No value comes twice, so a message that has one is about that change.
+fn changed(route: Route, part: Part, turn: Int) -> Route {
+  match part {
+    :name => Route { ..route, name: "Divide {turn}." }
+    :limit => Route { ..route, day_limit: Length.units(121 + turn) }
+    :distance => Route { ..route, last_leg: Length.units(41 + turn) }
+  }
+}
+
+// Answers whatever is being asked by going on, or else presses Save. Returns what was being said.
+fn go_on(tab: BrowserTab, choice: Str) -> Text {
+  said = tab.texts(css("dialog, .field-error")).join(" ")
+  keep_mine = ["form > :first-child", ".pair"].map(it => css("{it} button", text: "Keep mine"))
+  buttons: List<Text> = ["Save anyway", choice, "Take the saved route"] + keep_mine
+  tab.click(buttons.first_where(button => tab.is_visible(button)) else "Save")
+  said
+}
+
+test "an officer replaces a colleague's name or limit only with their own, and after being told" {
+  set_time_limit(5m)
+  var rng = random.new(each(0..48))
+  (types_name, types_limit) = (rng.below(2) == 0, rng.below(2) == 0)
+  choice = if rng.below(3) == 0 { "Keep my route" } else { "Take the saved route" }
+
+  // The colleague may save before each of the officer's first few presses.
+  turns = List.filled_by(4, _ => Part.all.filter(_ => rng.below(3) == 0))
+  play(() => {
+    park = park_with_birch_closed()
+    (tab, opened) = (editor(park), crest(park))
+    tab.type("Distance to camp 2", "7.5")  // This gets a warning.
+    if types_name { tab.type("Trail name", "Skyline") }
+    if types_limit { tab.type("Longest day's walk", "11.5") }
+
+    var theirs = opened, told = ""
+    for turn in 0..20 {
+      if tab.address() == "/trails" { break }
+      if turn < turns.size and not turns[turn].is_empty() {
+        for part in turns[turn] { theirs = changed(theirs, part, turn) }
+        colleague_saves(park, _ => theirs)
+      }
+
+      told += go_on(tab, choice)
+    }
+
+    saved = crest(park)
+    expect tab.address() == "/trails"
+    expect saved.name == if types_name { "Skyline" } else { theirs.name }
+    expect saved.day_limit == if types_limit { 11.5 } else { theirs.day_limit }
+    if theirs.name != opened.name and theirs.name != saved.name {
+      expect told.contains(theirs.name)
+    }
+
+    if theirs.day_limit != opened.day_limit and theirs.day_limit != saved.day_limit {
+      expect told.contains("{theirs.day_limit}")
+    }
   })
 }
