@@ -31,6 +31,7 @@ None.
 18. A camp is left out of a season only if no dates would fit it together with the included camps above it.
 19. The ticked closures are published all together, exactly as their cards showed them, or not at all.
 20. A closure that wasn't ticked isn't published.
+21. Nobody undoes another officer's change to a trail's name or limit without being told.
 
 ## Other rules that a user would notice
 - Each trail has its own day's limit. A new trail starts with the limit of the one before.
@@ -57,6 +58,7 @@ None.
 - A camp may be on several trails, or on one trail twice, as on a loop. A trail has up to 200 camps.
 - When a camp is taken out of a trail, the distances on its two sides are added up. When one is added, the officer enters both.
 - A route is a trail's ends, camps, distances and unit. Two officers' changes to its name or limit are still merged, but a limit stays with its route if the two routes are in different units.
+- Taking the saved route takes its name and limit too, as they're saved by then, but for one that the officer has typed. If both have changed the same one, the next Save asks which to keep.
 - Distances are in tenths of a mile or of a kilometer, as each trail says.
 - Districts, camps and trails each need a name that no other of their kind has.
 - Nobody joins by themselves. A permit officer invites them.

@@ -50,6 +50,9 @@ view NewTrail() at "/new-trail" in Shell {
   <GapQuestion/>
 }
 
+// A press of Save: the trail as the form had heard of it, and what the officer had made of that.
+data Press { heard: Route, entered: Route }
+
 view EditTrail(id: Text) at "/trails/{id}/edit" in Shell {
   live board = await Server.calendar.board(none, false)
   live saved = await Server.trails.route(id)
@@ -59,36 +62,57 @@ view EditTrail(id: Text) at "/trails/{id}/edit" in Shell {
   // A form merges someone else's change into its draft part by part, which would make a route that
   // nobody entered (rule 13). So it hears of a new name or limit, but never of a new route.
   var opened = @saved
-  var draft = Draft.of(@saved.along(@opened))
+  var heard = @saved
+  var draft = Draft.of(@heard)
 
   var replacing = @saved      // The saved route that the officer knows they're replacing.
-  var stopped: Route? = none  // What they tried to save, while they're asked which route to keep.
+  var stopped: Press? = none  // This is there while they're asked which route to keep.
+
+  // The form points out whatever it hears before it lets the next press through (rule 21).
+  task hear_of_name_and_limit {
+    run while @stopped is none
+    restart on @saved
+
+    @heard = @saved.along(@opened)
+  }
 
   fn save(edited: Edit<Route>) {
     entered = form_state.typed(edited)
-    if stop_if_rerouted(entered) { return }
+    press = Press { heard: @heard, entered }
+    if stop_if_rerouted(press) { return }
     change = Edit.of(@saved, entered)  // The trail may change while the warning is open.
     warned = await trail_question.warn(@board, @saved, entered) else return
     _ = await Server.trails.change(id, change, warned) catch refusal {
-      if stop_if_rerouted(entered) { return }
+      if stop_if_rerouted(press) { return }
       fail refusal
     }
 
     router.push("/trails")
   }
 
-  fn stop_if_rerouted(entered: Route) -> Bool {
-    if not @saved.is_along(@replacing) { @stopped = entered }
+  fn stop_if_rerouted(press: Press) -> Bool {
+    if not @saved.is_along(@replacing) { @stopped = press }
     @stopped is not none
   }
 
   fn keep_own_route() { (@replacing, @stopped) = (@saved, none) }
 
-  // This starts the form again, and then puts back the name and the limit that it had.
-  fn take_saved_route(entered: Route) {
-    (@opened, @replacing, @stopped) = (@saved, @saved, none)
+  // This starts the form again from the saved trail. A name or a limit that the officer has typed
+  // starts as it was at the press instead, so that the form still asks about any later change to it.
+  fn take_saved_route(press: Press) {
+    var start = copy @saved, own = copy @saved
+    if press.entered.name != press.heard.name {
+      (start.name, own.name) = (press.heard.name, press.entered.name)
+    }
+
+    if press.entered.day_limit != press.heard.day_limit and press.entered.unit == @saved.unit {
+      (start.day_limit, own.day_limit) = (press.heard.day_limit, press.entered.day_limit)
+    }
+
+    (@opened, @replacing, @heard) = (@saved, @saved, start)
     await next_draw()
-    @draft.set(entered.along(@opened))
+    @draft.set(own)
+    @stopped = none
   }
 
   <title>"Edit {@saved.name}"</title>
@@ -122,13 +146,13 @@ view EditTrail(id: Text) at "/trails/{id}/edit" in Shell {
     </footer>
   </form>
   <GapQuestion/>
-  if @stopped is some(entered) {
+  if @stopped is some(press) {
     <RouteChoice
       park={@park}
       saved={@saved}
-      own={if entered.is_along(@opened) { none } else { entered }}
+      own={if press.entered.is_along(press.heard) { none } else { press.entered }}
       on.keep_own={keep_own_route()}
-      on.use_saved={await take_saved_route(entered)}
+      on.use_saved={await take_saved_route(press)}
       on.close={@stopped = none}
     />
   }
