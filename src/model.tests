@@ -55,6 +55,16 @@ fn nights_in(terms: Terms) -> List<Day> {
   terms.first.through(terms.last).map(it => it.day_number())
 }
 
+// Once a plan's last night has passed, all of its nights have to be published ones.
+fn Row.may_publish(self, today: Day) -> Bool {
+  plan = @planned else return true
+  lasts_until(plan, today) or nights_in(plan).all(night => covers(@published, night))
+}
+
+fn Row.is_waiting(self, today: Day) -> Bool {
+  @planned != @published and not @is_over(today) and @may_publish(today)
+}
+
 fn leaves_gap(row: Row, terms: Terms, others: [Row], today: Day, counts_plans: Bool) -> Bool {
   neighbors = others.filter(other => (other.site is :birch) != (row.site is :birch))
   nights_in(terms).any(day => {
@@ -94,6 +104,7 @@ fn expected(step: Step, row: Row, terms: Terms, others: [Row], today: Day) -> Ro
     } else {
       none
     }
+    :publish if not row.may_publish(today) => none
     :publish
       if row.planned is some(plan)
         and not step.is_warned
@@ -173,7 +184,7 @@ fn send(park: TestPark, ranger: TestClient, step: Step, row: Row, terms: Terms) 
 // Ticks all that's waiting but the one at `pick`, if there is one, and presses. Returns the rows as
 // that should leave them.
 fn press(park: TestPark, step: Step, rows: [Row], today: Day) -> List<Row> {
-  var ids = rows.filter(it => it.planned != it.published and not it.is_over(today)).map(it => it.id)
+  var ids = rows.filter(it => it.is_waiting(today)).map(it => it.id)
   if step.pick < ids.size { _ = ids.remove(step.pick) }
   var after = List<Row>(), has_gap = false
   for row in rows {
@@ -212,9 +223,7 @@ fn check_calendars(park: TestPark, rows: [Row], today: Day) {
       .filter(row => row.published is not none or row.rested.size > 0)
       .map(row => Row { ..row, planned: row.published }.listing(park))
   expect park.officer.send(Server.publishing.waiting()).sorted()
-    == in_order
-      .filter(row => row.planned != row.published and not row.is_over(today))
-      .map(row => row.id)
+    == in_order.filter(row => row.is_waiting(today)).map(row => row.id)
 }
 
 fn Step.terms(self, row: Row, today: Day) -> Terms {
@@ -292,6 +301,33 @@ test "the server agrees with a plain list of closures" with scenarios {
       extra: rng.below(4),
       is_warned: rng.below(2) == 0,
     })
+  }
+
+  play(() => check_steps(steps))
+}
+
+// Those steps seldom leave a change waiting until its nights have passed, and these always may.
+test "the server agrees with it when the permit office is slow" with scenarios {
+  set_time_limit(5m)
+  var rng = random.new(each(0..12))
+  var steps = List<Step>()
+  for round in 0..8 {
+    step = Step {
+      deed: :add,
+      site: Site.all[round % 3],
+      pick: 0,
+      start: :new(1 + rng.below(3)),
+      extra: 3,
+      is_warned: true,
+    }
+
+    start = [Start.as_published, :new(1), :new(2)][rng.below(3)]
+    steps += [step, Step { ..step, deed: :publish }]
+    steps.push(Step { ..step, deed: :change, start, extra: rng.below(2) })
+    for _ in 0..rng.below(4) { steps.push(Step { ..step, deed: :let_a_day_pass }) }
+    for _ in 0..2 {
+      steps.push(Step { ..step, deed: Deed.all[1 + rng.below(6)] })
+    }
   }
 
   play(() => check_steps(steps))

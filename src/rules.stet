@@ -87,6 +87,15 @@ fn is_within(part: Terms, whole: Terms) -> Bool {
     and whole.span().has(part.span().last)
 }
 
+// Whether newly published dates have a night to come, or close only nights that were published.
+pub fn publishes_in_time(before: State, after: State, now: Moment) -> Bool {
+  after.notices.all_changes(before.notices, (_, old_notice, new_notice) => {
+    span = new_notice?.terms?.span() else return true
+    span.last >= before.today(now)
+      or (old_notice?.terms?.span() is some(shown) and shown.has(span.first) and shown.has(span.last))
+  })
+}
+
 // Only `State.rules` may look inside a private row, so the functions below are handed `open`.
 
 pub fn publishes_plans(before: State, after: State, open: fn(Private<Plan>) -> Plan) -> Bool {

@@ -188,6 +188,11 @@ pub State is saved_state.Stored {
       tx.keeps_rule("a night is kept only as it was published, once it has passed", was_published)
     proved require kept_was_published
 
+    is_in_time = rules.publishes_in_time(before, after, tx.now)
+    kept_is_in_time =
+      tx.keeps_rule("dates that have passed are published only to cut a closure short", is_in_time)
+    proved require kept_is_in_time
+
     is_honest =
       rules.keeps_history(before, after, tx.user_id, row => inside(row, read_as(row.owner)))
     tx.guard_rule("nobody rewrites a closure's history, or adds to it in another's name", is_honest)

@@ -13,6 +13,7 @@ fn sample_state() -> State {
   sample.postings.insert("bo", Posting { district_id: "south" })
   sample.camps.insert("lake", Camp { name: "Lake", district_id: "north" })
   sample.camps.insert("pond", Camp { name: "Pond", district_id: "north" })
+  sample.camps.insert("marsh", Camp { name: "Marsh", district_id: "north" })
   sample.trails.insert("crest", Trail { route: route_of(12, [(7, "lake")], 7) })
   sample.plans.insert("begun", lake_plan(10, 20))
 
@@ -28,6 +29,12 @@ fn sample_state() -> State {
   sample.notices.insert("ending", Notice { camp_id: "lake", terms: terms_of(6, 12) })
   sample.notices.insert("rested", ended(terms_of(1, 3)))
   sample.history.insert(("begun", "1"), entry_by("ann"))
+
+  // These were moved to nights that passed before the change was published.
+  for (id, first) in [("moved earlier", 90), ("moved to overlap", 9)] {
+    sample.plans.insert(id, Private("marsh", Plan { terms: terms_of(8, 11) }))
+    sample.notices.insert(id, Notice { camp_id: "marsh", terms: terms_of(first, 95) })
+  }
 
   // Each of these camps has one thing that depends on it.
   for id in ["planned", "published", "walked"] {
@@ -154,6 +161,14 @@ test "a night is kept only as it was published, once it has passed" {
     Notice { ..ended(terms_of(6, 11)), camp_id: "pond" },
   )
   expect broken_rule("olive", db => db.notices.put("ending", wrong)).contains("kept only as")
+}
+
+test "dates that have passed are published only to cut a closure short" {
+  cut = Notice { camp_id: "lake", terms: terms_of(6, 7), kept: [terms_of(8, 11)] }
+  expect broken_rule("olive", db => db.notices.put("ending", cut)) == ""
+  id = each("moved earlier", "moved to overlap")
+  passed = Notice { camp_id: "marsh", terms: terms_of(8, 11) }
+  expect broken_rule("olive", db => db.notices.put(id, passed)).contains("cut a closure short")
 }
 
 test "a closure that has only kept nights is over" {
