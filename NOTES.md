@@ -32,6 +32,7 @@ None.
 19. The ticked closures are published all together, exactly as their cards showed them, or not at all.
 20. A closure that wasn't ticked isn't published.
 21. Nobody undoes another officer's change to a trail's name or limit without being told.
+22. A change whose nights have all passed is never published, unless it lies within the published dates.
 
 ## Other rules that a user would notice
 - Each trail has its own day's limit. A new trail starts with the limit of the one before.
@@ -46,6 +47,7 @@ None.
 - The question before canceling or taking down says which nights will stay. A closure that has never had a published night pass goes entirely when it's canceled.
 - Past gaps are worked out from each trail as it's saved now.
 - A plan that's published late is published whole, with any nights that have passed.
+- A change that rule 22 stops leaves "To publish", and its screen says why and has no Publish. A press that still carries it publishes nothing, and names the camp. Until the closure is over, the ranger can change it, cancel it or go back to what's published, and the officer can take it down.
 - A closure's warning is about the nights from today on, and the gaps that its own camp is inside.
 - A trail's warning has each date from today on when it would be unusable and isn't now, on the staff's calendar or on the visitors'. It shows each gap and the closures responsible, and says which dates visitors will see. A change that adds no such date asks nothing, even if it widens a gap.
 - If there's a new such date by the time the officer accepts, or visitors would now see one that they wouldn't have, nothing is saved until the officer has been warned afresh.

@@ -117,6 +117,19 @@ pub fn Closure.is_over(self, today: Day) -> Bool {
     and not (@published is some(notice) and notice.span().last >= today)
 }
 
+// Rule 22: whether it has a change that can no longer be published, since its last night has passed
+// and it would close a night that isn't published.
+pub fn Closure.has_lapsed(self, today: Day) -> Bool {
+  claim result
+    == (@published is not none
+      and not lasts_until(@planned, today)
+      and any day: Day { includes(@planned, day) and not includes(@published, day) })
+
+  (some(plan), some(shown)) = (@planned?.span(), @published?.span()) else return false
+  prove includes(@planned, plan.first) and includes(@planned, plan.last)
+  plan.last < today and not (shown.has(plan.first) and shown.has(plan.last))
+}
+
 pub fn Closure.ends_before(self, day: Day) -> Bool {
   claim result == (@is_over(day) and every run in @kept { run.last.day_number() < day })
 

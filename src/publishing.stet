@@ -8,15 +8,18 @@ import ../share/event { Event }
 import ../share/park { Name }
 import ./access
 import ./history
+import ./places
 import ./plans
 import ./rules
 import ./state { State }
 
-// The ids of the closures that visitors see differently from how they're planned.
+// The ids of the closures that visitors see differently from how they're planned, and that can
+// still be published.
 export query waiting(staff: Staff, db: State, now: Now) -> List<Text> {
   today = db.today(now)
   access.all_closures(db, User.of_staff(staff))
     .filter(closure => closure.status() is not :published and not closure.is_over(today))
+    .filter(closure => not closure.has_lapsed(today))
     .map(closure => closure.id)
 }
 
@@ -29,11 +32,18 @@ export mutation publish(
   seen: Seen<Closure>,
   warned_of: List<Conflict>,
 ) {
-  saved = closure_to_decide(db, staff, tx, seen)
+  (saved, today) = (closure_to_decide(db, staff, seen), db.today(tx.now))
+  if saved.has_lapsed(today) {
+    fail calls.invalid("Nothing was published. {lapsed(places.camp(db, saved.camp_id).name)}")
+  }
+
+  plans.check_is_not_over(saved, today)
   terms = saved.planned else return end_notice(edit db, edit tx, saved, :cancellation_published)
   db.save_notice(tx.now, saved.id, saved.camp_id, terms, warned_of)
   history.note(edit db, edit tx, saved.id, saved.camp_id, :published(terms))
 }
+
+fn lapsed(camp_name: Str) -> Text { "The nights of {camp_name}'s change have passed." }
 
 // A ticked card, as it was shown. It has its camp's name for a refusal, since the camp may have
 // gone along with the closure.
@@ -52,7 +62,9 @@ export mutation publish_ticked(
   spec day = (old db).today((old tx).now)
   claim if succeeds {
     every shown in ticked {
-      access.staff_version(old db, shown.id) == shown and not shown.is_over(day)
+      access.staff_version(old db, shown.id) == shown
+        and not shown.is_over(day)
+        and not shown.has_lapsed(day)
     }
   }
 
@@ -109,6 +121,7 @@ fn Card.problem(self, db: State, user: User, today: Day) -> Text? {
     (result is none)
       == (access.staff_version(db, @closure.id) == @closure
         and not @closure.is_over(today)
+        and not @closure.has_lapsed(today)
         and @closure.planned != @closure.published)
   }
 
@@ -117,12 +130,14 @@ fn Card.problem(self, db: State, user: User, today: Day) -> Text? {
   saved = access.closure(db, user, shown.id)
   if saved.is_over(today) { return "{whose} has ended." }
   if saved != shown { return "{whose} has changed." }
+  if saved.has_lapsed(today) { return lapsed(@camp_name) }
   if saved.status() is :published { "{whose} is already published." } else { none }
 }
 
 // Hides a closure's nights from tonight on. Its plan stays, for the district to change or cancel.
 export mutation take_down(staff: Staff, edit db: State, edit tx: Tx, seen: Seen<Closure>) {
-  saved = closure_to_decide(db, staff, tx, seen)
+  saved = closure_to_decide(db, staff, seen)
+  plans.check_is_not_over(saved, db.today(tx.now))
   if saved.published is not none { end_notice(edit db, edit tx, saved, :taken_down) }
 }
 
@@ -131,9 +146,8 @@ fn end_notice(edit db: State, edit tx: Tx, saved: Closure, event: Event) {
   history.note(edit db, edit tx, saved.id, saved.camp_id, event)
 }
 
-fn closure_to_decide(db: State, staff: Staff, tx: Tx, seen: Seen<Closure>) -> Closure {
+fn closure_to_decide(db: State, staff: Staff, seen: Seen<Closure>) -> Closure {
   saved = access.closure(db, User.of_staff(staff), seen.value.id)
   seen.check_unchanged(saved)
-  plans.check_is_not_over(saved, db.today(tx.now))
   saved
 }

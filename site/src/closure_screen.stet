@@ -19,6 +19,7 @@ view ClosureScreen(id: Text) at "/closures/{id}" in Shell {
   live closure = @record.closure
   live camp = @board.park.camp(@closure.camp_id)
   live is_over = @closure.is_over(@board.park.today)
+  live has_lapsed = @closure.has_lapsed(@board.park.today)
   live may_edit = @me?.camp_ids.has(@camp.id) == true and not @is_over
 
   <title>"Closure of {@camp.name}"</title>
@@ -37,7 +38,7 @@ view ClosureScreen(id: Text) at "/closures/{id}" in Shell {
         if @closure.status() is :published | :changed {
           <TakeDownButton park={@board.park} closure={@closure}/>
         }
-        if @closure.status() is not :published {
+        if @closure.status() is not :published and not @has_lapsed {
           caused = gaps_if_published(@board.park, @board.closures, @closure)
           <PublishButton
             park={@board.park}
@@ -52,6 +53,11 @@ view ClosureScreen(id: Text) at "/closures/{id}" in Shell {
   <div class="report">
     <div class="stack">
       <Versions closure={@closure}/>
+      if @has_lapsed {
+        <p class="alert warning verdict">
+          "This change's nights have passed, so it can't be published. Visitors keep the published dates."
+        </p>
+      }
       if @is_over {
         <p class="alert verdict">"This closure is over."</p>
       } else {
