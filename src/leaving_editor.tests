@@ -1,9 +1,12 @@
 // Rule 23: what an officer has entered in the trail editor isn't lost without their say-so.
+import calls { Edit }
 import test_tabs { BrowserTab, css }
-import server/scenarios
-import ./fixtures { park_with_trails }
+import server/scenarios { wait }
+import ../share/route { Route }
+import ./fixtures { park_with_trails, TestPark }
 import ./main { play }
 import ./places
+import ./trails
 
 with scenarios, test_tabs
 
@@ -67,5 +70,97 @@ test "an officer who has taken out a camp is asked before they leave, and can st
 
     tab.reload()
     expect tab.browser_messages() == ["Leave site?"]
+  })
+}
+
+// ## Any entry, and any way out
+
+// The new trail's form has no camp at first, and Crest's has four.
+table Entry | is_new_trail: Bool | control: Str                | typed: Str? {
+  new_name  | true               | "Trail name"                | "Ridge"
+  new_row   | true               | "Add a camp before the end" | none
+  new_unit  | true               | "Distances are in"          | "kilometers"
+  limit     | false              | "Longest day's walk"        | "13"
+  mistyped  | false              | "Distance to camp 1"        | "five"
+  swapped   | false              | "Camp 2"                    | "Elm"
+  added     | false              | "Add a camp before camp 2"  | none
+  taken_out | false              | "Take out camp 2"           | none
+}
+
+type Exit = link | back | reload | sign_out | session_ends
+
+fn open_editor(park: TestPark, is_new_trail: Bool) -> BrowserTab {
+  tab = park.officer.open_tab("/trails")
+  tab.click(if is_new_trail { "Add a trail" } else { "Edit Crest" })
+  tab
+}
+
+fn leave(park: TestPark, tab: BrowserTab, exit: Exit) {
+  match exit {
+    :link => tab.click("Park")
+    :back => tab.back()
+    :reload => tab.reload()
+    :sign_out => tab.click("Sign out")
+    :session_ends => {
+      expect park.officer.post("/_calls/sign_out", "").status() == 204
+      wait(1m)
+    }
+  }
+}
+
+// A test's tab says no to a sign-out's question, and yes to a reload's.
+fn stay_or_come_back(tab: BrowserTab, exit: Exit) {
+  match exit {
+    :link | :back if tab.is_visible(question) => tab.click("Stay")
+    :link => tab.back()
+    :back => tab.forward()
+    :reload | :sign_out => {}
+    :session_ends => {
+      tab.type("Email", "admin@example.com")
+      tab.type("Password", "a-password")
+      tab.click("Sign in")
+    }
+  }
+}
+
+test "whatever an officer has entered, each way of leaving keeps it all or lets them stay" {
+  set_time_limit(5m)
+  (entry, exit) = (Entry.all[each(0..Entry.all.size)], Exit.all[each(0..Exit.all.size)])
+  play(() => {
+    park = park_with_trails()
+    tab = open_editor(park, entry.is_new_trail)
+    if entry.typed is some(text) { tab.type(entry.control, text) } else { tab.click(entry.control) }
+    before = tab.screen()
+    leave(park, tab, exit)
+    if exit is :reload and was_asked(tab) { return }
+    stay_or_come_back(tab, exit)
+    expect tab.screen() == before
+  })
+}
+
+test "nothing is asked if the officer has changed nothing, even if a colleague has" {
+  set_time_limit(5m)
+  play(() => {
+    park = park_with_trails()
+    tab = open_editor(park, each(true, false))
+    crest = park.officer.send(Server.trails.route(park.id("Crest")))
+    theirs = Route { ..crest, name: "Divide", day_limit: 14, last_leg: 4 }
+    _ = park.officer.send(Server.trails.change(park.id("Crest"), Edit.of(crest, theirs)))
+    wait(5s)
+    leave(park, tab, each(Exit.link, :back, :reload, :sign_out))
+    expect not was_asked(tab)
+  })
+}
+
+test "Cancel asks nothing, and what was entered doesn't come back" {
+  play(() => {
+    tab = open_editor(park_with_trails(), each(true, false))
+    before = tab.screen()
+    tab.type("Trail name", "Ridge")
+    tab.click("Add a camp before the end")
+    tab.click("Cancel")
+    expect tab.address() == "/trails" and not was_asked(tab)
+    tab.back()
+    expect tab.screen() == before
   })
 }
