@@ -59,6 +59,7 @@ None.
 - A published closure's id may show when it was first planned.
 - A camp may be on several trails, or on one trail twice, as on a loop. A trail has up to 200 camps.
 - When a camp is taken out of a trail, the distances on its two sides are added up. When one is added, the officer enters both.
+- A row of the trail editor that has no camp yet offers "New camp". That adds one to the park at once, whether or not the trail is saved, and chooses it for the row.
 - A route is a trail's ends, camps, distances and unit. Two officers' changes to its name or limit are still merged, but a limit stays with its route if the two routes are in different units.
 - Taking the saved route takes its name and limit too, as they're saved by then, but for one that the officer has typed. If both have changed the same one, the next Save asks which to keep.
 - Distances are in tenths of a mile or of a kilometer, as each trail says.

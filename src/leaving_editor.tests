@@ -34,7 +34,7 @@ test "an officer adds a missing camp from the editor, and carries on with the tr
     }
 
     add_row(tab, 4, 5)
-    expect tab.has_text(css("form"), "If a camp isn't listed, press “New camp” in its row.")
+    expect tab.has_text(css("form"), "press “Add a camp here” and then “New camp”.")
     tab.click("New camp for camp 4")
     tab.type("District", "South")
     tab.type("Name", "elm")

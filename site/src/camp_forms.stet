@@ -23,6 +23,28 @@ pub view NewCampForm(district: District) {
   </form>
 }
 
+// Adds a camp from the trail editor. `on.add` gets the new camp's id.
+pub view NewCampDialog(park: Park, on.add: Text, on.close) {
+  <dialog.Dialog aria-label="New camp" on.close={on.close()}>
+    <form on.submit={on.add(await Server.places.add_camp(form))}>
+      <h2>"New camp"</h2>
+      <Field label="Name" name="name" required autofocus autocomplete="off"/>
+      <label>
+        "District"
+        <select name="district_id" required>
+          <option value="">"Choose a district"</option>
+          for district in park.districts { <option value={district.id}>{district.name}</option> }
+        </select>
+      </label>
+      <p class="muted">"It's added to the park now, whether or not you save the trail."</p>
+      <footer>
+        <button class="primary">"Add camp"</button>
+        <button type="button" on.click={on.close()}>"Cancel"</button>
+      </footer>
+    </form>
+  </dialog.Dialog>
+}
+
 pub view CampRow(park: Park, camp: Camp) {
   live decision = calls.deciding_on(camp)
   var is_editing = false

@@ -10,6 +10,7 @@ import ../../share/route { Distance, Leg, Route, Unit }
 import ../../src/account
 import ../../src/calendar
 import ../../src/trails
+import ./camp_forms { NewCampDialog }
 import ./gap_question { GapQuestion }
 import ./layout { Field, Shell }
 import ./route_diagram { RouteDiagram }
@@ -27,6 +28,8 @@ view NewTrail() at "/new-trail" in Shell {
     if @newest is some(newest) { new.day_limit.set(newest.day_limit) }
   })
 
+  var new_camp_at: Size? = none
+
   fn save(entered: Route) {
     warned = await trail_question.warn(@board, none, entered) else return
     _ = await Server.trails.add(entered, warned)
@@ -41,12 +44,13 @@ view NewTrail() at "/new-trail" in Shell {
 
   <h1>"Add a trail"</h1>
   <form class="trail-form" edits={edit @draft} key={1} on.submit={await save(form)}>
-    <RouteFields park={@park} route={edit @draft}/>
+    <RouteFields park={@park} route={edit @draft} on.new_camp={@new_camp_at = value}/>
     <footer>
       <button class="primary">"Add trail"</button>
       <button type="button" on.click={router.push("/trails")}>"Cancel"</button>
     </footer>
   </form>
+  <NewCamp park={@park} route={edit @draft} position={edit @new_camp_at}/>
   <GapQuestion/>
 }
 
@@ -64,6 +68,7 @@ view EditTrail(id: Text) at "/trails/{id}/edit" in Shell {
   var opened = @saved
   var heard = @saved
   var draft = Draft.of(@heard)
+  var new_camp_at: Size? = none
 
   var replacing = @saved      // The saved route that the officer knows they're replacing.
   var stopped: Press? = none  // This is there while they're asked which route to keep.
@@ -139,12 +144,13 @@ view EditTrail(id: Text) at "/trails/{id}/edit" in Shell {
 
   // The key stops Back or a reload from putting what was typed for one route into another.
   <form class="trail-form" edits={edit @draft} key={(id, @opened)} on.submit={await save(form)}>
-    <RouteFields park={@park} route={edit @draft}/>
+    <RouteFields park={@park} route={edit @draft} on.new_camp={@new_camp_at = value}/>
     <footer>
       <button class="primary">"Save"</button>
       <button type="button" on.click={router.push("/trails")}>"Cancel"</button>
     </footer>
   </form>
+  <NewCamp park={@park} route={edit @draft} position={edit @new_camp_at}/>
   <GapQuestion/>
   if @stopped is some(press) {
     <RouteChoice
@@ -227,7 +233,23 @@ fn take_out_camp(edit route: Draft<Route>, position: Size) {
   set_distance_to(edit route, position, joined)
 }
 
-view RouteFields(park: Park, edit route: Draft<Route>) {
+// Adds a camp to the park, for the row at `position`. It has a form of its own, so it's drawn outside
+// the trail's.
+view NewCamp(park: Park, edit route: Draft<Route>, edit position: Size?) {
+  row = @position else return
+
+  <NewCampDialog
+    park={park}
+    on.add={
+      @route.legs[row].camp_id.set(value)
+      @position = none
+      Window.focus("camp-{row}")
+    }
+    on.close={@position = none}
+  />
+}
+
+view RouteFields(park: Park, edit route: Draft<Route>, on.new_camp: Size) {
   live symbol = (@route.unit.value() else Unit.miles).symbol
 
   fn insert_leg(position: Size) { add_camp(edit @route, position, Random.below(1 << 50)) }
@@ -243,7 +265,7 @@ view RouteFields(park: Park, edit route: Draft<Route>) {
     </label>
   </div>
   <p class="muted">
-    "List the camps in order, with the distance between each two. New camps are added under Park."
+    "List the camps in order, with the distance between each two. If one isn't listed, press “Add a camp here” and then “New camp”."
   </p>
   <ol class="itinerary" tabindex="-1">
     <li>
@@ -259,10 +281,15 @@ view RouteFields(park: Park, edit route: Draft<Route>) {
         />
         <div class="stop row">
           <div>
-            <select aria-label="Camp {i + 1}" value={edit @route.legs[i].camp_id} required>
+            <select id="camp-{i}" aria-label="Camp {i + 1}" value={edit @route.legs[i].camp_id} required>
               <CampOptions park={park}/>
             </select>
           </div>
+          if leg.camp_id.value() is none {
+            <button type="button" aria-label="New camp for camp {i + 1}" on.click={on.new_camp(i)}>
+              "New camp"
+            </button>
+          }
           <button
             type="button"
             class="ghost icon"
