@@ -33,6 +33,7 @@ None.
 20. A closure that wasn't ticked isn't published.
 21. Nobody undoes another officer's change to a trail's name or limit without being told.
 22. A change whose nights have all passed is never published, unless it lies within the published dates.
+23. Leaving the trail editor never loses entries without the officer's say-so.
 
 ## Other rules that a user would notice
 - Each trail has its own day's limit. A new trail starts with the limit of the one before.
@@ -60,6 +61,7 @@ None.
 - A camp may be on several trails, or on one trail twice, as on a loop. A trail has up to 200 camps.
 - When a camp is taken out of a trail, the distances on its two sides are added up. When one is added, the officer enters both.
 - A row of the trail editor that has no camp yet offers "New camp". That adds one to the park at once, whether or not the trail is saved, and chooses it for the row.
+- If the trail editor has unsaved entries, a link, Back, a reload or a sign-out asks first, and the officer can stay. Nothing is asked if they've changed nothing, after a save, or on Cancel.
 - A route is a trail's ends, camps, distances and unit. Two officers' changes to its name or limit are still merged, but a limit stays with its route if the two routes are in different units.
 - Taking the saved route takes its name and limit too, as they're saved by then, but for one that the officer has typed. If both have changed the same one, the next Save asks which to keep.
 - Distances are in tenths of a mile or of a kilometer, as each trail says.

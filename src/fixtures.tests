@@ -7,11 +7,13 @@
 // no two neighbors. Closing Elm breaks River by itself.
 import calls
 import time
-import server/scenarios { anonymous, TestClient }
+import server/scenarios { anonymous, TestClient, wait }
 import ../share/closure { Closure, Terms }
 import ../share/conflicts
+import ../share/days { Span }
 import ../share/route { Route, route_of }
 import ../share/season { Need, Wish }
+import ../share/trail_warning { Warned }
 import ./account { signed_in }
 import ./calendar
 import ./people { invited }
@@ -106,6 +108,15 @@ pub fn TestPark.cards(self, ids: [Text]) -> calls.Seen<List<Card>> {
     closure = seen_by(@officer, id)
     Card { closure, camp_name: park.camp(closure.camp_id).name }
   }))
+}
+
+// Changes Crest behind an officer's back, accepting any warning, and lets their editor hear of it.
+pub fn colleague_saves(park: TestPark, change: fn(Route) -> Route) {
+  (id, always) = (park.id("Crest"), Span { first: 0, last: 100_000 })
+  before = park.officer.send(Server.trails.route(id))
+  warned = Warned { dates: [always], for_visitors: [always] }
+  _ = park.officer.send(Server.trails.change(id, calls.Edit.of(before, change(before)), warned))
+  wait(3s)
 }
 
 // The staff's calendar, with lines such as "Aspen Jul 1–10, 2027".

@@ -1,9 +1,8 @@
 // Rule 23: what an officer has entered in the trail editor isn't lost without their say-so.
-import calls { Edit }
 import test_tabs { BrowserTab, css }
 import server/scenarios { wait }
-import ../share/route { Route }
-import ./fixtures { park_with_trails, TestPark }
+import ../share/route { Route, route_of }
+import ./fixtures { colleague_saves, park_with_trails, TestPark }
 import ./main { play }
 import ./places
 import ./trails
@@ -138,27 +137,60 @@ test "whatever an officer has entered, each way of leaving keeps it all or lets 
   })
 }
 
+test "an officer is still asked after a press that didn't save the trail" {
+  set_time_limit(5m)
+  play(() => {
+    park = park_with_trails()
+    tab = open_editor(park, false)
+    tab.type("Trail name", "River")  // This is refused.
+    match each(0..3) {
+      0 => tab.click("Save")
+      1 => {
+        tab.click("Add a camp before the end")
+        tab.click("New camp for camp 5")
+        tab.type("Name", "Fir")
+        tab.type("District", "South")
+        tab.click("Add camp")
+      }
+      else => {
+        tab.click("Take out camp 2")
+        colleague_saves(park, it => Route { ..it, last_leg: 4 })
+        tab.click("Save")
+        tab.click(each("Keep my route", "Take the saved route"))
+      }
+    }
+
+    tab.click("Park")
+    tab.click("Stay")
+    expect tab.value("Trail name") == "River"
+  })
+}
+
 test "nothing is asked if the officer has changed nothing, even if a colleague has" {
   set_time_limit(5m)
   play(() => {
     park = park_with_trails()
     tab = open_editor(park, each(true, false))
-    crest = park.officer.send(Server.trails.route(park.id("Crest")))
-    theirs = Route { ..crest, name: "Divide", day_limit: 14, last_leg: 4 }
-    _ = park.officer.send(Server.trails.change(park.id("Crest"), Edit.of(crest, theirs)))
+    colleague_saves(park, it => Route { ..it, name: "Divide", day_limit: 14, last_leg: 4 })
+    _ = park.officer.send(Server.trails.add(route_of(9, [], 3)))  // A new trail takes its limit.
     wait(5s)
     leave(park, tab, each(Exit.link, :back, :reload, :sign_out))
     expect not was_asked(tab)
   })
 }
 
-test "Cancel asks nothing, and what was entered doesn't come back" {
+test "Cancel asks nothing, and what an officer has given up doesn't come back" {
   play(() => {
     tab = open_editor(park_with_trails(), each(true, false))
     before = tab.screen()
     tab.type("Trail name", "Ridge")
     tab.click("Add a camp before the end")
-    tab.click("Cancel")
+    if each(true, false) {
+      tab.click("Cancel")
+    } else {
+      for control in ["Trails", "Leave"] { tab.click(control) }
+    }
+
     expect tab.address() == "/trails" and not was_asked(tab)
     tab.back()
     expect tab.screen() == before

@@ -1,12 +1,9 @@
 // Rule 21: a trail's name and limit, when a colleague saves while an officer is editing.
-import calls { Edit }
 import random
 import test_tabs { BrowserTab, css }
-import server/scenarios { anonymous, wait }
-import ../share/days { Span }
+import server/scenarios { anonymous }
 import ../share/route { Length, Route }
-import ../share/trail_warning { Warned }
-import ./fixtures { nights, park_with_trails, staffed_park, TestPark }
+import ./fixtures { colleague_saves, nights, park_with_trails, staffed_park, TestPark }
 import ./main { play }
 import ./trails
 
@@ -14,16 +11,6 @@ with scenarios, test_tabs
 
 fn crest(park: TestPark) -> Route { park.officer.send(Server.trails.route(park.id("Crest"))) }
 fn editor(park: TestPark) -> BrowserTab { park.officer.open_tab("/trails/{park.id("Crest")}/edit") }
-
-// The colleague accepts any warning, and an open editor has time to hear of the change.
-fn colleague_saves(park: TestPark, change: fn(Route) -> Route) {
-  (before, always) = (crest(park), Span { first: 0, last: 100_000 })
-  warned = Warned { dates: [always], for_visitors: [always] }
-  _ = park.officer.send(
-    Server.trails.change(park.id("Crest"), Edit.of(before, change(before)), warned)
-  )
-  wait(3s)
-}
 
 // As in "Crest, 12 mi: 5 6 5 6 5".
 fn summary(route: Route) -> Text {

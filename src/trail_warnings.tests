@@ -129,6 +129,7 @@ test "an officer who leaves the screen while they're being warned saves nothing"
     (park, _, _) = summer_park()
     tab = try_limit(park, "10")
     tab.back()
+    tab.click("Leave")
     tab.click("Edit River")
     expect warning(tab).is_empty() and crest(park).day_limit == 12
   })

@@ -16,6 +16,8 @@ import ./layout { Field, Shell }
 import ./route_diagram { RouteDiagram }
 import ./trail_question
 
+const leave_question = "Leave without saving this trail?"
+
 view NewTrail() at "/new-trail" in Shell {
   live board = await Server.calendar.board(none, false)
   live me = await Server.account.me()
@@ -43,7 +45,7 @@ view NewTrail() at "/new-trail" in Shell {
   }
 
   <h1>"Add a trail"</h1>
-  <form class="trail-form" edits={edit @draft} key={1} on.submit={await save(form)}>
+  <form id="trail" class="trail-form" edits={edit @draft} key={1} on.submit={await save(form)}>
     <RouteFields park={@park} route={edit @draft} on.new_camp={@new_camp_at = value}/>
     <footer>
       <button class="primary">"Add trail"</button>
@@ -52,6 +54,7 @@ view NewTrail() at "/new-trail" in Shell {
   </form>
   <NewCamp park={@park} route={edit @draft} position={edit @new_camp_at}/>
   <GapQuestion/>
+  <LeaveQuestion/>
 }
 
 // A press of Save: the trail as the form had heard of it, and what the officer had made of that.
@@ -143,7 +146,7 @@ view EditTrail(id: Text) at "/trails/{id}/edit" in Shell {
   </header>
 
   // The key stops Back or a reload from putting what was typed for one route into another.
-  <form class="trail-form" edits={edit @draft} key={(id, @opened)} on.submit={await save(form)}>
+  <form id="trail" class="trail-form" edits={edit @draft} key={(id, @opened)} on.submit={await save(form)}>
     <RouteFields park={@park} route={edit @draft} on.new_camp={@new_camp_at = value}/>
     <footer>
       <button class="primary">"Save"</button>
@@ -152,6 +155,7 @@ view EditTrail(id: Text) at "/trails/{id}/edit" in Shell {
   </form>
   <NewCamp park={@park} route={edit @draft} position={edit @new_camp_at}/>
   <GapQuestion/>
+  <LeaveQuestion/>
   if @stopped is some(press) {
     <RouteChoice
       park={@park}
@@ -162,6 +166,23 @@ view EditTrail(id: Text) at "/trails/{id}/edit" in Shell {
       on.close={@stopped = none}
     />
   }
+}
+
+// Rule 23. This doesn't stop the moves that code makes, after a save or on Cancel.
+view LeaveQuestion() {
+  live leaving = router.hold_before_leaving(form_state.is_dirty("trail"), leave_question)
+
+  if not @leaving.is_held { return }
+  <dialog.AlertDialog aria-label={leave_question} on.close={@leaving.cancel()}>
+    <div class="stack">
+      <h2>{leave_question}</h2>
+      <p>"What you've entered will be lost."</p>
+      <div class="row">
+        <button class="end" autofocus on.click={@leaving.cancel()}>"Stay"</button>
+        <button class="danger" on.click={@leaving.go_on()}>"Leave"</button>
+      </div>
+    </div>
+  </dialog.AlertDialog>
 }
 
 // `own` is none if this officer hasn't changed the route.
