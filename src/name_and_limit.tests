@@ -67,6 +67,43 @@ test "a limit that's saved while an officer is asked which route to keep isn't u
   })
 }
 
+test "a limit that's saved in miles doesn't get into a form that's in kilometers" {
+  play(() => {
+    park = park_with_trails()
+    tab = editor(park)
+    tab.type("Distances are in", "kilometers")
+    tab.type("Distance to camp 1", "8")
+    colleague_saves(park, it => Route { ..it, day_limit: 14 })
+    expect tab.value("Longest day's walk") == "12.0"
+    expect tab.value("Distances are in") == "kilometers"
+
+    for (answer, saved) in [
+      ("Go back", "Crest, 14 mi: 5 6 5 6 5"),
+      ("Save anyway", "Crest, 12 km: 8 6 5 6 5"),
+    ] {
+      tab.click("Save")
+      expect tab.is_visible("The limit is now 14 miles")
+      expect tab.has_text(css("dialog"), "Saving would replace it with 12 kilometers.")
+      expect summary(crest(park)) == "Crest, 14 mi: 5 6 5 6 5"
+      tab.click(answer)
+      expect summary(crest(park)) == saved
+    }
+  })
+}
+
+test "it does get into a form that stays in miles, or goes back to them" {
+  play(() => {
+    park = park_with_trails()
+    tab = editor(park)
+    tab.type("Distances are in", each("miles", "kilometers"))
+    tab.type("Distance to camp 1", "8")
+    colleague_saves(park, it => Route { ..it, day_limit: 14 })
+    tab.type("Distances are in", "miles")
+    for _ in 0..2 { tab.click("Save") }
+    expect summary(crest(park)) == "Crest, 14 mi: 8 6 5 6 5"
+  })
+}
+
 // ## Whatever a colleague saves, and whenever
 
 type Part = name | limit | distance
