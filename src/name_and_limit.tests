@@ -106,7 +106,7 @@ test "it does get into a form that stays in miles, or goes back to them" {
 
 // ## Whatever a colleague saves, and whenever
 
-type Part = name | limit | distance
+type Part = name | limit | distance | unit
 
 // No value comes twice, so a message that has one is about that change.
 fn changed(route: Route, part: Part, turn: Int) -> Route {
@@ -114,6 +114,7 @@ fn changed(route: Route, part: Part, turn: Int) -> Route {
     :name => Route { ..route, name: "Divide {turn}." }
     :limit => Route { ..route, day_limit: Length.units(121 + turn) }
     :distance => Route { ..route, last_leg: Length.units(41 + turn) }
+    :unit => Route { ..route, unit: :kilometers, day_limit: Length.units(191 + turn) }
   }
 }
 
@@ -126,42 +127,81 @@ fn go_on(tab: BrowserTab, choice: Str) -> Text {
   said
 }
 
+// The officer presses on until their trail is saved, and the colleague may change these parts
+// before each of the first few presses. Returns each trail that was saved before theirs, and all
+// that they were told.
+fn press_on(
+  park: TestPark,
+  tab: BrowserTab,
+  parts: [Part],
+  edit rng: random.Rng,
+) -> (List<Route>, Text) {
+  choice = if rng.below(3) == 0 { "Keep my route" } else { "Take the saved route" }
+  var earlier: List<Route> = [crest(park)], told = ""
+  for turn in 0..20 {
+    if tab.address() == "/trails" { break }
+    var theirs = crest(park)
+    for part in parts {
+      if turn < 4 and rng.below(3) == 0 { theirs = changed(theirs, part, turn) }
+    }
+
+    if theirs != crest(park) {
+      colleague_saves(park, _ => theirs)
+      earlier.push(theirs)
+    }
+
+    told += go_on(tab, choice)
+  }
+
+  expect tab.address() == "/trails"
+  (earlier, told)
+}
+
+fn check_was_told(earlier: [Route], saved: Route, told: Str) {
+  (opened, theirs) = (earlier[0], earlier[earlier.size - 1])
+  if theirs.name != opened.name and theirs.name != saved.name { expect told.contains(theirs.name) }
+  if theirs.day_limit != opened.day_limit and theirs.day_limit != saved.day_limit {
+    expect told.contains("{theirs.day_limit}")
+  }
+}
+
 test "an officer replaces a colleague's name or limit only with their own, and after being told" {
   set_time_limit(5m)
   var rng = random.new(each(0..48))
   (types_name, types_limit) = (rng.below(2) == 0, rng.below(2) == 0)
-  choice = if rng.below(3) == 0 { "Keep my route" } else { "Take the saved route" }
-
-  // The colleague may save before each of the officer's first few presses.
-  turns = List.filled_by(4, _ => Part.all.filter(_ => rng.below(3) == 0))
   play(() => {
     park = park_with_birch_closed()
-    (tab, opened) = (editor(park), crest(park))
+    tab = editor(park)
     tab.type("Distance to camp 2", "7.5")  // This gets a warning.
     if types_name { tab.type("Trail name", "Skyline") }
     if types_limit { tab.type("Longest day's walk", "11.5") }
 
-    var theirs = opened, told = ""
-    for turn in 0..20 {
-      if tab.address() == "/trails" { break }
-      if turn < turns.size and not turns[turn].is_empty() {
-        for part in turns[turn] { theirs = changed(theirs, part, turn) }
-        colleague_saves(park, _ => theirs)
-      }
-
-      told += go_on(tab, choice)
-    }
-
-    saved = crest(park)
-    expect tab.address() == "/trails"
+    (earlier, told) = press_on(park, tab, [:name, :limit, :distance], edit rng)
+    (theirs, saved) = (earlier[earlier.size - 1], crest(park))
     expect saved.name == if types_name { "Skyline" } else { theirs.name }
     expect saved.day_limit == if types_limit { 11.5 } else { theirs.day_limit }
-    if theirs.name != opened.name and theirs.name != saved.name {
-      expect told.contains(theirs.name)
-    }
+    check_was_told(earlier, saved, told)
+  })
+}
 
-    if theirs.day_limit != opened.day_limit and theirs.day_limit != saved.day_limit {
-      expect told.contains("{theirs.day_limit}")
-    }
+test "whoever changes the unit, the limit that's saved is one that somebody entered in that unit" {
+  set_time_limit(5m)
+  var rng = random.new(each(0..48))
+  (converts, types_limit) = (rng.below(3) > 0, rng.below(2) == 0)
+  parts = if converts and rng.below(2) == 0 { [Part.name, :limit][..] } else { Part.all[..] }
+  play(() => {
+    park = park_with_birch_closed()
+    tab = editor(park)
+    tab.type("Distance to camp 2", "7.5")
+    if converts { tab.type("Distances are in", "kilometers") }
+    if types_limit { tab.type("Longest day's walk", "11.5") }
+    own = "{tab.value("Longest day's walk")} {tab.value("Distances are in")}"
+
+    (earlier, told) = press_on(park, tab, parts, edit rng)
+    (theirs, saved) = (earlier[earlier.size - 1], crest(park))
+    entered: List<Text> = earlier.map(it => "{it.day_limit} {it.unit.name}") + [own]
+    expect entered.has("{saved.day_limit} {saved.unit.name}")
+    if saved.unit == theirs.unit and not types_limit { expect saved.day_limit == theirs.day_limit }
+    check_was_told(earlier, saved, told)
   })
 }
