@@ -28,14 +28,14 @@ pub data Route {
   finish: Name,
 }
 
-// This trail, but along the other's whole route: its ends, camps, distances and unit (rule 13). A
-// limit in another unit would be wrong, so then it takes the other's limit too.
-pub fn Route.along(self, other: Route) -> Route {
-  day_limit = if @unit == other.unit { @day_limit } else { other.day_limit }
-  Route { ..other, name: @name, day_limit }
+// Whether the two have the same route: their ends, camps, distances and unit (rule 13).
+pub fn Route.is_along(self, other: Route) -> Bool {
+  Route { ..other, name: @name, day_limit: @day_limit } == self
 }
 
-pub fn Route.is_along(self, other: Route) -> Bool { @along(other) == self }
+pub fn Route.has_limit_of(self, other: Route) -> Bool {
+  @day_limit == other.day_limit and @unit == other.unit
+}
 
 // ## Rule 1, in the trail's own terms
 // Stop 0 is the start, each camp follows in turn, and the last stop is the finish.
@@ -164,3 +164,9 @@ pub fn Route.length(self) -> Length {
 
 // As in "12.5 mi".
 pub fn Route.distance_text(self, length: Length) -> Text { "{length} {@unit.symbol}" }
+
+// As in "12 miles" or "19.3 kilometers".
+pub fn Route.limit_text(self) -> Text {
+  if @day_limit.units % 10 != 0 { return "{@day_limit} {@unit.name}" }
+  (@day_limit.units / 10).with_noun(if @unit is :miles { "mile" } else { "kilometer" }, @unit.name)
+}

@@ -44,3 +44,9 @@ test "reopening a camp never makes a trail unusable" (
   ids: List<Text> = closed.map(camp => "camp {camp % 8}")
   if not ids.is_empty() and route.gaps(ids).is_empty() { expect route.gaps(ids[1..]).is_empty() }
 }
+
+test "a limit is written with its unit's name" {
+  expect route_of(14, [], 1).limit_text() == "14 miles"
+    and route_of(1, [], 1).limit_text() == "1 mile"
+  expect Route { ..route_of(19.3, [], 1), unit: :kilometers }.limit_text() == "19.3 kilometers"
+}

@@ -92,7 +92,9 @@ pub fn publishes_in_time(before: State, after: State, now: Moment) -> Bool {
   after.notices.all_changes(before.notices, (_, old_notice, new_notice) => {
     span = new_notice?.terms?.span() else return true
     span.last >= before.today(now)
-      or (old_notice?.terms?.span() is some(shown) and shown.has(span.first) and shown.has(span.last))
+      or (old_notice?.terms?.span() is some(shown)
+        and shown.has(span.first)
+        and shown.has(span.last))
   })
 }
 

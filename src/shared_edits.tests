@@ -139,6 +139,13 @@ test "a limit in kilometers isn't saved with a route in miles, or the other way 
     first.click("Save")
     wait(5s)
     second.click("Save")
+    limits = if first_converts {
+      "The saved limit is now 19.3 kilometers, and yours is 12 miles."
+    } else {
+      "The saved limit is now 12 miles, and yours is 19.3 kilometers."
+    }
+
+    expect second.has_text(css("dialog"), limits)
     second.click(if keeps_own { "Keep my route" } else { "Take the saved route" })
     second.click("Save")
     expect crest_heading(second)[1]

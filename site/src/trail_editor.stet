@@ -68,27 +68,31 @@ view EditTrail(id: Text) at "/trails/{id}/edit" in Shell {
 
   // A form merges someone else's change into its draft part by part, which would make a route that
   // nobody entered (rule 13). So it hears of a new name or limit, but never of a new route.
-  var opened = @saved
+  var opened = @saved  // The form starts again when this changes.
   var heard = @saved
   var draft = Draft.of(@heard)
   var new_camp_at: Size? = none
 
   var replacing = @saved      // The saved route that the officer knows they're replacing.
+  var told = @saved           // They know of this limit, even if it isn't in their form's unit.
   var stopped: Press? = none  // This is there while they're asked which route to keep.
 
-  // The form points out whatever it hears before it lets the next press through (rule 21).
+  // The form points out whatever it hears before it lets the next press through (rule 21). It can't
+  // hear of a limit in another unit, so `may_replace_limit` asks about that.
   task hear_of_name_and_limit {
     run while @stopped is none
-    restart on @saved
+    restart on @saved, @draft.unit.value()
 
-    @heard = @saved.along(@opened)
+    @heard.name = @saved.name
+    if @draft.unit.value() == @saved.unit { @heard.day_limit = @saved.day_limit }
   }
 
   fn save(edited: Edit<Route>) {
     entered = form_state.typed(edited)
     press = Press { heard: @heard, entered }
     if stop_if_rerouted(press) { return }
-    change = Edit.of(@saved, entered)  // The trail may change while the warning is open.
+    change = Edit.of(@saved, entered)  // The trail may change while a question is open.
+    if not await may_replace_limit(entered) { return }
     warned = await trail_question.warn(@board, @saved, entered) else return
     _ = await Server.trails.change(id, change, warned) catch refusal {
       if stop_if_rerouted(press) { return }
@@ -99,14 +103,27 @@ view EditTrail(id: Text) at "/trails/{id}/edit" in Shell {
   }
 
   fn stop_if_rerouted(press: Press) -> Bool {
-    if not @saved.is_along(@replacing) { @stopped = press }
-    @stopped is not none
+    if @saved.is_along(@replacing) { return false }
+    @stopped = press
+    if press.entered.unit != @saved.unit { @told = @saved }  // The question then gives both limits.
+    true
+  }
+
+  fn may_replace_limit(entered: Route) -> Bool {
+    entered.unit == @saved.unit
+      or @saved.has_limit_of(@told)
+      or await dialog.confirm(
+        "The limit is now {@saved.limit_text()}",
+        detail: "Someone else has changed the longest day's walk. Saving would replace it with {entered.limit_text()}.",
+        accept: "Save anyway",
+        decline: "Go back",
+      )
   }
 
   fn keep_own_route() { (@replacing, @stopped) = (@saved, none) }
 
   // This starts the form again from the saved trail. A name or a limit that the officer has typed
-  // starts as it was at the press instead, so that the form still asks about any later change to it.
+  // starts as it was at the press instead, so that the form still asks about a later change.
   fn take_saved_route(press: Press) {
     var start = copy @saved, own = copy @saved
     if press.entered.name != press.heard.name {
@@ -117,7 +134,7 @@ view EditTrail(id: Text) at "/trails/{id}/edit" in Shell {
       (start.day_limit, own.day_limit) = (press.heard.day_limit, press.entered.day_limit)
     }
 
-    (@opened, @replacing, @heard) = (@saved, @saved, start)
+    (@opened, @replacing, @told, @heard) = (@saved, @saved, @saved, start)
     await next_draw()
     @draft.set(own)
     @stopped = none
@@ -146,7 +163,13 @@ view EditTrail(id: Text) at "/trails/{id}/edit" in Shell {
   </header>
 
   // The key stops Back or a reload from putting what was typed for one route into another.
-  <form id="trail" class="trail-form" edits={edit @draft} key={(id, @opened)} on.submit={await save(form)}>
+  <form
+    id="trail"
+    class="trail-form"
+    edits={edit @draft}
+    key={(id, @opened)}
+    on.submit={await save(form)}
+  >
     <RouteFields park={@park} route={edit @draft} on.new_camp={@new_camp_at = value}/>
     <footer>
       <button class="primary">"Save"</button>
@@ -160,7 +183,7 @@ view EditTrail(id: Text) at "/trails/{id}/edit" in Shell {
     <RouteChoice
       park={@park}
       saved={@saved}
-      own={if press.entered.is_along(press.heard) { none } else { press.entered }}
+      press={press}
       on.keep_own={keep_own_route()}
       on.use_saved={await take_saved_route(press)}
       on.close={@stopped = none}
@@ -185,18 +208,25 @@ view LeaveQuestion() {
   </dialog.AlertDialog>
 }
 
-// `own` is none if this officer hasn't changed the route.
-view RouteChoice(park: Park, saved: Route, own: Route?, on.keep_own, on.use_saved, on.close) {
+view RouteChoice(park: Park, saved: Route, press: Press, on.keep_own, on.use_saved, on.close) {
+  live own = press.entered
+
   <dialog.AlertDialog class="wide-question" aria-label="Choose a route" on.close={on.close()}>
     <div class="stack">
       <h2>"Someone else has changed this route"</h2>
       <p>"Two officers' routes are never combined, so nothing of yours has been saved yet."</p>
+      if @own.unit != saved.unit {
+        <p>
+          "The units differ, so each route keeps its own limit. The saved limit is now {saved.limit_text()}, and yours is {@own.limit_text()}."
+        </p>
+      }
       <RouteOption title="The saved route" park={park} route={saved}>
         <button on.click={await on.use_saved()}>"Take the saved route"</button>
       </RouteOption>
       // A camp that's no longer on the trail may have been removed from the park.
-      if own is some(route) and route.legs.all(leg => park.camps.any(it => it.id == leg.camp_id)) {
-        <RouteOption title="Your route" park={park} route={route}>
+      if not @own.is_along(press.heard)
+          and @own.legs.all(leg => park.camps.any(it => it.id == leg.camp_id)) {
+        <RouteOption title="Your route" park={park} route={@own}>
           <button on.click={on.keep_own()}>"Keep my route"</button>
         </RouteOption>
       }
@@ -254,8 +284,8 @@ fn take_out_camp(edit route: Draft<Route>, position: Size) {
   set_distance_to(edit route, position, joined)
 }
 
-// Adds a camp to the park, for the row at `position`. It has a form of its own, so it's drawn outside
-// the trail's.
+// Adds a camp to the park, for the row at `position`. It has a form of its own, so it's drawn
+// outside the trail's.
 view NewCamp(park: Park, edit route: Draft<Route>, edit position: Size?) {
   row = @position else return
 
@@ -302,7 +332,12 @@ view RouteFields(park: Park, edit route: Draft<Route>, on.new_camp: Size) {
         />
         <div class="stop row">
           <div>
-            <select id="camp-{i}" aria-label="Camp {i + 1}" value={edit @route.legs[i].camp_id} required>
+            <select
+              id="camp-{i}"
+              aria-label="Camp {i + 1}"
+              value={edit @route.legs[i].camp_id}
+              required
+            >
               <CampOptions park={park}/>
             </select>
           </div>
