@@ -1,12 +1,15 @@
 // A screen's queries are answered one by one, so for a moment it may have a closure or a trail from
 // before a change and the park from after it, or the other way round.
-import calls { Seen }
+import calls { Edit, Seen }
 import test_tabs { BrowserTab, css }
 import server/scenarios { TestClient, wait }
+import ../share/park { Trail }
+import ../share/route { Distance, Route, route_of }
 import ./fixtures { nights, seen_by, staffed_park, TestPark }
 import ./main { play }
 import ./places
 import ./plans
+import ./trails
 
 with scenarios, test_tabs
 
@@ -38,5 +41,74 @@ test "a closure that went with its camp while the page was offline just says tha
     tab.set_network(:ok)
     wait(10s)
     expect tab.texts(css("h1")) == ["That closure has been canceled."] and errors(tab).is_empty()
+  })
+}
+
+// ## Every screen, with its answers in either order
+
+// The page comes back online, and the park's answer is the first or the last to arrive.
+fn reconnect(tab: BrowserTab) {
+  slow = each("nothing", "calendar/", "places/park")
+  tab.set_network(:late_reply(1s), only: "/_calls/{slow}", optional: true)
+  wait(10s)
+}
+
+fn spur_through(camp_id: Str, last_leg: Distance) -> Route {
+  Route { ..route_of(12, [(3, camp_id)], last_leg), name: "Spur" }
+}
+
+// This leaves the officer being asked which route to keep, so that the editor draws both.
+fn reroute_under(tab: BrowserTab, park: TestPark, id: Str, camp_id: Str) {
+  tab.type("Distance to camp 1", "4")
+  change = Edit.of(spur_through(camp_id, 3), spur_through(camp_id, 2))
+  _ = park.officer.send(Server.trails.change(id, change))
+  wait(3s)
+  tab.click("Save")
+  expect tab.is_visible("Someone else has changed this route")
+}
+
+test "no screen shows an error if a camp goes, with its closure and its trail, while it's offline" {
+  set_time_limit(5m)
+  play(() => {
+    (park, ann, _) = staffed_park()
+    (fir, closure) = plan_fir(park, ann)
+    spur = park.officer.send(Server.trails.add(spur_through(fir, 3)))
+    (is_for_officers, address) = each(
+      (false, "/?date=2027-07-01"),
+      (false, "/closures"),
+      (false, "/closures/{closure}/edit"),
+      (false, "/plan?camp={fir}"),
+      (false, "/season"),
+      (true, "/closures/{closure}"),
+      (true, "/review"),
+      (true, "/park"),
+      (true, "/trails"),
+      (true, "/trails/{spur}/edit"),
+    )
+
+    tab = if is_for_officers { park.officer.open_tab(address) } else { ann.open_tab(address) }
+    if address == "/season" { tab.click("Fir") }
+    if address == "/trails/{spur}/edit" { reroute_under(tab, park, spur, fir) }
+    tab.set_network(:offline)
+    saved = Trail { id: spur, route: park.officer.send(Server.trails.route(spur)) }
+    park.officer.send(Server.trails.remove(Seen.of(saved)))
+    remove_fir(park, ann, fir, closure)
+    reconnect(tab)
+    expect not tab.screen().contains("Something went wrong") and not tab.screen().contains("Fir")
+  })
+}
+
+test "nor does the choice of routes, if the saved one gets a new camp" {
+  play(() => {
+    (park, ann, _) = staffed_park()
+    spur = park.officer.send(Server.trails.add(spur_through(park.id("Elm"), 3)))
+    tab = park.officer.open_tab("/trails/{spur}/edit")
+    reroute_under(tab, park, spur, park.id("Elm"))
+    tab.set_network(:offline)
+    change = Edit.of(spur_through(park.id("Elm"), 2), spur_through(plan_fir(park, ann).0, 2))
+    _ = park.officer.send(Server.trails.change(spur, change))
+    reconnect(tab)
+    expect tab.texts(css("dialog .name")) == ["West", "Fir", "East", "West", "Elm", "East"]
+    expect errors(tab).is_empty()
   })
 }
