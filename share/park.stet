@@ -30,8 +30,14 @@ pub fn Park.district_name(self, id: Str) -> Text {
   @districts.first_where(district => district.id == id)?.name else panic("there's no such district")
 }
 
-pub fn Park.camp(self, id: Str) -> Camp {
-  @camps.first_where(camp => camp.id == id) else panic("there's no such camp")
+pub fn Park.camp(self, id: Str) -> Camp { @find_camp(id) else panic("there's no such camp") }
+
+// For an id that didn't come with this park. A screen's queries are answered one by one, so another
+// may have a camp that has since been removed, or that this park doesn't have yet.
+pub fn Park.find_camp(self, id: Str) -> Camp? { @camps.first_where(camp => camp.id == id) }
+
+pub fn Park.has_camps_of(self, route: Route) -> Bool {
+  route.legs.all(leg => @find_camp(leg.camp_id) is not none)
 }
 
 pub fn Park.trail(self, id: Str) -> Trail {

@@ -5,7 +5,7 @@ import test_tabs { BrowserTab, css }
 import server/scenarios { TestClient, wait }
 import ../share/park { Trail }
 import ../share/route { Distance, Route, route_of }
-import ./fixtures { nights, seen_by, staffed_park, TestPark }
+import ./fixtures { colleague_saves, nights, seen_by, staffed_park, TestPark }
 import ./main { play }
 import ./places
 import ./plans
@@ -94,7 +94,8 @@ test "no screen shows an error if a camp goes, with its closure and its trail, w
     park.officer.send(Server.trails.remove(Seen.of(saved)))
     remove_fir(park, ann, fir, closure)
     reconnect(tab)
-    expect not tab.screen().contains("Something went wrong") and not tab.screen().contains("Fir")
+    shown = tab.screen().replace("First", "")
+    expect not shown.contains("Something went wrong") and not shown.contains("Fir")
   })
 }
 
@@ -110,5 +111,23 @@ test "nor does the choice of routes, if the saved one gets a new camp" {
     reconnect(tab)
     expect tab.texts(css("dialog .name")) == ["West", "Fir", "East", "West", "Elm", "East"]
     expect errors(tab).is_empty()
+  })
+}
+
+test "nor does a trail's warning, if a camp goes while the officer is asked about the limit" {
+  play(() => {
+    (park, ann, _) = staffed_park()
+    _ = park.plan(ann, "Birch", nights("07-01", "07-10"))
+    (fir, closure) = plan_fir(park, ann)
+    tab = park.officer.open_tab("/trails/{park.id("Crest")}/edit")
+    tab.type("Distances are in", "kilometers")
+    tab.type("Camp 3", "Fir")
+    tab.type("Distance to camp 3", "8")  // Aspen to Fir is then a gap.
+    colleague_saves(park, it => Route { ..it, day_limit: 14 })
+    tab.click("Save")
+    remove_fir(park, ann, fir, closure)
+    wait(3s)
+    tab.click("Save anyway")
+    expect errors(tab) == ["That camp has been removed."]
   })
 }

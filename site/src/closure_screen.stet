@@ -17,17 +17,18 @@ view ClosureScreen(id: Text) at "/closures/{id}" in Shell {
   live board = await Server.calendar.staff_board(none)
   live me = await Server.account.me()
   live closure = @record.closure
-  live camp = @board.park.camp(@closure.camp_id)
   live is_over = @closure.is_over(@board.park.today)
   live has_lapsed = @closure.has_lapsed(@board.park.today)
-  live may_edit = @me?.camp_ids.has(@camp.id) == true and not @is_over
+  live may_edit = @me?.camp_ids.has(@closure.camp_id) == true and not @is_over
 
-  <title>"Closure of {@camp.name}"</title>
+  camp = @board.park.find_camp(@closure.camp_id) else return
+
+  <title>"Closure of {camp.name}"</title>
   <header>
     <hgroup>
-      <h1>"Closure of {@camp.name}"</h1>
+      <h1>"Closure of {camp.name}"</h1>
       <p>
-        "{@board.park.district_name(@camp.district_id)} " <StatusBadge status={@closure.status()}/>
+        "{@board.park.district_name(camp.district_id)} " <StatusBadge status={@closure.status()}/>
       </p>
     </hgroup>
     <div class="row">

@@ -67,12 +67,13 @@ view EditClosure(id: Text) at "/closures/{id}/edit" in Shell {
   live board = await Server.calendar.staff_board(none)
   live saved = await Server.plans.to_edit(id)
   live others = @board.closures.filter(other => other.id != id)
-  live camp = @board.park.camp(@saved.camp_id)
   var draft = Draft.of(@saved.terms())
-  live caused = caused_by(@board.park, @others, @camp.id, span_of(@draft))
+  live caused = caused_by(@board.park, @others, @saved.camp_id, span_of(@draft))
 
-  <title>"Change the closure of {@camp.name}"</title>
-  <h1>"Change the closure of {@camp.name}"</h1>
+  camp = @board.park.find_camp(@saved.camp_id) else return
+
+  <title>"Change the closure of {camp.name}"</title>
+  <h1>"Change the closure of {camp.name}"</h1>
   <div class="planner">
     <form
       class="card"
@@ -95,7 +96,7 @@ view EditClosure(id: Text) at "/closures/{id}/edit" in Shell {
     <Preview
       park={@board.park}
       others={@others}
-      camp_id={@camp.id}
+      camp_id={camp.id}
       saved={@saved}
       caused={@caused}
       terms={edit @draft}

@@ -6,7 +6,7 @@ import ../../share/season { Rest }
 
 // An officer may remove a camp while it's chosen.
 pub fn camp_name(park: Park, id: Str) -> Text {
-  park.camps.first_where(camp => camp.id == id)?.name else "A camp that's been removed"
+  park.find_camp(id)?.name else "A camp that's been removed"
 }
 
 // `chosen` has the ids of all the camps that were asked for, since the closures around one that's

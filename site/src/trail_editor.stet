@@ -223,9 +223,7 @@ view RouteChoice(park: Park, saved: Route, press: Press, on.keep_own, on.use_sav
       <RouteOption title="The saved route" park={park} route={saved}>
         <button on.click={await on.use_saved()}>"Take the saved route"</button>
       </RouteOption>
-      // A camp that's no longer on the trail may have been removed from the park.
-      if not @own.is_along(press.heard)
-          and @own.legs.all(leg => park.camps.any(it => it.id == leg.camp_id)) {
+      if not @own.is_along(press.heard) {
         <RouteOption title="Your route" park={park} route={@own}>
           <button on.click={on.keep_own()}>"Keep my route"</button>
         </RouteOption>
@@ -236,6 +234,9 @@ view RouteChoice(park: Park, saved: Route, press: Press, on.keep_own, on.use_sav
 }
 
 view RouteOption(title: Str, park: Park, route: Route, children: view()) {
+  // A camp that's no longer on the trail may have been removed, or a new one not have arrived yet.
+  if not park.has_camps_of(route) { return }
+
   <article class="card stack">
     <header class="row">
       <h3>"{title}, {route.distance_text(route.length())}"</h3>

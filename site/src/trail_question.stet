@@ -9,7 +9,8 @@ import ./gap_question { Question, Section }
 // Returns the dates that the officer has accepted, or none if they went back. `saved` is none for a
 // new trail.
 pub fn warn(board: Board, saved: Route?, entered: Route) -> Warned? {
-  if not entered.gaps([]).is_empty() { return Warned {} }  // The server refuses this, and says why.
+  // The server refuses these, and says why.
+  if not entered.gaps([]).is_empty() or not board.park.has_camps_of(entered) { return Warned {} }
 
   (trail, today) = (Trail { id: "entered", route: entered }, board.park.today)
   published = board.closures.filter_map(closure => closure.as_published())
