@@ -91,7 +91,25 @@ test "a limit that's saved in miles doesn't get into a form that's in kilometers
   })
 }
 
-test "it does get into a form that stays in miles, or goes back to them" {
+test "the first press says what the limit is now, even if that's saved while it's on its way" {
+  play(() => {
+    park = park_with_trails()
+    tab = editor(park)
+    tab.type("Distances are in", "kilometers")
+    tab.type("Distance to camp 1", "8")
+    tab.set_network(:late_request(1s))
+    tab.click("Save")
+    colleague_saves(park, it => Route { ..it, day_limit: 14 })
+    expect tab.texts(css(".form-error")) == [
+      "Nothing was saved. The limit is now 14 miles. Save again to replace it with 12 kilometers.",
+    ]
+    expect summary(crest(park)) == "Crest, 14 mi: 5 6 5 6 5"
+    tab.click("Save")
+    expect summary(crest(park)) == "Crest, 12 km: 8 6 5 6 5"
+  })
+}
+
+test "a limit in miles does get into a form that stays in miles, or goes back to them" {
   play(() => {
     park = park_with_trails()
     tab = editor(park)
@@ -120,7 +138,7 @@ fn changed(route: Route, part: Part, turn: Int) -> Route {
 
 // Answers whatever is being asked by going on, or else presses Save. Returns what was being said.
 fn go_on(tab: BrowserTab, choice: Str) -> Text {
-  said = tab.texts(css("dialog, .field-error")).join(" ")
+  said = tab.texts(css("dialog, .field-error, .form-error")).join(" ")
   keep_mine = ["form > :first-child", ".pair"].map(it => css("{it} button", text: "Keep mine"))
   buttons: List<Text> = ["Save anyway", choice, "Take the saved route"] + keep_mine
   tab.click(buttons.first_where(button => tab.is_visible(button)) else "Save")

@@ -96,7 +96,11 @@ view EditTrail(id: Text) at "/trails/{id}/edit" in Shell {
     warned = await trail_question.warn(@board, @saved, entered) else return
     _ = await Server.trails.change(id, change, warned) catch refusal {
       if stop_if_rerouted(press) { return }
-      fail refusal
+      if refusal.code != "changed_elsewhere" or knows_limit(entered) { fail refusal }
+      @told = @saved
+      fail calls.invalid(
+        "Nothing was saved. The limit is now {@saved.limit_text()}. Save again to replace it with {entered.limit_text()}."
+      )
     }
 
     router.push("/trails")
@@ -109,9 +113,12 @@ view EditTrail(id: Text) at "/trails/{id}/edit" in Shell {
     true
   }
 
+  fn knows_limit(entered: Route) -> Bool {
+    entered.unit == @saved.unit or @saved.has_limit_of(@told)
+  }
+
   fn may_replace_limit(entered: Route) -> Bool {
-    entered.unit == @saved.unit
-      or @saved.has_limit_of(@told)
+    knows_limit(entered)
       or await dialog.confirm(
         "The limit is now {@saved.limit_text()}",
         detail: "Someone else has changed the longest day's walk. Saving would replace it with {entered.limit_text()}.",
