@@ -185,6 +185,9 @@ test "Cancel asks nothing, and what an officer has given up doesn't come back" {
     before = tab.screen()
     tab.type("Trail name", "Ridge")
     tab.click("Add a camp before the end")
+
+    // In Chromium, the page quotes a field that goes within half a second of its last key.
+    wait(1s)
     if each(true, false) {
       tab.click("Cancel")
     } else {
