@@ -61,7 +61,7 @@ None.
 - A camp may be on several trails, or on one trail twice, as on a loop. A trail has up to 200 camps.
 - When a camp is taken out of a trail, the distances on its two sides are added up. When one is added, the officer enters both.
 - A row of the trail editor that has no camp yet offers "New camp". That adds one to the park at once, whether or not the trail is saved, and chooses it for the row.
-- If the trail editor has unsaved entries, a link, Back, a reload or a sign-out asks first, and the officer can stay. Nothing is asked if they've changed nothing, after a save, or on Cancel.
+- If the trail editor has unsaved entries, a link, Back, a reload or a sign-out asks first, and the officer can stay. Nothing is asked if they've changed nothing, after a save, or on Cancel. If someone else removes the trail, its editor closes unasked.
 - A route is a trail's ends, camps, distances and unit. Two officers' changes to its name or limit are still merged, but a limit stays with its route if the two routes are in different units.
 - A limit that someone else saves comes into an open form only while that's in the same unit. Otherwise the officer is told what it now is before they can replace it, by Save or by the choice of routes. Changing a form's unit converts no number.
 - Taking the saved route takes its name and limit too, as they're saved by then, but for one that the officer has typed. If both have changed the same one, the next Save asks which to keep.

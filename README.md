@@ -13,9 +13,11 @@ Open http://127.0.0.1:8081 and sign in as that permit officer. With no settings 
 
 **Plan a season** is beside **Plan a closure**, for anyone who is posted to a district. It lists their camps, longest without rest first. They enter the season, tick the camps, give each its nights and drag them into order. **Find dates** saves nothing, and one button then saves all the rests as ordinary plans, or none of them.
 
-**To publish** has a card for each plan, change and cancellation that's waiting. The officer can press a card's own button, or tick any number and publish them all with one press. If the ticked closures would leave a gap between them, the officer is shown it and asked first. If one of them has changed, gone or ended meanwhile, none is published.
+**To publish** has a card for each plan, change and cancellation that's waiting. The officer can press a card's own button, or tick any number and publish them all with one press. If the ticked closures would leave a gap between them, the officer is shown it and asked first. If one of them has changed, gone or ended meanwhile, none is published. A change that's left waiting until its nights have passed can't be published, unless it only cuts the closure short.
 
-Two officers' changes to a trail's camps or distances are never combined. The second to save is stopped, and told that someone else has changed the route. They're shown both routes, and can keep their own whole route or take the saved one.
+Two officers' changes to a trail's camps or distances are never combined. The second to save is stopped, and told that someone else has changed the route. They're shown both routes, and can keep their own whole route or take the saved one. Nobody replaces another officer's new name or limit without being told of it.
+
+A camp that isn't listed can be added from its row in the trail editor, with **New camp**. The editor asks before it's left with unsaved entries. At a reload or a closed tab the question is the browser's own, which some phones don't show.
 
 `stet test` runs the tests, and `stet prove` the proofs. The tests and `--watch` need Node 22.15 or later.
 
@@ -31,11 +33,12 @@ NOTES.md has the rules. The staff's calendar counts every plan and every publish
 - The search for dates on which just this camp is inside no gap is proved in the same way.
 - When the planner says that a trail can't do without a camp, no dates would keep that trail usable.
 
-**Proved, about every change that the server saves** (rules 3, 5, 6, 9, 10, 12 and 15). These also cover code that's added later, and are checked again as each change is saved.
+**Proved, about every change that the server saves** (rules 3, 5, 6, 9, 10, 12, 15 and 22). These also cover code that's added later, and are checked again as each change is saved.
 - Only someone who is posted to a camp's district changes its plans, and a closure stays with its camp.
 - Only an officer changes the park, its trails, the postings, someone else's name or what's published. What's published is exactly what the district planned.
 - A camp never has two plans for one night. A plan has a night that has passed only if that closure already had it.
 - A closure that's over isn't changed, canceled, published or taken down.
+- Dates whose last night has passed are published only if they lie within the dates that were published for that closure.
 - A published night that has passed stays closed for visitors. Only such nights are kept when a closure is changed or ended, at the same camp and with the reason that was published.
 - No district or camp is removed while it's in use.
 
@@ -60,7 +63,7 @@ NOTES.md has the rules. The staff's calendar counts every plan and every publish
 - It's only tested that the rests which are saved are those that were shown, and that each gets a history.
 
 **Proved, about publishing the ticked closures** (rules 19 and 20)
-- A press succeeds only if none of the closures that it sends has changed or is over. Each is then published as it was planned, or has its cancellation published. Its published nights that have passed stay closed.
+- A press succeeds only if none of the closures that it sends has changed, is over, or is a change that rule 22 stops. Each is then published as it was planned, or has its cancellation published. Its published nights that have passed stay closed.
 - No other closure is published or changed for visitors, and no plan changes.
 - That a refused press saves nothing rests on the store, which undoes a change that fails. That's tested, with crashes too.
 - It's only tested that the page sends just the ticked cards, that a changed card loses its tick, that a press is accepted when it should be, that each closure gets one history entry, and what the messages say.
@@ -74,7 +77,7 @@ NOTES.md has the rules. The staff's calendar counts every plan and every publish
 **Where the proofs stop**
 - They take Stet's word for the store, for who is signed in and for how a page runs. They say nothing of a call that panics, or of how long one takes.
 - The gaps, dates and warnings on the page are proved right for the closures that they're worked out from. That each screen picks the right closures, such as those that visitors would see, and what it then draws, are only tested.
-- They take each trail's distances and day's limit as they're saved. That the editor keeps the distances right when a camp is added or taken out is only tested. So is how it merges two officers' edits (rule 13), and REVIEWS.md has two cases in which it saves the wrong limit.
+- They take each trail's distances and day's limit as they're saved. That the editor keeps the distances right when a camp is added or taken out is only tested. So is how it merges two officers' edits (rules 13 and 21), which is tried with drawn changes to the route, name, limit and unit.
 - They take each account's role as it's saved. That only an officer can invite people, give a role or disable an account is only tested.
 - The rules are proved of each change, and not of rows that an earlier release saved. A new release tests those only for rules 11 and 12.
 - Rule 12 finds what's in use by the tables' indexes. That each row is given the right keys is only tested.
@@ -88,6 +91,9 @@ NOTES.md has the rules. The staff's calendar counts every plan and every publish
 - That each gap is listed once, in as few runs of days as can be, with its closures in the trail's order. That's compared with a walker who is simulated day by day.
 - That each call on a closure is accepted when it should be, and saves what was asked for. That's compared with a plain list, and tried with two calls at once in several hundred orders.
 - What's said of a camp that's left out of a season, which is compared with trying every date. The order of the camps, their planned nights, and that a proposal goes when its entries change, are tested by example.
+- That a change which can no longer be published leaves "To publish", and what its screen and a refusal say.
+- That the trail editor asks before it's left, or keeps its entries (rule 23). That's tried with a link, Back, a reload, a sign-out and a session that ends.
+- That no screen shows an error of its own when a camp is removed while it's offline.
 - That no night of a closure is listed twice for visitors.
 - That no other reply tells an outsider of a plan, a comment, an unpublished change or cancellation, or a closure that was taken down. An id does show when its row was made, so a visitor could tell when a published closure was first planned.
 - Lost replies and restarts.
@@ -101,7 +107,7 @@ NOTES.md has the rules. The staff's calendar counts every plan and every publish
 - The .tests files are the tests, and src/fixtures.tests draws the park that they share.
 
 The page uses Stet's look, data_table, sortable, dialog, toasts, menus, tooltips, combobox and icons. It leaves out these:
-- dialog's ready-made question, for a trail's warning, the ticked closures' warning and the choice of two routes. It only shows plain text, so those use its AlertDialog.
+- dialog's ready-made question, for a trail's warning, the ticked closures' warning and the choice of two routes. It only shows plain text, so those use its AlertDialog. So does the question before leaving the trail editor, which is open for as long as the router holds a move.
 - sortable, for a trail's camps. A distance belongs to a pair of neighbors, so dragging a camp would silently make three of them wrong.
 - data_table, for the month and for a season's proposal. Those are timelines whose bars span columns, with nothing to sort.
 - data_table's ticked rows, for "To publish". Each card has its versions and its gaps, which don't fit a row, and a tick has to go when its closure changes.

@@ -79,3 +79,6 @@ NOTES.md allows each of these.
 - **The slowest searches:** with 200 camps and about 1,000 closures, finding that no dates fit in five years took under 0.5 s, and so did a year's season for eight camps.
 
 Backups weren't tried, since `stet deploy docker` needs a tool that wasn't installed.
+
+## Fixed since
+The four bugs above have been fixed, and a change whose nights have all passed can no longer be published (rules 21 to 23 in NOTES.md). The other questions for the owner, and the small things, are still open.
