@@ -33,7 +33,7 @@ NOTES.md has the rules. The staff's calendar counts every plan and every publish
 - The search for dates on which just this camp is inside no gap is proved in the same way.
 - When the planner says that a trail can't do without a camp, no dates would keep that trail usable.
 
-**Proved, about every change that the server saves** (rules 3, 5, 6, 9, 10, 12, 15 and 22). These also cover code that's added later, and are checked again as each change is saved.
+**Proved, about every change that the server saves** (rules 3, 5, 6, 9, 10, 12, 15 and 21). These also cover code that's added later, and are checked again as each change is saved.
 - Only someone who is posted to a camp's district changes its plans, and a closure stays with its camp.
 - Only an officer changes the park, its trails, the postings, someone else's name or what's published. What's published is exactly what the district planned.
 - A camp never has two plans for one night. A plan has a night that has passed only if that closure already had it.
@@ -62,8 +62,8 @@ NOTES.md has the rules. The staff's calendar counts every plan and every publish
 - A camp's last rested night is the last before today that its published closures close.
 - It's only tested that the rests which are saved are those that were shown, and that each gets a history.
 
-**Proved, about publishing the ticked closures** (rules 19 and 20)
-- A press succeeds only if none of the closures that it sends has changed, is over, or is a change that rule 22 stops. Each is then published as it was planned, or has its cancellation published. Its published nights that have passed stay closed.
+**Proved, about publishing the ticked closures** (rule 19)
+- A press succeeds only if none of the closures that it sends has changed, is over, or is a change that rule 21 stops. Each is then published as it was planned, or has its cancellation published. Its published nights that have passed stay closed.
 - No other closure is published or changed for visitors, and no plan changes.
 - That a refused press saves nothing rests on the store, which undoes a change that fails. That's tested, with crashes too.
 - It's only tested that the page sends just the ticked cards, that a changed card loses its tick, that a press is accepted when it should be, that each closure gets one history entry, and what the messages say.
@@ -77,7 +77,7 @@ NOTES.md has the rules. The staff's calendar counts every plan and every publish
 **Where the proofs stop**
 - They take Stet's word for the store, for who is signed in and for how a page runs. They say nothing of a call that panics, or of how long one takes.
 - The gaps, dates and warnings on the page are proved right for the closures that they're worked out from. That each screen picks the right closures, such as those that visitors would see, and what it then draws, are only tested.
-- They take each trail's distances and day's limit as they're saved. That the editor keeps the distances right when a camp is added or taken out is only tested. So is how it merges two officers' edits (rules 13 and 21), which is tried with drawn changes to the route, name, limit and unit.
+- They take each trail's distances and day's limit as they're saved. That the editor keeps the distances right when a camp is added or taken out is only tested. So is how it merges two officers' edits (rules 13 and 20), which is tried with drawn changes to the route, name, limit and unit.
 - They take each account's role as it's saved. That only an officer can invite people, give a role or disable an account is only tested.
 - The rules are proved of each change, and not of rows that an earlier release saved. A new release tests those only for rules 11 and 12.
 - Rule 12 finds what's in use by the tables' indexes. That each row is given the right keys is only tested.
@@ -92,7 +92,7 @@ NOTES.md has the rules. The staff's calendar counts every plan and every publish
 - That each call on a closure is accepted when it should be, and saves what was asked for. That's compared with a plain list, and tried with two calls at once in several hundred orders.
 - What's said of a camp that's left out of a season, which is compared with trying every date. The order of the camps, their planned nights, and that a proposal goes when its entries change, are tested by example.
 - That a change which can no longer be published leaves "To publish", and what its screen and a refusal say.
-- That the trail editor asks before it's left, or keeps its entries (rule 23). That's tried with a link, Back, a reload, a sign-out and a session that ends.
+- That the trail editor asks before it's left, or keeps its entries (rule 22). That's tried with a link, Back, a reload, a sign-out and a session that ends.
 - That no screen shows an error of its own when a camp is removed while it's offline.
 - That no night of a closure is listed twice for visitors.
 - That no other reply tells an outsider of a plan, a comment, an unpublished change or cancellation, or a closure that was taken down. An id does show when its row was made, so a visitor could tell when a published closure was first planned.

@@ -117,7 +117,7 @@ pub fn Closure.is_over(self, today: Day) -> Bool {
     and not (@published is some(notice) and notice.span().last >= today)
 }
 
-// Rule 22: whether it has a change that can no longer be published, since its last night has passed
+// Rule 21: whether it has a change that can no longer be published, since its last night has passed
 // and it would close a night that isn't published.
 pub fn Closure.has_lapsed(self, today: Day) -> Bool {
   claim result

@@ -1,4 +1,4 @@
-// Rule 22: a change that's still waiting when its last night has passed.
+// Rule 21: a change that's still waiting when its last night has passed.
 import calls { Seen }
 import test_tabs { css }
 import server/scenarios { TestClient, wait }

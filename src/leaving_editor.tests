@@ -1,4 +1,4 @@
-// Rule 23: what an officer has entered in the trail editor isn't lost without their say-so.
+// Rule 22: what an officer has entered in the trail editor isn't lost without their say-so.
 import test_tabs { BrowserTab, css }
 import server/scenarios { wait }
 import ../share/route { Route, route_of }

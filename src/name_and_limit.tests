@@ -1,4 +1,4 @@
-// Rule 21: a trail's name and limit, when a colleague saves while an officer is editing.
+// Rule 20: a trail's name and limit, when a colleague saves while an officer is editing.
 import random
 import test_tabs { BrowserTab, css }
 import server/scenarios { anonymous }

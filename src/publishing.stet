@@ -49,7 +49,7 @@ fn lapsed(camp_name: Str) -> Text { "The nights of {camp_name}'s change have pas
 // gone along with the closure.
 pub data Card { closure: Closure, camp_name: Name }
 
-// Publishes all of these as `publish` would, or else none (rules 19 and 20). `warned_of` has the
+// Publishes all of these as `publish` would, or else none (rule 19). `warned_of` has the
 // conflicts that the officer was told visitors would then face.
 export mutation publish_ticked(
   staff: Staff,

@@ -1,4 +1,4 @@
-// Rules 8, 19 and 20 on the server, when several closures are published with one call.
+// Rules 8 and 19 on the server, when several closures are published with one call.
 import calls { Seen }
 import server/scenarios { anonymous, wait }
 import ../share/batch

@@ -198,7 +198,7 @@ pub fn State.save_notices(edit self, now: Moment, closures: [Closure], warned_of
   )
 }
 
-// Rules 19 and 20: whether each closure is now published as it's planned, and no other has changed.
+// Rule 19: whether each closure is now published as it's planned, and no other has changed.
 pub spec fn State.publishes_just(self, before: State, closures: [Closure], today: Day) -> Bool {
   (every closure in closures {
     publishes(before.notices.row(closure.id), @notices.row(closure.id), closure, today)

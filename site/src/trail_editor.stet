@@ -77,7 +77,7 @@ view EditTrail(id: Text) at "/trails/{id}/edit" in Shell {
   var told = @saved           // They know of this limit, even if it isn't in their form's unit.
   var stopped: Press? = none  // This is there while they're asked which route to keep.
 
-  // The form points out whatever it hears before it lets the next press through (rule 21). It can't
+  // The form points out whatever it hears before it lets the next press through (rule 20). It can't
   // hear of a limit in another unit, so `may_replace_limit` asks about that.
   task hear_of_name_and_limit {
     run while @stopped is none
@@ -198,7 +198,7 @@ view EditTrail(id: Text) at "/trails/{id}/edit" in Shell {
   }
 }
 
-// Rule 23. This doesn't stop the moves that code makes, after a save or on Cancel.
+// Rule 22. This doesn't stop the moves that code makes, after a save or on Cancel.
 view LeaveQuestion() {
   live leaving = router.hold_before_leaving(form_state.is_dirty("trail"), leave_question)
 
