@@ -8,7 +8,7 @@ import ../share/gaps { Gap }
 import ../share/route { Route, route_of }
 import ../share/season { Need, Rest }
 import ./account { joined, signed_in }
-import ./fixtures { move, nights, seen_by, staffed_park, wish_for }
+import ./fixtures { cancel, move, nights, seen_by, staffed_park, wish_for }
 import ./main { play }
 import ./people { invited }
 import ./sample
@@ -111,7 +111,7 @@ test "a visitor can't tell a closure that was taken down, and is still planned, 
       outsiders: outsiders,
       () => park.officer.post_call(Server.publishing.take_down(Seen.of(public))),
       () => {
-        ann.send(Server.plans.cancel(Seen.of(public)))
+        cancel(ann, id)
         park.officer.post_call(Server.publishing.publish(Seen.of(seen_by(ann, id)), []))
       },
     )

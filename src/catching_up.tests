@@ -5,7 +5,7 @@ import test_tabs { BrowserTab, css }
 import server/scenarios { TestClient, wait }
 import ../share/park { Trail }
 import ../share/route { Distance, Route, route_of }
-import ./fixtures { colleague_saves, nights, seen_by, staffed_park, TestPark }
+import ./fixtures { cancel, colleague_saves, nights, seen_by, staffed_park, TestPark }
 import ./main { play }
 import ./places
 import ./plans
@@ -20,9 +20,8 @@ fn plan_fir(park: TestPark, ann: TestClient) -> (Text, Text) {
 }
 
 fn remove_fir(park: TestPark, ann: TestClient, fir: Str, closure: Str) {
-  ann.send(Server.plans.cancel(Seen.of(seen_by(ann, closure))))
-  camp = park.officer.send(Server.places.park()).camp(fir)
-  park.officer.send(Server.places.remove_camp(Seen.of(camp)))
+  cancel(ann, closure)
+  park.remove_camp(fir)
 }
 
 fn errors(tab: BrowserTab) -> List<Text> { tab.texts(css("#notices > *, .form-error")) }

@@ -66,8 +66,13 @@ pub fn staffed_park() -> (TestPark, TestClient, TestClient) {
   (park, ann, bo)
 }
 
+// A warning of these days covers any date in a scene.
+pub const always = Span { first: 0, last: 100_000 }
+
+const usual_reason = "Resting the ground"
+
 // A scene starts on March 1, 2027, and these dates are in that year, as in "07-04".
-pub fn nights(first: Str, last: Str, reason: Str = "Resting the ground") -> Terms {
+pub fn nights(first: Str, last: Str, reason: Str = usual_reason) -> Terms {
   Terms { first: date_of(first), last: date_of(last), reason }
 }
 
@@ -93,12 +98,25 @@ pub fn move(ranger: TestClient, id: Str, terms: Terms) {
   _ = ranger.send(Server.plans.change(id, [], calls.Edit.of(seen_by(ranger, id).terms(), terms)))
 }
 
+pub fn cancel(ranger: TestClient, id: Str) {
+  ranger.send(Server.plans.cancel(calls.Seen.of(seen_by(ranger, id))))
+}
+
 // Publishes a closure as it's planned, accepting any gaps that it leaves.
 pub fn TestPark.publish(self, id: Str) {
   (saved, board) = (seen_by(@officer, id), @officer.send(Server.calendar.board(none, true)))
   others = board.closures.filter(other => other.id != id)
   caused = conflicts.caused_by(board.park, others, saved.camp_id, saved.terms().span())
   @officer.send(Server.publishing.publish(calls.Seen.of(saved), caused))
+}
+
+pub fn TestPark.take_down(self, id: Str) {
+  @officer.send(Server.publishing.take_down(calls.Seen.of(seen_by(@officer, id))))
+}
+
+pub fn TestPark.remove_camp(self, id: Str) {
+  camp = @officer.send(Server.places.park()).camp(id)
+  @officer.send(Server.places.remove_camp(calls.Seen.of(camp)))
 }
 
 // These closures' cards, as the officer sees them now.
@@ -112,14 +130,15 @@ pub fn TestPark.cards(self, ids: [Text]) -> calls.Seen<List<Card>> {
 
 // Changes Crest behind an officer's back, accepting any warning, and lets their editor hear of it.
 pub fn colleague_saves(park: TestPark, change: fn(Route) -> Route) {
-  (id, always) = (park.id("Crest"), Span { first: 0, last: 100_000 })
+  id = park.id("Crest")
   before = park.officer.send(Server.trails.route(id))
   warned = Warned { dates: [always], for_visitors: [always] }
   _ = park.officer.send(Server.trails.change(id, calls.Edit.of(before, change(before)), warned))
   wait(3s)
 }
 
-// The staff's calendar, with lines such as "Aspen Jul 1–10, 2027".
+// The staff's calendar, with lines such as "Aspen Jul 1–10, 2027". If a closure hasn't the usual
+// reason, its own follows, as in "Aspen Jul 1–10, 2027 · Bears".
 pub fn calendar_of(ranger: TestClient) -> List<Text> {
   lines_of(ranger.send(Server.calendar.staff_board(none)))
 }
@@ -129,5 +148,9 @@ pub fn calendar_for_visitors() -> List<Text> {
 }
 
 fn lines_of(board: calendar.Board) -> List<Text> {
-  board.closures.map(it => "{board.park.camp(it.camp_id).name} {it.terms().span().text()}")
+  board.closures.map(closure => {
+    terms = closure.terms()
+    line = "{board.park.camp(closure.camp_id).name} {terms.span().text()}"
+    if terms.reason == usual_reason { line } else { "{line} · {terms.reason}" }
+  })
 }

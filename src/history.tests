@@ -2,9 +2,8 @@ import calls { Seen }
 import test_tabs { css }
 import server/scenarios { anonymous, becomes_true }
 import ./account { joined }
-import ./fixtures { move, nights, seen_by, staffed_park }
+import ./fixtures { cancel, move, nights, seen_by, staffed_park }
 import ./main { play }
-import ./plans
 
 with scenarios
 
@@ -63,7 +62,7 @@ test "a comment on a closure that has just been canceled is refused, and others 
       park.plan(ann, "Birch", nights("08-01", "08-10")),
     )
     move(ann, gone, nights("07-02", "07-10"))
-    ann.send(Server.plans.cancel(Seen.of(seen_by(ann, gone))))
+    cancel(ann, gone)
     expect bo.send(Server.history.comment(gone, "Wait")) fails e
       and e.message == "That closure has been canceled."
     expect bo.send(Server.history.of_closure(kept)).items.size == 1

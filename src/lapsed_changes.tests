@@ -2,10 +2,9 @@
 import calls { Seen }
 import test_tabs { css }
 import server/scenarios { TestClient, wait }
-import ./fixtures { calendar_for_visitors, move, nights, seen_by, staffed_park, TestPark }
+import ./fixtures { calendar_for_visitors, cancel, move, nights, seen_by, staffed_park, TestPark }
 import ./main { play }
 import ./plans
-import ./publishing
 import ./seasons
 
 with scenarios, test_tabs
@@ -54,19 +53,18 @@ test "such a change can still be canceled or dropped, and its closure taken down
   play(() => {
     (park, bo, dune) = park_with_dune_moved()
     wait(24h * 10)
-    seen = Seen.of(seen_by(bo, dune))
     match each(0..3) {
       0 => {
-        bo.send(Server.plans.cancel(seen))
+        cancel(bo, dune)
         park.publish(dune)
         expect calendar_for_visitors().is_empty()
       }
       1 => {
-        bo.send(Server.plans.restore(seen))
+        bo.send(Server.plans.restore(Seen.of(seen_by(bo, dune))))
         expect seen_by(bo, dune).planned == nights("07-01", "07-10")
       }
       else => {
-        park.officer.send(Server.publishing.take_down(seen))
+        park.take_down(dune)
         expect calendar_for_visitors().is_empty()
       }
     }

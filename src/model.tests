@@ -9,7 +9,7 @@ import ../share/days { Day, day_of }
 import ../share/gaps
 import ./account { signed_in }
 import ./calendar
-import ./fixtures { seen_by, staffed_park, TestPark }
+import ./fixtures { always, seen_by, staffed_park, TestPark }
 import ./main { play }
 import ./plans
 import ./publishing
@@ -150,11 +150,10 @@ fn listings(closures: [Closure]) -> List<Listing> {
 
 // Every gap that Crest could have, on every day.
 fn every_warning(park: TestPark) -> List<Conflict> {
-  span = days.Span { first: 0, last: 100_000 }
   [(0, 3), (0, 4), (1, 4)].map(((from, to)) => Conflict {
     trail_id: park.id("Crest"),
     gap: gaps.Gap { from, to },
-    span,
+    span: always,
     closure_ids: [],
   })
 }

@@ -1,8 +1,7 @@
 // Planning a closure through the page.
 import test_tabs { BrowserTab, css }
 import server/scenarios { becomes_true, TestClient, wait }
-import ./calendar
-import ./fixtures { nights, seen_by, staffed_park }
+import ./fixtures { calendar_of, nights, seen_by, staffed_park }
 import ./main { play }
 
 with scenarios, test_tabs
@@ -18,10 +17,6 @@ fn fill_in(ranger: TestClient, camp: Str, first: Str, last: Str) -> BrowserTab {
 
 fn verdict(tab: BrowserTab) -> Text { tab.texts(css(".verdict")).join("|") }
 fn suggestions(tab: BrowserTab) -> List<Text> { tab.texts(css(".suggestion > :not(button)")) }
-
-fn planned(ranger: TestClient) -> List<Text> {
-  ranger.send(Server.calendar.staff_board(none)).closures.map(it => it.terms().span().text())
-}
 
 test "a ranger is shown the gap that their dates would leave, and takes the nearest that leave none" {
   play(() => {
@@ -41,7 +36,7 @@ test "a ranger is shown the gap that their dates would leave, and takes the near
     expect verdict(tab) == "Every trail stays usable on these dates."
       and suggestions(tab).is_empty()
     tab.click("Save plan")
-    expect planned(ann) == ["Jun 28 – Jul 7, 2027", "Jul 8–20, 2027"]
+    expect calendar_of(ann) == ["Birch Jun 28 – Jul 7, 2027 · Meadow", "Cedar Jul 8–20, 2027"]
   })
 }
 
@@ -52,10 +47,10 @@ test "a camp that a trail can't do without can still be closed, after a warning"
     expect tab.has_text(css(".nearest"), "There are none. River can't be walked without this camp")
     tab.click("Save plan")
     tab.click("Go back")
-    expect planned(bo).is_empty()
+    expect calendar_of(bo).is_empty()
     tab.click("Save plan")
     tab.click("Save anyway")
-    expect planned(bo) == ["Jul 1–3, 2027"]
+    expect calendar_of(bo) == ["Elm Jul 1–3, 2027 · Meadow"]
   })
 }
 
@@ -100,7 +95,7 @@ test "mistaken dates are explained, and aren't saved" {
     tab.type("Last night", "2027-08-06")
     expect verdict(tab) == "That camp already has a closure planned for Aug 1–5, 2027."
     tab.click("Save plan")
-    expect planned(ann).size == 1 and tab.value("Reason") == "Meadow"
+    expect calendar_of(ann).size == 1 and tab.value("Reason") == "Meadow"
   })
 }
 
@@ -116,7 +111,7 @@ test "dates that another district spoils while they're being saved come back wit
       15s,
       () => tab.has_text(css("body"), "This would now make Crest unusable on Jul 10, 2027."),
     )
-    expect planned(ann) == ["Jul 10–20, 2027"]
+    expect calendar_of(ann) == ["Cedar Jul 10–20, 2027"]
   })
 }
 
@@ -127,7 +122,7 @@ test "a plan is saved once, whatever the network does" {
     tab.set_network(each(:lost_request(1), :lost_reply(1), :repeat(5s)))
     tab.click("Save plan")
     wait(45s)
-    expect planned(ann) == ["Jul 1–10, 2027"] and not tab.is_visible("Save plan")
+    expect calendar_of(ann) == ["Birch Jul 1–10, 2027 · Meadow"] and not tab.is_visible("Save plan")
   })
 }
 

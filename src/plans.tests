@@ -2,11 +2,10 @@ import time
 import server/scenarios { anonymous, kill, start, wait }
 import ../share/park { Camp }
 import ./account { joined }
-import ./fixtures { move, nights, seen_by, staffed_park }
+import ./fixtures { calendar_of, cancel, move, nights, seen_by, staffed_park }
 import ./main { play }
 import ./people { invited }
 import ./races { race }
-import ./calendar
 import ./places
 
 with scenarios
@@ -17,8 +16,8 @@ test "a ranger plans, changes and cancels a closure, which other districts see" 
     id = park.plan(ann, "Aspen", nights("07-01", "07-10"))
     move(ann, id, nights("07-05", "07-20"))
     expect seen_by(bo, id).planned == nights("07-05", "07-20")
-    ann.send(Server.plans.cancel(Seen.of(seen_by(ann, id))))
-    expect bo.send(Server.calendar.staff_board(none)).closures.is_empty()
+    cancel(ann, id)
+    expect calendar_of(bo).is_empty()
   })
 }
 
@@ -88,7 +87,7 @@ test "a closure that has begun can end on another night, until it's over" {
     wait(24h)
     over = "That closure is over, so it can't be changed."
     expect move(ann, id, nights("03-01", "03-10")) fails e and e.message == over
-    expect ann.send(Server.plans.cancel(Seen.of(seen_by(ann, id)))) fails e and e.message == over
+    expect cancel(ann, id) fails e and e.message == over
   })
 }
 
@@ -125,7 +124,7 @@ test "an old screen can't undo a colleague's change or cancellation" {
     move(ann, id, nights("08-01", "08-10"))
     expect ann.send(late_change) fails e and e.code == "changed_elsewhere"
     expect ann.send(Server.plans.cancel(Seen.of(seen))) fails e and e.code == "changed_elsewhere"
-    ann.send(Server.plans.cancel(Seen.of(seen_by(ann, id))))
+    cancel(ann, id)
     expect ann.send(late_change) fails e and e.message == "That closure has been canceled."
   })
 }
@@ -139,7 +138,7 @@ test "a closure is planned once, even if it's sent again after the server is kil
     kill()
     start([])
     expect same_call.send(adding) == id
-    expect ann.send(Server.calendar.staff_board(none)).closures.size == 1
+    expect calendar_of(ann).size == 1
   })
 }
 
@@ -156,7 +155,7 @@ test "a camp that has a closure isn't removed, whether that's planned or only pu
     id = ann.send(Server.plans.add(camp.id, [], nights("07-01", "07-10")))
     expect park.officer.send(removal) fails e and e.message.contains("closures on record")
     park.publish(id)
-    ann.send(Server.plans.cancel(Seen.of(seen_by(ann, id))))
+    cancel(ann, id)
     expect park.officer.send(removal) fails e and e.message.contains("closures on record")
     park.publish(id)
     park.officer.send(removal)

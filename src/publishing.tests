@@ -1,39 +1,36 @@
 import test_tabs { css }
 import server/scenarios { anonymous, kill, start, wait }
-import ../share/closure { Terms }
 import ./account { joined, signed_in }
 import ./calendar
-import ./fixtures { move, nights, seen_by, staffed_park }
+import ./fixtures {
+  calendar_for_visitors, calendar_of, cancel, move, nights, seen_by, staffed_park,
+}
 import ./main { play }
 import ./races { race }
 
 with scenarios
 
-fn shown_to_visitors() -> List<Terms> {
-  anonymous().send(Server.calendar.board(none, false)).closures.map(closure => closure.terms())
-}
-
 test "visitors see a closure, a change and a cancellation only once each is published" {
   play(() => {
     (park, ann, _) = staffed_park()
-    (july, august) = (nights("07-01", "07-10"), nights("08-01", "08-10", "Bears"))
-    id = park.plan(ann, "Aspen", july)
-    expect shown_to_visitors().is_empty()
+    (july, august) = ("Aspen Jul 1–10, 2027", "Aspen Aug 1–10, 2027 · Bears")
+    id = park.plan(ann, "Aspen", nights("07-01", "07-10"))
+    expect calendar_for_visitors().is_empty()
     park.publish(id)
-    expect shown_to_visitors() == [july]
+    expect calendar_for_visitors() == [july]
 
-    move(ann, id, august)
+    move(ann, id, nights("08-01", "08-10", "Bears"))
     kill()
     start([])
-    expect shown_to_visitors() == [july]
+    expect calendar_for_visitors() == [july]
     park.publish(id)
-    expect shown_to_visitors() == [august]
+    expect calendar_for_visitors() == [august]
 
-    ann.send(Server.plans.cancel(Seen.of(seen_by(ann, id))))
-    expect shown_to_visitors() == [august]
+    cancel(ann, id)
+    expect calendar_for_visitors() == [august]
     park.publish(id)
-    expect shown_to_visitors().is_empty()
-    expect ann.send(Server.calendar.staff_board(none)).closures.is_empty()
+    expect calendar_for_visitors().is_empty()
+    expect calendar_of(ann).is_empty()
   })
 }
 
@@ -42,8 +39,8 @@ test "a closure that's taken down is hidden from visitors, and its plan stays" {
     (park, ann, _) = staffed_park()
     id = park.plan(ann, "Aspen", nights("07-01", "07-10"))
     park.publish(id)
-    park.officer.send(Server.publishing.take_down(Seen.of(seen_by(ann, id))))
-    expect shown_to_visitors().is_empty() and seen_by(ann, id).status() is :planned
+    park.take_down(id)
+    expect calendar_for_visitors().is_empty() and seen_by(ann, id).status() is :planned
   })
 }
 
@@ -54,13 +51,13 @@ test "a ranger can go back to what's published, unless the camp has since been p
     restore = Server.plans.restore(Seen.of(seen_by(ann, id)))
     expect ann.send(restore) fails e and e.message == "That closure hasn't been published."
     park.publish(id)
-    ann.send(Server.plans.cancel(Seen.of(seen_by(ann, id))))
+    cancel(ann, id)
     wait(48h)
 
     other = park.plan(ann, "Aspen", nights("03-05", "03-06"))
     expect ann.send(Server.plans.restore(Seen.of(seen_by(ann, id)))) fails e
       and e.message == "That camp already has a closure planned for Mar 5–6, 2027."
-    ann.send(Server.plans.cancel(Seen.of(seen_by(ann, other))))
+    cancel(ann, other)
     ann.send(Server.plans.restore(Seen.of(seen_by(ann, id))))
     expect seen_by(ann, id).status() is :published
   })
@@ -89,7 +86,7 @@ test "an officer doesn't publish dates that changed after they looked" {
     move(ann, id, nights("07-01", "09-30"))
     expect park.officer.send(Server.publishing.publish(seen, [])) fails e
       and e.code == "changed_elsewhere"
-    expect shown_to_visitors().is_empty()
+    expect calendar_for_visitors().is_empty()
   })
 }
 
@@ -118,7 +115,7 @@ test "a closure is published whole or not at all, even if the server crashes or 
     publishing = Server.publishing.publish(Seen.of(seen_by(ann, id)), [])
     _ = simulate(() => same_call.post_call(publishing))
     same_call.send(publishing)
-    expect shown_to_visitors() == [nights("07-01", "07-10")]
+    expect calendar_for_visitors() == ["Aspen Jul 1–10, 2027"]
     expect ann.send(Server.history.of_closure(id)).items.size == 2
   })
 }
@@ -147,7 +144,7 @@ test "a closure's screen offers each person just what they may do" with test_tab
       == ["Cancel closure, Change", "", "Publish"]
 
     tabs[2].click("Publish Aspen, Mar 1, 2027")
-    expect shown_to_visitors().size == 1 and tabs[2].texts(buttons) == ["Take down"]
+    expect calendar_for_visitors().size == 1 and tabs[2].texts(buttons) == ["Take down"]
     for tab in tabs { tab.close() }
     wait(24h)
     for person in [signed_in("ann"), copy park.officer] {
@@ -172,12 +169,12 @@ test "a ranger cancels a closure and thinks again, and an officer takes it down"
     office = park.officer.open_tab("/closures/{id}")
     office.click("Take down")
     office.click("Take it down")
-    expect shown_to_visitors().is_empty()
+    expect calendar_for_visitors().is_empty()
 
     tab.reload()
     tab.click("Cancel closure")
     tab.click("Cancel it")
-    expect tab.address() == "/" and ann.send(Server.calendar.staff_board(none)).closures.is_empty()
+    expect tab.address() == "/" and calendar_of(ann).is_empty()
   })
 }
 
@@ -186,7 +183,7 @@ test "going back to published dates that leave a gap takes a warning" with test_
     (park, ann, bo) = staffed_park()
     id = park.plan(ann, "Birch", nights("07-01", "07-10"))
     park.publish(id)
-    ann.send(Server.plans.cancel(Seen.of(seen_by(ann, id))))
+    cancel(ann, id)
     _ = park.plan(bo, "Cedar", nights("07-08", "07-20"))
     expect ann.send(Server.plans.restore(Seen.of(seen_by(ann, id)))) fails e
       and e.message.starts_with("This would now make Crest unusable on Jul 8–10, 2027.")
@@ -210,7 +207,7 @@ test "an officer works through what's waiting, and is told what each would do" w
     _ = park.plan(bo, "Cedar", nights("07-08", "07-20"))
     dune = park.plan(bo, "Dune", nights("09-01", "09-02"))
     park.publish(dune)
-    bo.send(Server.plans.cancel(Seen.of(seen_by(bo, dune))))
+    cancel(bo, dune)
     wait(24h)
 
     tab = park.officer.open_tab("/review")
@@ -224,10 +221,10 @@ test "an officer works through what's waiting, and is told what each would do" w
     expect tab.texts(css(".verdict")) == ["Publishing this makes Crest unusable on Jul 8–10, 2027."]
     tab.click("Publish Cedar, Jul 8–20, 2027")
     tab.click("Go back")
-    expect shown_to_visitors() == [nights("07-01", "07-10")]
+    expect calendar_for_visitors() == ["Birch Jul 1–10, 2027"]
     tab.click("Publish Cedar, Jul 8–20, 2027")
     tab.click("Publish anyway")
-    expect shown_to_visitors().size == 2
+    expect calendar_for_visitors().size == 2
     expect tab.is_visible("Visitors are up to date.") and tab.count(css(".waiting")) == 0
   })
 }
@@ -241,9 +238,9 @@ test "an officer whose list has just changed is stopped once" with test_tabs {
     button = "Publish Birch, Jul 1 – Sep 30, 2027"
     expect scenarios.becomes_true(15s, () => tab.is_visible(button))
     tab.click(button)
-    expect tab.has_text(css("body"), "has changed since") and shown_to_visitors().is_empty()
+    expect tab.has_text(css("body"), "has changed since") and calendar_for_visitors().is_empty()
     tab.click(button)
-    expect shown_to_visitors() == [nights("07-01", "09-30")]
+    expect calendar_for_visitors() == ["Birch Jul 1 – Sep 30, 2027"]
   })
 }
 
@@ -257,6 +254,6 @@ test "of two neighbors that are published at once with no warning, only one gets
     seen = ids.map(id => Seen.of(seen_by(ann, id)))
     pair = seen.map(it => park.officer.new_call(Server.publishing.publish(it, [])))
     race(pair, 1ms * each(0..6), "This would now make Crest unusable")
-    expect shown_to_visitors().size == 1
+    expect calendar_for_visitors().size == 1
   })
 }

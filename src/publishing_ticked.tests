@@ -3,7 +3,7 @@ import calls { Seen }
 import server/scenarios { anonymous, wait }
 import ../share/batch
 import ./account { joined }
-import ./fixtures { calendar_for_visitors, move, nights, seen_by, staffed_park, TestPark }
+import ./fixtures { calendar_for_visitors, cancel, move, nights, seen_by, staffed_park, TestPark }
 import ./history
 import ./main { play }
 import ./places
@@ -43,10 +43,8 @@ test "nothing is published if a ticked closure has changed, gone or ended, and e
     move(ann, ids[1], nights("07-01", "07-10", "Another reason"))
     expect refusal(park, cards) == "Nothing was published. Aspen's closure has changed."
 
-    ann.send(Server.plans.cancel(Seen.of(seen_by(ann, ids[2]))))
-    park.officer.send(
-      Server.places.remove_camp(Seen.of(park.officer.send(Server.places.park()).camp(fir)))
-    )
+    cancel(ann, ids[2])
+    park.remove_camp(fir)
     wait(24h)
     expect refusal(park, cards)
       == "Nothing was published. Aspen's closure has changed. Fir's closure has gone. Cedar's closure has ended."

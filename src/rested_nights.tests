@@ -2,8 +2,7 @@
 import calls { Edit, Seen }
 import test_tabs { BrowserTab, css }
 import server/scenarios { anonymous, kill, start, TestClient, wait }
-import ./calendar
-import ./fixtures { move, nights, seen_by, staffed_park }
+import ./fixtures { calendar_of, cancel, move, nights, seen_by, staffed_park }
 import ./history
 import ./main { play }
 import ./plans
@@ -81,8 +80,7 @@ test "a closure that's canceled on its first day goes entirely" {
     tab.click("Cancel it")
     office = park.officer.open_tab("/closures/{id}")
     office.click("Reopen Aspen, Mar 1–20, 2027")
-    expect office.address() == "/"
-      and ann.send(Server.calendar.staff_board(none)).closures.is_empty()
+    expect office.address() == "/" and calendar_of(ann).is_empty()
     expect ann.send(Server.history.of_closure(id)) fails e and e.kind is :not_found
   })
 }
@@ -103,7 +101,7 @@ test "a closure that's moved keeps its rested nights with their own reason, even
     visitor.click("Include past closures")
     expect visitor.texts(cells) == ["Mar 1–10, 2027", "Meadow", "Apr 1–10, 2027", "Bears"]
 
-    ann.send(Server.plans.cancel(Seen.of(seen_by(ann, id))))
+    cancel(ann, id)
     park.publish(id)
     visitor.reload()
     expect visitor.texts(cells) == ["Mar 1–10, 2027", "Meadow"]
@@ -146,7 +144,7 @@ test "canceling the plan of a closure that was taken down leaves its rested nigh
     id = park.plan(ann, "Aspen", nights("03-01", "03-20"))
     park.publish(id)
     wait(48h)
-    park.officer.send(Server.publishing.take_down(Seen.of(seen_by(ann, id))))
+    park.take_down(id)
     wait(48h)
     tab = ann.open_tab("/closures/{id}")
     tab.click("Cancel closure")

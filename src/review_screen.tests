@@ -9,14 +9,15 @@ import ../share/route { Leg, Route, route_of }
 import ../share/season { Rest }
 import ../share/trail_warning { Warned }
 import ./account { signed_in }
-import ./fixtures { calendar_for_visitors, move, nights, seen_by, staffed_park, TestPark }
+import ./fixtures {
+  always, calendar_for_visitors, cancel, move, nights, seen_by, staffed_park, TestPark,
+}
 import ./main { play }
 import ./people { invited }
 import ./history
 import ./plans
 import ./seasons
 import ./calendar
-import ./publishing
 import ./places
 import ./trails
 
@@ -27,10 +28,6 @@ fn ticked(tab: BrowserTab) -> List<Text> { tab.texts(css("article:has(:checked) 
 
 fn authors(park: TestPark, id: Str) -> List<Text> {
   park.officer.send(Server.history.of_closure(id)).items.map(item => item.author)
-}
-
-fn cancel(ranger: TestClient, id: Str) {
-  ranger.send(Server.plans.cancel(Seen.of(seen_by(ranger, id))))
 }
 
 test "a season and another district's plan are published with one press" {
@@ -49,7 +46,7 @@ test "a season and another district's plan are published with one press" {
     tab.click("Publish 3 ticked")
     expect tab.texts(css(".toast")) == ["Published 3 new closures. ×"]
     expect calendar_for_visitors()
-      == ["Aspen Jul 1–10, 2027", "Birch Jul 11–20, 2027", "Dune Aug 1–10, 2027"]
+      == ["Aspen Jul 1–10, 2027 · Meadow", "Birch Jul 11–20, 2027 · Meadow", "Dune Aug 1–10, 2027"]
     expect tab.is_visible("Visitors are up to date.") and not tab.is_visible("Tick all")
     expect ann.send(Server.calendar.staff_board(none)).closures
         .map(it => authors(park, it.id).join(", "))
@@ -144,7 +141,7 @@ test "a tick doesn't come back when a change is undone, or after a reload" {
       move(ann, aspen, nights("07-01", "07-10"))
     } else {
       tab.click("Publish Aspen, Jul 1–10, 2027")
-      park.officer.send(Server.publishing.take_down(Seen.of(seen_by(ann, aspen))))
+      park.take_down(aspen)
     }
 
     expect becomes_true(15s, () => tab.is_visible("Tick Aspen, Jul 1–10, 2027"))
@@ -305,7 +302,6 @@ fn long_list(trail_names: [Name], extra_nights: Int) -> BrowserTab {
     _ = ranger.send(Server.plans.add(camp_id, [], terms_of(first, first + extra_nights)))
   }
 
-  always = Span { first: 0, last: 100_000 }
   for name in trail_names {
     _ = officer.send(Server.trails.add(Route { ..route, name }, Warned { dates: [always] }))
   }

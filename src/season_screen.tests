@@ -6,7 +6,6 @@ import ./account { signed_in }
 import ./fixtures { calendar_of, nights, seen_by, staffed_park }
 import ./main { play }
 import ./places { CampDetails }
-import ./publishing
 
 with scenarios, test_tabs
 
@@ -28,7 +27,7 @@ test "the camps are listed by their last published night, however long ago that 
     park.publish(park.plan(bo, "Cedar", nights("04-01", "04-10")))
     _ = park.plan(bo, "Elm", nights("03-01", "03-05"))
     wait(24h * 10)
-    park.officer.send(Server.publishing.take_down(Seen.of(seen_by(bo, dune))))
+    park.take_down(dune)
 
     wait(24h * 25)
     expect listed("bo") == ["Elm", "Never", "Dune", "Mar 10, 2027", "Cedar", "Apr 4, 2027"]
@@ -215,7 +214,7 @@ test "just the camps that were included are saved" {
     expect south.address() == "/?date=2027-07-01"
       and south.is_visible("Saved 2 plans, for the permit office to publish.")
     expect south.texts(css("aside .closure-lines small")) == ["South · Jul 1–10, 2027 · Meadow"]
-    expect calendar_of(bo) == ["Cedar Jul 1–10, 2027", "Dune Jul 11–20, 2027"]
+    expect calendar_of(bo) == ["Cedar Jul 1–10, 2027 · Meadow", "Dune Jul 11–20, 2027 · Meadow"]
 
     north = fill_in(ann, [("Aspen", 20), ("Birch", 12)])
     north.click("Find dates")
@@ -224,7 +223,7 @@ test "just the camps that were included are saved" {
     ]
     north.click("Save 1 plan")
     expect calendar_of(ann).filter(it => not it.starts_with("Cedar") and not it.starts_with("Dune"))
-      == ["Aspen Jul 1–20, 2027"]
+      == ["Aspen Jul 1–20, 2027 · Meadow"]
   })
 }
 
@@ -244,8 +243,11 @@ test "dates that another district has spoiled aren't saved, and the ranger gets 
     tab.click("Get new dates")
     expect proposed(tab) == ["Aspen: Jul 11–20, 2027", "Birch: Jul 1–10, 2027"]
     tab.click("Save 2 plans")
-    expect calendar_of(ann)
-      == ["Birch Jul 1–10, 2027", "Aspen Jul 11–20, 2027", "Cedar Jul 20–25, 2027"]
+    expect calendar_of(ann) == [
+      "Birch Jul 1–10, 2027 · Meadow",
+      "Aspen Jul 11–20, 2027 · Meadow",
+      "Cedar Jul 20–25, 2027",
+    ]
   })
 }
 
@@ -280,7 +282,7 @@ test "a season is saved once, whatever the network does" {
     wait(45s)
     tab.set_network(:ok)
     if tab.is_visible("Save 2 plans") { tab.click("Save 2 plans") }
-    expect calendar_of(ann) == ["Aspen Jul 1–10, 2027", "Birch Jul 11–20, 2027"]
+    expect calendar_of(ann) == ["Aspen Jul 1–10, 2027 · Meadow", "Birch Jul 11–20, 2027 · Meadow"]
     expect tab.address() == "/?date=2027-07-01"
   })
 }
@@ -297,8 +299,7 @@ test "if a chosen camp leaves the district or the park, the ranger is told and c
       _ = park.officer.send(Server.places.change_camp(id, moved))
       ("Fir", "Only the rangers of a camp's own district can plan its closures.")
     } else {
-      fir = park.officer.send(Server.places.park()).camp(id)
-      park.officer.send(Server.places.remove_camp(Seen.of(fir)))
+      park.remove_camp(id)
       ("A camp that's been removed", "That camp has been removed.")
     }
 
@@ -308,7 +309,7 @@ test "if a chosen camp leaves the district or the park, the ranger is told and c
     tab.click("Take out {name}")
     tab.click("Find dates")
     tab.click("Save 1 plan")
-    expect calendar_of(ann) == ["Aspen Jul 1–10, 2027"]
+    expect calendar_of(ann) == ["Aspen Jul 1–10, 2027 · Meadow"]
   })
 }
 
@@ -323,6 +324,6 @@ test "a ranger who goes on typing while a save is on its way is still told how i
     tab.type("Nights for Aspen", "3")
     news = if is_spoiled { "Nothing was saved." } else { "Saved 2 plans" }
     expect becomes_true(5s, () => tab.has_text(css("body"), news))
-    expect calendar_of(ann).has("Aspen Jul 1–10, 2027") == not is_spoiled
+    expect calendar_of(ann).has("Aspen Jul 1–10, 2027 · Meadow") == not is_spoiled
   })
 }

@@ -29,7 +29,7 @@ test "each rest becomes an unpublished plan, with the reason and a history of it
     expect saving(ann, aspen_then_birch(park)) == ""
     kill()
     start([])
-    expect calendar_of(ann) == ["Aspen Jul 1–10, 2027", "Birch Jul 11–20, 2027"]
+    expect calendar_of(ann) == ["Aspen Jul 1–10, 2027 · Meadow", "Birch Jul 11–20, 2027 · Meadow"]
     saved = ann.send(Server.calendar.staff_board(none)).closures
     for closure in saved {
       expect closure.status() is :planned and closure.terms().reason == "Meadow"
@@ -44,7 +44,7 @@ test "each rest becomes an unpublished plan, with the reason and a history of it
     fixtures.move(ann, saved[1].id, nights("08-01", "08-03"))
     expect anonymous().send(Server.calendar.board(none, false)).closures.map(it => it.id)
       == [saved[0].id]
-    expect calendar_of(ann) == ["Aspen Jul 1–10, 2027", "Birch Aug 1–3, 2027"]
+    expect calendar_of(ann) == ["Aspen Jul 1–10, 2027 · Meadow", "Birch Aug 1–3, 2027"]
   })
 }
 

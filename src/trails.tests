@@ -80,8 +80,7 @@ test "a trail needs its own name and camps that exist, which then can't be remov
     expect park.officer.send(Server.trails.add(route_of(12, [(3, "gone")], 3))) fails e
       and e.message == "That camp has been removed."
 
-    elm = park.officer.send(Server.places.park()).camp(park.id("Elm"))
-    expect park.officer.send(Server.places.remove_camp(Seen.of(elm))) fails e
+    expect park.remove_camp(park.id("Elm")) fails e
       and e.message == "That camp is on River. Take it off the trail first."
   })
 }
