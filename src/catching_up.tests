@@ -5,7 +5,7 @@ import test_tabs { BrowserTab, css }
 import server/scenarios { TestClient, wait }
 import ../share/park { Trail }
 import ../share/route { Distance, Route, route_of }
-import ./fixtures { cancel, colleague_saves, nights, seen_by, staffed_park, TestPark }
+import ./fixtures { cancel, nights, open_editor, seen_by, staffed_park, TestPark }
 import ./main { play }
 import ./places
 import ./plans
@@ -14,14 +14,14 @@ import ./trails
 with scenarios, test_tabs
 
 // Returns the ids of the camp and of its closure.
-fn plan_fir(park: TestPark, ann: TestClient) -> (Text, Text) {
-  fir = park.officer.send(Server.places.add_camp(park.id("North"), "Fir"))
-  (fir, ann.send(Server.plans.add(fir, [], nights("07-01", "07-02"))))
+fn plan_yew(park: TestPark, ann: TestClient) -> (Text, Text) {
+  yew = park.officer.send(Server.places.add_camp(park.id("North"), "Yew"))
+  (yew, ann.send(Server.plans.add(yew, [], nights("07-01", "07-02"))))
 }
 
-fn remove_fir(park: TestPark, ann: TestClient, fir: Str, closure: Str) {
+fn remove_yew(park: TestPark, ann: TestClient, yew: Str, closure: Str) {
   cancel(ann, closure)
-  park.remove_camp(fir)
+  park.remove_camp(yew)
 }
 
 fn errors(tab: BrowserTab) -> List<Text> { tab.texts(css("#notices > *, .form-error")) }
@@ -31,11 +31,11 @@ test "a closure that went with its camp while the page was offline just says tha
     (park, ann, _) = staffed_park()
     tab = ann.open_tab("/closures/{park.plan(ann, "Aspen", nights("07-01", "07-10"))}")
     tab.click("Closures")
-    (fir, closure) = plan_fir(park, ann)
+    (yew, closure) = plan_yew(park, ann)
     wait(3s)
-    tab.click("Fir")
+    tab.click("Yew")
     tab.set_network(:offline)
-    remove_fir(park, ann, fir, closure)
+    remove_yew(park, ann, yew, closure)
     wait(each(0s, 1s, 3s, 10s))
     tab.set_network(:ok)
     wait(10s)
@@ -70,13 +70,13 @@ test "no screen shows an error if a camp goes, with its closure and its trail, w
   set_time_limit(5m)
   play(() => {
     (park, ann, _) = staffed_park()
-    (fir, closure) = plan_fir(park, ann)
-    spur = park.officer.send(Server.trails.add(spur_through(fir, 3)))
+    (yew, closure) = plan_yew(park, ann)
+    spur = park.officer.send(Server.trails.add(spur_through(yew, 3)))
     (is_for_officers, address) = each(
       (false, "/?date=2027-07-01"),
       (false, "/closures"),
       (false, "/closures/{closure}/edit"),
-      (false, "/plan?camp={fir}"),
+      (false, "/plan?camp={yew}"),
       (false, "/season"),
       (true, "/closures/{closure}"),
       (true, "/review"),
@@ -86,15 +86,15 @@ test "no screen shows an error if a camp goes, with its closure and its trail, w
     )
 
     tab = if is_for_officers { park.officer.open_tab(address) } else { ann.open_tab(address) }
-    if address == "/season" { tab.click("Fir") }
-    if address == "/trails/{spur}/edit" { reroute_under(tab, park, spur, fir) }
+    if address == "/season" { tab.click("Yew") }
+    if address == "/trails/{spur}/edit" { reroute_under(tab, park, spur, yew) }
     tab.set_network(:offline)
     saved = Trail { id: spur, route: park.officer.send(Server.trails.route(spur)) }
     park.officer.send(Server.trails.remove(Seen.of(saved)))
-    remove_fir(park, ann, fir, closure)
+    remove_yew(park, ann, yew, closure)
     reconnect(tab)
-    shown = tab.screen().replace("First", "")
-    expect not shown.contains("Something went wrong") and not shown.contains("Fir")
+    shown = tab.screen()
+    expect not shown.contains("Something went wrong") and not shown.contains("Yew")
   })
 }
 
@@ -105,10 +105,10 @@ test "nor does the choice of routes, if the saved one gets a new camp" {
     tab = park.officer.open_tab("/trails/{spur}/edit")
     reroute_under(tab, park, spur, park.id("Elm"))
     tab.set_network(:offline)
-    change = Edit.of(spur_through(park.id("Elm"), 2), spur_through(plan_fir(park, ann).0, 2))
+    change = Edit.of(spur_through(park.id("Elm"), 2), spur_through(plan_yew(park, ann).0, 2))
     _ = park.officer.send(Server.trails.change(spur, change))
     reconnect(tab)
-    expect tab.texts(css("dialog .name")) == ["West", "Fir", "East", "West", "Elm", "East"]
+    expect tab.texts(css("dialog .name")) == ["West", "Yew", "East", "West", "Elm", "East"]
     expect errors(tab).is_empty()
   })
 }
@@ -117,14 +117,14 @@ test "nor does a trail's warning, if a camp goes while the officer is asked abou
   play(() => {
     (park, ann, _) = staffed_park()
     _ = park.plan(ann, "Birch", nights("07-01", "07-10"))
-    (fir, closure) = plan_fir(park, ann)
-    tab = park.officer.open_tab("/trails/{park.id("Crest")}/edit")
+    (yew, closure) = plan_yew(park, ann)
+    tab = open_editor(park.officer)
     tab.type("Distances are in", "kilometers")
-    tab.type("Camp 3", "Fir")
-    tab.type("Distance to camp 3", "8")  // Aspen to Fir is then a gap.
-    colleague_saves(park, it => Route { ..it, day_limit: 14 })
+    tab.type("Camp 3", "Yew")
+    tab.type("Distance to camp 3", "8")  // Aspen to Yew is then a gap.
+    park.colleague_saves(it => Route { ..it, day_limit: 14 })
     tab.click("Save")
-    remove_fir(park, ann, fir, closure)
+    remove_yew(park, ann, yew, closure)
     wait(3s)
     tab.click("Save anyway")
     expect errors(tab) == ["That camp has been removed."]

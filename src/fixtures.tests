@@ -6,6 +6,7 @@
 // Aspen and Birch are in North, and the others are in South. Any one camp on Crest can close, but
 // no two neighbors. Closing Elm breaks River by itself.
 import calls
+import test_tabs { BrowserTab, css }
 import time
 import server/scenarios { anonymous, TestClient, wait }
 import ../share/closure { Closure, Terms }
@@ -65,6 +66,8 @@ pub fn staffed_park() -> (TestPark, TestClient, TestClient) {
   (bo, _) = invited("bo", :ranger, park.id("South"))
   (park, ann, bo)
 }
+
+// ## Closures
 
 // A warning of these days covers any date in a scene.
 pub const always = Span { first: 0, last: 100_000 }
@@ -128,15 +131,6 @@ pub fn TestPark.cards(self, ids: [Text]) -> calls.Seen<List<Card>> {
   }))
 }
 
-// Changes Crest behind an officer's back, accepting any warning, and lets their editor hear of it.
-pub fn colleague_saves(park: TestPark, change: fn(Route) -> Route) {
-  id = park.id("Crest")
-  before = park.officer.send(Server.trails.route(id))
-  warned = Warned { dates: [always], for_visitors: [always] }
-  _ = park.officer.send(Server.trails.change(id, calls.Edit.of(before, change(before)), warned))
-  wait(3s)
-}
-
 // The staff's calendar, with lines such as "Aspen Jul 1–10, 2027". If a closure hasn't the usual
 // reason, its own follows, as in "Aspen Jul 1–10, 2027 · Bears".
 pub fn calendar_of(ranger: TestClient) -> List<Text> {
@@ -154,3 +148,35 @@ fn lines_of(board: calendar.Board) -> List<Text> {
     if terms.reason == usual_reason { line } else { "{line} · {terms.reason}" }
   })
 }
+
+// ## Trails
+
+// Crest as it's saved now, whatever it has been renamed to.
+pub fn TestPark.crest(self) -> Route { @officer.send(Server.trails.route(@id("Crest"))) }
+
+// The same, as in "Crest, 12 mi: West -5- Aspen -6- East".
+pub fn TestPark.crest_text(self) -> Text {
+  (park, route) = (@officer.send(Server.places.park()), @crest())
+  legs = route.legs.map(leg => " -{leg.distance}- {park.camp(leg.camp_id).name}")
+  stops = "{route.start}{legs.join("")} -{route.last_leg}- {route.finish}"
+  "{route.name}, {route.distance_text(route.day_limit)}: {stops}".replace(".0", "")
+}
+
+// Changes Crest behind an officer's back, accepting any warning, and lets their editor hear of it.
+pub fn TestPark.colleague_saves(self, change: fn(Route) -> Route) {
+  (before, warned) = (@crest(), Warned { dates: [always], for_visitors: [always] })
+  _ = @officer.send(
+    Server.trails.change(@id("Crest"), calls.Edit.of(before, change(before)), warned)
+  )
+  wait(3s)
+}
+
+// Opens the trail editor by this link under Trails, which is where Back then leads.
+pub fn open_editor(officer: TestClient, link: Str = "Edit Crest") -> BrowserTab {
+  tab = officer.open_tab("/trails")
+  tab.click(link)
+  tab
+}
+
+// The name and the summary on each card under Trails.
+pub fn trail_cards(tab: BrowserTab) -> List<Text> { tab.texts(css("article hgroup > *")) }

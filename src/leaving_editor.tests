@@ -2,7 +2,7 @@
 import test_tabs { BrowserTab, css }
 import server/scenarios { wait }
 import ../share/route { Route, route_of }
-import ./fixtures { colleague_saves, park_with_trails, TestPark }
+import ./fixtures { open_editor, park_with_trails, TestPark, trail_cards }
 import ./main { play }
 import ./places
 import ./trails
@@ -47,7 +47,7 @@ test "an officer adds a missing camp from the editor, and carries on with the tr
     tab.type("Ends at", "Lake")
     tab.click("Add trail")
     expect tab.address() == "/trails" and not was_asked(tab)
-    expect tab.texts(css("article hgroup p"))[1] == "15.0 mi · 4 camps · up to 10.0 mi a day"
+    expect trail_cards(tab)[2..4] == ["Ridge", "15.0 mi · 4 camps · up to 10.0 mi a day"]
     expect tab.texts(css("[aria-label='Along Ridge'] .name"))
       == ["Gate", "Aspen", "Elm", "Dune", "Fir", "Lake"]
     expect park.officer.send(Server.places.park())
@@ -59,8 +59,7 @@ test "an officer adds a missing camp from the editor, and carries on with the tr
 
 test "an officer who has taken out a camp is asked before they leave, and can stay" {
   play(() => {
-    tab = park_with_trails().officer.open_tab("/trails")
-    tab.click("Edit Crest")
+    tab = open_editor(park_with_trails().officer)
     tab.click("Take out camp 2")
     if each(true, false) { tab.click("Calendar") } else { tab.back() }
     expect tab.is_visible(question)
@@ -87,12 +86,6 @@ table Entry | is_new_trail: Bool | control: Str                | typed: Str? {
 }
 
 type Exit = link | back | reload | sign_out | session_ends
-
-fn open_editor(park: TestPark, is_new_trail: Bool) -> BrowserTab {
-  tab = park.officer.open_tab("/trails")
-  tab.click(if is_new_trail { "Add a trail" } else { "Edit Crest" })
-  tab
-}
 
 fn leave(park: TestPark, tab: BrowserTab, exit: Exit) {
   match exit {
@@ -127,7 +120,7 @@ test "whatever an officer has entered, each way of leaving keeps it all or lets 
   (entry, exit) = (Entry.all[each(0..Entry.all.size)], Exit.all[each(0..Exit.all.size)])
   play(() => {
     park = park_with_trails()
-    tab = open_editor(park, entry.is_new_trail)
+    tab = open_editor(park.officer, if entry.is_new_trail { "Add a trail" } else { "Edit Crest" })
     if entry.typed is some(text) { tab.type(entry.control, text) } else { tab.click(entry.control) }
     before = tab.screen()
     leave(park, tab, exit)
@@ -141,7 +134,7 @@ test "an officer is still asked after a press that didn't save the trail" {
   set_time_limit(5m)
   play(() => {
     park = park_with_trails()
-    tab = open_editor(park, false)
+    tab = open_editor(park.officer)
     tab.type("Trail name", "River")  // This is refused.
     match each(0..3) {
       0 => tab.click("Save")
@@ -154,7 +147,7 @@ test "an officer is still asked after a press that didn't save the trail" {
       }
       else => {
         tab.click("Take out camp 2")
-        colleague_saves(park, it => Route { ..it, last_leg: 4 })
+        park.colleague_saves(it => Route { ..it, last_leg: 4 })
         tab.click("Save")
         tab.click(each("Keep my route", "Take the saved route"))
       }
@@ -170,8 +163,8 @@ test "nothing is asked if the officer has changed nothing, even if a colleague h
   set_time_limit(5m)
   play(() => {
     park = park_with_trails()
-    tab = open_editor(park, each(true, false))
-    colleague_saves(park, it => Route { ..it, name: "Divide", day_limit: 14, last_leg: 4 })
+    tab = open_editor(park.officer, each("Add a trail", "Edit Crest"))
+    park.colleague_saves(it => Route { ..it, name: "Divide", day_limit: 14, last_leg: 4 })
     _ = park.officer.send(Server.trails.add(route_of(9, [], 3)))  // A new trail takes its limit.
     wait(5s)
     leave(park, tab, each(Exit.link, :back, :reload, :sign_out))
@@ -181,7 +174,7 @@ test "nothing is asked if the officer has changed nothing, even if a colleague h
 
 test "Cancel asks nothing, and what an officer has given up doesn't come back" {
   play(() => {
-    tab = open_editor(park_with_trails(), each(true, false))
+    tab = open_editor(park_with_trails().officer, each("Add a trail", "Edit Crest"))
     before = tab.screen()
     tab.type("Trail name", "Ridge")
     tab.click("Add a camp before the end")

@@ -3,23 +3,10 @@ import random
 import test_tabs { BrowserTab, css }
 import server/scenarios { anonymous }
 import ../share/route { Length, Route }
-import ./fixtures { colleague_saves, nights, park_with_trails, staffed_park, TestPark }
+import ./fixtures { nights, open_editor, park_with_trails, staffed_park, TestPark }
 import ./main { play }
-import ./trails
 
 with scenarios, test_tabs
-
-fn crest(park: TestPark) -> Route { park.officer.send(Server.trails.route(park.id("Crest"))) }
-fn editor(park: TestPark) -> BrowserTab { park.officer.open_tab("/trails/{park.id("Crest")}/edit") }
-
-// As in "Crest, 12 mi: 5 6 5 6 5".
-fn summary(route: Route) -> Text {
-  distances = route.legs.map(leg => "{leg.distance}").join(" ")
-  "{route.name}, {route.distance_text(route.day_limit)}: {distances} {route.last_leg}".replace(
-    ".0",
-    "",
-  )
-}
 
 fn park_with_birch_closed() -> TestPark {
   (park, ann, _) = staffed_park()
@@ -30,22 +17,24 @@ fn park_with_birch_closed() -> TestPark {
 test "a name and a limit that are saved while the warning is open outlast either choice of route" {
   play(() => {
     park = park_with_birch_closed()
-    tab = editor(park)
+    tab = open_editor(park.officer)
     tab.type("Distance to camp 2", "7.5")
     tab.click("Save")
-    colleague_saves(park, it => Route { ..it, name: "Divide", day_limit: 10, last_leg: 5.5 })
+    park.colleague_saves(it => Route { ..it, name: "Divide", day_limit: 10, last_leg: 5.5 })
     tab.click("Save anyway")
     if each(true, false) {
       tab.click("Take the saved route")
       fields = ["Trail name", "Longest day's walk", "Distance to camp 2", "Distance to the end"]
       expect fields.map(field => tab.value(field)) == ["Divide", "10.0", "6.0", "5.5"]
       tab.click("Save")
-      expect summary(crest(park)) == "Divide, 10 mi: 5 6 5 6 5.5"
+      expect park.crest_text()
+        == "Divide, 10 mi: West -5- Aspen -6- Birch -5- Cedar -6- Dune -5.5- East"
       expect anonymous().open_tab("/?date=2027-07-05").texts(css(".gap-text"))
         == ["Aspen to Cedar is 11.0 mi with no open camp. A day's walk is 10.0 mi."]
     } else {
       for button in ["Keep my route", "Save", "Save"] { tab.click(button) }
-      expect summary(crest(park)) == "Divide, 10 mi: 5 7.5 5 6 5"
+      expect park.crest_text()
+        == "Divide, 10 mi: West -5- Aspen -7.5- Birch -5- Cedar -6- Dune -5- East"
     }
 
     expect tab.address() == "/trails"
@@ -55,38 +44,40 @@ test "a name and a limit that are saved while the warning is open outlast either
 test "a limit that's saved while an officer is asked which route to keep isn't undone" {
   play(() => {
     park = park_with_trails()
-    tab = editor(park)
+    tab = open_editor(park.officer)
     tab.type("Trail name", "Skyline")
     tab.type("Distance to camp 2", "7")
-    colleague_saves(park, it => Route { ..it, last_leg: 5.5 })
+    park.colleague_saves(it => Route { ..it, last_leg: 5.5 })
     tab.click("Save")
-    colleague_saves(park, it => Route { ..it, day_limit: 10 })
+    park.colleague_saves(it => Route { ..it, day_limit: 10 })
     tab.click("Take the saved route")
     tab.click("Save")
-    expect summary(crest(park)) == "Skyline, 10 mi: 5 6 5 6 5.5"
+    expect park.crest_text()
+      == "Skyline, 10 mi: West -5- Aspen -6- Birch -5- Cedar -6- Dune -5.5- East"
   })
 }
 
 test "a limit that's saved in miles doesn't get into a form that's in kilometers" {
   play(() => {
     park = park_with_trails()
-    tab = editor(park)
+    tab = open_editor(park.officer)
     tab.type("Distances are in", "kilometers")
     tab.type("Distance to camp 1", "8")
-    colleague_saves(park, it => Route { ..it, day_limit: 14 })
+    park.colleague_saves(it => Route { ..it, day_limit: 14 })
     expect tab.value("Longest day's walk") == "12.0"
     expect tab.value("Distances are in") == "kilometers"
 
+    theirs = "Crest, 14 mi: West -5- Aspen -6- Birch -5- Cedar -6- Dune -5- East"
     for (answer, saved) in [
-      ("Go back", "Crest, 14 mi: 5 6 5 6 5"),
-      ("Save anyway", "Crest, 12 km: 8 6 5 6 5"),
+      ("Go back", copy theirs),
+      ("Save anyway", "Crest, 12 km: West -8- Aspen -6- Birch -5- Cedar -6- Dune -5- East"),
     ] {
       tab.click("Save")
       expect tab.is_visible("The limit is now 14 miles")
       expect tab.has_text(css("dialog"), "Saving would replace it with 12 kilometers.")
-      expect summary(crest(park)) == "Crest, 14 mi: 5 6 5 6 5"
+      expect park.crest_text() == theirs
       tab.click(answer)
-      expect summary(crest(park)) == saved
+      expect park.crest_text() == saved
     }
   })
 }
@@ -94,31 +85,31 @@ test "a limit that's saved in miles doesn't get into a form that's in kilometers
 test "the first press says what the limit is now, even if that's saved while it's on its way" {
   play(() => {
     park = park_with_trails()
-    tab = editor(park)
+    tab = open_editor(park.officer)
     tab.type("Distances are in", "kilometers")
     tab.type("Distance to camp 1", "8")
     tab.set_network(:late_request(1s))
     tab.click("Save")
-    colleague_saves(park, it => Route { ..it, day_limit: 14 })
+    park.colleague_saves(it => Route { ..it, day_limit: 14 })
     expect tab.texts(css(".form-error")) == [
       "Nothing was saved. The limit is now 14 miles. Save again to replace it with 12 kilometers.",
     ]
-    expect summary(crest(park)) == "Crest, 14 mi: 5 6 5 6 5"
+    expect park.crest_text() == "Crest, 14 mi: West -5- Aspen -6- Birch -5- Cedar -6- Dune -5- East"
     tab.click("Save")
-    expect summary(crest(park)) == "Crest, 12 km: 8 6 5 6 5"
+    expect park.crest_text() == "Crest, 12 km: West -8- Aspen -6- Birch -5- Cedar -6- Dune -5- East"
   })
 }
 
 test "a limit in miles does get into a form that stays in miles, or goes back to them" {
   play(() => {
     park = park_with_trails()
-    tab = editor(park)
+    tab = open_editor(park.officer)
     tab.type("Distances are in", each("miles", "kilometers"))
     tab.type("Distance to camp 1", "8")
-    colleague_saves(park, it => Route { ..it, day_limit: 14 })
+    park.colleague_saves(it => Route { ..it, day_limit: 14 })
     tab.type("Distances are in", "miles")
     for _ in 0..2 { tab.click("Save") }
-    expect summary(crest(park)) == "Crest, 14 mi: 8 6 5 6 5"
+    expect park.crest_text() == "Crest, 14 mi: West -8- Aspen -6- Birch -5- Cedar -6- Dune -5- East"
   })
 }
 
@@ -155,16 +146,16 @@ fn press_on(
   edit rng: random.Rng,
 ) -> (List<Route>, Text) {
   choice = if rng.below(3) == 0 { "Keep my route" } else { "Take the saved route" }
-  var earlier: List<Route> = [crest(park)], told = ""
+  var earlier: List<Route> = [park.crest()], told = ""
   for turn in 0..20 {
     if tab.address() == "/trails" { break }
-    var theirs = crest(park)
+    var theirs = park.crest()
     for part in parts {
       if turn < 4 and rng.below(3) == 0 { theirs = changed(theirs, part, turn) }
     }
 
-    if theirs != crest(park) {
-      colleague_saves(park, _ => theirs)
+    if theirs != park.crest() {
+      park.colleague_saves(_ => theirs)
       earlier.push(theirs)
     }
 
@@ -189,13 +180,13 @@ test "an officer replaces a colleague's name or limit only with their own, and a
   (types_name, types_limit) = (rng.below(2) == 0, rng.below(2) == 0)
   play(() => {
     park = park_with_birch_closed()
-    tab = editor(park)
+    tab = open_editor(park.officer)
     tab.type("Distance to camp 2", "7.5")  // This gets a warning.
     if types_name { tab.type("Trail name", "Skyline") }
     if types_limit { tab.type("Longest day's walk", "11.5") }
 
     (earlier, told) = press_on(park, tab, [:name, :limit, :distance], edit rng)
-    (theirs, saved) = (earlier[earlier.size - 1], crest(park))
+    (theirs, saved) = (earlier[earlier.size - 1], park.crest())
     expect saved.name == if types_name { "Skyline" } else { theirs.name }
     expect saved.day_limit == if types_limit { 11.5 } else { theirs.day_limit }
     check_was_told(earlier, saved, told)
@@ -209,14 +200,14 @@ test "whoever changes the unit, the limit that's saved is one that somebody ente
   parts = if converts and rng.below(2) == 0 { [Part.name, :limit][..] } else { Part.all[..] }
   play(() => {
     park = park_with_birch_closed()
-    tab = editor(park)
+    tab = open_editor(park.officer)
     tab.type("Distance to camp 2", "7.5")
     if converts { tab.type("Distances are in", "kilometers") }
     if types_limit { tab.type("Longest day's walk", "11.5") }
     own = "{tab.value("Longest day's walk")} {tab.value("Distances are in")}"
 
     (earlier, told) = press_on(park, tab, parts, edit rng)
-    (theirs, saved) = (earlier[earlier.size - 1], crest(park))
+    (theirs, saved) = (earlier[earlier.size - 1], park.crest())
     entered: List<Text> = earlier.map(it => "{it.day_limit} {it.unit.name}") + [own]
     expect entered.has("{saved.day_limit} {saved.unit.name}")
     if saved.unit == theirs.unit and not types_limit { expect saved.day_limit == theirs.day_limit }

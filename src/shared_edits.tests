@@ -1,34 +1,21 @@
 // Rule 13: two officers who edit one trail at the same time.
 import random
 import test_tabs { BrowserTab, css }
-import server/scenarios { wait }
-import ./fixtures { park_with_trails, TestPark }
+import server/scenarios { TestClient, wait }
+import ./fixtures { open_editor, park_with_trails, TestPark, trail_cards }
 import ./main { play }
 import ./people { invited }
-import ./places
 
 with scenarios, test_tabs
 
-fn two_editors(park: TestPark) -> (BrowserTab, BrowserTab) {
-  (olive, _) = invited("olive", :officer, none)
-  address = "/trails/{park.id("Crest")}/edit"
-  (park.officer.open_tab(address), olive.open_tab(address))
-}
-
-// As in "West -5- Aspen -6- East".
-fn saved_crest(park: TestPark) -> Text {
-  saved = park.officer.send(Server.places.park())
-  route = saved.trail(park.id("Crest")).route
-  camps = route.legs.map(leg => " -{leg.distance}- {saved.camp(leg.camp_id).name}")
-  "{route.start}{camps.join("")} -{route.last_leg}- {route.finish}".replace(".0", "")
-}
+fn second_officer() -> TestClient { invited("olive", :officer).0 }
 
 const stopped = "Someone else has changed this route"
 
 test "of two officers who take out neighboring camps, the second chooses one whole route" {
   play(() => {
     park = park_with_trails()
-    (first, second) = two_editors(park)
+    (first, second) = (open_editor(park.officer), open_editor(second_officer()))
     has_begun = each(true, false)
     first.click("Take out camp 2")
     if has_begun { second.click("Take out camp 3") }
@@ -37,27 +24,27 @@ test "of two officers who take out neighboring camps, the second chooses one who
     if not has_begun { second.click("Take out camp 3") }
     second.click("Save")
 
-    without_birch = "West -5- Aspen -11- Cedar -6- Dune -5- East"
-    expect second.is_visible(stopped) and saved_crest(park) == without_birch
+    without_birch = "Crest, 12 mi: West -5- Aspen -11- Cedar -6- Dune -5- East"
+    expect second.is_visible(stopped) and park.crest_text() == without_birch
     expect second.texts(css("dialog :is(h3, .name)")) == [
       "The saved route, 27.0 mi", "West", "Aspen", "Cedar", "Dune", "East",
       "Your route, 27.0 mi", "West", "Aspen", "Birch", "Dune", "East",
     ]
 
     (choice, route) = each(
-      ("Keep my route", "West -5- Aspen -6- Birch -11- Dune -5- East"),
+      ("Keep my route", "Crest, 12 mi: West -5- Aspen -6- Birch -11- Dune -5- East"),
       ("Take the saved route", without_birch),
     )
     second.click(choice)
     second.click("Save")
-    expect second.address() == "/trails" and saved_crest(park) == route
+    expect second.address() == "/trails" and park.crest_text() == route
   })
 }
 
 test "a camp that one officer adds doesn't get into the route that another keeps" {
   play(() => {
     park = park_with_trails()
-    (first, second) = two_editors(park)
+    (first, second) = (open_editor(park.officer), open_editor(second_officer()))
     first.click("Add a camp before camp 2")
     first.type("Camp 2", "Elm")
     first.type("Distance to camp 2", "2")
@@ -68,14 +55,14 @@ test "a camp that one officer adds doesn't get into the route that another keeps
     second.click("Save")
     second.click("Keep my route")
     second.click("Save")
-    expect saved_crest(park) == "West -5- Aspen -11- Cedar -6- Dune -5- East"
+    expect park.crest_text() == "Crest, 12 mi: West -5- Aspen -11- Cedar -6- Dune -5- East"
   })
 }
 
 test "an officer who has kept their route is stopped again if the saved one changes again" {
   play(() => {
     park = park_with_trails()
-    (first, second) = two_editors(park)
+    (first, second) = (open_editor(park.officer), open_editor(second_officer()))
     second.click("Take out camp 3")
     for miles in ["4", "3"] {
       first.type("Distance to the end", miles)
@@ -83,22 +70,20 @@ test "an officer who has kept their route is stopped again if the saved one chan
       first.click("Edit Crest")
       wait(5s)
       second.click("Save")
-      expect saved_crest(park) == "West -5- Aspen -6- Birch -5- Cedar -6- Dune -{miles}- East"
+      expect park.crest_text()
+        == "Crest, 12 mi: West -5- Aspen -6- Birch -5- Cedar -6- Dune -{miles}- East"
       second.click("Keep my route")
     }
 
     second.click("Save")
-    expect saved_crest(park) == "West -5- Aspen -6- Birch -11- Dune -5- East"
+    expect park.crest_text() == "Crest, 12 mi: West -5- Aspen -6- Birch -11- Dune -5- East"
   })
-}
-
-fn crest_heading(tab: BrowserTab) -> List<Text> {
-  tab.texts(css("article:first-of-type hgroup > *"))
 }
 
 test "a colleague's new name and limit are kept beside a new route" {
   play(() => {
-    (first, second) = two_editors(park_with_trails())
+    park = park_with_trails()
+    (first, second) = (open_editor(park.officer), open_editor(second_officer()))
     second.click("Take out camp 3")
     first.type("Trail name", "Divide")
     first.type("Longest day's walk", "13")
@@ -107,13 +92,14 @@ test "a colleague's new name and limit are kept beside a new route" {
     second.click("Save")
     expect second.address() != "/trails" and not second.is_visible(stopped)
     second.click("Save")
-    expect crest_heading(second) == ["Divide", "27.0 mi · 3 camps · up to 13.0 mi a day"]
+    expect trail_cards(second)[..2] == ["Divide", "27.0 mi · 3 camps · up to 13.0 mi a day"]
   })
 }
 
 test "an officer who takes the saved route keeps the name and the limit that they typed" {
   play(() => {
-    (first, second) = two_editors(park_with_trails())
+    park = park_with_trails()
+    (first, second) = (open_editor(park.officer), open_editor(second_officer()))
     second.type("Trail name", "Divide")
     second.type("Longest day's walk", "13")
     first.click("Take out camp 3")
@@ -124,13 +110,14 @@ test "an officer who takes the saved route keeps the name and the limit that the
     second.click("Take the saved route")
     expect second.texts(css("#notices > *")).is_empty()
     second.click("Save")
-    expect crest_heading(second) == ["Divide", "27.0 mi · 3 camps · up to 13.0 mi a day"]
+    expect trail_cards(second)[..2] == ["Divide", "27.0 mi · 3 camps · up to 13.0 mi a day"]
   })
 }
 
 test "a limit in kilometers isn't saved with a route in miles, or the other way round" {
   play(() => {
-    (first, second) = two_editors(park_with_trails())
+    park = park_with_trails()
+    (first, second) = (open_editor(park.officer), open_editor(second_officer()))
     (first_converts, keeps_own) = (each(true, false), each(true, false))
     (converter, other) = if first_converts { (first, second) } else { (second, first) }
     converter.type("Distances are in", "kilometers")
@@ -148,7 +135,7 @@ test "a limit in kilometers isn't saved with a route in miles, or the other way 
     expect second.has_text(css("dialog"), limits)
     second.click(if keeps_own { "Keep my route" } else { "Take the saved route" })
     second.click("Save")
-    expect crest_heading(second)[1]
+    expect trail_cards(second)[1]
       == if first_converts == keeps_own {
         "27.0 mi · 3 camps · up to 12.0 mi a day"
       } else {
@@ -212,7 +199,7 @@ test "whatever two officers change, what's saved is the whole route that one of 
   (news, keeps_own) = (each(News.in_time, :too_late, :by_reloading), rng.below(3) > 0)
   play(() => {
     park = park_with_trails()
-    (first, second) = two_editors(park)
+    (first, second) = (open_editor(park.officer), open_editor(second_officer()))
     for i, change in changes {
       if i % 2 == 0 { make(first, change, "2.0") } else { make(second, change, "3.0") }
     }

@@ -3,9 +3,8 @@
 import random
 import test_tabs { BrowserTab, css }
 import server/scenarios
-import ./fixtures { park_with_trails }
+import ./fixtures { open_editor, park_with_trails }
 import ./main { play }
-import ./trails
 
 // Where each camp really is, in miles along Crest. Elm isn't listed on it at first.
 table Site | label: Str | mile: Int {
@@ -52,7 +51,7 @@ test "however camps are added and taken out, each distance that's saved is the r
   edits = List.filled_by(1 + rng.below(8), _ => (Site.all[rng.below(5)], rng.below(2) == 0))
   play(() => {
     park = park_with_trails()
-    tab = park.officer.open_tab("/trails/{park.id("Crest")}/edit")
+    tab = open_editor(park.officer)
     tab.type("Longest day's walk", "{trail_length}")
     var listed: List<Site> = [:aspen, :birch, :cedar, :dune]
     for (site, fills_in_now) in edits {
@@ -62,7 +61,7 @@ test "however camps are added and taken out, each distance that's saved is the r
 
     fill_in_blanks(tab, listed)
     tab.click("Save")
-    saved = park.officer.send(Server.trails.route(park.id("Crest")))
+    saved = park.crest()
     expect saved.legs.map(leg => Text(leg.camp_id)) == listed.map(site => park.id(site.label))
     expect saved.legs.map(leg => leg.distance.units) + [saved.last_leg.units]
       == distances_between(listed).map(miles => miles * 10)
@@ -73,7 +72,7 @@ test "two distances that are too long to be one are left for the officer to ente
     with scenarios, test_tabs {
   play(() => {
     park = park_with_trails()
-    tab = park.officer.open_tab("/trails/{park.id("River")}/edit")
+    tab = open_editor(park.officer, "Edit River")
     for field in ["Distance to camp 2", "Distance to the end"] { tab.type(field, "150") }
     tab.click("Take out camp 2")
     expect tab.count(css(".itinerary select")) == 1 and tab.value("Distance to the end") == ""

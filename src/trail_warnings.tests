@@ -4,7 +4,7 @@ import test_tabs { BrowserTab, css }
 import server/scenarios { TestClient, wait }
 import ../share/route { DayLimit, Route, route_of }
 import ../share/trail_warning { Warned }
-import ./fixtures { nights, staffed_park, TestPark }
+import ./fixtures { nights, open_editor, staffed_park, TestPark }
 import ./main { play }
 import ./places
 import ./plans
@@ -19,14 +19,9 @@ const staff_only = "Visitors won't see these gaps unless the plans are published
 // Each heading, and then each gap's dates and the camps responsible.
 fn warning(tab: BrowserTab) -> List<Text> { tab.texts(css("dialog :is(h3, strong)")) }
 
-fn crest(park: TestPark) -> Route { park.officer.send(Server.trails.route(park.id("Crest"))) }
-
-fn try_limit(park: TestPark, limit: Str) -> BrowserTab {
-  tab = park.officer.open_tab("/trails")
-  tab.click("Edit Crest")
+fn save_limit(tab: BrowserTab, limit: Str) {
   tab.type("Longest day's walk", limit)
   tab.click("Save")
-  tab
 }
 
 // Birch is published, and Dune is only planned. This also gives Ann, and the id of Dune's closure.
@@ -40,9 +35,12 @@ fn summer_park() -> (TestPark, TestClient, Text) {
 test "a shorter day warns of the dates that it would close, and the officer can go back" {
   play(() => {
     (park, _, _) = summer_park()
-    expect try_limit(park, "11").address() == "/trails"
+    tab = open_editor(park.officer)
+    save_limit(tab, "11")
+    expect tab.address() == "/trails"
 
-    tab = try_limit(park, "10")
+    tab.click("Edit Crest")
+    save_limit(tab, "10")
     expect warning(tab) == [public, "Jul 1–10, 2027", "Birch", staff_only, "Aug 1–5, 2027", "Dune"]
     expect tab.texts(css("dialog :is(.gap-text, small)")) == [
       "Aspen to Cedar is 11.0 mi with no open camp. A day's walk is 10.0 mi.",
@@ -53,41 +51,43 @@ test "a shorter day warns of the dates that it would close, and the officer can 
 
     if each(true, false) { tab.click("Go back") } else { tab.press("escape") }
     expect warning(tab).is_empty() and tab.value("Longest day's walk") == "10"
-    expect crest(park).day_limit == 11
+    expect park.crest().day_limit == 11
   })
 }
 
 test "a plan that's made while the warning is open needs a new warning, and renaming needs none" {
   play(() => {
     (park, ann, _) = summer_park()
-    tab = try_limit(park, "10")
+    tab = open_editor(park.officer)
+    save_limit(tab, "10")
     _ = park.plan(ann, "Aspen", nights("09-01", "09-03"))
     wait(each(0s, 5s))
     tab.click("Save anyway")
     expect tab.has_text(css(".form-error"), "would now make Crest unusable on Sep 1–3, 2027")
-    expect crest(park).day_limit == 12
+    expect park.crest().day_limit == 12
 
     tab.click("Save")
     expect warning(tab)[3..] == [staff_only, "Aug 1–5, 2027", "Dune", "Sep 1–3, 2027", "Aspen"]
     expect tab.texts(css(".gap-text"))[2].starts_with("West to Birch is 11.0 mi")
     tab.click("Save anyway")
-    expect crest(park).day_limit == 10
+    expect park.crest().day_limit == 10
 
     tab.click("Edit Crest")
     tab.type("Trail name", "Divide")
     tab.click("Save")
-    expect crest(park).name == "Divide"
+    expect park.crest().name == "Divide"
   })
 }
 
 test "dates that are published while the warning is open need a new warning" {
   play(() => {
     (park, _, dune) = summer_park()
-    tab = try_limit(park, "10")
+    tab = open_editor(park.officer)
+    save_limit(tab, "10")
     park.publish(dune)
     wait(5s)
     tab.click("Save anyway")
-    expect crest(park).day_limit == 12
+    expect park.crest().day_limit == 12
     tab.click("Save")
     expect warning(tab) == [public, "Jul 1–10, 2027", "Birch", "Aug 1–5, 2027", "Dune"]
   })
@@ -98,7 +98,9 @@ test "dates that are new only to visitors are warned of, and so are a new trail'
     (park, ann, _) = staffed_park()
     park.publish(park.plan(ann, "Aspen", nights("07-01", "07-10")))
     _ = park.plan(ann, "Birch", nights("07-01", "07-10"))
-    expect warning(try_limit(park, "10")) == [public, "Jul 1–10, 2027", "Aspen"]
+    crest_tab = open_editor(park.officer)
+    save_limit(crest_tab, "10")
+    expect warning(crest_tab) == [public, "Jul 1–10, 2027", "Aspen"]
 
     tab = park.officer.open_tab("/new-trail")
     tab.click("Add a camp before the end")
@@ -127,23 +129,26 @@ test "dates that are new only to visitors are warned of, and so are a new trail'
 test "an officer who leaves the screen while they're being warned saves nothing" {
   play(() => {
     (park, _, _) = summer_park()
-    tab = try_limit(park, "10")
+    tab = open_editor(park.officer)
+    save_limit(tab, "10")
     tab.back()
     tab.click("Leave")
     tab.click("Edit River")
-    expect warning(tab).is_empty() and crest(park).day_limit == 12
+    expect warning(tab).is_empty() and park.crest().day_limit == 12
   })
 }
 
 test "saving anyway doesn't undo a change that a colleague made while the warning was open" {
   play(() => {
     (park, _, _) = summer_park()
-    (tab, before) = (try_limit(park, "10"), crest(park))
+    tab = open_editor(park.officer)
+    save_limit(tab, "10")
+    before = park.crest()
     theirs = each(Route { ..before, last_leg: 4 }, Route { ..before, name: "Divide" })
     _ = park.officer.send(Server.trails.change(park.id("Crest"), Edit.of(before, theirs)))
     wait(5s)
     tab.click("Save anyway")
-    expect crest(park) == theirs
+    expect park.crest() == theirs
     expect tab.is_visible("Someone else has changed this route") == (theirs.name == "Crest")
   })
 }
@@ -170,7 +175,7 @@ test "of a shorter day and a plan that arrive together and would leave a gap, ju
   set_time_limit(5m)
   play(() => {
     (park, ann, _) = staffed_park()
-    shorter = Edit.of(crest(park), Route { ..crest(park), day_limit: 10 })
+    shorter = Edit.of(park.crest(), Route { ..park.crest(), day_limit: 10 })
     pair = [
       park.officer.new_call(Server.trails.change(park.id("Crest"), shorter)),
       ann.new_call(Server.plans.add(park.id("Birch"), [], nights("07-01", "07-10"))),

@@ -2,7 +2,9 @@ import test_tabs { css }
 import server/scenarios
 import ../share/route { route_of }
 import ./account { joined }
-import ./fixtures { nights, park_with_camps, park_with_trails, staffed_park }
+import ./fixtures {
+  nights, open_editor, park_with_camps, park_with_trails, staffed_park, trail_cards,
+}
 import ./main { play }
 
 with scenarios
@@ -34,7 +36,7 @@ test "an officer enters a trail, and is stopped by a leg that nobody could walk"
 
     tab.type("Distance to camp 2", "12")
     tab.click("Add trail")
-    expect tab.texts(css("article hgroup p")) == ["21.5 mi · 2 camps · up to 12.0 mi a day"]
+    expect trail_cards(tab) == ["Crest", "21.5 mi · 2 camps · up to 12.0 mi a day"]
 
     tab.click("Add a trail")
     expect tab.value("Longest day's walk") == "12.0"
@@ -44,12 +46,12 @@ test "an officer enters a trail, and is stopped by a leg that nobody could walk"
 test "an officer takes a camp off a trail, and then removes the trail" with test_tabs {
   play(() => {
     park = park_with_trails()
-    tab = park.officer.open_tab("/trails/{park.id("River")}/edit")
+    tab = open_editor(park.officer, "Edit River")
     tab.click("Take out camp 2")
     tab.type("Distance to the end", "10")
     tab.type("Distances are in", "kilometers")
     tab.click("Save")
-    expect tab.texts(css("article hgroup p"))[1] == "14.0 km · 1 camp · up to 10.0 km a day"
+    expect trail_cards(tab)[2..] == ["River", "14.0 km · 1 camp · up to 10.0 km a day"]
 
     tab.visit("/trails/{park.id("River")}/edit")
     tab.click("Remove trail")
@@ -63,7 +65,7 @@ test "a trail that loses a camp is as long as it was, so visitors are told of th
   play(() => {
     (park, ann, _) = staffed_park()
     park.publish(park.plan(ann, "Birch", nights("07-01", "07-10")))
-    tab = park.officer.open_tab("/trails/{park.id("Crest")}/edit")
+    tab = open_editor(park.officer)
     tab.click("Take out camp 1")
     tab.click("Save")
     tab.click("Save anyway")
@@ -88,7 +90,7 @@ test "a trail needs its own name and camps that exist, which then can't be remov
 test "neither a ranger nor an edit from an old screen can change a trail" {
   play(() => {
     park = park_with_trails()
-    seen = park.officer.send(Server.trails.route(park.id("Crest")))
+    seen = park.crest()
     longer = Server.trails.change(park.id("Crest"), Edit.of(seen, Route { ..seen, day_limit: 20 }))
     expect joined("ann").send(longer) fails e and e.kind is :forbidden
 
