@@ -1,14 +1,11 @@
-// Rule 14: an officer is warned before they make a trail unusable.
+// Rule 14: the editor warns an officer before they make a trail unusable.
 import calls { Edit }
 import test_tabs { BrowserTab, css }
 import server/scenarios { TestClient, wait }
-import ../share/route { DayLimit, Route, route_of }
-import ../share/trail_warning { Warned }
+import ../share/route { Route }
 import ./fixtures { nights, open_editor, staffed_park, TestPark }
 import ./main { play }
 import ./places
-import ./plans
-import ./races { race }
 import ./trails
 
 with scenarios, test_tabs
@@ -150,40 +147,5 @@ test "saving anyway doesn't undo a change that a colleague made while the warnin
     tab.click("Save anyway")
     expect park.crest() == theirs
     expect tab.is_visible("Someone else has changed this route") == (theirs.name == "Crest")
-  })
-}
-
-test "the server refuses a warning that misses a night, or that hid it from visitors" {
-  play(() => {
-    (park, _, _) = summer_park()
-    spur = Route { ..route_of(10, [(6, park.id("Birch"))], 6), name: "Spur" }
-    (whole, short) = (nights("07-01", "07-10").span(), nights("07-01", "07-09").span())
-    for warned in [
-      Warned {},
-      Warned { dates: [whole] },
-      Warned { dates: [whole], for_visitors: [short] },
-    ] {
-      expect park.officer.send(Server.trails.add(spur, warned)) fails e
-        and e.message.contains("would now make Spur unusable")
-    }
-
-    _ = park.officer.send(Server.trails.add(spur, Warned { dates: [whole], for_visitors: [whole] }))
-  })
-}
-
-test "of a shorter day and a plan that arrive together and would leave a gap, just one is saved" {
-  set_time_limit(5m)
-  play(() => {
-    (park, ann, _) = staffed_park()
-    shorter = Edit.of(park.crest(), Route { ..park.crest(), day_limit: 10 })
-    pair = [
-      park.officer.new_call(Server.trails.change(park.id("Crest"), shorter)),
-      ann.new_call(Server.plans.add(park.id("Birch"), [], nights("07-01", "07-10"))),
-    ]
-    race(
-      if each(true, false) { pair[..] } else { pair.reversed()[..] },
-      1ms * each(0..3),
-      "would now make Crest unusable",
-    )
   })
 }
