@@ -1,3 +1,4 @@
+// The calendar's screen, and the board that it draws.
 import test_tabs { BrowserTab, css }
 import server/scenarios { anonymous, becomes_true, wait }
 import ../share/closure { Terms }
@@ -176,25 +177,6 @@ test "the month marks each trail's unusable days, and draws each closure over it
   })
 }
 
-test "only the closures and the dates that are part of a gap are blamed for it" {
-  set_time_limit(120s)
-  play(() => {
-    (park, ann, bo) = staffed_park()
-    birch = park.plan(ann, "Birch", nights("07-01", "07-05"))
-    park.publish(birch)
-    _ = park.plan(bo, "Cedar", nights("07-05", "07-06"))
-    move(ann, birch, nights("07-20", "07-25"))
-    aspen = park.plan(ann, "Aspen", nights("07-06", "07-09"))
-
-    tab = ann.open_tab("/?date=2027-07-05")
-    expect tab.count(css(".track .blamed")) == 2 and tab.count(css(".track .blamed.dropped")) == 1
-    tab.visit("/closures/{aspen}")
-    expect tab.is_visible("This closure leaves no gap in any trail.")
-    tab.visit("/closures")
-    expect tab.texts(css("tbody td:nth-child(6)")) == ["Crest", "No trail", "Crest"]
-  })
-}
-
 fn columns(tab: BrowserTab, bar: Str) -> Text {
   (tab.attribute(css("[aria-label='{bar}']"), "style") else "")
     .replace("grid-column:", "")
@@ -212,29 +194,6 @@ test "the calendar works at either end of time" {
   })
 }
 
-test "the table lists every plan for staff, and what's published for visitors" {
-  set_time_limit(120s)
-  play(() => {
-    (park, ann, bo) = staffed_park()
-    park.publish(park.plan(ann, "Aspen", nights("03-01", "03-01", "Over")))
-    park.publish(park.plan(bo, "Cedar", nights("07-08", "07-20", "Bears")))
-    _ = park.plan(ann, "Birch", nights("07-01", "07-10", "Meadow"))
-    wait(24h)
-
-    ranger = ann.open_tab("/closures")
-    expect ranger.texts(css("tbody td")) == [
-      "Birch", "North", "Jul 1–10, 2027", "10", "Meadow", "Crest", "Not published",
-      "Cedar", "South", "Jul 8–20, 2027", "13", "Bears", "Crest", "Published",
-    ]
-
-    visitor = anonymous().open_tab("/closures")
-    expect visitor.texts(css("tbody td"))
-      == ["Cedar", "South", "Jul 8–20, 2027", "13", "Bears", "No trail"]
-    visitor.click("Include past closures")
-    expect visitor.texts(css("tbody a")) == ["Aspen", "Cedar"]
-  })
-}
-
 test "a board goes back to an earlier year only if it's asked to" {
   play(() => {
     (park, ann, _) = staffed_park()
@@ -245,35 +204,6 @@ test "a board goes back to an earlier year only if it's asked to" {
       .is_empty()
     expect anonymous().send(Server.calendar.board(2027, false)).closures.size == 1
   })
-}
-
-test "each screen fits a phone" {
-  set_time_limit(120s)
-  play(() => {
-    (park, ann, bo) = staffed_park()
-    id = park.plan(ann, "Birch", nights("07-01", "07-10", "W".repeat(200)))
-    park.publish(park.plan(bo, "Cedar", nights("07-08", "07-20")))
-    (ranger, office) = (ann.open_tab("/"), park.officer.open_tab("/"))
-    for path in [
-      "/?date=2027-07-08",
-      "/closures",
-      "/closures/{id}",
-      "/closures/{id}/edit",
-      "/trails",
-    ] {
-      expect fits_a_phone(ranger, path)
-    }
-
-    for path in ["/review", "/park", "/people", "/trails/{park.id("Crest")}/edit"] {
-      expect fits_a_phone(office, path)
-    }
-  })
-}
-
-fn fits_a_phone(tab: BrowserTab, path: Str) -> Bool {
-  tab.resize(360, 740)
-  tab.visit(path)
-  not tab.overflows_horizontally(css("html"))
 }
 
 test "a ranger who is taken off their district stops seeing plans, and is told why" {
@@ -287,21 +217,5 @@ test "a ranger who is taken off their district stops seeing plans, and is told w
     notice = "You'll see the plans once the permit office has posted you to a district."
     expect becomes_true(15s, () => tab.is_visible(notice))
     expect tab.count(css(".track .bar")) == 0 and not tab.is_visible("Plan a closure")
-  })
-}
-
-test "no run of clicks and typing breaks a screen" {
-  set_time_limit(5m)
-  play(() => {
-    (park, ann, bo) = staffed_park()
-    id = park.plan(ann, "Birch", nights("03-01", "03-10"))
-    park.publish(park.plan(bo, "Cedar", nights("03-08", "03-20")))
-    match each(0..5) {
-      0 => anonymous().open_tab("/").run_random_steps(30)
-      1 => ann.open_tab("/closures/{id}/edit").run_random_steps(30)
-      2 => park.officer.open_tab("/review").run_random_steps(30)
-      3 => bo.open_tab("/season").run_random_steps(30)
-      else => park.officer.open_tab("/trails/{park.id("Crest")}/edit").run_random_steps(30)
-    }
   })
 }

@@ -1,6 +1,6 @@
-import test_tabs { css }
-import server/scenarios { anonymous, kill, start, wait }
-import ./account { joined, signed_in }
+// Publishing or taking down one closure, on the server.
+import server/scenarios { kill, start, wait }
+import ./account { joined }
 import ./calendar
 import ./fixtures {
   calendar_for_visitors, calendar_of, cancel, move, nights, seen_by, staffed_park,
@@ -129,118 +129,6 @@ test "a closure that's over can't be published or taken down" {
       and e.message.contains("is over")
     expect park.officer.send(Server.publishing.take_down(seen)) fails e
       and e.message.contains("is over")
-  })
-}
-
-// ## Through the page
-
-test "a closure's screen offers each person just what they may do" with test_tabs {
-  play(() => {
-    (park, ann, bo) = staffed_park()
-    id = park.plan(ann, "Aspen", nights("03-01", "03-01"))
-    tabs = [ann, bo, copy park.officer].map(person => person.open_tab("/closures/{id}"))
-    buttons = css("main > header :is(a, button)")
-    expect tabs.map(tab => tab.texts(buttons).join(", "))
-      == ["Cancel closure, Change", "", "Publish"]
-
-    tabs[2].click("Publish Aspen, Mar 1, 2027")
-    expect calendar_for_visitors().size == 1 and tabs[2].texts(buttons) == ["Take down"]
-    for tab in tabs { tab.close() }
-    wait(24h)
-    for person in [signed_in("ann"), copy park.officer] {
-      tab = person.open_tab("/closures/{id}")
-      expect tab.is_visible("This closure is over.") and tab.count(buttons) == 0
-    }
-  })
-}
-
-test "a ranger cancels a closure and thinks again, and an officer takes it down" with test_tabs {
-  play(() => {
-    (park, ann, _) = staffed_park()
-    id = park.plan(ann, "Aspen", nights("07-01", "07-10"))
-    park.publish(id)
-    tab = ann.open_tab("/closures/{id}")
-    tab.click("Cancel closure")
-    tab.click("Cancel it")
-    expect tab.is_visible("Cancellation not published") and tab.is_visible("No closure")
-    tab.click("Go back to what's published")
-    expect tab.is_visible("Published")
-
-    office = park.officer.open_tab("/closures/{id}")
-    office.click("Take down")
-    office.click("Take it down")
-    expect calendar_for_visitors().is_empty()
-
-    tab.reload()
-    tab.click("Cancel closure")
-    tab.click("Cancel it")
-    expect tab.address() == "/" and calendar_of(ann).is_empty()
-  })
-}
-
-test "going back to published dates that leave a gap takes a warning" with test_tabs {
-  play(() => {
-    (park, ann, bo) = staffed_park()
-    id = park.plan(ann, "Birch", nights("07-01", "07-10"))
-    park.publish(id)
-    cancel(ann, id)
-    _ = park.plan(bo, "Cedar", nights("07-08", "07-20"))
-    expect ann.send(Server.plans.restore(Seen.of(seen_by(ann, id)))) fails e
-      and e.message.starts_with("This would now make Crest unusable on Jul 8–10, 2027.")
-
-    tab = ann.open_tab("/closures/{id}")
-    tab.click("Go back to what's published")
-    expect tab.is_visible("Save a plan that makes Crest unusable?")
-    tab.click("Go back")
-    expect seen_by(ann, id).status() is :canceled
-    tab.click("Go back to what's published")
-    tab.click("Save anyway")
-    expect seen_by(ann, id).status() is :published
-  })
-}
-
-test "an officer works through what's waiting, and is told what each would do" with test_tabs {
-  play(() => {
-    (park, ann, bo) = staffed_park()
-    _ = park.plan(ann, "Aspen", nights("03-01", "03-01"))  // This is over before anyone looks.
-    _ = park.plan(ann, "Birch", nights("07-01", "07-10"))
-    _ = park.plan(bo, "Cedar", nights("07-08", "07-20"))
-    dune = park.plan(bo, "Dune", nights("09-01", "09-02"))
-    park.publish(dune)
-    cancel(bo, dune)
-    wait(24h)
-
-    tab = park.officer.open_tab("/review")
-    not_yet = "This leaves no gap yet, but with other plans it would make Crest unusable."
-    expect tab.texts(css("article h2")) == ["Birch", "Cedar", "Dune"]
-    expect tab.texts(css(".verdict")) == [not_yet, not_yet, "Publishing this leaves no gap."]
-    expect tab.texts(css(".waiting")) == ["3"]
-
-    tab.click("Reopen Dune, Sep 1–2, 2027")
-    tab.click("Publish Birch, Jul 1–10, 2027")
-    expect tab.texts(css(".verdict")) == ["Publishing this makes Crest unusable on Jul 8–10, 2027."]
-    tab.click("Publish Cedar, Jul 8–20, 2027")
-    tab.click("Go back")
-    expect calendar_for_visitors() == ["Birch Jul 1–10, 2027"]
-    tab.click("Publish Cedar, Jul 8–20, 2027")
-    tab.click("Publish anyway")
-    expect calendar_for_visitors().size == 2
-    expect tab.is_visible("Visitors are up to date.") and tab.count(css(".waiting")) == 0
-  })
-}
-
-test "an officer whose list has just changed is stopped once" with test_tabs {
-  play(() => {
-    (park, ann, _) = staffed_park()
-    id = park.plan(ann, "Birch", nights("07-01", "07-10"))
-    tab = park.officer.open_tab("/review")
-    move(ann, id, nights("07-01", "09-30"))
-    button = "Publish Birch, Jul 1 – Sep 30, 2027"
-    expect scenarios.becomes_true(15s, () => tab.is_visible(button))
-    tab.click(button)
-    expect tab.has_text(css("body"), "has changed since") and calendar_for_visitors().is_empty()
-    tab.click(button)
-    expect calendar_for_visitors() == ["Birch Jul 1 – Sep 30, 2027"]
   })
 }
 

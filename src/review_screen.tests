@@ -1,4 +1,4 @@
-// Ticking the cards under "To publish", and publishing them with one press.
+// "To publish", where an officer publishes the cards one by one or with one press.
 import calls { Seen }
 import test_tabs { BrowserTab, css }
 import server/scenarios { anonymous, becomes_true, TestClient, wait }
@@ -29,6 +29,55 @@ fn ticked(tab: BrowserTab) -> List<Text> { tab.texts(css("article:has(:checked) 
 fn authors(park: TestPark, id: Str) -> List<Text> {
   park.officer.send(Server.history.of_closure(id)).items.map(item => item.author)
 }
+
+// ## A card's own button
+
+test "an officer works through what's waiting, and is told what each would do" {
+  play(() => {
+    (park, ann, bo) = staffed_park()
+    _ = park.plan(ann, "Aspen", nights("03-01", "03-01"))  // This is over before anyone looks.
+    _ = park.plan(ann, "Birch", nights("07-01", "07-10"))
+    _ = park.plan(bo, "Cedar", nights("07-08", "07-20"))
+    dune = park.plan(bo, "Dune", nights("09-01", "09-02"))
+    park.publish(dune)
+    cancel(bo, dune)
+    wait(24h)
+
+    tab = park.officer.open_tab("/review")
+    not_yet = "This leaves no gap yet, but with other plans it would make Crest unusable."
+    expect tab.texts(css("article h2")) == ["Birch", "Cedar", "Dune"]
+    expect tab.texts(css(".verdict")) == [not_yet, not_yet, "Publishing this leaves no gap."]
+    expect tab.texts(css(".waiting")) == ["3"]
+
+    tab.click("Reopen Dune, Sep 1–2, 2027")
+    tab.click("Publish Birch, Jul 1–10, 2027")
+    expect tab.texts(css(".verdict")) == ["Publishing this makes Crest unusable on Jul 8–10, 2027."]
+    tab.click("Publish Cedar, Jul 8–20, 2027")
+    tab.click("Go back")
+    expect calendar_for_visitors() == ["Birch Jul 1–10, 2027"]
+    tab.click("Publish Cedar, Jul 8–20, 2027")
+    tab.click("Publish anyway")
+    expect calendar_for_visitors().size == 2
+    expect tab.is_visible("Visitors are up to date.") and tab.count(css(".waiting")) == 0
+  })
+}
+
+test "an officer whose list has just changed is stopped once" {
+  play(() => {
+    (park, ann, _) = staffed_park()
+    id = park.plan(ann, "Birch", nights("07-01", "07-10"))
+    tab = park.officer.open_tab("/review")
+    move(ann, id, nights("07-01", "09-30"))
+    button = "Publish Birch, Jul 1 – Sep 30, 2027"
+    expect becomes_true(15s, () => tab.is_visible(button))
+    tab.click(button)
+    expect tab.has_text(css("body"), "has changed since") and calendar_for_visitors().is_empty()
+    tab.click(button)
+    expect calendar_for_visitors() == ["Birch Jul 1 – Sep 30, 2027"]
+  })
+}
+
+// ## Ticking several (rule 19)
 
 test "a season and another district's plan are published with one press" {
   play(() => {
