@@ -5,6 +5,7 @@ import server/scenarios { TestClient, wait }
 import ./fixtures { calendar_for_visitors, cancel, move, nights, seen_by, staffed_park, TestPark }
 import ./main { play }
 import ./plans
+import ./publishing
 import ./seasons
 
 with scenarios, test_tabs
@@ -113,5 +114,28 @@ test "a closure that's cut short can be published late, but not one that's moved
     visitor = scenarios.anonymous().open_tab("/closures?past=true")
     expect visitor.texts(css("td:is(:nth-child(1), :nth-child(3))"))
       == ["Dune", "Mar 1–8, 2027", "Aspen", "Mar 5–20, 2027", "Dune", "Mar 9–10, 2027"]
+  })
+}
+
+test "if the closure is over as well, its screen says both, and each press gives its own reason" {
+  set_time_limit(120s)
+  play(() => {
+    (park, _, bo) = staffed_park()
+    dune = park.plan(bo, "Dune", nights("03-06", "03-09"))
+    park.publish(dune)
+    move(bo, dune, nights("03-02", "03-05"))
+    wait(24h * 10)
+
+    tab = park.officer.open_tab("/review")
+    expect tab.is_visible("Visitors are up to date.")
+    tab.visit("/closures/{dune}")
+    expect tab.is_visible("Change not published")
+      and tab.count(css("main > header :is(a, button)")) == 0
+    expect tab.has_text(css("main"), has_passed) and tab.is_visible("This closure is over.")
+
+    expect park.publish(dune) fails e and e.message == refusal
+    expect park.officer.send(Server.publishing.publish_ticked(park.cards([dune]), [])) fails e
+      and e.message == "Nothing was published. Dune's closure has ended."
+    expect calendar_for_visitors() == ["Dune Mar 6–9, 2027"]
   })
 }

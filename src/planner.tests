@@ -99,6 +99,20 @@ test "mistaken dates are explained, and aren't saved" {
   })
 }
 
+test "the first and the last night both count, and none does if they're the wrong way round" {
+  play(() => {
+    (_, ann, _) = staffed_park()
+    tab = fill_in(ann, "Aspen", "07-01", "07-01")
+    expect tab.is_visible("Closed for 1 night.")
+    expect verdict(tab) == "Every trail stays usable on these dates."
+    tab.type("Last night", "2027-06-30")
+    expect not tab.has_text(css("form"), "Closed for")
+    expect tab.is_visible(
+      "Choose a camp and its nights, to see what closing it would do to the trails."
+    )
+  })
+}
+
 test "dates that another district spoils while they're being saved come back with the gap" {
   play(() => {
     (park, ann, bo) = staffed_park()

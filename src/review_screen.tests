@@ -124,6 +124,24 @@ test "a plan, a change and a cancellation are published, and a card that's clear
   })
 }
 
+test "a closure that was taken down is ticked with the rest, and counts as new" {
+  play(() => {
+    (park, ann, bo) = staffed_park()
+    birch = park.plan(ann, "Birch", nights("07-01", "07-20"))
+    dune = park.plan(bo, "Dune", nights("08-01", "08-10"))
+    for id in [birch, dune] { park.publish(id) }
+    park.take_down(birch)
+    move(bo, dune, nights("08-02", "08-10"))
+
+    tab = park.officer.open_tab("/review")
+    expect tab.texts(css("article .badge")) == ["Not published", "Change not published"]
+    tab.click("Tick all")
+    tab.click("Publish 2 ticked")
+    expect tab.is_visible("Published 1 new closure and 1 change.")
+    expect calendar_for_visitors() == ["Birch Jul 1–20, 2027", "Dune Aug 2–10, 2027"]
+  })
+}
+
 test "a cancellation that's published with others keeps the nights that were rested" {
   set_time_limit(120s)
   play(() => {

@@ -105,6 +105,18 @@ test "each camp shows its planned nights, and one that's left out says why" {
   })
 }
 
+test "a season's first and last nights both count, and none does if they're the wrong way round" {
+  play(() => {
+    (_, ann, _) = staffed_park()
+    (tab, planned) = (fill_in(ann, []), css("tbody td:last-child"))
+    tab.type("Last night", "2027-07-01")
+    expect tab.is_visible("The season has 1 night.")
+      and tab.texts(planned) == ["0 nights", "0 nights"]
+    tab.type("Last night", "2027-06-30")
+    expect not tab.has_text(css("form"), "The season has") and tab.texts(planned) == ["", ""]
+  })
+}
+
 test "mistaken entries are explained, and kept" {
   play(() => {
     (_, ann, _) = staffed_park()

@@ -280,6 +280,40 @@ test "a limit that's saved while an officer is asked which route to keep isn't u
   })
 }
 
+test "an officer can take a colleague's name, and then keep their own route" {
+  play(() => {
+    park = park_with_trails()
+    tab = open_editor(park.officer)
+    tab.type("Trail name", "Skyline")
+    tab.type("Distance to camp 2", "7")
+    park.colleague_saves(it => Route { ..it, name: "Divide", last_leg: 5.5 })
+    theirs = park.crest()
+    tab.click("Save")
+    expect tab.has_text(css("form"), "This changed to “Divide” while you were editing.")
+    for button in ["Use theirs", "Save"] { tab.click(button) }
+    expect tab.is_visible(stopped) and park.crest() == theirs
+    for button in ["Keep my route", "Save"] { tab.click(button) }
+    expect park.crest_text()
+      == "Divide, 12 mi: West -5- Aspen -7- Birch -5- Cedar -6- Dune -5- East"
+  })
+}
+
+test "an officer who changes the unit of a colleague's limit is asked before that's saved" {
+  play(() => {
+    park = park_with_trails()
+    tab = open_editor(park.officer)
+    park.colleague_saves(it => Route { ..it, day_limit: 14 })
+    theirs = park.crest()
+    tab.type("Distances are in", "kilometers")
+    expect tab.value("Longest day's walk") == "14.0"
+    tab.click("Save")
+    expect tab.is_visible("The limit is now 14 miles") and park.crest() == theirs
+    expect tab.has_text(css("dialog"), "Saving would replace it with 14 kilometers.")
+    tab.click("Save anyway")
+    expect park.crest_text() == "Crest, 14 km: West -5- Aspen -6- Birch -5- Cedar -6- Dune -5- East"
+  })
+}
+
 test "a limit that's saved in miles doesn't get into a form that's in kilometers" {
   play(() => {
     park = park_with_trails()

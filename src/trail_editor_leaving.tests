@@ -1,9 +1,12 @@
 // Rule 22: what an officer has entered in the trail editor isn't lost without their say-so.
+import calls { Seen }
 import test_tabs { BrowserTab, css }
 import server/scenarios { wait }
+import ../share/park { Trail }
 import ../share/route { Route, route_of }
 import ./fixtures { open_editor, park_with_trails, TestPark }
 import ./main { play }
+import ./places
 import ./trails
 
 with scenarios, test_tabs
@@ -147,5 +150,41 @@ test "Cancel asks nothing, and what an officer has given up doesn't come back" {
     expect tab.address() == "/trails" and not was_asked(tab)
     tab.back()
     expect tab.screen() == before
+  })
+}
+
+test "Cancel leaves the trail as it was, but a camp that was added stays in the park" {
+  play(() => {
+    park = park_with_trails()
+    (tab, before) = (open_editor(park.officer), park.crest())
+    tab.click("Add a camp before camp 2")
+    tab.click("New camp for camp 2")
+    tab.type("Name", "Fir")
+    tab.type("District", "North")
+    tab.click("Add camp")
+    north = park.officer.send(Server.places.park()).camps_in(park.id("North"))
+    expect north.map(camp => Text(camp.name)) == ["Aspen", "Birch", "Fir"]
+    expect ["Camp 2", "Distance to camp 2", "Distance to camp 3"].map(field => tab.value(field))
+      == [north[2].id, "", ""]
+
+    tab.click("Cancel")
+    expect tab.address() == "/trails" and not was_asked(tab) and park.crest() == before
+    expect park.officer.send(Server.places.park()).camps_in(park.id("North")) == north
+  })
+}
+
+test "the editor closes without asking if someone else removes its trail" {
+  play(() => {
+    park = park_with_trails()
+    tab = open_editor(park.officer)
+    tab.click("Take out camp 2")
+    park.officer.send(Server.trails.remove(Seen.of(Trail {
+      id: park.id("Crest"),
+      route: park.crest(),
+    })))
+
+    wait(5s)
+    expect tab.texts(css("h1")) == ["That trail has been removed."] and not was_asked(tab)
+    expect tab.count(css("#notices > *, .form-error")) == 0
   })
 }
