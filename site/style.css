@@ -21,7 +21,6 @@
 .sign-in-again[open] { display: grid; gap: 1rem }
 .sign-in-again > .row { order: -1 }
 .sign-in-again::backdrop { background: var(--background) }
-fieldset[name=code] { display: contents }
 .pair { display: grid; gap: 1rem; align-items: start; grid-template-columns: 1fr 1fr }
 
 /* A main column, with a narrower one beside it if there's room. */

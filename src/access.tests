@@ -7,10 +7,10 @@ import ../share/conflicts { Conflict }
 import ../share/gaps { Gap }
 import ../share/route { Route, route_of }
 import ../share/season { Need, Rest }
-import ./account { joined, signed_in }
+import ./account { signed_in }
 import ./fixtures { cancel, move, nights, seen_by, staffed_park, wish_for }
 import ./main { play }
-import ./people { invited }
+import ./people { id_of, invited }
 import ./sample
 import ./seasons
 import ./trails
@@ -59,7 +59,7 @@ test "a visitor can't tell that there's a plan, a comment or an unpublished chan
   set_time_limit(5m)
   two_worlds.run(play, worlds => {
     (park, ann, _) = staffed_park()
-    outsiders: List<TestClient> = [joined("cy"), anonymous()]
+    outsiders: List<TestClient> = [invited("cy"), anonymous()]
     id = park.plan(ann, "Aspen", nights("07-01", "07-10"))
     park.publish(id)
     public = seen_by(ann, id)
@@ -78,7 +78,7 @@ test "a visitor can't tell that a closure is being canceled, or that a change wa
   set_time_limit(5m)
   two_worlds.run(play, worlds => {
     (park, ann, _) = staffed_park()
-    outsiders: List<TestClient> = [joined("cy"), anonymous()]
+    outsiders: List<TestClient> = [invited("cy"), anonymous()]
     canceled = park.plan(ann, "Aspen", nights("07-01", "07-10"))
     restored = park.plan(ann, "Birch", nights("08-01", "08-10"))
     for id in [canceled, restored] { park.publish(id) }
@@ -101,7 +101,7 @@ test "a visitor can't tell a closure that was taken down, and is still planned, 
   first_night = each("07-01", "03-01")  // With the second, it keeps a night.
   two_worlds.run(play, worlds => {
     (park, ann, _) = staffed_park()
-    outsiders: List<TestClient> = [joined("cy"), anonymous()]
+    outsiders: List<TestClient> = [invited("cy"), anonymous()]
     id = park.plan(ann, "Aspen", nights(first_night, "07-10"))
     park.publish(id)
     wait(24h)
@@ -124,7 +124,7 @@ test "a published closure's id doesn't count the plans that came before it" with
   set_time_limit(5m)
   two_worlds.run(play, worlds => {
     (park, ann, _) = staffed_park()
-    outsiders: List<TestClient> = [joined("cy"), anonymous()]
+    outsiders: List<TestClient> = [invited("cy"), anonymous()]
     _ = worlds.secretly(owner: ann, outsiders: outsiders, () => {
       ann.post_call(Server.plans.add(park.id("Birch"), [], nights("09-01", "09-10")))
     })
@@ -170,9 +170,10 @@ fn set_up_users(name: Str) -> Customer {
   trail =
     officer.send(Server.trails.add(Route { ..route, name: "Trail of {name}", unit: :kilometers }))
 
-  (ranger, _) = invited(name, :ranger, district)
-  (leaver, leaver_id) = invited("left-{name}", :officer, district)
-  (unposted, signed_out) = (joined("unposted-{name}"), joined("old-{name}"))
+  ranger = invited(name, :ranger, district)
+  leaver = invited("left-{name}", :officer, district)
+  leaver_id = id_of(officer, "left-{name}")
+  (unposted, signed_out) = (invited("unposted-{name}"), invited("old-{name}"))
   expect signed_out.post("/_calls/sign_out", "").status() == 204
   use_a_closure(ranger, officer, camp, trail, "Reason of {name}")
   plan_a_season(ranger, [camp, spare], "Season of {name}")

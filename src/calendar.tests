@@ -5,7 +5,7 @@ import ../share/closure { Terms }
 import ../share/days { day_of }
 import ./fixtures { move, nights, staffed_park }
 import ./main { play }
-import ./people { invited }
+import ./people { id_of, invited }
 
 with scenarios, test_tabs
 
@@ -210,7 +210,8 @@ test "a ranger who is taken off their district stops seeing plans, and is told w
   play(() => {
     (park, ann, _) = staffed_park()
     _ = park.plan(ann, "Birch", nights("03-01", "03-10"))
-    (cy, cy_id) = invited("cy", :ranger, park.id("South"))
+    cy = invited("cy", :ranger, park.id("South"))
+    cy_id = id_of(park.officer, "cy")
     tab = cy.open_tab("/")
     expect tab.count(css(".track .bar")) == 1 and tab.is_visible("Plan a closure")
     park.officer.send(Server.people.post(cy_id, none))

@@ -62,8 +62,8 @@ pub fn park_with_trails() -> TestPark {
 // The park, with Ann posted to North and Bo to South.
 pub fn staffed_park() -> (TestPark, TestClient, TestClient) {
   park = park_with_trails()
-  (ann, _) = invited("ann", :ranger, park.id("North"))
-  (bo, _) = invited("bo", :ranger, park.id("South"))
+  ann = invited("ann", :ranger, park.id("North"))
+  bo = invited("bo", :ranger, park.id("South"))
   (park, ann, bo)
 }
 

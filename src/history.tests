@@ -1,9 +1,9 @@
 import calls { Seen }
 import test_tabs { css }
 import server/scenarios { anonymous, becomes_true }
-import ./account { joined }
 import ./fixtures { cancel, move, nights, seen_by, staffed_park }
 import ./main { play }
+import ./people { invited }
 
 with scenarios
 
@@ -47,7 +47,7 @@ test "only staff read or add to a history, even if the closure is published" {
     (park, ann, _) = staffed_park()
     id = park.plan(ann, "Birch", nights("07-01", "07-10"))
     park.publish(id)
-    for outsider in [joined("cy"), anonymous()] {
+    for outsider in [invited("cy"), anonymous()] {
       expect outsider.send(Server.history.of_closure(id)) fails _
       expect outsider.send(Server.history.comment(id, "Hello")) fails _
     }

@@ -8,16 +8,16 @@ import ./people
 import ./reset
 import ./roles { Role }
 
-// Returns someone whom the first officer has invited, and their account's id.
-pub fn invited(name: Str, role: Role = :ranger, district_id: Text? = none) -> (TestClient, Text) {
+// Returns someone whom the first officer has invited, once they've signed in.
+pub fn invited(name: Str, role: Role = :ranger, district_id: Text? = none) -> TestClient {
   (admin, since) = (signed_in("admin"), checkpoint())
   admin.send(Server.people.invite(name, "{name}@example.com", role, district_id))
   anonymous().send(Server.reset.set_password(mailed_code(name, since), "a-password"))
-  (signed_in(name), id_of(admin, name))
+  signed_in(name)
 }
 
-fn id_of(staff: TestClient, name: Str) -> Text {
-  everyone = staff.send(Server.people.list())
+pub fn id_of(officer: TestClient, name: Str) -> Text {
+  everyone = officer.send(Server.people.list())
   copy (everyone.first_where(it => it.email == "{name}@example.com") else panic("not listed")).id
 }
 
@@ -44,7 +44,8 @@ test "an officer invites another, demotes them, and disables them" with scenario
 
 test "a ranger can't invite anyone, give a role or disable an account" with scenarios {
   play(() => {
-    ((ann, ann_id), (_, bo_id)) = (invited("ann"), invited("bo"))
+    (ann, _, officer) = (invited("ann"), invited("bo"), signed_in("admin"))
+    (ann_id, bo_id) = (id_of(officer, "ann"), id_of(officer, "bo"))
     inviting = Server.people.invite("cy", "cy@example.com", :ranger, none)
     expect ann.send(inviting) fails e and e.kind is :forbidden
     expect ann.send(Server.people.set_role(ann_id, :officer)) fails e and e.kind is :forbidden
@@ -54,7 +55,8 @@ test "a ranger can't invite anyone, give a role or disable an account" with scen
 
 test "an officer can disable another, even the first, but not themselves" with scenarios {
   play(() => {
-    ((ann, ann_id), first) = (invited("ann", :officer), signed_in("admin"))
+    (ann, first) = (invited("ann", :officer), signed_in("admin"))
+    ann_id = id_of(ann, "ann")
     ann.send(Server.people.set_disabled(id_of(ann, "admin"), true))
     expect first.send(Server.people.list()) fails e and e.kind is :signed_out
     expect ann.send(Server.people.set_disabled(ann_id, true)) fails e and e.kind is :forbidden
@@ -65,7 +67,8 @@ test "an officer posts a ranger to a district, and moves them" with scenarios, t
   set_time_limit(120s)
   play(() => {
     park = park_with_camps()
-    (ann, ann_id) = invited("ann", :ranger, park.id("North"))
+    ann = invited("ann", :ranger, park.id("North"))
+    ann_id = id_of(park.officer, "ann")
     office = park.officer.open_tab("/people")
     ann_row = css("tbody tr:has([aria-label='Change ann@example.com']) td")
     expect office.texts(ann_row) == ["ann", "ann@example.com", "Ranger", "North", "Active", ""]
@@ -80,7 +83,8 @@ test "a district isn't removed while someone is posted there" with scenarios {
   play(() => {
     officer = signed_in("admin")
     id = officer.send(Server.places.add_district("North"))
-    (_, ann_id) = invited("ann", :ranger, id)
+    _ = invited("ann", :ranger, id)
+    ann_id = id_of(officer, "ann")
     removal = Server.places.remove_district(Seen.of(District { id, name: "North" }))
     expect officer.send(removal) fails e and e.message.starts_with("Someone is still posted")
     officer.send(Server.people.post(ann_id, none))

@@ -1,7 +1,8 @@
 import test_tabs { css }
 import server/scenarios { anonymous }
-import ./account { joined, signed_in }
+import ./account { signed_in }
 import ./main { play }
+import ./people { invited }
 
 with scenarios
 
@@ -34,7 +35,7 @@ test "anyone can read the park, but only an officer can change it" with test_tab
     adding = Server.places.add_district("South")
     expect anonymous().send(adding) fails e and e.kind is :signed_out
 
-    ann = joined("ann")
+    ann = invited("ann")
     expect ann.send(adding) fails e and e.message == "You don't have permission to do that."
     expect ann.open_tab("/park").is_visible("You don't have permission to do that.")
   })

@@ -1,10 +1,9 @@
 import time
 import server/scenarios { anonymous, kill, start, wait }
 import ../share/park { Camp }
-import ./account { joined }
 import ./fixtures { calendar_of, cancel, move, nights, seen_by, staffed_park }
 import ./main { play }
-import ./people { invited }
+import ./people { id_of, invited }
 import ./races { race }
 import ./places
 
@@ -29,7 +28,7 @@ test "nobody outside its district can plan, change or cancel a closure" {
     for (outsider, kind) in [
       (bo, calls.CallErrorKind.forbidden),
       (copy park.officer, calls.CallErrorKind.forbidden),
-      (joined("cy"), calls.CallErrorKind.forbidden),
+      (invited("cy"), calls.CallErrorKind.forbidden),
       (anonymous(), calls.CallErrorKind.signed_out),
     ] {
       expect outsider.send(Server.plans.add(park.id("Aspen"), [], august)) fails e
@@ -46,7 +45,8 @@ test "nobody outside its district can plan, change or cancel a closure" {
 test "a ranger who is moved loses their old district's closures, and gains the new one's" {
   play(() => {
     (park, _, bo) = staffed_park()
-    (cy, cy_id) = invited("cy", :ranger, park.id("North"))
+    cy = invited("cy", :ranger, park.id("North"))
+    cy_id = id_of(park.officer, "cy")
     north = park.plan(cy, "Aspen", nights("07-01", "07-10"))
     south = park.plan(bo, "Dune", nights("07-01", "07-10"))
     park.officer.send(Server.people.post(cy_id, park.id("South")))

@@ -1,11 +1,11 @@
 // Publishing or taking down one closure, on the server.
 import server/scenarios { kill, start, wait }
-import ./account { joined }
 import ./calendar
 import ./fixtures {
   calendar_for_visitors, calendar_of, cancel, move, nights, seen_by, staffed_park,
 }
 import ./main { play }
+import ./people { invited }
 import ./races { race }
 
 with scenarios
@@ -72,7 +72,7 @@ test "a ranger can't publish or take down, and an account with no district sees 
     expect ann.send(Server.publishing.take_down(seen)) fails e and e.kind is :forbidden
     expect bo.send(Server.plans.restore(seen)) fails e and e.kind is :forbidden
 
-    cy = joined("cy")
+    cy = invited("cy")
     expect cy.send(Server.calendar.board(none, false)).closures.is_empty()
     expect cy.send(Server.calendar.staff_board(none)) fails e and e.message.contains("posted you")
   })

@@ -2,10 +2,10 @@
 import calls { Seen }
 import server/scenarios { anonymous, wait }
 import ../share/batch
-import ./account { joined }
 import ./fixtures { calendar_for_visitors, cancel, move, nights, seen_by, staffed_park, TestPark }
 import ./history
 import ./main { play }
+import ./people { invited }
 import ./places
 import ./plans
 import ./publishing { Card }
@@ -73,7 +73,10 @@ test "only an officer publishes the ticked closures, and a second call adds noth
     ]
     cards = park.cards(ids)
     press = Server.publishing.publish_ticked(cards, [])
-    for person in [ann, joined("cy")] { expect person.send(press) fails e and e.kind is :forbidden }
+    for person in [ann, invited("cy")] {
+      expect person.send(press) fails e and e.kind is :forbidden
+    }
+
     expect anonymous().send(press) fails e and e.kind is :signed_out
     expect calendar_for_visitors().is_empty()
 

@@ -360,7 +360,7 @@ test "nothing is asked if one ticked card mends the gap that another would leave
 fn long_list(trail_names: [Name], extra_nights: Int) -> BrowserTab {
   officer = signed_in("admin")
   district = officer.send(Server.places.add_district("Everywhere"))
-  (ranger, _) = invited("ann", :ranger, district)
+  ranger = invited("ann", :ranger, district)
   var route = route_of(12, [], 5)
   for id in 0..200 {
     camp_id = officer.send(Server.places.add_camp(district, "Camp {id}"))

@@ -9,7 +9,7 @@ import ./people { invited }
 
 with scenarios, test_tabs
 
-fn second_officer() -> TestClient { invited("olive", :officer).0 }
+fn second_officer() -> TestClient { invited("olive", :officer) }
 
 // ## The route (rule 13)
 

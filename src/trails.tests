@@ -2,9 +2,9 @@
 import test_tabs { css }
 import server/scenarios
 import ../share/route { route_of }
-import ./account { joined }
 import ./fixtures { nights, park_with_trails, staffed_park }
 import ./main { play }
+import ./people { invited }
 import ./plans
 import ./races { race }
 
@@ -28,7 +28,7 @@ test "neither a ranger nor an edit from an old screen can change a trail" {
     park = park_with_trails()
     seen = park.crest()
     longer = Server.trails.change(park.id("Crest"), Edit.of(seen, Route { ..seen, day_limit: 20 }))
-    expect joined("ann").send(longer) fails e and e.kind is :forbidden
+    expect invited("ann").send(longer) fails e and e.kind is :forbidden
 
     _ = park.officer.send(longer)
     shorter = Server.trails.change(park.id("Crest"), Edit.of(seen, Route { ..seen, day_limit: 9 }))
