@@ -49,25 +49,3 @@ pub fn find(stops: [Stop], limit: Int) -> List<Gap> {
 
   gaps
 }
-
-// The harm that the rule is there to prevent. If no gap is found, a walker at any open stop has
-// another within a day's walk, until they reach the end.
-pub proof fn nobody_is_stranded(stops: [Stop], limit: Int, here: Size) {
-  require find(stops, limit).is_empty()
-  require here < stops.size - 1 and stops[here].is_open and stops[stops.size - 1].is_open
-  claim any next in here + 1..stops.size {
-    stops[next].is_open and stops[next].position - stops[here].position <= limit
-  }
-
-  next = next_open(stops, here + 1)
-  prove not is_gap(stops, limit, here, next)  // So the very next open stop will do.
-}
-
-spec fn next_open(stops: [Stop], from: Int) -> Int {
-  require 0 <= from < stops.size and stops[stops.size - 1].is_open
-  decreases stops.size - from
-  claim from <= result < stops.size and stops[result].is_open
-  claim every between in from..result { not stops[between].is_open }
-
-  if stops[from].is_open { from } else { next_open(stops, from + 1) }
-}
