@@ -141,57 +141,59 @@ pub State is saved_state.Stored {
     is_officer = tx.role >= Role.officer.rank()
 
     only_own_name = names.all_changes(before.names, (member_id, _, _) => member_id == tx.user_id)
-    kept = tx.keeps_rule("only an officer can set someone else's name", is_officer or only_own_name)
-    proved require kept
+    name_rule_holds =
+      tx.keeps_rule("only an officer can set someone else's name", is_officer or only_own_name)
+    proved require name_rule_holds
 
     is_same_park = rules.keeps_park(before, after)
-    kept_park = tx.keeps_rule("only an officer changes the park", is_officer or is_same_park)
-    proved require kept_park
+    park_rule_holds = tx.keeps_rule("only an officer changes the park", is_officer or is_same_park)
+    proved require park_rule_holds
 
     is_own = rules.stays_in_district(before, after, before.postings.get(tx.user_id))
-    kept_own_district = tx.keeps_rule("only its district's rangers change a plan", is_own)
-    proved require kept_own_district
+    district_rule_holds = tx.keeps_rule("only its district's rangers change a plan", is_own)
+    proved require district_rule_holds
 
     is_same_for_visitors = notices.all_changes(before.notices, (_, _, _) => false)
-    kept_notices =
+    visitors_rule_holds =
       tx.keeps_rule("only an officer changes what visitors see", is_officer or is_same_for_visitors)
-    proved require kept_notices
+    proved require visitors_rule_holds
 
     is_as_planned = rules.publishes_plans(before, after, row => inside(row, read_as(row.owner)))
-    kept_as_planned = tx.keeps_rule("what's published is what the district planned", is_as_planned)
-    proved require kept_as_planned
+    as_planned_rule_holds =
+      tx.keeps_rule("what's published is what the district planned", is_as_planned)
+    proved require as_planned_rule_holds
 
     has_no_clash = rules.has_no_clash(before, after, row => inside(row, read_as(row.owner)))
-    kept_has_no_clash = tx.keeps_rule("a camp never has two plans for one night", has_no_clash)
-    proved require kept_has_no_clash
+    clash_rule_holds = tx.keeps_rule("a camp never has two plans for one night", has_no_clash)
+    proved require clash_rule_holds
 
     is_not_past = rules.is_not_past(before, after, tx.now, row => inside(row, read_as(row.owner)))
-    kept_is_not_past = tx.keeps_rule("nobody plans a night that has passed", is_not_past)
-    proved require kept_is_not_past
+    past_plan_rule_holds = tx.keeps_rule("nobody plans a night that has passed", is_not_past)
+    proved require past_plan_rule_holds
 
     is_past_alone =
       rules.leaves_past_alone(before, after, tx.now, row => inside(row, read_as(row.owner)))
-    kept_is_past_alone = tx.keeps_rule("a closure that's over stays as it is", is_past_alone)
-    proved require kept_is_past_alone
+    over_rule_holds = tx.keeps_rule("a closure that's over stays as it is", is_past_alone)
+    proved require over_rule_holds
 
     is_same_camp = rules.stays_with_camp(before, after)
-    kept_is_same_camp = tx.keeps_rule("a closure stays with its camp", is_same_camp)
-    proved require kept_is_same_camp
+    same_camp_rule_holds = tx.keeps_rule("a closure stays with its camp", is_same_camp)
+    proved require same_camp_rule_holds
 
     is_still_closed = rules.keeps_past_nights(before, after, tx.now)
-    kept_is_still_closed =
+    still_closed_rule_holds =
       tx.keeps_rule("a published night that has passed stays closed", is_still_closed)
-    proved require kept_is_still_closed
+    proved require still_closed_rule_holds
 
     was_published = rules.keeps_only_past_nights(before, after, tx.now)
-    kept_was_published =
+    was_published_rule_holds =
       tx.keeps_rule("a night is kept only as it was published, once it has passed", was_published)
-    proved require kept_was_published
+    proved require was_published_rule_holds
 
     is_in_time = rules.publishes_in_time(before, after, tx.now)
-    kept_is_in_time =
+    in_time_rule_holds =
       tx.keeps_rule("dates that have passed are published only to cut a closure short", is_in_time)
-    proved require kept_is_in_time
+    proved require in_time_rule_holds
 
     is_honest =
       rules.keeps_history(before, after, tx.user_id, row => inside(row, read_as(row.owner)))
@@ -205,33 +207,33 @@ pub State is saved_state.Stored {
 
     has_district =
       camps.all_new_values(before.camps, camp => camp.district_id, id => districts.has(id))
-    kept_has_district = checks.keeps_rule("a camp is in a district", has_district)
-    proved require kept_has_district
+    camp_district_rule_holds = checks.keeps_rule("a camp is in a district", has_district)
+    proved require camp_district_rule_holds
 
     is_posted = postings.all_new_values(
       before.postings,
       posting => posting.district_id,
       id => districts.has(id),
     )
-    kept_is_posted = checks.keeps_rule("a posting is to a district", is_posted)
-    proved require kept_is_posted
+    posting_rule_holds = checks.keeps_rule("a posting is to a district", is_posted)
+    proved require posting_rule_holds
 
     no_district_is_missed = districts.all_changes(before.districts, (id, _, _) => {
       districts.has(id)
         or camps.count_by(it => it.district, id) + postings.count_by(it => it.district, id) == 0
     })
 
-    kept_no_district_is_missed =
+    used_district_rule_holds =
       checks.keeps_rule("a district that's in use isn't removed", no_district_is_missed)
-    proved require kept_no_district_is_missed
+    proved require used_district_rule_holds
 
     has_camps = trails.all_new_values(
       before.trails,
       trail => trail.route.legs,
       legs => legs.all(leg => camps.has(leg.camp_id)),
     )
-    kept_has_camps = checks.keeps_rule("a trail's camps exist", has_camps)
-    proved require kept_has_camps
+    trail_camps_rule_holds = checks.keeps_rule("a trail's camps exist", has_camps)
+    proved require trail_camps_rule_holds
 
     no_camp_is_missed = camps.all_changes(before.camps, (id, _, _) => {
       camps.has(id)
@@ -240,9 +242,9 @@ pub State is saved_state.Stored {
           and notices.count_by(it => it.camp, id) == 0)
     })
 
-    kept_no_camp_is_missed =
+    used_camp_rule_holds =
       checks.keeps_rule("a camp that's in use isn't removed", no_camp_is_missed)
-    proved require kept_no_camp_is_missed
+    proved require used_camp_rule_holds
   }
 }
 
