@@ -130,6 +130,23 @@ pub fn Closure.has_lapsed(self, today: Day) -> Bool {
   plan.last < today and not (shown.has(plan.first) and shown.has(plan.last))
 }
 
+// Whether a closure can be published. Only one that's `ready` is offered to an officer.
+pub type Readiness = ready | up_to_date | lapsed | over | lapsed_and_over
+
+pub fn Closure.readiness(self, today: Day) -> Readiness {
+  claim (result is :ready)
+    == (@planned != @published and not @is_over(today) and not @has_lapsed(today))
+  claim (result is :lapsed | :lapsed_and_over) == @has_lapsed(today)
+  claim (result is :over | :lapsed_and_over) == @is_over(today)
+
+  match (@has_lapsed(today), @is_over(today)) {
+    (true, true) => :lapsed_and_over
+    (true, false) => :lapsed
+    (false, true) => :over
+    (false, false) => if @planned == @published { :up_to_date } else { :ready }
+  }
+}
+
 pub fn Closure.ends_before(self, day: Day) -> Bool {
   claim result == (@is_over(day) and every run in @kept { run.last.day_number() < day })
 

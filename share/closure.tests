@@ -21,6 +21,14 @@ test "staff count both the old dates and the new, and visitors only the old" {
   expect moved.as_published()?.spans() == [Span { first: 20, last: 22 }]
 }
 
+test "a closure is ready to publish until visitors have it, its change lapses or it's over" {
+  moved = Closure { ..plan_of("1", "a", 2, 5), published: terms_of(6, 9) }
+  expect [5, 6, 9, 10].map(day => moved.readiness(day))
+    == [:ready, :lapsed, :lapsed, :lapsed_and_over]
+  published = Closure { ..moved, planned: moved.published }
+  expect published.readiness(9) is :up_to_date and published.readiness(10) is :over
+}
+
 test "a first night that has passed is kept only if those dates ran until last night" {
   moved = Closure { ..plan_of("1", "a", 30, 40), published: terms_of(10, 12) }
   longer = Span { first: 10, last: 20 }

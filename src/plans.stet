@@ -89,10 +89,10 @@ fn own_closure(db: State, user: User, user_id: Str, now: Moment, id: Str) -> Clo
 
 // ## Checks
 
+pub const refusal_once_over = "That closure is over, so it can't be changed."
+
 pub fn check_is_not_over(saved: Closure, today: Day) {
-  if saved.is_over(today) {
-    fail calls.invalid("That closure is over, so it can't be changed.")
-  }
+  if saved.is_over(today) { fail calls.invalid(refusal_once_over) }
 }
 
 fn check_dates(today: Day, terms: Terms, saved: Closure?) {

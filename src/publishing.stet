@@ -18,8 +18,7 @@ import ./state { State }
 export query waiting(staff: Staff, db: State, now: Now) -> List<Text> {
   today = db.today(now)
   access.all_closures(db, User.of_staff(staff))
-    .filter(closure => closure.status() is not :published and not closure.is_over(today))
-    .filter(closure => not closure.has_lapsed(today))
+    .filter(closure => closure.readiness(today) is :ready)
     .map(closure => closure.id)
 }
 
@@ -32,15 +31,26 @@ export mutation publish(
   seen: Seen<Closure>,
   warned_of: List<Conflict>,
 ) {
-  (saved, today) = (closure_to_decide(db, staff, seen), db.today(tx.now))
-  if saved.has_lapsed(today) {
-    fail calls.invalid("Nothing was published. {lapsed(places.camp(db, saved.camp_id).name)}")
+  saved = closure_to_decide(db, staff, seen)
+  match saved.readiness(db.today(tx.now)) {
+    :lapsed | :lapsed_and_over =>
+      fail calls.invalid("Nothing was published. {lapsed(places.camp(db, saved.camp_id).name)}")
+    :over => fail calls.invalid(plans.refusal_once_over)
+    :ready | :up_to_date => {}
   }
 
-  plans.check_is_not_over(saved, today)
-  terms = saved.planned else return end_notice(edit db, edit tx, saved, :cancellation_published)
-  db.save_notice(tx.now, saved.id, saved.camp_id, terms, warned_of)
-  history.note(edit db, edit tx, saved.id, saved.camp_id, :published(terms))
+  if saved.planned is some(terms) {
+    db.save_notice(tx.now, saved.id, saved.camp_id, terms, warned_of)
+  } else {
+    db.end_notice(tx.now, saved.id)
+  }
+
+  note_published(edit db, edit tx, saved)
+}
+
+fn note_published(edit db: State, edit tx: Tx, closure: Closure) {
+  event = closure.planned.map(terms => Event.published(terms)) else :cancellation_published
+  history.note(edit db, edit tx, closure.id, closure.camp_id, event)
 }
 
 fn lapsed(camp_name: Str) -> Text { "The nights of {camp_name}'s change have passed." }
@@ -109,10 +119,7 @@ export mutation publish_ticked(
   }
 
   db.save_notices(tx.now, closures, warned_of)
-  for closure in closures {
-    event = closure.planned.map(terms => Event.published(terms)) else :cancellation_published
-    history.note(edit db, edit tx, closure.id, closure.camp_id, event)
-  }
+  for closure in closures { note_published(edit db, edit tx, closure) }
 }
 
 // Why this card can't be published as it was shown, if it can't.
@@ -128,22 +135,22 @@ fn Card.problem(self, db: State, user: User, today: Day) -> Text? {
   (shown, whose) = (@closure, "{@camp_name}'s closure")
   if not db.plans.has(shown.id) and not db.notices.has(shown.id) { return "{whose} has gone." }
   saved = access.closure(db, user, shown.id)
-  if saved.is_over(today) { return "{whose} has ended." }
-  if saved != shown { return "{whose} has changed." }
-  if saved.has_lapsed(today) { return lapsed(@camp_name) }
-  if saved.status() is :published { "{whose} is already published." } else { none }
+  match saved.readiness(today) {
+    :over | :lapsed_and_over => "{whose} has ended."
+    _ if saved != shown => "{whose} has changed."
+    :lapsed => lapsed(@camp_name)
+    :up_to_date => "{whose} is already published."
+    :ready => none
+  }
 }
 
 // Hides a closure's nights from tonight on. Its plan stays, for the district to change or cancel.
 export mutation take_down(staff: Staff, edit db: State, edit tx: Tx, seen: Seen<Closure>) {
   saved = closure_to_decide(db, staff, seen)
   plans.check_is_not_over(saved, db.today(tx.now))
-  if saved.published is not none { end_notice(edit db, edit tx, saved, :taken_down) }
-}
-
-fn end_notice(edit db: State, edit tx: Tx, saved: Closure, event: Event) {
+  if saved.published is none { return }
   db.end_notice(tx.now, saved.id)
-  history.note(edit db, edit tx, saved.id, saved.camp_id, event)
+  history.note(edit db, edit tx, saved.id, saved.camp_id, :taken_down)
 }
 
 fn closure_to_decide(db: State, staff: Staff, seen: Seen<Closure>) -> Closure {

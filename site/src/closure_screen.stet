@@ -18,7 +18,7 @@ view ClosureScreen(id: Text) at "/closures/{id}" in Shell {
   live me = await Server.account.me()
   live closure = @record.closure
   live is_over = @closure.is_over(@board.park.today)
-  live has_lapsed = @closure.has_lapsed(@board.park.today)
+  live readiness = @closure.readiness(@board.park.today)
   live may_edit = @me?.camp_ids.has(@closure.camp_id) == true and not @is_over
 
   camp = @board.park.find_camp(@closure.camp_id) else return
@@ -39,7 +39,7 @@ view ClosureScreen(id: Text) at "/closures/{id}" in Shell {
         if @closure.status() is :published | :changed {
           <TakeDownButton park={@board.park} closure={@closure}/>
         }
-        if @closure.status() is not :published and not @has_lapsed {
+        if @readiness is :ready {
           caused = gaps_if_published(@board.park, @board.closures, @closure)
           <PublishButton
             park={@board.park}
@@ -54,7 +54,7 @@ view ClosureScreen(id: Text) at "/closures/{id}" in Shell {
   <div class="report">
     <div class="stack">
       <Versions closure={@closure}/>
-      if @has_lapsed {
+      if @readiness is :lapsed | :lapsed_and_over {
         <p class="alert warning verdict">
           "This change's nights have passed, so it can't be published. Visitors keep the published dates."
         </p>
