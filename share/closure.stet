@@ -23,17 +23,19 @@ pub data Closure {
   kept: List<Terms> = [],
 } where planned is not none or published is not none or not kept.is_empty()
 
+// A status doesn't depend on the date, so a closure that `is_over` may have any of them. `:kept`
+// means that only kept nights are left.
 pub table Status | label: Str {
   planned        | "Not published"
   published      | "Published"
   changed        | "Change not published"
   canceled       | "Cancellation not published"
-  over           | "Over"
+  kept           | "Over"
 }
 
 pub fn Closure.status(self) -> Status {
   if @published is none {
-    return if @planned is none { :over } else { :planned }
+    return if @planned is none { :kept } else { :planned }
   }
 
   if @planned is none { return :canceled }
@@ -43,32 +45,6 @@ pub fn Closure.status(self) -> Status {
 // The plan, or if that's been canceled, what's still published, or else the first nights that are
 // kept.
 pub fn Closure.terms(self) -> Terms { @planned else @published else @kept[0] }
-
-// How it's listed. Each run of kept nights is a closure that's over, and the rest follows.
-pub fn Closure.parts(self) -> List<Closure> {
-  var parts = @kept.map(run => Closure {
-    id: @id,
-    camp_id: @camp_id,
-    planned: none,
-    published: none,
-    kept: [run],
-  })
-
-  if @status() is not :over { parts.push(Closure { ..self, kept: [] }) }
-  parts
-}
-
-// A closure's parts share its id, so this tells them apart.
-pub fn Closure.part_key(self) -> Text {
-  if @kept.first() is some(run) { "{@id} {run.first}" } else { @id }
-}
-
-// The plan, and then what's published if that's different.
-pub fn Closure.versions(self) -> List<Terms> {
-  var versions: List<Terms> = [@terms()]
-  if @published is some(terms) and terms != versions[0] { versions.push(terms) }
-  versions
-}
 
 // Until a change is published, visitors go by the old dates, so both count.
 pub fn Closure.spans(self) -> List<Span> {
@@ -109,7 +85,8 @@ spec fn has_night(runs: [Terms], day: Day) -> Bool {
   any run in runs { run.first.day_number() <= day <= run.last.day_number() }
 }
 
-// Kept nights don't count, so they're over even if a change of time zone puts the date back.
+// Whether it has no night to come. Kept nights don't count, even if a change of time zone puts the
+// date back.
 pub fn Closure.is_over(self, today: Day) -> Bool {
   claim result == (not lasts_until(@planned, today) and not lasts_until(@published, today))
 

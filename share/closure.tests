@@ -46,13 +46,11 @@ test "the published nights before today are kept, but for those that the new dat
   expect nights_to_keep([terms_of(1, 10)], none, terms_of(5, 20), 13) == [terms_of(1, 4)]
 }
 
-test "kept nights are closed on both calendars, and are listed as a closure that's over" {
+test "kept nights are closed on both calendars" {
   moved = Closure { ..plan_of("1", "a", 30, 40), kept: [terms_of(1, 10)] }
   public = moved.as_published() else panic("visitors don't see it")
   expect moved.closes_on(each(1, 10, 30)) and not moved.closes_on(11)
   expect public.spans() == [Span { first: 1, last: 10 }]
-  expect moved.parts().map(part => (part.status().label, part.terms()))
-    == [("Over", terms_of(1, 10)), ("Not published", terms_of(30, 40))]
   expect public.is_over(10) and not public.ends_before(10) and public.ends_before(11)
   expect date_problem(11, Span { first: 1, last: 20 }, moved) is not none
 }

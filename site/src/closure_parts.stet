@@ -1,5 +1,6 @@
 // How closures and their conflicts are shown, on whichever screen.
 import ../../share/closure { Closure, Status }
+import ../../share/closure_part { ClosurePart, parts_of }
 import ../../share/conflicts { Conflict }
 import ../../share/days { Span }
 import ../../share/park { Park }
@@ -8,7 +9,7 @@ table tone(status: Status) -> Literal {
   :planned              => "hue-1"
   :published            => "success"
   :changed or :canceled => "warning"
-  :over                 => ""
+  :kept                 => ""
 }
 
 pub view StatusBadge(status: Status) { <span class="badge {tone(status)}">{status.label}</span> }
@@ -34,25 +35,25 @@ pub view GapDetails(park: Park, closures: [Closure], conflict: Conflict, is_staf
 
 // This has a line for each of the closure's parts that falls `during` these days.
 pub view ClosureLines(park: Park, closure: Closure, during: Span, is_staff: Bool) {
-  for part in closure.parts() if part.touches(during) key part.part_key() {
-    <ClosureLine park={park} closure={part} during={during} is_staff={is_staff}/>
+  for part in parts_of(closure) if part.touches(during) {
+    <PartLine park={park} part={part} during={during} is_staff={is_staff}/>
   }
 }
 
 // If a change is waiting to be published, this shows whichever versions fall `during` these days.
-view ClosureLine(park: Park, closure: Closure, during: Span, is_staff: Bool) {
-  live camp = park.camp(closure.camp_id)
-  live versions = closure.versions()
-    .filter(terms => terms.span().overlaps(during))
-    .map(terms => "{terms.span().text()} · {terms.reason}")
+view PartLine(park: Park, part: ClosurePart, during: Span, is_staff: Bool) {
+  live camp = park.camp(part.camp_id)
+  live versions = part.versions
+    .filter(it => it.terms.span().overlaps(during))
+    .map(it => "{it.terms.span().text()} · {it.terms.reason}")
 
   <li>
     <div>
       <strong>
-        if is_staff { <a href="/closures/{closure.id}">{@camp.name}</a> } else { {@camp.name} }
+        if is_staff { <a href="/closures/{part.closure_id}">{@camp.name}</a> } else { {@camp.name} }
       </strong>
       <small>"{park.district_name(@camp.district_id)} · {@versions.join("; ")}"</small>
     </div>
-    if is_staff { <StatusBadge status={closure.status()}/> }
+    if is_staff { <StatusBadge status={part.status}/> }
   </li>
 }

@@ -82,7 +82,7 @@ pub view Versions(closure: Closure) {
     for run in closure.kept.sorted_by(it => it.first) key run.first {
       <Version title="Already rested" terms={run}/>
     }
-    if closure.status() is not :over {
+    if closure.status() is not :kept {
       <Version title="The district plans" terms={closure.planned} otherwise="No closure"/>
       <Version
         title="Visitors see"

@@ -3,7 +3,8 @@ import fields
 import icons { Icon }
 import time
 import extra/data_table { DataTable }
-import ../../share/closure { Closure, Status }
+import ../../share/closure { Status }
+import ../../share/closure_part { ClosurePart, parts_of }
 import ../../share/conflicts { Conflict }
 import ../../share/park { Park }
 import ../../src/account
@@ -13,8 +14,8 @@ import ./closure_parts { StatusBadge }
 import ./layout { Shell }
 
 data Row {
-  id: Text,
-  part_key: Text,
+  part_id: Text,
+  closure_id: Text,
   camp: Text,
   district: Text,
   first: time.Date,
@@ -27,11 +28,11 @@ data Row {
 
 Row is fields.Fields
 
-fn row_of(park: Park, found: [Conflict], closure: Closure) -> Row {
-  (camp, terms) = (park.camp(closure.camp_id), closure.terms())
+fn row_of(park: Park, found: [Conflict], part: ClosurePart) -> Row {
+  (camp, terms) = (park.camp(part.camp_id), part.terms())
   Row {
-    id: closure.id,
-    part_key: closure.part_key(),
+    part_id: part.part_id,
+    closure_id: part.closure_id,
     camp: camp.name,
     district: park.district_name(camp.district_id),
     first: terms.first,
@@ -40,9 +41,9 @@ fn row_of(park: Park, found: [Conflict], closure: Closure) -> Row {
     reason: terms.reason,
     breaks: trail_names(
       park,
-      found.filter(it => it.closure_ids.has(closure.id) and closure.touches(it.span)),
+      found.filter(it => it.closure_ids.has(part.closure_id) and part.touches(it.span)),
     ),
-    status: closure.status(),
+    status: part.status,
   }
 }
 
@@ -72,11 +73,11 @@ view ClosuresScreen(edit past: Bool = false) at "/closures" in Shell {
   live from = if @past { @board.since } else { @board.park.today }
   live found = conflicts.in_park(@board.park, @board.closures, @from)
   live rows = @board.closures
-    .flat_map(closure => closure.parts())
-    .filter(closure => not closure.ends_before(@from))
-    .map(closure => row_of(@board.park, @found, closure))
+    .flat_map(closure => parts_of(closure))
+    .filter(part => not part.ends_before(@from))
+    .map(part => row_of(@board.park, @found, part))
   live table =
-    data_table.table(@rows, row => row.part_key, columns_for(@is_staff), default_sort: "first")
+    data_table.table(@rows, row => row.part_id, columns_for(@is_staff), default_sort: "first")
 
   <title>"Closures"</title>
   <header>
@@ -92,7 +93,7 @@ view ClosuresScreen(edit past: Bool = false) at "/closures" in Shell {
     }
     view cell(row, field) {
       match field {
-        "camp" if @is_staff => <a class="row-link" href="/closures/{row.id}">{row.camp}</a>
+        "camp" if @is_staff => <a class="row-link" href="/closures/{row.closure_id}">{row.camp}</a>
         "camp" => <a class="row-link" href="/?date={row.first}">{row.camp}</a>
         "first" => "{row.dates}"
         "breaks" if row.breaks.is_empty() => <span class="muted">"No trail"</span>

@@ -2,7 +2,8 @@
 import icons { Icon }
 import locale
 import time
-import ../../share/closure { Closure, Terms }
+import ../../share/closure { Closure }
+import ../../share/closure_part { parts_of, Version }
 import ../../share/conflicts { Conflict }
 import ../../share/days { Day, Span }
 import ../../share/park { Camp, Park, Trail }
@@ -157,16 +158,16 @@ view CampLine(camp: Camp, closures: [Closure], conflicts: [Conflict], month: Spa
   <div class="line">
     <span class="label">{camp.name}</span>
     <div class="track bars">
-      parts = closures.filter(it => it.camp_id == camp.id).flat_map(it => it.parts())
-      for closure in parts key closure.part_key() {
-        for i, terms in closure.versions() if terms.span().overlaps(month) key i {
+      parts = closures.filter(it => it.camp_id == camp.id).flat_map(it => parts_of(it))
+      for part in parts {
+        for i, version in part.versions if version.terms.span().overlaps(month) key i {
           <Bar
             is_staff={is_staff}
             camp={camp}
-            closure={closure}
-            terms={terms}
+            closure_id={part.closure_id}
+            version={version}
             month={month}
-            is_blamed={is_blamed(closure, terms.span(), conflicts)}
+            is_blamed={is_blamed(part.closure_id, version.terms.span(), conflicts)}
           />
         }
       }
@@ -174,32 +175,19 @@ view CampLine(camp: Camp, closures: [Closure], conflicts: [Conflict], month: Spa
   </div>
 }
 
-fn is_blamed(closure: Closure, span: Span, conflicts: [Conflict]) -> Bool {
-  conflicts.any(conflict => conflict.span.overlaps(span) and conflict.closure_ids.has(closure.id))
+fn is_blamed(closure_id: Str, span: Span, conflicts: [Conflict]) -> Bool {
+  conflicts.any(conflict => conflict.span.overlaps(span) and conflict.closure_ids.has(closure_id))
 }
 
-view Bar(camp: Camp, closure: Closure, terms: Terms, month: Span, is_blamed: Bool, is_staff: Bool) {
-  live span = terms.span()
-  live is_kept = closure.status() is :over
-  live is_published = closure.published == terms or @is_kept
-  live is_dropped = closure.planned != terms and not @is_kept
+view Bar(camp: Camp, closure_id: Str, version: Version, month: Span, is_blamed: Bool, is_staff: Bool) {
+  live span = version.terms.span()
   live column = max(@span.first, month.first) - month.first + 1
   live width = min(@span.last, month.last) - max(@span.first, month.first) + 1
-  live state = if @is_kept {
-    "over"
-  } else if @is_dropped {
-    "published, but no longer planned"
-  } else if @is_published {
-    "published"
-  } else {
-    "not published"
-  }
-
-  live label = "{camp.name}, {@span.text()}: {@state}"
+  live label = "{camp.name}, {@span.text()}: {version.standing.label}"
 
   // A visitor has no closure's own screen, so their link shows its first night in this month.
   live link: Href = if is_staff {
-    "/closures/{closure.id}"
+    "/closures/{closure_id}"
   } else {
     "/?date={days.date(max(@span.first, month.first))}"
   }
@@ -207,8 +195,8 @@ view Bar(camp: Camp, closure: Closure, terms: Terms, month: Span, is_blamed: Boo
   <a
     href={@link}
     class="bar"
-    class.published={@is_published}
-    class.dropped={@is_dropped}
+    class.published={version.standing is not :planned}
+    class.dropped={version.standing is :dropped}
     class.blamed={is_blamed}
     class.begun={@span.first < month.first}
     class.goes-on={@span.last > month.last}
@@ -217,7 +205,7 @@ view Bar(camp: Camp, closure: Closure, terms: Terms, month: Span, is_blamed: Boo
     data-tip={@label}
   >
     if is_blamed { <Icon name={icons.triangle_alert}/> }
-    <span>{terms.reason}</span>
+    <span>{version.terms.reason}</span>
   </a>
 }
 
