@@ -36,6 +36,9 @@ pub fn Park.camp(self, id: Str) -> Camp { @find_camp(id) else panic("there's no 
 // may have a camp that has since been removed, or that this park doesn't have yet.
 pub fn Park.find_camp(self, id: Str) -> Camp? { @camps.first_where(camp => camp.id == id) }
 
+// For a camp that someone has chosen, and that an officer may have removed since.
+pub fn Park.camp_name(self, id: Str) -> Text { @find_camp(id)?.name else "A camp that's been removed" }
+
 pub fn Park.has_camps_of(self, route: Route) -> Bool {
   route.legs.all(leg => @find_camp(leg.camp_id) is not none)
 }

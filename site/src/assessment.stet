@@ -1,34 +1,13 @@
 // What a closure would do to the trails, and the nearest dates on which it would do no harm.
 import icons { Icon }
-import locale
 import widgets/dialog
 import ../../share/closure { closed_camps, Closure }
 import ../../share/conflicts { Conflict }
 import ../../share/days { Span }
 import ../../share/nearest
 import ../../share/park { Park }
-import ./closure_parts { GapDetails }
+import ./gap_views { CausedConflict, trail_names }
 import ./route_diagram { RouteDiagram }
-
-// One of the conflicts that `conflicts.caused_by` found, drawn as the trail would be on its first
-// day.
-pub view CausedConflict(park: Park, others: [Closure], camp_id: Str, conflict: Conflict) {
-  live route = park.trail(conflict.trail_id).route
-  live closed = closed_camps(others, conflict.span.first) + [Text(camp_id)]
-
-  <article class="card stack conflict">
-    <header class="row">
-      <h3>{@route.name}</h3>
-      <a class="status danger end" href="/?date={days.date(conflict.span.first)}">
-        "Unusable {conflict.span.text()}"
-      </a>
-    </header>
-    <RouteDiagram park={park} route={@route} closed={@closed}/>
-    <div class="gap-box">
-      <GapDetails park={park} closures={others} conflict={conflict} is_staff={true}/>
-    </div>
-  </article>
-}
 
 // `caused` has the conflicts that closing the camp for `span` would share the blame for.
 pub view Assessment(
@@ -84,11 +63,6 @@ pub view Assessment(
       </article>
     }
   }
-}
-
-pub fn trail_names(park: Park, found: [Conflict]) -> Text {
-  trails = park.trails.filter(trail => found.any(conflict => conflict.trail_id == trail.id))
-  locale.list(trails.map(trail => Text(trail.route.name)))
 }
 
 // Asks before a plan that leaves these gaps is saved.

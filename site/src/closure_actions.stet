@@ -10,7 +10,8 @@ import ../../share/conflicts { Conflict }
 import ../../share/park { Park }
 import ../../src/plans
 import ../../src/publishing
-import ./assessment { accepts, trail_names }
+import ./assessment { accepts }
+import ./gap_views { trail_names }
 
 // Says which nights would stay if this closure were ended today, if any would.
 fn what_stays(park: Park, closure: Closure) -> Text? {

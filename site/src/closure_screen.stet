@@ -1,15 +1,15 @@
 // One closure: where it stands, what it does to the trails, and what staff have said about it.
 import router
-import ../../share/closure { Closure, Terms }
+import ../../share/closure { Closure }
 import ../../share/conflicts
 import ../../share/park { Park }
 import ../../src/account
 import ../../src/calendar
 import ../../src/history
-import ./assessment { CausedConflict }
 import ./closure_actions { gaps_if_published, PublishButton, RangerActions, TakeDownButton }
-import ./closure_parts { StatusBadge }
+import ./closure_views { StatusBadge, Versions }
 import ./discussion { Discussion }
+import ./gap_views { CausedConflict }
 import ./layout { Shell }
 
 view ClosureScreen(id: Text) at "/closures/{id}" in Shell {
@@ -75,34 +75,6 @@ view ClosureScreen(id: Text) at "/closures/{id}" in Shell {
       <Discussion closure_id={id} items={@record.items}/>
     </aside>
   </div>
-}
-
-pub view Versions(closure: Closure) {
-  <div class="versions">
-    for run in closure.kept.sorted_by(it => it.first) key run.first {
-      <Version title="Already rested" terms={run}/>
-    }
-    if closure.status() is not :kept {
-      <Version title="The district plans" terms={closure.planned} otherwise="No closure"/>
-      <Version
-        title="Visitors see"
-        terms={closure.published}
-        otherwise={if closure.kept.is_empty() { "Nothing" } else { "Just the rested nights" }}
-      />
-    }
-  </div>
-}
-
-view Version(title: Str, terms: Terms?, otherwise: Str = "") {
-  <dl>
-    <dt>{title}</dt>
-    if terms is some(shown) {
-      <dd><a href="/?date={shown.first}">{shown.span().text()}</a></dd>
-      <dd class="muted">"{shown.span().nights().with_noun("night", "nights")} · {shown.reason}"</dd>
-    } else {
-      <dd>{otherwise}</dd>
-    }
-  </dl>
 }
 
 view Effect(park: Park, closures: [Closure], closure: Closure, may_edit: Bool) {

@@ -9,8 +9,8 @@ import ../../share/conflicts { Conflict }
 import ../../share/park { Park }
 import ../../src/account
 import ../../src/calendar
-import ./assessment { trail_names }
-import ./closure_parts { StatusBadge }
+import ./closure_views { StatusBadge }
+import ./gap_views { trail_names }
 import ./layout { Shell }
 
 data Row {

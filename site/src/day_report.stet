@@ -3,7 +3,8 @@ import ../../share/closure { closed_camps, Closure }
 import ../../share/conflicts { Conflict }
 import ../../share/days { Day, Span }
 import ../../share/park { Park, Trail }
-import ./closure_parts { ClosureLines, GapDetails }
+import ./closure_views { ClosureLines }
+import ./gap_views { GapDetails }
 import ./route_diagram { RouteDiagram }
 
 pub view DayReport(
@@ -22,7 +23,7 @@ pub view DayReport(
       <RouteDiagram park={park} route={trail.route} closed={@closed}/>
       for conflict in @current if conflict.trail_id == trail.id key conflict.gap.from {
         <div class="gap-box">
-          <GapDetails park={park} closures={closures} conflict={conflict} is_staff={is_staff}/>
+          <GapDetails park={park} closures={closures} conflict={conflict} has_links={is_staff}/>
         </div>
       }
     </article>
@@ -50,7 +51,7 @@ pub view ClosedCamps(park: Park, closures: [Closure], day: Day, is_staff: Bool) 
         park={park}
         closure={closure}
         during={Span { first: day, last: day }}
-        is_staff={is_staff}
+        has_links={is_staff}
       />
     }
   </ul>

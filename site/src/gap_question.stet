@@ -3,7 +3,7 @@ import widgets/dialog
 import ../../share/closure { Closure }
 import ../../share/conflicts { Conflict }
 import ../../share/park { Park }
-import ./closure_parts { GapDetails }
+import ./gap_views { GapDetails }
 
 // Some gaps, and the closures that they name. A section with no gaps isn't drawn.
 pub data Section { title: Text, closures: List<Closure>, found: List<Conflict> }
@@ -46,7 +46,7 @@ pub view GapQuestion() {
   </dialog.AlertDialog>
 }
 
-// The closures aren't drawn as they are for staff, with links, since those would leave the screen.
+// The closures have no links, since those would leave the screen.
 view Gaps(park: Park, section: Section) {
   if section.found.is_empty() { return }
 
@@ -54,7 +54,7 @@ view Gaps(park: Park, section: Section) {
   for i, conflict in section.found key i {
     <div class="gap-box">
       <strong class="verdict">{conflict.span.text()}</strong>
-      <GapDetails park={park} closures={section.closures} conflict={conflict} is_staff={false}/>
+      <GapDetails park={park} closures={section.closures} conflict={conflict} has_links={false}/>
     </div>
   }
 }

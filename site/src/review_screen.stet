@@ -8,11 +8,10 @@ import ../../share/conflicts { Conflict }
 import ../../share/park { Park }
 import ../../src/calendar
 import ../../src/publishing { Card }
-import ./assessment { trail_names }
 import ./closure_actions { gaps_if_published, PublishButton }
-import ./closure_parts { GapDetails, StatusBadge }
-import ./closure_screen { Versions }
+import ./closure_views { StatusBadge, Versions }
 import ./gap_question { GapQuestion, Question, Section }
+import ./gap_views { GapDetails, trail_names }
 import ./layout { Shell }
 
 view ReviewScreen() at "/review" in Shell {
@@ -148,7 +147,7 @@ view ReviewCard(
         <strong class="verdict">
           "Publishing this makes {park.trail(conflict.trail_id).route.name} unusable on {conflict.span.text()}."
         </strong>
-        <GapDetails park={park} closures={closures} conflict={conflict} is_staff={true}/>
+        <GapDetails park={park} closures={closures} conflict={conflict} has_links={true}/>
       </div>
     }
     if @caused.is_empty() and not @later.is_empty() {

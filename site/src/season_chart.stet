@@ -4,11 +4,6 @@ import ../../share/days { Day, Span }
 import ../../share/park { Camp, Park }
 import ../../share/season { Rest }
 
-// An officer may remove a camp while it's chosen.
-pub fn camp_name(park: Park, id: Str) -> Text {
-  park.find_camp(id)?.name else "A camp that's been removed"
-}
-
 // `chosen` has the ids of all the camps that were asked for, since the closures around one that's
 // left out show why.
 pub view SeasonChart(park: Park, closures: [Closure], season: Span, chosen: [Text], rests: [Rest]) {
@@ -26,7 +21,7 @@ pub view SeasonChart(park: Park, closures: [Closure], season: Span, chosen: [Tex
       </div>
     </div>
     for rest in rests {
-      <Line class="rest" name={camp_name(park, rest.camp_id)} spans={[rest.span]} season={season}/>
+      <Line class="rest" name={park.camp_name(rest.camp_id)} spans={[rest.span]} season={season}/>
     }
     <h3>"Other closures on these camps' trails"</h3>
     if @closed.is_empty() { <p class="muted">"There are none this season."</p> }

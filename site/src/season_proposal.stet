@@ -6,7 +6,7 @@ import ../../share/season { Wish }
 import ../../src/calendar { Board }
 import ../../src/proposal { Explanation, Proposal }
 import ../../src/seasons
-import ./season_chart { camp_name, SeasonChart }
+import ./season_chart { SeasonChart }
 
 pub view ProposalCard(board: Board, wish: Wish, proposal: Proposal) {
   live plans = proposal.rests.size.with_noun("plan", "plans")
@@ -47,7 +47,7 @@ pub view ProposalCard(board: Board, wish: Wish, proposal: Proposal) {
     }
     for camp in proposal.left_out {
       <p class="alert warning verdict">
-        "{camp_name(board.park, camp.camp_id)} is left out. {explanation(camp.why)}"
+        "{board.park.camp_name(camp.camp_id)} is left out. {explanation(camp.why)}"
       </p>
     }
     <SeasonChart

@@ -12,7 +12,6 @@ import ../../src/calendar
 import ../../src/proposal { Proposal }
 import ../../src/seasons { RestedCamp }
 import ./layout { Field, Shell }
-import ./season_chart { camp_name }
 import ./season_proposal { ProposalCard }
 
 // A proposal, and the entries that it was made for.
@@ -156,14 +155,14 @@ view Priorities(park: Park, camps: [RestedCamp], edit wish: Draft<Wish>) {
   <Sortable
     items={@chosen}
     id={id => id}
-    name={id => camp_name(park, id)}
+    name={id => park.camp_name(id)}
     label="Chosen camps"
     by_handle_only
     on.move={move(value)}
   >
     view row(id) {
       i = @chosen.find(id) else return
-      name = camp_name(park, id)
+      name = park.camp_name(id)
       <div class="need">
         <span class="camp">
           {name}
