@@ -37,7 +37,9 @@ pub fn Park.camp(self, id: Str) -> Camp { @find_camp(id) else panic("there's no 
 pub fn Park.find_camp(self, id: Str) -> Camp? { @camps.first_where(camp => camp.id == id) }
 
 // For a camp that someone has chosen, and that an officer may have removed since.
-pub fn Park.camp_name(self, id: Str) -> Text { @find_camp(id)?.name else "A camp that's been removed" }
+pub fn Park.camp_name(self, id: Str) -> Text {
+  @find_camp(id)?.name else "A camp that's been removed"
+}
 
 pub fn Park.has_camps_of(self, route: Route) -> Bool {
   route.legs.all(leg => @find_camp(leg.camp_id) is not none)

@@ -1,6 +1,5 @@
 // What a closure would do to the trails, and the nearest dates on which it would do no harm.
 import icons { Icon }
-import widgets/dialog
 import ../../share/closure { closed_camps, Closure }
 import ../../share/conflicts { Conflict }
 import ../../share/days { Span }
@@ -63,17 +62,6 @@ pub view Assessment(
       </article>
     }
   }
-}
-
-// Asks before a plan that leaves these gaps is saved.
-pub fn accepts(park: Park, caused: [Conflict]) -> Bool {
-  caused.is_empty()
-    or await dialog.confirm(
-      "Save a plan that makes {trail_names(park, caused)} unusable?",
-      detail: "The other districts and the permit office will see the gap.",
-      accept: "Save anyway",
-      decline: "Go back",
-    )
 }
 
 view NearestDates(

@@ -10,8 +10,8 @@ import ../../share/conflicts { Conflict }
 import ../../share/park { Park }
 import ../../src/plans
 import ../../src/publishing
-import ./assessment { accepts }
 import ./gap_views { trail_names }
+import ./plan_question
 
 // Says which nights would stay if this closure were ended today, if any would.
 fn what_stays(park: Park, closure: Closure) -> Text? {
@@ -52,8 +52,9 @@ pub view RangerActions(park: Park, closures: [Closure], closure: Closure) {
   fn restore() {
     terms = closure.published else return
     others = closures.filter(other => other.id != closure.id)
-    shown = conflicts.caused_by(park, others, closure.camp_id, terms.span())
-    if await accepts(park, shown) { await Server.plans.restore(@decision.seen, shown) }
+    caused = conflicts.caused_by(park, others, closure.camp_id, terms.span())
+    warned_of = await plan_question.warn(park, caused) else return
+    await Server.plans.restore(@decision.seen, warned_of)
   }
 
   if closure.status() is :changed | :canceled {

@@ -31,7 +31,11 @@ view PartLine(park: Park, part: ClosurePart, during: Span, has_links: Bool) {
   <li>
     <div>
       <strong>
-        if has_links { <a href="/closures/{part.closure_id}">{@camp.name}</a> } else { {@camp.name} }
+        if has_links {
+          <a href="/closures/{part.closure_id}">{@camp.name}</a>
+        } else {
+          {@camp.name}
+        }
       </strong>
       <small>"{park.district_name(@camp.district_id)} · {@versions.join("; ")}"</small>
     </div>

@@ -179,7 +179,14 @@ fn is_blamed(closure_id: Str, span: Span, conflicts: [Conflict]) -> Bool {
   conflicts.any(conflict => conflict.span.overlaps(span) and conflict.closure_ids.has(closure_id))
 }
 
-view Bar(camp: Camp, closure_id: Str, version: Version, month: Span, is_blamed: Bool, is_staff: Bool) {
+view Bar(
+  camp: Camp,
+  closure_id: Str,
+  version: Version,
+  month: Span,
+  is_blamed: Bool,
+  is_staff: Bool,
+) {
   live span = version.terms.span()
   live column = max(@span.first, month.first) - month.first + 1
   live width = min(@span.last, month.last) - max(@span.first, month.first) + 1

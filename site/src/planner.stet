@@ -9,8 +9,10 @@ import ../../share/park { Park }
 import ../../src/account
 import ../../src/calendar
 import ../../src/plans
-import ./assessment { accepts, Assessment }
-import ./layout { Field, Shell }
+import ./assessment { Assessment }
+import ./layout { Shell }
+import ./plan_question
+import ./terms_fields { entered_span, NightFields, ReasonField }
 
 view NewClosure(edit camp: Text = "", from: time.Date? = none) at "/plan" in Shell {
   live board = await Server.calendar.staff_board(none)
@@ -19,12 +21,11 @@ view NewClosure(edit camp: Text = "", from: time.Date? = none) at "/plan" in She
   live camp_id = @own_camps.first_where(it => it.id == @camp)?.id
   var draft =
     Draft<Terms>.blank().preset((edit new) => if from is some(first) { new.first.set(first) })
-  live caused = caused_by(@board.park, @board.closures, @camp_id, span_of(@draft))
+  live caused = caused_by(@board.park, @board.closures, @camp_id, @draft)
 
   fn save(terms: Terms) {
-    shown = copy @caused
-    if not await accepts(@board.park, shown) { return }
-    id = await Server.plans.add(@camp, shown, terms)
+    warned_of = await plan_question.warn(@board.park, @caused) else return
+    id = await Server.plans.add(@camp, warned_of, terms)
     router.replace("/closures/{id}")
   }
 
@@ -46,11 +47,7 @@ view NewClosure(edit camp: Text = "", from: time.Date? = none) at "/plan" in She
           for own in @own_camps { <option value={own.id}>{own.name}</option> }
         </select>
       </label>
-      <TermsFields terms={edit @draft}/>
-      <footer>
-        <button class="primary">"Save plan"</button>
-        <button type="button" on.click={router.return_to("/")}>"Cancel"</button>
-      </footer>
+      <PlanFields terms={edit @draft} on.cancel={router.return_to("/")}/>
     </form>
     <Preview
       park={@board.park}
@@ -68,7 +65,7 @@ view EditClosure(id: Text) at "/closures/{id}/edit" in Shell {
   live saved = await Server.plans.to_edit(id)
   live others = @board.closures.filter(other => other.id != id)
   var draft = Draft.of(@saved.terms())
-  live caused = caused_by(@board.park, @others, @saved.camp_id, span_of(@draft))
+  live caused = caused_by(@board.park, @others, @saved.camp_id, @draft)
 
   camp = @board.park.find_camp(@saved.camp_id) else return
 
@@ -80,18 +77,12 @@ view EditClosure(id: Text) at "/closures/{id}/edit" in Shell {
       edits={edit @draft}
       key={id}
       on.submit={
-        shown = copy @caused
-        if await accepts(@board.park, shown) {
-          await Server.plans.change(id, shown, form)
-          router.return_to("/closures/{id}")
-        }
+        warned_of = await plan_question.warn(@board.park, @caused) else return
+        await Server.plans.change(id, warned_of, form)
+        router.return_to("/closures/{id}")
       }
     >
-      <TermsFields terms={edit @draft}/>
-      <footer>
-        <button class="primary">"Save plan"</button>
-        <button type="button" on.click={router.return_to("/closures/{id}")}>"Cancel"</button>
-      </footer>
+      <PlanFields terms={edit @draft} on.cancel={router.return_to("/closures/{id}")}/>
     </form>
     <Preview
       park={@board.park}
@@ -104,34 +95,25 @@ view EditClosure(id: Text) at "/closures/{id}/edit" in Shell {
   </div>
 }
 
-fn span_of(draft: Draft<Terms>) -> Span? {
-  (first, last) = (try draft.first.value(), try draft.last.value())
-  if last < first { return none }
-  Span { first: first.day_number(), last: last.day_number() }
+fn caused_by(park: Park, others: [Closure], camp_id: Text?, terms: Draft<Terms>) -> List<Conflict> {
+  (some(camp), some(span)) = (camp_id, entered_span(terms.first, terms.last)) else return []
+  conflicts.caused_by(park, others, camp, span)
 }
 
-fn caused_by(park: Park, others: [Closure], camp_id: Text?, span: Span?) -> List<Conflict> {
-  (some(camp), some(nights)) = (camp_id, span) else return []
-  conflicts.caused_by(park, others, camp, nights)
-}
-
-view TermsFields(edit terms: Draft<Terms>) {
-  <div class="pair">
-    <Field label="First night" type="date" value={edit @terms.first} required/>
-    <Field label="Last night" type="date" value={edit @terms.last} required/>
-  </div>
-  if span_of(@terms) is some(span) {
+// What both screens' forms have, with their buttons.
+view PlanFields(edit terms: Draft<Terms>, on.cancel) {
+  <div class="pair"><NightFields first={edit @terms.first} last={edit @terms.last}/></div>
+  if entered_span(@terms.first, @terms.last) is some(span) {
     <p class="muted">"Closed for {span.nights().with_noun("night", "nights")}."</p>
   }
-  <Field
-    label="Reason"
-    placeholder="Letting the ground recover"
-    value={edit @terms.reason}
-    required
-  />
+  <ReasonField reason={edit @terms.reason}/>
   <p class="muted">
     "Visitors see these dates and the reason once the permit office has published them."
   </p>
+  <footer>
+    <button class="primary">"Save plan"</button>
+    <button type="button" on.click={on.cancel()}>"Cancel"</button>
+  </footer>
 }
 
 view Preview(
@@ -143,7 +125,7 @@ view Preview(
   edit terms: Draft<Terms>,
 ) {
   <div class="stack" aria-live="polite">
-    if camp_id is some(camp) and span_of(@terms) is some(span) {
+    if camp_id is some(camp) and entered_span(@terms.first, @terms.last) is some(span) {
       if closure.date_problem(park.today, span, saved) is some(problem) {
         <p class="alert warning verdict">{problem}</p>
       } else {

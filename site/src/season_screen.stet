@@ -11,8 +11,9 @@ import ../../share/season { Need, Wish }
 import ../../src/calendar
 import ../../src/proposal { Proposal }
 import ../../src/seasons { RestedCamp }
-import ./layout { Field, Shell }
+import ./layout { Shell }
 import ./season_proposal { ProposalCard }
+import ./terms_fields { entered_span, NightFields, ReasonField }
 
 // A proposal, and the entries that it was made for.
 data Answer { wish: Wish, proposal: Proposal }
@@ -23,7 +24,7 @@ view SeasonScreen() at "/season" in Shell {
   var draft = Draft<Wish>.blank()
   var answer: Answer? = none
   live entered = @draft.value()
-  live span = season_of(@draft)
+  live span = entered_span(@draft.first, @draft.last)
 
   task forget_old_dates {
     restart on @entered
@@ -43,14 +44,8 @@ view SeasonScreen() at "/season" in Shell {
   </hgroup>
   <form id="season" edits={edit @draft} key={1} on.submit={await ask(form)}>
     <div class="terms">
-      <Field label="First night" type="date" value={edit @draft.first} required/>
-      <Field label="Last night" type="date" value={edit @draft.last} required/>
-      <Field
-        label="Reason"
-        placeholder="Letting the ground recover"
-        value={edit @draft.reason}
-        required
-      />
+      <NightFields first={edit @draft.first} last={edit @draft.last}/>
+      <ReasonField reason={edit @draft.reason}/>
     </div>
     <div class="choosing">
       <div class="stack">
@@ -77,12 +72,6 @@ view SeasonScreen() at "/season" in Shell {
   if @answer is some(answer) and answer.wish == @entered {
     <ProposalCard board={@board} wish={answer.wish} proposal={answer.proposal}/>
   }
-}
-
-fn season_of(wish: Draft<Wish>) -> Span? {
-  (first, last) = (try wish.first.value(), try wish.last.value())
-  if last < first { return none }
-  Span { first: first.day_number(), last: last.day_number() }
 }
 
 fn chosen_ids(wish: Draft<Wish>) -> List<Text> { wish.needs.map(need => need.camp_id.text()) }
