@@ -2,7 +2,6 @@
 import calls { Edit }
 import editing { Draft }
 import form_state
-import icons { Icon }
 import router
 import widgets/dialog
 import ../../share/park { Park, Trail }
@@ -14,9 +13,8 @@ import ./camp_forms { NewCampDialog }
 import ./gap_question { GapQuestion }
 import ./layout { Field, Shell }
 import ./route_diagram { RouteDiagram }
+import ./trail_form { TrailForm }
 import ./trail_question
-
-const leave_question = "Leave without saving this trail?"
 
 view NewTrail() at "/new-trail" in Shell {
   live board = await Server.calendar.board(none, false)
@@ -29,8 +27,6 @@ view NewTrail() at "/new-trail" in Shell {
     new.unit.set(@newest?.unit else :miles)
     if @newest is some(newest) { new.day_limit.set(newest.day_limit) }
   })
-
-  var new_camp_at: Size? = none
 
   fn save(entered: Route) {
     warned = await trail_question.warn(@board, none, entered) else return
@@ -45,16 +41,14 @@ view NewTrail() at "/new-trail" in Shell {
   }
 
   <h1>"Add a trail"</h1>
-  <form id="trail" class="trail-form" edits={edit @draft} key={1} on.submit={await save(form)}>
-    <RouteFields park={@park} route={edit @draft} on.new_camp={@new_camp_at = value}/>
-    <footer>
-      <button class="primary">"Add trail"</button>
-      <button type="button" on.click={router.push("/trails")}>"Cancel"</button>
-    </footer>
-  </form>
-  <NewCamp park={@park} route={edit @draft} position={edit @new_camp_at}/>
-  <GapQuestion/>
-  <LeaveQuestion/>
+  <TrailForm
+    park={@park}
+    route={edit @draft}
+    save_label="Add trail"
+    edits={edit @draft}
+    key={1}
+    on.submit={await save(form)}
+  />
 }
 
 // A press of Save: the trail as the form had heard of it, and what the officer had made of that.
@@ -71,7 +65,6 @@ view EditTrail(id: Text) at "/trails/{id}/edit" in Shell {
   var opened = @saved  // The form starts again when this changes.
   var heard = @saved
   var draft = Draft.of(@heard)
-  var new_camp_at: Size? = none
 
   var replacing = @saved      // The saved route that the officer knows they're replacing.
   var told = @saved           // They know of this limit, even if it isn't in their form's unit.
@@ -170,22 +163,14 @@ view EditTrail(id: Text) at "/trails/{id}/edit" in Shell {
   </header>
 
   // The key stops Back or a reload from putting what was typed for one route into another.
-  <form
-    id="trail"
-    class="trail-form"
+  <TrailForm
+    park={@park}
+    route={edit @draft}
+    save_label="Save"
     edits={edit @draft}
     key={(id, @opened)}
     on.submit={await save(form)}
-  >
-    <RouteFields park={@park} route={edit @draft} on.new_camp={@new_camp_at = value}/>
-    <footer>
-      <button class="primary">"Save"</button>
-      <button type="button" on.click={router.push("/trails")}>"Cancel"</button>
-    </footer>
-  </form>
-  <NewCamp park={@park} route={edit @draft} position={edit @new_camp_at}/>
-  <GapQuestion/>
-  <LeaveQuestion/>
+  />
   if @stopped is some(press) {
     <RouteChoice
       park={@park}
@@ -196,23 +181,6 @@ view EditTrail(id: Text) at "/trails/{id}/edit" in Shell {
       on.close={@stopped = none}
     />
   }
-}
-
-// Rule 22. This doesn't stop the moves that code makes, after a save or on Cancel.
-view LeaveQuestion() {
-  live leaving = router.hold_before_leaving(form_state.is_dirty("trail"), leave_question)
-
-  if not @leaving.is_held { return }
-  <dialog.AlertDialog aria-label={leave_question} on.close={@leaving.cancel()}>
-    <div class="stack">
-      <h2>{leave_question}</h2>
-      <p>"What you've entered will be lost."</p>
-      <div class="row">
-        <button class="end" autofocus on.click={@leaving.cancel()}>"Stay"</button>
-        <button class="danger" on.click={@leaving.go_on()}>"Leave"</button>
-      </div>
-    </div>
-  </dialog.AlertDialog>
 }
 
 view RouteChoice(park: Park, saved: Route, press: Press, on.keep_own, on.use_saved, on.close) {
@@ -251,155 +219,4 @@ view RouteOption(title: Str, park: Park, route: Route, children: view()) {
     </header>
     <RouteDiagram park={park} route={route} closed={[]}/>
   </article>
-}
-
-// A distance belongs to a pair of neighboring stops, so adding a camp or taking one out also
-// changes the walk to the stop after it. `position` counts the camps from 0, and then the finish.
-
-fn distance_to(route: Draft<Route>, position: Size) -> Distance? {
-  if position < route.legs.size {
-    route.legs[position].distance.value()
-  } else {
-    route.last_leg.value()
-  }
-}
-
-// With none, it's left blank for the officer to enter.
-fn set_distance_to(edit route: Draft<Route>, position: Size, distance: Distance?) {
-  edit field = if position < route.legs.size {
-    route.legs[position].distance
-  } else {
-    route.last_leg
-  }
-
-  if distance is some(known) { field.set(known) } else { editing.enter(edit field, "") }
-}
-
-fn add_camp(edit route: Draft<Route>, position: Size, id: Int) {
-  set_distance_to(edit route, position, none)
-  var leg = Draft<Leg>.blank()
-  leg.id.set(id)
-  route.legs.insert(position, leg)
-}
-
-fn take_out_camp(edit route: Draft<Route>, position: Size) {
-  joined = match (distance_to(route, position), distance_to(route, position + 1)) {
-    (some(before), some(after)) => Distance.of(before + after)
-    else => none
-  }
-
-  _ = route.legs.remove(position)
-  set_distance_to(edit route, position, joined)
-}
-
-// Adds a camp to the park, for the row at `position`. It has a form of its own, so it's drawn
-// outside the trail's.
-view NewCamp(park: Park, edit route: Draft<Route>, edit position: Size?) {
-  row = @position else return
-
-  <NewCampDialog
-    park={park}
-    on.add={
-      @route.legs[row].camp_id.set(value)
-      @position = none
-      Window.focus("camp-{row}")
-    }
-    on.close={@position = none}
-  />
-}
-
-view RouteFields(park: Park, edit route: Draft<Route>, on.new_camp: Size) {
-  live symbol = (@route.unit.value() else Unit.miles).symbol
-
-  fn insert_leg(position: Size) { add_camp(edit @route, position, Random.below(1 << 50)) }
-
-  <Field label="Trail name" value={edit @route.name} required/>
-  <div class="pair">
-    <Field label="Longest day's walk" inputmode="decimal" value={edit @route.day_limit} required/>
-    <label>
-      "Distances are in"
-      <select value={edit @route.unit}>
-        for unit in Unit.all { <option value={unit.name}>{unit.name}</option> }
-      </select>
-    </label>
-  </div>
-  <p class="muted">
-    "List the camps in order, with the distance between each two. If one isn't listed, press “Add a camp here” and then “New camp”."
-  </p>
-  <ol class="itinerary" tabindex="-1">
-    <li>
-      <div class="stop end-stop"><Field label="Starts at" value={edit @route.start} required/></div>
-    </li>
-    for i, leg in @route.legs {
-      <li>
-        <LegRow
-          symbol={@symbol}
-          to="camp {i + 1}"
-          value={edit @route.legs[i].distance}
-          on.insert={insert_leg(i)}
-        />
-        <div class="stop row">
-          <div>
-            <select
-              id="camp-{i}"
-              aria-label="Camp {i + 1}"
-              value={edit @route.legs[i].camp_id}
-              required
-            >
-              <CampOptions park={park}/>
-            </select>
-          </div>
-          if leg.camp_id.value() is none {
-            <button type="button" aria-label="New camp for camp {i + 1}" on.click={on.new_camp(i)}>
-              "New camp"
-            </button>
-          }
-          <button
-            type="button"
-            class="ghost icon"
-            aria-label="Take out camp {i + 1}"
-            on.click={take_out_camp(edit @route, i)}
-          >
-            <Icon name={icons.x}/>
-          </button>
-        </div>
-      </li>
-    }
-    <li>
-      <LegRow
-        symbol={@symbol}
-        to="the end"
-        value={edit @route.last_leg}
-        on.insert={insert_leg(@route.legs.size)}
-      />
-      <div class="stop end-stop"><Field label="Ends at" value={edit @route.finish} required/></div>
-    </li>
-  </ol>
-}
-
-view LegRow(symbol: Str, to: Str, on.insert, ...input) {
-  <div class="leg row">
-    <div>
-      <span class="input">
-        <input aria-label="Distance to {to}" inputmode="decimal" required .../><span>{symbol}</span>
-      </span>
-    </div>
-    <button
-      type="button"
-      class="ghost small"
-      aria-label="Add a camp before {to}"
-      on.click={on.insert()}
-    >
-      <Icon name={icons.plus}/>"Add a camp here"
-    </button>
-  </div>
-}
-
-view CampOptions(park: Park) {
-  <option value="">"Choose a camp"</option>
-  for district in park.districts {
-    <optgroup label={district.name}>
-      for camp in park.camps_in(district.id) { <option value={camp.id}>{camp.name}</option> }
-    </optgroup>
-  }
 }
