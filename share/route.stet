@@ -29,12 +29,8 @@ pub data Route {
 }
 
 // Whether the two have the same route: their ends, camps, distances and unit (rule 13).
-pub fn Route.is_along(self, other: Route) -> Bool {
+pub fn Route.has_route_of(self, other: Route) -> Bool {
   Route { ..other, name: @name, day_limit: @day_limit } == self
-}
-
-pub fn Route.has_limit_of(self, other: Route) -> Bool {
-  @day_limit == other.day_limit and @unit == other.unit
 }
 
 // ## Rule 1, in the trail's own terms

@@ -1,19 +1,18 @@
-// Where an officer enters a trail: its ends, its camps in order, and the distances between.
+// The screens where an officer adds a trail, and changes or removes one.
 import calls { Edit }
 import editing { Draft }
 import form_state
 import router
 import widgets/dialog
-import ../../share/park { Park, Trail }
-import ../../share/route { Distance, Leg, Route, Unit }
+import ../../share/park { Trail }
+import ../../share/route { Route }
 import ../../src/account
 import ../../src/calendar
 import ../../src/trails
-import ./camp_forms { NewCampDialog }
-import ./gap_question { GapQuestion }
-import ./layout { Field, Shell }
-import ./route_diagram { RouteDiagram }
+import ./layout { Shell }
+import ./route_choice { RouteChoice }
 import ./trail_form { TrailForm }
+import ./trail_merge { Merge, Press }
 import ./trail_question
 
 view NewTrail() at "/new-trail" in Shell {
@@ -51,46 +50,38 @@ view NewTrail() at "/new-trail" in Shell {
   />
 }
 
-// A press of Save: the trail as the form had heard of it, and what the officer had made of that.
-data Press { heard: Route, entered: Route }
-
 view EditTrail(id: Text) at "/trails/{id}/edit" in Shell {
   live board = await Server.calendar.board(none, false)
   live saved = await Server.trails.route(id)
   live park = @board.park
-  live decision = calls.deciding_on(Trail { id, route: @saved })
+  var merge = Merge(@saved)
+  var draft = Draft.of(@merge.base)
+  var stopped: Press? = none  // This is there while the officer is asked which route to keep.
 
-  // A form merges someone else's change into its draft part by part, which would make a route that
-  // nobody entered (rule 13). So it hears of a new name or limit, but never of a new route.
-  var opened = @saved  // The form starts again when this changes.
-  var heard = @saved
-  var draft = Draft.of(@heard)
-
-  var replacing = @saved      // The saved route that the officer knows they're replacing.
-  var told = @saved           // They know of this limit, even if it isn't in their form's unit.
-  var stopped: Press? = none  // This is there while they're asked which route to keep.
-
-  // The form points out whatever it hears before it lets the next press through (rule 20). It can't
-  // hear of a limit in another unit, so `may_replace_limit` asks about that.
-  task hear_of_name_and_limit {
+  task follow_colleagues {
     run while @stopped is none
     restart on @saved, @draft.unit.value()
 
-    @heard.name = @saved.name
-    if @draft.unit.value() == @saved.unit { @heard.day_limit = @saved.day_limit }
+    @merge.follow(@saved, @draft.unit.value())
   }
 
   fn save(edited: Edit<Route>) {
     entered = form_state.typed(edited)
-    press = Press { heard: @heard, entered }
-    if stop_if_rerouted(press) { return }
+    press = @merge.press(entered)
+    if @merge.hides_route(@saved) { return ask_which_route(press) }
     change = Edit.of(@saved, entered)  // The trail may change while a question is open.
-    if not await may_replace_limit(entered) { return }
+    if @merge.hides_limit(@saved, entered) and not await may_replace_limit(@saved, entered) {
+      return
+    }
+
     warned = await trail_question.warn(@board, @saved, entered) else return
     _ = await Server.trails.change(id, change, warned) catch refusal {
-      if stop_if_rerouted(press) { return }
-      if refusal.code != "changed_elsewhere" or knows_limit(entered) { fail refusal }
-      @told = @saved
+      if @merge.hides_route(@saved) { return ask_which_route(press) }
+      if refusal.code != "changed_elsewhere" or not @merge.hides_limit(@saved, entered) {
+        fail refusal
+      }
+
+      @merge.note_limit_told(@saved, entered)
       fail calls.invalid(
         "Nothing was saved. The limit is now {@saved.limit_text()}. Save again to replace it with {entered.limit_text()}."
       )
@@ -99,67 +90,31 @@ view EditTrail(id: Text) at "/trails/{id}/edit" in Shell {
     router.push("/trails")
   }
 
-  fn stop_if_rerouted(press: Press) -> Bool {
-    if @saved.is_along(@replacing) { return false }
+  fn ask_which_route(press: Press) {
     @stopped = press
-    if press.entered.unit != @saved.unit { @told = @saved }  // The question then gives both limits.
-    true
+
+    // If the units differ, the question gives both limits.
+    @merge.note_limit_told(@saved, press.entered)
   }
 
-  fn knows_limit(entered: Route) -> Bool {
-    entered.unit == @saved.unit or @saved.has_limit_of(@told)
+  fn keep_own_route() {
+    @merge.keep_own_route(@saved)
+    @stopped = none
   }
 
-  fn may_replace_limit(entered: Route) -> Bool {
-    knows_limit(entered)
-      or await dialog.confirm(
-        "The limit is now {@saved.limit_text()}",
-        detail: "Someone else has changed the longest day's walk. Saving would replace it with {entered.limit_text()}.",
-        accept: "Save anyway",
-        decline: "Go back",
-      )
-  }
-
-  fn keep_own_route() { (@replacing, @stopped) = (@saved, none) }
-
-  // This starts the form again from the saved trail. A name or a limit that the officer has typed
-  // starts as it was at the press instead, so that the form still asks about a later change.
   fn take_saved_route(press: Press) {
-    var start = copy @saved, own = copy @saved
-    if press.entered.name != press.heard.name {
-      (start.name, own.name) = (press.heard.name, press.entered.name)
-    }
+    entries = @merge.take_saved_route(@saved, press)
 
-    if press.entered.day_limit != press.heard.day_limit and press.entered.unit == @saved.unit {
-      (start.day_limit, own.day_limit) = (press.heard.day_limit, press.entered.day_limit)
-    }
-
-    (@opened, @replacing, @told, @heard) = (@saved, @saved, @saved, start)
+    // If its key has changed, the form resets its draft at the next draw. That would wipe these.
     await next_draw()
-    @draft.set(own)
+    @draft.set(entries)
     @stopped = none
   }
 
   <title>"Edit {@saved.name}"</title>
   <header>
     <h1>"Edit {@saved.name}"</h1>
-    <button
-      class="ghost danger"
-      on.click={
-        detail = "Its camps and their closures will stay."
-        if await dialog.confirm(
-          "Remove {@saved.name}?",
-          detail: detail,
-          accept: "Remove",
-          is_destructive: true,
-        ) {
-          await Server.trails.remove(@decision.seen)
-          router.push("/trails")
-        }
-      }
-    >
-      "Remove trail"
-    </button>
+    <RemoveButton trail={Trail { id, route: @saved }}/>
   </header>
 
   // The key stops Back or a reload from putting what was typed for one route into another.
@@ -168,7 +123,7 @@ view EditTrail(id: Text) at "/trails/{id}/edit" in Shell {
     route={edit @draft}
     save_label="Save"
     edits={edit @draft}
-    key={(id, @opened)}
+    key={(id, @merge.form_key)}
     on.submit={await save(form)}
   />
   if @stopped is some(press) {
@@ -183,40 +138,29 @@ view EditTrail(id: Text) at "/trails/{id}/edit" in Shell {
   }
 }
 
-view RouteChoice(park: Park, saved: Route, press: Press, on.keep_own, on.use_saved, on.close) {
-  live own = press.entered
-
-  <dialog.AlertDialog class="wide-question" aria-label="Choose a route" on.close={on.close()}>
-    <div class="stack">
-      <h2>"Someone else has changed this route"</h2>
-      <p>"Two officers' routes are never combined, so nothing of yours has been saved yet."</p>
-      if @own.unit != saved.unit {
-        <p>
-          "The units differ, so each route keeps its own limit. The saved limit is now {saved.limit_text()}, and yours is {@own.limit_text()}."
-        </p>
-      }
-      <RouteOption title="The saved route" park={park} route={saved}>
-        <button on.click={await on.use_saved()}>"Take the saved route"</button>
-      </RouteOption>
-      if not @own.is_along(press.heard) {
-        <RouteOption title="Your route" park={park} route={@own}>
-          <button on.click={on.keep_own()}>"Keep my route"</button>
-        </RouteOption>
-      }
-      <p class="muted">"The route that you choose goes in the form, for you to check and save."</p>
-    </div>
-  </dialog.AlertDialog>
+fn may_replace_limit(saved: Route, entered: Route) -> Bool {
+  await dialog.confirm(
+    "The limit is now {saved.limit_text()}",
+    detail: "Someone else has changed the longest day's walk. Saving would replace it with {entered.limit_text()}.",
+    accept: "Save anyway",
+    decline: "Go back",
+  )
 }
 
-view RouteOption(title: Str, park: Park, route: Route, children: view()) {
-  // A camp that's no longer on the trail may have been removed, or a new one not have arrived yet.
-  if not park.has_camps_of(route) { return }
+view RemoveButton(trail: Trail) {
+  live decision = calls.deciding_on(trail)
 
-  <article class="card stack">
-    <header class="row">
-      <h3>"{title}, {route.distance_text(route.length())}"</h3>
-      <div class="end">children()</div>
-    </header>
-    <RouteDiagram park={park} route={route} closed={[]}/>
-  </article>
+  fn remove() {
+    if await dialog.confirm(
+      "Remove {trail.route.name}?",
+      detail: "Its camps and their closures will stay.",
+      accept: "Remove",
+      is_destructive: true,
+    ) {
+      await Server.trails.remove(@decision.seen)
+      router.push("/trails")
+    }
+  }
+
+  <button class="ghost danger" on.click={await remove()}>"Remove trail"</button>
 }
