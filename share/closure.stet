@@ -116,6 +116,11 @@ pub fn Closure.readiness(self, today: Day) -> Readiness {
   claim (result is :lapsed | :lapsed_and_over) == @has_lapsed(today)
   claim (result is :over | :lapsed_and_over) == @is_over(today)
 
+  // A plan that has passed can be published only within the published dates (rule 21).
+  claim if result is :ready | :up_to_date and @planned?.span() is some(plan) and plan.last < today {
+    @published?.span() is some(shown) and shown.has(plan.first) and shown.has(plan.last)
+  }
+
   match (@has_lapsed(today), @is_over(today)) {
     (true, true) => :lapsed_and_over
     (true, false) => :lapsed
