@@ -35,7 +35,7 @@ The code and README.md refer to these by number.
 - Rangers and officers see every district's plans, and can comment on any.
 - Districts, camps and trails each need a name that no other of their kind has.
 - When a camp moves to another district, its closures become that district's.
-- "Today" is the date in the park's time zone, which is UTC until the officer sets it. The park's date at the time of each change decides what has passed, and tonight hasn't. So if a change of zone makes last night tonight again, that night can be reopened, unless it has already been kept.
+- "Today" is the date in the park's time zone. The park's date at the time of each change decides what has passed, and tonight hasn't. So if a change of zone makes last night tonight again, that night can be reopened, unless it has already been kept.
 
 ### Closures
 - A closure covers its first and its last night, ends within five years of today, and stays with its camp.
@@ -45,7 +45,6 @@ The code and README.md refer to these by number.
 - Its reason is published with it, and its id may show when it was first planned. Its comments and history stay as long as any of it does, even if that's only its kept nights.
 - When a published closure is changed or canceled, visitors go on seeing it as it was until the officer publishes that. Meanwhile the staff's calendar counts both the old dates and the new.
 - A ranger can drop a change or a cancellation that hasn't been published, after a warning if the published dates leave a gap. An officer can take a closure down, which leaves its plan.
-- A plan that's published late is published whole, with any nights that have passed.
 - A change that rule 21 stops leaves "To publish", and its screen says why and has no Publish. A press that still carries it publishes nothing, and names the camp.
 - When a change or a cancellation is published, or a closure is taken down, the published nights that have passed and that no new dates cover are *kept* (rule 15). Both calendars list them as "Over", with the reason that was published, and nobody can change them. If the closure is published for those nights again, they're listed once, with its new dates and reason.
 - The question before canceling or taking down says which nights will be kept. A canceled closure that has none goes entirely.
